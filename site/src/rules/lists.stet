@@ -1,0 +1,138 @@
+// Reads and writes the lists that staff paste. A list is characters, run together or spaced out,
+// and codes such as U+0151, U+0020-007E or uni0151.
+import unicode
+import ./letters { Character, Letter, characters_of, first_char, is_accent }
+
+// An OpenType font has room for no more glyphs than this.
+pub const max_characters = 65_535
+
+// An accent by itself is shown on this, so that it doesn't land on its neighbor.
+pub const dotted_circle = "◌"
+
+pub type Problem = bad_code(Text) | glyph_name(Text) | bare_number(Text) | too_many
+
+pub fn Problem.message(self) -> Text {
+  match self {
+    :bad_code(word) => "“{word}” isn't a code like U+0151, or a range like U+0020-007E."
+    :glyph_name(word) => "“{word}” looks like a glyph's name. Paste the characters or their codes, or put spaces between these letters."
+    :bare_number(word) =>
+      "“{word}” looks like a code. Write U+{word}, or put spaces between these digits."
+    :too_many =>
+      "That's more than the {max_characters.with_commas()} characters that a font can hold."
+  }
+}
+
+// Reads a font's list. Nothing is composed, since having e and an acute isn't having é.
+pub fn read_characters(text: Str) -> Set<Character> {
+  var found = Set<Character>()
+  for word in unicode.words(text) {
+    if read_codes(word) is some(coded) {
+      found.extend(coded)
+    } else {
+      if is_glyph_name(word) { fail Problem.glyph_name(word) }
+      if is_bare_number(word) { fail Problem.bare_number(word) }
+      for cluster in clusters(word) { found.extend(characters_of(cluster)) }
+    }
+
+    if found.size > max_characters { fail Problem.too_many }
+  }
+
+  found
+}
+
+// Reads a language's list, in which an accent belongs to the letter before it.
+pub fn read_letters(text: Str) -> List<Letter> {
+  var found = Set<Letter>()
+  for word in unicode.words(text) {
+    if read_codes(word) is some(coded) {
+      for character in coded { found.add(unicode.nfc(character)) }
+    } else {
+      for cluster in clusters(word) { found.add(unicode.nfc(cluster)) }
+    }
+
+    if found.size > max_characters { fail Problem.too_many }
+  }
+
+  found.into_list()
+}
+
+// Writes characters or letters so that they read back the same.
+pub fn write(letters: [Text]) -> Text { letters.map(letter => written(letter)).join(" ") }
+
+pub fn written(letter: Str) -> Text {
+  first = first_char(letter)
+  if is_invisible(first) { return code_of(first) }
+  if is_accent(first) { "{dotted_circle}{letter}" } else { letter }
+}
+
+pub fn is_invisible(char: Char) -> Bool {
+  char.is_space() or not unicode.is_printable(char) or unicode.is_default_ignorable(char)
+}
+
+pub fn code_of(char: Char) -> Text { "U+{Int(char).hex(4).upper_ascii()}" }
+
+// Splits a word before each character that isn't an accent, or that can't be seen and so can't be
+// part of a letter. A dotted circle under an accent is dropped.
+fn clusters(word: Str) -> List<Text> {
+  var found = List<Text>(), takes_accents = false
+  for char in word.chars {
+    if takes_accents and is_accent(char) and not is_invisible(char) {
+      edit last = found[found.size - 1]
+      if last == dotted_circle { last.clear() }
+      last.push_char(char)
+    } else {
+      found.push("{char}")
+      takes_accents = not is_invisible(char)
+    }
+  }
+
+  found
+}
+
+// Returns none if the word isn't written as a code. CSS puts commas between its ranges.
+fn read_codes(word: Str) -> List<Character>? {
+  if without_prefix(word) is none { return none }
+  var found = List<Character>()
+  for range in word.split(',') {
+    if range.is_empty() { continue }
+    (first, last) = read_range(range) else fail Problem.bad_code(word)
+    if found.size + (last - first) >= max_characters { fail Problem.too_many }
+    for code in first..=last {
+      char = Char.of(u32(code)) else fail Problem.bad_code(word)
+      found.push("{char}")
+    }
+  }
+
+  found
+}
+
+fn read_range(range: Str) -> (Int, Int)? {
+  (from, to) = (try without_prefix(range)).replace("..", "-").replace("–", "-").cut('-')
+  first = try read_hex(from)
+  last = if to is some(end) { try read_hex(without_prefix(end) else end) } else { first }
+  if first <= last { (first, last) } else { none }
+}
+
+fn read_hex(digits: Str) -> Int? {
+  if digits.size > 6 { none } else { digits.parse_digits(16) }
+}
+
+fn without_prefix(word: Str) -> Str? {
+  word.strip_prefix("U+")
+    else word.strip_prefix("u+")
+    else word.strip_prefix("0x")
+    else word.strip_prefix("uni")
+}
+
+// "Aacute" mustn't be read as A, a, c, u, t and e. A run of characters is nearly always in
+// alphabetical order or a whole alphabet long, and a name is nearly never either.
+fn is_glyph_name(word: Str) -> Bool {
+  name = word.strip_prefix("/") else word
+  small = name.bytes.filter(byte => byte is 'a'..='z')
+  is_wordlike = name.bytes.all(byte => byte is 'a'..='z' | 'A'..='Z' | '.' | '_' | '-' | ',')
+  is_wordlike and name.size < 26 and small != small.sorted()
+}
+
+fn is_bare_number(word: Str) -> Bool {
+  word.size == 4 and word.starts_with("0") and word.parse_digits(16) is not none
+}

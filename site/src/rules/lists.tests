@@ -1,0 +1,48 @@
+fn read(text: Str) -> List<Character> { read_characters(text).into_list() }
+
+test "characters may be run together, spaced out or given by code" {
+  expect read("abc  d\ne\tő a") == ["a", "b", "c", "d", "e", "ő"]
+  expect read("U+0151 u+41 0x42 uni0043") == ["ő", "A", "B", "C"]
+  expect read("U+0041-0043, U+61..U+62,U+20") == ["A", "B", "C", "a", "b", " "]
+  expect read(" \n").is_empty()
+}
+
+test "a font that has e and an acute doesn't have é" { expect read("e\u{301}") == ["e", "\u{301}"] }
+
+test "a dotted circle is a character unless it carries an accent" {
+  expect read("◌\u{301}◌\u{300}") == ["\u{301}", "\u{300}"]
+  expect read("◌ a") == ["◌", "a"]
+}
+
+test "a bad code is refused" {
+  word = each("U+", "U+12G4", "U+0050-0041", "U+D800", "U+110000", "U+41-")
+  expect read("a {word}") fails Problem.bad_code(_)
+}
+
+test "names and bare numbers aren't mistaken for characters" {
+  expect read("A Aacute") fails Problem.glyph_name("Aacute")
+  expect read("/exclam/comma /eth") fails Problem.glyph_name(_)
+  expect read("00E9") fails Problem.bare_number("00E9")
+  expect read("AaBbCc 0123456789 qwertyuiopasdfghjklzxcvbnm").size == 39
+}
+
+test "a list may be as long as a font allows, and no longer" {
+  expect read("U+10000-1FFFE").size == 65_535
+  expect read("U+10000-1FFFE a") fails Problem.too_many
+  expect read("U+10000-10FFFF") fails Problem.too_many
+}
+
+test "a language's letters are composed, however they were typed" {
+  expect read_letters("e\u{301} é U+00E9") == ["é"]
+  expect read_letters("e\u{301}\u{323}ɛ\u{303}ch") == ["ẹ\u{301}", "ɛ\u{303}", "c", "h"]
+}
+
+test "any characters read back as they were written" (chars: List<Char>) {
+  characters = Set<Character>.of(chars.map(char => "{char}"))
+  expect read_characters(write(characters.keys())) == characters
+}
+
+test "any letters read back as they were written" (chars: List<Char>) {
+  letters = read_letters(chars.map(char => "{char}").join("")) catch _ { return }
+  expect read_letters(write(letters)) == letters
+}
