@@ -1,0 +1,23 @@
+// Short ways to build what the rules' tests need.
+import time
+import ./language { Language }
+import ./letters { Character }
+import ./lists
+import ./style { Report, Style }
+
+pub const acute = "\u{301}"
+
+pub fn characters(list: Str) -> Set<Character> {
+  lists.read_characters(list) catch problem { panic("{problem.message()}") }
+}
+
+pub fn style_with(list: Str, name: Str = "Regular") -> Style { Style(name, name, characters(list)) }
+
+pub fn language_with(list: Str, name: Str = "Testish", needs_reader: Bool = false) -> Language {
+  letters = lists.read_letters(list) catch problem { panic("{problem.message()}") }
+  Language { id: name, name, letters, needs_reader }
+}
+
+pub fn report(is_approved: Bool = true) -> Report {
+  Report { reader: "Adé", date: time.Date.parse("2026-05-04") else panic("a date"), is_approved }
+}

@@ -1,0 +1,68 @@
+import ./helpers { acute, characters, language_with, report, style_with }
+
+test "a style needs every letter of a language" {
+  language = language_with("a é")
+  expect style_with("a b é").supports(language)
+  expect not style_with("a b e").supports(language)
+  expect style_with("b é").lacking(language) == ["a"]
+}
+
+test "a letter and an accent count only once their positioning is recorded" {
+  letter = each("é", "ɛ{acute}")
+  language = language_with(letter)
+  var style = style_with("e ɛ {acute}")
+  expect not style.supports(language)
+  expect style.position(letter) and style.supports(language)
+  style.unposition(letter)
+  expect not style.supports(language)
+}
+
+test "positioning is for one letter, and needs all of its parts" {
+  var style = style_with("e E a {acute}")
+  expect style.position("é")
+  expect not style.can_set("É") and not style.can_set("á")
+  expect not style.position("è") and not style.position("ó") and not style.position("a")
+}
+
+test "an accent that's deleted and put back has to be positioned again" {
+  var style = style_with("e {acute}")
+  style.position("é")
+  style.remove(characters(acute))
+  style.add(characters(acute))
+  expect not style.can_set("é")
+}
+
+test "a required check has to be there, and has to be an approval" {
+  language = language_with("a b", needs_reader: true)
+  var style = style_with("a b")
+  expect style.review(language) == :unchecked and not style.supports(language)
+  style.record_check(language, report(is_approved: false))
+  expect style.review(language) == :rejected and not style.supports(language)
+  style.record_check(language, report())
+  expect style.supports(language)
+  expect not style.supports(language_with("a b", name: "Other", needs_reader: true))
+}
+
+test "a reader can't check a style that lacks letters" {
+  var style = style_with("a")
+  expect not style.record_check(language_with("a b", needs_reader: true), report())
+  expect style.checks.is_empty()
+}
+
+test "an approval doesn't cover letters that the language gains later" {
+  var style = style_with("a b c")
+  style.record_check(language_with("a b", needs_reader: true), report())
+  expect style.review(language_with("a b c", needs_reader: true)) == :outdated
+  expect style.supports(language_with("a", needs_reader: true))
+}
+
+test "an approval outlasts the loss of other characters, but not of its own" {
+  language = language_with("a b", needs_reader: true)
+  var style = style_with("a b c")
+  style.record_check(language, report())
+  style.remove(characters("c"))
+  expect style.supports(language)
+  style.remove(characters("b"))
+  style.add(characters("b"))
+  expect style.review(language) == :outdated and not style.supports(language)
+}
