@@ -1,5 +1,6 @@
 // Short ways to build what the rules' tests need.
 import time
+import ./family { Family }
 import ./language { Language }
 import ./letters { Character }
 import ./lists
@@ -20,4 +21,8 @@ pub fn language_with(list: Str, name: Str = "Testish", needs_reader: Bool = fals
 
 pub fn report(is_approved: Bool = true) -> Report {
   Report { reader: "Adé", date: time.Date.parse("2026-05-04") else panic("a date"), is_approved }
+}
+
+pub fn family_of(styles: [Style], advertised: [Text] = []) -> Family {
+  Family { id: "test", name: "Test Sans", styles, advertised: Set.of(advertised) }
 }

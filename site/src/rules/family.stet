@@ -1,0 +1,94 @@
+// A family of styles, and where it stands with a language.
+import ./language { Language, LanguageId }
+import ./letters { Character }
+import ./style { Style, meets }
+
+pub type FamilyId = Text
+
+pub data Family {
+  key id: FamilyId,
+  name: Text,
+  styles: List<Style> = [],
+  // The languages that the foundry says the family supports, whether or not it does.
+  advertised: Set<LanguageId> = Set(),
+  // The name of the family that this one was cut from, if it's an edition.
+  cut_from: Text? = none,
+}
+
+pub fn Family.included(self) -> List<Style> { @styles.filter(style => style.is_included) }
+
+// Every character that at least one included style has.
+pub fn Family.characters(self) -> Set<Character> {
+  var all = Set<Character>()
+  for style in @styles {
+    if style.is_included { all.add_all(style.characters) }
+  }
+
+  all
+}
+
+// A family with nothing in it supports nothing, although "every style" would be true of it.
+pub spec fn is_met_by(family: Family, language: Language) -> Bool {
+  (any style in family.styles { style.is_included }) and every style in family.styles {
+    if style.is_included { meets(style, language) }
+  }
+}
+
+pub fn Family.supports(self, language: Language) -> Bool {
+  claim result == is_met_by(self, language)
+
+  @styles.any(style => style.is_included)
+    and @styles.all(style => not style.is_included or style.supports(language))
+}
+
+// The first thing that stands in the way of a language, in the order that the work is done.
+pub table Standing  | label: Str {
+  supported         | "Supported"
+  needs_reader      | "Needs a reader"
+  needs_positioning | "Needs positioning"
+  needs_characters  | "Missing characters"
+}
+
+pub fn style_standing(style: Style, language: Language) -> Standing {
+  claim (result == :supported) == meets(style, language)
+
+  if style.supports(language) { return :supported }
+  if style.covers(language) { return :needs_reader }
+  has_parts =
+    language.letters.all(letter => style.can_set(letter) or style.parts_for(letter) is not none)
+  if has_parts { :needs_positioning } else { :needs_characters }
+}
+
+// A family stands where its worst included style does.
+pub fn Family.standing(self, language: Language) -> Standing {
+  claim (result == :supported) == is_met_by(self, language)
+
+  if @supports(language) { return :supported }
+  var worst = Standing.needs_reader
+  for style in @styles {
+    if not style.is_included { continue }
+    standing = style_standing(style, language)
+    if Int(standing) > Int(worst) { worst = standing }
+  }
+
+  if @styles.any(style => style.is_included) { worst } else { :needs_characters }
+}
+
+// What would hurt a customer: they're told yes, and a style that they get can't print their text.
+pub proof fn a_yes_means_every_letter_prints(family: Family, language: Language) {
+  require family.supports(language)
+  claim every style in family.styles {
+    every letter in language.letters {
+      not style.is_included
+        or style.characters.has(letter)
+        or (style.positioned.get(letter) is some(parts)
+          and parts.all(part => style.characters.has(part)))
+    }
+  }
+}
+
+// However many characters a style gains, they can't stand in for a reader.
+pub proof fn characters_never_replace_a_reader(before: Style, after: Style, language: Language) {
+  require language.needs_reader and after.checks == before.checks
+  claim meets(after, language) == meets(before, language)
+}
