@@ -1,0 +1,142 @@
+// Everything that staff can do to the register. A change is a plain value, so the page can try it
+// on a copy, and show what it would break, before making it.
+import unicode
+import ./family { Family, FamilyId }
+import ./language { Language, LanguageId }
+import ./letters { Character, Letter }
+import ./register { Register }
+import ./style { Report, Style, StyleId }
+
+pub type Change =
+  | save_language(Language)
+  | remove_language(LanguageId)
+  | add_family(Family)
+  | remove_family(FamilyId)
+  | in_family(FamilyId, FamilyChange)
+
+pub type FamilyChange =
+  | rename(Text)
+  | advertise(LanguageId)
+  | withdraw(LanguageId)
+  | add_style(Style)
+  | remove_style(StyleId)
+  | in_style(StyleId, StyleChange)
+
+pub type StyleChange =
+  | rename(Text)
+  | include(Bool)
+  | add(Set<Character>)
+  | remove(Set<Character>)
+  | replace(Set<Character>)
+  | position(Letter)
+  | unposition(Letter)
+  | record_check(Language, Report)
+  | remove_check(LanguageId)
+
+pub type Refusal = gone | no_name | name_taken(Text) | lacks_parts | lacks_letters
+
+pub fn Refusal.message(self) -> Text {
+  match self {
+    :gone => "That's no longer in the register."
+    :no_name => "Give it a name."
+    :name_taken(name) => "There's already one called “{name}”."
+    :lacks_parts => "The style needs the letter and its accents before they can be positioned."
+    :lacks_letters => "The style needs all of the language's letters before a reader can check it."
+  }
+}
+
+pub fn in_style(family_id: Str, style_id: Str, take change: StyleChange) -> Change {
+  :in_family(family_id, :in_style(style_id, change))
+}
+
+// Returns the register as it would be after all of the changes, or fails if any is refused.
+pub fn applied(take register: Register, changes: [Change]) -> Register {
+  for change in changes { apply(edit register, change) }
+  register
+}
+
+fn apply(edit register: Register, change: Change) {
+  match change {
+    :save_language(language) => save_language(edit register, language)
+    :remove_language(id) => remove_language(edit register, id)
+    :add_family(family) => {
+      check_name(family.name, register.families.map(it => it.name))
+      register.families.push(family)
+    }
+    :remove_family(id) => register.families.retain(it => it.id != id)
+    :in_family(id, family_change) => {
+      at = register.families.find_where(it => it.id == id) else fail Refusal.gone
+      if family_change is :rename(name) {
+        check_name(name, register.families.filter(it => it.id != id).map(it => it.name))
+      }
+
+      change_family(edit register.families[at], family_change)
+    }
+  }
+}
+
+fn save_language(edit register: Register, language: Language) {
+  check_name(
+    language.name,
+    register.languages.filter(it => it.id != language.id).map(it => it.name),
+  )
+  register.languages.retain(it => it.id != language.id)
+  register.languages.push(language)
+  register.languages.sort_by(it => unicode.nfd(unicode.lower(it.name)))
+}
+
+fn remove_language(edit register: Register, id: Str) {
+  register.languages.retain(it => it.id != id)
+  for edit family in register.families {
+    family.advertised.swap_remove(id)
+    for edit style in family.styles { style.remove_check(id) }
+  }
+}
+
+fn change_family(edit family: Family, change: FamilyChange) {
+  match change {
+    :rename(name) => family.name = name
+    :advertise(id) => family.advertised.add(id)
+    :withdraw(id) => family.advertised.swap_remove(id)
+    :add_style(style) => {
+      check_name(style.name, family.styles.map(it => it.name))
+      family.styles.push(style)
+    }
+    :remove_style(id) => family.styles.retain(it => it.id != id)
+    :in_style(id, style_change) => {
+      at = family.styles.find_where(it => it.id == id) else fail Refusal.gone
+      if style_change is :rename(name) {
+        check_name(name, family.styles.filter(it => it.id != id).map(it => it.name))
+      }
+
+      change_style(edit family.styles[at], style_change)
+    }
+  }
+}
+
+fn change_style(edit style: Style, change: StyleChange) {
+  match change {
+    :rename(name) => style.name = name
+    :include(is_included) => style.is_included = is_included
+    :add(characters) => style.add(characters)
+    :remove(characters) => style.remove(characters)
+    :replace(characters) => {
+      style.remove(style.characters.difference(characters))
+      style.add(characters)
+    }
+    :position(letter) => if not style.position(letter) { fail Refusal.lacks_parts }
+    :unposition(letter) => style.unposition(letter)
+    :record_check(language, report) => if not style.record_check(language, report) {
+      fail Refusal.lacks_letters
+    }
+    :remove_check(id) => style.remove_check(id)
+  }
+}
+
+fn check_name(name: Str, taken: [Text]) {
+  key = unicode.name_key(name)
+  if key.is_empty() { fail Refusal.no_name }
+  if taken.first_where(it => unicode.name_key(it) == key) is some(other) {
+    fail Refusal.name_taken(other)
+  }
+}

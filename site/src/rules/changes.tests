@@ -1,0 +1,76 @@
+import ./helpers { acute, characters, family_of, language_with, report, style_with }
+import ./register { Claim, newly_failing }
+
+// The family is advertised for Plain, Accented and Wishful, and has never supported Wishful.
+fn example() -> Register {
+  styles = [style_with("a b c e {acute}"), style_with("a b c é", name: "Italic")]
+  var family = family_of(styles, advertised: ["Plain", "Accented", "Wishful"])
+  family.styles[0].position("é")
+  languages: List<Language> = [
+    language_with("a é", name: "Accented"),
+    language_with("a b", name: "Plain"),
+    language_with("c", name: "Unadvertised"),
+    language_with("a z", name: "Wishful"),
+  ]
+
+  Register { families: [family], languages }
+}
+
+fn broken_by(change: Change) -> List<Text> {
+  newly_failing(example(), applied(example(), [change])).map(it => it.language)
+}
+
+test "a deletion breaks the advertised claims that rest on it" {
+  expect example().failing_claims() == [Claim { family: "test", language: "Wishful" }]
+  expect broken_by(in_style("test", "Italic", :remove(characters("a")))) == ["Accented", "Plain"]
+  expect broken_by(in_style("test", "Italic", :remove(characters("c")))).is_empty()
+  expect broken_by(in_style("test", "Regular", :remove(characters(acute)))) == ["Accented"]
+}
+
+test "other changes can break a claim too" {
+  expect broken_by(in_style("test", "Regular", :unposition("é"))) == ["Accented"]
+  expect broken_by(in_style("test", "Italic", :replace(characters("a é")))) == ["Plain"]
+  expect broken_by(:in_family("test", :add_style(style_with("a b", name: "Bold")))) == ["Accented"]
+  expect broken_by(:save_language(language_with("a b", name: "Plain", needs_reader: true)))
+    == ["Plain"]
+}
+
+test "pasting a longer list keeps what was recorded about the old one" {
+  expect broken_by(in_style("test", "Regular", :replace(characters("a b e z {acute}")))).is_empty()
+}
+
+test "a removed language takes its claims and checks with it" {
+  checked =
+    in_style("test", "Regular", :record_check(language_with("a b", name: "Plain"), report()))
+  after = applied(example(), [checked, :remove_language("Plain")])
+  expect after.language("Plain") is none and not after.families[0].advertised.has("Plain")
+  expect after.families[0].styles[0].checks.is_empty()
+}
+
+test "names can't be blank, or differ only by case" {
+  expect applied(example(), [:in_family("test", :rename(" "))]) fails Refusal.no_name
+  expect applied(example(), [
+    in_style("test", "Italic", :rename("regular")),
+  ]) fails Refusal.name_taken("Regular")
+  expect applied(example(), [
+    :add_family(Family { id: "new", name: "TEST sans" }),
+  ]) fails Refusal.name_taken(_)
+  expect applied(example(), [
+    :save_language(language_with("a", name: "plain")),
+  ]) fails Refusal.name_taken(_)
+  expect applied(example(), [:in_family("test", :rename("TEST Sans"))]).families[0].name
+    == "TEST Sans"
+}
+
+test "a change to something that has gone is refused" {
+  expect applied(example(), [
+    :remove_family("test"), :in_family("test", :rename("A")),
+  ]) fails Refusal.gone
+  expect applied(example(), [in_style("test", "Bold", :include(true))]) fails Refusal.gone
+}
+
+test "languages are kept in alphabetical order" {
+  after = applied(example(), [:save_language(language_with("a", name: "éwé"))])
+  expect after.languages.map(it => it.name)
+    == ["Accented", "éwé", "Plain", "Unadvertised", "Wishful"]
+}

@@ -1,0 +1,63 @@
+// The whole register, and the support claims in it.
+import ./family { Family, FamilyId, is_met_by }
+import ./language { Language, LanguageId }
+
+pub data Register { families: List<Family> = [], languages: List<Language> = [] }
+
+pub fn Register.family(self, id: Str) -> read Family? { @families.first_where(it => it.id == id) }
+
+pub fn Register.language(self, id: Str) -> read Language? {
+  @languages.first_where(it => it.id == id)
+}
+
+pub fn Register.supported_by(self, family: Family) -> List<Language> {
+  claim result == @languages.filter(language => is_met_by(family, language))
+
+  @languages.filter(language => family.supports(language))
+}
+
+// The languages that a family is advertised for, and doesn't support.
+pub fn Register.failing_for(self, family: Family) -> List<Language> {
+  claim result
+    == @languages.filter(it => family.advertised.has(it.id) and not is_met_by(family, it))
+
+  @languages.filter(it => family.advertised.has(it.id) and not family.supports(it))
+}
+
+// The foundry's word that a family supports a language.
+pub data Claim { family: FamilyId, language: LanguageId }
+
+pub fn Register.failing_claims(self) -> List<Claim> {
+  claim every wanted: Claim { result.has(wanted) == is_failing(self, wanted) }
+
+  var failing = List<Claim>()
+  for family in @families {
+    for language in @languages {
+      if family.advertised.has(language.id) and not family.supports(language) {
+        failing.push(Claim { family: family.id, language: language.id })
+      }
+    }
+  }
+
+  failing
+}
+
+pub spec fn is_failing(register: Register, wanted: Claim) -> Bool {
+  any family in register.families {
+    any language in register.languages {
+      wanted == Claim { family: family.id, language: language.id }
+        and family.advertised.has(language.id)
+        and not is_met_by(family, language)
+    }
+  }
+}
+
+// The claims that fail after a change, and didn't before it.
+pub fn newly_failing(before: Register, after: Register) -> List<Claim> {
+  claim every wanted: Claim {
+    result.has(wanted) == (is_failing(after, wanted) and not is_failing(before, wanted))
+  }
+
+  already = before.failing_claims()
+  after.failing_claims().filter(it => not already.has(it))
+}
