@@ -1,8 +1,10 @@
 // The whole register, and the support claims in it.
+import json { Json }
 import ./family { Family, FamilyId, is_met_by }
 import ./language { Language, LanguageId }
 
 pub data Register { families: List<Family> = [], languages: List<Language> = [] }
+Register is Json
 
 pub fn Register.family(self, id: Str) -> read Family? { @families.first_where(it => it.id == id) }
 

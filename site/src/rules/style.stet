@@ -1,5 +1,6 @@
 // One style of a family, such as its italic: the characters that it has, the accents that have been
 // positioned in it, and what native readers have said about it.
+import json { Json }
 import time
 import ./language { Language, LanguageId }
 import ./letters { Character, Letter, Parts, combinations }
@@ -30,6 +31,8 @@ pub type Style {
   claim every _, check in @checks {
     every letter in check.seen { @characters.has(letter) or @positioned.has(letter) }
   }
+
+pub Style is Json
 
 pub fn Style.new(id: Str, name: Str, take characters: Set<Character>) -> Style {
   Style { id, name, is_included: true, characters, positioned: Map(), checks: Map() }

@@ -1,0 +1,82 @@
+// Puts a verdict into the words that a customer is told.
+import ./family { Family, Standing, style_standing }
+import ./language { Language }
+import ./letters { Letter }
+import ./lists
+import ./style { Style }
+
+const most_letters_named = 16
+
+pub table Verdict | headline: Str {
+  yes             | "Yes."
+  some_styles     | "Not in every style."
+  unconfirmed     | "Not confirmed yet."
+  no              | "No."
+}
+
+pub fn verdict(family: Family, language: Language) -> Verdict {
+  claim (result == :yes) == family.supports(language)
+
+  if family.supports(language) { return :yes }
+  styles = family.included()
+  is_rejected = language.needs_reader and styles.any(style => style.review(language) == :rejected)
+  if family.standing(language) == :needs_reader and not is_rejected { return :unconfirmed }
+  if styles.any(style => style.supports(language)) { :some_styles } else { :no }
+}
+
+pub fn summary(family: Family, language: Language) -> Text {
+  styles = family.included()
+  good = styles.filter(style => style.supports(language)).map(style => style.name)
+  short = styles.filter(style => not style.supports(language)).map(style => style.name)
+  if styles.is_empty() { return "{family.name} has no included styles." }
+  match verdict(family, language) {
+    :yes => "{family.name} supports {language.name} in {and_list(good)}."
+    :some_styles =>
+      "{family.name} supports {language.name} in {and_list(good)}, but not in {and_list(short)}."
+    :unconfirmed => "{family.name} has every {language.name} letter, but a native reader has still to approve {and_list(short)}."
+    :no => "{family.name} doesn't support {language.name} in any style."
+  }
+}
+
+// Says why one style does or doesn't support a language.
+pub fn reason(style: Style, language: Language) -> Text {
+  lacking = style.lacking(language)
+  if lacking.is_empty() { return reason_when_covered(style, language) }
+  missing = lacking.filter(letter => style.parts_for(letter) is none)
+  loose = lacking.filter(letter => style.parts_for(letter) is not none)
+  var sentences = List<Text>()
+  if not missing.is_empty() { sentences.push("Missing {spelled_out(missing)}.") }
+  if not loose.is_empty() {
+    sentences.push("Accents aren't positioned for {spelled_out(loose)}.")
+  }
+
+  sentences.join(" ")
+}
+
+fn reason_when_covered(style: Style, language: Language) -> Text {
+  if not language.needs_reader { return "Has every letter." }
+  check = style.checks.get(language.id)
+    else return "Has every letter, but no native reader has checked it."
+  report = check.report
+  match style.review(language) {
+    :approved => "Has every letter, and {report.reader} approved it on {report.date}."
+    :rejected => "{report.reader} turned it down on {report.date}. {report.note}".trim()
+    else => "Its letters have changed since {report.reader} approved it on {report.date}."
+  }
+}
+
+pub fn reply(family: Family, language: Language) -> Text {
+  var lines: List<Text> = ["{verdict(family, language).headline} {summary(family, language)}"]
+  for style in family.included() { lines.push("{style.name}: {reason(style, language)}") }
+  lines.join("\n")
+}
+
+pub fn spelled_out(letters: [Letter]) -> Text {
+  if letters.size <= most_letters_named { return lists.write(letters) }
+  "{lists.write(letters[..most_letters_named])} and {letters.size - most_letters_named} more"
+}
+
+pub fn and_list(names: [Text]) -> Text {
+  last = names.last() else return ""
+  if names.size == 1 { last } else { "{names[..names.size - 1].join(", ")} and {last}" }
+}

@@ -1,0 +1,67 @@
+// Whether a family covers a language, with the evidence for each style.
+import icons { Icon }
+import ../rules/answers
+import ../rules/family { Family, style_standing }
+import ../rules/language { Language }
+import ../rules/letters { Letter }
+import ../rules/style { Style }
+import ./clipboard
+import ./parts { Glyph, InStyle, StandingIcon }
+
+const most_letters_drawn = 240
+
+pub view Answer(family: Family, language: Language) {
+  live verdict = answers.verdict(family, language)
+  live left_out = family.styles.filter(style => not style.is_included).map(style => style.name)
+
+  <div class="answer" data-verdict={@verdict}>
+    <header>
+      <div role="status">
+        <p class="verdict">{@verdict.headline}</p>
+        <p class="summary">{answers.summary(family, language)}</p>
+      </div>
+      <button
+        class="small"
+        on.click={clipboard.copy_text(answers.reply(family, language), "the reply")}
+      >
+        <Icon name={icons.copy_icon}/>
+        "Copy a reply"
+      </button>
+    </header>
+    if @verdict != :yes and family.advertised.has(language.id) {
+      <p class="alert danger">
+        "{family.name} is advertised for {language.name}, so that claim fails."
+      </p>
+    }
+    <ul class="proofs">
+      for style in family.styles if style.is_included { <Proof style={style} language={language}/> }
+    </ul>
+    if not @left_out.is_empty() {
+      <p class="muted left-out">
+        "Not included, and so not counted: {answers.and_list(@left_out)}."
+      </p>
+    }
+  </div>
+}
+
+view Proof(style: Style, language: Language) {
+  <li>
+    <h3><StandingIcon standing={style_standing(style, language)}/>{style.name}</h3>
+    <p class="reason">{answers.reason(style, language)}</p>
+    <InStyle name={style.name} class="alphabet" aria-hidden="true">
+      for letter in letters_to_draw(style, language) {
+        is_lacking = not style.can_set(letter)
+        is_loose = is_lacking and style.parts_for(letter) is not none
+        <Glyph letter={letter} class.missing={is_lacking and not is_loose} class.loose={is_loose}/>
+      }
+    </InStyle>
+  </li>
+}
+
+// A script with thousands of letters shows just the first of those that are lacking.
+fn letters_to_draw(style: Style, language: Language) -> List<Letter> {
+  if language.letters.size <= most_letters_drawn { return language.letters }
+  var lacking = style.lacking(language)
+  lacking.truncate(most_letters_drawn)
+  lacking
+}

@@ -1,0 +1,55 @@
+import test_tabs { css, open_tab }
+
+with test_tabs
+
+test "the first question is about a claim that fails, and shows where" {
+  tab = open_tab("/")
+  expect tab.texts(css(".verdict")) == ["Not in every style."]
+  expect tab.texts(css(".summary"))
+    == ["Halden Text supports Romanian in Regular and Bold, but not in Italic."]
+  expect tab.texts(css(".reason")) == ["Has every letter.", "Missing ș Ș ț Ț.", "Has every letter."]
+  expect tab.texts(css(".letter.missing")) == ["ș", "Ș", "ț", "Ț"]
+  expect tab.is_visible("Halden Text is advertised for Romanian, so that claim fails.")
+  expect tab.is_visible("Not included, and so not counted: Bold Italic.")
+}
+
+test "the answer follows the question, and can be copied" {
+  tab = open_tab("/")
+  tab.type("Family", "Fable Display")
+  expect tab.texts(css(".verdict")) == ["No."]
+  tab.type("Language", "French")
+  tab.click("Copy a reply")
+  expect tab.copied() == "Yes. Fable Display supports French in Black.\nBlack: Has every letter."
+  tab.reload()
+  expect tab.texts(css(".verdict")) == ["Yes."]
+}
+
+test "loose accents and missing checks are each explained" {
+  tab = open_tab("/?family=halden&language=yoruba")
+  expect tab.texts(css(".reason")) == [
+    "Has every letter, and Bọ́lá Adéyẹmí approved it on 2026-09-02.",
+    "Accents aren't positioned for ẹ́ Ẹ́ ẹ̀ Ẹ̀ ọ́ Ọ́ ọ̀ Ọ̀.",
+    "Has every letter, but no native reader has checked it.",
+  ]
+  expect tab.count(css(".letter.loose")) == 8 and tab.count(css(".letter.missing")) == 0
+  tab.visit("/?family=marlin&language=macedonian")
+  expect tab.texts(css(".verdict")) == ["Not confirmed yet."]
+  tab.visit("/?family=marlin&language=serbian")
+  expect tab.texts(css(".verdict")) == ["Not in every style."]
+  expect tab.is_visible(
+    "Miloš Jović turned it down on 2026-07-09. п and т have their Russian shapes."
+  )
+}
+
+test "each family's card has its count, a dot for each language, and its claims" {
+  tab = open_tab("/")
+  expect tab.texts(css(".family-card .count"))
+    == ["38 of 64 languages", "42 of 64 languages", "19 of 64 languages"]
+  expect tab.count(css(".waffle .dot")) == 3 * 64
+  expect tab.count(css(".waffle .dot[data-standing=supported]")) == 38 + 42 + 19
+  expect tab.texts(css(".claims")) == [
+    "Wrongly advertised: Romanian",
+    "Wrongly advertised: Serbian",
+    "Every advertised claim holds",
+  ]
+}
