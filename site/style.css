@@ -55,3 +55,5 @@ h2 { font-size: 1.5rem }
 }
 .letter.missing { color: var(--bad) }
 .letter.loose { color: var(--loose); border-style: dotted }
+
+.tools { --gap: 0.125rem }

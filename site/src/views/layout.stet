@@ -1,10 +1,30 @@
 // What goes round every screen.
+import icons { Icon }
 import router
+import widgets/dialog
+import widgets/shortcuts { Command }
 import widgets/toasts
 import widgets/tooltips
+import ../store
+import ./change_dialog { HeldRequest }
+
+type Shortcut = undo | redo
+
+const commands = [
+  Command { id: Shortcut.undo, label: "Undo", keys: "mod+z" },
+  Command { id: Shortcut.redo, label: "Redo", keys: "mod+shift+z" },
+]
 
 pub view Layout(children: view()) {
-  <div class="shell">
+  var listener = shortcuts.Listener()
+
+  <div
+    class="shell"
+    on.keydown={match @listener.press(event, commands) else return {
+      :undo => store.undo_step()
+      :redo => store.redo_step()
+    }}
+  >
     <header>
       <a class="brand" href="/">
         <span class="logo" aria-hidden="true">"ő"</span>"Coverage Register"
@@ -14,10 +34,36 @@ pub view Layout(children: view()) {
           "Families"
         </a>
       </nav>
+      <Tools/>
     </header>
     <main class="flow">children()</main>
+    <HeldRequest/>
+    <dialog.ConfirmDialog/>
     <toasts.ToastList/>
     <tooltips.Tooltips/>
+  </div>
+}
+
+view Tools() {
+  <div class="row tools">
+    <button
+      class="ghost icon"
+      aria-label="Undo"
+      data-tip="Undo"
+      disabled={not store.can_undo}
+      on.click={store.undo_step()}
+    >
+      <Icon name={icons.undo_2}/>
+    </button>
+    <button
+      class="ghost icon"
+      aria-label="Redo"
+      data-tip="Redo"
+      disabled={not store.can_redo}
+      on.click={store.redo_step()}
+    >
+      <Icon name={icons.redo_2}/>
+    </button>
   </div>
 }
 

@@ -3,13 +3,20 @@ import icons { Icon }
 import ../rules/family { Family, Standing }
 import ../store
 import ./answer { Answer }
+import ./family_forms { NewFamily }
 import ./layout { Layout }
 
 pub view Overview(edit family: Text = "", edit language: Text = "") at "/" in Layout {
+  var is_adding = false
+
   <title>"Coverage Register"</title>
   <Question family_id={edit @family} language_id={edit @language}/>
   <section>
-    <header><h2>"Families"</h2></header>
+    <header>
+      <h2>"Families"</h2>
+      <button on.click={@is_adding = true}><Icon name={icons.plus}/>"Add a family"</button>
+    </header>
+    if @is_adding { <NewFamily on.close={@is_adding = false}/> }
     <ul class="family-cards">
       for each_family in store.register.families { <FamilyCard family={each_family}/> }
     </ul>

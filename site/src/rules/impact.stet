@@ -1,0 +1,54 @@
+// What a change would do to the families' languages, for showing before it's made.
+import ./answers
+import ./family { Family }
+import ./language { Language }
+import ./register { Claim, Register, newly_failing }
+
+pub data Broken { claim: Claim, family: Text, language: Text, why: Text }
+
+// `lost` has the languages that would go without breaking a claim, since they aren't advertised.
+pub data Impact { broken: List<Broken>, lost: List<Text>, gained: List<Text> }
+
+pub fn impact(before: Register, after: Register) -> Impact {
+  var lost = List<Text>(), gained = List<Text>()
+  for family in after.families {
+    earlier = before.family(family.id) else continue
+    for language in after.languages {
+      was_supported = before.language(language.id) is some(was) and earlier.supports(was)
+      is_supported = family.supports(language)
+
+      // When it's the language that changes, the news is which families are affected.
+      name = if before.languages == after.languages { language.name } else { family.name }
+      if is_supported and not was_supported { gained.push(name) }
+      if was_supported and not is_supported and not family.advertised.has(language.id) {
+        lost.push(name)
+      }
+    }
+  }
+
+  Impact { broken: newly_failing(before, after).map(it => explained(after, it)), lost, gained }
+}
+
+fn explained(register: Register, failing: Claim) -> Broken {
+  family = register.family(failing.family) else panic("a claim names its family")
+  language = register.language(failing.language) else panic("a claim names its language")
+  Broken {
+    claim: failing,
+    family: family.name,
+    language: language.name,
+    why: why_not(family, language),
+  }
+}
+
+// Styles that fall short for the same reason are named together.
+pub fn why_not(family: Family, language: Language) -> Text {
+  var styles_by_reason = Map<Text, List<Text>>()
+  for style in family.styles {
+    if style.is_included and not style.supports(language) {
+      styles_by_reason.get_or_insert(answers.reason(style, language), []).push(style.name)
+    }
+  }
+
+  if styles_by_reason.is_empty() { return "No style is included." }
+  styles_by_reason.map((reason, names) => "{answers.and_list(names)}: {reason}").join(" ")
+}

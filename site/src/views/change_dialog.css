@@ -1,0 +1,18 @@
+.change { width: min(40rem, 100vw - 2rem); max-width: none }
+.change form { max-width: none }
+h2 { margin: 0; overflow-wrap: anywhere }
+
+.preview { display: grid; gap: 0.6rem }
+.preview p { margin: 0 }
+.safe, .broken p { display: flex; gap: 0.4rem; align-items: center }
+.lost, .gained { color: var(--muted-foreground) }
+.broken {
+  padding: 0.75rem 1rem;
+  border-inline-start: 3px solid var(--bad);
+  border-radius: 0 var(--radius) var(--radius) 0;
+  background: color-mix(in srgb, var(--bad) 7%, var(--card));
+}
+.broken ul { max-height: 15rem; margin: 0.3rem 0 0; padding: 0; overflow: auto; list-style: none }
+.broken li { margin: 0; padding-block: 0.3rem }
+.broken span { color: var(--muted-foreground) }
+.broken small { display: block; color: inherit; font-size: 0.875rem }

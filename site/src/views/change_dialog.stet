@@ -1,0 +1,112 @@
+// The dialog that every form is in. It shows what its changes would do, before they're made.
+import icons { Icon }
+import widgets/dialog
+import widgets/toasts
+import ../rules/answers { and_list }
+import ../rules/changes { Change, applied }
+import ../rules/impact { Broken, Impact, impact }
+import ../store
+
+// `changes` is none while the form isn't complete. A click outside does nothing, since it would
+// lose what's been typed.
+pub view ChangeDialog(
+  title: Str,
+  accept: Str,
+  changes: List<Change>?,
+  on.done,
+  on.close,
+  children: view(),
+) {
+  var withdraws = false
+  live outcome = try_out(changes)
+  live broken = if @outcome is :possible(found) { found.broken } else { [] }
+
+  fn submit() {
+    var all = copy (changes else return)
+    if @withdraws {
+      all.extend(@broken.map(it => Change.in_family(it.claim.family, :withdraw(it.claim.language))))
+    }
+
+    store.make(all) catch refusal { return toasts.show(refusal.message(), kind: :error) }
+    on.done()
+    on.close()
+  }
+
+  <dialog.AlertDialog class="change" aria-label={title} on.close={on.close()}>
+    <form on.submit={submit()}>
+      <h2>{title}</h2>
+      children()
+      match @outcome {
+        :incomplete => {}
+        :refused(message) => <p class="alert danger" role="alert">{message}</p>
+        :possible(found) => <Preview impact={found}/>
+      }
+      if not @broken.is_empty() {
+        <label>
+          <input type="checkbox" checked={edit @withdraws}/>
+          if @broken.size == 1 { "Stop advertising it too" } else { "Stop advertising them too" }
+        </label>
+      }
+      <footer>
+        <button type="button" on.click={on.close()}>"Cancel"</button>
+        <button
+          class={if @broken.is_empty() { "primary" } else { "danger" }}
+          disabled={@outcome is not :possible(_)}
+        >
+          if @broken.is_empty() { {accept} } else { "{accept} anyway" }
+        </button>
+      </footer>
+    </form>
+  </dialog.AlertDialog>
+}
+
+type Outcome = incomplete | refused(Text) | possible(Impact)
+
+fn try_out(changes: List<Change>?) -> Outcome {
+  wanted = changes else return :incomplete
+  after = applied(store.register, wanted) catch refusal { return :refused(refusal.message()) }
+  :possible(impact(store.register, after))
+}
+
+pub view Preview(impact: Impact) {
+  <div class="preview" role="status">
+    if impact.broken.is_empty() {
+      <p class="success safe"><Icon name={icons.check}/>"This breaks no advertised claim."</p>
+    } else {
+      <BrokenClaims broken={impact.broken}/>
+    }
+    if not impact.lost.is_empty() {
+      <p class="lost">"Support lost, though not advertised: {and_list(impact.lost)}."</p>
+    }
+    if not impact.gained.is_empty() {
+      <p class="gained">"Support gained: {and_list(impact.gained)}."</p>
+    }
+  </div>
+}
+
+view BrokenClaims(broken: [Broken]) {
+  <div class="broken">
+    <p class="danger">
+      <Icon name={icons.triangle_alert}/>
+      <strong>"{broken.size.with_noun("advertised claim", "advertised claims")} would fail"</strong>
+    </p>
+    <ul tabindex="0" aria-label="Claims that would fail">
+      for item in broken key item.claim {
+        <li><b>{item.language}</b>" " <span>"in {item.family}"</span><small>{item.why}</small></li>
+      }
+    </ul>
+  </div>
+}
+
+// Asks about a change that was made with one click, and turned out to break a claim.
+pub view HeldRequest() {
+  if store.held is some(request) {
+    <ChangeDialog
+      title="{request.title}?"
+      accept="Go ahead"
+      changes={request.changes}
+      on.done={}
+      on.close={store.release()}
+    />
+  }
+}

@@ -1,0 +1,58 @@
+// One family, with a tab for each side of the work on it.
+import icons { Icon }
+import router
+import widgets/dialog
+import widgets/menus
+import ../rules/family { Family }
+import ../store
+import ./family_forms { RenameFamily }
+import ./layout { Layout, NotFound }
+
+pub view FamilyScreen(id: Text) at "/families/{id}" in Layout {
+  if store.register.family(id) is some(family) {
+    <title>{family.name}</title>
+    <Heading key={family.id} family={family}/>
+  } else {
+    <NotFound what="family"/>
+  }
+}
+
+view Heading(family: Family) {
+  var is_renaming = false
+  live supported = store.register.supported_by(family).size
+
+  <header>
+    <hgroup>
+      <h1>{family.name}</h1>
+      <p class="facts">
+        "Supports {@supported} of {store.register.languages.size.with_noun("language", "languages")}"
+        " in {family.included().size.with_noun("included style", "included styles")}"
+      </p>
+    </hgroup>
+    <menus.Menu class="icon" aria-label="More for this family">
+      view label() { <Icon name={icons.ellipsis}/> }
+      <menus.MenuItem on.click={@is_renaming = true}>"Rename…"</menus.MenuItem>
+      <menus.MenuItem on.click={delete_family(family.id, family.name)}>
+        "Delete family…"
+      </menus.MenuItem>
+    </menus.Menu>
+  </header>
+  if @is_renaming {
+    <RenameFamily family={family} on.close={@is_renaming = false}/>
+  }
+}
+
+action delete_family(id: Text, name: Text) {
+  skip if running
+
+  detail = "Its styles, positioning, readers' checks and claims go with it."
+  if await dialog.confirm(
+    "Delete {name}?",
+    detail: detail,
+    accept: "Delete",
+    is_destructive: true,
+  ) {
+    store.request("Delete {name}", [:remove_family(id)])
+    router.push("/")
+  }
+}
