@@ -57,3 +57,5 @@ h2 { font-size: 1.5rem }
 .letter.loose { color: var(--loose); border-style: dotted }
 
 .tools { --gap: 0.125rem }
+.with-icon { display: inline-flex; gap: 0.4rem; align-items: center }
+.letters { font: 1.15rem var(--serif); word-spacing: 0.1em }

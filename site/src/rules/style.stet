@@ -50,7 +50,12 @@ pub fn Style.lacking(self, language: Language) -> List<Letter> {
   language.letters.filter(letter => not @can_set(letter))
 }
 
-pub type Review = unchecked | approved | rejected | outdated
+pub table Review | label: Str {
+  unchecked      | "Not checked"
+  approved       | "Approved"
+  rejected       | "Turned down"
+  outdated       | "Out of date"
+}
 
 pub fn Style.review(self, language: Language) -> Review {
   check = @checks.get(language.id) else return :unchecked

@@ -5,6 +5,7 @@ import widgets/dialog
 import widgets/menus
 import ../rules/family { Family }
 import ../store
+import ./coverage_tab { CoverageTab }
 import ./family_forms { RenameFamily }
 import ./layout { Layout, NotFound }
 
@@ -12,6 +13,7 @@ pub view FamilyScreen(id: Text) at "/families/{id}" in Layout {
   if store.register.family(id) is some(family) {
     <title>{family.name}</title>
     <Heading key={family.id} family={family}/>
+    <CoverageTab key={family.id} family={family}/>
   } else {
     <NotFound what="family"/>
   }

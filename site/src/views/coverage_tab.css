@@ -1,0 +1,7 @@
+.failing { display: flex; gap: 1rem; align-items: center; justify-content: space-between }
+.failing p { max-width: none; margin: 0 }
+.failing button { flex: none }
+.style-cell { color: var(--tone) }
+.style-cell small { color: var(--muted-foreground) }
+.link { font-weight: 600; color: inherit }
+.answer-dialog { width: min(64rem, 100vw - 2rem); max-width: none }
