@@ -59,3 +59,11 @@ h2 { font-size: 1.5rem }
 .tools { --gap: 0.125rem }
 .with-icon { display: inline-flex; gap: 0.4rem; align-items: center }
 .letters { font: 1.15rem var(--serif); word-spacing: 0.1em }
+
+/* The sentence at the top of a tab, and its buttons. */
+.intro { display: flex; flex-wrap: wrap; gap: 0.75rem 2rem; align-items: center; justify-content: space-between }
+.intro > p { flex: 1 1 20rem; margin: 0; color: var(--muted-foreground) }
+
+.list-field { min-height: 7rem; max-height: 14rem; font: 1.15rem/1.6 var(--serif) }
+.list-field::placeholder { font: 0.9rem/1.6 var(--font-sans) }
+.tally { margin: 0 }

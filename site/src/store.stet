@@ -17,20 +17,23 @@ pub live can_redo = @history.can_redo()
 // `title` is an order, such as "Exclude Italic".
 pub data Request { title: Text, changes: List<Change> }
 
-// A request that would break an advertised claim waits here, while the person is shown which.
+// A request waits here while the person is shown what it would do.
 pub var held: Request? = none
 
+// Makes changes at once, unless they'd break an advertised claim.
 pub fn request(title: Str, changes: [Change]) {
   {
     if newly_failing(@register, applied(@register, changes)).is_empty() {
       make(changes)
     } else {
-      @held = Request { title, changes }
+      hold(title, changes)
     }
   } catch refusal {
     toasts.show(refusal.message(), kind: :error)
   }
 }
+
+pub fn hold(title: Str, changes: [Change]) { @held = Request { title, changes } }
 
 pub fn release() { @held = none }
 

@@ -98,7 +98,7 @@ view BrokenClaims(broken: [Broken]) {
   </div>
 }
 
-// Asks about a change that was made with one click, and turned out to break a claim.
+// Asks about a change that has no form of its own.
 pub view HeldRequest() {
   if store.held is some(request) {
     <ChangeDialog

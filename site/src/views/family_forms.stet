@@ -15,7 +15,7 @@ pub view NewFamily(on.close) {
     title="Add a family"
     accept="Add"
     changes={if @family.name.is_empty() { none } else { [Change.add_family(@family)] }}
-    on.done={router.push("/families/{@id}")}
+    on.done={router.push("/families/{@id}?tab=styles")}
     on.close={on.close()}
   >
     <label>"Name" <input value={edit @name} autofocus/></label>

@@ -3,17 +3,38 @@ import icons { Icon }
 import router
 import widgets/dialog
 import widgets/menus
+import widgets/tabs
 import ../rules/family { Family }
 import ../store
 import ./coverage_tab { CoverageTab }
 import ./family_forms { RenameFamily }
 import ./layout { Layout, NotFound }
+import ./styles_tab { StylesTab }
 
-pub view FamilyScreen(id: Text) at "/families/{id}" in Layout {
+pub table Tab | label: Str {
+  languages   | "Languages"
+  styles      | "Styles"
+}
+
+pub view FamilyScreen(id: Text, edit tab: Tab = :languages) at "/families/{id}" in Layout {
   if store.register.family(id) is some(family) {
     <title>{family.name}</title>
     <Heading key={family.id} family={family}/>
-    <CoverageTab key={family.id} family={family}/>
+    <tabs.Tabs
+      id="family"
+      aria-label="Parts of the family"
+      items={Tab.all}
+      selected={@tab}
+      on.select={@tab = value}
+    >
+      view label(choice) { {choice.label} }
+    </tabs.Tabs>
+    <tabs.Panel id="family" class="stack" key={family.id}>
+      match @tab {
+        :languages => <CoverageTab family={family}/>
+        :styles => <StylesTab family={family}/>
+      }
+    </tabs.Panel>
   } else {
     <NotFound what="family"/>
   }

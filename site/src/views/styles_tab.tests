@@ -1,0 +1,61 @@
+import test_tabs { css, open_tab }
+
+with test_tabs
+
+test "a new family starts with a pasted list" {
+  tab = open_tab("/")
+  tab.click("Add a family")
+  tab.type("Name", "Quill")
+  tab.click("Add")
+  tab.click("Add a style")
+  expect tab.value("Name") == "Regular" and tab.is_disabled("Add")
+  tab.type("Character list", "U+0041-005A U+0061-007A Adieresis")
+  expect tab.has_text(css("dialog .alert"), "“Adieresis” looks like a glyph's name.")
+    and tab.is_disabled("Add")
+  tab.type("Character list", "U+0041-005A U+0061-007A ÄÖÜäöüß")
+  expect tab.texts(css(".gained")) == ["Support gained: English, German and Swahili."]
+  tab.click("Add")
+  expect tab.texts(css(".figures")) == ["59 characters, 3 languages"]
+  expect tab.texts(css(".facts")) == ["Supports 3 of 64 languages in 1 included style"]
+}
+
+test "pasting over a list shows what it adds, deletes and breaks, and Cancel keeps the old one" {
+  tab = open_tab("/families/fable?tab=styles")
+  tab.click("Edit Black")
+  expect tab.texts(css(".tally")) == ["206 characters: 0 added, 0 deleted"]
+  tab.type("Character list", tab.value("Character list").replace("ß", "ő Ő ű Ű"))
+  expect tab.texts(css(".tally")) == ["209 characters: 4 added, 1 deleted"]
+  expect tab.texts(css(".broken li")) == ["German in Fable Display Black: Missing ß."]
+  expect tab.texts(css(".gained")) == ["Support gained: Hungarian."]
+  tab.click("Cancel")
+  expect tab.is_disabled("Undo")
+  tab.click("Edit Black")
+  expect tab.texts(css(".tally")) == ["206 characters: 0 added, 0 deleted"]
+  tab.click("Save")
+  expect tab.is_disabled("Undo")
+}
+
+test "including an unfinished style previews the claims that it would break" {
+  tab = open_tab("/families/halden?tab=styles")
+  tab.click("Include Bold Italic")
+  expect tab.is_visible("19 advertised claims would fail")
+  tab.press("escape")
+  expect not tab.is_checked("Include Bold Italic")
+  tab.click("Include Bold Italic")
+  tab.click("Stop advertising them too")
+  tab.click("Go ahead anyway")
+  expect tab.texts(css(".facts")) == ["Supports 19 of 64 languages in 4 included styles"]
+  tab.click("Coverage Register")
+  expect tab.texts(css(".claims"))[0] == "Wrongly advertised: Romanian"
+}
+
+test "deleting the weakest style gains languages, and leaving out the last loses them all" {
+  tab = open_tab("/families/halden?tab=styles")
+  tab.click("Delete Italic")
+  expect tab.texts(css(".gained")) == ["Support gained: Romanian."]
+  tab.click("Go ahead")
+  expect tab.texts(css(".styles h3")) == ["Regular", "Bold", "Bold Italic"]
+  tab.visit("/families/fable?tab=styles")
+  tab.click("Include Black")
+  expect tab.is_visible("19 advertised claims would fail")
+}
