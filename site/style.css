@@ -62,8 +62,21 @@ h2 { font-size: 1.5rem }
 
 /* The sentence at the top of a tab, and its buttons. */
 .intro { display: flex; flex-wrap: wrap; gap: 0.75rem 2rem; align-items: center; justify-content: space-between }
+.intro > select { width: auto }
 .intro > p { flex: 1 1 20rem; margin: 0; color: var(--muted-foreground) }
 
 .list-field { min-height: 7rem; max-height: 14rem; font: 1.15rem/1.6 var(--serif) }
 .list-field::placeholder { font: 0.9rem/1.6 var(--font-sans) }
 .tally { margin: 0 }
+
+/* Something to work on, beside a panel that stays in view and shows the consequences. */
+.workbench { display: grid; grid-template-columns: minmax(0, 1fr) 22rem; gap: 2rem; align-items: start }
+.workbench > aside { position: sticky; top: 4.5rem; max-height: calc(100dvh - 5.5rem); overflow: auto }
+.workbench > aside > :is(h2, h3, p) { margin: 0 }
+.workbench > aside h3 { font-size: 1.2rem }
+
+@media (width < 56rem) {
+  .workbench { grid-template-columns: minmax(0, 1fr) }
+  .workbench > aside { top: auto; bottom: 4.5rem; max-height: 45dvh; box-shadow: 0 0 1.5rem #0003 }
+  .workbench > aside.idle { position: static; order: -1; box-shadow: none }
+}

@@ -1,7 +1,6 @@
 // Puts a verdict into the words that a customer is told.
 import ./family { Family, Standing, style_standing }
 import ./language { Language }
-import ./letters { Letter }
 import ./lists
 import ./style { Style }
 
@@ -71,7 +70,7 @@ pub fn reply(family: Family, language: Language) -> Text {
   lines.join("\n")
 }
 
-pub fn spelled_out(letters: [Letter]) -> Text {
+pub fn spelled_out(letters: [Text]) -> Text {
   if letters.size <= most_letters_named { return lists.write(letters) }
   "{lists.write(letters[..most_letters_named])} and {letters.size - most_letters_named} more"
 }

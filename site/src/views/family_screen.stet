@@ -6,6 +6,7 @@ import widgets/menus
 import widgets/tabs
 import ../rules/family { Family }
 import ../store
+import ./characters_tab { CharactersTab }
 import ./coverage_tab { CoverageTab }
 import ./family_forms { RenameFamily }
 import ./layout { Layout, NotFound }
@@ -14,6 +15,7 @@ import ./styles_tab { StylesTab }
 pub table Tab | label: Str {
   languages   | "Languages"
   styles      | "Styles"
+  characters  | "Characters"
 }
 
 pub view FamilyScreen(id: Text, edit tab: Tab = :languages) at "/families/{id}" in Layout {
@@ -33,6 +35,7 @@ pub view FamilyScreen(id: Text, edit tab: Tab = :languages) at "/families/{id}" 
       match @tab {
         :languages => <CoverageTab family={family}/>
         :styles => <StylesTab family={family}/>
+        :characters => <CharactersTab family={family}/>
       }
     </tabs.Panel>
   } else {

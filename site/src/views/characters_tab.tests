@@ -1,0 +1,68 @@
+import test_tabs { css, open_tab }
+
+with test_tabs
+
+test "the grid has every character, and marks those that only some styles have" {
+  tab = open_tab("/families/halden?tab=characters")
+  expect tab.count(css(".cell")) == 359
+  expect tab.texts(css(".cell.partial")) == ["Ș", "ș", "Ț", "ț"]
+  tab.type("Styles shown", "Italic")
+  expect tab.texts(css(".character-count")) == ["355 characters"]
+}
+
+test "picking characters previews the claims that would fail, and deletes nothing" {
+  tab = open_tab("/families/fable?tab=characters")
+  tab.click("€ U+20AC")
+  expect tab.is_visible("This breaks no advertised claim.")
+  tab.click("ø U+00F8")
+  expect tab.texts(css(".broken b")) == ["Danish", "Faroese", "Norwegian"]
+  tab.click("ø U+00F8")
+  expect tab.count(css(".broken")) == 0
+  tab.click("Keep them")
+  expect tab.count(css(".cell[aria-pressed=true]")) == 0 and tab.is_disabled("Undo")
+}
+
+test "a deletion from one style breaks the family's claims, until it's undone" {
+  tab = open_tab("/families/halden?tab=characters")
+  tab.type("Styles shown", "Bold")
+  tab.click("ł U+0142")
+  tab.click("Delete")
+  expect tab.texts(css("dialog .broken li")) == ["Polish in Halden Text Bold: Missing ł."]
+  tab.click("Go ahead anyway")
+  expect tab.texts(css(".facts")) == ["Supports 37 of 64 languages in 3 included styles"]
+  tab.type("Styles shown", "Every included style")
+  expect tab.texts(css(".cell.partial")) == ["ł", "Ș", "ș", "Ț", "ț"]
+  tab.click("Undo")
+  expect tab.texts(css(".facts")) == ["Supports 38 of 64 languages in 3 included styles"]
+  expect tab.count(css(".cell[aria-pressed=true]")) == 0
+}
+
+test "deleting an accent breaks the languages whose combinations use it" {
+  tab = open_tab("/families/halden?tab=characters")
+  tab.click("Cut all of Separate accents")
+  expect tab.texts(css(".broken li"))
+    == ["Dutch in Halden Text Regular, Italic and Bold: Missing j́ J́."]
+}
+
+test "added characters go to each style that's shown" {
+  tab = open_tab("/families/halden?tab=characters")
+  tab.click("Add characters")
+  tab.type("New characters", "ʻ")
+  expect tab.texts(css(".gained")) == ["Support gained: Hawaiian, Samoan and Tongan."]
+  tab.click("Add")
+  expect tab.texts(css(".facts")) == ["Supports 41 of 64 languages in 3 included styles"]
+  tab.type("Styles shown", "Bold Italic")
+  expect tab.texts(css(".character-count")) == ["206 characters"]
+}
+
+test "a huge group is drawn a part at a time, and cut whole" {
+  tab = open_tab("/families/fable?tab=characters")
+  tab.click("Add characters")
+  tab.type("New characters", "U+4E00-51E7")
+  tab.click("Add")
+  expect tab.count(css(".cell")) == 206 + 300
+  tab.click("Show more of Han")
+  expect tab.count(css(".cell")) == 206 + 600
+  tab.click("Cut all of Han")
+  expect tab.is_visible("Delete 1,000 characters from every included style?")
+}
