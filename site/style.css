@@ -58,6 +58,7 @@ h2 { font-size: 1.5rem }
 
 .tools { --gap: 0.125rem }
 .with-icon { display: inline-flex; gap: 0.4rem; align-items: center }
+.large-letter { font: 1.7rem/1.3 var(--serif) }
 .letters { font: 1.15rem var(--serif); word-spacing: 0.1em }
 
 /* The sentence at the top of a tab, and its buttons. */

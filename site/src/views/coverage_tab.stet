@@ -13,6 +13,7 @@ import ../store
 import ./answer { Answer }
 import ./clipboard
 import ./parts { StandingIcon }
+import ./style_columns
 
 const most_letters_in_cell = 6
 
@@ -50,7 +51,7 @@ pub view CoverageTab(family: Family) {
           on.change={set_advertised(family, row.id, row.name, checked)}
         />
         else => {
-          style = family.styles.first_where(it => "style:{it.id}" == field) else return
+          style = style_columns.style_in(family, field) else return
           language = store.register.language(row.id) else return
           <StyleCell style={style} language={language}/>
         }
@@ -72,16 +73,11 @@ pub view CoverageTab(family: Family) {
 
 fn columns(family: Family) -> List<data_table.Column> {
   standings = Standing.all.map(it => FilterOption { value: it.name, label: it.label })
-  var all: List<data_table.Column> = [
+  [
     data_table.column("name", "Language"),
     data_table.column("is_advertised", "Advertised", filter: true),
     data_table.column("standing", "Whole family", options: standings),
-  ]
-  for style in family.included() {
-    all.push(data_table.column("style:{style.id}", style.name, has_data: false))
-  }
-
-  all
+  ] + style_columns.for_each(family.included())
 }
 
 fn set_advertised(family: Family, id: Str, name: Str, is_advertised: Bool) {

@@ -6,6 +6,7 @@ import widgets/menus
 import widgets/tabs
 import ../rules/family { Family }
 import ../store
+import ./accents_tab { AccentsTab }
 import ./characters_tab { CharactersTab }
 import ./coverage_tab { CoverageTab }
 import ./family_forms { RenameFamily }
@@ -16,6 +17,7 @@ pub table Tab | label: Str {
   languages   | "Languages"
   styles      | "Styles"
   characters  | "Characters"
+  accents     | "Accents"
 }
 
 pub view FamilyScreen(id: Text, edit tab: Tab = :languages) at "/families/{id}" in Layout {
@@ -36,6 +38,7 @@ pub view FamilyScreen(id: Text, edit tab: Tab = :languages) at "/families/{id}" 
         :languages => <CoverageTab family={family}/>
         :styles => <StylesTab family={family}/>
         :characters => <CharactersTab family={family}/>
+        :accents => <AccentsTab family={family}/>
       }
     </tabs.Panel>
   } else {

@@ -1,0 +1,37 @@
+// Finds the letters for which a family has accents to position.
+import ./family { Family }
+import ./language { Language }
+import ./letters { Letter, Parts }
+import ./style { Style }
+
+pub data Combination { letter: Letter, parts: Parts, needed_by: List<Text> }
+
+pub type Progress = positioned | loose | has_character | lacks_parts
+
+pub fn progress(style: Style, letter: Str) -> Progress {
+  if style.positioned.has(letter) { return :positioned }
+  if style.characters.has(letter) { return :has_character }
+  if style.parts_for(letter) is none { :lacks_parts } else { :loose }
+}
+
+// The letters that a language needs, and that some style builds from parts or could. Those that
+// can't be had in any other way come first.
+pub fn combinations_in(family: Family, languages: [Language]) -> List<Combination> {
+  var needed_by = Map<Letter, List<Text>>()
+  for language in languages {
+    for letter in language.letters { needed_by.get_or_insert(letter, []).push(language.name) }
+  }
+
+  var found = List<Combination>()
+  for letter, names in needed_by {
+    parts = family.styles.filter_map(style => parts_in_use(style, letter)).first() else continue
+    found.push(Combination { letter, parts, needed_by: names })
+  }
+
+  found.sorted_by(it => it.letter.char_count() == 1)
+}
+
+fn parts_in_use(style: Style, letter: Str) -> Parts? {
+  if style.positioned.get(letter) is some(parts) { return parts }
+  if style.characters.has(letter) { none } else { style.parts_for(letter) }
+}
