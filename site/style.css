@@ -4,20 +4,23 @@
 @palette { color: #b8401f; gray: warm; buttons: ink }
 
 :root {
-  --serif: "Iowan Old Style", Charter, "Sitka Text", Cambria, "Noto Serif", "Liberation Serif", serif;
+  --serif: "Iowan Old Style", Charter, "Sitka Text", Cambria, "Noto Serif",
+    "Liberation Serif", "DejaVu Serif", serif;
   --font-heading: var(--serif);
   --radius: 6px;
-  --paper: light-dark(#faf7f0, #171513);
+  --background: light-dark(#faf7f0, #171513);
   --good: light-dark(#2c7050, #72c79c);
   --reader: light-dark(#4a5fb8, #9aabf5);
   --loose: light-dark(#9c6400, #e8b458);
   --bad: light-dark(#b92f1c, #f58d7a);
 }
 
-body { background: var(--paper) }
 h1, h2, h3 { font-family: var(--serif); font-weight: 500; letter-spacing: -0.01em }
 h1 { font-size: 2.25rem }
 h2 { font-size: 1.5rem }
+
+/* Red is kept for what's wrong. */
+input:is([type=checkbox], [type=radio]) { --primary: var(--foreground); --primary-foreground: var(--background) }
 
 .brand { font-family: var(--serif); font-size: 1.15rem }
 .logo {
@@ -27,7 +30,7 @@ h2 { font-size: 1.5rem }
   height: 1.9rem;
   border-radius: 4px;
   background: var(--primary-text);
-  color: var(--paper);
+  color: var(--background);
   font-size: 1.45rem;
   line-height: 1;
 }
@@ -57,14 +60,14 @@ h2 { font-size: 1.5rem }
 .letter.loose { color: var(--loose); border-style: dotted }
 
 .tools { --gap: 0.125rem }
-.with-icon { display: inline-flex; gap: 0.4rem; align-items: center }
-.large-letter { font: 1.7rem/1.3 var(--serif) }
+.with-icon { display: inline-flex; vertical-align: middle; gap: 0.4rem; align-items: center }
+.large-letter { padding-inline: 0.25rem; font: 1.7rem/1.3 var(--serif) }
 .letters { font: 1.15rem var(--serif); word-spacing: 0.1em }
 
 /* The sentence at the top of a tab, and its buttons. */
 .intro { display: flex; flex-wrap: wrap; gap: 0.75rem 2rem; align-items: center; justify-content: space-between }
 .intro > select { width: auto }
-.intro > p { flex: 1 1 20rem; margin: 0; color: var(--muted-foreground) }
+.intro > p { flex: 1 1 20rem; max-width: none; margin: 0; color: var(--muted-foreground) }
 
 .list-field { min-height: 7rem; max-height: 14rem; font: 1.15rem/1.6 var(--serif) }
 .list-field::placeholder { font: 0.9rem/1.6 var(--font-sans) }
@@ -74,6 +77,12 @@ h2 { font-size: 1.5rem }
 .workbench { display: grid; grid-template-columns: minmax(0, 1fr) 22rem; gap: 2rem; align-items: start }
 .workbench > aside { position: sticky; top: 4.5rem; max-height: calc(100dvh - 5.5rem); overflow: auto }
 .workbench > aside > :is(h2, h3, p) { margin: 0 }
+.workbench > aside > footer {
+  position: sticky;
+  bottom: 0;
+  background: var(--card);
+  box-shadow: 0 0 0 0.75rem var(--card), 0 1rem 0 0.75rem var(--card);
+}
 .workbench > aside h3 { font-size: 1.2rem }
 
 @media (width < 56rem) {

@@ -12,7 +12,7 @@ h2 { margin: 0; overflow-wrap: anywhere }
   border-radius: 0 var(--radius) var(--radius) 0;
   background: color-mix(in srgb, var(--bad) 7%, var(--card));
 }
-.broken ul { max-height: 15rem; margin: 0.3rem 0 0; padding: 0; overflow: auto; list-style: none }
+.broken ul { margin: 0.3rem 0 0; padding: 0; list-style: none }
 .broken li { margin: 0; padding-block: 0.3rem }
 .broken span { color: var(--muted-foreground) }
 .broken small { display: block; color: inherit; font-size: 0.875rem }

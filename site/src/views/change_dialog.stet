@@ -90,7 +90,7 @@ view BrokenClaims(broken: [Broken]) {
       <Icon name={icons.triangle_alert}/>
       <strong>"{broken.size.with_noun("advertised claim", "advertised claims")} would fail"</strong>
     </p>
-    <ul tabindex="0" aria-label="Claims that would fail">
+    <ul>
       for item in broken key item.claim {
         <li><b>{item.language}</b>" " <span>"in {item.family}"</span><small>{item.why}</small></li>
       }

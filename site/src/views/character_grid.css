@@ -20,9 +20,9 @@ h3 { margin: 0; font-size: 1.15rem }
 .cell:hover { background: var(--muted) }
 .cell.partial { background-image: linear-gradient(225deg, var(--loose) 0.4rem, transparent 0.4rem) }
 
-/* A cut character is struck through, as on a proof. */
+/* A line through a cut character would turn o into ø, so it's hatched instead. */
 .cell[aria-pressed=true] {
-  color: var(--bad);
-  background: linear-gradient(to top left, transparent 48%, var(--bad) 49% 51%, transparent 52%)
-    color-mix(in srgb, var(--bad) 10%, var(--card));
+  color: color-mix(in srgb, var(--bad) 70%, transparent);
+  background: repeating-linear-gradient(135deg, transparent 0 3px, color-mix(in srgb, var(--bad) 22%, transparent) 3px 5px)
+    var(--card);
 }

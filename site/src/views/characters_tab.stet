@@ -59,10 +59,10 @@ pub view CharactersTab(family: Family) {
         <h3>"{title}?"</h3>
         <p class="letters">{spelled_out(@cut.keys())}</p>
         <DeletionPreview deletion={@deletion}/>
-        <div class="row">
+        <footer class="row">
           <button class="danger" on.click={store.request(title, @deletion)}>"Delete"</button>
           <button class="ghost" on.click={@picked.clear()}>"Keep them"</button>
-        </div>
+        </footer>
       }
     </aside>
   </div>

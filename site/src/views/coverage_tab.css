@@ -2,6 +2,6 @@
 .failing p { max-width: none; margin: 0 }
 .failing button { flex: none }
 .style-cell { color: var(--tone) }
-.style-cell small { color: var(--muted-foreground) }
+.style-cell small { display: inline; color: var(--muted-foreground) }
 .link { font-weight: 600; color: inherit }
 .answer-dialog { width: min(64rem, 100vw - 2rem); max-width: none }
