@@ -11,6 +11,7 @@ import ./characters_tab { CharactersTab }
 import ./coverage_tab { CoverageTab }
 import ./family_forms { RenameFamily }
 import ./layout { Layout, NotFound }
+import ./readers_tab { ReadersTab }
 import ./styles_tab { StylesTab }
 
 pub table Tab | label: Str {
@@ -18,6 +19,7 @@ pub table Tab | label: Str {
   styles      | "Styles"
   characters  | "Characters"
   accents     | "Accents"
+  readers     | "Readers"
 }
 
 pub view FamilyScreen(id: Text, edit tab: Tab = :languages) at "/families/{id}" in Layout {
@@ -39,6 +41,7 @@ pub view FamilyScreen(id: Text, edit tab: Tab = :languages) at "/families/{id}" 
         :styles => <StylesTab family={family}/>
         :characters => <CharactersTab family={family}/>
         :accents => <AccentsTab family={family}/>
+        :readers => <ReadersTab family={family}/>
       }
     </tabs.Panel>
   } else {

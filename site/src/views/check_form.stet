@@ -1,0 +1,107 @@
+// Records what a native reader said.
+import locale
+import unicode
+import ../rules/answers
+import ../rules/changes { Change, in_style }
+import ../rules/family { Family }
+import ../rules/language { Language }
+import ../rules/style { Report, Style, StyleId }
+import ../store
+import ./change_dialog { ChangeDialog }
+
+pub view CheckForm(family: Family, style: Style, language: Language, on.close) {
+  var today = locale.local_date(Clock.now())
+  var reader = ""
+  var date = @today
+
+  // There's no default, so that an approval is never recorded by oversight.
+  var is_approved: Bool? = none
+  var note = ""
+  var style_ids = Set<StyleId>.of([style.id])
+  live ready = family.styles.filter(it => it.covers(language))
+  live is_in_future = @date is some(day) and @today is some(today) and day > today
+
+  fn changes() -> List<Change>? {
+    report = Report {
+      reader: unicode.trim(@reader),
+      date: try @date,
+      is_approved: try @is_approved,
+      note: unicode.trim(@note),
+    }
+
+    checked = @ready.filter(it => @style_ids.has(it.id))
+    if report.reader.is_empty() or checked.is_empty() or @is_in_future { return none }
+    checked.map(it => in_style(family.id, it.id, :record_check(language, report)))
+  }
+
+  fn remove_check() {
+    store.request("Remove the {language.name} check of {style.name}", [
+      in_style(family.id, style.id, :remove_check(language.id)),
+    ])
+    on.close()
+  }
+
+  <ChangeDialog
+    title="Record a reader's check of {language.name}"
+    accept="Record"
+    changes={changes()}
+    on.done={}
+    on.close={on.close()}
+  >
+    if not language.note.is_empty() { <p class="muted">{language.note}</p> }
+    if style.checks.has(language.id) {
+      <div class="intro">
+        <p class="on-record">"{style.name}: {answers.reason(style, language)}"</p>
+        <button type="button" class="small" on.click={remove_check()}>"Remove that check"</button>
+      </div>
+    }
+    <div class="columns" style.--column-width="12rem">
+      <label>"Reader's name" <input value={edit @reader} autofocus/></label>
+      <label>"Date" <input type="date" value={edit @date}/></label>
+    </div>
+    if @is_in_future {
+      <p class="alert danger" role="alert">"That date hasn't come yet."</p>
+    }
+    <fieldset>
+      <legend>"Styles that they read"</legend>
+      <div class="row">
+        for choice in @ready {
+          <label>
+            <input
+              type="checkbox"
+              checked={@style_ids.has(choice.id)}
+              on.change={
+                if checked { @style_ids.add(choice.id) } else { @style_ids.swap_remove(choice.id) }
+              }
+            />
+            {choice.name}
+          </label>
+        }
+      </div>
+    </fieldset>
+    <fieldset>
+      <legend>"Their verdict"</legend>
+      <div class="row">
+        <label>
+          <input
+            type="radio"
+            name="verdict"
+            checked={@is_approved == true}
+            on.change={@is_approved = true}
+          />
+          "It reads well"
+        </label>
+        <label>
+          <input
+            type="radio"
+            name="verdict"
+            checked={@is_approved == false}
+            on.change={@is_approved = false}
+          />
+          "It needs work"
+        </label>
+      </div>
+    </fieldset>
+    <label>"Their comments, if any" <input value={edit @note}/></label>
+  </ChangeDialog>
+}

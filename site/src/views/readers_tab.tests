@@ -1,0 +1,59 @@
+import test_tabs { css, open_tab }
+
+with test_tabs
+
+test "only a style with all the letters can be checked" {
+  tab = open_tab("/families/halden?tab=readers")
+  expect tab.texts(css("tbody td:first-child"))
+    == ["Bulgarian", "Ewe", "Macedonian", "Navajo", "Polish", "Serbian", "Vietnamese", "Yoruba"]
+  expect tab.texts(css("tbody tr:last-child td"))[2..]
+    == ["Approved Bọ́lá Adéyẹmí", "Needs positioning", "Not checked", "Missing characters"]
+}
+
+test "a language is gained when a named reader has approved every style" {
+  tab = open_tab("/families/marlin?tab=readers")
+  tab.click("Macedonian in Regular: Not checked")
+  tab.type("Reader's name", "Ana")
+  expect tab.is_disabled("Record")
+  tab.click("It reads well")
+  expect tab.count(css(".gained")) == 0
+  tab.click(css("dialog label", text: "Italic"))
+  expect tab.texts(css(".gained")) == ["Support gained: Macedonian."]
+  tab.type("Date", "2999-01-01")
+  expect tab.is_visible("That date hasn't come yet.") and tab.is_disabled("Record")
+  tab.type("Date", "2020-02-03")
+  tab.type("Reader's name", " ")
+  expect tab.is_disabled("Record")
+  tab.type("Reader's name", "Ana")
+  tab.click("Record")
+  expect tab.texts(css(".facts")) == ["Supports 43 of 64 languages in 2 included styles"]
+  tab.click("Macedonian in Italic: Approved")
+  expect tab.texts(css(".on-record"))
+    == ["Italic: Has every letter, and Ana approved it on 2020-02-03."]
+}
+
+test "turning a style down, or removing its approval, previews the broken claim" {
+  tab = open_tab("/families/marlin?tab=readers")
+  tab.click("Polish in Italic: Approved")
+  tab.type("Reader's name", "Jan")
+  tab.click("It needs work")
+  expect tab.texts(css(".broken b")) == ["Polish"]
+  tab.click("Remove that check")
+  expect tab.texts(css(".broken small"))
+    == ["Italic: Has every letter, but no native reader has checked it."]
+  tab.click("Go ahead anyway")
+  expect tab.is_visible("Polish in Italic: Not checked")
+}
+
+test "a letter that's deleted and put back needs a new check" {
+  tab = open_tab("/families/marlin?tab=characters")
+  tab.click("ł U+0142")
+  tab.click("Delete")
+  tab.click("Go ahead anyway")
+  tab.click("Add characters")
+  tab.type("New characters", "ł")
+  tab.click("Add")
+  tab.click("Readers")
+  expect tab.is_visible("Polish in Regular: Out of date")
+  expect tab.texts(css(".facts")) == ["Supports 41 of 64 languages in 2 included styles"]
+}
