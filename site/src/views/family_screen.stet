@@ -7,6 +7,7 @@ import widgets/tabs
 import ../rules/family { Family }
 import ../store
 import ./accents_tab { AccentsTab }
+import ./additions_tab { AdditionsTab }
 import ./characters_tab { CharactersTab }
 import ./coverage_tab { CoverageTab }
 import ./family_forms { RenameFamily }
@@ -16,6 +17,7 @@ import ./styles_tab { StylesTab }
 
 pub table Tab | label: Str {
   languages   | "Languages"
+  additions   | "What to add"
   styles      | "Styles"
   characters  | "Characters"
   accents     | "Accents"
@@ -38,6 +40,7 @@ pub view FamilyScreen(id: Text, edit tab: Tab = :languages) at "/families/{id}" 
     <tabs.Panel id="family" class="stack" key={family.id}>
       match @tab {
         :languages => <CoverageTab family={family}/>
+        :additions => <AdditionsTab family={family}/>
         :styles => <StylesTab family={family}/>
         :characters => <CharactersTab family={family}/>
         :accents => <AccentsTab family={family}/>

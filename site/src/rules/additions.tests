@@ -1,0 +1,74 @@
+import ./helpers { acute, family_of, language_with, style_with }
+
+fn described(addition: Addition) -> Text { "{addition.work.verb} {addition.letters().join(" ")}" }
+
+test "a letter and its capital are one addition, in just the styles that lack them" {
+  family = family_of([style_with("a Ș"), style_with("a", name: "Italic")])
+  found = shortfall(family, [language_with("a ș Ș")])
+  expect found.additions.map(it => described(it)) == ["Draw ș Ș"]
+  expect found.additions[0].jobs.keys() == [("Regular", "ș"), ("Italic", "ș"), ("Italic", "Ș")]
+}
+
+test "a combination needs its missing parts drawn, and then positioning" {
+  yoruba = [language_with("ẹ{acute}")]
+  expect shortfall(family_of([style_with("e")]), yoruba).additions.map(it => described(it))
+    == ["Draw ẹ", "Draw {acute}", "Position ẹ{acute}"]
+  expect shortfall(family_of([style_with("e \u{323}")]), yoruba).additions.map(it => described(it))
+    == ["Draw {acute}", "Position ẹ{acute}"]
+  expect shortfall(family_of([style_with("ẹ {acute}")]), yoruba).additions.map(it => described(it))
+    == ["Position ẹ{acute}"]
+}
+
+test "the ranking goes by what's unlocked, then by what's readied, then by what's brought nearer" {
+  languages: List<Language> = [
+    language_with("x y z", name: "Far"),
+    language_with("p z", name: "Near"),
+    language_with("r", name: "Read", needs_reader: true),
+    language_with("r", name: "Read too", needs_reader: true),
+    language_with("b", name: "One"),
+    language_with("c", name: "Two"),
+    language_with("a c", name: "Three"),
+  ]
+
+  ranking = shortfall(family_of([style_with("a")]), languages).ranking()
+  expect ranking.map(it => it.addition.letters()[0]) == ["c", "b", "r", "z", "p", "x", "y"]
+  expect ranking[0].unlocks == ["Two", "Three"]
+  expect ranking[2].unlocks.is_empty() and ranking[2].readies == ["Read", "Read too"]
+  expect ranking[3].helps == [("Near", 1), ("Far", 2)]
+}
+
+const pieces = ["e", "E", "é", "ẹ", "ɛ", "\u{301}", "\u{323}"]
+const wanted = ["e", "E", "é", "É", "ẹ", "ẹ\u{301}", "Ẹ\u{301}", "ɛ\u{301}"]
+
+fn picked(choices: [Str], bits: u8) -> Text {
+  var list = ""
+  for at, choice in choices {
+    if (bits >> at) & 1 == 1 { list.add("{choice} ") }
+  }
+
+  list
+}
+
+test "the ranking's promises come true, and a gap's additions close it" (
+  regular: u8,
+  italic: u8,
+  alphabets: [u8; 4],
+) {
+  family = family_of([
+    style_with(picked(pieces, regular)),
+    style_with(picked(pieces, italic), name: "Italic"),
+  ])
+  languages = alphabets
+    .filter(bits => bits > 0)
+    .map(bits => language_with(picked(wanted, bits), name: "{bits}"))
+  found = shortfall(family, languages)
+  for gap in found.gaps {
+    expect with_additions(family, gap.needs.map(at => found.additions[at])).supports(gap.language)
+  }
+
+  for entry in found.ranking() {
+    after = with_additions(family, [entry.addition])
+    expect entry.unlocks
+      == languages.filter(it => after.supports(it) and not family.supports(it)).map(it => it.name)
+  }
+}
