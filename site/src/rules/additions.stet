@@ -1,9 +1,9 @@
 // The work that stands between a family and the languages that it doesn't cover.
 import unicode
-import ./family { Family }
+import ./family { Family, characters_never_replace_a_reader, is_met_by }
 import ./language { Language }
 import ./letters { Character, Letter, characters_of, combinations }
-import ./style { Style, StyleId }
+import ./style { Style, StyleId, meets }
 
 pub table Work | verb: Str {
   draw         | "Draw"
@@ -44,10 +44,11 @@ pub fn shortfall(family: Family, languages: [Language]) -> Shortfall {
 // A letter that has a character of its own is drawn. Any other is built in whichever way needs the
 // fewest new parts.
 fn work_for(style: Style, letter: Letter) -> List<(Work, Letter)> {
-  parts = combinations(letter).min_by(parts => parts.count(part => not style.characters.has(part)))
   if letter.char_count() == 1 { return [(:draw, letter)] }
   var work = List<(Work, Letter)>()
-  for part in parts else characters_of(letter) {
+  ways =
+    combinations(letter).sorted_by(parts => parts.count(part => not style.characters.has(part)))
+  for part in ways.first() else characters_of(letter) {
     if not style.characters.has(part) { work.push((:draw, part)) }
   }
 
@@ -59,21 +60,38 @@ fn work_for(style: Style, letter: Letter) -> List<(Work, Letter)> {
 pub fn with_additions(family: Family, additions: [Addition]) -> Family {
   claim result.styles.size == family.styles.size
   claim every at, style in family.styles {
-    result.styles[at].checks == style.checks and result.styles[at].is_included == style.is_included
+    identical(result.styles[at].checks, style.checks)
+      and result.styles[at].is_included == style.is_included
   }
 
-  Family { ..family, styles: family.styles.map(style => completed(style, additions)) }
+  Family { ..copy family, styles: family.styles.map(style => completed(style, additions)) }
+}
+
+pub proof fn additions_never_replace_a_reader(before: Family, after: Family, language: Language) {
+  require language.needs_reader and after.styles.size == before.styles.size
+  require every at, style in before.styles {
+    identical(after.styles[at].checks, style.checks)
+      and after.styles[at].is_included == style.is_included
+  }
+
+  claim is_met_by(after, language) == is_met_by(before, language)
+
+  prove every at, style in before.styles {
+    meets(after.styles[at], language) == meets(style, language)
+  } by {
+    characters_never_replace_a_reader(style, after.styles[at], language)
+  }
 }
 
 fn completed(take style: Style, additions: [Addition]) -> Style {
-  claim result.checks == old style.checks and result.is_included == old style.is_included
+  claim identical(result.checks, old style.checks) and result.is_included == old style.is_included
 
   style.add(Set.of(jobs_in(style.id, :draw, additions).filter_map(letter => Character.of(letter))))
   for letter in jobs_in(style.id, :position, additions) { style.position(letter) }
   style
 }
 
-fn jobs_in(style_id: Str, work: Work, additions: [Addition]) -> List<Letter> {
+pub fn jobs_in(style_id: Str, work: Work, additions: [Addition]) -> List<Letter> {
   additions
     .filter(addition => addition.work == work)
     .flat_map(addition => addition.jobs.filter_map(job => if job.0 == style_id {

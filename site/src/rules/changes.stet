@@ -1,6 +1,7 @@
 // Everything that staff can do to the register. A change is a plain value, so the page can try it
 // on a copy, and show what it would break, before making it.
 import unicode
+import ./additions { Addition, with_additions }
 import ./family { Family, FamilyId }
 import ./language { Language, LanguageId }
 import ./letters { Character, Letter }
@@ -20,6 +21,7 @@ pub type FamilyChange =
   | withdraw(LanguageId)
   | add_style(Style)
   | remove_style(StyleId)
+  | make_additions(List<Addition>)
   | in_style(StyleId, StyleChange)
 
 pub type StyleChange =
@@ -103,6 +105,7 @@ fn change_family(edit family: Family, change: FamilyChange) {
       family.styles.push(style)
     }
     :remove_style(id) => family.styles.retain(it => it.id != id)
+    :make_additions(additions) => family = with_additions(family, additions)
     :in_style(id, style_change) => {
       at = family.styles.find_where(it => it.id == id) else fail Refusal.gone
       if style_change is :rename(name) {

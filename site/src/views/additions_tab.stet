@@ -6,12 +6,15 @@ import ../rules/answers { and_list }
 import ../rules/family { Family }
 import ../rules/letters { first_char }
 import ../rules/lists
+import ../rules/plans { best_plans }
 import ../store
+import ./planner { Planner }
 
 const most_helped_named = 3
 
 pub view AdditionsTab(family: Family) {
   live short = shortfall(family, store.register.languages)
+  live plans = best_plans(family, @short)
 
   if family.included().is_empty() {
     <p class="empty">"Include a style, and this will show what to add to it."</p>
@@ -20,6 +23,7 @@ pub view AdditionsTab(family: Family) {
       "There's nothing to add. This family has the letters for every language in the register."
     </p>
   } else {
+    <Planner family={family} plans={@plans}/>
     <h2>"Everything that's missing, ranked"</h2>
     <Ranking family={family} ranking={@short.ranking()}/>
   }

@@ -9,7 +9,7 @@ import ../rules/style { Style }
 import ./change_dialog { ChangeDialog }
 import ./list_field { ListField, read_list }
 
-pub view StyleForm(family: Family, style: Style?, on.close) {
+pub view StyleForm(family: Family, style: read Style?, on.close) {
   var new_id = page.uuid()
   var name = copy (style?.name else if family.styles.is_empty() { "Regular" } else { "" })
   var text = if style is some(saved) { lists.write(saved.characters.keys().sorted()) } else { "" }
@@ -47,7 +47,7 @@ pub view StyleForm(family: Family, style: Style?, on.close) {
   </ChangeDialog>
 }
 
-fn tally(characters: Set<Character>, style: Style?) -> Text {
+fn tally(characters: Set<Character>, style: read Style?) -> Text {
   total = characters.size.with_noun("character", "characters")
   saved = style else return total
   added = characters.difference(saved.characters).size

@@ -1,0 +1,42 @@
+import test_tabs { css, open_tab }
+
+with test_tabs
+
+// By hand: ʻ gives three, ə one and ʼ one more. After those, ș ț give one for two additions, and
+// ɓ ɗ ƴ ƙ two for four.
+test "the chart has the most that each number of additions can unlock" {
+  tab = open_tab("/families/halden?tab=additions")
+  expect tab.texts(css(".gain"))[..9] == ["+3", "+4", "+5", "+5", "+6", "+6", "+7", "+7", "+8"]
+  tab.click("With 5: unlock 6")
+  expect tab.texts(css(".plan h2")) == ["5 additions would unlock 6 languages"]
+  expect tab.texts(css(".sorts span")) == ["ə Ə", "ʼ", "ʻ", "ș Ș", "ț Ț"]
+  expect tab.texts(css(".unlocks li"))
+    == ["Azerbaijani", "Hawaiian", "Romanian", "Samoan", "Tongan", "Uzbek"]
+  tab.click("Copy the work list")
+  expect tab.copied() == "Regular: Draw ə Ə ʼ ʻ\nItalic: Draw ə Ə ʼ ʻ ș Ș ț Ț\nBold: Draw ə Ə ʼ ʻ"
+}
+
+test "recording a plan gives just the languages that it promised" {
+  tab = open_tab("/families/marlin?tab=additions")
+  tab.click("With 3: unlock 6")
+  promised: List<Text> = ["Azerbaijani", "Dutch", "Hawaiian", "Samoan", "Tongan", "Uzbek"]
+  expect tab.texts(css(".unlocks li")) == promised
+  expect tab.texts(css(".sorts li")) == ["ə Ə Draw", "j́ J́ Position", "ʻ Draw"]
+  tab.click("Record as done…")
+  tab.click("Go ahead")
+  expect tab.texts(css(".facts")) == ["Supports 48 of 64 languages in 2 included styles"]
+  expect not tab.texts(css(".unlocks li")).any(name => promised.has(name))
+}
+
+test "a plan that completes a checked language's letters doesn't count it as unlocked" {
+  tab = open_tab("/families/marlin?tab=characters")
+  tab.click("ł U+0142")
+  tab.click("Delete")
+  tab.click("Go ahead anyway")
+  tab.click("What to add")
+  tab.click("With 4: unlock 6")
+  expect tab.texts(css(".readies")) == ["Polish would then need only a native reader."]
+  tab.click("Record as done…")
+  tab.click("Go ahead")
+  expect tab.texts(css(".facts")) == ["Supports 47 of 64 languages in 2 included styles"]
+}
