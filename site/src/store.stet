@@ -43,6 +43,11 @@ pub fn make(changes: [Change]) {
   if before != @register { @history.record(before) }
 }
 
+pub fn refusal_of(changes: [Change]) -> Text? {
+  _ = applied(@register, changes) catch refusal { return refusal.message() }
+  none
+}
+
 pub fn undo_step() {
   var shown = copy @register
   if @history.undo(edit shown) { @slot.set(shown) }

@@ -27,6 +27,12 @@ pub fn Family.characters(self) -> Set<Character> {
   all
 }
 
+// The characters that some included styles have, and others don't.
+pub fn Family.partial_characters(self) -> Set<Character> {
+  @characters()
+    .filter(it => @styles.any(style => style.is_included and not style.characters.has(it)))
+}
+
 // A family with nothing in it supports nothing, although "every style" would be true of it.
 pub spec fn is_met_by(family: Family, language: Language) -> Bool {
   (any style in family.styles { style.is_included }) and every style in family.styles {

@@ -19,8 +19,7 @@ pub view CharactersTab(family: Family) {
   live styles: List<Style> = if @chosen is some(style) { [style] } else { family.included() }
   live scope = @chosen?.name else "every included style"
   live characters = @chosen?.characters else family.characters()
-  live partial =
-    @characters.filter(character => not @styles.all(style => style.characters.has(character)))
+  live partial = if @chosen is none { family.partial_characters() } else { Set<Character>() }
   live cut = @picked.intersection(@characters)
   live deletion = @styles.map(style => in_style(family.id, style.id, :remove(@cut)))
 

@@ -62,15 +62,21 @@ view Heading(family: Family) {
       <p class="facts">
         "Supports {@supported} of {store.register.languages.size.with_noun("language", "languages")}"
         " in {family.included().size.with_noun("included style", "included styles")}"
+        if family.cut_from is some(source) { ". Cut from {source}" }
       </p>
     </hgroup>
-    <menus.Menu class="icon" aria-label="More for this family">
-      view label() { <Icon name={icons.ellipsis}/> }
-      <menus.MenuItem on.click={@is_renaming = true}>"Rename…"</menus.MenuItem>
-      <menus.MenuItem on.click={delete_family(family.id, family.name)}>
-        "Delete family…"
-      </menus.MenuItem>
-    </menus.Menu>
+    <div class="row">
+      <a class="button" href="/families/{family.id}/edition">
+        <Icon name={icons.scissors}/>"Cut a smaller edition"
+      </a>
+      <menus.Menu class="icon" aria-label="More for this family">
+        view label() { <Icon name={icons.ellipsis}/> }
+        <menus.MenuItem on.click={@is_renaming = true}>"Rename…"</menus.MenuItem>
+        <menus.MenuItem on.click={delete_family(family.id, family.name)}>
+          "Delete family…"
+        </menus.MenuItem>
+      </menus.Menu>
+    </div>
   </header>
   if @is_renaming {
     <RenameFamily family={family} on.close={@is_renaming = false}/>
