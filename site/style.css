@@ -60,6 +60,7 @@ input:is([type=checkbox], [type=radio]) { --primary: var(--foreground); --primar
 .letter.loose { color: var(--loose); border-style: dotted }
 
 .tools { --gap: 0.125rem }
+.link.name { color: inherit; font-weight: 600; text-decoration-color: var(--input) }
 .with-icon { display: inline-flex; vertical-align: middle; gap: 0.4rem; align-items: center }
 .large-letter { padding-inline: 0.25rem; font: 1.7rem/1.3 var(--serif) }
 .letters { font: 1.15rem var(--serif); word-spacing: 0.1em }

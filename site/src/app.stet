@@ -3,6 +3,7 @@
 import calls { CallError }
 import ./views/edition_screen
 import ./views/family_screen
+import ./views/languages_screen
 import ./views/layout { Layout, NotFound }
 import ./views/overview
 

@@ -3,5 +3,4 @@
 .failing button { flex: none }
 .style-cell { color: var(--tone) }
 .style-cell small { display: inline; color: var(--muted-foreground) }
-.link { font-weight: 600; color: inherit }
 .answer-dialog { width: min(64rem, 100vw - 2rem); max-width: none }

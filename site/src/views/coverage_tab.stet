@@ -40,7 +40,7 @@ pub view CoverageTab(family: Family) {
     view buttons() { <ListButtons family={family}/> }
     view cell(row, field) {
       match field {
-        "name" => <button class="link" on.click={@opened_id = copy row.id}>{row.name}</button>
+        "name" => <button class="link name" on.click={@opened_id = copy row.id}>{row.name}</button>
         "standing" => <span class="with-icon">
           <StandingIcon standing={row.standing}/>{row.standing.label}
         </span>

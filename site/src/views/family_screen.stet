@@ -16,7 +16,7 @@ import ./readers_tab { ReadersTab }
 import ./styles_tab { StylesTab }
 
 pub table Tab | label: Str {
-  languages   | "Languages"
+  coverage    | "Coverage"
   additions   | "What to add"
   styles      | "Styles"
   characters  | "Characters"
@@ -24,7 +24,7 @@ pub table Tab | label: Str {
   readers     | "Readers"
 }
 
-pub view FamilyScreen(id: Text, edit tab: Tab = :languages) at "/families/{id}" in Layout {
+pub view FamilyScreen(id: Text, edit tab: Tab = :coverage) at "/families/{id}" in Layout {
   if store.register.family(id) is some(family) {
     <title>{family.name}</title>
     <Heading key={family.id} family={family}/>
@@ -39,7 +39,7 @@ pub view FamilyScreen(id: Text, edit tab: Tab = :languages) at "/families/{id}" 
     </tabs.Tabs>
     <tabs.Panel id="family" class="stack" key={family.id}>
       match @tab {
-        :languages => <CoverageTab family={family}/>
+        :coverage => <CoverageTab family={family}/>
         :additions => <AdditionsTab family={family}/>
         :styles => <StylesTab family={family}/>
         :characters => <CharactersTab family={family}/>

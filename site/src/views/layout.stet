@@ -30,8 +30,12 @@ pub view Layout(children: view()) {
         <span class="logo" aria-hidden="true">"ő"</span>"Coverage Register"
       </a>
       <nav>
-        <a href="/" aria-current={if router.segments().is_empty() { "page" }}>
-          "Families"
+        is_on_languages = router.segments().first() == "languages"
+        <a href="/" aria-current={if not is_on_languages { "page" }}>
+          <Icon name={icons.library}/>"Families"
+        </a>
+        <a href="/languages" aria-current={if is_on_languages { "page" }}>
+          <Icon name={icons.languages}/>"Languages"
         </a>
       </nav>
       <Tools/>

@@ -1,0 +1,87 @@
+// Adds a language, or changes what one needs.
+import page
+import unicode
+import ../rules/answers { spelled_out }
+import ../rules/changes { Change }
+import ../rules/language { Language }
+import ../rules/letters { Letter, with_capitals }
+import ../rules/lists
+import ./change_dialog { ChangeDialog }
+import ./list_field { ListField }
+
+pub view LanguageForm(language: read Language?, on.close) {
+  var id = copy (language?.id else page.uuid())
+  var name = copy (language?.name else "")
+  var text = if language is some(saved) { lists.write(saved.letters) } else { "" }
+  var needs_reader = language?.needs_reader else false
+  var note = copy (language?.note else "")
+  live reading = read_letters(@text)
+  live letters = @reading.0
+  live combined = @letters.filter(letter => letter.char_count() > 1)
+  live capitals_left_out = with_capitals(@letters).size - @letters.size
+
+  fn changes() -> List<Change>? {
+    if @letters.is_empty() or (language is none and @name.is_blank()) { return none }
+    [
+      Change.save_language(Language {
+        id: @id,
+        name: unicode.trim(@name),
+        letters: @letters,
+        needs_reader: @needs_reader,
+        note: unicode.trim(@note),
+      }),
+    ]
+  }
+
+  <ChangeDialog
+    title={if language is some(saved) { "Edit {saved.name}" } else { "Add a language" }}
+    accept={if language is none { "Add" } else { "Save" }}
+    changes={changes()}
+    on.done={}
+    on.close={on.close()}
+  >
+    <label>"Name" <input value={edit @name} autofocus/></label>
+    <ListField
+      label="Letters that it needs"
+      text={edit @text}
+      problem={@reading.1}
+      placeholder="a b c ç, or codes. Type a combination as it's written, as in ɛ́"
+    />
+    <div class="intro">
+      <p class="tally">
+        {@letters.size.with_noun("letter", "letters")}
+        if not @combined.is_empty() { ". These have to be positioned: {spelled_out(@combined)}" }
+      </p>
+      <div class="row">
+        if not @letters.has("a") {
+          <button type="button" class="small" on.click={@text = "{a_to_z} {@text}"}>
+            "Add a–z"
+          </button>
+        }
+        if @capitals_left_out > 0 {
+          <button
+            type="button"
+            class="small"
+            on.click={@text = lists.write(with_capitals(@letters))}
+          >
+            "Add {@capitals_left_out.with_noun("capital", "capitals")}"
+          </button>
+        }
+      </div>
+    </div>
+    <label>
+      <input type="checkbox" checked={edit @needs_reader}/>
+      "A native reader has to approve each style"
+    </label>
+    if @needs_reader {
+      <label>"What they should look at" <input value={edit @note}/></label>
+    }
+  </ChangeDialog>
+}
+
+const a_to_z = "a b c d e f g h i j k l m n o p q r s t u v w x y z"
+
+// Returns the letters, or else none of them and what's wrong.
+fn read_letters(text: Str) -> (List<Letter>, Text?) {
+  (lists.read_letters(text) catch problem { return ([], problem.message()) }, none)
+}
