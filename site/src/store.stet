@@ -11,6 +11,7 @@ live slot = storage.slot("register", foundry.register(), on.outside_change: @his
 var history = undo.History<Register>.new(max_steps: 50)
 
 pub live register = @slot.value
+pub live is_unreadable = @slot.is_unreadable
 pub live can_undo = @history.can_undo()
 pub live can_redo = @history.can_redo()
 
@@ -41,6 +42,11 @@ pub fn release() { @held = none }
 pub fn make(changes: [Change]) {
   before = @slot.change(saved => replace(edit saved, applied(saved, changes)))
   if before != @register { @history.record(before) }
+}
+
+pub fn replace_all(replacement: Register) {
+  @history.record(@register)
+  @slot.set(replacement)
 }
 
 pub fn refusal_of(changes: [Change]) -> Text? {

@@ -6,6 +6,7 @@ import widgets/shortcuts { Command }
 import widgets/toasts
 import widgets/tooltips
 import ../store
+import ./backups_dialog { BackupsDialog }
 import ./change_dialog { HeldRequest }
 
 type Shortcut = undo | redo
@@ -40,7 +41,14 @@ pub view Layout(children: view()) {
       </nav>
       <Tools/>
     </header>
-    <main class="flow">children()</main>
+    <main class="flow">
+      if store.is_unreadable {
+        <p class="alert danger unreadable" role="alert">
+          "The register that was saved in this browser can't be read, so this is the sample. Open a backup if you have one."
+        </p>
+      }
+      children()
+    </main>
     <HeldRequest/>
     <dialog.ConfirmDialog/>
     <toasts.ToastList/>
@@ -49,6 +57,8 @@ pub view Layout(children: view()) {
 }
 
 view Tools() {
+  var shows_backups = false
+
   <div class="row tools">
     <button
       class="ghost icon"
@@ -68,7 +78,12 @@ view Tools() {
     >
       <Icon name={icons.redo_2}/>
     </button>
+    <button class="ghost" aria-label="Backups" on.click={@shows_backups = true}>
+      <Icon name={icons.archive}/>
+      <span class="wide-only">"Backups"</span>
+    </button>
   </div>
+  if @shows_backups { <BackupsDialog on.close={@shows_backups = false}/> }
 }
 
 pub view NotFound(what: Str) {

@@ -17,10 +17,13 @@ pub view Overview(edit family: Text = "", edit language: Text = "") at "/" in La
       <button on.click={@is_adding = true}><Icon name={icons.plus}/>"Add a family"</button>
     </header>
     if @is_adding { <NewFamily on.close={@is_adding = false}/> }
+    if store.register.families.is_empty() {
+      <p class="empty">"No families yet. Add one, and paste its styles' character lists."</p>
+    }
     <ul class="family-cards">
       for each_family in store.register.families { <FamilyCard family={each_family}/> }
     </ul>
-    <ul class="legend">
+    <ul class="legend" hidden={store.register.families.is_empty()}>
       for standing in Standing.all {
         <li><span class="dot" data-standing={standing}></span>{standing.label}</li>
       }
