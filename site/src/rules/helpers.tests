@@ -26,3 +26,14 @@ pub fn report(is_approved: Bool = true) -> Report {
 pub fn family_of(styles: [Style], advertised: [Text] = []) -> Family {
   Family { id: "test", name: "Test Sans", styles, advertised: Set.of(advertised) }
 }
+
+// A font file with only a `cmap`, whose one subtable is these 16-bit numbers.
+pub fn font_with(subtable: [u16]) -> List<u8> {
+  var font = concat(["OTTO"])
+  for number in [1, 0, 0, 0] { font.put_be16(u16(number)) }
+  font.extend("cmap")
+  for number in [0, 28, 0] { font.put_be32(u32(number)) }
+  for number in [0, 1, 3, 1, 0, 12] { font.put_be16(u16(number)) }
+  for number in subtable { font.put_be16(number) }
+  font
+}

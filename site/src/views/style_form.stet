@@ -1,8 +1,11 @@
 // Adds a style, or changes one's name and list of characters.
+import icons { Icon }
 import page
 import unicode
+import uploads
 import ../rules/changes { Change, in_style }
 import ../rules/family { Family }
+import ../rules/font_files
 import ../rules/letters { Character }
 import ../rules/lists
 import ../rules/style { Style }
@@ -13,7 +16,18 @@ pub view StyleForm(family: Family, style: read Style?, on.close) {
   var new_id = page.uuid()
   var name = copy (style?.name else if family.styles.is_empty() { "Regular" } else { "" })
   var text = if style is some(saved) { lists.write(saved.characters.keys().sorted()) } else { "" }
+  var file_problem: Text? = none
   live reading = read_list(@text)
+
+  action read_font(file: File) {
+    restart if running
+
+    if font_files.characters_in(await Files.read_bytes(file) else []) is some(characters) {
+      (@text, @file_problem) = (lists.write(characters), none)
+    } else {
+      @file_problem = "“{Files.name(file)}” can't be read as a .ttf or .otf font."
+    }
+  }
 
   fn changes() -> List<Change>? {
     :read(characters) = @reading else return none
@@ -43,7 +57,21 @@ pub view StyleForm(family: Family, style: read Style?, on.close) {
       problem={@reading.problem()}
       placeholder="Paste characters, such as A a Á á, or codes, such as U+0020-007E"
     />
-    if @reading is :read(characters) { <p class="muted tally">{tally(characters, style)}</p> }
+    <div class="intro">
+      <p class="tally">
+        if @reading is :read(characters) { {tally(characters, style)} }
+      </p>
+      <uploads.FileButton
+        class="small"
+        accept=".ttf,.otf"
+        multiple={false}
+        on.files={for file in value { read_font(file) }}
+      >
+        <Icon name={icons.file_type}/>
+        "Read it from a font file"
+      </uploads.FileButton>
+    </div>
+    if @file_problem is some(message) { <p class="alert danger" role="alert">{message}</p> }
   </ChangeDialog>
 }
 

@@ -1,4 +1,5 @@
 import test_tabs { css, open_tab }
+import ../rules/helpers { font_with }
 
 with test_tabs
 
@@ -58,4 +59,18 @@ test "deleting the weakest style gains languages, and leaving out the last loses
   tab.visit("/families/fable?tab=styles")
   tab.click("Include Black")
   expect tab.is_visible("19 advertised claims would fail")
+}
+
+test "a list can be read from a font file, and the wrong file leaves it alone" {
+  tab = open_tab("/families/fable?tab=styles")
+  tab.add_file("Fable.otf", "font/otf", font_with([
+    12, 0, 0, 0, 0, 0, 0, 1, 0, 0x41, 0, 0x43, 0, 1,
+  ]))
+  tab.add_file("Fable.woff2", "font/woff2", "wOF2".bytes)
+  tab.click("Add a style")
+  tab.type(css("input[type=file]"), "Fable.otf")
+  expect tab.value("Character list") == "A B C"
+  tab.type(css("input[type=file]"), "Fable.woff2")
+  expect tab.has_text(css("dialog .alert"), "“Fable.woff2” can't be read")
+  expect tab.value("Character list") == "A B C"
 }
