@@ -1,7 +1,7 @@
 @import "stet/look";
 
-/* Paper, ink, and the red of a proofreader's pen. */
-@palette { color: #b8401f; gray: warm; buttons: ink }
+/* Paper and blue-black ink. Red is kept for the logo, and for what's wrong. */
+@palette { color: #23486b; gray: warm; buttons: ink }
 
 :root {
   --serif: "Iowan Old Style", Charter, "Sitka Text", Cambria, "Noto Serif",
@@ -10,7 +10,7 @@
   --radius: 6px;
   --background: light-dark(#faf7f0, #171513);
   --good: light-dark(#2c7050, #72c79c);
-  --reader: light-dark(#4a5fb8, #9aabf5);
+  --reader: light-dark(#6550b5, #b3a5f5);
   --loose: light-dark(#9c6400, #e8b458);
   --bad: light-dark(#b92f1c, #f58d7a);
 }
@@ -18,9 +18,7 @@
 h1, h2, h3 { font-family: var(--serif); font-weight: 500; letter-spacing: -0.01em }
 h1 { font-size: 2.25rem }
 h2 { font-size: 1.5rem }
-
-/* Red is kept for what's wrong. */
-input:is([type=checkbox], [type=radio]) { --primary: var(--foreground); --primary-foreground: var(--background) }
+h3 { font-size: 1.2rem }
 
 .brand { font-family: var(--serif); font-size: 1.15rem }
 .logo {
@@ -29,7 +27,7 @@ input:is([type=checkbox], [type=radio]) { --primary: var(--foreground); --primar
   width: 1.9rem;
   height: 1.9rem;
   border-radius: 4px;
-  background: var(--primary-text);
+  background: var(--bad);
   color: var(--background);
   font-size: 1.45rem;
   line-height: 1;
@@ -59,6 +57,9 @@ input:is([type=checkbox], [type=radio]) { --primary: var(--foreground); --primar
 .letter.missing { color: var(--bad) }
 .letter.loose { color: var(--loose); border-style: dotted }
 
+fieldset > .row { --gap: 0.4rem 1.25rem }
+dialog :is(form, .stack) > :is(p, h2, h3) { max-width: none; margin: 0 }
+
 .tools { --gap: 0.125rem }
 .link.name { color: inherit; font-weight: 600; text-decoration-color: var(--input) }
 .with-icon { display: inline-flex; vertical-align: middle; gap: 0.4rem; align-items: center }
@@ -84,9 +85,9 @@ input:is([type=checkbox], [type=radio]) { --primary: var(--foreground); --primar
   background: var(--card);
   box-shadow: 0 0 0 0.75rem var(--card), 0 1rem 0 0.75rem var(--card);
 }
-.workbench > aside h3 { font-size: 1.2rem }
 
 @media (width < 56rem) {
+  [role=tablist] { flex-wrap: wrap; row-gap: 0 }
   .workbench { grid-template-columns: minmax(0, 1fr) }
   .workbench > aside { top: auto; bottom: 4.5rem; max-height: 45dvh; box-shadow: 0 0 1.5rem #0003 }
   .workbench > aside.idle { position: static; order: -1; box-shadow: none }

@@ -2,7 +2,8 @@
 import unicode
 import ./family { Family, characters_never_replace_a_reader, is_met_by }
 import ./language { Language }
-import ./letters { Character, Letter, characters_of, combinations }
+import ./letters { Character, Letter, characters_of, combinations, first_char }
+import ./lists
 import ./style { Style, StyleId, meets }
 
 pub table Work | verb: Str {
@@ -15,6 +16,12 @@ pub table Work | verb: Str {
 pub data Addition { key id: Text, work: Work, jobs: Set<(StyleId, Letter)> }
 
 pub fn Addition.letters(self) -> List<Letter> { Set.of(@jobs.map(job => job.1)).into_list() }
+
+// The codes tell apart characters that look alike, such as ʼ and ’.
+pub fn Addition.codes(self) -> Text {
+  if @work == :position { return "the accents" }
+  @letters().map(letter => lists.code_of(first_char(letter))).join(" ")
+}
 
 // `needs` has the positions of all the additions that a language is waiting for.
 pub data Gap { language: Language, needs: Set<Int> }

@@ -4,7 +4,6 @@ import extra/data_table { DataTable }
 import ../rules/additions { Addition, Ranked, shortfall }
 import ../rules/answers { and_list }
 import ../rules/family { Family }
-import ../rules/letters { first_char }
 import ../rules/lists
 import ../rules/plans { best_plans }
 import ../store
@@ -25,6 +24,11 @@ pub view AdditionsTab(family: Family) {
   } else {
     <Planner family={family} plans={@plans}/>
     <h2>"Everything that's missing, ranked"</h2>
+    <div class="intro">
+      <p>
+        "A letter that has a character of its own is listed to be drawn. Positioning its parts, under Accents, would count too."
+      </p>
+    </div>
     <Ranking family={family} ranking={@short.ranking()}/>
   }
 }
@@ -92,10 +96,7 @@ fn row_for(family: Family, entry: Ranked, rank: Int) -> Row {
     rank,
     letters: lists.write(addition.letters()),
     work: addition.work.verb,
-    codes: match addition.work {
-      :draw => addition.letters().map(letter => lists.code_of(first_char(letter))).join(" ")
-      :position => "the accents"
-    },
+    codes: addition.codes(),
     unlocks: and_list(entry.unlocks),
     readies: and_list(entry.readies),
     helps: and_list(helps),

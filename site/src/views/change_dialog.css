@@ -16,3 +16,6 @@ h2 { margin: 0; overflow-wrap: anywhere }
 .broken li { margin: 0; padding-block: 0.3rem }
 .broken span { color: var(--muted-foreground) }
 .broken small { display: block; color: inherit; font-size: 0.875rem }
+.names { margin-top: 0.5rem; font-weight: 600 }
+.names span { font-weight: 400 }
+.broken details { margin: 0.5rem 0 0; padding: 0; border: 0 }

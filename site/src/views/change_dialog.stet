@@ -7,6 +7,9 @@ import ../rules/changes { Change, applied }
 import ../rules/impact { Broken, Impact, impact }
 import ../store
 
+// Past this many broken claims, their reasons are folded away so that all the names stay in view.
+const most_explained = 5
+
 // `changes` is none while the form isn't complete. A click outside does nothing, since it would
 // lose what's been typed.
 pub view ChangeDialog(
@@ -90,12 +93,29 @@ view BrokenClaims(broken: [Broken]) {
       <Icon name={icons.triangle_alert}/>
       <strong>"{broken.size.with_noun("advertised claim", "advertised claims")} would fail"</strong>
     </p>
-    <ul>
-      for item in broken key item.claim {
-        <li><b>{item.language}</b>" " <span>"in {item.family}"</span><small>{item.why}</small></li>
+    if broken.size <= most_explained {
+      <Reasons broken={broken}/>
+    } else {
+      for (family, names) in by_family(broken) key family {
+        <div class="names">{names.join(", ")} " " <span>"in {family}"</span></div>
       }
-    </ul>
+      <details><summary>"Why each fails"</summary><Reasons broken={broken}/></details>
+    }
   </div>
+}
+
+view Reasons(broken: [Broken]) {
+  <ul>
+    for item in broken key item.claim {
+      <li><b>{item.language}</b>" " <span>"in {item.family}"</span><small>{item.why}</small></li>
+    }
+  </ul>
+}
+
+fn by_family(broken: [Broken]) -> List<(Text, List<Text>)> {
+  var names = Map<Text, List<Text>>()
+  for item in broken { names.get_or_insert(item.family, []).push(item.language) }
+  names.into_list()
 }
 
 // Asks about a change that has no form of its own.

@@ -36,7 +36,13 @@ pub view CoverageTab(family: Family) {
   for language in store.register.failing_for(family) {
     <FailingClaim family={family} language={language}/>
   }
-  <DataTable table={@table} label="Languages" empty="The register has no languages yet.">
+  <DataTable
+    table={@table}
+    label="Languages"
+    cards={false}
+    class="pin-first"
+    empty="The register has no languages yet."
+  >
     view buttons() { <ListButtons family={family}/> }
     view cell(row, field) {
       match field {

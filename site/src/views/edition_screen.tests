@@ -34,6 +34,10 @@ test "an edition can be cut to the languages that it's for" {
   tab.type("Languages to keep", "germ")
   tab.click(role(:option, "German"))
   tab.click("Cut the letters that these don't use")
+  expect tab.texts(css(".names")) == [
+    "Afrikaans, Albanian, Basque, Catalan, Danish, Estonian, Faroese, Finnish, French, Icelandic, Irish, Italian, Norwegian, Portuguese, Spanish, Swedish in Fable Display Lite",
+  ]
+  tab.click("Why each fails")
   expect tab.count(css(".broken b")) == 16
   expect not tab.texts(css(".broken b")).any(name => name is "German" | "English" | "Swahili")
 }

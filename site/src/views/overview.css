@@ -7,7 +7,7 @@ h1 select {
   max-width: 100%;
   height: auto;
   padding-block: 0;
-  padding-inline: 0.1em 0.7em;
+  padding-inline: 0.1em 2.1rem;
   border: 0;
   border-bottom: 2px solid var(--primary-text);
   border-radius: 0;
@@ -17,6 +17,7 @@ h1 select {
   vertical-align: baseline;
   cursor: pointer;
 }
+.next { justify-self: start; margin: 0 }
 h1 option { font: 1rem var(--font-sans); background: var(--card) }
 
 .family-cards {

@@ -56,6 +56,10 @@ view Question(edit family_id: Text, edit language_id: Text) {
         "?"
       </h1>
       <Answer family={family} language={language}/>
+      <a class="with-icon next" href="/families/{family.id}?tab=additions">
+        "See which few additions would give {family.name} more languages"
+        <Icon name={icons.arrow_right}/>
+      </a>
     </section>
   } else {
     <section class="question">

@@ -9,14 +9,14 @@ import ../store
 import ./clipboard
 
 pub view Planner(family: Family, plans: [Plan]) {
-  var budget = 4
+  var budget = 5
   live tallest = max(1, plans.map(plan => plan.unlocks.size + plan.readies.size).max() else 0)
 
   <div class="planner">
     <div class="card">
-      <h2>"How many additions have you time for?"</h2>
+      <h2>"How many additions can you make?"</h2>
       <p class="muted">
-        "Each bar is the languages that they could unlock. A letter and its capital count as one."
+        "Pick a number. Its bar shows how many languages that would unlock. A letter and its capital, in every style, count as one."
       </p>
       <div class="chart" role="group" aria-label="Number of additions">
         for at, plan in plans key at {
@@ -58,7 +58,7 @@ view PlanCard(family: Family, plan: Plan, budget: Int) {
       <h2>"{@count} would unlock {plan.unlocks.size.with_noun("language", "languages")}"</h2>
       <ul class="sorts">
         for addition in plan.additions {
-          <li data-work={addition.work}>
+          <li data-work={addition.work} data-tip="{addition.work.verb} {addition.codes()}">
             <span>{lists.write(addition.letters())}</span><small>{addition.work.verb}</small>
           </li>
         }
@@ -66,6 +66,10 @@ view PlanCard(family: Family, plan: Plan, budget: Int) {
       <ul class="row unlocks">
         for language in plan.unlocks { <li class="badge success">{language.name}</li> }
       </ul>
+      mended = plan.unlocks.filter(it => family.advertised.has(it.id)).map(it => it.name)
+      if not mended.is_empty() {
+        <p class="mends">"That would make good what's advertised for {and_list(mended)}."</p>
+      }
       if not plan.readies.is_empty() {
         <p class="readies">
           "{and_list(plan.readies.map(it => it.name))} would then need only a native reader."
@@ -73,7 +77,7 @@ view PlanCard(family: Family, plan: Plan, budget: Int) {
       }
       <p class="muted assurance">
         if plan.is_best {
-          "No other {budget} from the ranking would unlock more."
+          "No choice of {budget} from the ranking would unlock more."
         } else {
           "This is the best that was found. There were too many choices to try them all."
         }

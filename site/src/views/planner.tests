@@ -12,6 +12,7 @@ test "the chart has the most that each number of additions can unlock" {
   expect tab.texts(css(".sorts span")) == ["ə Ə", "ʼ", "ʻ", "ș Ș", "ț Ț"]
   expect tab.texts(css(".unlocks li"))
     == ["Azerbaijani", "Hawaiian", "Romanian", "Samoan", "Tongan", "Uzbek"]
+  expect tab.texts(css(".mends")) == ["That would make good what's advertised for Romanian."]
   tab.click("Copy the work list")
   expect tab.copied() == "Regular: Draw ə Ə ʼ ʻ\nItalic: Draw ə Ə ʼ ʻ ș Ș ț Ț\nBold: Draw ə Ə ʼ ʻ"
 }
