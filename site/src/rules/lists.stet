@@ -1,5 +1,5 @@
 // Reads and writes the lists that staff paste. A list is characters, run together or spaced out,
-// and codes such as U+0151, U+0020-007E or uni0151.
+// spans such as a-z, and codes such as U+0151, U+0020-007E or uni0151.
 import unicode
 import ./letters { Character, Letter, characters_of, first_char, is_accent }
 
@@ -89,8 +89,9 @@ fn clusters(word: Str) -> List<Text> {
   found
 }
 
-// Returns none if the word isn't written as a code. CSS puts commas between its ranges.
+// Returns none if the word isn't a span or a code. CSS puts commas between its ranges.
 fn read_codes(word: Str) -> List<Character>? {
+  if span_as_codes(word) is some(codes) { return read_codes(codes) }
   if without_prefix(word) is none { return none }
   var found = List<Character>()
   for range in word.split(',') {
@@ -104,6 +105,16 @@ fn read_codes(word: Str) -> List<Character>? {
   }
 
   found
+}
+
+// Reading "a-z" as three characters would leave a language asking for far too little.
+fn span_as_codes(word: Str) -> Text? {
+  [from, "-" | "–", to] = characters_of(word.strip_suffix(",") else word) else return none
+  (first, last) = (first_char(from), first_char(to))
+  is_span = first < last
+    and unicode.category(first) == unicode.category(last)
+    and (unicode.is_letter(first) or unicode.is_digit(first))
+  if is_span { "{code_of(first)}-{code_of(last)}" } else { none }
 }
 
 fn read_range(range: Str) -> (Int, Int)? {
@@ -134,5 +145,6 @@ fn is_glyph_name(word: Str) -> Bool {
 }
 
 fn is_bare_number(word: Str) -> Bool {
-  word.size == 4 and word.starts_with("0") and word.parse_digits(16) is not none
+  (first, _) = (word.strip_suffix(",") else word).cut('-')
+  first.size == 4 and first.starts_with("0") and first.parse_digits(16) is not none
 }

@@ -7,6 +7,12 @@ test "characters may be run together, spaced out or given by code" {
   expect read(" \n").is_empty()
 }
 
+test "a span stands for all that's in it, and other hyphens are just characters" {
+  expect read("A-C, 0–2 а-в") == ["A", "B", "C", "0", "1", "2", "а", "б", "в"]
+  expect read_letters("a-z").size == 26
+  expect read(",-.") == [",", "-", "."] and read("A-z") == ["A", "-", "z"]
+}
+
 test "a font that has e and an acute doesn't have é" { expect read("e\u{301}") == ["e", "\u{301}"] }
 
 test "a dotted circle is a character unless it carries an accent" {
@@ -23,6 +29,7 @@ test "names and bare numbers aren't mistaken for characters" {
   expect read("A Aacute") fails Problem.glyph_name("Aacute")
   expect read("/exclam/comma /eth") fails Problem.glyph_name(_)
   expect read("00E9") fails Problem.bare_number("00E9")
+  expect read("0020-007E,") fails Problem.bare_number(_)
   expect read("AaBbCc 0123456789 qwertyuiopasdfghjklzxcvbnm").size == 39
 }
 

@@ -45,7 +45,7 @@ pub view LanguageForm(language: read Language?, on.close) {
       label="Letters that it needs"
       text={edit @text}
       problem={@reading.1}
-      placeholder="a b c ç, or codes. Type a combination as it's written, as in ɛ́"
+      placeholder="a-z ç ñ, or codes. Type a combination as it's written, as in ɛ́"
     />
     <div class="intro">
       <p class="tally">

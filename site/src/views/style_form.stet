@@ -55,7 +55,7 @@ pub view StyleForm(family: Family, style: read Style?, on.close) {
       label="Character list"
       text={edit @text}
       problem={@reading.problem()}
-      placeholder="Paste characters, such as A a Á á, or codes, such as U+0020-007E"
+      placeholder="Paste characters, such as A-Z a-z Á á, or codes, such as U+0020-007E"
     />
     <div class="intro">
       <p class="tally">
