@@ -6,6 +6,7 @@ import extra/data_table { DataTable, Query }
 import widgets/dialog
 import ../rules/answers { spelled_out }
 import ../rules/language { Language }
+import ../rules/letters { Letter }
 import ../store
 import ./language_form { LanguageForm }
 import ./layout { Layout }
@@ -90,7 +91,7 @@ fn row_for(language: Language) -> Row {
 fn is_distinctive(letter: Str, language: Language) -> Bool {
   small = unicode.lower_simple(letter)
   is_a_to_z = letter.size == 1 and small[0] is 'a'..='z'
-  not is_a_to_z and (small == letter or not language.letters.has(small))
+  not is_a_to_z and (small == letter or not language.letters.has(Letter(small)))
 }
 
 action delete_language(id: Text, name: Text) {

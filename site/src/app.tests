@@ -1,0 +1,70 @@
+import test_tabs { css, open_tab, role }
+
+with test_tabs
+
+const addresses = [
+  "/", "/languages", "/families/halden", "/families/halden?tab=additions",
+  "/families/halden?tab=styles", "/families/halden?tab=characters", "/families/halden?tab=accents",
+  "/families/halden?tab=readers", "/families/halden/edition",
+]
+
+test "an unknown address says so" {
+  tab = open_tab("/nowhere")
+  expect tab.is_visible("There's no such page")
+  tab.visit("/families/nobody/edition")
+  expect tab.is_visible("There's no such family")
+}
+
+test "every screen fits a phone" {
+  set_time_limit(2m)
+  tab = open_tab("/")
+  tab.resize(390, 800)
+  for address in addresses {
+    tab.visit(address)
+    expect not tab.overflows_horizontally(css("html"))
+  }
+}
+
+test "no screen breaks under random use" {
+  set_time_limit(5m)
+  tab = open_tab(addresses[each(0..addresses.size)])
+  tab.run_random_steps(30)
+}
+
+test "every screen copes with a register that has no languages" {
+  tab = open_tab("/")
+  tab.store(:local, "register", `{"families":[{"id":"halden","name":"Bare"}]}`)
+  for address in addresses {
+    tab.visit(address)
+    expect tab.count(css("h1")) == 1 and tab.count(css(".unreadable")) == 0
+  }
+}
+
+test "an open preview follows another tab's work, and neither change is lost" {
+  tab = open_tab("/families/fable?tab=characters")
+  other = open_tab("/families/fable")
+  tab.click("ø U+00F8")
+  tab.click("Delete")
+  other.click("Advertise Faroese")
+  expect tab.texts(css("dialog .broken b")) == ["Danish", "Norwegian"]
+  tab.click("Go ahead anyway")
+  expect other.count(css(".failing")) == 2 and not other.is_checked("Advertise Faroese")
+}
+
+test "a change can't be confirmed once another tab has deleted its style" {
+  tab = open_tab("/families/halden?tab=styles")
+  other = open_tab("/families/halden?tab=styles")
+  tab.click("Include Bold Italic")
+  other.click("Delete Bold Italic")
+  other.click("Go ahead")
+  expect tab.is_visible("That's no longer in the register.") and tab.is_disabled("Go ahead")
+}
+
+test "the person is told if the browser won't save" {
+  tab = open_tab("/families/fable")
+  tab.click("Advertise French")
+  expect tab.count(role(:alert)) == 0
+  tab.set_storage_full(true)
+  tab.click("Advertise German")
+  expect tab.has_text(role(:alert), "saved")
+}
