@@ -10,6 +10,8 @@ pub data Broken { claim: Claim, family: Text, language: Text, why: Text }
 pub data Impact { broken: List<Broken>, lost: List<Text>, gained: List<Text> }
 
 pub fn impact(before: Register, after: Register) -> Impact {
+  claim result.broken.map(it => it.claim) == newly_failing(before, after)
+
   var lost = List<Text>(), gained = List<Text>()
   for family in after.families {
     earlier = before.family(family.id) else continue

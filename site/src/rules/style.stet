@@ -106,6 +106,16 @@ pub fn Style.remove(edit self, removed: Set<Character>) {
   }
 
   claim every letter, _ in @positioned { (old @positioned).has(letter) }
+  claim every letter, parts in old @positioned {
+    @positioned.has(letter) == not parts.any(part => removed.has(part))
+  }
+
+  // Deleting can't win a language, and doesn't touch the style's name or whether it's included.
+  claim every language: Language {
+    if meets(self, language) { meets(old self, language) }
+  }
+
+  claim @id == old @id and @name == old @name and @is_included == old @is_included
 
   @characters.remove_all(removed)
   @positioned.retain((_, parts) => not parts.any(part => removed.has(part)))
@@ -115,6 +125,11 @@ pub fn Style.remove(edit self, removed: Set<Character>) {
 // Records a letter's accents as positioned. Returns false if the style doesn't have its parts.
 pub fn Style.position(edit self, letter: Letter) -> ignorable Bool {
   claim result == @positioned.has(letter)
+  claim result == ((old @positioned).has(letter) or @parts_for(letter) is not none)
+  claim every other: Letter {
+    other == letter or @positioned.has(other) == (old @positioned).has(other)
+  }
+
   claim identical(self, Style { ..old self, positioned: @positioned })
 
   if @positioned.has(letter) { return true }
@@ -142,11 +157,20 @@ pub fn Style.record_check(edit self, language: Language, report: Report) -> igno
 
 pub fn Style.remove_check(edit self, language_id: Str) { @checks.swap_remove(language_id) }
 
+// Takes out of each check the letters that can no longer be set.
 fn still_covered(
   checks: Map<LanguageId, Check>,
   characters: Set<Character>,
   positioned: Map<Letter, Parts>,
 ) -> Map<LanguageId, Check> {
+  claim every id, check in result {
+    checks.get(id) is some(earlier)
+      and check.report == earlier.report
+      and every letter in check.seen {
+        earlier.seen.has(letter) and (characters.has(letter) or positioned.has(letter))
+      }
+  }
+
   var kept = Map<LanguageId, Check>()
   for id, check in checks {
     seen = check.seen.filter(letter => characters.has(letter) or positioned.has(letter))
