@@ -1,6 +1,6 @@
 // The work that stands between a family and the languages that it doesn't cover.
 import unicode
-import ./family { Family, characters_never_replace_a_reader, is_met_by }
+import ./family { Family, is_met_by }
 import ./language { Language }
 import ./letters { Character, Letter, characters_of, combinations, first_char }
 import ./lists
@@ -85,8 +85,6 @@ pub proof fn additions_never_replace_a_reader(before: Family, after: Family, lan
 
   prove every at, style in before.styles {
     meets(after.styles[at], language) == meets(style, language)
-  } by {
-    characters_never_replace_a_reader(style, after.styles[at], language)
   }
 }
 
