@@ -32,3 +32,18 @@ test "a family with no separate accents has nothing to position" {
   tab = open_tab("/families/fable?tab=accents")
   expect tab.has_text(css("main"), "There's nothing to position")
 }
+
+test "a style that loses a letter's own character can build it from parts" {
+  tab = open_tab("/families/halden?tab=characters")
+  tab.type("Styles shown", "Bold")
+  tab.click("ů U+016F")
+  tab.click("Delete")
+  tab.click("Go ahead anyway")
+  tab.click("Accents")
+  tab.type(css("input[type=search]"), "Czech")
+  expect tab.texts(css("tbody td"))
+    == ["ů", "u + ◌̊", "Czech", "Has its own", "Has its own", "", "Lacks parts"]
+  expect tab.texts(css(".facts")) == ["Supports 37 of 64 languages in 3 included styles"]
+  tab.click("ů is positioned in Bold")
+  expect tab.texts(css(".facts")) == ["Supports 38 of 64 languages in 3 included styles"]
+}

@@ -20,3 +20,14 @@ test "a family with no included style has nothing to rank" {
   tab.click("What to add")
   expect tab.is_visible("Include a style, and this will show what to add to it.")
 }
+
+test "the last letter of a language that needs a reader isn't said to unlock it" {
+  tab = open_tab("/families/marlin?tab=characters")
+  tab.click("ł U+0142")
+  tab.click("Delete")
+  tab.click("Go ahead anyway")
+  tab.click("What to add")
+  tab.type(css("input[type=search]"), "U+0142")
+  expect tab.texts(css("tbody td"))[1..3]
+    == ["ł Draw U+0142", "Leaves Polish needing only a reader"]
+}

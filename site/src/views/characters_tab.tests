@@ -66,3 +66,21 @@ test "a huge group is drawn a part at a time, and cut whole" {
   tab.click("Cut all of Han")
   expect tab.is_visible("Delete 1,000 characters from every included style?")
 }
+
+test "keeping one group leaves the others cut" {
+  tab = open_tab("/families/halden?tab=characters")
+  tab.click("Cut all of Other Latin")
+  tab.click("Cut all of Separate accents")
+  tab.click("Keep all of Other Latin")
+  expect tab.count(css(".cell[aria-pressed=true]")) == 14
+}
+
+test "a language that isn't advertised is listed as lost, and needs no second yes" {
+  tab = open_tab("/families/fable")
+  tab.click("Advertise German")
+  tab.click("Characters")
+  tab.click("ß U+00DF")
+  expect tab.texts(css(".lost")) == ["Support lost, though not advertised: German."]
+  tab.click("Delete")
+  expect tab.texts(css(".facts")) == ["Supports 18 of 64 languages in 1 included style"]
+}

@@ -53,3 +53,11 @@ test "an edition needs a name of its own, and something in it" {
   expect tab.is_visible("Keep at least one style, and one character.")
     and tab.is_disabled("Create the edition")
 }
+
+test "the grid has only the characters of the styles that are kept" {
+  tab = open_tab("/families/halden/edition")
+  expect tab.count(css(".cell.partial")) == 4
+  tab.click("Regular")
+  tab.click("Bold")
+  expect tab.count(css(".cell")) == 355 and tab.count(css(".cell.partial")) == 0
+}

@@ -18,6 +18,7 @@ test "the answer follows the question, and can be copied" {
   tab.type("Family", "Fable Display")
   expect tab.texts(css(".verdict")) == ["No."]
   tab.type("Language", "French")
+  expect tab.count(css(".answer .alert")) == 0
   tab.click("Copy a reply")
   expect tab.copied() == "Yes. Fable Display supports French in Black.\nBlack: Has every letter."
   tab.reload()

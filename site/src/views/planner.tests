@@ -41,3 +41,15 @@ test "a plan that completes a checked language's letters doesn't count it as unl
   tab.click("Go ahead")
   expect tab.texts(css(".facts")) == ["Supports 47 of 64 languages in 2 included styles"]
 }
+
+test "the bars are to scale, and a plan uses no more additions than it needs" {
+  tab = open_tab("/families/halden?tab=additions")
+  for (budget, percent) in [(1, 28), (5, 56), (12, 85)] {
+    style = tab.attribute(css(".chart button:nth-child({budget}) .unlocked"), "style") else ""
+    expect style.contains("height: {percent}%")
+  }
+
+  tab.click("With 4: unlock 5")
+  expect tab.texts(css(".plan h2")) == ["3 additions would unlock 5 languages"]
+  expect tab.texts(css(".assurance")) == ["No choice of 4 from the ranking would unlock more."]
+}

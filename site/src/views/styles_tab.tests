@@ -74,3 +74,14 @@ test "a list can be read from a font file, and the wrong file leaves it alone" {
   expect tab.has_text(css("dialog .alert"), "“Fable.woff2” can't be read")
   expect tab.value("Character list") == "A B C"
 }
+
+// Bold has every Yoruba letter, but only Regular has been approved.
+test "each style counts the languages that it supports by itself" {
+  tab = open_tab("/families/halden?tab=styles")
+  expect tab.texts(css(".figures")) == [
+    "359 characters, 40 languages",
+    "355 characters, 38 languages",
+    "359 characters, 39 languages",
+    "206 characters, 19 languages",
+  ]
+}
