@@ -1,7 +1,7 @@
 // A family of styles, and where it stands with a language.
 import ./language { Language, LanguageId }
 import ./letters { Character }
-import ./style { Style, meets }
+import ./style { Style, has_letters_of, is_approved_for, meets }
 
 pub type FamilyId = Text
 
@@ -97,4 +97,13 @@ pub proof fn a_yes_means_every_letter_prints(family: Family, language: Language)
 pub proof fn characters_never_replace_a_reader(before: Style, after: Style, language: Language) {
   require language.needs_reader and after.checks == before.checks
   claim meets(after, language) == meets(before, language)
+
+  // An approval of every letter means that the style can set them, so the approval alone decides.
+  an_approval_needs_the_letters(before, language)
+  an_approval_needs_the_letters(after, language)
+  prove is_approved_for(after, language) == is_approved_for(before, language)
+}
+
+proof fn an_approval_needs_the_letters(style: Style, language: Language) {
+  claim if is_approved_for(style, language) { has_letters_of(style, language) }
 }

@@ -35,6 +35,10 @@ pub type Style {
 pub Style is Json
 
 pub fn Style.new(id: Str, name: Str, take characters: Set<Character>) -> Style {
+  claim result.id == id and result.name == name and result.is_included
+  claim identical(result.characters, old characters)
+  claim result.positioned.is_empty() and result.checks.is_empty()
+
   Style { id, name, is_included: true, characters, positioned: Map(), checks: Map() }
 }
 
@@ -43,10 +47,14 @@ pub fn Style.can_set(self, letter: Str) -> Bool {
 }
 
 pub fn Style.covers(self, language: Language) -> Bool {
+  claim result == has_letters_of(self, language)
+
   language.letters.all(letter => @can_set(letter))
 }
 
 pub fn Style.lacking(self, language: Language) -> List<Letter> {
+  claim result == language.letters.filter(it => not @characters.has(it) and not @positioned.has(it))
+
   language.letters.filter(letter => not @can_set(letter))
 }
 
@@ -58,6 +66,8 @@ pub table Review | label: Str {
 }
 
 pub fn Style.review(self, language: Language) -> Review {
+  claim (result == :approved) == is_approved_for(self, language)
+
   check = @checks.get(language.id) else return :unchecked
   if not check.report.is_approved { return :rejected }
   if language.letters.all(letter => check.seen.has(letter)) { :approved } else { :outdated }
@@ -71,19 +81,69 @@ pub fn Style.supports(self, language: Language) -> Bool {
 
 // The brief's rules for one style, written out apart from the code that applies them.
 pub spec fn meets(style: Style, language: Language) -> Bool {
-  has_letters = every letter in language.letters {
-    style.characters.has(letter) or style.positioned.has(letter)
-  }
+  has_letters_of(style, language)
+    and (is_approved_for(style, language) or not language.needs_reader)
+}
 
-  is_approved = style.checks.get(language.id) is some(check)
+pub spec fn is_approved_for(style: Style, language: Language) -> Bool {
+  style.checks.get(language.id) is some(check)
     and check.report.is_approved
     and every letter in language.letters { check.seen.has(letter) }
+}
 
-  has_letters and (is_approved or not language.needs_reader)
+pub spec fn has_letters_of(style: Style, language: Language) -> Bool {
+  every letter in language.letters { style.characters.has(letter) or style.positioned.has(letter) }
+}
+
+pub spec fn has_parts_of(style: Style, letter: Str) -> Bool {
+  any parts in combinations(letter) {
+    every part in parts { style.characters.has(part) }
+  }
+}
+
+// Positioning stays on record exactly where all of its parts remain, and none is added.
+pub spec fn positioning_carries_over(before: Style, after: Style) -> Bool {
+  is_nothing_new = every letter, parts in after.positioned {
+    before.positioned.get(letter) == parts
+  }
+
+  is_nothing_new and every letter, parts in before.positioned {
+    after.positioned.has(letter) == every part in parts { after.characters.has(part) }
+  }
+}
+
+// Every report stays on record, and none is added. It goes on covering exactly those of its letters
+// that the style has kept, so a character that has just arrived doesn't count.
+pub spec fn checks_carry_over(before: Style, after: Style) -> Bool {
+  is_nothing_new = every id, _ in after.checks { before.checks.has(id) }
+  is_nothing_new and every id, earlier in before.checks {
+    after.checks.get(id) is some(check)
+      and check.report == earlier.report
+      and every letter: Letter {
+        is_kept = (before.characters.has(letter) and after.characters.has(letter))
+          or after.positioned.has(letter)
+        check.seen.has(letter) == (earlier.seen.has(letter) and is_kept)
+      }
+  }
+}
+
+// All that differs is that these characters have gone, with whatever rested on them.
+pub spec fn is_without(before: Style, removed: Set<Character>, after: Style) -> Bool {
+  has_the_rest = every character: Character {
+    after.characters.has(character)
+      == (before.characters.has(character) and not removed.has(character))
+  }
+
+  (after.id == before.id and after.name == before.name and after.is_included == before.is_included)
+    and has_the_rest
+    and positioning_carries_over(before, after)
+    and checks_carry_over(before, after)
 }
 
 // The parts that the style could build a letter from, if it has them all.
 pub fn Style.parts_for(self, letter: Str) -> Parts? {
+  claim (result is not none) == has_parts_of(self, letter)
+
   combinations(letter).first_where(parts => parts.all(part => @characters.has(part)))
 }
 
@@ -101,21 +161,12 @@ pub fn Style.add(edit self, added: Set<Character>) {
 // Whatever was recorded about a deleted character goes with it. One that's put back may have been
 // redrawn, so its accents have to be positioned, and its letters checked, again.
 pub fn Style.remove(edit self, removed: Set<Character>) {
-  claim every character: Character {
-    @characters.has(character) == ((old @characters).has(character) and not removed.has(character))
-  }
+  claim is_without(old self, removed, self)
 
-  claim every letter, _ in @positioned { (old @positioned).has(letter) }
-  claim every letter, parts in old @positioned {
-    @positioned.has(letter) == not parts.any(part => removed.has(part))
-  }
-
-  // Deleting can't win a language, and doesn't touch the style's name or whether it's included.
+  // Deleting can't win a language.
   claim every language: Language {
     if meets(self, language) { meets(old self, language) }
   }
-
-  claim @id == old @id and @name == old @name and @is_included == old @is_included
 
   @characters.remove_all(removed)
   @positioned.retain((_, parts) => not parts.any(part => removed.has(part)))
@@ -125,11 +176,9 @@ pub fn Style.remove(edit self, removed: Set<Character>) {
 // Records a letter's accents as positioned. Returns false if the style doesn't have its parts.
 pub fn Style.position(edit self, letter: Letter) -> ignorable Bool {
   claim result == @positioned.has(letter)
-  claim result == ((old @positioned).has(letter) or @parts_for(letter) is not none)
-  claim every other: Letter {
-    other == letter or @positioned.has(other) == (old @positioned).has(other)
-  }
-
+  claim result == ((old @positioned).has(letter) or has_parts_of(old self, letter))
+  claim every other, parts in old @positioned { @positioned.get(other) == parts }
+  claim every other, _ in @positioned { other == letter or (old @positioned).has(other) }
   claim identical(self, Style { ..old self, positioned: @positioned })
 
   if @positioned.has(letter) { return true }
@@ -139,6 +188,12 @@ pub fn Style.position(edit self, letter: Letter) -> ignorable Bool {
 
 pub fn Style.unposition(edit self, letter: Str) {
   claim not @positioned.has(letter)
+  claim every other: Letter {
+    other == letter or @positioned.get(other) == (old @positioned).get(other)
+  }
+
+  claim checks_carry_over(old self, self)
+  claim identical(self, Style { ..old self, positioned: @positioned, checks: @checks })
 
   @positioned.swap_remove(letter)
   @checks = still_covered(@checks, @characters, @positioned)
@@ -146,7 +201,9 @@ pub fn Style.unposition(edit self, letter: Str) {
 
 // Returns false if the style can't set the language yet, since there's nothing to show a reader.
 pub fn Style.record_check(edit self, language: Language, report: Report) -> ignorable Bool {
-  claim result == old @covers(language)
+  claim result == has_letters_of(old self, language)
+  claim if result { has_check_of(self, language, report) }
+  claim keeps_other_checks(old self, language.id, self)
   claim if result and language.needs_reader { meets(self, language) == report.is_approved }
   claim if not result { identical(self, old self) }
 
@@ -155,7 +212,26 @@ pub fn Style.record_check(edit self, language: Language, report: Report) -> igno
   true
 }
 
-pub fn Style.remove_check(edit self, language_id: Str) { @checks.swap_remove(language_id) }
+pub fn Style.remove_check(edit self, language_id: Str) {
+  claim not @checks.has(language_id)
+  claim keeps_other_checks(old self, language_id, self)
+
+  @checks.swap_remove(language_id)
+}
+
+// The report is on record as it was given, for the language's letters and no others.
+pub spec fn has_check_of(style: Style, language: Language, report: Report) -> Bool {
+  style.checks.get(language.id) is some(check)
+    and check.report == report
+    and every letter: Letter { check.seen.has(letter) == language.letters.has(letter) }
+}
+
+// All that can differ is one language's check.
+pub spec fn keeps_other_checks(before: Style, language_id: Str, after: Style) -> Bool {
+  identical(after, Style { ..before, checks: after.checks }) and every other: LanguageId {
+    other == language_id or identical(after.checks.get(other), before.checks.get(other))
+  }
+}
 
 // Takes out of each check the letters that can no longer be set.
 fn still_covered(
@@ -163,12 +239,12 @@ fn still_covered(
   characters: Set<Character>,
   positioned: Map<Letter, Parts>,
 ) -> Map<LanguageId, Check> {
+  claim every id, _ in checks { result.has(id) }
   claim every id, check in result {
-    checks.get(id) is some(earlier)
-      and check.report == earlier.report
-      and every letter in check.seen {
-        earlier.seen.has(letter) and (characters.has(letter) or positioned.has(letter))
-      }
+    checks.get(id) is some(earlier) and check.report == earlier.report and every letter: Letter {
+      check.seen.has(letter)
+        == (earlier.seen.has(letter) and (characters.has(letter) or positioned.has(letter)))
+    }
   }
 
   var kept = Map<LanguageId, Check>()

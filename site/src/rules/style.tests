@@ -66,3 +66,32 @@ test "an approval outlasts the loss of other characters, but not of its own" {
   style.add(characters("b"))
   expect style.review(language) == :outdated and not style.supports(language)
 }
+
+test "unticking one accent leaves the others, and the approvals that don't rest on it" {
+  (with_e, with_a) = (
+    language_with("é", name: "E", needs_reader: true),
+    language_with("á", name: "A", needs_reader: true),
+  )
+  var style = style_with("a e {acute}")
+  expect style.position("é") and style.position("á")
+  expect style.record_check(with_e, report()) and style.record_check(with_a, report())
+  style.unposition("é")
+  expect style.positioned.keys() == ["á"] and style.supports(with_a)
+  expect style.position("é") and style.review(with_e) == :outdated
+}
+
+test "a new check replaces the last, and removing it leaves other languages' checks" {
+  (first, second) = (language_with("a", name: "First"), language_with("a", name: "Second"))
+  var style = style_with("a")
+  expect style.record_check(first, report()) and style.record_check(second, report())
+  style.record_check(first, report(is_approved: false))
+  expect style.review(first) == :rejected and style.review(second) == :approved
+  style.remove_check(first.id)
+  expect style.review(first) == :unchecked and style.review(second) == :approved
+}
+
+test "a check is ignored while its language doesn't require a reader" {
+  var style = style_with("a")
+  style.record_check(language_with("a", needs_reader: true), report(is_approved: false))
+  expect style.supports(language_with("a"))
+}
