@@ -1,10 +1,10 @@
 // The work that stands between a family and the languages that it doesn't cover.
 import unicode
-import ./family { Family, is_met_by }
+import ./family { Family }
 import ./language { Language }
 import ./letters { Character, Letter, characters_of, combinations, first_char }
 import ./lists
-import ./style { Style, StyleId, meets }
+import ./style { Style, StyleId, has_parts_of }
 
 pub table Work | verb: Str {
   draw         | "Draw"
@@ -15,7 +15,14 @@ pub table Work | verb: Str {
 // So that's one addition, and `jobs` says which style lacks which.
 pub data Addition { key id: Text, work: Work, jobs: Set<(StyleId, Letter)> }
 
-pub fn Addition.letters(self) -> List<Letter> { Set.of(@jobs.map(job => job.1)).into_list() }
+// The letters that the page shows for it.
+pub fn Addition.letters(self) -> List<Letter> {
+  claim every letter: Letter {
+    result.has(letter) == any job in @jobs { job.1 == letter }
+  }
+
+  Set.of(@jobs.map(job => job.1)).into_list()
+}
 
 // The codes tell apart characters that look alike, such as ʼ and ’.
 pub fn Addition.codes(self) -> Text {
@@ -63,40 +70,83 @@ fn work_for(style: Style, letter: Letter) -> List<(Work, Letter)> {
   work
 }
 
-// The family as it would be with the additions made. They leave its readers' checks as they are.
-pub fn with_additions(family: Family, additions: [Addition]) -> Family {
-  claim result.styles.size == family.styles.size
-  claim every at, style in family.styles {
-    identical(result.styles[at].checks, style.checks)
-      and result.styles[at].is_included == style.is_included
+// Whether the additions ask for this work on this letter, in this style.
+pub spec fn is_listed(
+  additions: [Addition],
+  work: Work,
+  style_id: StyleId,
+  letter: Letter,
+) -> Bool {
+  any addition in additions {
+    addition.work == work and addition.jobs.has((style_id, letter))
   }
+}
+
+// All that differs is the work that's listed for the style. Positioning that's listed is recorded
+// if the style then has the parts.
+pub spec fn is_completed(before: Style, additions: [Addition], after: Style) -> Bool {
+  is_drawn = every character: Character {
+    after.characters.has(character)
+      == (before.characters.has(character) or is_listed(additions, :draw, before.id, character))
+  }
+
+  is_positioned = every letter: Letter {
+    after.positioned.has(letter)
+      == (before.positioned.has(letter)
+        or (is_listed(additions, :position, before.id, letter) and has_parts_of(after, letter)))
+  }
+
+  (after.id == before.id and after.name == before.name and after.is_included == before.is_included)
+    and is_drawn
+    and is_positioned
+    and (every letter, parts in before.positioned { after.positioned.get(letter) == parts })
+    and identical(after.checks, before.checks)
+}
+
+pub spec fn has_additions(before: Family, additions: [Addition], after: Family) -> Bool {
+  identical(after, Family { ..before, styles: after.styles })
+    and after.styles.size == before.styles.size
+    and every at, style in before.styles { is_completed(style, additions, after.styles[at]) }
+}
+
+// The family as it would be with the additions made.
+pub fn with_additions(family: Family, additions: [Addition]) -> Family {
+  claim has_additions(family, additions, result)
 
   Family { ..copy family, styles: family.styles.map(style => completed(style, additions)) }
 }
 
-pub proof fn additions_never_replace_a_reader(before: Family, after: Family, language: Language) {
-  require language.needs_reader and after.styles.size == before.styles.size
-  require every at, style in before.styles {
-    identical(after.styles[at].checks, style.checks)
-      and after.styles[at].is_included == style.is_included
-  }
-
-  claim is_met_by(after, language) == is_met_by(before, language)
-
-  prove every at, style in before.styles {
-    meets(after.styles[at], language) == meets(style, language)
-  }
-}
-
 fn completed(take style: Style, additions: [Addition]) -> Style {
-  claim identical(result.checks, old style.checks) and result.is_included == old style.is_included
+  claim is_completed(old style, additions, result)
 
   style.add(Set.of(jobs_in(style.id, :draw, additions).filter_map(letter => Character.of(letter))))
-  for letter in jobs_in(style.id, :position, additions) { style.position(letter) }
+  letters = jobs_in(style.id, :position, additions)
+  spec drawn = style
+  for at, letter in letters {
+    invariant style.id == drawn.id
+      and style.name == drawn.name
+      and style.is_included == drawn.is_included
+    invariant identical(style.characters, drawn.characters)
+      and identical(style.checks, drawn.checks)
+    invariant every other, parts in drawn.positioned { style.positioned.get(other) == parts }
+    invariant every other: Letter {
+      style.positioned.has(other)
+        == (drawn.positioned.has(other)
+          or (letters[..at].has(other) and has_parts_of(drawn, other)))
+    }
+
+    style.position(letter)
+  }
+
   style
 }
 
+// One line of the work list.
 pub fn jobs_in(style_id: Str, work: Work, additions: [Addition]) -> List<Letter> {
+  claim every letter: Letter {
+    result.has(letter) == is_listed(additions, work, style_id, letter)
+  }
+
   additions
     .filter(addition => addition.work == work)
     .flat_map(addition => addition.jobs.filter_map(job => if job.0 == style_id {

@@ -72,3 +72,21 @@ test "the ranking's promises come true, and a gap's additions close it" (
       == languages.filter(it => after.supports(it) and not family.supports(it)).map(it => it.name)
   }
 }
+
+test "recording additions does the listed work, in the listed styles, and nothing else" {
+  list = "e g {acute} \u{303}"
+  family = family_of([style_with(list), style_with(list, name: "Italic")])
+  after = with_additions(family, [
+    Addition { id: "draw", work: :draw, jobs: Set.of([("Italic", "ɛ")]) },
+    Addition {
+      id: "position",
+      work: :position,
+      jobs: Set.of([("Regular", "ɛ{acute}"), ("Italic", "ɛ{acute}")]),
+    },
+  ])
+
+  // Regular still lacks ɛ, so there's nothing there to position the accent on.
+  expect after.styles[0] == family.styles[0]
+  expect after.styles[1].characters.difference(family.styles[1].characters).keys() == ["ɛ"]
+  expect after.styles[1].positioned.keys() == ["ɛ{acute}"]
+}

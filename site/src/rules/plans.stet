@@ -1,7 +1,9 @@
 // The few additions that would unlock the most languages.
-import ./additions { Addition, Shortfall, additions_never_replace_a_reader, with_additions }
+import ./additions { Addition, Shortfall, has_additions, is_completed, is_listed, with_additions }
 import ./family { Family, is_met_by }
 import ./language { Language }
+import ./letters { Letter, combinations }
+import ./style { Style, meets }
 import ./search { Want, best_choices }
 
 const max_budget = 12
@@ -16,6 +18,11 @@ pub data Plan {
 
 // Returns a plan for each budget from 1 up. Languages that are readied only break ties.
 pub fn best_plans(family: Family, short: Shortfall) -> List<Plan> {
+  claim every plan in result {
+    plan.unlocks
+      == short.gaps.map(gap => gap.language).filter(it => would_unlock(family, plan.additions, it))
+  }
+
   wants = short.gaps.map(gap => Want {
     needs: gap.needs.keys(),
     worth: if gap.language.needs_reader { 1 } else { short.gaps.size + 1 },
@@ -34,24 +41,105 @@ fn assess(
   take additions: List<Addition>,
   is_best: Bool,
 ) -> Plan {
-  claim result.unlocks == languages.filter(
-    it => is_met_by(with_additions(family, result.additions), it) and not is_met_by(family, it)
-  )
+  claim result.unlocks == languages.filter(it => would_unlock(family, result.additions, it))
 
   // No plan ever promises a language that a reader would have to approve.
   claim every language in result.unlocks { not language.needs_reader }
 
   after = with_additions(family, additions)
   prove every it in languages {
-    not it.needs_reader or after.supports(it) == family.supports(it)
+    would_unlock(family, additions, it) == (is_met_by(after, it) and not is_met_by(family, it))
   } by {
-    if it.needs_reader { additions_never_replace_a_reader(family, after, it) }
+    a_promise_is_kept(family, additions, after, it)
   }
 
+  unlocks = languages.filter(it => after.supports(it) and not family.supports(it))
+  prove unlocks == languages.filter(it => is_met_by(after, it) and not is_met_by(family, it))
+  proof filter_same(
+    languages,
+    it => is_met_by(after, it) and not is_met_by(family, it),
+    it => would_unlock(family, additions, it),
+  )
   Plan {
     additions,
-    unlocks: languages.filter(it => after.supports(it) and not family.supports(it)),
+    unlocks,
     readies: languages.filter(it => after.standing(it) == :needs_reader),
     is_best,
+  }
+}
+
+// What a plan may promise, worked out from its list alone and not by making the additions.
+pub spec fn would_unlock(family: Family, additions: [Addition], language: Language) -> Bool {
+  opaque
+
+  has_every_letter = every style in family.styles {
+    not style.is_included
+      or every letter in language.letters { would_set(style, additions, letter) }
+  }
+
+  (any style in family.styles { style.is_included })
+    and has_every_letter
+    and not language.needs_reader
+    and not is_met_by(family, language)
+}
+
+spec fn would_set(style: Style, additions: [Addition], letter: Letter) -> Bool {
+  would_have_parts = any parts in combinations(letter) {
+    every part in parts { would_have(style, additions, part) }
+  }
+
+  would_have(style, additions, letter)
+    or style.positioned.has(letter)
+    or (is_listed(additions, :position, style.id, letter) and would_have_parts)
+}
+
+spec fn would_have(style: Style, additions: [Addition], letter: Letter) -> Bool {
+  style.characters.has(letter)
+    or (letter.char_count() == 1 and is_listed(additions, :draw, style.id, letter))
+}
+
+// Recording additions as done wins exactly the languages that their list would unlock.
+pub proof fn a_promise_is_kept(
+  before: Family,
+  additions: [Addition],
+  after: Family,
+  language: Language,
+) {
+  require has_additions(before, additions, after)
+  claim would_unlock(before, additions, language)
+    == (is_met_by(after, language) and not is_met_by(before, language))
+
+  // Nor does it ever cost the family a language.
+  claim if is_met_by(before, language) { is_met_by(after, language) }
+
+  prove every at, style in before.styles {
+    meets(after.styles[at], language)
+      == if language.needs_reader {
+        meets(style, language)
+      } else {
+        every letter in language.letters { would_set(style, additions, letter) }
+      }
+  } by {
+    a_style_keeps_its_promise(style, additions, after.styles[at], language)
+  }
+}
+
+proof fn a_style_keeps_its_promise(
+  before: Style,
+  additions: [Addition],
+  after: Style,
+  language: Language,
+) {
+  require is_completed(before, additions, after)
+  claim meets(after, language)
+    == if language.needs_reader {
+      meets(before, language)
+    } else {
+      every letter in language.letters { would_set(before, additions, letter) }
+    }
+
+  prove every letter in language.letters {
+    (after.characters.has(letter) or after.positioned.has(letter))
+      == would_set(before, additions, letter)
   }
 }
