@@ -1,5 +1,5 @@
 import ../sample/foundry
-import ./helpers { acute, characters, family_of, language_with, style_with }
+import ./helpers { acute, characters, family_of, language_with, report, style_with }
 
 test "surplus leaves the languages' letters, their parts, Basic Latin and punctuation" {
   var family = family_of([style_with("a z é ß ɛ {acute} \u{300} € 1")])
@@ -14,4 +14,19 @@ test "cutting the surplus never loses the language that it was cut for" {
     draft = cut_down(family, Cuts { characters: surplus(family, [language]) })
     expect draft.supports(language) == family.supports(language)
   }
+}
+
+test "an edition keeps the positioning and approvals that still apply, and gains none" {
+  languages = ["á", "à", "é"].map(it => language_with(it, name: it, needs_reader: true))
+  var style = style_with("a e é {acute} \u{300}")
+  expect style.position("á") and style.position("à")
+  for language in languages { expect style.record_check(language, report()) }
+  family = family_of([style], advertised: ["á", "à", "é"])
+
+  // e and the acute remain, but nobody has positioned one on the other.
+  draft = cut_down(family, Cuts { characters: characters("é \u{300}") })
+  expect edition_impact(family, draft, languages).broken.map(it => it.language) == ["à", "é"]
+  edition = published(draft, "lite", family.name, languages)
+  expect edition.styles[0].positioned.keys() == ["á"] and edition.advertised.keys() == ["á"]
+  expect languages.map(it => edition.styles[0].review(it)) == [:approved, :outdated, :outdated]
 }
