@@ -2,6 +2,7 @@
 // on a copy, and show what it would break, before making it.
 import unicode
 import ./additions { Addition, with_additions }
+import ./effects { family_follows, family_refuses, is_bad_name, style_follows, style_refuses }
 import ./family { Family, FamilyId }
 import ./language { Language, LanguageId }
 import ./letters { Character, Letter }
@@ -96,6 +97,9 @@ fn remove_language(edit register: Register, id: Str) {
 }
 
 fn change_family(edit family: Family, change: FamilyChange) {
+  claim fails == family_refuses(old family, change)
+  claim if succeeds { family_follows(old family, change, family) }
+
   match change {
     :rename(name) => family.name = name
     :advertise(id) => family.advertised.add(id)
@@ -118,6 +122,9 @@ fn change_family(edit family: Family, change: FamilyChange) {
 }
 
 fn change_style(edit style: Style, change: StyleChange) {
+  claim fails == style_refuses(old style, change)
+  claim if succeeds { style_follows(old style, change, style) }
+
   match change {
     :rename(name) => style.name = name
     :include(is_included) => style.is_included = is_included
@@ -137,6 +144,8 @@ fn change_style(edit style: Style, change: StyleChange) {
 }
 
 fn check_name(name: Str, taken: [Text]) {
+  claim fails == is_bad_name(name, taken)
+
   key = unicode.name_key(name)
   if key.is_empty() { fail Refusal.no_name }
   if taken.first_where(it => unicode.name_key(it) == key) is some(other) {

@@ -39,6 +39,19 @@ test "pasting a longer list keeps what was recorded about the old one" {
   expect broken_by(in_style("test", "Regular", :replace(characters("a b e z {acute}")))).is_empty()
 }
 
+test "pasting a list that drops é, and keeps its parts, doesn't position them" {
+  pasted = in_style("test", "Italic", :replace(characters("a b c e {acute}")))
+  expect applied(example(), [pasted]).families[0].styles[1].positioned.is_empty()
+  expect broken_by(pasted) == ["Accented"]
+}
+
+test "positioning needs its parts, and a check needs its letters" {
+  expect applied(example(), [in_style("test", "Italic", :position("é"))]) fails Refusal.lacks_parts
+  expect applied(example(), [
+    in_style("test", "Italic", :record_check(language_with("a z", name: "Wishful"), report())),
+  ]) fails Refusal.lacks_letters
+}
+
 test "a removed language takes its claims and checks with it" {
   checked =
     in_style("test", "Regular", :record_check(language_with("a b", name: "Plain"), report()))

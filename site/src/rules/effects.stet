@@ -1,0 +1,125 @@
+// What each change does, written apart from the code in changes.stet that does it. There's a rule
+// for each field, whose `else` says that every other change leaves that field alone. So a new kind
+// of change can touch nothing until it's named here.
+import unicode
+import ./additions { has_additions }
+import ./changes { Change, FamilyChange, StyleChange }
+import ./family { Family }
+import ./language { LanguageId }
+import ./letters { Character, Letter }
+import ./style {
+  Style, checks_carry_over, has_check_of, has_letters_of, has_parts_of, keeps_other_checks,
+  positioning_carries_over,
+}
+
+pub spec fn style_follows(before: Style, change: StyleChange, after: Style) -> Bool {
+  after.id == before.id
+    and after.name == (if change is :rename(name) { name } else { before.name })
+    and after.is_included == (if change is :include(is_on) { is_on } else { before.is_included })
+    and characters_follow(before.characters, change, after.characters)
+    and positioning_follows(before, change, after)
+    and checks_follow(before, change, after)
+}
+
+spec fn characters_follow(
+  before: Set<Character>,
+  change: StyleChange,
+  after: Set<Character>,
+) -> Bool {
+  match change {
+    :add(added) => every it: Character { after.has(it) == (before.has(it) or added.has(it)) }
+    :remove(gone) => every it: Character { after.has(it) == (before.has(it) and not gone.has(it)) }
+    :replace(pasted) => every it: Character { after.has(it) == pasted.has(it) }
+    else => identical(after, before)
+  }
+}
+
+spec fn positioning_follows(before: Style, change: StyleChange, after: Style) -> Bool {
+  match change {
+    :position(letter) =>
+      after.positioned.has(letter) and keeps_other_positioning(before, letter, after)
+    :unposition(letter) =>
+      not after.positioned.has(letter) and keeps_other_positioning(before, letter, after)
+    :remove(_) | :replace(_) => positioning_carries_over(before, after)
+    else => identical(after.positioned, before.positioned)
+  }
+}
+
+spec fn keeps_other_positioning(before: Style, letter: Letter, after: Style) -> Bool {
+  every other: Letter {
+    other == letter or after.positioned.get(other) == before.positioned.get(other)
+  }
+}
+
+spec fn checks_follow(before: Style, change: StyleChange, after: Style) -> Bool {
+  match change {
+    :record_check(language, report) =>
+      has_check_of(after, language, report) and keeps_other_checks(before, language.id, after)
+    :remove_check(id) => not after.checks.has(id) and keeps_other_checks(before, id, after)
+    :remove(_) | :replace(_) | :unposition(_) => checks_carry_over(before, after)
+    else => identical(after.checks, before.checks)
+  }
+}
+
+pub spec fn style_refuses(style: Style, change: StyleChange) -> Bool {
+  match change {
+    :position(letter) => not has_parts_of(style, letter)
+    :record_check(language, _) => not has_letters_of(style, language)
+    else => false
+  }
+}
+
+pub spec fn family_follows(before: Family, change: FamilyChange, after: Family) -> Bool {
+  after.id == before.id
+    and after.cut_from == before.cut_from
+    and after.name == (if change is :rename(name) { name } else { before.name })
+    and claims_follow(before.advertised, change, after.advertised)
+    and styles_follow(before, change, after)
+}
+
+spec fn claims_follow(
+  before: Set<LanguageId>,
+  change: FamilyChange,
+  after: Set<LanguageId>,
+) -> Bool {
+  match change {
+    :advertise(id) => every it: LanguageId { after.has(it) == (before.has(it) or it == id) }
+    :withdraw(id) => every it: LanguageId { after.has(it) == (before.has(it) and it != id) }
+    else => identical(after, before)
+  }
+}
+
+spec fn styles_follow(before: Family, change: FamilyChange, after: Family) -> Bool {
+  match change {
+    :add_style(style) => identical(after.styles, before.styles + [style])
+    :remove_style(id) => identical(after.styles, before.styles.filter(it => it.id != id))
+    :make_additions(additions) => has_additions(before, additions, after)
+    :in_style(id, inner) => after.styles.size == before.styles.size
+      and every at, style in before.styles {
+        if before.styles.find_where(it => it.id == id) == at {
+          style_follows(style, inner, after.styles[at])
+        } else {
+          identical(after.styles[at], style)
+        }
+      }
+    else => identical(after.styles, before.styles)
+  }
+}
+
+pub spec fn family_refuses(family: Family, change: FamilyChange) -> Bool {
+  match change {
+    :add_style(style) => is_bad_name(style.name, family.styles.map(it => it.name))
+    :in_style(id, inner) => {
+      at = family.styles.find_where(it => it.id == id) else return true
+      others = family.styles.filter(it => it.id != id).map(it => it.name)
+      (inner is :rename(name) and is_bad_name(name, others))
+        or style_refuses(family.styles[at], inner)
+    }
+    else => false
+  }
+}
+
+pub spec fn is_bad_name(name: Str, taken: [Text]) -> Bool {
+  unicode.name_key(name).is_empty()
+    or any other in taken { unicode.name_key(other) == unicode.name_key(name) }
+}
