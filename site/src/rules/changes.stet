@@ -2,7 +2,10 @@
 // on a copy, and show what it would break, before making it.
 import unicode
 import ./additions { Addition, with_additions }
-import ./effects { family_follows, family_refuses, is_bad_name, style_follows, style_refuses }
+import ./effects {
+  family_follows, family_refuses, forgets_language, is_bad_name, leads_to, register_follows,
+  register_refuses, style_follows, style_refuses,
+}
 import ./family { Family, FamilyId }
 import ./language { Language, LanguageId }
 import ./letters { Character, Letter }
@@ -54,11 +57,28 @@ pub fn in_style(family_id: Str, style_id: Str, take change: StyleChange) -> Chan
 
 // Returns the register as it would be after all of the changes, or fails if any is refused.
 pub fn applied(take register: Register, changes: [Change]) -> Register {
-  for change in changes { apply(edit register, change) }
+  claim if succeeds { leads_to(old register, changes, result) }
+  claim if fails {
+    any at, change in changes {
+      any middle: Register {
+        leads_to(old register, changes[..at], middle) and register_refuses(middle, change)
+      }
+    }
+  }
+
+  for at, change in changes {
+    invariant leads_to(old register, changes[..at], register)
+
+    apply(edit register, change)
+  }
+
   register
 }
 
 fn apply(edit register: Register, change: Change) {
+  claim fails == register_refuses(old register, change)
+  claim if succeeds { register_follows(old register, change, register) }
+
   match change {
     :save_language(language) => save_language(edit register, language)
     :remove_language(id) => remove_language(edit register, id)
@@ -88,12 +108,16 @@ fn save_language(edit register: Register, language: Language) {
   register.languages.sort_by(it => unicode.nfd(unicode.lower(it.name)))
 }
 
-fn remove_language(edit register: Register, id: Str) {
+fn remove_language(edit register: Register, id: LanguageId) {
   register.languages.retain(it => it.id != id)
-  for edit family in register.families {
-    family.advertised.swap_remove(id)
-    for edit style in family.styles { style.remove_check(id) }
-  }
+  for edit family in register.families { forget_language(edit family, id) }
+}
+
+fn forget_language(edit family: Family, id: LanguageId) {
+  claim forgets_language(old family, id, family)
+
+  family.advertised.swap_remove(id)
+  for edit style in family.styles { style.remove_check(id) }
 }
 
 fn change_family(edit family: Family, change: FamilyChange) {

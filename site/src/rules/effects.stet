@@ -5,11 +5,77 @@ import unicode
 import ./additions { has_additions }
 import ./changes { Change, FamilyChange, StyleChange }
 import ./family { Family }
-import ./language { LanguageId }
+import ./language { Language, LanguageId }
 import ./letters { Character, Letter }
+import ./register { Register }
 import ./style {
   Style, checks_carry_over, has_check_of, has_letters_of, has_parts_of, keeps_other_checks,
   positioning_carries_over,
+}
+
+// The changes were made one after another, and none was refused.
+pub spec fn leads_to(before: Register, changes: [Change], after: Register) -> Bool {
+  last = changes.last() else return identical(after, before)
+  any middle: Register {
+    leads_to(before, changes[..changes.size - 1], middle)
+      and not register_refuses(middle, last)
+      and register_follows(middle, last, after)
+  }
+}
+
+pub spec fn register_follows(before: Register, change: Change, after: Register) -> Bool {
+  languages_follow(before.languages, change, after.languages)
+    and families_follow(before.families, change, after.families)
+}
+
+spec fn languages_follow(before: [Language], change: Change, after: [Language]) -> Bool {
+  match change {
+    :save_language(saved) => is_permutation(after, before.filter(it => it.id != saved.id) + [saved])
+    :remove_language(id) => identical(after, before.filter(it => it.id != id))
+    else => identical(after, before)
+  }
+}
+
+spec fn families_follow(before: [Family], change: Change, after: [Family]) -> Bool {
+  match change {
+    :add_family(family) => identical(after, before + [family])
+    :remove_family(id) => identical(after, before.filter(it => it.id != id))
+    :remove_language(id) => after.size == before.size
+      and every at, family in before { forgets_language(family, id, after[at]) }
+    :in_family(id, inner) => after.size == before.size and every at, family in before {
+      if before.find_where(it => it.id == id) == at {
+        family_follows(family, inner, after[at])
+      } else {
+        identical(after[at], family)
+      }
+    }
+    else => identical(after, before)
+  }
+}
+
+// The family has lost its claim to the language, and its checks of it, and nothing else.
+pub spec fn forgets_language(before: Family, id: LanguageId, after: Family) -> Bool {
+  identical(after, Family { ..before, styles: after.styles, advertised: after.advertised })
+    and claims_follow(before.advertised, :withdraw(id), after.advertised)
+    and after.styles.size == before.styles.size
+    and every at, style in before.styles {
+      style_follows(style, :remove_check(id), after.styles[at])
+    }
+}
+
+pub spec fn register_refuses(register: Register, change: Change) -> Bool {
+  match change {
+    :save_language(saved) =>
+      is_bad_name(saved.name, register.languages.filter(it => it.id != saved.id).map(it => it.name))
+    :add_family(family) => is_bad_name(family.name, register.families.map(it => it.name))
+    :in_family(id, inner) => {
+      at = register.families.find_where(it => it.id == id) else return true
+      others = register.families.filter(it => it.id != id).map(it => it.name)
+      (inner is :rename(name) and is_bad_name(name, others))
+        or family_refuses(register.families[at], inner)
+    }
+    else => false
+  }
 }
 
 pub spec fn style_follows(before: Style, change: StyleChange, after: Style) -> Bool {
