@@ -60,6 +60,15 @@ test "a change can't be confirmed once another tab has deleted its style" {
   expect tab.is_visible("That's no longer in the register.") and tab.is_disabled("Go ahead")
 }
 
+test "a claim can't be made for a language that another tab has just deleted" {
+  tab = open_tab("/families/fable")
+  other = open_tab("/languages")
+  tab.click("Advertise Polish")
+  other.click("Delete Polish")
+  other.click(css("dialog button", text: "Delete"))
+  expect tab.is_visible("That's no longer in the register.") and tab.is_disabled("Go ahead")
+}
+
 test "the person is told if the browser won't save" {
   tab = open_tab("/families/fable")
   tab.click("Advertise French")

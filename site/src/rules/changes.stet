@@ -93,6 +93,10 @@ fn apply(edit register: Register, change: Change) {
         check_name(name, register.families.filter(it => it.id != id).map(it => it.name))
       }
 
+      if family_change is :advertise(language_id) and register.language(language_id) is none {
+        fail Refusal.gone
+      }
+
       change_family(edit register.families[at], family_change)
     }
   }

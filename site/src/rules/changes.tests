@@ -80,6 +80,7 @@ test "a change to something that has gone is refused" {
     :remove_family("test"), :in_family("test", :rename("A")),
   ]) fails Refusal.gone
   expect applied(example(), [in_style("test", "Bold", :include(true))]) fails Refusal.gone
+  expect applied(example(), [:in_family("test", :advertise("Unknown"))]) fails Refusal.gone
 }
 
 test "languages are kept in alphabetical order" {

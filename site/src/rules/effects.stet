@@ -72,6 +72,7 @@ pub spec fn register_refuses(register: Register, change: Change) -> Bool {
       at = register.families.find_where(it => it.id == id) else return true
       others = register.families.filter(it => it.id != id).map(it => it.name)
       (inner is :rename(name) and is_bad_name(name, others))
+        or (inner is :advertise(wanted) and not register.languages.any(it => it.id == wanted))
         or family_refuses(register.families[at], inner)
     }
     else => false
