@@ -24,6 +24,8 @@ pub spec fn leads_to(before: Register, changes: [Change], after: Register) -> Bo
 }
 
 pub spec fn register_follows(before: Register, change: Change, after: Register) -> Bool {
+  opaque
+
   languages_follow(before.languages, change, after.languages)
     and families_follow(before.families, change, after.families)
 }
@@ -64,6 +66,8 @@ pub spec fn forgets_language(before: Family, id: LanguageId, after: Family) -> B
 }
 
 pub spec fn register_refuses(register: Register, change: Change) -> Bool {
+  opaque
+
   match change {
     :save_language(saved) =>
       is_bad_name(saved.name, register.languages.filter(it => it.id != saved.id).map(it => it.name))
