@@ -2,7 +2,7 @@
 import unicode
 import ./family { Family }
 import ./language { Language }
-import ./letters { Character, Letter, characters_of, combinations, first_char }
+import ./letters { Character, Letter, Parts, characters_of, combinations, first_char }
 import ./lists
 import ./style { Style, StyleId, has_parts_of }
 
@@ -68,6 +68,34 @@ fn work_for(style: Style, letter: Letter) -> List<(Work, Letter)> {
 
   work.push((:position, letter))
   work
+}
+
+// A gap lists one way to build each letter. This is true if parts that are listed for some other
+// letter would do in place of one of those, so that the gap could be closed without all its needs.
+pub fn Shortfall.has_shortcut(self, family: Family, language: Language) -> Bool {
+  for style in family.styles {
+    if not style.is_included { continue }
+    for letter in language.letters {
+      if letter.char_count() == 1 or style.can_set(letter) { continue }
+      for (work, part) in work_for(style, letter) {
+        // A part that's one of the language's letters has to be drawn anyway.
+        if work != :draw or language.letters.has(part) { continue }
+        if combinations(letter)
+            .any(way => not way.any(it => it == part) and @could_supply(style, way)) {
+          return true
+        }
+      }
+    }
+  }
+
+  false
+}
+
+fn Shortfall.could_supply(self, style: Style, parts: Parts) -> Bool {
+  parts.all(
+    part => style.characters.has(part)
+      or @additions.any(it => it.work == :draw and it.jobs.has((style.id, part)))
+  )
 }
 
 // Whether the additions ask for this work on this letter, in this style.

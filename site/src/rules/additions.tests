@@ -1,4 +1,4 @@
-import ./helpers { acute, family_of, language_with, style_with }
+import ./helpers { acute, family_of, language_with, picked, style_with }
 
 fn described(addition: Addition) -> Text { "{addition.work.verb} {addition.letters().join(" ")}" }
 
@@ -39,15 +39,6 @@ test "the ranking goes by what's unlocked, then by what's readied, then by what'
 
 const pieces = ["e", "E", "é", "ẹ", "ɛ", "\u{301}", "\u{323}"]
 const wanted = ["e", "E", "é", "É", "ẹ", "ẹ\u{301}", "Ẹ\u{301}", "ɛ\u{301}"]
-
-fn picked(choices: [Str], bits: u8) -> Text {
-  var list = ""
-  for at, choice in choices {
-    if (bits >> at) & 1 == 1 { list.add("{choice} ") }
-  }
-
-  list
-}
 
 test "the ranking's promises come true, and a gap's additions close it" (
   regular: u8,

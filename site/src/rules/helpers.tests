@@ -37,3 +37,13 @@ pub fn font_with(subtable: [u16]) -> List<u8> {
   for number in subtable { font.put_be16(number) }
   font
 }
+
+// A list of the choices whose bits are set.
+pub fn picked(choices: [Str], bits: u8) -> Text {
+  var list = ""
+  for at, choice in choices {
+    if (bits >> at) & 1 == 1 { list.add("{choice} ") }
+  }
+
+  list
+}

@@ -29,8 +29,17 @@ pub fn best_plans(family: Family, short: Shortfall) -> List<Plan> {
   })
 
   languages = short.gaps.map(gap => gap.language)
+
+  // The search knows just one way to close each gap, so it can't rule out a plan that takes
+  // another.
+  is_exact = languages.all(it => it.needs_reader or not short.has_shortcut(family, it))
   best_choices(wants, short.additions.size, max_budget).map(
-    choice => assess(family, languages, choice.items.map(at => short.additions[at]), choice.is_best)
+    choice => assess(
+      family,
+      languages,
+      choice.items.map(at => short.additions[at]),
+      choice.is_best and is_exact,
+    )
   )
 }
 

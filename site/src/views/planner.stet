@@ -50,9 +50,17 @@ view PlanCard(family: Family, plan: Plan, budget: Int) {
 
   <div class="card plan" aria-live="polite" tabindex="-1">
     if plan.additions.is_empty() {
-      <h2>"Nothing is within {budget.with_noun("addition", "additions")}"</h2>
+      <h2>
+        if plan.is_best { "Nothing is within " } else { "Nothing was found within " }
+        {budget.with_noun("addition", "additions")}
+      </h2>
       <p class="muted">
-        "Every language that's left needs more than that. The ranking below shows the nearest."
+        if plan.is_best {
+          "Every language that's left needs more than that."
+        } else {
+          "Not every choice could be tried."
+        }
+        " The ranking below shows the nearest."
       </p>
     } else {
       <h2>"{@count} would unlock {plan.unlocks.size.with_noun("language", "languages")}"</h2>
@@ -79,7 +87,7 @@ view PlanCard(family: Family, plan: Plan, budget: Int) {
         if plan.is_best {
           "No choice of {budget} from the ranking would unlock more."
         } else {
-          "This is the best that was found. There were too many choices to try them all."
+          "This is the best that was found. Not every choice could be tried."
         }
       </p>
       <footer class="row">

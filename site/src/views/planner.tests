@@ -1,4 +1,8 @@
+import json
 import test_tabs { css, open_tab }
+import ../rules/helpers { acute, family_of, language_with, style_with }
+import ../rules/language { Language }
+import ../rules/register { Register }
 
 with test_tabs
 
@@ -52,4 +56,30 @@ test "the bars are to scale, and a plan uses no more additions than it needs" {
   tab.click("With 4: unlock 5")
   expect tab.texts(css(".plan h2")) == ["3 additions would unlock 5 languages"]
   expect tab.texts(css(".assurance")) == ["No choice of 4 from the ranking would unlock more."]
+}
+
+test "the page vouches for a plan only if every choice was ruled out" {
+  has_shortcut = each(false, true)
+  languages: List<Language> = [
+    language_with("ẹ{acute}"),
+    language_with(if has_shortcut { "ɛ\u{323}" } else { "ɛ\u{300}" }, name: "Other"),
+  ]
+
+  tab = open_tab("/")
+  families: List<Family> = [family_of([style_with("e ɛ {acute}")])]
+  tab.store(:local, "register", json.encode(Register { families, languages }))
+  tab.visit("/families/test?tab=additions")
+  tab.click("With 1: unlock 0")
+  expect tab.texts(css(".plan h2")) == [
+    if has_shortcut {
+      "Nothing was found within 1 addition"
+    } else {
+      "Nothing is within 1 addition"
+    },
+  ]
+  tab.click("With 3: unlock 1")
+  expect tab.has_text(
+    css(".assurance"),
+    if has_shortcut { "Not every choice could be tried." } else { "No choice of 3" },
+  )
 }
