@@ -1,8 +1,8 @@
 // Puts a verdict into the words that a customer is told.
-import ./family { Family, Standing, style_standing }
+import ./family { Family, is_met_by, lacks_only_a_reader }
 import ./language { Language }
 import ./lists
-import ./style { Style }
+import ./style { Style, meets }
 
 const most_letters_named = 16
 
@@ -14,7 +14,11 @@ pub table Verdict | headline: Str {
 }
 
 pub fn verdict(family: Family, language: Language) -> Verdict {
-  claim (result == :yes) == family.supports(language)
+  spec is_met_in_part = any style in family.styles { style.is_included and meets(style, language) }
+  claim (result == :yes) == is_met_by(family, language)
+  claim if result == :unconfirmed { lacks_only_a_reader(family, language) }
+  claim if result == :some_styles { is_met_in_part }
+  claim if result == :no { not is_met_in_part }
 
   if family.supports(language) { return :yes }
   styles = family.included()

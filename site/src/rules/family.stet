@@ -57,6 +57,8 @@ pub table Standing  | label: Str {
 
 pub fn style_standing(style: Style, language: Language) -> Standing {
   claim (result == :supported) == meets(style, language)
+  claim (result == :needs_reader)
+    == (has_letters_of(style, language) and not meets(style, language))
 
   if style.supports(language) { return :supported }
   if style.covers(language) { return :needs_reader }
@@ -68,16 +70,27 @@ pub fn style_standing(style: Style, language: Language) -> Standing {
 // A family stands where its worst included style does.
 pub fn Family.standing(self, language: Language) -> Standing {
   claim (result == :supported) == is_met_by(self, language)
+  claim (result == :needs_reader) == lacks_only_a_reader(self, language)
 
   if @supports(language) { return :supported }
   var worst = Standing.needs_reader
-  for style in @styles {
+  for at, style in @styles {
+    invariant worst != :supported
+    invariant (worst == :needs_reader)
+      == every done in @styles[..at] { not done.is_included or has_letters_of(done, language) }
+
     if not style.is_included { continue }
     standing = style_standing(style, language)
     if Int(standing) > Int(worst) { worst = standing }
   }
 
   if @styles.any(style => style.is_included) { worst } else { :needs_characters }
+}
+
+pub spec fn lacks_only_a_reader(family: Family, language: Language) -> Bool {
+  (any style in family.styles { style.is_included })
+    and (every style in family.styles { not style.is_included or has_letters_of(style, language) })
+    and not is_met_by(family, language)
 }
 
 // What would hurt a customer: they're told yes, and a style that they get can't print their text.
