@@ -64,6 +64,38 @@ test "the ranking's promises come true, and a gap's additions close it" (
   }
 }
 
+test "the ranking lists only what included styles lack, and keeps readers' languages apart" (
+  lists: [u8; 3],
+  alphabets: [(u8, Bool); 4],
+) {
+  var family =
+    family_of(List.filled_by(3, at => style_with(picked(pieces, lists[at]), name: "{at}")))
+  family.styles[1].is_included = false
+  languages = alphabets
+    .filter(it => it.0 > 0)
+    .map(
+      ((bits, needs_reader)) => language_with(
+        picked(wanted, bits),
+        name: "{bits}",
+        needs_reader: needs_reader,
+      )
+    )
+  for entry in shortfall(family, languages).ranking() {
+    for (id, letter) in entry.addition.jobs {
+      expect family.included().any(style => style.id == id and not style.can_set(letter))
+    }
+
+    after = with_additions(family, [entry.addition])
+    completed_languages = languages.filter(
+      it => after.included().all(style => style.covers(it))
+        and not family.included().all(style => style.covers(it))
+    )
+
+    expect entry.unlocks == completed_languages.filter(it => not it.needs_reader).map(it => it.name)
+    expect entry.readies == completed_languages.filter(it => it.needs_reader).map(it => it.name)
+  }
+}
+
 test "recording additions does the listed work, in the listed styles, and nothing else" {
   list = "e g {acute} \u{303}"
   family = family_of([style_with(list), style_with(list, name: "Italic")])

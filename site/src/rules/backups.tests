@@ -1,5 +1,6 @@
 import ../sample/foundry
-import ./helpers { acute, family_of, language_with, report, style_with }
+import ./changes { Change, applied, in_style }
+import ./helpers { acute, characters, family_of, language_with, picked, report, style_with }
 
 test "the sample reads back as it was written" {
   expect read(write(foundry.register())) == foundry.register()
@@ -21,4 +22,38 @@ test "a file that breaks the rules is refused" {
   expect read(text.replace(`"positioned":{`, `"positioned":{"z":["e"],`)) is none
   expect read(write(Register { languages: [language, language] })) is none
   expect read(write(Register { families: [family_of([style, style])] })) is none
+  expect read(write(Register { families: [family_of([]), family_of([])] })) is none
+  expect read(text.replace(`"letters":["é"]`, `"letters":["é","é"]`)) is none
+}
+
+type Step = paste(u8) | position(Bool) | unposition(Bool) | check(Bool) | ask_for(u8) | forget
+
+// If a register couldn't be read back, the next visit would show the sample in its place.
+test "whatever staff have done to a register, it reads back the same" (steps: List<Step>) {
+  pieces = ["e", "é", "ɛ", acute, "U+0022", "U+005C", "U+0000", "U+1F600"]
+  var language = language_with("é", needs_reader: true)
+  var register = Register {
+    families: [family_of([style_with("e ɛ {acute}")])],
+    languages: [language],
+  }
+
+  for step in steps {
+    if step is :ask_for(bits) {
+      language = language_with("é {picked(["e", "ɛ\u{301}"], bits)}")
+    }
+
+    change: Change = match step {
+      :paste(bits) => in_style("test", "Regular", :replace(characters(picked(pieces, ~bits))))
+      :position(is_e) => in_style("test", "Regular", :position(if is_e { "é" } else { "ɛ\u{301}" }))
+      :unposition(is_e) =>
+        in_style("test", "Regular", :unposition(if is_e { "é" } else { "ɛ\u{301}" }))
+      :check(is_approved) =>
+        in_style("test", "Regular", :record_check(language, report(is_approved: is_approved)))
+      :ask_for(_) => :save_language(language)
+      :forget => :remove_language(language.id)
+    }
+
+    register = applied(register, [change]) catch _ { continue }
+    expect read(write(register)) == register
+  }
 }
