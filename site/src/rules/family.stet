@@ -113,7 +113,7 @@ pub proof fn characters_never_replace_a_reader(before: Style, after: Style, lang
 
   // An approval of every letter means that the style can set them, so the approval alone decides.
   an_approval_needs_the_letters(before, language)
-  an_approval_needs_the_letters(after, language)
+  an_approval_needs_the_letters(after, language)  // The same goes for both sides.
   prove is_approved_for(after, language) == is_approved_for(before, language)
 }
 

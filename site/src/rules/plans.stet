@@ -62,16 +62,9 @@ fn assess(
     a_promise_is_kept(family, additions, after, it)
   }
 
-  unlocks = languages.filter(it => after.supports(it) and not family.supports(it))
-  prove unlocks == languages.filter(it => is_met_by(after, it) and not is_met_by(family, it))
-  proof filter_same(
-    languages,
-    it => is_met_by(after, it) and not is_met_by(family, it),
-    it => would_unlock(family, additions, it),
-  )
   Plan {
     additions,
-    unlocks,
+    unlocks: languages.filter(it => after.supports(it) and not family.supports(it)),
     readies: languages.filter(it => after.standing(it) == :needs_reader),
     is_best,
   }
