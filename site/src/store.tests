@@ -213,3 +213,32 @@ test "the last 50 steps can be undone" {
   for _ in 0..50 { tab.click("Undo") }
   expect tab.is_disabled("Undo") and gained(tab) == ["marlin/italic positions j́"]
 }
+
+test "renaming changes just the name, and a new family or language arrives with nothing else" {
+  tab = open_tab("/families/halden?tab=styles")
+  tab.click("Edit Regular")
+  tab.type("Name", "Book")
+  tab.click("Save")
+  tab.click("More for this family")
+  tab.click("Rename…")
+  tab.type("Name", "Halden")
+  tab.click("Rename")
+  expect gained(tab) == ["halden is called Halden", "halden/regular is called Book"]
+  tab.visit("/")
+  tab.click("Add a family")
+  tab.type("Name", "Quill")
+  tab.click("Add")
+  tab.visit("/languages")
+  tab.click("Add a language")
+  tab.type("Name", "Tiny")
+  tab.type("Letters that it needs", "ŋ")
+  tab.click("Add")
+  expect gained(tab) == [
+    "new is called Tiny",
+    "new needs ŋ",
+    "halden is called Halden",
+    "halden/regular is called Book",
+    "new is called Quill",
+  ]
+  expect lost(tab) == ["halden is called Halden Text", "halden/regular is called Regular"]
+}
