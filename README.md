@@ -37,35 +37,68 @@ The brief's three:
 Where the brief is silent, the page takes the cautious side.
 
 - Deleting a character erases the positioning that used it. Putting it back doesn't bring that back, though Undo does.
+- Pasting over a list deletes what it drops, and then adds what's new. It never positions anything, so a list that loses é and keeps e and the acute loses French.
 - A reader can check a style only once it can set the whole language. The approval covers the letters that they saw, so it goes out of date if the language gains a letter, or the style loses one of them. The page can't tell that a glyph was redrawn.
 - A new check of a style replaces the last one. Checks are ignored while their language doesn't require a reader.
-- A claim that fails stays advertised, and is flagged, until someone withdraws it.
+- A claim that fails stays advertised, and is flagged, until someone withdraws it. Only a language that's in the register can be advertised.
 - An edition is a copy, and doesn't follow later changes. It keeps the positioning and approvals that still apply, and advertises only the claims that hold for it.
 - One addition is a letter and its capital, drawn or positioned in every included style that lacks them. A language that needs a reader is never counted as unlocked.
+- "Record as done" records just the plan's work list. Positioning on that list is skipped in a style that still lacks the parts.
 - Glyph names such as `Aacute` are refused, so that they aren't read as letters. They're recognized by a guess, which a short one such as `at` gets past.
 
 ## What's proved
 
-These hold for every input. The claims are in site/src/rules/.
+These hold for every input, in any call that returns. The claims are in site/src/rules/.
 
-- A family is said to support a language exactly when it has an included style, and each of those has every letter or its recorded positioning, and an approval of all those letters if one is required (style.stet, family.stet). The answer's "Yes" follows that (answers.stet).
+**Answers** (style.stet, family.stet, answers.stet)
+
+- A family is said to support a language exactly when it has an included style, and each of those has every letter or its recorded positioning, and an approval of all those letters if one is required.
+- The verdict is "Yes" exactly then. It's "Not confirmed yet" only if just a reader is lacking, "Not in every style" only if some included style does support the language, and "No" only if none does. The words around it are only tested.
 - Positioning is never on record for parts that the style lacks, and an approval never covers a letter that it can't set. Working out a letter's parts is only tested.
-- Adding characters to a style records no positioning, and never changes whether it supports a language that needs a reader. Deleting removes just the characters that were asked for, and never wins the style a language.
-- Given the register before and after a change, the preview's list has exactly the advertised claims that fail after it and didn't before (register.stet, impact.stet). Working out the register after a change is only tested.
-- An edition's styles and characters include none that were cut, and it advertises exactly those of its family's claims that hold for it (editions.stet). That it keeps everything else is only tested.
-- Each language that a plan promises is unsupported now, is supported once the plan's additions are made, and needs no reader (plans.stet).
+- Adding characters never changes whether a style supports a language that needs a reader, and deleting them never wins it a language.
+
+**Changes** (changes.stet, effects.stet, evidence.stet)
+
+- Each kind of change does what it says, and leaves every other family, style, character, positioning, check, claim and language as it was. Deleting or pasting also takes away just the positioning and approved letters that rested on what went, and unticking an accent just the approvals of that letter. Deleting a language takes its claims and checks.
+- A list of changes is made in order, and is refused only for a blank or taken name, something that has gone, positioning without its parts, or a check without its letters.
+- After any list of changes, each positioning and each approved letter was there before, or one of those changes recorded it for that letter, style and family. A family or a style that's added counts as recording what it arrives with. A style made from a pasted list has none, and an edition has only its family's.
+- Which changes a control asks for is only tested. So is the alphabetical order of languages.
+
+**Previews** (register.stet, impact.stet, editions.stet)
+
+- The preview's list has exactly the advertised claims that fail after a change or a cut, and didn't before. Its reasons, and its lists of other support that's lost or gained, are only tested.
+
+**Editions** (editions.stet)
+
+- An edition has exactly the included styles that weren't cut, with exactly the characters that weren't cut. It keeps all the positioning whose parts remain, and every reader's report for the letters that remain, and gains none of either.
+- None of its styles supports a language that it didn't before. If it keeps a style, it keeps each of its family's languages whose letters and positioned parts weren't cut.
+- It advertises exactly those of its family's claims that hold for it. Choosing what "Cut the letters that these don't use" cuts is only tested.
+
+**Plans** (additions.stet, plans.stet)
+
+- "Record as done" draws exactly the characters on the plan's work list, in the styles listed, and positions exactly the listed letters whose parts are then there. It changes nothing else, and never costs a language.
+- Of the languages that were found to lack letters, a plan promises exactly those that its list would unlock, and none needs a reader. That's worked out from the list alone, and recording the plan wins just the languages that it gives. Finding what's lacking is only tested.
+
+## What's checked in other ways
+
+- The compiler checks that no screen positions a letter or records a check except by a change, that only store.stet writes what's saved, and that only the change dialog and the edition screen can save a change without the test for broken claims (app.stet). Opening a backup, starting over, Undo and Redo replace the whole register, with no preview of claims.
+- Each time that a backup or the saved register is read, it's refused if it has positioning without its parts, or an approval of a letter that can't be set. A backup is also refused if it repeats an id. Nothing can tell whether the work that a file records was really done.
+- That ids differ isn't proved. The page makes them at random.
 
 ## What's only tested
 
-- That a plan is the best one. The search is compared with trying every subset on generated cases. It gives up after 2,000 steps for each budget, and the page says when it has.
-- The ranking, whose promises are tried on generated families.
+- That a plan is the best one. The search, and whole plans, are compared with trying every subset on generated cases. It gives up after 2,000 steps for each budget, and knows only one way to build each letter. The page says when either may have hidden a better plan.
+- The ranking, whose promises are tried on generated families, and a plan's list of languages that would then need only a reader.
+- A letter's parts, which are tried on every character that Unicode can take apart.
 - Reading pasted lists, font files and backups.
+- That each control saves what it says and nothing else, by comparing the whole saved register before and after (store.tests).
+- That an edit which would break a claim waits for a second yes.
 - Everything on the screen, with saving, Undo and two tabs at once. The tests use the page as a person would, and read back its figures.
 
 The sample's alphabets were written from general knowledge, and no native reader has checked them. Letters are shown in the browser's fonts, and not in the foundry's.
 
 ## The code
 
-site/src/rules/ has the rules, with no vars or views. store.stet saves the register, views/ draws it, and sample/ is the first visit's foundry.
+site/src/rules/ has the rules, with no vars or views. A new kind of change needs its effect written in effects.stet, which is kept apart from the code on purpose. store.stet saves the register, views/ draws it, and sample/ is the first visit's foundry.
 
 The page uses Stet's look, data tables, dialogs, tabs, menus, toasts, tooltips, shortcuts, MultiSelect, file buttons, icons and undo. The question at the top has native selects and not a combobox, since they size themselves to sit in a sentence and can already be searched by typing. Files are read at once and never sent, so there's no upload queue.
