@@ -53,3 +53,12 @@ test "any letters read back as they were written" (chars: List<Char>) {
   letters = read_letters(chars.map(char => "{char}").join("")) catch _ { return }
   expect read_letters(write(letters)) == letters
 }
+
+test "spans that are run together aren't read as their ends" {
+  expect read_letters(each("a-z,A-Z", "а-яА-Я", "А-я", "[a-z ä]")) fails _
+}
+
+test "names and codes aren't read as their spelling, in a language or between separators" {
+  expect read_letters(each("a-z aacute", "a-z 0151", "ä,U+00DF")) fails _
+  expect read(each("/A/Aacute/Abreve", "Aacute,Abreve,Acircumflex,Adieresis", "1E9E")) fails _
+}
