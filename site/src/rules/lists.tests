@@ -62,3 +62,27 @@ test "names and codes aren't read as their spelling, in a language or between se
   expect read_letters(each("a-z aacute", "a-z 0151", "ä,U+00DF")) fails _
   expect read(each("/A/Aacute/Abreve", "Aacute,Abreve,Acircumflex,Adieresis", "1E9E")) fails _
 }
+
+// Ways that people write part of a list, with the characters that they mean by each.
+const spellings = [
+  ("ő", "ő"), ("äöü", "äöü"), ("p-s", "pqrs"), ("К–Н", "КЛМН"), ("α—δ", "αβγδ"), ("Ю-б", "ЮЯаб"),
+  ("5..8", "5678"), ("U+0151", "ő"), ("u+e9", "é"), ("U+0104-0106", "ĄąĆ"), ("0x142", "ł"),
+  ("uni0219", "ș"), ("u1E9E", "ẞ"), ("\\u00F1", "ñ"), ("00DF", "ß"), ("1EB9", "ẹ"),
+  ("Aacute", "Á"), ("germandbls", "ß"), ("eth", "ð"),
+]
+
+test "however a list is written, it's refused or has all that was meant" (
+  picks: [u8; 3],
+  count: u8,
+) {
+  separator = each(" ", ",", ", ", ";", "/", "|", "\",\"")
+  (opening, closing) = each(("", ""), ("[", "]"))
+  items = picks[..1 + Int(count) % 3].map(pick => spellings[Int(pick) % spellings.size])
+  text = "{opening}{items.map(it => it.0).join(separator)}{closing}"
+  is_language = each(false, true)
+  found = (if is_language { read_letters(text).join("") } else { read(text).join("") }) catch _ {
+    return
+  }
+
+  for meant in items.flat_map(it => characters_of(it.1)) { expect found.contains(meant) }
+}
