@@ -9,11 +9,15 @@ pub const max_characters = 65_535
 // An accent by itself is shown on this, so that it doesn't land on its neighbor.
 pub const dotted_circle = "◌"
 
-pub type Problem = bad_code(Text) | glyph_name(Text) | bare_number(Text) | too_many
+// What other tools put between the items of a list, or round them.
+const separators = `,;/|\"'()[]{}`
+
+pub type Problem = bad_code(Text) | bad_span(Text) | glyph_name(Text) | bare_number(Text) | too_many
 
 pub fn Problem.message(self) -> Text {
   match self {
     :bad_code(word) => "“{word}” isn't a code like U+0151, or a range like U+0020-007E."
+    :bad_span(word) => "“{word}” isn't one span like a-z or A-Z. Put spaces between spans, or around a dash that's a character."
     :glyph_name(word) => "“{word}” looks like a glyph's name. Paste the characters or their codes, or put spaces between these letters."
     :bare_number(word) =>
       "“{word}” looks like a code. Write U+{word}, or put spaces between these digits."
@@ -29,8 +33,7 @@ pub fn read_characters(text: Str) -> Set<Character> {
     if read_codes(word) is some(coded) {
       found.extend(coded)
     } else {
-      if is_glyph_name(word) { fail Problem.glyph_name(word) }
-      if is_bare_number(word) { fail Problem.bare_number(word) }
+      check_is_literal(word)
       for cluster in clusters(word) { found.extend(characters_of(cluster)) }
     }
 
@@ -47,6 +50,8 @@ pub fn read_letters(text: Str) -> List<Letter> {
     if read_codes(word) is some(coded) {
       for character in coded { found.add(unicode.nfc(character)) }
     } else {
+      // Alphabets often list pairs such as sh and ng, which would be taken for glyphs' names.
+      if word.char_count() > 2 { check_is_literal(word) }
       for cluster in clusters(word) { found.add(unicode.nfc(cluster)) }
     }
 
@@ -135,16 +140,41 @@ fn without_prefix(word: Str) -> Str? {
     else word.strip_prefix("uni")
 }
 
+// Fails if a word that's about to be read character by character has a code, a span or a name in
+// it, since the list would then quietly lack what those stand for.
+fn check_is_literal(word: Str) {
+  if word.lower_ascii().contains("u+") { fail Problem.bad_code(word) }
+  for item in unicode.split_where(word, char => separators.contains("{char}")) {
+    if without_prefix(item) is not none { fail Problem.bad_code(word) }
+    if is_bare_number(item) { fail Problem.bare_number(item.strip_prefix("u") else item) }
+    if is_glyph_name(item) { fail Problem.glyph_name(item) }
+    if has_span(item) { fail Problem.bad_span(word) }
+  }
+}
+
+fn has_span(item: Str) -> Bool {
+  chars = clusters(item.replace("...", "…").replace("..", "…")).map(it => first_char(it))
+  for at in 2..chars.size {
+    (first, last) = (chars[at - 2], chars[at])
+    are_alike = (unicode.is_letter(first) and unicode.is_letter(last))
+      or (unicode.is_digit(first) and unicode.is_digit(last))
+    if are_alike and chars[at - 1] is '-' | '–' | '—' | '…' { return true }
+  }
+
+  false
+}
+
 // "Aacute" mustn't be read as A, a, c, u, t and e. A run of characters is nearly always in
 // alphabetical order or a whole alphabet long, and a name is nearly never either.
-fn is_glyph_name(word: Str) -> Bool {
-  name = word.strip_prefix("/") else word
+fn is_glyph_name(name: Str) -> Bool {
   small = name.bytes.filter(byte => byte is 'a'..='z')
-  is_wordlike = name.bytes.all(byte => byte is 'a'..='z' | 'A'..='Z' | '.' | '_' | '-' | ',')
+  is_wordlike = name.bytes.all(byte => byte is 'a'..='z' | 'A'..='Z' | '.' | '_' | '-')
   is_wordlike and name.size < 26 and small != small.sorted()
 }
 
-fn is_bare_number(word: Str) -> Bool {
-  (first, _) = (word.strip_suffix(",") else word).cut('-')
-  first.size == 4 and first.starts_with("0") and first.parse_digits(16) is not none
+// Digits that are in order, as 1234 are, are more likely to be meant as characters.
+fn is_bare_number(item: Str) -> Bool {
+  (first, _) = (item.strip_prefix("u") else item).cut('-')
+  is_hex = first.size == 4 and first[0].is_digit() and first.parse_digits(16) is not none
+  is_hex and (first.starts_with("0") or first.bytes != first.bytes.sorted())
 }

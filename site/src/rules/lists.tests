@@ -10,7 +10,9 @@ test "characters may be run together, spaced out or given by code" {
 test "a span stands for all that's in it, and other hyphens are just characters" {
   expect read("A-C, 0–2 а-в") == ["A", "B", "C", "0", "1", "2", "а", "б", "в"]
   expect read_letters("a-z").size == 26
-  expect read(",-.") == [",", "-", "."] and read("A-z") == ["A", "-", "z"]
+  expect read(",-.") == [",", "-", "."]
+  expect read("A - z") == ["A", "-", "z"]
+  expect read("A-z") fails Problem.bad_span("A-z")
 }
 
 test "a font that has e and an acute doesn't have é" { expect read("e\u{301}") == ["e", "\u{301}"] }
@@ -55,12 +57,18 @@ test "any letters read back as they were written" (chars: List<Char>) {
 }
 
 test "spans that are run together aren't read as their ends" {
-  expect read_letters(each("a-z,A-Z", "а-яА-Я", "А-я", "[a-z ä]")) fails _
+  expect read_letters(each("a-z,A-Z", "а-яА-Я", "А-я", "[a-z ä]")) fails Problem.bad_span(_)
 }
 
 test "names and codes aren't read as their spelling, in a language or between separators" {
   expect read_letters(each("a-z aacute", "a-z 0151", "ä,U+00DF")) fails _
   expect read(each("/A/Aacute/Abreve", "Aacute,Abreve,Acircumflex,Adieresis", "1E9E")) fails _
+}
+
+test "a font's characters can all be run together, and an alphabet can list its digraphs" {
+  characters = read("U+0021-007E U+00A1-017F")
+  expect read(characters.join("")) == characters
+  expect read_letters("sh ng dž ch") == ["s", "h", "n", "g", "d", "ž", "c"]
 }
 
 // Ways that people write part of a list, with the characters that they mean by each.
