@@ -94,3 +94,7 @@ test "however a list is written, it's refused or has all that was meant" (
 
   for meant in items.flat_map(it => characters_of(it.1)) { expect found.contains(meant) }
 }
+
+test "a combination that's given by its codes isn't read as two letters" {
+  expect read_letters(each("U+025B U+0301", "U+025B,U+0301", "ɛ U+0301")) fails _
+}
