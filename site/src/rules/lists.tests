@@ -98,3 +98,17 @@ test "however a list is written, it's refused or has all that was meant" (
 test "a combination that's given by its codes isn't read as two letters" {
   expect read_letters(each("U+025B U+0301", "U+025B,U+0301", "ɛ U+0301")) fails _
 }
+
+fn spelled(char: Char, way: Int) -> Text {
+  digits = Int(char).hex(4)
+  ["{char}", "U+{digits}", "uni{digits}", "0x{digits}"][way]
+}
+
+test "however a combination is entered, its loose parts never satisfy the language" {
+  (base, accent) = each(('ɛ', '\u{301}'), ('e', '\u{323}'), ('и', '\u{300}'), ('ש', '\u{5C1}'))
+  way = each(0..4)
+  separator = if way == 0 { "" } else { each("", " ", ",", ", ", "\n") }
+  text = "{spelled(base, each(0..4))}{separator}{spelled(accent, way)}"
+  letters = read_letters(text) catch _ { return }
+  expect letters.has(unicode.nfc("{base}{accent}"))
+}
