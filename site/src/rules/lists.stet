@@ -9,10 +9,18 @@ pub const max_characters = 65_535
 // An accent by itself is shown on this, so that it doesn't land on its neighbor.
 pub const dotted_circle = "◌"
 
+const code_prefixes = ["U+", "u+", "0x", "uni"]
+
 // What other tools put between the items of a list, or round them.
 const separators = `,;/|\"'()[]{}`
 
-pub type Problem = bad_code(Text) | bad_span(Text) | glyph_name(Text) | bare_number(Text) | too_many
+pub type Problem =
+  | bad_code(Text)
+  | bad_span(Text)
+  | glyph_name(Text)
+  | bare_number(Text)
+  | loose_accent(Text, Character)
+  | too_many
 
 pub fn Problem.message(self) -> Text {
   match self {
@@ -21,6 +29,7 @@ pub fn Problem.message(self) -> Text {
     :glyph_name(word) => "“{word}” looks like a glyph's name. Paste the characters or their codes, or put spaces between these letters."
     :bare_number(word) =>
       "“{word}” looks like a code. Write U+{word}, or put spaces between these digits."
+    :loose_accent(letter, accent) => "{code_of(first_char(accent))} is an accent. Write {letter}{accent} if it goes on the letter before it, or {written(accent)} if it's needed by itself."
     :too_many =>
       "That's more than the {max_characters.with_commas()} characters that a font can hold."
   }
@@ -30,8 +39,8 @@ pub fn Problem.message(self) -> Text {
 pub fn read_characters(text: Str) -> Set<Character> {
   var found = Set<Character>()
   for word in unicode.words(text) {
-    if read_codes(word) is some(coded) {
-      found.extend(coded)
+    if read_codes(word) is some(ranges) {
+      for range in ranges { found.extend(range) }
     } else {
       check_is_literal(word)
       for cluster in clusters(word) { found.extend(characters_of(cluster)) }
@@ -45,20 +54,34 @@ pub fn read_characters(text: Str) -> Set<Character> {
 
 // Reads a language's list, in which an accent belongs to the letter before it.
 pub fn read_letters(text: Str) -> List<Letter> {
-  var found = Set<Letter>()
+  var found = Set<Letter>(), previous: Text? = none
   for word in unicode.words(text) {
-    if read_codes(word) is some(coded) {
-      for character in coded { found.add(unicode.nfc(character)) }
+    if read_codes(word) is some(ranges) {
+      for range in ranges {
+        if range is [character] and previous is some(letter) { check_is_apart(letter, character) }
+        for character in range { found.add(unicode.nfc(character)) }
+        previous = range.last()
+      }
     } else {
       // Alphabets often list pairs such as sh and ng, which would be taken for glyphs' names.
       if word.char_count() > 2 { check_is_literal(word) }
-      for cluster in clusters(word) { found.add(unicode.nfc(cluster)) }
+      typed = clusters(word)
+      for cluster in typed { found.add(unicode.nfc(cluster)) }
+      previous = typed.last_where(cluster => cluster != ",")
     }
 
     if found.size > max_characters { fail Problem.too_many }
   }
 
   found.into_list()
+}
+
+// "U+025B U+0301" may be one letter or two. Taking it for two would ask for no positioning.
+fn check_is_apart(previous: Str, coded: Character) {
+  char = first_char(coded)
+  if unicode.is_letter(first_char(previous)) and is_accent(char) and not is_invisible(char) {
+    fail Problem.loose_accent(previous, coded)
+  }
 }
 
 // Writes characters or letters so that they read back the same.
@@ -94,22 +117,27 @@ fn clusters(word: Str) -> List<Text> {
   found
 }
 
-// Returns none if the word isn't a span or a code. CSS puts commas between its ranges.
-fn read_codes(word: Str) -> List<Character>? {
+// Returns the characters of each range in a word, or none if it isn't a span or a code. CSS puts
+// commas between its ranges.
+fn read_codes(word: Str) -> List<List<Character>>? {
   if span_as_codes(word) is some(codes) { return read_codes(codes) }
   if without_prefix(word) is none { return none }
-  var found = List<Character>()
+  var ranges = List<List<Character>>(), total = 0
   for range in word.split(',') {
     if range.is_empty() { continue }
     (first, last) = read_range(range) else fail Problem.bad_code(word)
-    if found.size + (last - first) >= max_characters { fail Problem.too_many }
+    total += last - first + 1
+    if total > max_characters { fail Problem.too_many }
+    var found = List<Character>()
     for code in first..=last {
       char = Char.of(u32(code)) else fail Problem.bad_code(word)
       found.push("{char}")
     }
+
+    ranges.push(found)
   }
 
-  found
+  ranges
 }
 
 // Reading "a-z" as three characters would leave a language asking for far too little.
@@ -134,18 +162,14 @@ fn read_hex(digits: Str) -> Int? {
 }
 
 fn without_prefix(word: Str) -> Str? {
-  word.strip_prefix("U+")
-    else word.strip_prefix("u+")
-    else word.strip_prefix("0x")
-    else word.strip_prefix("uni")
+  word.strip_prefix(try code_prefixes.first_where(prefix => word.starts_with(prefix)))
 }
 
 // Fails if a word that's about to be read character by character has a code, a span or a name in
 // it, since the list would then quietly lack what those stand for.
 fn check_is_literal(word: Str) {
-  if word.lower_ascii().contains("u+") { fail Problem.bad_code(word) }
+  if code_prefixes.any(prefix => word.contains(prefix)) { fail Problem.bad_code(word) }
   for item in unicode.split_where(word, char => separators.contains("{char}")) {
-    if without_prefix(item) is not none { fail Problem.bad_code(word) }
     if is_bare_number(item) { fail Problem.bare_number(item.strip_prefix("u") else item) }
     if is_glyph_name(item) { fail Problem.glyph_name(item) }
     if has_span(item) { fail Problem.bad_span(word) }

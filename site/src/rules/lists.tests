@@ -96,7 +96,14 @@ test "however a list is written, it's refused or has all that was meant" (
 }
 
 test "a combination that's given by its codes isn't read as two letters" {
-  expect read_letters(each("U+025B U+0301", "U+025B,U+0301", "ɛ U+0301")) fails _
+  expect read_letters(
+    each("U+025B U+0301", "U+025B,U+0301", "ɛ U+0301")
+  ) fails Problem.loose_accent("ɛ", "\u{301}")
+}
+
+test "a language can still ask for an accent by itself" {
+  expect read_letters("ɛ ◌\u{301}") == ["ɛ", "\u{301}"]
+  expect read_letters("ɛ U+0300-0301") == ["ɛ", "\u{300}", "\u{301}"]
 }
 
 fn spelled(char: Char, way: Int) -> Text {
