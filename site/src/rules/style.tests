@@ -95,3 +95,20 @@ test "a check is ignored while its language doesn't require a reader" {
   style.record_check(language_with("a", needs_reader: true), report(is_approved: false))
   expect style.supports(language_with("a"))
 }
+
+test "an approval doesn't pass to another form of the letter when the one that was read goes" {
+  language = language_with("é", needs_reader: true)
+  var built = style_with("e {acute}")
+  expect built.position("é")
+  var drawn = copy built
+
+  expect built.record_check(language, report())
+  built.add(characters("é"))
+  built.remove(characters(acute))
+  expect built.review(language) == :outdated
+
+  drawn.add(characters("é"))
+  expect drawn.record_check(language, report())
+  drawn.remove(characters("é"))
+  expect drawn.review(language) == :outdated
+}
