@@ -28,6 +28,20 @@ pub proof fn evidence_is_never_invented(before: Register, changes: [Change], evi
   }
 }
 
+// An approval stands only while the letter that was read is there. Nobody records whether that was
+// the drawn one or the positioned one, so no change can take either away and keep the approval.
+pub proof fn an_approval_never_outlives_what_was_read(
+  before: Style,
+  change: StyleChange,
+  after: Style,
+  id: LanguageId,
+  letter: Letter,
+) {
+  require style_follows(before, change, after) and is_in_style(after, :approved(id, letter))
+  claim if before.characters.has(letter) { after.characters.has(letter) }
+  claim if before.positioned.has(letter) { after.positioned.has(letter) }
+}
+
 spec fn is_in_register(register: Register, evidence: Evidence) -> Bool {
   any family in register.families {
     family.id == evidence.family and is_in_family(family, evidence)
