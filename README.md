@@ -38,7 +38,7 @@ Where the brief is silent, the page takes the cautious side.
 
 - Deleting a character erases the positioning that used it. Putting it back doesn't bring that back, though Undo does.
 - Pasting over a list deletes what it drops, and then adds what's new. It never positions anything, so a list that loses é and keeps e and the acute loses French.
-- A reader can check a style only once it can set the whole language. The approval covers the letters that they saw, so it goes out of date if the language gains a letter, or the style loses one of them. The page can't tell that a glyph was redrawn.
+- A reader can check a style only once it can set the whole language. The approval covers the letters that they saw, so it goes out of date if the language gains a letter, or the style loses one of them. For a letter that's both drawn and positioned, losing either counts. The page can't tell that a glyph was redrawn.
 - A new check of a style replaces the last one. Checks are ignored while their language doesn't require a reader.
 - A claim that fails stays advertised, and is flagged, until someone withdraws it. Only a language that's in the register can be advertised.
 - An edition is a copy, and doesn't follow later changes. It keeps the positioning and approvals that still apply, and advertises only the claims that hold for it.
@@ -60,7 +60,7 @@ These hold for every input, in any call that returns. The claims are in site/src
 
 **Changes** (changes.stet, effects.stet, evidence.stet)
 
-- Each kind of change does what it says, and leaves every other family, style, character, positioning, check, claim and language as it was. Deleting or pasting also takes away just the positioning and approved letters that rested on what went, and unticking an accent just the approvals of that letter. Deleting a language takes its claims and checks.
+- Each kind of change does what it says, and leaves every other family, style, character, positioning, check, claim and language as it was. Deleting or pasting also takes away just the positioning that rested on what went, and the approvals of each letter that lost its character or its positioning. Unticking an accent takes just the approvals of that letter. Deleting a language takes its claims and checks.
 - A list of changes is made in order, and is refused only for a blank or taken name, something that has gone, positioning without its parts, or a check without its letters.
 - After any list of changes, each positioning and each approved letter was there before, or one of those changes recorded it for that letter, style and family. A family or a style that's added counts as recording what it arrives with. A style made from a pasted list has none, and an edition has only its family's.
 - Which changes a control asks for is only tested. So is the alphabetical order of languages.

@@ -113,15 +113,15 @@ pub spec fn positioning_carries_over(before: Style, after: Style) -> Bool {
 }
 
 // Every report stays on record, and none is added. It goes on covering exactly those of its letters
-// that the style has kept, so a character that has just arrived doesn't count.
+// that have lost neither their character nor their positioning, as the reader may have seen either.
 pub spec fn checks_carry_over(before: Style, after: Style) -> Bool {
   is_nothing_new = every id, _ in after.checks { before.checks.has(id) }
   is_nothing_new and every id, earlier in before.checks {
     after.checks.get(id) is some(check)
       and check.report == earlier.report
       and every letter: Letter {
-        is_kept = (before.characters.has(letter) and after.characters.has(letter))
-          or after.positioned.has(letter)
+        is_kept = (after.characters.has(letter) or not before.characters.has(letter))
+          and (after.positioned.has(letter) or not before.positioned.has(letter))
         check.seen.has(letter) == (earlier.seen.has(letter) and is_kept)
       }
   }
@@ -168,9 +168,10 @@ pub fn Style.remove(edit self, removed: Set<Character>) {
     if meets(self, language) { meets(old self, language) }
   }
 
+  before = copy self
   @characters.remove_all(removed)
   @positioned.retain((_, parts) => not parts.any(part => removed.has(part)))
-  @checks = still_covered(@checks, @characters, @positioned)
+  @checks = still_covered(before, @characters, @positioned)
 }
 
 // Records a letter's accents as positioned. Returns false if the style doesn't have its parts.
@@ -195,8 +196,9 @@ pub fn Style.unposition(edit self, letter: Str) {
   claim checks_carry_over(old self, self)
   claim identical(self, Style { ..old self, positioned: @positioned, checks: @checks })
 
+  before = copy self
   @positioned.swap_remove(letter)
-  @checks = still_covered(@checks, @characters, @positioned)
+  @checks = still_covered(before, @characters, @positioned)
 }
 
 // Returns false if the style can't set the language yet, since there's nothing to show a reader.
@@ -233,25 +235,37 @@ pub spec fn keeps_other_checks(before: Style, language_id: Str, after: Style) ->
   }
 }
 
-// Takes out of each check the letters that can no longer be set.
+// A style's checks, without the letters that lose a form if it's left with just these.
 fn still_covered(
-  checks: Map<LanguageId, Check>,
+  before: Style,
   characters: Set<Character>,
   positioned: Map<Letter, Parts>,
 ) -> Map<LanguageId, Check> {
-  claim every id, _ in checks { result.has(id) }
+  claim every id, _ in before.checks { result.has(id) }
   claim every id, check in result {
-    checks.get(id) is some(earlier) and check.report == earlier.report and every letter: Letter {
-      check.seen.has(letter)
-        == (earlier.seen.has(letter) and (characters.has(letter) or positioned.has(letter)))
-    }
+    before.checks.get(id) is some(earlier)
+      and check.report == earlier.report
+      and every letter: Letter {
+        check.seen.has(letter)
+          == (earlier.seen.has(letter) and keeps_its_forms(letter, before, characters, positioned))
+      }
   }
 
   var kept = Map<LanguageId, Check>()
-  for id, check in checks {
-    seen = check.seen.filter(letter => characters.has(letter) or positioned.has(letter))
+  for id, check in before.checks {
+    seen = check.seen.filter(letter => keeps_its_forms(letter, before, characters, positioned))
     kept[id] = Check { report: check.report, seen }
   }
 
   kept
+}
+
+fn keeps_its_forms(
+  letter: Str,
+  before: Style,
+  characters: Set<Character>,
+  positioned: Map<Letter, Parts>,
+) -> Bool {
+  (characters.has(letter) or not before.characters.has(letter))
+    and (positioned.has(letter) or not before.positioned.has(letter))
 }
