@@ -112,3 +112,8 @@ test "an approval doesn't pass to another form of the letter when the one that w
   drawn.remove(characters("é"))
   expect drawn.review(language) == :outdated
 }
+
+test "a style that has ê and a dot below can position ệ" {
+  var style = style_with("ê ă \u{323}")
+  expect style.position("ệ") and style.position("ặ") and style.supports(language_with("ệ ặ"))
+}
