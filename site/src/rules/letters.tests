@@ -38,3 +38,20 @@ test "a letter's parts always spell it, with all but the first being accents" {
     expect letter.char_count() == 1 or not ways.is_empty()
   }
 }
+
+// This goes the other way, from the parts to the letter that they make.
+test "any character with one or two accents on it is a way to build the letter that they spell" {
+  // These are in Unicode's order, in which `combinations` lists a way's accents.
+  accents = ["\u{328}", "\u{31B}", "\u{323}", "\u{302}", "\u{301}", "\u{345}"]
+  (from, to) = each((0x41, 0x250), (0x370, 0x483), (0x1E00, 0x2000))
+  for code in from..to {
+    char = Char.of(u32(code)) else continue
+    if not unicode.is_letter(char) or unicode.nfc("{char}") != "{char}" { continue }
+    for at, first in accents {
+      for second in [""] + accents[at + 1..] {
+        typed = "{char}{first}{second}"
+        expect combinations(unicode.nfc(typed)).has(characters_of(typed))
+      }
+    }
+  }
+}
