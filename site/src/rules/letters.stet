@@ -24,19 +24,35 @@ pub fn characters_of(text: Str) -> List<Character> {
   characters
 }
 
-// The ways to build a letter from separate accents, with the fewest parts first. For ẹ́ those are
-// ẹ + acute, and e + dot below + acute. A letter with no accent has none.
+// The ways to build a letter from separate accents. For ẹ́ those are ẹ + acute, e + dot below +
+// acute, and é + dot below. Those that keep the accents in Unicode's order come first, and then
+// those with fewer parts. A letter with no accent has none.
 pub fn combinations(letter: Str) -> List<Parts> {
   pieces = characters_of(unicode.nfd(letter))
+  split = 1 + (pieces.find_last_where(piece => not is_accent(first_char(piece))) else 0)
+  if split >= pieces.size { return [] }
+  var apart: Parts = [Character.of(unicode.nfc(pieces[..split].join(""))) else return []]
+  apart.extend(pieces[split..])
+
+  var found: List<Parts> = [apart], shortest: List<Parts> = [apart]
+  for _ in 2..apart.size {
+    shortest = Set.of(shortest.flat_map(parts => with_an_accent_joined(parts))).into_list()
+    found = shortest + found
+  }
+
+  found.sorted_by(parts => parts.map(part => unicode.nfd(part)).join("") != pieces.join(""))
+}
+
+// Each way to spell the same letter with a base that already has one of these accents.
+fn with_an_accent_joined(parts: Parts) -> List<Parts> {
   var found = List<Parts>()
-  for split in reverse 1..pieces.size {
-    base = Character.of(unicode.nfc(pieces[..split].join(""))) else continue
-    accents = pieces[split..]
-    if accents.all(piece => is_accent(first_char(piece))) {
-      var parts: Parts = [base]
-      parts.extend(accents)
-      found.push(parts)
-    }
+  for at in 1..parts.size {
+    var shorter = copy parts
+    accent = shorter.remove(at)
+    shorter[0] = Character.of(unicode.nfc("{parts[0]}{accent}")) else continue
+
+    // Two accents on the same side of a letter can't change places.
+    if unicode.nfd(shorter.join("")) == unicode.nfd(parts.join("")) { found.push(shorter) }
   }
 
   found

@@ -1,6 +1,7 @@
 test "a letter can be built from its base and each run of its accents" {
   expect combinations("é") == [["e", "\u{301}"]]
-  expect combinations("ẹ\u{301}") == [["ẹ", "\u{301}"], ["e", "\u{323}", "\u{301}"]]
+  expect combinations("ẹ\u{301}")
+    == [["ẹ", "\u{301}"], ["e", "\u{323}", "\u{301}"], ["é", "\u{323}"]]
   expect combinations("ế") == [["ê", "\u{301}"], ["e", "\u{302}", "\u{301}"]]
   expect combinations("ɛ\u{303}") == [["ɛ", "\u{303}"]]
 }
