@@ -242,3 +242,28 @@ test "renaming changes just the name, and a new family or language arrives with 
   ]
   expect lost(tab) == ["halden is called Halden Text", "halden/regular is called Regular"]
 }
+
+test "renaming a language keeps the reader that another tab has just required" {
+  tab = open_tab("/languages")
+  other = open_tab("/languages")
+  tab.click("Edit German")
+  other.click("Edit German")
+  other.click("A native reader has to approve each style")
+  other.click("Save anyway")
+  tab.type("Name", "Deutsch")
+  tab.click("Save")
+  expect gained(tab) == ["german is called Deutsch", "german needs a reader"]
+}
+
+test "a check doesn't cover a letter that another tab added while it was being entered" {
+  tab = open_tab("/families/marlin?tab=readers")
+  other = open_tab("/languages")
+  tab.click("Macedonian in Regular: Not checked")
+  tab.type("Reader's name", "Ana")
+  tab.click("It reads well")
+  other.click("Edit Macedonian")
+  other.type("Letters that it needs", "{other.value("Letters that it needs")} ђ")
+  other.click("Save")
+  tab.click("Record")
+  expect tab.is_visible("Macedonian in Regular: Out of date")
+}
