@@ -2,6 +2,7 @@
 // each control, and compare all that's then saved with all that was there before.
 import json
 import test_tabs { BrowserTab, css, open_tab }
+import ./rules/helpers { family_of, language_with, style_with }
 
 with test_tabs
 
@@ -266,4 +267,64 @@ test "a check doesn't cover a letter that another tab added while it was being e
   other.click("Save")
   tab.click("Record")
   expect tab.is_visible("Macedonian in Regular: Out of date")
+}
+
+// Each of these is about something that none of the others is.
+type Edit =
+  | rename_language
+  | add_letter
+  | drop_letter
+  | require_reader
+  | rename_style
+  | add_character
+  | drop_character
+
+// Fills in an edit's form, and leaves it open.
+fn begin(edit_to_make: Edit) -> BrowserTab {
+  is_of_style = edit_to_make is :rename_style | :add_character | :drop_character
+  tab = open_tab(if is_of_style { "/families/test?tab=styles" } else { "/languages" })
+  tab.click(if is_of_style { "Edit Regular" } else { "Edit Testish" })
+  list = css("dialog textarea")
+  match edit_to_make {
+    :rename_language | :rename_style => tab.type("Name", "Renamed")
+    :add_letter | :add_character => tab.type(list, "{tab.value(list)} ə")
+    :drop_letter | :drop_character => tab.type(list, tab.value(list).replace("b", ""))
+    :require_reader => {
+      tab.click("A native reader has to approve each style")
+      tab.type("What they should look at", "The bowls.")
+    }
+  }
+
+  tab
+}
+
+fn start_small() -> Set<Text> {
+  small = Register { families: [family_of([style_with("a b")])], languages: [language_with("a b")] }
+  open_tab("/nowhere").store(:local, "register", json.encode(small))
+  facts(small)
+}
+
+test "when two forms are open at once, saving the second keeps what the first saved" {
+  set_time_limit(2m)
+  (first, second) = (Edit.all[each(0..Edit.all.size)], Edit.all[each(0..Edit.all.size)])
+  if first == second { return }
+  start = start_small()
+  (tab, other) = (begin(first), begin(second))
+  tab.click("Save")
+  middle = saved(tab)
+  other.click("Save")
+  end = saved(tab)
+  expect middle != start and end != middle
+  expect end.has_all(middle.difference(start)) and not end.has_any(start.difference(middle))
+}
+
+test "starting over with no families keeps the languages as they are when it's confirmed" {
+  _ = start_small()
+  tab = open_tab("/")
+  tab.click("Backups")
+  tab.click("With no families")
+  begin(each(Edit.rename_language, :add_letter, :drop_letter, :require_reader)).click("Save")
+  languages = saved(tab).filter(fact => fact.starts_with("Testish "))
+  tab.click("Replace")
+  expect saved(tab) == languages
 }
