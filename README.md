@@ -41,6 +41,7 @@ Where the brief is silent, the page takes the cautious side.
 - A reader can check a style only once it can set the whole language. The approval covers the letters that they saw, so it goes out of date if the language gains a letter, or the style loses one of them. For a letter that's both drawn and positioned, losing either counts. The page can't tell that a glyph was redrawn.
 - A new check of a style replaces the last one. Checks are ignored while their language doesn't require a reader.
 - A claim that fails stays advertised, and is flagged, until someone withdraws it. Only a language that's in the register can be advertised.
+- A form saves just what was edited in it, so it keeps what another tab saved meanwhile. If both changed one name or note, the later save wins.
 - An edition is a copy, and doesn't follow later changes. It keeps the positioning and approvals that still apply, and advertises only the claims that hold for it.
 - One addition is a letter and its capital, drawn or positioned in every included style that lacks them. A language that needs a reader is never counted as unlocked.
 - "Record as done" records just the plan's work list. Positioning on that list is skipped in a style that still lacks the parts.

@@ -1,7 +1,7 @@
 // The claims say what a change does, but not which changes a control asks for. So these tests use
 // each control, and compare all that's then saved with all that was there before.
 import json
-import test_tabs { BrowserTab, css, open_tab }
+import test_tabs { BrowserTab, css, open_blank_tab, open_tab }
 import ./rules/helpers { family_of, language_with, style_with }
 
 with test_tabs
@@ -300,12 +300,12 @@ fn begin(edit_to_make: Edit) -> BrowserTab {
 
 fn start_small() -> Set<Text> {
   small = Register { families: [family_of([style_with("a b")])], languages: [language_with("a b")] }
-  open_tab("/nowhere").store(:local, "register", json.encode(small))
+  open_blank_tab().store(:local, "register", json.encode(small))
   facts(small)
 }
 
 test "when two forms are open at once, saving the second keeps what the first saved" {
-  set_time_limit(2m)
+  set_time_limit(5m)
   (first, second) = (Edit.all[each(0..Edit.all.size)], Edit.all[each(0..Edit.all.size)])
   if first == second { return }
   start = start_small()

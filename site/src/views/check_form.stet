@@ -10,6 +10,8 @@ import ../store
 import ./change_dialog { ChangeDialog }
 
 pub view CheckForm(family: Family, style: Style, language: Language, on.close) {
+  // A letter that another tab adds from now on isn't one that the reader was shown.
+  var as_read = copy language
   var today = locale.local_date(Clock.now())
   var reader = ""
   var date = @today
@@ -18,7 +20,7 @@ pub view CheckForm(family: Family, style: Style, language: Language, on.close) {
   var is_approved: Bool? = none
   var note = ""
   var style_ids = Set<StyleId>.of([style.id])
-  live ready = family.styles.filter(it => it.covers(language))
+  live ready = family.styles.filter(it => it.covers(@as_read))
   live is_in_future = @date is some(day) and @today is some(today) and day > today
 
   fn changes() -> List<Change>? {
@@ -31,7 +33,7 @@ pub view CheckForm(family: Family, style: Style, language: Language, on.close) {
 
     checked = @ready.filter(it => @style_ids.has(it.id))
     if report.reader.is_empty() or checked.is_empty() or @is_in_future { return none }
-    checked.map(it => in_style(family.id, it.id, :record_check(language, report)))
+    checked.map(it => in_style(family.id, it.id, :record_check(@as_read, report)))
   }
 
   fn remove_check() {

@@ -6,10 +6,12 @@ import ../rules/changes { Change }
 import ../rules/language { Language }
 import ../rules/letters { Letter, with_capitals }
 import ../rules/lists
+import ../rules/merges { merged, merged_set }
 import ./change_dialog { ChangeDialog }
 import ./list_field { ListField }
 
 pub view LanguageForm(language: read Language?, on.close) {
+  var opened: Language? = copy language
   var id = copy (language?.id else page.uuid())
   var name = copy (language?.name else "")
   var text = if language is some(saved) { lists.write(saved.letters) } else { "" }
@@ -22,15 +24,19 @@ pub view LanguageForm(language: read Language?, on.close) {
 
   fn changes() -> List<Change>? {
     if @letters.is_empty() or (language is none and @name.is_blank()) { return none }
-    [
-      Change.save_language(Language {
-        id: @id,
-        name: unicode.trim(@name),
-        letters: @letters,
-        needs_reader: @needs_reader,
-        note: unicode.trim(@note),
-      }),
-    ]
+    edited = Language {
+      id: @id,
+      name: unicode.trim(@name),
+      letters: @letters,
+      needs_reader: @needs_reader,
+      note: unicode.trim(@note),
+    }
+
+    if @opened is some(opened) and language is some(latest) {
+      return [Change.save_language(try merged_language(opened, edited, latest))]
+    }
+
+    [Change.save_language(edited)]
   }
 
   <ChangeDialog
@@ -77,6 +83,19 @@ pub view LanguageForm(language: read Language?, on.close) {
       <label>"What they should look at" <input value={edit @note}/></label>
     }
   </ChangeDialog>
+}
+
+// Returns none if the two edits leave it no letters between them.
+fn merged_language(opened: Language, edited: Language, latest: Language) -> Language? {
+  letters = merged_set(Set.of(opened.letters), Set.of(edited.letters), Set.of(latest.letters))
+  if letters.is_empty() { return none }
+  Language {
+    id: latest.id,
+    name: merged(opened.name, edited.name, latest.name),
+    letters: letters.into_list(),
+    needs_reader: merged(opened.needs_reader, edited.needs_reader, latest.needs_reader),
+    note: merged(opened.note, edited.note, latest.note),
+  }
 }
 
 const a_to_z = "a b c d e f g h i j k l m n o p q r s t u v w x y z"

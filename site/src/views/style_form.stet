@@ -8,16 +8,19 @@ import ../rules/family { Family }
 import ../rules/font_files
 import ../rules/letters { Character }
 import ../rules/lists
+import ../rules/merges { merged, merged_set }
 import ../rules/style { Style }
 import ./change_dialog { ChangeDialog }
-import ./list_field { ListField, read_list }
+import ./list_field { ListField, Reading, read_list }
 
 pub view StyleForm(family: Family, style: read Style?, on.close) {
+  var opened: Style? = copy style
   var new_id = page.uuid()
   var name = copy (style?.name else if family.styles.is_empty() { "Regular" } else { "" })
   var text = if style is some(saved) { lists.write(saved.characters.keys().sorted()) } else { "" }
   var file_problem: Text? = none
   live reading = read_list(@text)
+  live characters = characters_to_save(@reading, @opened, style)
 
   action read_font(file: File) {
     restart if running
@@ -30,17 +33,17 @@ pub view StyleForm(family: Family, style: read Style?, on.close) {
   }
 
   fn changes() -> List<Change>? {
-    :read(characters) = @reading else return none
+    listed = try @characters
     trimmed = unicode.trim(@name)
-    if style is some(saved) {
+    if @opened is some(opened) and style is some(saved) {
       return [
-        in_style(family.id, saved.id, :rename(trimmed)),
-        in_style(family.id, saved.id, :replace(characters)),
+        in_style(family.id, saved.id, :rename(merged(opened.name, Text(trimmed), saved.name))),
+        in_style(family.id, saved.id, :replace(listed)),
       ]
     }
 
-    if trimmed.is_empty() or characters.is_empty() { return none }
-    [Change.in_family(family.id, :add_style(Style(@new_id, trimmed, characters)))]
+    if trimmed.is_empty() or listed.is_empty() { return none }
+    [Change.in_family(family.id, :add_style(Style(@new_id, trimmed, listed)))]
   }
 
   <ChangeDialog
@@ -59,7 +62,7 @@ pub view StyleForm(family: Family, style: read Style?, on.close) {
     />
     <div class="intro">
       <p class="tally">
-        if @reading is :read(characters) { {tally(characters, style)} }
+        if @characters is some(characters) { {tally(characters, style)} }
       </p>
       <uploads.FileButton
         class="small"
@@ -73,6 +76,19 @@ pub view StyleForm(family: Family, style: read Style?, on.close) {
     </div>
     if @file_problem is some(message) { <p class="alert danger" role="alert">{message}</p> }
   </ChangeDialog>
+}
+
+fn characters_to_save(
+  reading: Reading,
+  opened: read Style?,
+  latest: read Style?,
+) -> Set<Character>? {
+  :read(typed) = reading else return none
+  if opened is some(before) and latest is some(now) {
+    merged_set(before.characters, typed, now.characters)
+  } else {
+    typed
+  }
 }
 
 fn tally(characters: Set<Character>, style: read Style?) -> Text {
