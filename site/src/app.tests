@@ -77,3 +77,10 @@ test "the person is told if the browser won't save" {
   tab.click("Advertise German")
   expect tab.has_text(role(:alert), "saved")
 }
+
+test "an edition's cuts aren't lost to a link without a question" {
+  tab = open_tab("/families/fable/edition")
+  tab.click("ø U+00F8")
+  tab.click("Languages")
+  expect tab.texts(css(".sizes dd")) == ["1 of 1", "205 of 206", "16 of 19"]
+}
