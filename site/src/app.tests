@@ -1,4 +1,4 @@
-import test_tabs { css, open_tab, role }
+import test_tabs { BrowserTab, css, open_tab, role }
 
 with test_tabs
 
@@ -83,4 +83,64 @@ test "an edition's cuts aren't lost to a link without a question" {
   tab.click("ø U+00F8")
   tab.click("Languages")
   expect tab.texts(css(".sizes dd")) == ["1 of 1", "205 of 206", "16 of 19"]
+}
+
+type Unsaved =
+  | cuts
+  | style_left_out
+  | edition_name
+  | new_style
+  | style
+  | characters
+  | new_language
+  | language
+  | check
+
+// Reaches the work by a link, so that there's somewhere for Back to go.
+fn tab_with(work: Unsaved) -> BrowserTab {
+  tab = open_tab("/")
+  clicks: List<Text> = match work {
+    :cuts | :style_left_out | :edition_name => ["Marlin Grotesk", "Cut a smaller edition"]
+    :new_style => ["Marlin Grotesk", "Styles", "Add a style"]
+    :style => ["Marlin Grotesk", "Styles", "Edit Italic"]
+    :characters => ["Marlin Grotesk", "Characters", "Add characters"]
+    :new_language => ["Languages", "Add a language"]
+    :language => ["Languages", "Edit Polish"]
+    :check => ["Marlin Grotesk", "Readers", "Polish in Italic: Approved"]
+  }
+
+  for target in clicks { tab.click(target) }
+  match work {
+    :cuts => tab.click("ø U+00F8")
+    :style_left_out => tab.click("Italic")
+    :edition_name => tab.type("Name", "Small")
+    :check => tab.type("Their comments, if any", "Tight.")
+    else => tab.type(css("dialog textarea"), "ə")
+  }
+
+  tab
+}
+
+test "unsaved work is never thrown away without a question" {
+  set_time_limit(5m)
+  tab = tab_with(Unsaved.all[each(0..Unsaved.all.size)])
+  before = tab.screen()
+  if tab.count(css("dialog")) > 0 {
+    tab.press("escape")
+    tab.click("Keep editing")
+  }
+
+  // A test's tab says no when it's asked about Back, and yes about a reload.
+  tab.back()
+  expect tab.screen() == before
+  tab.reload()
+  expect tab.browser_messages().last() == "Leave site?"
+}
+
+test "closing the tab asks first while the browser won't save" {
+  tab = open_tab("/families/fable")
+  tab.set_storage_full(true)
+  tab.click("Advertise German")
+  tab.reload()
+  expect tab.browser_messages() == ["Leave site?"]
 }
