@@ -22,7 +22,7 @@ A first visit has an imaginary foundry, with three families, 64 languages and tw
 | Accents | Recording that a separate accent has been positioned on its letter |
 | Readers | Recording what a native reader said about a style |
 
-**Cut a smaller edition** makes a new family from some of the styles and characters. **Languages** has each language's requirements. An edit that would break an advertised claim shows which, before it's made, and the last 50 steps can be undone.
+**Cut a smaller edition** makes a new family from some of the styles and characters. **Languages** has each language's requirements. An edit that would break an advertised claim shows which, before it's made, and the last 50 steps can be undone. The page asks before you leave a form or an edition that isn't saved.
 
 The register is saved only in the browser, which has room for about 5 MB. **Backups** downloads it, opens one, or clears the sample.
 

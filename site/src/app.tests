@@ -137,10 +137,28 @@ test "unsaved work is never thrown away without a question" {
   expect tab.browser_messages().last() == "Leave site?"
 }
 
+test "nothing is asked once work is saved or discarded, or before there is any" {
+  tab = tab_with(:cuts)
+  tab.click("Create the edition")
+  tab.click("Cut a smaller edition")
+  tab.click("Languages")
+  tab.click("Edit Polish")
+  tab.press("escape")
+  tab.click("Add a language")
+  tab.type("Name", "Tiny")
+  tab.press("escape")
+  tab.click("Discard")
+  expect tab.count(css("dialog")) == 0
+  tab.reload()
+  expect tab.browser_messages().is_empty()
+}
+
 test "closing the tab asks first while the browser won't save" {
   tab = open_tab("/families/fable")
   tab.set_storage_full(true)
   tab.click("Advertise German")
+  tab.click("Languages")
+  expect tab.address() == "/languages"
   tab.reload()
   expect tab.browser_messages() == ["Leave site?"]
 }

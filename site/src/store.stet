@@ -12,6 +12,7 @@ var history = undo.History<Register>.new(max_steps: 50)
 
 pub live register = @slot.value
 pub live is_unreadable = @slot.is_unreadable
+pub live is_unsaved = @slot.has_failed
 pub live can_undo = @history.can_undo()
 pub live can_redo = @history.can_redo()
 

@@ -31,7 +31,7 @@ pub view BackupsDialog(on.close) {
 
     @problem = none
     if backups.read(await Files.read_text(file) else "") is some(register) {
-      replace_with(register, "Replace the register with this backup of {contents(register)}?")
+      replace_with(copy register, "Replace the register with this backup of {contents(register)}?")
     } else {
       @problem =
         "“{Files.name(file)}” isn't a backup from this page, or it's damaged. Nothing was changed."

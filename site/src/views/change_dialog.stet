@@ -6,6 +6,7 @@ import ../rules/answers { and_list }
 import ../rules/changes { Change, applied }
 import ../rules/impact { Broken, Impact, impact }
 import ../store
+import ./leaving { AskBeforeLeaving }
 
 // Past this many broken claims, their reasons are folded away so that all the names stay in view.
 const most_explained = 5
@@ -21,6 +22,7 @@ pub view ChangeDialog(
   children: view(),
 ) {
   var withdraws = false
+  var is_edited = false
   live outcome = try_out(changes)
   live broken = if @outcome is :possible(found) { found.broken } else { [] }
 
@@ -35,8 +37,24 @@ pub view ChangeDialog(
     on.close()
   }
 
-  <dialog.AlertDialog class="change" aria-label={title} on.close={on.close()}>
-    <form on.submit={submit()}>
+  // Escape is easily pressed by mistake, as Cancel isn't.
+  action escape() {
+    skip if running
+
+    if not @is_edited
+        or await dialog.confirm(
+          "Discard what you've entered?",
+          accept: "Discard",
+          decline: "Keep editing",
+          is_destructive: true,
+        ) {
+      await on.close()
+    }
+  }
+
+  if @is_edited { <AskBeforeLeaving/> }
+  <dialog.AlertDialog class="change" aria-label={title} on.close={escape()}>
+    <form on.submit={submit()} on.input={@is_edited = true}>
       <h2>{title}</h2>
       children()
       match @outcome {
@@ -46,7 +64,7 @@ pub view ChangeDialog(
       }
       if not @broken.is_empty() {
         <label>
-          <input type="checkbox" checked={edit @withdraws}/>
+          <input type="checkbox" checked={edit @withdraws} on.input={event.stop_propagation()}/>
           if @broken.size == 1 { "Stop advertising it too" } else { "Stop advertising them too" }
         </label>
       }

@@ -13,6 +13,7 @@ import ../store
 import ./change_dialog { Preview }
 import ./character_grid { CharacterGrid }
 import ./layout { Layout, NotFound }
+import ./leaving { AskBeforeLeaving }
 
 pub view EditionScreen(id: Text) at "/families/{id}/edition" in Layout {
   if store.register.family(id) is some(family) {
@@ -24,7 +25,8 @@ pub view EditionScreen(id: Text) at "/families/{id}/edition" in Layout {
 }
 
 view EditionForm(family: Family) {
-  var name = "{family.name} Lite"
+  var suggested_name = "{family.name} Lite"
+  var name = copy @suggested_name
   var cuts = Cuts {}
   live draft = Family { ..cut_down(family, @cuts), name: unicode.trim(@name) }
   live uncut = cut_down(family, Cuts { styles: @cuts.styles })
@@ -33,6 +35,7 @@ view EditionForm(family: Family) {
     if is_kept { @cuts.styles.swap_remove(id) } else { @cuts.styles.add(id) }
   }
 
+  if @cuts != (Cuts {}) or @name != @suggested_name { <AskBeforeLeaving/> }
   <header>
     <hgroup>
       <h1>"A smaller edition"</h1>

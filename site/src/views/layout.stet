@@ -8,6 +8,7 @@ import widgets/tooltips
 import ../store
 import ./backups_dialog { BackupsDialog }
 import ./change_dialog { HeldRequest }
+import ./leaving { AskBeforeClosing }
 
 type Shortcut = undo | redo
 
@@ -50,6 +51,7 @@ pub view Layout(children: view()) {
       children()
     </main>
     <HeldRequest/>
+    <AskBeforeClosing/>
     <dialog.ConfirmDialog/>
     <toasts.ToastList/>
     <tooltips.Tooltips/>
