@@ -61,3 +61,25 @@ test "the grid has only the characters of the styles that are kept" {
   tab.click("Bold")
   expect tab.count(css(".cell")) == 355 and tab.count(css(".cell.partial")) == 0
 }
+
+test "cutting to a language keeps an accent that has yet to be positioned for it" {
+  tab = open_tab("/families/marlin/edition")
+  tab.type("Languages to keep", "Dutch")
+  tab.click(role(:option, "Dutch"))
+  tab.click("Cut the letters that these don't use")
+  expect tab.attribute(css(".cell[aria-label$='U+0300']"), "aria-pressed") == "true"
+  expect tab.attribute(css(".cell[aria-label$='U+0301']"), "aria-pressed") == "false"
+}
+
+test "cutting to languages replaces its own cuts, and keeps those that were picked by hand" {
+  tab = open_tab("/families/fable/edition")
+  cells = ["€ U+20AC", "å U+00E5", "ø U+00F8"]
+  for cell in cells[..2] { tab.click(cell) }
+  for (name, is_cut) in [("German", "true"), ("Danish", "false")] {
+    tab.type("Languages to keep", name)
+    tab.click(role(:option, name))
+    tab.click("Cut the letters that these don't use")
+    expect cells.map(cell => tab.attribute(cell, "aria-pressed") else "")
+      == ["true", "true", is_cut]
+  }
+}
