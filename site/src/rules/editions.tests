@@ -1,5 +1,6 @@
 import ../sample/foundry
-import ./helpers { acute, characters, family_of, language_with, report, style_with }
+import ./accents { progress }
+import ./helpers { acute, characters, family_of, language_with, picked, report, style_with }
 
 test "surplus leaves the languages' letters, their parts, Basic Latin and punctuation" {
   var family = family_of([style_with("a z é ß ɛ {acute} \u{300} € 1")])
@@ -29,4 +30,26 @@ test "an edition keeps the positioning and approvals that still apply, and gains
   edition = published(draft, "lite", family.name, languages)
   expect edition.styles[0].positioned.keys() == ["á"] and edition.advertised.keys() == ["á"]
   expect languages.map(it => edition.styles[0].review(it)) == [:approved, :outdated, :outdated]
+}
+
+test "cutting the surplus leaves each style just as near to the language" (
+  lists: [u8; 2],
+  alphabet: u8,
+  positioned: u8,
+) {
+  pieces = ["e", "é", "ẹ", "ê", "ɛ", acute, "\u{302}", "\u{323}"]
+  letters = ["é", "ẹ", "ệ", "ẹ\u{301}", "ɛ\u{301}"]
+  language = language_with("e {picked(letters, alphabet)}")
+  var family =
+    family_of(List.filled_by(2, at => style_with(picked(pieces, lists[at]), name: "{at}")))
+  for letter in language_with("e {picked(letters, positioned)}").letters {
+    family.styles[0].position(letter)
+  }
+
+  draft = cut_down(family, Cuts { characters: surplus(family, [language]) })
+  for at, style in family.styles {
+    for letter in language.letters {
+      expect progress(draft.styles[at], letter) == progress(style, letter)
+    }
+  }
 }
