@@ -31,7 +31,8 @@ pub fn combinations_in(family: Family, languages: [Language]) -> List<Combinatio
   found.sorted_by(it => it.letter.char_count() == 1)
 }
 
-fn parts_in_use(style: Style, letter: Str) -> Parts? {
+// The parts that a style builds a letter from, or would have to.
+pub fn parts_in_use(style: Style, letter: Str) -> Parts? {
   if style.positioned.get(letter) is some(parts) { return parts }
   if style.characters.has(letter) { none } else { style.parts_for(letter) }
 }

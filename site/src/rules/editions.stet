@@ -1,5 +1,6 @@
 // A smaller edition is a new family, with some of another's styles and characters.
 import unicode
+import ./accents { parts_in_use }
 import ./family { Family, is_met_by }
 import ./impact { Impact, impact }
 import ./language { Language }
@@ -119,7 +120,7 @@ pub fn surplus(family: Family, languages: [Language]) -> Set<Character> {
   for letter in languages.flat_map(language => language.letters) {
     used.add(letter)
     for style in family.styles {
-      for part in style.positioned.get(letter) else continue { used.add(part) }
+      for part in parts_in_use(style, letter) else continue { used.add(part) }
     }
   }
 

@@ -80,9 +80,18 @@ view EditionForm(family: Family) {
 view TrimToLanguages(family: Family, edit cut: Set<Character>) {
   var chosen = List<Option>()
   var typed = ""
+  var trimmed = Set<Character>()
   live options = store.register.languages
     .filter(it => text_search.contains(it.name, @typed))
     .map(it => Option { value: it.id, label: it.name })
+
+  // This takes back what it cut last time, and leaves what was picked by hand.
+  fn trim() {
+    @cut.remove_all(@trimmed)
+    @trimmed =
+      surplus(family, @chosen.filter_map(it => store.register.language(it.value))).difference(@cut)
+    @cut.add_all(@trimmed)
+  }
 
   <div class="trim">
     <MultiSelect
@@ -94,10 +103,7 @@ view TrimToLanguages(family: Family, edit cut: Set<Character>) {
       on.search={@typed = value}
       on.change={@chosen = value}
     />
-    <button
-      disabled={@chosen.is_empty()}
-      on.click={@cut = surplus(family, @chosen.filter_map(it => store.register.language(it.value)))}
-    >
+    <button disabled={@chosen.is_empty()} on.click={trim()}>
       "Cut the letters that these don't use"
     </button>
   </div>
