@@ -162,3 +162,11 @@ test "closing the tab asks first while the browser won't save" {
   tab.reload()
   expect tab.browser_messages() == ["Leave site?"]
 }
+
+test "a claim about a language that has gone isn't counted" {
+  tab = open_tab("/")
+  tab.store(:local, "register", `{"families":[{"id":"bare","name":"Bare","advertised":["gone"]}]}`)
+  expect tab.texts(css(".claims")) == ["Nothing is advertised"]
+  tab.visit("/families/bare/edition")
+  expect tab.texts(css(".sizes dd")).last() == "0 of 0"
+}

@@ -1,6 +1,7 @@
 import ../sample/foundry
 import ./changes { Change, applied, in_style }
 import ./helpers { acute, characters, family_of, language_with, picked, report, style_with }
+import ./language { Language }
 
 test "the sample reads back as it was written" {
   expect read(write(foundry.register())) == foundry.register()
@@ -56,4 +57,9 @@ test "whatever staff have done to a register, it reads back the same" (steps: Li
     register = applied(register, [change]) catch _ { continue }
     expect read(write(register)) == register
   }
+}
+
+test "a backup can't have a letter that the page would never ask for" {
+  language = Language { id: "odd", name: "Odd", letters: [each("ch", "e\u{301}")] }
+  expect read(write(Register { languages: [language] })) is none
 }
