@@ -1,7 +1,10 @@
 import ../sample/foundry
 import ./changes { Change, applied, in_style }
+import ./family { Family }
 import ./helpers { acute, characters, family_of, language_with, picked, report, style_with }
 import ./language { Language }
+import ./lists
+import ./style { Style }
 
 test "the sample reads back as it was written" {
   expect read(write(foundry.register())) == foundry.register()
@@ -62,4 +65,39 @@ test "whatever staff have done to a register, it reads back the same" (steps: Li
 test "a backup can't have a letter that the page would never ask for" {
   language = Language { id: "odd", name: "Odd", letters: [each("ch", "e\u{301}")] }
   expect read(write(Register { languages: [language] })) is none
+}
+
+const ids = ["a", "b", "c", ""]
+const names = ["One", "Two", "Three", "ONE", " "]
+
+// The page makes every id, and takes a blank one to mean that nothing is chosen.
+test "a backup is opened just when the page could have given its ids and names" (
+  picks: [(u8, u8); 2],
+) {
+  labels = picks.map(((id, name)) => (ids[Int(id) % ids.size], names[Int(name) % names.size]))
+  kind = each("language", "family", "style")
+  start = Register { families: [family_of([])] }
+  var register = copy start, changes = List<Change>()
+  for (id, name) in labels {
+    if kind == "language" {
+      register.languages.push(Language { id, name, letters: ["a"] })
+      changes.push(:save_language(Language { id, name, letters: ["a"] }))
+    } else if kind == "family" {
+      register.families.push(Family { id, name })
+      changes.push(:add_family(Family { id, name }))
+    } else {
+      register.families[0].styles.push(Style(id, name, Set()))
+      changes.push(:in_family("test", :add_style(Style(id, name, Set()))))
+    }
+  }
+
+  var is_possible = labels[0].0 != labels[1].0 and labels.all(it => not it.0.is_empty())
+  _ = applied(start, changes) catch _ { is_possible = false }
+  expect (read(write(register)) is not none) == is_possible
+}
+
+test "any letters that can be typed in can be in a backup" (chars: List<Char>) {
+  letters = lists.read_letters("a {chars.map(char => "{char}").join("")}") catch _ { return }
+  register = Register { languages: [Language { id: "any", name: "Any", letters }] }
+  expect read(write(register)) == register
 }
