@@ -84,7 +84,7 @@ These hold for every input, in any call that returns. The claims are in site/src
 ## What's checked in other ways
 
 - The compiler checks that no screen positions a letter or records a check except by a change, that only store.stet writes what's saved, and that only the change dialog and the edition screen can save a change without the test for broken claims (app.stet). Opening a backup, starting over, Undo and Redo replace the whole register, with no preview of claims.
-- Each time that a backup or the saved register is read, it's refused if it has positioning without its parts, or an approval of a letter that can't be set. A backup is also refused if it repeats an id. Nothing can tell whether the work that a file records was really done.
+- Each time that a backup or the saved register is read, it's refused if it has positioning without its parts, or an approval of a letter that can't be set. A backup is also refused if an id or a name is blank or repeated, or a language has a letter that couldn't have been typed in. Nothing can tell whether the work that a file records was really done.
 - That ids differ isn't proved. The page makes them at random.
 
 ## What's only tested

@@ -1,5 +1,8 @@
 // The register as a file, to keep or to pass to a colleague.
 import json { Json }
+import unicode
+import ./letters { Letter }
+import ./lists
 import ./register { Register }
 
 // The one field is required, so that some other JSON file isn't taken for an empty register.
@@ -12,11 +15,23 @@ pub fn write(register: Register) -> Text { json.encode(Backup { coverage_registe
 // accent, or an approval of a missing letter.
 pub fn read(text: Str) -> Register? {
   register = (try json.try_decode<Backup>(text)).coverage_register
-  is_sound = are_distinct(register.families.map(family => family.id))
-    and are_distinct(register.languages.map(language => language.id))
-    and register.families.all(family => are_distinct(family.styles.map(style => style.id)))
-    and register.languages.all(language => are_distinct(language.letters))
+  is_sound = are_well_named(register.families.map(it => (it.id, it.name)))
+    and are_well_named(register.languages.map(it => (it.id, it.name)))
+    and register.families.all(family => are_well_named(family.styles.map(it => (it.id, it.name))))
+    and register.languages.all(language => could_be_typed(language.letters))
   if is_sound { register } else { none }
 }
 
-fn are_distinct(texts: [Text]) -> Bool { Set.of(texts).size == texts.size }
+// Each has an id and a name that none of the others has.
+fn are_well_named(labels: [(Text, Text)]) -> Bool {
+  are_keys(labels.map(((id, _)) => id))
+    and are_keys(labels.map(((_, name)) => unicode.name_key(name)))
+}
+
+fn are_keys(texts: [Text]) -> Bool { Set.of(texts).size == texts.size and not texts.has("") }
+
+// That rules out a repeat, a pair such as "ch", and a letter that isn't in its composed form.
+fn could_be_typed(letters: [Letter]) -> Bool {
+  typed = lists.read_letters(lists.write(letters)) catch _ { return false }
+  typed == letters
+}

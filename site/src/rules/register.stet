@@ -18,6 +18,11 @@ pub fn Register.supported_by(self, family: Family) -> List<Language> {
   @languages.filter(language => family.supports(language))
 }
 
+// A saved family may also have the id of a language that has gone, which counts for nothing.
+pub fn Register.claim_count(self, family: Family) -> Int {
+  @languages.count(language => family.advertised.has(language.id))
+}
+
 // The languages that a family is advertised for, and doesn't support.
 pub fn Register.failing_for(self, family: Family) -> List<Language> {
   claim result

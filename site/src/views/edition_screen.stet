@@ -135,7 +135,7 @@ view Outcome(family: Family, draft: Family) {
       <Share
         label="Claims"
         kept={published(draft, "", "", @languages).advertised.size}
-        of={family.advertised.size}
+        of={store.register.claim_count(family)}
       />
     </dl>
     <Preview impact={edition_impact(family, draft, @languages)}/>

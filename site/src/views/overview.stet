@@ -86,7 +86,7 @@ view FamilyCard(family: Family) {
         <span class="dot" data-standing={standing} data-tip="{name}: {standing.label}"></span>
       }
     </div>
-    if family.advertised.is_empty() {
+    if store.register.claim_count(family) == 0 {
       <p class="claims muted">"Nothing is advertised"</p>
     } else if @failing.is_empty() {
       <p class="claims success"><Icon name={icons.check}/>"Every advertised claim holds"</p>
