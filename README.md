@@ -55,7 +55,8 @@ These hold for every input, in any call that returns. The claims are in site/src
 **Answers** (style.stet, family.stet, answers.stet)
 
 - A family is said to support a language exactly when it has an included style, and each of those has every letter or its recorded positioning, and an approval of all those letters if one is required.
-- The verdict is "Yes" exactly then. It's "Not confirmed yet" only if just a reader is lacking, "Not in every style" only if some included style does support the language, and "No" only if none does. The words around it are only tested.
+- The verdict is "Yes" exactly then. It's "Not confirmed yet" exactly when just a reader is lacking and none has turned an included style down. Otherwise it's "Not in every style" if some included style does support the language, and "No" if none does. The words around it are only tested.
+- A style is marked "Missing characters" exactly when it has neither the character nor the parts of some letter. Choosing between that and "Needs positioning" for a whole family is only tested.
 - Positioning is never on record for parts that the style lacks, and an approval never covers a letter that it can't set. Working out a letter's parts is only tested.
 - Adding characters never changes whether a style supports a language that needs a reader, and deleting them never wins it a language.
 

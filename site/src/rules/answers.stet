@@ -15,8 +15,14 @@ pub table Verdict | headline: Str {
 
 pub fn verdict(family: Family, language: Language) -> Verdict {
   spec is_met_in_part = any style in family.styles { style.is_included and meets(style, language) }
+  spec is_turned_down = any style in family.styles {
+    style.is_included
+      and style.checks.get(language.id) is some(check)
+      and not check.report.is_approved
+  }
+
   claim (result == :yes) == is_met_by(family, language)
-  claim if result == :unconfirmed { lacks_only_a_reader(family, language) }
+  claim (result == :unconfirmed) == (lacks_only_a_reader(family, language) and not is_turned_down)
   claim if result == :some_styles { is_met_in_part }
   claim if result == :no { not is_met_in_part }
 

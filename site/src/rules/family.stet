@@ -1,7 +1,7 @@
 // A family of styles, and where it stands with a language.
 import ./language { Language, LanguageId }
 import ./letters { Character }
-import ./style { Style, has_letters_of, is_approved_for, meets }
+import ./style { Style, has_letters_of, has_parts_of, is_approved_for, meets }
 
 pub type FamilyId = Text
 
@@ -59,6 +59,9 @@ pub fn style_standing(style: Style, language: Language) -> Standing {
   claim (result == :supported) == meets(style, language)
   claim (result == :needs_reader)
     == (has_letters_of(style, language) and not meets(style, language))
+  claim (result == :needs_characters) == any letter in language.letters {
+    not (style.characters.has(letter) or has_parts_of(style, letter))
+  }
 
   if style.supports(language) { return :supported }
   if style.covers(language) { return :needs_reader }

@@ -18,6 +18,7 @@ pub data Plan {
 
 // Returns a plan for each budget from 1 up. Languages that are readied only break ties.
 pub fn best_plans(family: Family, short: Shortfall) -> List<Plan> {
+  claim result.size == max_budget
   claim every plan in result {
     plan.unlocks
       == short.gaps.map(gap => gap.language).filter(it => would_unlock(family, plan.additions, it))
