@@ -9,6 +9,18 @@ It's a web page with no server, written in Stet, whose pages are experimental. I
     stet prove          # proves the claims
     stet release        # writes the site to site/dist. Have its host answer every path with index.html
 
+## Questions for the owner
+
+The brief doesn't settle these. Each says what the page does today.
+
+1. **Should an older report replace a newer one?** The last one entered wins, whatever its date. So entering last year's approval wipes out this year's rejection, and the answer becomes "Yes". It could be refused instead.
+2. **Should a rejection count once a language no longer requires a reader?** It's ignored, so unticking that box turns it into "Yes".
+3. **Does drawing é need a new check, if the reader approved e with a positioned acute?** The approval stands while that positioning does, though customers will get the drawn é.
+4. **May a customer see a reader's name and comments?** "Copy a reply" has the name, and the comments on a rejection.
+5. **Is the comma in `a, b, c` a character?** It's read as one, so the style is taken to have it, or the language to need it.
+6. **Is this storage safe enough?** A browser that's killed can lose its last minute of saves. A saved register that can't be read is set aside at the next save, where the page can't offer it back. Sturdier storage would mean moving what's saved.
+7. **How large will the register be?** A form previews every family at each keystroke. That took about 0.7 s in a test build with 20 families of 12 styles, and 400 languages.
+
 ## Using it
 
 A first visit has an imaginary foundry, with three families, 64 languages and two claims that are wrong. Choose a family and a language at the top to get an answer, and a reply to copy. Then open a family.
@@ -65,6 +77,8 @@ These hold for every input, in any call that returns. The claims are in site/src
 - Each kind of change does what it says, and leaves every other family, style, character, positioning, check, claim and language as it was. Deleting or pasting also takes away just the positioning that rested on what went, and the approvals of each letter that lost its character or its positioning. Unticking an accent takes just the approvals of that letter. Deleting a language takes its claims and checks.
 - A list of changes is made in order, and is refused only for a blank or taken name, something that has gone, positioning without its parts, or a check without its letters.
 - After any list of changes, each positioning and each approved letter was there before, or one of those changes recorded it for that letter, style and family. A family or a style that's added counts as recording what it arrives with. A style made from a pasted list has none, and an edition has only its family's.
+- No change to a style keeps a letter's approval while taking away its character or its positioning.
+- Merging a form's list with another tab's takes each item that the form added or removed from the form, and every other from what's saved. That the forms use it is only tested.
 - Which changes a control asks for is only tested. So is the alphabetical order of languages.
 
 **Previews** (register.stet, impact.stet, editions.stet)
@@ -92,10 +106,10 @@ These hold for every input, in any call that returns. The claims are in site/src
 
 - That a plan is the best one. The search, and whole plans, are compared with trying every subset on generated cases. It gives up after 2,000 steps for each budget, and knows only one way to build each letter. The page says when either may have hidden a better plan.
 - The ranking, whose promises are tried on generated families, and a plan's list of languages that would then need only a reader.
-- A letter's parts, which are tried on every character that Unicode can take apart.
+- A letter's parts, which are tried on every character that Unicode can take apart. That no way is missed is tried on Latin, Greek and Cyrillic letters with one or two accents added.
 - Reading pasted lists, font files and backups.
 - That each control saves what it says and nothing else, by comparing the whole saved register before and after (store.tests).
-- That an edit which would break a claim waits for a second yes.
+- That an edit which would break a claim waits for a second yes, and that leaving unsaved work asks first.
 - Everything on the screen, with saving, Undo and two tabs at once. The tests use the page as a person would, and read back its figures.
 
 The sample's alphabets were written from general knowledge, and no native reader has checked them. Letters are shown in the browser's fonts, and not in the foundry's.
