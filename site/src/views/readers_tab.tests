@@ -1,4 +1,4 @@
-import test_tabs { css, open_tab }
+import test_tabs { BrowserTab, css, open_tab }
 
 with test_tabs
 
@@ -56,4 +56,55 @@ test "a letter that's deleted and put back needs a new check" {
   tab.click("Readers")
   expect tab.is_visible("Polish in Regular: Out of date")
   expect tab.texts(css(".facts")) == ["Supports 41 of 64 languages in 2 included styles"]
+}
+
+// Fills in the form that a style's cell opens, and leaves it open.
+fn enter_report(tab: BrowserTab, cell: Str, verdict: Str, date: Str) {
+  tab.click(cell)
+  tab.type("Reader's name", "Ana")
+  tab.type("Date", date)
+  tab.click(verdict)
+}
+
+test "an approval can't replace a later rejection, though one of the same day can" {
+  tab = open_tab("/families/marlin?tab=readers")
+  answer = open_tab("/?family=marlin&language=serbian")
+  enter_report(tab, "Serbian in Italic: Turned down", "It reads well", "2019-05-01")
+  expect tab.texts(css("dialog .alert"))
+    == ["Italic already has a check dated 2026-07-09, which an older report can't replace."]
+  expect tab.is_disabled("Record")
+  tab.press_in("Reader's name", "enter")
+  expect answer.texts(css(".verdict")) == ["Not in every style."]
+  tab.type("Date", "2026-07-09")
+  tab.click("Record")
+  expect answer.texts(css(".verdict")) == ["Yes."]
+}
+
+test "a report that's too old for one ticked style is recorded for none of them" {
+  tab = open_tab("/families/marlin?tab=readers")
+  enter_report(tab, "Macedonian in Regular: Not checked", "It reads well", "2026-08-01")
+  tab.click("Record")
+  enter_report(tab, "Macedonian in Italic: Not checked", "It needs work", "2026-07-31")
+  tab.click(css("dialog label", text: "Regular"))
+  expect tab.texts(css("dialog .alert"))
+    == ["Regular already has a check dated 2026-08-01, which an older report can't replace."]
+  expect tab.is_disabled("Record")
+  tab.press_in("Reader's name", "enter")
+  tab.click("Cancel")
+  expect tab.is_visible("Macedonian in Regular: Approved")
+    and tab.is_visible("Macedonian in Italic: Not checked")
+}
+
+test "a report is refused if another tab has recorded a later one, even unheard" {
+  tab = open_tab("/families/marlin?tab=readers")
+  other = open_tab("/families/marlin?tab=readers", browser: "other")
+  enter_report(tab, "Macedonian in Regular: Not checked", "It reads well", "2026-07-31")
+  tab.click(css("dialog label", text: "Italic"))
+  enter_report(other, "Macedonian in Italic: Not checked", "It needs work", "2026-08-01")
+  other.click("Record")
+  theirs = other.stored(:local, "register")
+  tab.store(:local, "register", theirs, is_heard: false)
+  tab.click("Record")
+  expect tab.stored(:local, "register") == theirs
+  expect tab.has_text(css("body"), "Italic already has a check dated 2026-08-01")
 }
