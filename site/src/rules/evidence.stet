@@ -1,21 +1,30 @@
 // What would hurt the foundry: it tells a customer yes on the strength of work that nobody did.
 // These claims are about any list of changes, and don't depend on how effects.stet words each one,
 // so they still object if that file and the code are changed together.
+import time
 import ./additions { is_listed }
 import ./changes { Change, FamilyChange, StyleChange, applied }
-import ./effects { family_follows, leads_to, register_follows, style_follows }
+import ./effects {
+  family_follows, family_refuses, leads_to, register_follows, register_refuses, style_follows,
+  style_refuses,
+}
 import ./family { Family, FamilyId }
 import ./language { LanguageId }
 import ./letters { Letter }
 import ./register { Register }
 import ./style { Style, StyleId }
 
-// Something that's on record about one letter, in one style.
-pub type Finding = positioned(Letter) | approved(LanguageId, Letter)
+// Something on record about one style that counts toward a yes. It's `unopposed` if no rejection of
+// that day or later stands against it.
+pub type Finding =
+  | positioned(Letter)
+  | approved(LanguageId, Letter)
+  | unopposed(LanguageId, time.Date)
+
 pub data Evidence { family: FamilyId, style: StyleId, finding: Finding }
 
 // Positioning and approvals come only from the changes that record them, for that very letter,
-// style and family.
+// style and family. A rejection goes only by being removed, or by an approval of its day or later.
 pub proof fn evidence_is_never_invented(before: Register, changes: [Change], evidence: Evidence) {
   claim if applied(before, changes) returns after {
     if is_in_register(after, evidence) {
@@ -59,6 +68,11 @@ spec fn is_in_style(style: Style, finding: Finding) -> Bool {
     :positioned(letter) => style.positioned.has(letter)
     :approved(id, letter) =>
       style.checks.get(id) is some(check) and check.report.is_approved and check.seen.has(letter)
+    :unopposed(id, day) => if style.checks.get(id) is some(check) {
+      check.report.is_approved or check.report.date < day
+    } else {
+      true
+    }
   }
 }
 
@@ -66,6 +80,7 @@ spec fn is_in_style(style: Style, finding: Finding) -> Bool {
 spec fn records(change: Change, evidence: Evidence) -> Bool {
   match change {
     :add_family(family) => family.id == evidence.family and is_in_family(family, evidence)
+    :remove_language(removed) => evidence.finding is :unopposed(id, _) and id == removed
     :in_family(id, inner) => id == evidence.family and records_in_family(inner, evidence)
     else => false
   }
@@ -86,6 +101,9 @@ spec fn records_in_style(change: StyleChange, finding: Finding) -> Bool {
     (:position(done), :positioned(letter)) => done == letter
     (:record_check(language, report), :approved(id, letter)) =>
       report.is_approved and language.id == id and language.letters.has(letter)
+    (:record_check(language, report), :unopposed(id, day)) =>
+      report.is_approved and language.id == id and report.date >= day
+    (:remove_check(removed), :unopposed(id, _)) => removed == id
     else => false
   }
 }
@@ -109,6 +127,7 @@ proof fn changes_invent_nothing(
     == (records(last, evidence) or any change in earlier { records(change, evidence) })
   prove every middle: Register {
     if leads_to(before, earlier, middle)
+        and not register_refuses(middle, last)
         and register_follows(middle, last, after)
         and is_in_register(after, evidence) {
       is_in_register(before, evidence) or any change in changes { records(change, evidence) }
@@ -125,7 +144,8 @@ proof fn a_change_invents_nothing(
   after: Register,
   evidence: Evidence,
 ) {
-  require register_follows(before, change, after) and is_in_register(after, evidence)
+  require not register_refuses(before, change) and register_follows(before, change, after)
+  require is_in_register(after, evidence)
   claim is_in_register(before, evidence) or records(change, evidence)
 
   if change is :in_family(id, inner) {
@@ -148,7 +168,8 @@ proof fn a_family_invents_nothing(
   after: Family,
   evidence: Evidence,
 ) {
-  require family_follows(before, change, after) and is_in_family(after, evidence)
+  require not family_refuses(before, change) and family_follows(before, change, after)
+  require is_in_family(after, evidence)
   claim is_in_family(before, evidence) or records_in_family(change, evidence)
 
   if change is :in_style(id, inner) {
@@ -172,6 +193,7 @@ proof fn a_style_invents_nothing(
   after: Style,
   finding: Finding,
 ) {
-  require style_follows(before, change, after) and is_in_style(after, finding)
+  require not style_refuses(before, change) and style_follows(before, change, after)
+  require is_in_style(after, finding)
   claim is_in_style(before, finding) or records_in_style(change, finding)
 }
