@@ -13,7 +13,6 @@ It's a web page with no server, written in Stet, whose pages are experimental. I
 
 The brief doesn't settle these. Each says what the page does today.
 
-1. **Should an older report replace a newer one?** The last one entered wins, whatever its date. So entering last year's approval wipes out this year's rejection, and the answer becomes "Yes". It could be refused instead.
 2. **Should a rejection count once a language no longer requires a reader?** It's ignored, so unticking that box turns it into "Yes".
 3. **Does drawing é need a new check, if the reader approved e with a positioned acute?** The approval stands while that positioning does, though customers will get the drawn é.
 4. **May a customer see a reader's name and comments?** "Copy a reply" has the name, and the comments on a rejection.
@@ -51,7 +50,8 @@ Where the brief is silent, the page takes the cautious side.
 - Deleting a character erases the positioning that used it. Putting it back doesn't bring that back, though Undo does.
 - Pasting over a list deletes what it drops, and then adds what's new. It never positions anything, so a list that loses é and keeps e and the acute loses French.
 - A reader can check a style only once it can set the whole language. The approval covers the letters that they saw, so it goes out of date if the language gains a letter, or the style loses one of them. For a letter that's both drawn and positioned, losing either counts. The page can't tell that a glyph was redrawn.
-- A new check of a style replaces the last one. Checks are ignored while their language doesn't require a reader.
+- A report, for or against, replaces a style's check of the same day or earlier. One that's older than the check on record is refused, and is then recorded for none of the ticked styles.
+- Checks are ignored while their language doesn't require a reader.
 - A claim that fails stays advertised, and is flagged, until someone withdraws it. Only a language that's in the register can be advertised.
 - A form saves just what was edited in it, so it keeps what another tab saved meanwhile. If both changed one name or note, the later save wins.
 - An edition is a copy, and doesn't follow later changes. It keeps the positioning and approvals that still apply, and advertises only the claims that hold for it.
@@ -75,8 +75,9 @@ These hold for every input, in any call that returns. The claims are in site/src
 **Changes** (changes.stet, effects.stet, evidence.stet)
 
 - Each kind of change does what it says, and leaves every other family, style, character, positioning, check, claim and language as it was. Deleting or pasting also takes away just the positioning that rested on what went, and the approvals of each letter that lost its character or its positioning. Unticking an accent takes just the approvals of that letter. Deleting a language takes its claims and checks.
-- A list of changes is made in order, and is refused only for a blank or taken name, something that has gone, positioning without its parts, or a check without its letters.
+- A list of changes is made in order, and is refused only for a blank or taken name, something that has gone, positioning without its parts, a check without its letters, or a report that's older than the check on record.
 - After any list of changes, each positioning and each approved letter was there before, or one of those changes recorded it for that letter, style and family. A family or a style that's added counts as recording what it arrives with. A style made from a pasted list has none, and an edition has only its family's.
+- After any list of changes, a rejection still stands, or a later one does, unless one of them removed that check or its language, or recorded an approval of that day or later.
 - No change to a style keeps a letter's approval while taking away its character or its positioning.
 - Merging a form's list with another tab's takes each item that the form added or removed from the form, and every other from what's saved. That the forms use it is only tested.
 - Which changes a control asks for is only tested. So is the alphabetical order of languages.

@@ -1,5 +1,6 @@
 // Everything that staff can do to the register. A change is a plain value, so the page can try it
 // on a copy, and show what it would break, before making it.
+import time
 import unicode
 import ./additions { Addition, with_additions }
 import ./effects {
@@ -39,7 +40,13 @@ pub type StyleChange =
   | record_check(Language, Report)
   | remove_check(LanguageId)
 
-pub type Refusal = gone | no_name | name_taken(Text) | lacks_parts | lacks_letters
+pub type Refusal =
+  | gone
+  | no_name
+  | name_taken(Text)
+  | lacks_parts
+  | lacks_letters
+  | checked_since(Text, time.Date)
 
 pub fn Refusal.message(self) -> Text {
   match self {
@@ -48,6 +55,8 @@ pub fn Refusal.message(self) -> Text {
     :name_taken(name) => "There's already one called “{name}”."
     :lacks_parts => "The style needs the letter and its accents before they can be positioned."
     :lacks_letters => "The style needs all of the language's letters before a reader can check it."
+    :checked_since(name, date) =>
+      "{name} already has a check dated {date}, which an older report can't replace."
   }
 }
 
@@ -165,7 +174,8 @@ fn change_style(edit style: Style, change: StyleChange) {
     :position(letter) => if not style.position(letter) { fail Refusal.lacks_parts }
     :unposition(letter) => style.unposition(letter)
     :record_check(language, report) => if not style.record_check(language, report) {
-      fail Refusal.lacks_letters
+      date = style.checked_since(language.id, report) else fail Refusal.lacks_letters
+      fail Refusal.checked_since(style.name, date)
     }
     :remove_check(id) => style.remove_check(id)
   }

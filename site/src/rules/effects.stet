@@ -9,8 +9,8 @@ import ./language { Language, LanguageId }
 import ./letters { Character, Letter }
 import ./register { Register }
 import ./style {
-  Style, checks_carry_over, has_check_of, has_letters_of, has_parts_of, keeps_other_checks,
-  positioning_carries_over,
+  Style, checks_carry_over, has_check_of, has_later_check, has_letters_of, has_parts_of,
+  keeps_other_checks, positioning_carries_over,
 }
 
 // The changes were made one after another, and none was refused.
@@ -135,7 +135,8 @@ spec fn checks_follow(before: Style, change: StyleChange, after: Style) -> Bool 
 pub spec fn style_refuses(style: Style, change: StyleChange) -> Bool {
   match change {
     :position(letter) => not has_parts_of(style, letter)
-    :record_check(language, _) => not has_letters_of(style, language)
+    :record_check(language, report) =>
+      not has_letters_of(style, language) or has_later_check(style, language.id, report)
     else => false
   }
 }

@@ -201,15 +201,29 @@ pub fn Style.unposition(edit self, letter: Str) {
   @checks = still_covered(before, @characters, @positioned)
 }
 
-// Returns false if the style can't set the language yet, since there's nothing to show a reader.
+// The date of the check on record, if the report is older than that.
+pub fn Style.checked_since(self, language_id: Str, report: Report) -> time.Date? {
+  claim (result is not none) == has_later_check(self, language_id, report)
+
+  date = (try @checks.get(language_id)).report.date
+  if report.date < date { date } else { none }
+}
+
+pub spec fn has_later_check(style: Style, language_id: Str, report: Report) -> Bool {
+  style.checks.get(language_id) is some(check) and check.report.date > report.date
+}
+
+// Returns false if the style can't set the language yet, since there's nothing to show a reader, or
+// if it has been checked since the report's date.
 pub fn Style.record_check(edit self, language: Language, report: Report) -> ignorable Bool {
-  claim result == has_letters_of(old self, language)
+  claim result
+    == (has_letters_of(old self, language) and not has_later_check(old self, language.id, report))
   claim if result { has_check_of(self, language, report) }
   claim keeps_other_checks(old self, language.id, self)
   claim if result and language.needs_reader { meets(self, language) == report.is_approved }
   claim if not result { identical(self, old self) }
 
-  if not @covers(language) { return false }
+  if not @covers(language) or @checked_since(language.id, report) is not none { return false }
   @checks[language.id] = Check { report, seen: Set.of(language.letters) }
   true
 }
