@@ -1,6 +1,6 @@
 import ../sample/foundry
 import ./additions { shortfall }
-import ./helpers { acute, family_of, language_with, picked, style_with }
+import ./helpers { acute, family_of, language_with, picked, report, style_with }
 
 test "one language that's unlocked counts for more than any that would wait for a reader" {
   family = family_of([style_with("a")])
@@ -71,4 +71,19 @@ test "when a plan is called the best, no other choice of additions unlocks more"
     plan = plans[chosen.size - 1]
     expect not plan.is_best or unlocked <= plan.unlocks.size
   }
+}
+
+test "neither a plan nor the ranking promises a language that a reader has turned down" {
+  disliked = ["Disliked", "Disliked too"].map(name => language_with("r", name: name))
+  var family = family_of([style_with("a"), style_with("a r", name: "Italic")])
+  for language in disliked {
+    family.styles[1].record_check(language, report(is_approved: false))
+  }
+
+  short = shortfall(family, disliked + [language_with("b", name: "Plain")])
+  plans = best_plans(family, short)
+  expect plans[0].unlocks.map(it => it.name) == ["Plain"] and plans[0].is_best
+  expect plans[1].unlocks.size == 1 and plans[1].readies == disliked
+  expect short.ranking().map(it => (it.unlocks.join(", "), it.readies.join(", ")))
+    == [("Plain", ""), ("", "Disliked, Disliked too")]
 }

@@ -108,3 +108,53 @@ test "a report is refused if another tab has recorded a later one, even unheard"
   expect tab.stored(:local, "register") == theirs
   expect tab.has_text(css("body"), "Italic already has a check dated 2026-08-01")
 }
+
+fn stop_requiring_a_serbian_reader() -> BrowserTab {
+  tab = open_tab("/languages")
+  tab.click("Edit Serbian")
+  tab.click("A native reader has to approve each style")
+  expect tab.count(css(".preview")) == 1 and tab.count(css(".gained")) == 0
+  tab.click("Save")
+  tab
+}
+
+test "a rejection still counts once no reader is required, until it's removed" {
+  tab = stop_requiring_a_serbian_reader()
+  answer = open_tab("/?family=marlin&language=serbian")
+  expect answer.texts(css(".verdict")) == ["Not in every style."]
+  expect answer.texts(css(".reason")) == [
+    "Has every letter.",
+    "Miloš Jović turned it down on 2026-07-09. п and т have their Russian shapes.",
+  ]
+  expect answer.texts(css(".claims"))[1] == "Wrongly advertised: Serbian"
+
+  tab.visit("/families/marlin/edition")
+  tab.click("Create the edition")
+  expect tab.is_checked("Advertise Polish") and not tab.is_checked("Advertise Serbian")
+
+  tab.visit("/families/halden?tab=readers")
+  expect not tab.texts(css("tbody td:first-child")).has("Serbian")
+  tab.visit("/families/marlin?tab=readers")
+  expect tab.texts(css("tbody td:first-child")).has("Serbian")
+  tab.click("Serbian in Italic: Turned down")
+  tab.click("Remove that check")
+  expect answer.texts(css(".verdict")) == ["Yes."]
+  expect not tab.texts(css("tbody td:first-child")).has("Serbian")
+}
+
+test "a rejection can be seen and removed in a style that's left out, and lacks a letter" {
+  tab = stop_requiring_a_serbian_reader()
+  tab.visit("/families/marlin?tab=styles")
+  tab.click("Include Italic")
+  tab.click("Edit Italic")
+  tab.type("Character list", "a-z")
+  tab.click("Save")
+  tab.click("Readers")
+  expect tab.texts(css("tbody tr:nth-child(6) td")).last()
+    == "Turned down Miloš Jović Missing characters"
+  tab.click("Serbian in Italic: Turned down")
+  expect tab.texts(css(".on-record"))
+    == ["Italic: Miloš Jović turned it down on 2026-07-09. п and т have their Russian shapes."]
+  tab.click("Remove that check")
+  expect not tab.texts(css("tbody td:first-child")).has("Serbian")
+}
