@@ -1,4 +1,4 @@
-import ./helpers { acute, family_of, language_with, picked, style_with }
+import ./helpers { acute, family_of, language_with, picked, report, style_with }
 
 fn described(addition: Addition) -> Text { "{addition.work.verb} {addition.letters().join(" ")}" }
 
@@ -67,6 +67,7 @@ test "the ranking's promises come true, and a gap's additions close it" (
 test "the ranking lists only what included styles lack, and keeps readers' languages apart" (
   lists: [u8; 3],
   alphabets: [(u8, Bool); 4],
+  reports: List<(u8, u8, Bool)>,
 ) {
   var family =
     family_of(List.filled_by(3, at => style_with(picked(pieces, lists[at]), name: "{at}")))
@@ -80,6 +81,15 @@ test "the ranking lists only what included styles lack, and keeps readers' langu
         needs_reader: needs_reader,
       )
     )
+  for (style_at, language_at, is_approved) in reports {
+    language = languages.get(Int(language_at) % 4) else continue
+    edit style = family.styles[Int(style_at) % 3]
+    style.record_check(language, report(is_approved: is_approved))
+  }
+
+  awaited = languages.filter(
+    it => it.needs_reader or family.included().any(style => style.review(it) == :rejected)
+  )
   for entry in shortfall(family, languages).ranking() {
     for (id, letter) in entry.addition.jobs {
       expect family.included().any(style => style.id == id and not style.can_set(letter))
@@ -91,8 +101,8 @@ test "the ranking lists only what included styles lack, and keeps readers' langu
         and not family.included().all(style => style.covers(it))
     )
 
-    expect entry.unlocks == completed_languages.filter(it => not it.needs_reader).map(it => it.name)
-    expect entry.readies == completed_languages.filter(it => it.needs_reader).map(it => it.name)
+    expect entry.unlocks == completed_languages.filter(it => not awaited.has(it)).map(it => it.name)
+    expect entry.readies == completed_languages.filter(it => awaited.has(it)).map(it => it.name)
   }
 }
 

@@ -109,6 +109,17 @@ pub proof fn a_yes_means_every_letter_prints(family: Family, language: Language)
   }
 }
 
+// What would hurt a customer: they're told yes, and get a style that a reader said was wrong.
+// Answers, claims, editions and plans are all proved in terms of this one `supports`.
+pub proof fn a_yes_means_nobody_objects(family: Family, language: Language) {
+  require family.supports(language)
+  claim every style in family.styles {
+    if style.is_included and style.checks.get(language.id) is some(check) {
+      check.report.is_approved
+    }
+  }
+}
+
 // However many characters a style gains, they can't stand in for a reader.
 pub proof fn characters_never_replace_a_reader(before: Style, after: Style, language: Language) {
   require language.needs_reader and after.checks == before.checks
