@@ -13,7 +13,6 @@ It's a web page with no server, written in Stet, whose pages are experimental. I
 
 The brief doesn't settle these. Each says what the page does today.
 
-2. **Should a rejection count once a language no longer requires a reader?** It's ignored, so unticking that box turns it into "Yes".
 3. **Does drawing é need a new check, if the reader approved e with a positioned acute?** The approval stands while that positioning does, though customers will get the drawn é.
 4. **May a customer see a reader's name and comments?** "Copy a reply" has the name, and the comments on a rejection.
 5. **Is the comma in `a, b, c` a character?** It's read as one, so the style is taken to have it, or the language to need it.
@@ -51,11 +50,11 @@ Where the brief is silent, the page takes the cautious side.
 - Pasting over a list deletes what it drops, and then adds what's new. It never positions anything, so a list that loses é and keeps e and the acute loses French.
 - A reader can check a style only once it can set the whole language. The approval covers the letters that they saw, so it goes out of date if the language gains a letter, or the style loses one of them. For a letter that's both drawn and positioned, losing either counts. The page can't tell that a glyph was redrawn.
 - A report, for or against, replaces a style's check of the same day or earlier. One that's older than the check on record is refused, and is then recorded for none of the ticked styles.
-- Checks are ignored while their language doesn't require a reader.
+- A style that a reader turned down doesn't support that language, whether or not a reader is required, until the rejection is removed or replaced. The Readers tab lists the language meanwhile. Where no reader is required, an approval that's missing or out of date doesn't matter.
 - A claim that fails stays advertised, and is flagged, until someone withdraws it. Only a language that's in the register can be advertised.
 - A form saves just what was edited in it, so it keeps what another tab saved meanwhile. If both changed one name or note, the later save wins.
 - An edition is a copy, and doesn't follow later changes. It keeps the positioning and approvals that still apply, and advertises only the claims that hold for it.
-- One addition is a letter and its capital, drawn or positioned in every included style that lacks them. A language that needs a reader is never counted as unlocked.
+- One addition is a letter and its capital, drawn or positioned in every included style that lacks them. A language that needs a reader, or for which an included style was turned down, is never counted as unlocked.
 - "Record as done" records just the plan's work list. Positioning on that list is skipped in a style that still lacks the parts.
 - In a language's list, an accent's code straight after a letter (`U+025B U+0301`) is refused, since it may be one letter or two. Write `ɛ́` for the combination, or `◌́` for the accent alone.
 - In a style's list or a language's, glyph names (`Aacute`), bare numbers (`00E9`) and spans that don't stand alone (`a-zA-Z`) or mix cases (`А-я`) are refused, so that they aren't read as their spelling. Names and numbers are recognized by a guess, which some, such as `at` and `a.ss01`, get past.
@@ -66,7 +65,7 @@ These hold for every input, in any call that returns. The claims are in site/src
 
 **Answers** (style.stet, family.stet, answers.stet)
 
-- A family is said to support a language exactly when it has an included style, and each of those has every letter or its recorded positioning, and an approval of all those letters if one is required.
+- A family is said to support a language exactly when it has an included style, and each of those has every letter or its recorded positioning, no rejection, and an approval of all those letters if one is required.
 - The verdict is "Yes" exactly then. It's "Not confirmed yet" exactly when just a reader is lacking and none has turned an included style down. Otherwise it's "Not in every style" if some included style does support the language, and "No" if none does. The words around it are only tested.
 - A style is marked "Missing characters" exactly when it has neither the character nor the parts of some letter. Choosing between that and "Needs positioning" for a whole family is only tested.
 - Positioning is never on record for parts that the style lacks, and an approval never covers a letter that it can't set. Working out a letter's parts is only tested.
@@ -95,7 +94,7 @@ These hold for every input, in any call that returns. The claims are in site/src
 **Plans** (additions.stet, plans.stet)
 
 - "Record as done" draws exactly the characters on the plan's work list, in the styles listed, and positions exactly the listed letters whose parts are then there. It changes nothing else, and never costs a language.
-- Of the languages that were found to lack letters, a plan promises exactly those that its list would unlock, and none needs a reader. That's worked out from the list alone, and recording the plan wins just the languages that it gives. Finding what's lacking is only tested.
+- Of the languages that were found to lack letters, a plan promises exactly those that its list would unlock, and none needs a reader or has been turned down. That's worked out from the list alone, and recording the plan wins just the languages that it gives. Finding what's lacking is only tested.
 
 ## What's checked in other ways
 

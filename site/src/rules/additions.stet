@@ -30,8 +30,9 @@ pub fn Addition.codes(self) -> Text {
   @letters().map(letter => lists.code_of(first_char(letter))).join(" ")
 }
 
-// `needs` has the positions of all the additions that a language is waiting for.
-pub data Gap { language: Language, needs: Set<Int> }
+// `needs` has the positions of all the additions that a language is waiting for. It would then
+// wait for a reader too, if it requires one or one has turned a style down.
+pub data Gap { language: Language, needs: Set<Int>, awaits_reader: Bool }
 
 pub data Shortfall { additions: List<Addition>, gaps: List<Gap> }
 
@@ -49,7 +50,8 @@ pub fn shortfall(family: Family, languages: [Language]) -> Shortfall {
       }
     }
 
-    if not needs.is_empty() { gaps.push(Gap { language, needs }) }
+    awaits_reader = language.needs_reader or family.is_turned_down(language)
+    if not needs.is_empty() { gaps.push(Gap { language, needs, awaits_reader }) }
   }
 
   Shortfall { additions: additions.values(), gaps }
@@ -202,7 +204,7 @@ pub fn Shortfall.ranking(self) -> List<Ranked> {
       edit entry = ranked[at]
       if gap.needs.size > 1 {
         entry.helps.push((gap.language.name, gap.needs.size - 1))
-      } else if gap.language.needs_reader {
+      } else if gap.awaits_reader {
         entry.readies.push(gap.language.name)
       } else {
         entry.unlocks.push(gap.language.name)

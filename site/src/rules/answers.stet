@@ -27,10 +27,11 @@ pub fn verdict(family: Family, language: Language) -> Verdict {
   claim if result == :no { not is_met_in_part }
 
   if family.supports(language) { return :yes }
-  styles = family.included()
-  is_rejected = language.needs_reader and styles.any(style => style.review(language) == :rejected)
-  if family.standing(language) == :needs_reader and not is_rejected { return :unconfirmed }
-  if styles.any(style => style.supports(language)) { :some_styles } else { :no }
+  if family.standing(language) == :needs_reader and not family.is_turned_down(language) {
+    return :unconfirmed
+  }
+
+  if family.included().any(style => style.supports(language)) { :some_styles } else { :no }
 }
 
 pub fn summary(family: Family, language: Language) -> Text {
@@ -63,7 +64,11 @@ pub fn reason(style: Style, language: Language) -> Text {
 }
 
 fn reason_when_covered(style: Style, language: Language) -> Text {
-  if not language.needs_reader { return "Has every letter." }
+  is_check_moot = not language.needs_reader and style.review(language) != :rejected
+  if is_check_moot { "Has every letter." } else { reader_said(style, language) }
+}
+
+pub fn reader_said(style: Style, language: Language) -> Text {
   check = style.checks.get(language.id)
     else return "Has every letter, but no native reader has checked it."
   report = check.report

@@ -1,7 +1,7 @@
 // A family of styles, and where it stands with a language.
 import ./language { Language, LanguageId }
 import ./letters { Character }
-import ./style { Style, has_letters_of, has_parts_of, is_approved_for, meets }
+import ./style { Style, has_letters_of, has_parts_of, is_approved_for, is_rejected_for, meets }
 
 pub type FamilyId = Text
 
@@ -45,6 +45,13 @@ pub fn Family.supports(self, language: Language) -> Bool {
 
   @styles.any(style => style.is_included)
     and @styles.all(style => not style.is_included or style.supports(language))
+}
+
+// Whether a reader has turned down any included style.
+pub fn Family.is_turned_down(self, language: Language) -> Bool {
+  claim result == any style in @styles { style.is_included and is_rejected_for(style, language) }
+
+  @styles.any(style => style.is_included and style.review(language) == :rejected)
 }
 
 // The first thing that stands in the way of a language, in the order that the work is done.

@@ -3,7 +3,7 @@ import ./additions { Addition, Shortfall, has_additions, is_completed, is_listed
 import ./family { Family, is_met_by }
 import ./language { Language }
 import ./letters { Letter, combinations }
-import ./style { Style, meets }
+import ./style { Style, is_rejected_for, meets }
 import ./search { Want, best_choices }
 
 const max_budget = 12
@@ -26,14 +26,15 @@ pub fn best_plans(family: Family, short: Shortfall) -> List<Plan> {
 
   wants = short.gaps.map(gap => Want {
     needs: gap.needs.keys(),
-    worth: if gap.language.needs_reader { 1 } else { short.gaps.size + 1 },
+    worth: if gap.awaits_reader { 1 } else { short.gaps.size + 1 },
   })
 
   languages = short.gaps.map(gap => gap.language)
 
   // The search knows just one way to close each gap, so it can't rule out a plan that takes
   // another.
-  is_exact = languages.all(it => it.needs_reader or not short.has_shortcut(family, it))
+  is_exact =
+    short.gaps.all(gap => gap.awaits_reader or not short.has_shortcut(family, gap.language))
   best_choices(wants, short.additions.size, max_budget).map(
     choice => assess(
       family,
@@ -54,7 +55,9 @@ fn assess(
   claim result.unlocks == languages.filter(it => would_unlock(family, result.additions, it))
 
   // No plan ever promises a language that a reader would have to approve.
-  claim every language in result.unlocks { not language.needs_reader }
+  claim every language in result.unlocks {
+    not language.needs_reader and not family.is_turned_down(language)
+  }
 
   after = with_additions(family, additions)
   prove every it in languages {
@@ -83,6 +86,9 @@ pub spec fn would_unlock(family: Family, additions: [Addition], language: Langua
   (any style in family.styles { style.is_included })
     and has_every_letter
     and not language.needs_reader
+    and (every style in family.styles {
+      not style.is_included or not is_rejected_for(style, language)
+    })
     and not is_met_by(family, language)
 }
 
@@ -117,7 +123,7 @@ pub proof fn a_promise_is_kept(
 
   prove every at, style in before.styles {
     meets(after.styles[at], language)
-      == if language.needs_reader {
+      == if language.needs_reader or is_rejected_for(style, language) {
         meets(style, language)
       } else {
         every letter in language.letters { would_set(style, additions, letter) }
@@ -135,7 +141,7 @@ proof fn a_style_keeps_its_promise(
 ) {
   require is_completed(before, additions, after)
   claim meets(after, language)
-    == if language.needs_reader {
+    == if language.needs_reader or is_rejected_for(before, language) {
       meets(before, language)
     } else {
       every letter in language.letters { would_set(before, additions, letter) }

@@ -67,6 +67,7 @@ pub table Review | label: Str {
 
 pub fn Style.review(self, language: Language) -> Review {
   claim (result == :approved) == is_approved_for(self, language)
+  claim (result == :rejected) == is_rejected_for(self, language)
 
   check = @checks.get(language.id) else return :unchecked
   if not check.report.is_approved { return :rejected }
@@ -76,12 +77,17 @@ pub fn Style.review(self, language: Language) -> Review {
 pub fn Style.supports(self, language: Language) -> Bool {
   claim result == meets(self, language)
 
-  @covers(language) and (not language.needs_reader or @review(language) == :approved)
+  @covers(language) and match @review(language) {
+    :approved => true
+    :rejected => false
+    :unchecked | :outdated => not language.needs_reader
+  }
 }
 
 // The brief's rules for one style, written out apart from the code that applies them.
 pub spec fn meets(style: Style, language: Language) -> Bool {
   has_letters_of(style, language)
+    and not is_rejected_for(style, language)
     and (is_approved_for(style, language) or not language.needs_reader)
 }
 
@@ -89,6 +95,10 @@ pub spec fn is_approved_for(style: Style, language: Language) -> Bool {
   style.checks.get(language.id) is some(check)
     and check.report.is_approved
     and every letter in language.letters { check.seen.has(letter) }
+}
+
+pub spec fn is_rejected_for(style: Style, language: Language) -> Bool {
+  style.checks.get(language.id) is some(check) and not check.report.is_approved
 }
 
 pub spec fn has_letters_of(style: Style, language: Language) -> Bool {
@@ -220,7 +230,7 @@ pub fn Style.record_check(edit self, language: Language, report: Report) -> igno
     == (has_letters_of(old self, language) and not has_later_check(old self, language.id, report))
   claim if result { has_check_of(self, language, report) }
   claim keeps_other_checks(old self, language.id, self)
-  claim if result and language.needs_reader { meets(self, language) == report.is_approved }
+  claim if result { meets(self, language) == report.is_approved }
   claim if not result { identical(self, old self) }
 
   if not @covers(language) or @checked_since(language.id, report) is not none { return false }

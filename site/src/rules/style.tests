@@ -90,10 +90,15 @@ test "a new check replaces the last, and removing it leaves other languages' che
   expect style.review(first) == :unchecked and style.review(second) == :approved
 }
 
-test "a check is ignored while its language doesn't require a reader" {
-  var style = style_with("a")
+test "only a rejection counts while its language doesn't require a reader" {
+  language = language_with("a b")
+  var style = style_with("a b")
   style.record_check(language_with("a", needs_reader: true), report(is_approved: false))
-  expect style.supports(language_with("a"))
+  expect not style.supports(language)
+  style.record_check(language_with("a", needs_reader: true), report())
+  expect style.review(language) == :outdated and style.supports(language)
+  style.remove_check(language.id)
+  expect style.supports(language)
 }
 
 test "an approval doesn't pass to another form of the letter when the one that was read goes" {

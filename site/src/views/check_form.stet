@@ -53,7 +53,7 @@ pub view CheckForm(family: Family, style: Style, language: Language, on.close) {
     if not language.note.is_empty() { <p class="muted">{language.note}</p> }
     if style.checks.has(language.id) {
       <div class="intro">
-        <p class="on-record">"{style.name}: {answers.reason(style, language)}"</p>
+        <p class="on-record">"{style.name}: {answers.reader_said(style, language)}"</p>
         <button type="button" class="small" on.click={remove_check()}>"Remove that check"</button>
       </div>
     }

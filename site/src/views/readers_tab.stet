@@ -1,4 +1,5 @@
-// The languages that a native reader has to approve, and what they've said about each style.
+// The languages that a native reader has to approve or has turned down, and what they've said about
+// each style.
 import fields
 import extra/data_table
 import ../rules/family { Family, style_standing }
@@ -15,7 +16,7 @@ pub view ReadersTab(family: Family) {
   // The ids of the language and the style whose check is being recorded.
   var opened: (Text, Text)? = none
   live rows = store.register.languages
-    .filter(it => it.needs_reader)
+    .filter(it => it.needs_reader or family.styles.any(style => style.review(it) == :rejected))
     .map(it => Row { id: it.id, name: it.name, note: it.note })
   live columns = [
     data_table.column("name", "Language"),
@@ -25,7 +26,7 @@ pub view ReadersTab(family: Family) {
 
   <div class="intro">
     <p>
-      "These languages need a native reader's approval of each style. Having the characters is never enough."
+      "These languages need a native reader's approval of each style, or a reader has turned a style down. Having the characters is never enough."
     </p>
   </div>
   <data_table.Table
@@ -63,7 +64,8 @@ pub view ReadersTab(family: Family) {
 view CheckCell(style: Style, language: Language, on.open) {
   live review = style.review(language)
 
-  if style.covers(language) {
+  // A rejection outlasts the letters, so it has to stay within reach.
+  if style.covers(language) or @review == :rejected {
     <button
       class="small review"
       data-review={@review}
@@ -73,7 +75,8 @@ view CheckCell(style: Style, language: Language, on.open) {
       {@review.label}
     </button>
     if style.checks.get(language.id) is some(check) { <small>{check.report.reader}</small> }
-  } else {
+  }
+  if not style.covers(language) {
     <span class="muted">{style_standing(style, language).label}</span>
   }
 }
