@@ -1,3 +1,4 @@
+import ./additions { shortfall }
 import ./helpers { acute, characters, family_of, language_with, report, style_with }
 import ./register { Claim, newly_failing }
 
@@ -87,4 +88,16 @@ test "languages are kept in alphabetical order" {
   after = applied(example(), [:save_language(language_with("a", name: "éwé"))])
   expect after.languages.map(it => it.name)
     == ["Accented", "éwé", "Plain", "Unadvertised", "Wishful"]
+}
+
+test "a plan that draws a letter which has since been positioned and approved breaks that claim" {
+  language = language_with("é", needs_reader: true)
+  family = family_of([style_with("e {acute}")], advertised: ["Testish"])
+  plan = Change.in_family("test", :make_additions(shortfall(family, [language]).additions))
+  approved = applied(Register { families: [family], languages: [language] }, [
+    in_style("test", "Regular", :position("é")),
+    in_style("test", "Regular", :record_check(language, report())),
+  ])
+
+  expect newly_failing(approved, applied(approved, [plan])).map(it => it.language) == ["Testish"]
 }

@@ -158,3 +158,33 @@ test "a rejection can be seen and removed in a style that's left out, and lacks 
   tab.click("Remove that check")
   expect not tab.texts(css("tbody td:first-child")).has("Serbian")
 }
+
+fn add_to_halden(list: Str) -> BrowserTab {
+  tab = open_tab("/families/halden?tab=characters")
+  tab.click("Add characters")
+  tab.type("New characters", list)
+  tab.click("Add")
+  tab.click("Readers")
+  tab
+}
+
+test "drawing a letter that was approved as positioned needs a new check, of just that language" {
+  tab = add_to_halden("ǹ")
+  expect tab.is_visible("Yoruba in Regular: Out of date")
+  for name in ["Regular", "Italic", "Bold"] { expect tab.is_visible("Polish in {name}: Approved") }
+  tab.click("Undo")
+  expect tab.is_visible("Yoruba in Regular: Approved")
+}
+
+test "a character that the style has, or that the language doesn't use, changes no check" {
+  before = open_tab("/families/halden?tab=readers", browser: "other").texts(css("tbody .review"))
+  expect add_to_halden(each("ŋ", "ɛ")).texts(css("tbody .review")) == before
+}
+
+test "an approval doesn't cover a letter that another tab drew while it was being entered" {
+  tab = open_tab("/families/halden?tab=readers")
+  enter_report(tab, "Yoruba in Bold: Not checked", "It reads well", "2026-10-01")
+  _ = add_to_halden("ǹ")
+  tab.click("Record")
+  expect tab.is_visible("Yoruba in Bold: Out of date")
+}

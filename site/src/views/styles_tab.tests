@@ -1,5 +1,7 @@
-import test_tabs { css, open_tab }
-import ../rules/helpers { font_with }
+import json
+import test_tabs { css, open_blank_tab, open_tab }
+import ../rules/helpers { acute, family_of, font_with, language_with, report, style_with }
+import ../rules/register { Register }
 
 with test_tabs
 
@@ -84,4 +86,26 @@ test "each style counts the languages that it supports by itself" {
     "359 characters, 39 languages",
     "206 characters, 19 languages",
   ]
+}
+
+test "pasting a list with a drawn é previews the claim that rested on the positioned one" {
+  language = language_with("e é", needs_reader: true)
+  var style = style_with("e {acute}")
+  expect style.position("é") and style.record_check(language, report())
+  register = Register {
+    families: [family_of([style], advertised: ["Testish"])],
+    languages: [language],
+  }
+
+  tab = open_blank_tab()
+  tab.store(:local, "register", json.encode(register))
+  tab.visit("/families/test?tab=styles")
+  tab.click("Edit Regular")
+  tab.type("Character list", "{tab.value("Character list")} é")
+  expect tab.texts(css(".broken li")) == [
+    "Testish in Test Sans Regular: Its letters have changed since Adé approved it on 2026-05-04.",
+  ]
+  tab.click("Save anyway")
+  tab.visit("/")
+  expect tab.texts(css(".verdict")) == ["Not confirmed yet."]
 }
