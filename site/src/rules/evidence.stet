@@ -19,12 +19,14 @@ import ./style { Style, StyleId }
 pub type Finding =
   | positioned(Letter)
   | approved(LanguageId, Letter)
+  | approved_as_drawn(LanguageId, Letter)
   | unopposed(LanguageId, time.Date)
 
 pub data Evidence { family: FamilyId, style: StyleId, finding: Finding }
 
 // Positioning and approvals come only from the changes that record them, for that very letter,
-// style and family. A rejection goes only by being removed, or by an approval of its day or later.
+// style and family. So no approval covers a drawn letter that arrived after it. A rejection goes
+// only by being removed, or by an approval of its day or later.
 pub proof fn evidence_is_never_invented(before: Register, changes: [Change], evidence: Evidence) {
   claim if applied(before, changes) returns after {
     if is_in_register(after, evidence) {
@@ -66,14 +68,19 @@ spec fn is_in_family(family: Family, evidence: Evidence) -> Bool {
 spec fn is_in_style(style: Style, finding: Finding) -> Bool {
   match finding {
     :positioned(letter) => style.positioned.has(letter)
-    :approved(id, letter) =>
-      style.checks.get(id) is some(check) and check.report.is_approved and check.seen.has(letter)
+    :approved(id, letter) => is_approved_in(style, id, letter)
+    :approved_as_drawn(id, letter) =>
+      is_approved_in(style, id, letter) and style.characters.has(letter)
     :unopposed(id, day) => if style.checks.get(id) is some(check) {
       check.report.is_approved or check.report.date < day
     } else {
       true
     }
   }
+}
+
+spec fn is_approved_in(style: Style, id: LanguageId, letter: Letter) -> Bool {
+  style.checks.get(id) is some(check) and check.report.is_approved and check.seen.has(letter)
 }
 
 // A family or a style that's added brings what it has with it, as an edition does.
@@ -99,7 +106,7 @@ spec fn records_in_family(change: FamilyChange, evidence: Evidence) -> Bool {
 spec fn records_in_style(change: StyleChange, finding: Finding) -> Bool {
   match (change, finding) {
     (:position(done), :positioned(letter)) => done == letter
-    (:record_check(language, report), :approved(id, letter)) =>
+    (:record_check(language, report), :approved(id, letter) | :approved_as_drawn(id, letter)) =>
       report.is_approved and language.id == id and language.letters.has(letter)
     (:record_check(language, report), :unopposed(id, day)) =>
       report.is_approved and language.id == id and report.date >= day
