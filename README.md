@@ -13,7 +13,6 @@ It's a web page with no server, written in Stet, whose pages are experimental. I
 
 The brief doesn't settle these. Each says what the page does today.
 
-3. **Does drawing é need a new check, if the reader approved e with a positioned acute?** The approval stands while that positioning does, though customers will get the drawn é.
 4. **May a customer see a reader's name and comments?** "Copy a reply" has the name, and the comments on a rejection.
 5. **Is the comma in `a, b, c` a character?** It's read as one, so the style is taken to have it, or the language to need it.
 6. **Is this storage safe enough?** A browser that's killed can lose its last minute of saves. A saved register that can't be read is set aside at the next save, where the page can't offer it back. Sturdier storage would mean moving what's saved.
@@ -49,6 +48,7 @@ Where the brief is silent, the page takes the cautious side.
 - Deleting a character erases the positioning that used it. Putting it back doesn't bring that back, though Undo does.
 - Pasting over a list deletes what it drops, and then adds what's new. It never positions anything, so a list that loses é and keeps e and the acute loses French.
 - A reader can check a style only once it can set the whole language. The approval covers the letters that they saw, so it goes out of date if the language gains a letter, or the style loses one of them. For a letter that's both drawn and positioned, losing either counts. The page can't tell that a glyph was redrawn.
+- When a style gains the character for a letter that it had only by positioning, its approvals of that letter go out of date, however the character arrives. Only there can adding characters, or recording a plan, cost a language.
 - A report, for or against, replaces a style's check of the same day or earlier. One that's older than the check on record is refused, and is then recorded for none of the ticked styles.
 - A style that a reader turned down doesn't support that language, whether or not a reader is required, until the rejection is removed or replaced. The Readers tab lists the language meanwhile. Where no reader is required, an approval that's missing or out of date doesn't matter.
 - A claim that fails stays advertised, and is flagged, until someone withdraws it. Only a language that's in the register can be advertised.
@@ -69,15 +69,15 @@ These hold for every input, in any call that returns. The claims are in site/src
 - The verdict is "Yes" exactly then. It's "Not confirmed yet" exactly when just a reader is lacking and none has turned an included style down. Otherwise it's "Not in every style" if some included style does support the language, and "No" if none does. The words around it are only tested.
 - A style is marked "Missing characters" exactly when it has neither the character nor the parts of some letter. Choosing between that and "Needs positioning" for a whole family is only tested.
 - Positioning is never on record for parts that the style lacks, and an approval never covers a letter that it can't set. Working out a letter's parts is only tested.
-- Adding characters never changes whether a style supports a language that needs a reader, and deleting them never wins it a language.
+- Adding characters never wins a style a language that needs a reader. It costs it a language exactly when that needs a reader, and one of its letters that was only positioned is now drawn. Deleting characters never wins a language.
 
 **Changes** (changes.stet, effects.stet, evidence.stet)
 
-- Each kind of change does what it says, and leaves every other family, style, character, positioning, check, claim and language as it was. Deleting or pasting also takes away just the positioning that rested on what went, and the approvals of each letter that lost its character or its positioning. Unticking an accent takes just the approvals of that letter. Deleting a language takes its claims and checks.
+- Each kind of change does what it says, and leaves every other family, style, character, positioning, check, claim and language as it was. Deleting or pasting also takes away just the positioning that rested on what went, and the approvals of each letter that lost its character or its positioning. Adding or pasting takes away just the approvals of each positioned letter that gained its character. Unticking an accent takes just the approvals of that letter. Deleting a language takes its claims and checks.
 - A list of changes is made in order, and is refused only for a blank or taken name, something that has gone, positioning without its parts, a check without its letters, or a report that's older than the check on record.
 - After any list of changes, each positioning and each approved letter was there before, or one of those changes recorded it for that letter, style and family. A family or a style that's added counts as recording what it arrives with. A style made from a pasted list has none, and an edition has only its family's.
 - After any list of changes, a rejection still stands, or a later one does, unless one of them removed that check or its language, or recorded an approval of that day or later.
-- No change to a style keeps a letter's approval while taking away its character or its positioning.
+- No change to a style keeps a letter's approval while taking away its character or its positioning. After any list of changes, an approval covers a drawn letter only if it did before, or one of them recorded an approval of that letter.
 - Merging a form's list with another tab's takes each item that the form added or removed from the form, and every other from what's saved. That the forms use it is only tested.
 - Which changes a control asks for is only tested. So is the alphabetical order of languages.
 
@@ -93,7 +93,7 @@ These hold for every input, in any call that returns. The claims are in site/src
 
 **Plans** (additions.stet, plans.stet)
 
-- "Record as done" draws exactly the characters on the plan's work list, in the styles listed, and positions exactly the listed letters whose parts are then there. It changes nothing else, and never costs a language.
+- "Record as done" draws exactly the characters on the plan's work list, in the styles listed, and positions exactly the listed letters whose parts are then there. It changes nothing else but the approvals of positioned letters that it draws, and costs a language only in that way.
 - Of the languages that were found to lack letters, a plan promises exactly those that its list would unlock, and none needs a reader or has been turned down. That's worked out from the list alone, and recording the plan wins just the languages that it gives. Finding what's lacking is only tested.
 
 ## What's checked in other ways

@@ -4,7 +4,7 @@ import ./family { Family }
 import ./language { Language }
 import ./letters { Character, Letter, Parts, characters_of, combinations, first_char }
 import ./lists
-import ./style { Style, StyleId, has_parts_of }
+import ./style { Style, StyleId, checks_carry_over, has_parts_of }
 
 pub table Work | verb: Str {
   draw         | "Draw"
@@ -112,8 +112,8 @@ pub spec fn is_listed(
   }
 }
 
-// All that differs is the work that's listed for the style. Positioning that's listed is recorded
-// if the style then has the parts.
+// All that differs is the work that's listed for the style, and the checks of letters that it
+// draws. Positioning that's listed is recorded if the style then has the parts.
 pub spec fn is_completed(before: Style, additions: [Addition], after: Style) -> Bool {
   is_drawn = every character: Character {
     after.characters.has(character)
@@ -130,7 +130,7 @@ pub spec fn is_completed(before: Style, additions: [Addition], after: Style) -> 
     and is_drawn
     and is_positioned
     and (every letter, parts in before.positioned { after.positioned.get(letter) == parts })
-    and identical(after.checks, before.checks)
+    and checks_carry_over(before, after)
 }
 
 pub spec fn has_additions(before: Family, additions: [Addition], after: Family) -> Bool {

@@ -127,7 +127,7 @@ spec fn checks_follow(before: Style, change: StyleChange, after: Style) -> Bool 
     :record_check(language, report) =>
       has_check_of(after, language, report) and keeps_other_checks(before, language.id, after)
     :remove_check(id) => not after.checks.has(id) and keeps_other_checks(before, id, after)
-    :remove(_) | :replace(_) | :unposition(_) => checks_carry_over(before, after)
+    :add(_) | :remove(_) | :replace(_) | :unposition(_) => checks_carry_over(before, after)
     else => identical(after.checks, before.checks)
   }
 }

@@ -1,7 +1,8 @@
 // A family of styles, and where it stands with a language.
+import ./effects { style_follows }
 import ./language { Language, LanguageId }
 import ./letters { Character }
-import ./style { Style, has_letters_of, has_parts_of, is_approved_for, is_rejected_for, meets }
+import ./style { Style, has_letters_of, has_parts_of, is_newly_drawn, is_rejected_for, meets }
 
 pub type FamilyId = Text
 
@@ -127,17 +128,19 @@ pub proof fn a_yes_means_nobody_objects(family: Family, language: Language) {
   }
 }
 
-// However many characters a style gains, they can't stand in for a reader.
-pub proof fn characters_never_replace_a_reader(before: Style, after: Style, language: Language) {
-  require language.needs_reader and after.checks == before.checks
-  claim meets(after, language) == meets(before, language)
-
-  // An approval of every letter means that the style can set them, so the approval alone decides.
-  an_approval_needs_the_letters(before, language)
-  an_approval_needs_the_letters(after, language)  // The same goes for both sides.
-  prove is_approved_for(after, language) == is_approved_for(before, language)
-}
-
-proof fn an_approval_needs_the_letters(style: Style, language: Language) {
-  claim if is_approved_for(style, language) { has_letters_of(style, language) }
+// However many characters a style gains, they can't stand in for a reader. They cost it a language
+// only if that needs a reader, who approved one of them as a positioned letter.
+pub proof fn characters_never_replace_a_reader(
+  before: Style,
+  added: Set<Character>,
+  after: Style,
+  language: Language,
+) {
+  require style_follows(before, :add(added), after)
+  claim if language.needs_reader {
+    meets(after, language)
+      == (meets(before, language) and not is_newly_drawn(before, after, language))
+  } else if meets(before, language) {
+    meets(after, language)
+  }
 }

@@ -3,7 +3,7 @@ import ./additions { Addition, Shortfall, has_additions, is_completed, is_listed
 import ./family { Family, is_met_by }
 import ./language { Language }
 import ./letters { Letter, combinations }
-import ./style { Style, is_rejected_for, meets }
+import ./style { Style, is_newly_drawn, is_rejected_for, meets }
 import ./search { Want, best_choices }
 
 const max_budget = 12
@@ -118,13 +118,17 @@ pub proof fn a_promise_is_kept(
   claim would_unlock(before, additions, language)
     == (is_met_by(after, language) and not is_met_by(before, language))
 
-  // Nor does it ever cost the family a language.
-  claim if is_met_by(before, language) { is_met_by(after, language) }
+  // It costs a language only by drawing a letter that a required reader approved as positioned.
+  claim if is_met_by(before, language) and not is_met_by(after, language) {
+    language.needs_reader and any at, style in before.styles {
+      style.is_included and is_newly_drawn(style, after.styles[at], language)
+    }
+  }
 
   prove every at, style in before.styles {
     meets(after.styles[at], language)
       == if language.needs_reader or is_rejected_for(style, language) {
-        meets(style, language)
+        meets(style, language) and not is_newly_drawn(style, after.styles[at], language)
       } else {
         every letter in language.letters { would_set(style, additions, letter) }
       }
@@ -142,7 +146,7 @@ proof fn a_style_keeps_its_promise(
   require is_completed(before, additions, after)
   claim meets(after, language)
     == if language.needs_reader or is_rejected_for(before, language) {
-      meets(before, language)
+      meets(before, language) and not is_newly_drawn(before, after, language)
     } else {
       every letter in language.letters { would_set(before, additions, letter) }
     }

@@ -123,14 +123,15 @@ pub spec fn positioning_carries_over(before: Style, after: Style) -> Bool {
 }
 
 // Every report stays on record, and none is added. It goes on covering exactly those of its letters
-// that have lost neither their character nor their positioning, as the reader may have seen either.
+// that have lost neither their character nor their positioning, as the reader may have seen either,
+// and haven't gained a character, which the reader can't have seen.
 pub spec fn checks_carry_over(before: Style, after: Style) -> Bool {
   is_nothing_new = every id, _ in after.checks { before.checks.has(id) }
   is_nothing_new and every id, earlier in before.checks {
     after.checks.get(id) is some(check)
       and check.report == earlier.report
       and every letter: Letter {
-        is_kept = (after.characters.has(letter) or not before.characters.has(letter))
+        is_kept = after.characters.has(letter) == before.characters.has(letter)
           and (after.positioned.has(letter) or not before.positioned.has(letter))
         check.seen.has(letter) == (earlier.seen.has(letter) and is_kept)
       }
@@ -157,15 +158,31 @@ pub fn Style.parts_for(self, letter: Str) -> Parts? {
   combinations(letter).first_where(parts => parts.all(part => @characters.has(part)))
 }
 
+// Customers get a drawn letter in place of a positioned one, so a reader has to see it again.
 pub fn Style.add(edit self, added: Set<Character>) {
   claim every character: Character {
     @characters.has(character) == ((old @characters).has(character) or added.has(character))
   }
 
   // New characters are never taken for positioning, or for a reader's check.
-  claim identical(self, Style { ..old self, characters: @characters })
+  claim identical(self, Style { ..old self, characters: @characters, checks: @checks })
+  claim checks_carry_over(old self, self)
+
+  if added.any(it => @positioned.has(it) and not @characters.has(it)) {
+    @checks = still_covered(self, @characters.union(added), @positioned)
+  }
 
   @characters.add_all(added)
+}
+
+// The style has gained the character for one of the language's letters that it had only by
+// positioning.
+pub spec fn is_newly_drawn(before: Style, after: Style, language: Language) -> Bool {
+  any letter in language.letters {
+    before.positioned.has(letter)
+      and not before.characters.has(letter)
+      and after.characters.has(letter)
+  }
 }
 
 // Whatever was recorded about a deleted character goes with it. One that's put back may have been
@@ -259,7 +276,7 @@ pub spec fn keeps_other_checks(before: Style, language_id: Str, after: Style) ->
   }
 }
 
-// A style's checks, without the letters that lose a form if it's left with just these.
+// A style's checks, without the letters whose forms change if it's left with just these.
 fn still_covered(
   before: Style,
   characters: Set<Character>,
@@ -290,6 +307,6 @@ fn keeps_its_forms(
   characters: Set<Character>,
   positioned: Map<Letter, Parts>,
 ) -> Bool {
-  (characters.has(letter) or not before.characters.has(letter))
+  characters.has(letter) == before.characters.has(letter)
     and (positioned.has(letter) or not before.positioned.has(letter))
 }

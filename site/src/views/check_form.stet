@@ -10,8 +10,9 @@ import ../store
 import ./change_dialog { ChangeDialog }
 
 pub view CheckForm(family: Family, style: Style, language: Language, on.close) {
-  // A letter that another tab adds from now on isn't one that the reader was shown.
+  // A letter that another tab adds or draws from now on isn't one that the reader was shown.
   var as_read = copy language
+  var styles_as_read = copy family.styles
   var today = locale.local_date(Clock.now())
   var reader = ""
   var date = @today
@@ -33,7 +34,13 @@ pub view CheckForm(family: Family, style: Style, language: Language, on.close) {
 
     checked = @ready.filter(it => @style_ids.has(it.id))
     if report.reader.is_empty() or checked.is_empty() or @is_in_future { return none }
-    checked.map(it => in_style(family.id, it.id, :record_check(@as_read, report)))
+    var all = List<Change>()
+    for it in checked {
+      seen = try as_seen_in(it, @styles_as_read, @as_read)
+      all.push(in_style(family.id, it.id, :record_check(seen, report)))
+    }
+
+    all
   }
 
   fn remove_check() {
@@ -106,4 +113,12 @@ pub view CheckForm(family: Family, style: Style, language: Language, on.close) {
     </fieldset>
     <label>"Their comments, if any" <input value={edit @note}/></label>
   </ChangeDialog>
+}
+
+// The language without the letters that were only positioned when the style was read, and have
+// been drawn since. Returns none if that's all of them.
+fn as_seen_in(style: Style, styles_as_read: [Style], language: Language) -> Language? {
+  earlier = styles_as_read.first_where(it => it.id == style.id) else return language
+  letters = language.letters.filter(it => earlier.characters.has(it) or not earlier.positioned.has(it) or not style.characters.has(it))
+  if letters.is_empty() { none } else { Language { ..language, letters } }
 }
