@@ -54,3 +54,28 @@ test "each family's card has its count, a dot for each language, and its claims"
     "Every advertised claim holds",
   ]
 }
+
+test "a reply has no reader's name or comments, though the screen does" {
+  tab = open_tab("/?family=marlin&language=serbian")
+  tab.click("Copy a reply")
+  expect (tab.copied() else "").lines() == [
+    "Not in every style. Marlin Grotesk supports Serbian in Regular, but not in Italic.",
+    "Regular: Has every letter, and a native reader approved it on 2026-07-09.",
+    "Italic: A native reader turned it down on 2026-07-09.",
+  ]
+  expect tab.texts(css(".reason")) == [
+    "Has every letter, and Miloš Jović approved it on 2026-07-09.",
+    "Miloš Jović turned it down on 2026-07-09. п and т have their Russian shapes.",
+  ]
+}
+
+test "a reply doesn't name the reader whose approval is out of date" {
+  tab = open_tab("/families/halden?tab=characters")
+  tab.click("Add characters")
+  tab.type("New characters", "ǹ")
+  tab.click("Add")
+  tab.visit("/?family=halden&language=yoruba")
+  tab.click("Copy a reply")
+  expect (tab.copied() else "").lines()[1]
+    == "Regular: Its letters have changed since a native reader approved it on 2026-09-02."
+}
