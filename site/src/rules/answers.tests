@@ -1,4 +1,5 @@
-import ./helpers { acute, family_of, language_with, report, style_with }
+import ./helpers { acute, family_of, language_with, picked, report, style_with }
+import ./style { Report }
 
 test "a reply names the included styles, and why each falls short" {
   var family = family_of([
@@ -26,4 +27,35 @@ test "a language is unconfirmed while a reader is awaited, but not once one has 
 
 test "a family with no included style gets a no" {
   expect reply(family_of([]), language_with("a")) == "No. Test Sans has no included styles."
+}
+
+// A style's list, the letters that a reader was shown, and their verdict if there was one.
+type History { list: u8, shown: u8, is_approved: Bool?, is_included: Bool }
+
+fn family_read_by(histories: [History], reader: Str, note: Str) -> Family {
+  var family = family_of([])
+  for at, history in histories {
+    var style = style_with("a e {picked(["b", "é", acute], history.list)}", name: "{at}")
+    style.is_included = history.is_included
+    if history.is_approved is some(is_approved) {
+      shown = language_with("a {picked(["b", "é"], history.shown & history.list)}")
+      expect style.record_check(shown, Report { ..report(is_approved: is_approved), reader, note })
+    }
+
+    family.styles.push(style)
+  }
+
+  family
+}
+
+test "a reply is the same whoever the readers were, and whatever they wrote" (
+  histories: [History; 3],
+  alphabet: u8,
+  needs_reader: Bool,
+  reader: Text,
+  note: Text,
+) {
+  language = language_with("a {picked(["b", "é"], alphabet)}", needs_reader: needs_reader)
+  expect reply(family_read_by(histories, reader, note), language)
+    == reply(family_read_by(histories, "", ""), language)
 }
