@@ -13,7 +13,6 @@ It's a web page with no server, written in Stet, whose pages are experimental. I
 
 The brief doesn't settle these. Each says what the page does today.
 
-4. **May a customer see a reader's name and comments?** "Copy a reply" has the name, and the comments on a rejection.
 5. **Is the comma in `a, b, c` a character?** It's read as one, so the style is taken to have it, or the language to need it.
 6. **Is this storage safe enough?** A browser that's killed can lose its last minute of saves. A saved register that can't be read is set aside at the next save, where the page can't offer it back. Sturdier storage would mean moving what's saved.
 7. **How large will the register be?** A form previews every family at each keystroke. That took about 0.7 s in a test build with 20 families of 12 styles, and 400 languages.
@@ -51,6 +50,7 @@ Where the brief is silent, the page takes the cautious side.
 - When a style gains the character for a letter that it had only by positioning, its approvals of that letter go out of date, however the character arrives. Only there can adding characters, or recording a plan, cost a language.
 - A report, for or against, replaces a style's check of the same day or earlier. One that's older than the check on record is refused, and is then recorded for none of the ticked styles.
 - A style that a reader turned down doesn't support that language, whether or not a reader is required, until the rejection is removed or replaced. The Readers tab lists the language meanwhile. Where no reader is required, an approval that's missing or out of date doesn't matter.
+- A customer's reply says "a native reader" and gives the date. The reader's name and comments are only on the screen.
 - A claim that fails stays advertised, and is flagged, until someone withdraws it. Only a language that's in the register can be advertised.
 - A form saves just what was edited in it, so it keeps what another tab saved meanwhile. If both changed one name or note, the later save wins.
 - An edition is a copy, and doesn't follow later changes. It keeps the positioning and approvals that still apply, and advertises only the claims that hold for it.
@@ -67,6 +67,7 @@ These hold for every input, in any call that returns. The claims are in site/src
 
 - A family is said to support a language exactly when it has an included style, and each of those has every letter or its recorded positioning, no rejection, and an approval of all those letters if one is required.
 - The verdict is "Yes" exactly then. It's "Not confirmed yet" exactly when just a reader is lacking and none has turned an included style down. Otherwise it's "Not in every style" if some included style does support the language, and "No" if none does. The words around it are only tested.
+- The reason that a customer is given for a style is the same whatever its reader's name and comments are. That the reply uses that reason, and adds neither, is only tested.
 - A style is marked "Missing characters" exactly when it has neither the character nor the parts of some letter. Choosing between that and "Needs positioning" for a whole family is only tested.
 - Positioning is never on record for parts that the style lacks, and an approval never covers a letter that it can't set. Working out a letter's parts is only tested.
 - Adding characters never wins a style a language that needs a reader. It costs it a language exactly when that needs a reader, and one of its letters that was only positioned is now drawn. Deleting characters never wins a language.
@@ -107,6 +108,7 @@ These hold for every input, in any call that returns. The claims are in site/src
 - That a plan is the best one. The search, and whole plans, are compared with trying every subset on generated cases. It gives up after 2,000 steps for each budget, and knows only one way to build each letter. The page says when either may have hidden a better plan.
 - The ranking, whose promises are tried on generated families, and a plan's list of languages that would then need only a reader.
 - A letter's parts, which are tried on every character that Unicode can take apart. That no way is missed is tried on Latin, Greek and Cyrillic letters with one or two accents added.
+- That a whole reply has no reader's name or comments. On generated families, it's compared with the reply for the same checks with those left blank.
 - Reading pasted lists, font files and backups.
 - That each control saves what it says and nothing else, by comparing the whole saved register before and after (store.tests).
 - That an edit which would break a claim waits for a second yes, and that leaving unsaved work asks first.

@@ -1,6 +1,8 @@
 // Puts a verdict into the words that a customer is told.
+import time
 import ./family { Family, is_met_by, lacks_only_a_reader }
 import ./language { Language }
+import ./letters { Letter }
 import ./lists
 import ./style { Style, meets }
 
@@ -48,10 +50,13 @@ pub fn summary(family: Family, language: Language) -> Text {
   }
 }
 
+// A reader's name and comments are for staff alone.
+pub type Audience = staff | customer
+
 // Says why one style does or doesn't support a language.
-pub fn reason(style: Style, language: Language) -> Text {
+pub fn reason(style: Style, language: Language, audience: Audience) -> Text {
   lacking = style.lacking(language)
-  if lacking.is_empty() { return reason_when_covered(style, language) }
+  if lacking.is_empty() { return reason_when_covered(style, language, audience) }
   missing = lacking.filter(letter => style.parts_for(letter) is none)
   loose = lacking.filter(letter => style.parts_for(letter) is not none)
   var sentences = List<Text>()
@@ -63,26 +68,50 @@ pub fn reason(style: Style, language: Language) -> Text {
   sentences.join(" ")
 }
 
-fn reason_when_covered(style: Style, language: Language) -> Text {
+fn reason_when_covered(style: Style, language: Language, audience: Audience) -> Text {
   is_check_moot = not language.needs_reader and style.review(language) != :rejected
-  if is_check_moot { "Has every letter." } else { reader_said(style, language) }
+  if is_check_moot { "Has every letter." } else { reader_said(style, language, audience) }
 }
 
-pub fn reader_said(style: Style, language: Language) -> Text {
+pub fn reader_said(style: Style, language: Language, audience: Audience) -> Text {
   check = style.checks.get(language.id)
     else return "Has every letter, but no native reader has checked it."
   report = check.report
+  reader = if audience == :staff { report.reader[..] } else { "a native reader" }
   match style.review(language) {
-    :approved => "Has every letter, and {report.reader} approved it on {report.date}."
-    :rejected => "{report.reader} turned it down on {report.date}. {report.note}".trim()
-    else => "Its letters have changed since {report.reader} approved it on {report.date}."
+    :approved => "Has every letter, and {reader} approved it on {report.date}."
+    :rejected if audience == :staff =>
+      "{reader} turned it down on {report.date}. {report.note}".trim()
+    :rejected => "A native reader turned it down on {report.date}."
+    else => "Its letters have changed since {reader} approved it on {report.date}."
   }
 }
 
 pub fn reply(family: Family, language: Language) -> Text {
   var lines: List<Text> = ["{verdict(family, language).headline} {summary(family, language)}"]
-  for style in family.included() { lines.push("{style.name}: {reason(style, language)}") }
+  for style in family.included() {
+    lines.push("{style.name}: {reason(style, language, :customer)}")
+  }
+
   lines.join("\n")
+}
+
+// What would hurt a reader: their name or their comments reach a customer. A style's line in a
+// reply is the same whatever those are.
+pub proof fn a_customer_learns_nothing_of_the_reader(
+  style: Style,
+  other: Style,
+  language: Language,
+) {
+  require identical(style.characters, other.characters)
+    and identical(style.positioned, other.positioned)
+  require identical(public_part(style, language), public_part(other, language))
+  claim reason(style, language, :customer) == reason(other, language, :customer)
+}
+
+spec fn public_part(style: Style, language: Language) -> (time.Date, Bool, Set<Letter>)? {
+  check = try style.checks.get(language.id)
+  (check.report.date, check.report.is_approved, check.seen)
 }
 
 pub fn spelled_out(letters: [Text]) -> Text {

@@ -47,7 +47,7 @@ pub fn why_not(family: Family, language: Language) -> Text {
   var styles_by_reason = Map<Text, List<Text>>()
   for style in family.styles {
     if style.is_included and not style.supports(language) {
-      styles_by_reason.get_or_insert(answers.reason(style, language), []).push(style.name)
+      styles_by_reason.get_or_insert(answers.reason(style, language, :staff), []).push(style.name)
     }
   }
 

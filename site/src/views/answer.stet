@@ -47,7 +47,7 @@ pub view Answer(family: Family, language: Language) {
 view Proof(style: Style, language: Language) {
   <li>
     <h3><StandingIcon standing={style_standing(style, language)}/>{style.name}</h3>
-    <p class="reason">{answers.reason(style, language)}</p>
+    <p class="reason">{answers.reason(style, language, :staff)}</p>
     <InStyle name={style.name} class="alphabet" aria-hidden="true">
       for letter in letters_to_draw(style, language) {
         is_lacking = not style.can_set(letter)

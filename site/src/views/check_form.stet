@@ -60,7 +60,7 @@ pub view CheckForm(family: Family, style: Style, language: Language, on.close) {
     if not language.note.is_empty() { <p class="muted">{language.note}</p> }
     if style.checks.has(language.id) {
       <div class="intro">
-        <p class="on-record">"{style.name}: {answers.reader_said(style, language)}"</p>
+        <p class="on-record">"{style.name}: {answers.reader_said(style, language, :staff)}"</p>
         <button type="button" class="small" on.click={remove_check()}>"Remove that check"</button>
       </div>
     }
@@ -119,6 +119,10 @@ pub view CheckForm(family: Family, style: Style, language: Language, on.close) {
 // been drawn since. Returns none if that's all of them.
 fn as_seen_in(style: Style, styles_as_read: [Style], language: Language) -> Language? {
   earlier = styles_as_read.first_where(it => it.id == style.id) else return language
-  letters = language.letters.filter(it => earlier.characters.has(it) or not earlier.positioned.has(it) or not style.characters.has(it))
+  letters = language.letters.filter(
+    it => earlier.characters.has(it)
+      or not earlier.positioned.has(it)
+      or not style.characters.has(it)
+  )
   if letters.is_empty() { none } else { Language { ..language, letters } }
 }
