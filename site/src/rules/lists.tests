@@ -119,3 +119,23 @@ test "however a combination is entered, its loose parts never satisfy the langua
   letters = read_letters(text) catch _ { return }
   expect letters.has(unicode.nfc("{base}{accent}"))
 }
+
+test "a comma after a letter, accent, digit, span or code only separates, in either kind of list" {
+  (list, size, has_comma) = each(
+    ("a, b, č", 3, false),
+    ("a,b,č", 3, false),
+    ("a-z, ä, ö", 28, false),
+    ("1,2, ◌\u{301}, U+0151,", 4, false),
+    ("a b ,", 3, true),
+    ("a b U+002C", 3, true),
+    ("+,-.", 4, true),
+    ("a,,b", 3, true),
+    ("U+0061,,U+0062", 3, true),
+  )
+  expect read(list).size == size and read(list).has(",") == has_comma
+  expect read_letters(list).size == size and read_letters(list).has(",") == has_comma
+}
+
+test "an accent doesn't reach across a comma to the letter before it" {
+  expect read_letters("e,\u{301}") == ["e", "\u{301}"]
+}
