@@ -139,3 +139,36 @@ test "a comma after a letter, accent, digit, span or code only separates, in eit
 test "an accent doesn't reach across a comma to the letter before it" {
   expect read_letters("e,\u{301}") == ["e", "\u{301}"]
 }
+
+// An item of a list, the characters that it stands for, and whether a comma after it only
+// separates.
+const list_items = [
+  ("a", "a", true), ("č", "č", true), ("Ж", "Ж", true), ("ʻ", "ʻ", true), ("7", "7", true),
+  ("٣", "٣", true), ("◌\u{301}", "\u{301}", true), ("p-s", "pqrs", true), ("0–2", "012", true),
+  ("U+0151", "ő", true), ("U+0021-0023", "!\"#", true), ("0x2B", "+", true), ("U+002C", ",", true),
+  ("+", "+", false), ("€", "€", false), ("’", "’", false), (",", ",", false),
+]
+
+test "a list with commas has just what was meant, unless it's refused for lack of a space" (
+  picks: [(u8, u8); 4],
+  count: u8,
+) {
+  var text = "", meant = Set<Text>(), is_spaced = true
+  for (pick, ending) in picks[..1 + Int(count) % 4] {
+    (item, characters, takes_separator) = list_items[Int(pick) % list_items.size]
+    after = [" ", "\n", ", ", ",", " , ", ",, "][Int(ending) % 6]
+    text.add("{item}{after}")
+    meant.add_all(Set<Text>.of(characters_of(characters).map(it => Text(it))))
+    separating = if takes_separator and after.starts_with(",") { 1 } else { 0 }
+    if after.bytes.count(byte => byte == ',') > separating { meant.add(",") }
+    if after is "," | ",, " { is_spaced = false }
+  }
+
+  is_language = each(false, true)
+  found = (if is_language { read_letters(text).join("") } else { read(text).join("") }) catch _ {
+    expect not is_spaced
+    return
+  }
+
+  expect Set<Text>.of(characters_of(found).map(it => Text(it))) == meant
+}
