@@ -13,7 +13,6 @@ It's a web page with no server, written in Stet, whose pages are experimental. I
 
 The brief doesn't settle these. Each says what the page does today.
 
-5. **Is the comma in `a, b, c` a character?** It's read as one, so the style is taken to have it, or the language to need it.
 6. **Is this storage safe enough?** A browser that's killed can lose its last minute of saves. A saved register that can't be read is set aside at the next save, where the page can't offer it back. Sturdier storage would mean moving what's saved.
 7. **How large will the register be?** A form previews every family at each keystroke. That took about 0.7 s in a test build with 20 families of 12 styles, and 400 languages.
 
@@ -56,6 +55,7 @@ Where the brief is silent, the page takes the cautious side.
 - An edition is a copy, and doesn't follow later changes. It keeps the positioning and approvals that still apply, and advertises only the claims that hold for it.
 - One addition is a letter and its capital, drawn or positioned in every included style that lacks them. A language that needs a reader, or for which an included style was turned down, is never counted as unlocked.
 - "Record as done" records just the plan's work list. Positioning on that list is skipped in a style that still lacks the parts.
+- In every pasted list, a comma straight after a letter, accent, digit, span or code only separates, and any other is a character. The rule's limit is that it goes by position, and not by what was meant. So `!, ?` has a comma, since it follows punctuation, and `xyz,.` has none. For a comma, put a space before it, or write `U+002C`. A span or a code still needs a space between it and a plain character, and two spans need one too. Lists that were saved with a stray comma keep it.
 - In a language's list, an accent's code straight after a letter (`U+025B U+0301`) is refused, since it may be one letter or two. Write `ɛ́` for the combination, or `◌́` for the accent alone.
 - In a style's list or a language's, glyph names (`Aacute`), bare numbers (`00E9`) and spans that don't stand alone (`a-zA-Z`) or mix cases (`А-я`) are refused, so that they aren't read as their spelling. Names and numbers are recognized by a guess, which some, such as `at` and `a.ss01`, get past.
 

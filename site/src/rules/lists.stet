@@ -1,5 +1,6 @@
 // Reads and writes the lists that staff paste. A list is characters, run together or spaced out,
-// spans such as a-z, and codes such as U+0151, U+0020-007E or uni0151.
+// spans such as a-z, and codes such as U+0151, U+0020-007E or uni0151. A comma straight after a
+// letter, an accent, a digit, a span or a code only separates, and any other is a character.
 import unicode
 import ./letters { Character, Letter, characters_of, first_char, is_accent }
 
@@ -64,10 +65,10 @@ pub fn read_letters(text: Str) -> List<Letter> {
       }
     } else {
       // Alphabets often list pairs such as sh and ng, which would be taken for glyphs' names.
-      if word.char_count() > 2 { check_is_literal(word) }
+      if without_last_comma(word).char_count() > 2 { check_is_literal(word) }
       typed = clusters(word)
       for cluster in typed { found.add(unicode.nfc(cluster)) }
-      previous = typed.last_where(cluster => cluster != ",")
+      previous = typed.last()
     }
 
     if found.size > max_characters { fail Problem.too_many }
@@ -100,11 +101,13 @@ pub fn is_invisible(char: Char) -> Bool {
 pub fn code_of(char: Char) -> Text { "U+{Int(char).hex(4).upper_ascii()}" }
 
 // Splits a word before each character that isn't an accent, or that can't be seen and so can't be
-// part of a letter. A dotted circle under an accent is dropped.
+// part of a letter. A dotted circle under an accent is dropped, and so is a comma that separates.
 fn clusters(word: Str) -> List<Text> {
-  var found = List<Text>(), takes_accents = false
+  var found = List<Text>(), takes_accents = false, takes_separator = false
   for char in word.chars {
-    if takes_accents and is_accent(char) and not is_invisible(char) {
+    if takes_separator and char == ',' {
+      takes_accents = false
+    } else if takes_accents and is_accent(char) and not is_invisible(char) {
       edit last = found[found.size - 1]
       if last == dotted_circle { last.clear() }
       last.push_char(char)
@@ -112,6 +115,8 @@ fn clusters(word: Str) -> List<Text> {
       found.push("{char}")
       takes_accents = not is_invisible(char)
     }
+
+    takes_separator = unicode.is_letter(char) or is_accent(char) or unicode.is_digit(char)
   }
 
   found
@@ -123,8 +128,13 @@ fn read_codes(word: Str) -> List<List<Character>>? {
   if span_as_codes(word) is some(codes) { return read_codes(codes) }
   if without_prefix(word) is none { return none }
   var ranges = List<List<Character>>(), total = 0
-  for range in word.split(',') {
-    if range.is_empty() { continue }
+  for range in without_last_comma(word).split(',') {
+    // A comma that follows another is a character.
+    if range.is_empty() {
+      ranges.push([","])
+      continue
+    }
+
     (first, last) = read_range(range) else fail Problem.bad_code(word)
     total += last - first + 1
     if total > max_characters { fail Problem.too_many }
@@ -142,7 +152,7 @@ fn read_codes(word: Str) -> List<List<Character>>? {
 
 // Reading "a-z" as three characters would leave a language asking for far too little.
 fn span_as_codes(word: Str) -> Text? {
-  [from, "-" | "–", to] = characters_of(word.strip_suffix(",") else word) else return none
+  [from, "-" | "–", to] = characters_of(without_last_comma(word)) else return none
   (first, last) = (first_char(from), first_char(to))
   is_span = first < last
     and unicode.category(first) == unicode.category(last)
@@ -160,6 +170,8 @@ fn read_range(range: Str) -> (Int, Int)? {
 fn read_hex(digits: Str) -> Int? {
   if digits.size > 6 { none } else { digits.parse_digits(16) }
 }
+
+fn without_last_comma(word: Str) -> Str { word.strip_suffix(",") else word }
 
 fn without_prefix(word: Str) -> Str? {
   word.strip_prefix(try code_prefixes.first_where(prefix => word.starts_with(prefix)))

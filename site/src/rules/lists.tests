@@ -68,7 +68,7 @@ test "names and codes aren't read as their spelling, in a language or between se
 test "a font's characters can all be run together, and an alphabet can list its digraphs" {
   characters = read("U+0021-007E U+00A1-017F")
   expect read(characters.join("")) == characters
-  expect read_letters("sh ng dž ch") == ["s", "h", "n", "g", "d", "ž", "c"]
+  expect read_letters(each("sh ng dž ch", "sh, ng, dž, ch")) == ["s", "h", "n", "g", "d", "ž", "c"]
 }
 
 // Ways that people write part of a list, with the characters that they mean by each.
