@@ -1,4 +1,4 @@
-import test_tabs { BrowserTab, css, open_blank_tab }
+import test_tabs { BrowserTab, css, open_blank_tab, open_tab }
 
 with test_tabs
 
@@ -40,4 +40,48 @@ test "an unreadable register that's too large to set aside isn't saved over" {
   tab.click("Discard")
   tab.reload()
   expect tab.count(css(".unreadable")) == 0 and not tab.is_checked("Advertise French")
+}
+
+type Step = damage | damage_unheard | save | undo | start_over | reload | keep | discard
+
+fn offered(tab: BrowserTab) -> List<Text> {
+  earlier = tab.downloads().size
+  for at in 1..=tab.count(css(".unreadable")) {
+    tab.click(css(".unreadable:nth-of-type({at}) button", text: "Download it"))
+  }
+
+  tab.downloads()[earlier..].map(file => file.text())
+}
+
+test "each tab offers exactly the unreadable texts that nobody has discarded" (steps: [Step; 5]) {
+  set_time_limit(2m)
+  var kept: List<Text> = [" \{\"families\":7}\r\n"]
+  tab = open_with(kept[0], "/families/fable")
+  other = open_tab("/nowhere")
+  for at, step in steps {
+    match step {
+      :damage | :damage_unheard => {
+        tab.click("Advertise French")
+        kept.push("ǹ{at}")
+        tab.store(:local, "register", "ǹ{at}", is_heard: step == :damage)
+        if step == :damage_unheard { tab.click("Advertise French") }
+      }
+      :save => tab.click("Advertise French")
+      :undo => if not tab.is_disabled("Undo") { tab.click("Undo") }
+      :start_over => for target in ["Backups", "With the sample", "Replace", "Fable Display"] {
+        tab.click(target)
+      }
+      :reload => tab.reload()
+      :keep | :discard => {
+        first = offered(tab).first() else continue
+        tab.click(css(".unreadable:nth-of-type(1) button", text: "Discard it…"))
+        tab.click(if step == :discard { "Discard" } else { "Cancel" })
+        if step == :discard { kept.retain(text => text != first) }
+      }
+    }
+
+    expect offered(tab).sorted() == kept.sorted()
+  }
+
+  expect offered(other).sorted() == kept.sorted()
 }
