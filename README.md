@@ -13,7 +13,6 @@ It's a web page with no server, written in Stet, whose pages are experimental. I
 
 The brief doesn't settle these. Each says what the page does today.
 
-6. **Is this storage safe enough?** A browser that's killed can lose its last minute of saves. A saved register that can't be read is set aside at the next save, where the page can't offer it back. Sturdier storage would mean moving what's saved.
 7. **How large will the register be?** A form previews every family at each keystroke. That took about 0.7 s in a test build with 20 families of 12 styles, and 400 languages.
 
 ## Using it
@@ -31,7 +30,9 @@ A first visit has an imaginary foundry, with three families, 64 languages and tw
 
 **Cut a smaller edition** makes a new family from some of the styles and characters. **Languages** has each language's requirements. An edit that would break an advertised claim shows which, before it's made, and the last 50 steps can be undone. The page asks before you leave a form or an edition that isn't saved.
 
-The register is saved only in the browser, which has room for about 5 MB. **Backups** downloads it, opens one, or clears the sample.
+The register is saved only in the browser, which has room for about 5 MB. **Backups** downloads it, opens one, or clears the sample. A browser that's killed can lose its last minute of saves.
+
+If what's saved can't be read, the sample takes its place, and a warning offers the text as a download, unchanged. Both stay through saves and reloads, until someone confirms that it can be discarded. If there's no room to keep it beside the new register, edits aren't saved until then, and the page says so.
 
 ## The rules
 
@@ -100,6 +101,7 @@ These hold for every input, in any call that returns. The claims are in site/src
 ## What's checked in other ways
 
 - The compiler checks that no screen positions a letter or records a check except by a change, that only store.stet writes what's saved, and that only the change dialog and the edition screen can save a change without the test for broken claims (app.stet). Opening a backup, starting over, Undo and Redo replace the whole register, with no preview of claims.
+- It's proved that an unreadable register is discarded only after a confirmation (app.stet). That it's kept and offered until then is only tested.
 - Each time that a backup or the saved register is read, it's refused if it has positioning without its parts, or an approval of a letter that can't be set. A backup is also refused if an id or a name is blank or repeated, or a language has a letter that couldn't have been typed in. Nothing can tell whether the work that a file records was really done.
 - That ids differ isn't proved. The page makes them at random.
 

@@ -1,6 +1,7 @@
 // A type foundry's register of which fonts support which languages. The rules are in rules/, the
 // saved register is in store.stet, and these are the screens.
 import calls { CallError }
+import widgets/dialog
 import ./rules/changes
 import ./rules/plans
 import ./rules/style { Style }
@@ -24,7 +25,11 @@ claim never uses Storage.set except [
   store.replace_all,
   store.undo_step,
   store.redo_step,
+  store.discard_unreadable,
 ]
+
+// An unreadable register goes only once someone has confirmed that it can.
+claim before store.discard_unreadable(_) { dialog.confirm returned true }
 
 // A screen that shows no preview has to go through `request`, which asks before it breaks a claim.
 claim never uses store.make except [

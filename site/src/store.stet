@@ -6,15 +6,27 @@ import ./rules/changes { Change, applied }
 import ./rules/register { Register, newly_failing }
 import ./sample/foundry
 
+// Before the slot saves over a text that it can't read, it copies that to a key that starts so.
+const set_aside_prefix = "register.unread"
+
 // Undo would erase another tab's work, so that work ends this tab's history.
 live slot = storage.slot("register", foundry.register(), on.outside_change: @history.clear())
 var history = undo.History<Register>.new(max_steps: 50)
 
 pub live register = @slot.value
-pub live is_unreadable = @slot.is_unreadable
 pub live is_unsaved = @slot.has_failed
 pub live can_undo = @history.can_undo()
 pub live can_redo = @history.can_redo()
+
+// What was saved as a register and can't be read, until someone discards it.
+pub var unreadable = List<Text>()
+live other_tabs = storage.watch("register", on.outside_change: find_unreadable())
+
+task follow_slot {
+  restart on @slot.is_unreadable
+
+  find_unreadable()
+}
 
 // `title` is an order, such as "Exclude Italic".
 pub data Request { title: Text, changes: List<Change> }
@@ -43,11 +55,12 @@ pub fn release() { @held = none }
 pub fn make(changes: [Change]) {
   before = @slot.change(saved => replace(edit saved, applied(saved, changes)))
   if before != @register { @history.record(before) }
+  find_unreadable()
 }
 
 pub fn replace_all(replacement: Register) {
   @history.record(@register)
-  @slot.set(replacement)
+  save(replacement)
 }
 
 pub fn refusal_of(changes: [Change]) -> Text? {
@@ -57,10 +70,34 @@ pub fn refusal_of(changes: [Change]) -> Text? {
 
 pub fn undo_step() {
   var shown = copy @register
-  if @history.undo(edit shown) { @slot.set(shown) }
+  if @history.undo(edit shown) { save(shown) }
 }
 
 pub fn redo_step() {
   var shown = copy @register
-  if @history.redo(edit shown) { @slot.set(shown) }
+  if @history.redo(edit shown) { save(shown) }
+}
+
+pub fn discard_unreadable(text: Str) {
+  pending: Register? = if @is_unsaved { copy @register } else { none }
+  for key in unreadable_keys() {
+    if Storage.get(:local, key) == text { _ = Storage.set(:local, key, none) }
+  }
+
+  // There may now be room for what couldn't be saved beside it.
+  if pending is some(shown) { @slot.set(shown) }
+  find_unreadable()
+}
+
+fn save(whole: Register) {
+  @slot.set(whole)
+  find_unreadable()
+}
+
+fn find_unreadable() {
+  @unreadable = Set.of(unreadable_keys().filter_map(key => Storage.get(:local, key))).into_list()
+}
+
+fn unreadable_keys() -> List<Text> {
+  Storage.keys(:local).filter(key => key.starts_with(set_aside_prefix) or (key == "register" and @slot.is_unreadable))
 }

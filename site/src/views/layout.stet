@@ -1,4 +1,5 @@
 // What goes round every screen.
+import browser
 import icons { Icon }
 import router
 import widgets/dialog
@@ -43,11 +44,7 @@ pub view Layout(children: view()) {
       <Tools/>
     </header>
     <main class="flow">
-      if store.is_unreadable {
-        <p class="alert danger unreadable" role="alert">
-          "The register that was saved in this browser can't be read, so this is the sample. Open a backup if you have one."
-        </p>
-      }
+      for at, text in store.unreadable key at { <Unreadable text={text}/> }
       children()
     </main>
     <HeldRequest/>
@@ -56,6 +53,33 @@ pub view Layout(children: view()) {
     <toasts.ToastList/>
     <tooltips.Tooltips/>
   </div>
+}
+
+view Unreadable(text: Str) {
+  <div class="alert danger unreadable" role="alert">
+    <p>
+      "A register that was saved in this browser can't be read, so the sample took its place. Its text is kept until you discard it. Open a backup if you have one."
+    </p>
+    <div class="row">
+      <button class="small" on.click={Files.download(File([text], "unreadable-register.txt"))}>
+        "Download it"
+      </button>
+      <button class="small" on.click={ask_to_discard(text)}>"Discard it…"</button>
+    </div>
+  </div>
+}
+
+action ask_to_discard(text: Text) {
+  skip if running
+
+  if await dialog.confirm(
+    "Discard the register that can't be read?",
+    detail: "Undo can't bring it back, so download it first if it might be mended.",
+    accept: "Discard",
+    is_destructive: true,
+  ) {
+    store.discard_unreadable(text)
+  }
 }
 
 view Tools() {

@@ -1,4 +1,5 @@
-import test_tabs { BrowserTab, css, open_blank_tab, open_tab }
+import random
+import test_tabs { BrowserTab, css, open_blank_tab, open_tab, wait }
 
 with test_tabs
 
@@ -47,14 +48,17 @@ type Step = damage | damage_unheard | save | undo | start_over | reload | keep |
 fn offered(tab: BrowserTab) -> List<Text> {
   earlier = tab.downloads().size
   for at in 1..=tab.count(css(".unreadable")) {
+    wait(1s)  // A browser drops downloads that come more than ten at once.
     tab.click(css(".unreadable:nth-of-type({at}) button", text: "Download it"))
   }
 
   tab.downloads()[earlier..].map(file => file.text())
 }
 
-test "each tab offers exactly the unreadable texts that nobody has discarded" (steps: [Step; 5]) {
+test "each tab offers exactly the unreadable texts that nobody has discarded" {
   set_time_limit(2m)
+  var steps = Step.all.flat_map(step => [step, step]), rng = random.new(each(0..6))
+  rng.shuffle(edit steps)
   var kept: List<Text> = [" \{\"families\":7}\r\n"]
   tab = open_with(kept[0], "/families/fable")
   other = open_tab("/nowhere")
