@@ -1,5 +1,5 @@
-import ./changes { applied, in_style }
-import ./helpers { characters, family_of, language_with, style_with }
+import ./changes { Change, applied, in_style }
+import ./helpers { acute, characters, family_of, language_with, picked, report, style_with }
 
 fn example() -> Register {
   styles = [style_with("a b"), style_with("a b", name: "Italic"), style_with("a b", name: "Bold")]
@@ -23,4 +23,78 @@ test "a change's broken claims, quiet losses and gains are told apart" {
 test "a change to a language names the families that it affects" {
   after = applied(example(), [:save_language(language_with("b", name: "Next"))])
   expect impact(example(), after) == Impact { broken: [], lost: [], gained: ["Test Sans"] }
+}
+
+// The plain way, which tries every family against every language, before and after.
+fn slow_impact(before: Register, after: Register) -> (List<Claim>, List<Text>, List<Text>) {
+  var lost = List<Text>(), gained = List<Text>()
+  for family in after.families {
+    earlier = before.family(family.id) else continue
+    for language in after.languages {
+      did = before.supported_by(earlier).any(it => it.id == language.id)
+      does = family.supports(language)
+      name = if before.languages == after.languages { language.name } else { family.name }
+      if does and not did { gained.push(name) }
+      if did and not does and not family.advertised.has(language.id) { lost.push(name) }
+    }
+  }
+
+  (after.failing_claims().filter(it => not before.failing_claims().has(it)), lost, gained)
+}
+
+// Any kind of change, to one of two families, three styles and three languages.
+fn drawn_change(register: Register, numbers: [u8; 4]) -> Change {
+  [kind, where_to, which, bits] = numbers
+  (family_id, style_id) = ("F{where_to % 2}", "S{where_to % 3}")
+  list = picked(["a", "e", "é", acute], bits | (bits >> 4))
+  language =
+    language_with("a {picked(["e", "é"], bits)}", name: "L{which % 3}", needs_reader: bits > 180)
+  saved = register.language(language.id) else language
+  match kind % 16 {
+    0 => :save_language(language)
+    1 => :remove_language(language.id)
+    2 => :add_family(Family { id: family_id, name: family_id, advertised: Set.of([language.id]) })
+    3 => :remove_family(family_id)
+    4 => :in_family(family_id, :advertise(language.id))
+    5 => :in_family(family_id, :withdraw(language.id))
+    6 => :in_family(family_id, :add_style(style_with(list, name: style_id)))
+    7 => :in_family(family_id, :remove_style(style_id))
+    8 => in_style(family_id, style_id, :rename("Renamed {bits}"))
+    9 => in_style(family_id, style_id, :include(bits % 2 == 0))
+    10 => in_style(family_id, style_id, :replace(characters(list)))
+    11 => in_style(family_id, style_id, :position("é"))
+    12 => in_style(family_id, style_id, :unposition("é"))
+    13 => in_style(family_id, style_id, :remove_check(language.id))
+    else => in_style(family_id, style_id, :record_check(saved, report(is_approved: bits % 2 == 0)))
+  }
+}
+
+test "a preview is the same as one that tries every family against every language" (
+  steps: List<[u8; 4]>,
+) {
+  styles = [style_with("a e é {acute}", name: "S0"), style_with("a e {acute}", name: "S1")]
+  start = Register {
+    families: ["F0", "F1"].map(id => Family {
+      ..family_of(styles, advertised: ["L0", "L1"]),
+      id,
+      name: id,
+    }),
+    languages: [
+      language_with("a e", name: "L0"),
+      language_with("a é", name: "L1"),
+      language_with("a", name: "L2"),
+    ],
+  }
+
+  var register = copy start
+  for numbers in steps {
+    after = applied(register, [drawn_change(register, numbers)]) catch _ { continue }
+    for before in [register, start] {
+      found = impact(before, after)
+      expect (found.broken.map(it => it.claim), found.lost, found.gained)
+        == slow_impact(before, after)
+    }
+
+    register = after
+  }
 }

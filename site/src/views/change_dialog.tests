@@ -63,3 +63,26 @@ test "a large register's style is renamed as fast as it's typed, and Save shows 
   tab.click("Families")
   expect tab.texts(css(".claims.danger")) == ["Wrongly advertised: Language 000"]
 }
+
+test "every form keeps up with a typist in a large register" {
+  set_time_limit(30s)
+  (address, clicks, field) = each(
+    ("/", "Add a family", "Name"),
+    ("/families/7?tab=styles", "More for this family|Rename…", "Name"),
+    ("/families/7?tab=styles", "Add a style", "Character list"),
+    ("/families/7?tab=styles", "Edit Style 11", "Character list"),
+    ("/families/7?tab=characters", "Add characters", "New characters"),
+    (
+      "/families/7?tab=readers",
+      "Language 001 in Style 11: Approved|It needs work",
+      "Reader's name",
+    ),
+    ("/families/7/edition", "ß U+00DF", "Name"),
+    ("/languages", "Edit Language 000", "Name"),
+    ("/languages", "Edit Language 000", "Letters that it needs"),
+  )
+  tab = open_large(address)
+  for target in clicks.split('|') { tab.click(target) }
+  tab.type(field, typing)
+  expect tab.value(field) == typing and tab.count(css(".preview")) == 1
+}
