@@ -13,7 +13,6 @@ It's a web page with no server, written in Stet, whose pages are experimental. I
 
 The brief doesn't settle these. Each says what the page does today.
 
-7. **How large will the register be?** A form previews every family at each keystroke. That took about 0.7 s in a test build with 20 families of 12 styles, and 400 languages.
 
 ## Using it
 
@@ -113,6 +112,7 @@ These hold for every input, in any call that returns. The claims are in site/src
 - That a whole reply has no reader's name or comments. On generated families, it's compared with the reply for the same checks with those left blank.
 - Reading pasted lists, font files and backups.
 - That each control saves what it says and nothing else, by comparing the whole saved register before and after (store.tests).
+- That forms keep up with a typist, with 20 families of 12 styles and 400 languages. The preview follows every keystroke, and tries just the languages that the edit could matter to. In a test build in Chromium a key took 5 to 20 ms, or about 45 ms while 266 claims were shown as failing. The preview is also compared with one that tries everything.
 - That an edit which would break a claim waits for a second yes, and that leaving unsaved work asks first.
 - Everything on the screen, with saving, Undo and two tabs at once. The tests use the page as a person would, and read back its figures.
 

@@ -99,5 +99,6 @@ fn find_unreadable() {
 }
 
 fn unreadable_keys() -> List<Text> {
-  Storage.keys(:local).filter(key => key.starts_with(set_aside_prefix) or (key == "register" and @slot.is_unreadable))
+  Storage.keys(:local)
+    .filter(key => key.starts_with(set_aside_prefix) or (key == "register" and @slot.is_unreadable))
 }

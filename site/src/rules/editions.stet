@@ -5,7 +5,7 @@ import ./family { Family, is_met_by }
 import ./impact { Impact, impact }
 import ./language { Language }
 import ./letters { Character, first_char, is_accent }
-import ./register { Claim, Register }
+import ./register { Claim, Register, fails_in }
 import ./style { Style, StyleId, is_without, meets }
 
 pub data Cuts { styles: Set<StyleId> = Set(), characters: Set<Character> = Set() }
@@ -89,14 +89,6 @@ pub fn edition_impact(family: Family, draft: Family, languages: [Language]) -> I
   }
 
   impact(Register { families: [family], languages }, Register { families: [draft], languages })
-}
-
-spec fn fails_in(family: Family, languages: [Language], wanted: Claim) -> Bool {
-  any language in languages {
-    wanted == Claim { family: family.id, language: language.id }
-      and family.advertised.has(language.id)
-      and not is_met_by(family, language)
-  }
 }
 
 // Makes a draft into a family of its own, which advertises just the claims that hold for it.

@@ -3,6 +3,7 @@ import ./answers
 import ./family { Family }
 import ./language { Language }
 import ./register { Claim, Register, newly_failing }
+import ./stakes { at_stake, edited_languages }
 
 pub data Broken { claim: Claim, family: Text, language: Text, why: Text }
 
@@ -13,14 +14,16 @@ pub fn impact(before: Register, after: Register) -> Impact {
   claim result.broken.map(it => it.claim) == newly_failing(before, after)
 
   var lost = List<Text>(), gained = List<Text>()
+  edited = edited_languages(before, after)
+
+  // When it's the language that changes, the news is which families are affected.
+  names_languages = before.languages == after.languages
   for family in after.families {
     earlier = before.family(family.id) else continue
-    for language in after.languages {
+    for language in at_stake(before, family, after.languages, edited) {
       was_supported = before.language(language.id) is some(was) and earlier.supports(was)
       is_supported = family.supports(language)
-
-      // When it's the language that changes, the news is which families are affected.
-      name = if before.languages == after.languages { language.name } else { family.name }
+      name = if names_languages { language.name } else { family.name }
       if is_supported and not was_supported { gained.push(name) }
       if was_supported and not is_supported and not family.advertised.has(language.id) {
         lost.push(name)

@@ -2,6 +2,7 @@
 import json { Json }
 import ./family { Family, FamilyId, is_met_by }
 import ./language { Language, LanguageId }
+import ./stakes { at_stake, edited_languages }
 
 pub data Register { families: List<Family> = [], languages: List<Language> = [] }
 Register is Json
@@ -65,6 +66,51 @@ pub fn newly_failing(before: Register, after: Register) -> List<Claim> {
     result.has(wanted) == (is_failing(after, wanted) and not is_failing(before, wanted))
   }
 
-  already = before.failing_claims()
-  after.failing_claims().filter(it => not already.has(it))
+  edited = edited_languages(before, after)
+  after.families.flat_map(family => newly_failing_in(before, family, after.languages, edited))
+}
+
+fn newly_failing_in(
+  before: Register,
+  family: Family,
+  languages: [Language],
+  edited: [Language],
+) -> List<Claim> {
+  proved require every language in languages {
+    edited.has(language) or before.languages.has(language)
+  }
+
+  proved require every language in edited { languages.has(language) }
+  claim every wanted: Claim {
+    result.has(wanted) == (fails_in(family, languages, wanted) and not is_failing(before, wanted))
+  }
+
+  failing = failing_among(family, at_stake(before, family, languages, edited))
+  failing.filter(it => not before.has_failing(it))
+}
+
+fn failing_among(family: Family, languages: [Language]) -> List<Claim> {
+  claim every wanted: Claim { result.has(wanted) == fails_in(family, languages, wanted) }
+
+  languages
+    .filter(it => family.advertised.has(it.id) and not family.supports(it))
+    .map(it => Claim { family: family.id, language: it.id })
+}
+
+pub spec fn fails_in(family: Family, languages: [Language], wanted: Claim) -> Bool {
+  any language in languages {
+    wanted == Claim { family: family.id, language: language.id }
+      and family.advertised.has(language.id)
+      and not is_met_by(family, language)
+  }
+}
+
+fn Register.has_failing(self, wanted: Claim) -> Bool {
+  claim result == is_failing(self, wanted)
+
+  @families.any(
+    family => family.id == wanted.family
+      and family.advertised.has(wanted.language)
+      and @languages.any(it => it.id == wanted.language and not family.supports(it))
+  )
 }

@@ -58,7 +58,8 @@ test "a large register's style is renamed as fast as it's typed, and Save shows 
   expect tab.texts(css(".preview")) == ["This breaks no advertised claim."]
   tab.type("Character list", "U+0020-007E U+00A0-00DE U+00E0-01A0")
   expect tab.texts(css(".broken li")) == ["Language 000 in Family 7 {typing}z: Missing ß."]
-  expect tab.stored(:local, "register") == saved and not tab.is_visible("Save")
+  expect tab.stored(:local, "register") == saved
+    and tab.texts(css("dialog footer button")) == ["Cancel", "Save anyway"]
   tab.click("Save anyway")
   tab.click("Families")
   expect tab.texts(css(".claims.danger")) == ["Wrongly advertised: Language 000"]
@@ -83,6 +84,7 @@ test "every form keeps up with a typist in a large register" {
   )
   tab = open_large(address)
   for target in clicks.split('|') { tab.click(target) }
+  if clicks == "Add a style" { tab.type("Name", "Thin") }
   tab.type(field, typing)
   expect tab.value(field) == typing and tab.count(css(".preview")) == 1
 }

@@ -8,6 +8,7 @@ import widgets/toasts
 import ../rules/answers { and_list }
 import ../rules/editions { Cuts, cut_down, edition_impact, published, surplus }
 import ../rules/family { Family }
+import ../rules/impact { Broken, Impact }
 import ../rules/letters { Character }
 import ../store
 import ./change_dialog { Preview }
@@ -28,7 +29,7 @@ view EditionForm(family: Family) {
   var suggested_name = "{family.name} Lite"
   var name = copy @suggested_name
   var cuts = Cuts {}
-  live draft = Family { ..cut_down(family, @cuts), name: unicode.trim(@name) }
+  live draft = cut_down(family, @cuts)
   live uncut = cut_down(family, Cuts { styles: @cuts.styles })
 
   fn keep_style(id: Str, is_kept: Bool) {
@@ -73,7 +74,7 @@ view EditionForm(family: Family) {
         cut={edit @cuts.characters}
       />
     </div>
-    <Outcome family={family} draft={@draft}/>
+    <Outcome family={family} draft={@draft} name={unicode.trim(@name)}/>
   </div>
 }
 
@@ -109,19 +110,24 @@ view TrimToLanguages(family: Family, edit cut: Set<Character>) {
   </div>
 }
 
-view Outcome(family: Family, draft: Family) {
+// The name comes apart from the draft, so that typing it doesn't try every language again.
+view Outcome(family: Family, draft: Family, name: Str) {
   live languages = store.register.languages
+  live edition = published(draft, "", family.name, @languages)
+  live impact = edition_impact(family, draft, @languages)
   live failing_already = store.register.failing_for(draft).filter(it => not family.supports(it))
   live is_empty = draft.characters().is_empty()
   live problem = if @is_empty {
     "Keep at least one style, and one character."
   } else {
-    store.refusal_of([:add_family(draft)])
+    store.refusal_of([:add_family(Family { ..@edition, name })])
   }
 
   fn create() {
     id = page.uuid()
-    store.make([:add_family(published(draft, id, family.name, @languages))]) catch refusal {
+    store.make([
+      :add_family(Family { ..published(draft, id, family.name, @languages), name }),
+    ]) catch refusal {
       return toasts.show(refusal.message(), kind: :error)
     }
 
@@ -134,11 +140,13 @@ view Outcome(family: Family, draft: Family) {
       <Share label="Characters" kept={draft.characters().size} of={family.characters().size}/>
       <Share
         label="Claims"
-        kept={published(draft, "", "", @languages).advertised.size}
+        kept={@edition.advertised.size}
         of={store.register.claim_count(family)}
       />
     </dl>
-    <Preview impact={edition_impact(family, draft, @languages)}/>
+    <Preview
+      impact={Impact { ..@impact, broken: @impact.broken.map(it => Broken { ..it, family: name }) }}
+    />
     if not @failing_already.is_empty() {
       <p class="danger already">
         "Failing already in {family.name}: {and_list(@failing_already.map(it => it.name))}."

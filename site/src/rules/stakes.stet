@@ -1,0 +1,73 @@
+// A form is previewed at every keystroke, which leaves no time to try every family against every
+// language. This finds the few that a change could matter to.
+import ./family { Family, is_met_by }
+import ./language { Language }
+import ./register { Register }
+import ./style { Style, meets }
+
+pub fn edited_languages(before: Register, after: Register) -> List<Language> {
+  after.languages.filter(it => not before.languages.has(it))
+}
+
+// The languages to try for a family. With each of the others, it stands just as it did before.
+pub fn at_stake(
+  before: Register,
+  family: Family,
+  languages: [Language],
+  edited: [Language],
+) -> List<Language> {
+  proved require every language in edited { languages.has(language) }
+  claim every language in result { languages.has(language) }
+  claim every language in languages {
+    result.has(language)
+      or (not edited.has(language)
+        and before.family(family.id) is some(earlier)
+        and earlier.advertised.has(language.id) == family.advertised.has(language.id)
+        and is_met_by(earlier, language) == is_met_by(family, language))
+  }
+
+  earlier = before.family(family.id) else return languages
+  if earlier == family { return edited }
+  if earlier.styles.any(it => it.is_included) != family.styles.any(it => it.is_included) {
+    return languages
+  }
+
+  (gone, fresh) = (styles_unlike(earlier, family), styles_unlike(family, earlier))
+  languages.filter(
+    it => edited.has(it)
+      or earlier.advertised.has(it.id) != family.advertised.has(it.id)
+      or gone.all(style => style.supports(it)) != fresh.all(style => style.supports(it))
+  )
+}
+
+// The included styles that the other family doesn't include as they are.
+fn styles_unlike(family: Family, other: Family) -> List<Style> {
+  claim every language: Language {
+    if is_met_by(family, language) {
+      every style in result { meets(style, language) }
+    }
+  }
+
+  claim every language: Language {
+    if is_met_by(other, language) and every style in result { meets(style, language) } {
+      every style in family.styles { not style.is_included or meets(style, language) }
+    }
+  }
+
+  family.styles.filter(
+    style => style.is_included
+      and not other.styles.any(it => it.is_included and are_alike(it, style))
+  )
+}
+
+// They may differ in name, which no language cares about.
+fn are_alike(style: Style, other: Style) -> Bool {
+  claim every language: Language {
+    if result { meets(style, language) == meets(other, language) }
+  }
+
+  style.id == other.id
+    and style.characters == other.characters
+    and style.positioned == other.positioned
+    and style.checks == other.checks
+}
