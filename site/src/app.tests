@@ -170,3 +170,30 @@ test "a claim about a language that has gone isn't counted" {
   tab.visit("/families/bare/edition")
   expect tab.texts(css(".sizes dd")).last() == "0 of 0"
 }
+
+// A tab that's frozen, or busy, may save before it hears that another has.
+test "a save doesn't break a claim that another tab made unheard, until that's been shown" {
+  tab = open_tab("/families/fable")
+  tab.click("Advertise German")
+  other = open_tab("/families/fable", browser: "other")
+  other.click("Advertise French")
+  theirs = other.stored(:local, "register")
+  has_form = each(true, false)
+  if has_form {
+    tab.click("Styles")
+    tab.click("Edit Black")
+    tab.type("Character list", tab.value("Character list").replace("ß", ""))
+  } else {
+    tab.click("Characters")
+    tab.click("ß U+00DF")
+  }
+
+  expect tab.texts(css(".preview .safe")) == ["This breaks no advertised claim."]
+  tab.store(:local, "register", theirs, is_heard: false)
+  tab.click(if has_form { "Save" } else { "Delete" })
+  expect tab.stored(:local, "register") == theirs
+  expect tab.texts(css("dialog .broken b")) == ["German"]
+  tab.click(if has_form { "Save anyway" } else { "Go ahead anyway" })
+  tab.click("Coverage")
+  expect tab.count(css(".failing")) == 1 and not tab.is_checked("Advertise French")
+}
