@@ -2,8 +2,8 @@
 import storage
 import extra/undo
 import widgets/toasts
-import ./rules/changes { Change, applied }
-import ./rules/register { Register, newly_failing }
+import ./rules/changes { Change, applied, applied_as_shown }
+import ./rules/register { Claim, Register, newly_failing }
 import ./sample/foundry
 
 // Before the slot saves over a text that it can't read, it copies that to a key that starts so.
@@ -52,8 +52,8 @@ pub fn hold(title: Str, changes: [Change]) { @held = Request { title, changes } 
 pub fn release() { @held = none }
 
 // Makes changes as one step, without asking. It's for those that the person has seen a preview of.
-pub fn make(changes: [Change]) {
-  before = @slot.change(saved => replace(edit saved, applied(saved, changes)))
+pub fn make(changes: [Change], shown: [Claim] = []) {
+  before = @slot.change(saved => replace(edit saved, applied_as_shown(saved, changes, shown)))
   if before != @register { @history.record(before) }
   find_unreadable()
 }

@@ -10,7 +10,7 @@ import ./effects {
 import ./family { Family, FamilyId }
 import ./language { Language, LanguageId }
 import ./letters { Character, Letter }
-import ./register { Register }
+import ./register { Claim, Register, is_failing }
 import ./style { Report, Style, StyleId }
 
 pub type Change =
@@ -82,6 +82,19 @@ pub fn applied(take register: Register, changes: [Change]) -> Register {
   }
 
   register
+}
+
+// What's saved. Another tab may have changed the register since the preview that showed these
+// claims as failing.
+pub fn applied_as_shown(register: Register, changes: [Change], shown: [Claim]) -> Register {
+  claim if succeeds { leads_to(register, changes, result) }
+  claim if succeeds {
+    every wanted: Claim {
+      if is_failing(result, wanted) { is_failing(register, wanted) or shown.has(wanted) }
+    }
+  }
+
+  applied(register, changes)
 }
 
 fn apply(edit register: Register, change: Change) {

@@ -32,7 +32,10 @@ pub view ChangeDialog(
       all.extend(@broken.map(it => Change.in_family(it.claim.family, :withdraw(it.claim.language))))
     }
 
-    store.make(all) catch refusal { return toasts.show(refusal.message(), kind: :error) }
+    store.make(all, shown: @broken.map(it => it.claim)) catch refusal {
+      return toasts.show(refusal.message(), kind: :error)
+    }
+
     on.done()
     on.close()
   }
