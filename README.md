@@ -51,6 +51,7 @@ Where the brief is silent, the page takes the cautious side.
 - A style that a reader turned down doesn't support that language, whether or not a reader is required, until the rejection is removed or replaced. The Readers tab lists the language meanwhile. Where no reader is required, an approval that's missing or out of date doesn't matter.
 - A customer's reply says "a native reader" and gives the date. The reader's name and comments are only on the screen.
 - A claim that fails stays advertised, and is flagged, until someone withdraws it. Only a language that's in the register can be advertised.
+- A save never breaks a claim that its preview didn't show. If another tab's work means that it would, nothing is saved, and the preview is shown afresh.
 - A form saves just what was edited in it, so it keeps what another tab saved meanwhile. If both changed one name or note, the later save wins.
 - An edition is a copy, and doesn't follow later changes. It keeps the positioning and approvals that still apply, and advertises only the claims that hold for it.
 - One addition is a letter and its capital, drawn or positioned in every included style that lacks them. A language that needs a reader, or for which an included style was turned down, is never counted as unlocked.
@@ -82,8 +83,9 @@ These hold for every input, in any call that returns. The claims are in site/src
 - Merging a form's list with another tab's takes each item that the form added or removed from the form, and every other from what's saved. That the forms use it is only tested.
 - Which changes a control asks for is only tested. So is the alphabetical order of languages.
 
-**Previews** (register.stet, impact.stet, editions.stet)
+**Previews** (register.stet, stakes.stet, impact.stet, changes.stet, editions.stet)
 
+- Changes are made only if they'd break no claim but those that were shown, on the latest register that's saved. A change whose preview was right is never held up by that. That the dialog passes on just the claims that it drew is only tested.
 - The preview's list has exactly the advertised claims that fail after a change or a cut, and didn't before. Its reasons, and its lists of other support that's lost or gained, are only tested.
 
 **Editions** (editions.stet)
@@ -99,7 +101,7 @@ These hold for every input, in any call that returns. The claims are in site/src
 
 ## What's checked in other ways
 
-- The compiler checks that no screen positions a letter or records a check except by a change, that only store.stet writes what's saved, and that only the change dialog and the edition screen can save a change without the test for broken claims (app.stet). Opening a backup, starting over, Undo and Redo replace the whole register, with no preview of claims.
+- The compiler checks that no screen positions a letter or records a check except by a change, that only store.stet writes what's saved, and that only the change dialog and the edition screen can save a change without going through the request for a second yes (app.stet). Opening a backup, starting over, Undo and Redo replace the whole register, with no preview of claims.
 - It's proved that an unreadable register is discarded only after a confirmation (app.stet). That it's kept and offered until then is only tested.
 - Each time that a backup or the saved register is read, it's refused if it has positioning without its parts, or an approval of a letter that can't be set. A backup is also refused if an id or a name is blank or repeated, or a language has a letter that couldn't have been typed in. Nothing can tell whether the work that a file records was really done.
 - That ids differ isn't proved. The page makes them at random.

@@ -3,7 +3,7 @@ import storage
 import extra/undo
 import widgets/toasts
 import ./rules/changes { Change, applied, applied_as_shown }
-import ./rules/register { Claim, Register, newly_failing }
+import ./rules/register { Claim, Register }
 import ./sample/foundry
 
 // Before the slot saves over a text that it can't read, it copies that to a key that starts so.
@@ -36,13 +36,8 @@ pub var held: Request? = none
 
 // Makes changes at once, unless they'd break an advertised claim.
 pub fn request(title: Str, changes: [Change]) {
-  {
-    if newly_failing(@register, applied(@register, changes)).is_empty() {
-      make(changes)
-    } else {
-      hold(title, changes)
-    }
-  } catch refusal {
+  make(changes) catch refusal {
+    if refusal is :unshown_claim { return hold(title, changes) }
     toasts.show(refusal.message(), kind: :error)
   }
 }
@@ -51,7 +46,7 @@ pub fn hold(title: Str, changes: [Change]) { @held = Request { title, changes } 
 
 pub fn release() { @held = none }
 
-// Makes changes as one step, without asking. It's for those that the person has seen a preview of.
+// Makes changes as one step, without asking. It fails if they'd break a claim that wasn't shown.
 pub fn make(changes: [Change], shown: [Claim] = []) {
   before = @slot.change(saved => replace(edit saved, applied_as_shown(saved, changes, shown)))
   if before != @register { @history.record(before) }

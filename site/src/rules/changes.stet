@@ -10,7 +10,7 @@ import ./effects {
 import ./family { Family, FamilyId }
 import ./language { Language, LanguageId }
 import ./letters { Character, Letter }
-import ./register { Claim, Register, is_failing }
+import ./register { Claim, Register, is_failing, newly_failing }
 import ./style { Report, Style, StyleId }
 
 pub type Change =
@@ -47,6 +47,7 @@ pub type Refusal =
   | lacks_parts
   | lacks_letters
   | checked_since(Text, time.Date)
+  | unshown_claim
 
 pub fn Refusal.message(self) -> Text {
   match self {
@@ -57,6 +58,7 @@ pub fn Refusal.message(self) -> Text {
     :lacks_letters => "The style needs all of the language's letters before a reader can check it."
     :checked_since(name, date) =>
       "{name} already has a check dated {date}, which an older report can't replace."
+    :unshown_claim => "The register has just changed, and this would now break another claim. Nothing was saved."
   }
 }
 
@@ -94,7 +96,16 @@ pub fn applied_as_shown(register: Register, changes: [Change], shown: [Claim]) -
     }
   }
 
-  applied(register, changes)
+  // A change whose preview was right is never held up.
+  claim if applied(register, changes) returns after {
+    succeeds == every wanted: Claim {
+      if is_failing(after, wanted) { is_failing(register, wanted) or shown.has(wanted) }
+    }
+  }
+
+  after = applied(register, changes)
+  if newly_failing(register, after).any(it => not shown.has(it)) { fail Refusal.unshown_claim }
+  after
 }
 
 fn apply(edit register: Register, change: Change) {
