@@ -2,7 +2,9 @@
 // each control, and compare all that's then saved with all that was there before.
 import json
 import test_tabs { BrowserTab, css, open_blank_tab, open_tab }
+import ./rules/backups
 import ./rules/helpers { family_of, language_with, style_with }
+import ./rules/language { Language }
 
 with test_tabs
 
@@ -327,4 +329,16 @@ test "starting over with no families keeps the languages as they are when it's c
   languages = saved(tab).filter(fact => fact.starts_with("Testish "))
   tab.click("Replace")
   expect saved(tab) == languages
+}
+
+test "a language that was saved with a stray comma keeps it, through a backup and an edit" {
+  earlier = Register { languages: [Language { id: "old", name: "Old", letters: ["a", ",", "b"] }] }
+  expect backups.read(backups.write(earlier)) == earlier
+  tab = open_blank_tab()
+  tab.store(:local, "register", json.encode(earlier))
+  tab.visit("/languages")
+  tab.click("Edit Old")
+  tab.type("Name", "Older")
+  tab.click("Save")
+  expect saved(tab).keys() == ["old is called Older", "old needs a", "old needs ,", "old needs b"]
 }
