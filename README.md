@@ -9,10 +9,9 @@ It's a web page with no server, written in Stet, whose pages are experimental. I
     stet prove          # proves the claims
     stet release        # writes the site to site/dist. Have its host answer every path with index.html
 
-## Questions for the owner
+## A question for the owner
 
-The brief doesn't settle these. Each says what the page does today.
-
+**Should the register record the day that each character arrives?** It doesn't, so an approval covers the letters that the style has when it's entered, whatever its date. Entering last month's approval after é was drawn covers that é. Nor can the page tell that an earlier version let an approval pass to a drawn letter, so any such approval still stands.
 
 ## Using it
 
@@ -41,12 +40,12 @@ The brief's three:
 2. **A letter and a separate accent count only when their positioning is recorded as done,** for that letter in that style. So é needs its own character, or else e, an acute and that record.
 3. **Characters alone never satisfy a required reader's check.** Each style needs its own approval.
 
-Where the brief is silent, the page takes the cautious side.
+The owner has settled some of the rest. Elsewhere, the page takes the cautious side.
 
 - Deleting a character erases the positioning that used it. Putting it back doesn't bring that back, though Undo does.
 - Pasting over a list deletes what it drops, and then adds what's new. It never positions anything, so a list that loses é and keeps e and the acute loses French.
 - A reader can check a style only once it can set the whole language. The approval covers the letters that they saw, so it goes out of date if the language gains a letter, or the style loses one of them. For a letter that's both drawn and positioned, losing either counts. The page can't tell that a glyph was redrawn.
-- When a style gains the character for a letter that it had only by positioning, its approvals of that letter go out of date, however the character arrives. Only there can adding characters, or recording a plan, cost a language.
+- When a style gains the character for a letter that it had only by positioning, its approvals of that letter go out of date, however the character arrives. Only there can adding characters, or recording a plan, cost a language. Drawing ẹ isn't drawing ẹ́, which has no character.
 - A report, for or against, replaces a style's check of the same day or earlier. One that's older than the check on record is refused, and is then recorded for none of the ticked styles.
 - A style that a reader turned down doesn't support that language, whether or not a reader is required, until the rejection is removed or replaced. The Readers tab lists the language meanwhile. Where no reader is required, an approval that's missing or out of date doesn't matter.
 - A customer's reply says "a native reader" and gives the date. The reader's name and comments are only on the screen.
@@ -71,21 +70,21 @@ These hold for every input, in any call that returns. The claims are in site/src
 - The reason that a customer is given for a style is the same whatever its reader's name and comments are. That the reply uses that reason, and adds neither, is only tested.
 - A style is marked "Missing characters" exactly when it has neither the character nor the parts of some letter. Choosing between that and "Needs positioning" for a whole family is only tested.
 - Positioning is never on record for parts that the style lacks, and an approval never covers a letter that it can't set. Working out a letter's parts is only tested.
-- Adding characters never wins a style a language that needs a reader. It costs it a language exactly when that needs a reader, and one of its letters that was only positioned is now drawn. Deleting characters never wins a language.
+- Adding characters never wins a style a language that needs a reader. A style loses a language that way exactly when the language needs a reader, and one of its letters that was only positioned is now drawn. Deleting characters never wins a language.
 
 **Changes** (changes.stet, effects.stet, evidence.stet)
 
 - Each kind of change does what it says, and leaves every other family, style, character, positioning, check, claim and language as it was. Deleting or pasting also takes away just the positioning that rested on what went, and the approvals of each letter that lost its character or its positioning. Adding or pasting takes away just the approvals of each positioned letter that gained its character. Unticking an accent takes just the approvals of that letter. Deleting a language takes its claims and checks.
 - A list of changes is made in order, and is refused only for a blank or taken name, something that has gone, positioning without its parts, a check without its letters, or a report that's older than the check on record.
 - After any list of changes, each positioning and each approved letter was there before, or one of those changes recorded it for that letter, style and family. A family or a style that's added counts as recording what it arrives with. A style made from a pasted list has none, and an edition has only its family's.
-- After any list of changes, a rejection still stands, or a later one does, unless one of them removed that check or its language, or recorded an approval of that day or later.
+- After any list of changes, a rejection still stands, or a later one does, unless one of them removed that check, its language or its style, added a style with the same id, or recorded an approval of that day or later.
 - No change to a style keeps a letter's approval while taking away its character or its positioning. After any list of changes, an approval covers a drawn letter only if it did before, or one of them recorded an approval of that letter.
 - Merging a form's list with another tab's takes each item that the form added or removed from the form, and every other from what's saved. That the forms use it is only tested.
 - Which changes a control asks for is only tested. So is the alphabetical order of languages.
 
 **Previews** (register.stet, stakes.stet, impact.stet, changes.stet, editions.stet)
 
-- Changes are made only if they'd break no claim but those that were shown, on the latest register that's saved. A change whose preview was right is never held up by that. That the dialog passes on just the claims that it drew is only tested.
+- The step before a save lets changes through exactly when they'd break no claim but those that were shown. That it's given the latest saved register, and just the claims that were drawn, is only tested.
 - The preview's list has exactly the advertised claims that fail after a change or a cut, and didn't before. Its reasons, and its lists of other support that's lost or gained, are only tested.
 
 **Editions** (editions.stet)
@@ -101,7 +100,7 @@ These hold for every input, in any call that returns. The claims are in site/src
 
 ## What's checked in other ways
 
-- The compiler checks that no screen positions a letter or records a check except by a change, that only store.stet writes what's saved, and that only the change dialog and the edition screen can save a change without going through the request for a second yes (app.stet). Opening a backup, starting over, Undo and Redo replace the whole register, with no preview of claims.
+- The compiler checks that no screen positions a letter or records a check except by a change, that only store.stet writes what's saved, and that only the change dialog and the edition screen can save a change without going through the request for a second yes (app.stet). Opening a backup, starting over, Undo and Redo replace the whole register, rejections and all, with no preview of claims.
 - It's proved that an unreadable register is discarded only after a confirmation (app.stet). That it's kept and offered until then is only tested.
 - Each time that a backup or the saved register is read, it's refused if it has positioning without its parts, or an approval of a letter that can't be set. A backup is also refused if an id or a name is blank or repeated, or a language has a letter that couldn't have been typed in. Nothing can tell whether the work that a file records was really done.
 - That ids differ isn't proved. The page makes them at random.
