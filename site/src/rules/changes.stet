@@ -58,7 +58,8 @@ pub fn Refusal.message(self) -> Text {
     :lacks_letters => "The style needs all of the language's letters before a reader can check it."
     :checked_since(name, date) =>
       "{name} already has a check dated {date}, which an older report can't replace."
-    :unshown_claim => "The register has just changed, and this would now break another claim. Nothing was saved."
+    :unshown_claim =>
+      "The register has just changed, and this would now break another claim. Nothing was saved."
   }
 }
 
