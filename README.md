@@ -9,10 +9,6 @@ It's a web page with no server, written in Stet, whose pages are experimental. I
     stet prove          # proves the claims
     stet release        # writes the site to site/dist. Have its host answer every path with index.html
 
-## A question for the owner
-
-**Should the register record the day that each character arrives?** It doesn't, so an approval covers the letters that the style has when it's entered, whatever its date. Entering last month's approval after é was drawn covers that é. Nor can the page tell that an earlier version let an approval pass to a drawn letter, so any such approval still stands.
-
 ## Using it
 
 A first visit has an imaginary foundry, with three families, 64 languages and two claims that are wrong. Choose a family and a language at the top to get an answer, and a reply to copy. Then open a family.
@@ -45,6 +41,7 @@ The owner has settled some of the rest. Elsewhere, the page takes the cautious s
 - Deleting a character erases the positioning that used it. Putting it back doesn't bring that back, though Undo does.
 - Pasting over a list deletes what it drops, and then adds what's new. It never positions anything, so a list that loses é and keeps e and the acute loses French.
 - A reader can check a style only once it can set the whole language. The approval covers the letters that they saw, so it goes out of date if the language gains a letter, or the style loses one of them. For a letter that's both drawn and positioned, losing either counts. The page can't tell that a glyph was redrawn.
+- The register doesn't record when a character arrives. Whoever enters an approval vouches that the reader saw the style as it now is, and the form says so. That's a limit: last month's approval, entered after é was drawn, covers that é, and so does any that an earlier version let pass to a drawn letter.
 - When a style gains the character for a letter that it had only by positioning, its approvals of that letter go out of date, however the character arrives. Only there can adding characters, or recording a plan, cost a language. Drawing ẹ isn't drawing ẹ́, which has no character.
 - A report, for or against, replaces a style's check of the same day or earlier. One that's older than the check on record is refused, and is then recorded for none of the ticked styles.
 - A style that a reader turned down doesn't support that language, whether or not a reader is required, until the rejection is removed or replaced. The Readers tab lists the language meanwhile. Where no reader is required, an approval that's missing or out of date doesn't matter.
@@ -58,6 +55,22 @@ The owner has settled some of the rest. Elsewhere, the page takes the cautious s
 - In every pasted list, a comma straight after a letter, accent, digit, span or code only separates, and any other is a character. The rule's limit is that it goes by position, and not by what was meant. So `!, ?` has a comma, since it follows punctuation, and `xyz,.` has none. For a comma, put a space before it, or write `U+002C`. A span or a code still needs a space between it and a plain character, and two spans need one too. Lists that were saved with a stray comma keep it.
 - In a language's list, an accent's code straight after a letter (`U+025B U+0301`) is refused, since it may be one letter or two. Write `ɛ́` for the combination, or `◌́` for the accent alone.
 - In a style's list or a language's, glyph names (`Aacute`), bare numbers (`00E9`) and spans that don't stand alone (`a-zA-Z`) or mix cases (`А-я`) are refused, so that they aren't read as their spelling. Names and numbers are recognized by a guess, which some, such as `at` and `a.ss01`, get past.
+
+### Enquiries and promises
+
+Two more rules always hold:
+
+4. **A family gets "Yes." exactly when it has included styles, and each supports all the enquiry's languages and sets all its text.**
+5. **No save breaks a promise that its preview didn't show.** As with claims, Undo, Redo, opening a backup and starting over replace the whole register, with no preview.
+
+- An enquiry has a unique name, and at least one language or letter. Its text has up to 20,000 characters, counted as typed, so a separate accent is one. A language that it lists can't be deleted.
+- The text is prose, so `a-z`, `U+0151`, commas and ◌ are taken as spelled, and no capitals are added. A letter is a visible character with the accents straight after it, whether typed composed or apart. Spaces, controls and other invisible characters are ignored, and an accent that follows one is a letter by itself. A private-use or unassigned character counts as visible, since a font may draw it.
+- The answer is the first that applies: "Yes.", "Not confirmed yet." if only approvals are lacking and no included style was turned down for those languages, "Not in every style." if some included style meets the enquiry, and "No." Families are listed in that order, then by fewest different letters lacking, in the languages and the text together, then by name. One with no included style comes last.
+- A text's language is never guessed. With no language listed, each answer and reply says "Only the text's letters were checked, and not its language."
+- "What it would take" is chosen as in What to add, with no budget. The approvals that it lists are those that would be lacking after the work, including any that the work puts out of date. Recording it never records an approval.
+- A family can be promised only while its answer is "Yes." An edit that would break a promise names it and needs a second yes. A broken promise stays, flagged on the enquiry, the family and its card, until it holds again or is withdrawn.
+- Deleting a family or an enquiry takes its promises, and names them first. If another tab has made one meanwhile, nothing is deleted until that's been shown. An edition starts with none.
+- Starting over with no families keeps the enquiries, without their promises.
 
 ## What's proved
 
