@@ -111,6 +111,9 @@ pub view CheckForm(family: Family, style: Style, language: Language, on.close) {
         </label>
       </div>
     </fieldset>
+    <p class="muted vouching">
+      "By entering an approval, you vouch that the reader saw the style as it now is."
+    </p>
     <label>"Their comments, if any" <input value={edit @note}/></label>
   </ChangeDialog>
 }

@@ -188,3 +188,10 @@ test "an approval doesn't cover a letter that another tab drew while it was bein
   tab.click("Record")
   expect tab.is_visible("Yoruba in Bold: Out of date")
 }
+
+test "the form says what whoever enters an approval vouches for" {
+  tab = open_tab("/families/halden?tab=readers")
+  tab.click("Yoruba in Bold: Not checked")
+  expect tab.texts(css("dialog .vouching"))
+    == ["By entering an approval, you vouch that the reader saw the style as it now is."]
+}
