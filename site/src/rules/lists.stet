@@ -90,7 +90,10 @@ pub fn write(letters: [Text]) -> Text { letters.map(letter => written(letter)).j
 
 pub fn written(letter: Str) -> Text {
   first = first_char(letter)
-  if is_invisible(first) { return code_of(first) }
+  if is_invisible(first) {
+    return characters_of(letter).map(it => code_of(first_char(it))).join("+")
+  }
+
   if is_accent(first) { "{dotted_circle}{letter}" } else { letter }
 }
 
