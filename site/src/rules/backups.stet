@@ -1,6 +1,7 @@
 // The register as a file, to keep or to pass to a colleague.
 import json { Json }
 import unicode
+import ./enquiry { Enquiry }
 import ./letters { Letter }
 import ./lists
 import ./register { Register }
@@ -19,6 +20,8 @@ pub fn read(text: Str) -> Register? {
     and are_well_named(register.languages.map(it => (it.id, it.name)))
     and register.families.all(family => are_well_named(family.styles.map(it => (it.id, it.name))))
     and register.languages.all(language => could_be_typed(language.letters))
+    and are_well_named(register.enquiries.map(it => (it.id, it.name)))
+    and register.enquiries.all(enquiry => could_be_asked(enquiry, register))
   if is_sound { register } else { none }
 }
 
@@ -34,4 +37,8 @@ fn are_keys(texts: [Text]) -> Bool { Set.of(texts).size == texts.size and not te
 fn could_be_typed(letters: [Letter]) -> Bool {
   typed = lists.read_letters(lists.write(letters)) catch _ { return false }
   typed == letters
+}
+
+fn could_be_asked(enquiry: Enquiry, register: Register) -> Bool {
+  not enquiry.asks_nothing() and enquiry.languages.all(id => register.language(id) is not none)
 }

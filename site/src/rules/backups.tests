@@ -1,7 +1,9 @@
 import ../sample/foundry
 import ./changes { Change, applied, in_style }
 import ./family { Family }
-import ./helpers { acute, characters, family_of, language_with, picked, report, style_with }
+import ./helpers {
+  acute, characters, enquiry_for, family_of, language_with, picked, report, style_with,
+}
 import ./language { Language }
 import ./lists
 import ./style { Style }
@@ -100,4 +102,29 @@ test "any letters that can be typed in can be in a backup" (chars: List<Char>) {
   letters = lists.read_letters("a {chars.map(char => "{char}").join("")}") catch _ { return }
   register = Register { languages: [Language { id: "any", name: "Any", letters }] }
   expect read(write(register)) == register
+}
+
+test "a backup from before there were enquiries opens with none" {
+  earlier =
+    `{"coverage_register":{"families":[],"languages":[{"id":"a","name":"A","letters":["a"]}]}}`
+  expect read(earlier)
+    == Register { languages: [Language { id: "a", name: "A", letters: ["a"] }], enquiries: [] }
+}
+
+test "a backup can't have an enquiry that the page would refuse" {
+  longest = "ə".repeat(20_000)
+  sound = Register {
+    languages: [language_with("a")],
+    enquiries: [enquiry_for(["Testish"], text: longest)],
+  }
+
+  expect read(write(sound)) == sound
+  expect read(write(sound).replace(longest, "{longest}a")) is none
+  other = each(
+    enquiry_for(["Testish"]),
+    enquiry_for(["Testish"], name: "SIGNS"),
+    enquiry_for(["Gone"], name: "Other"),
+    enquiry_for([], text: " ", name: "Other"),
+  )
+  expect read(write(Register { ..sound, enquiries: sound.enquiries + [other] })) is none
 }

@@ -3,13 +3,15 @@
 import time
 import unicode
 import ./additions { Addition, with_additions }
+import ./answers { and_list }
 import ./effects {
   family_follows, family_refuses, forgets_language, is_bad_name, leads_to, register_follows,
   register_refuses, style_follows, style_refuses,
 }
+import ./enquiry { Enquiry, EnquiryId }
 import ./family { Family, FamilyId }
 import ./language { Language, LanguageId }
-import ./letters { Character, Letter }
+import ./letters { Character, Letter, alphabetical }
 import ./register { Claim, Register, is_failing, newly_failing }
 import ./style { Report, Style, StyleId }
 
@@ -19,6 +21,8 @@ pub type Change =
   | add_family(Family)
   | remove_family(FamilyId)
   | in_family(FamilyId, FamilyChange)
+  | save_enquiry(Enquiry)
+  | remove_enquiry(EnquiryId)
 
 pub type FamilyChange =
   | rename(Text)
@@ -47,6 +51,8 @@ pub type Refusal =
   | lacks_parts
   | lacks_letters
   | checked_since(Text, time.Date)
+  | asks_nothing
+  | listed_by(List<Text>)
   | unshown_claim
 
 pub fn Refusal.message(self) -> Text {
@@ -58,6 +64,8 @@ pub fn Refusal.message(self) -> Text {
     :lacks_letters => "The style needs all of the language's letters before a reader can check it."
     :checked_since(name, date) =>
       "{name} already has a check dated {date}, which an older report can't replace."
+    :asks_nothing => "An enquiry needs at least one language, or one letter of text."
+    :listed_by(names) => "That language can't be deleted while it's listed in {and_list(names)}."
     :unshown_claim =>
       "The register has just changed, and this would now break another claim. Nothing was saved."
   }
@@ -133,6 +141,8 @@ fn apply(edit register: Register, change: Change) {
 
       change_family(edit register.families[at], family_change)
     }
+    :save_enquiry(enquiry) => save_enquiry(edit register, enquiry)
+    :remove_enquiry(id) => register.enquiries.retain(it => it.id != id)
   }
 }
 
@@ -143,10 +153,12 @@ fn save_language(edit register: Register, language: Language) {
   )
   register.languages.retain(it => it.id != language.id)
   register.languages.push(language)
-  register.languages.sort_by(it => unicode.nfd(unicode.lower(it.name)))
+  register.languages.sort_by(it => alphabetical(it.name))
 }
 
 fn remove_language(edit register: Register, id: LanguageId) {
+  listing = register.enquiries.filter(it => it.languages.has(id))
+  if not listing.is_empty() { fail Refusal.listed_by(listing.map(it => it.name)) }
   register.languages.retain(it => it.id != id)
   for edit family in register.families { forget_language(edit family, id) }
 }
@@ -156,6 +168,15 @@ fn forget_language(edit family: Family, id: LanguageId) {
 
   family.advertised.swap_remove(id)
   for edit style in family.styles { style.remove_check(id) }
+}
+
+fn save_enquiry(edit register: Register, enquiry: Enquiry) {
+  check_name(enquiry.name, register.enquiries.filter(it => it.id != enquiry.id).map(it => it.name))
+  if enquiry.asks_nothing() { fail Refusal.asks_nothing }
+  if enquiry.languages.any(id => register.language(id) is none) { fail Refusal.gone }
+  register.enquiries.retain(it => it.id != enquiry.id)
+  register.enquiries.push(enquiry)
+  register.enquiries.sort_by(it => alphabetical(it.name))
 }
 
 fn change_family(edit family: Family, change: FamilyChange) {

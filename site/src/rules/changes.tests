@@ -1,5 +1,5 @@
 import ./additions { shortfall }
-import ./helpers { acute, characters, family_of, language_with, report, style_with }
+import ./helpers { acute, characters, enquiry_for, family_of, language_with, report, style_with }
 import ./register { Claim, newly_failing }
 
 // The family is advertised for Plain, Accented and Wishful, and has never supported Wishful.
@@ -100,4 +100,31 @@ test "a plan that draws a letter which has since been positioned and approved br
   ])
 
   expect newly_failing(approved, applied(approved, [plan])).map(it => it.language) == ["Testish"]
+}
+
+test "an enquiry needs a name of its own, and a letter or one of the register's languages" {
+  start = applied(example(), [:save_enquiry(enquiry_for(["Plain"]))])
+  expect applied(start, [:save_enquiry(enquiry_for(["Plain"], name: " "))]) fails Refusal.no_name
+  expect applied(start, [
+    :save_enquiry(enquiry_for(["Plain"], name: "SIGNS")),
+  ]) fails Refusal.name_taken("Signs")
+  expect applied(start, [
+    :save_enquiry(enquiry_for([], text: " \n\u{200B}")),
+  ]) fails Refusal.asks_nothing
+  expect applied(start, [:save_enquiry(enquiry_for(["Plain", "Unknown"]))]) fails Refusal.gone
+  expect applied(start, [:save_enquiry(enquiry_for([], text: "½"))]).enquiries
+    == [enquiry_for([], text: "½")]
+}
+
+test "a language can't be deleted until no enquiry lists it" {
+  start = applied(example(), [
+    :save_enquiry(enquiry_for(["Plain"])),
+    :save_enquiry(enquiry_for(["Wishful"], name: "Other")),
+    :save_enquiry(enquiry_for(["Wishful", "Plain"], name: "Menus")),
+  ])
+
+  expect applied(start, [:remove_language("Plain")]) fails Refusal.listed_by(["Menus", "Signs"])
+  after =
+    applied(start, [:remove_enquiry("Menus"), :remove_enquiry("Signs"), :remove_language("Plain")])
+  expect after.language("Plain") is none and after.enquiries.map(it => it.name) == ["Other"]
 }

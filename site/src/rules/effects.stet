@@ -4,9 +4,11 @@
 import unicode
 import ./additions { has_additions }
 import ./changes { Change, FamilyChange, StyleChange }
+import ./enquiry { Enquiry }
 import ./family { Family }
 import ./language { Language, LanguageId }
 import ./letters { Character, Letter }
+import ./prose { letters_in }
 import ./register { Register }
 import ./style {
   Style, checks_carry_over, has_check_of, has_later_check, has_letters_of, has_parts_of,
@@ -28,6 +30,15 @@ pub spec fn register_follows(before: Register, change: Change, after: Register) 
 
   languages_follow(before.languages, change, after.languages)
     and families_follow(before.families, change, after.families)
+    and enquiries_follow(before.enquiries, change, after.enquiries)
+}
+
+spec fn enquiries_follow(before: [Enquiry], change: Change, after: [Enquiry]) -> Bool {
+  match change {
+    :save_enquiry(saved) => is_permutation(after, before.filter(it => it.id != saved.id) + [saved])
+    :remove_enquiry(id) => identical(after, before.filter(it => it.id != id))
+    else => identical(after, before)
+  }
 }
 
 spec fn languages_follow(before: [Language], change: Change, after: [Language]) -> Bool {
@@ -71,6 +82,13 @@ pub spec fn register_refuses(register: Register, change: Change) -> Bool {
   match change {
     :save_language(saved) =>
       is_bad_name(saved.name, register.languages.filter(it => it.id != saved.id).map(it => it.name))
+    :remove_language(id) => any enquiry in register.enquiries { enquiry.languages.has(id) }
+    :save_enquiry(saved) => is_bad_name(
+      saved.name,
+      register.enquiries.filter(it => it.id != saved.id).map(it => it.name),
+    )
+      or (saved.languages.is_empty() and letters_in(saved.text).is_empty())
+      or any id in saved.languages { not register.languages.any(it => it.id == id) }
     :add_family(family) => is_bad_name(family.name, register.families.map(it => it.name))
     :in_family(id, inner) => {
       at = register.families.find_where(it => it.id == id) else return true

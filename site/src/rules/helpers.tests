@@ -1,5 +1,6 @@
 // Short ways to build what the rules' tests need.
 import time
+import ./enquiry { Enquiry, Prose }
 import ./family { Family }
 import ./language { Language }
 import ./letters { Character }
@@ -25,6 +26,10 @@ pub fn report(is_approved: Bool = true) -> Report {
 
 pub fn family_of(styles: [Style], advertised: [Text] = []) -> Family {
   Family { id: "test", name: "Test Sans", styles, advertised: Set.of(advertised) }
+}
+
+pub fn enquiry_for(languages: [Text], text: Str = "", name: Str = "Signs") -> Enquiry {
+  Enquiry { id: name, name, languages: Set.of(languages), text: Prose(text) }
 }
 
 // A font file with only a `cmap`, whose one subtable is these 16-bit numbers.

@@ -18,6 +18,9 @@ pub fn first_char(text: Str) -> Char {
   panic("a letter is never empty")
 }
 
+// A key that puts names in alphabetical order, whatever their case and accents.
+pub fn alphabetical(name: Str) -> Text { unicode.nfd(unicode.lower(name)) }
+
 pub fn characters_of(text: Str) -> List<Character> {
   var characters = List<Character>()
   for char in text.chars { characters.push("{char}") }

@@ -1,16 +1,26 @@
 // The whole register, and the support claims in it.
 import json { Json }
+import ./enquiry { Enquiry }
 import ./family { Family, FamilyId, is_met_by }
 import ./language { Language, LanguageId }
 import ./stakes { at_stake, edited_languages }
 
-pub data Register { families: List<Family> = [], languages: List<Language> = [] }
+pub data Register {
+  families: List<Family> = [],
+  languages: List<Language> = [],
+  enquiries: List<Enquiry> = [],
+}
+
 Register is Json
 
 pub fn Register.family(self, id: Str) -> read Family? { @families.first_where(it => it.id == id) }
 
 pub fn Register.language(self, id: Str) -> read Language? {
   @languages.first_where(it => it.id == id)
+}
+
+pub fn Register.enquiry(self, id: Str) -> read Enquiry? {
+  @enquiries.first_where(it => it.id == id)
 }
 
 pub fn Register.supported_by(self, family: Family) -> List<Language> {
