@@ -75,6 +75,17 @@ dialog :is(form, .stack) > :is(p, h2, h3) { max-width: none; margin: 0 }
 .list-field::placeholder { font: 0.9rem/1.6 var(--font-sans) }
 .tally { margin: 0 }
 
+/* A customer's own words. */
+.prose {
+  max-width: none;
+  max-height: 11rem;
+  overflow: auto;
+  color: inherit;
+  font: 1.25rem/1.6 var(--serif);
+  white-space: pre-wrap;
+  overflow-wrap: anywhere;
+}
+
 /* Something to work on, beside a panel that stays in view and shows the consequences. */
 .workbench { display: grid; grid-template-columns: minmax(0, 1fr) 22rem; gap: 2rem; align-items: start }
 .workbench > aside { position: sticky; top: 4.5rem; max-height: calc(100dvh - 5.5rem); overflow: auto }

@@ -9,6 +9,8 @@ import ./sample/foundry
 import ./store
 import ./views/change_dialog
 import ./views/edition_screen
+import ./views/enquiries_screen
+import ./views/enquiry_screen
 import ./views/family_screen
 import ./views/languages_screen
 import ./views/layout { Layout, NotFound }

@@ -5,7 +5,7 @@ with test_tabs
 const addresses = [
   "/", "/languages", "/families/halden", "/families/halden?tab=additions",
   "/families/halden?tab=styles", "/families/halden?tab=characters", "/families/halden?tab=accents",
-  "/families/halden?tab=readers", "/families/halden/edition",
+  "/families/halden?tab=readers", "/families/halden/edition", "/enquiries", "/enquiries/rail-signs",
 ]
 
 test "an unknown address says so" {
@@ -13,6 +13,8 @@ test "an unknown address says so" {
   expect tab.is_visible("There's no such page")
   tab.visit("/families/nobody/edition")
   expect tab.is_visible("There's no such family")
+  tab.visit("/enquiries/nobody")
+  expect tab.is_visible("There's no such enquiry")
 }
 
 test "every screen fits a phone" {
@@ -63,8 +65,8 @@ test "a change can't be confirmed once another tab has deleted its style" {
 test "a claim can't be made for a language that another tab has just deleted" {
   tab = open_tab("/families/fable")
   other = open_tab("/languages")
-  tab.click("Advertise Polish")
-  other.click("Delete Polish")
+  tab.click("Advertise Slovak")
+  other.click("Delete Slovak")
   other.click(css("dialog button", text: "Delete"))
   expect tab.is_visible("That's no longer in the register.") and tab.is_disabled("Go ahead")
 }
@@ -95,6 +97,8 @@ type Unsaved =
   | new_language
   | language
   | check
+  | new_enquiry
+  | enquiry_languages
 
 // Reaches the work by a link, so that there's somewhere for Back to go.
 fn tab_with(work: Unsaved) -> BrowserTab {
@@ -107,6 +111,8 @@ fn tab_with(work: Unsaved) -> BrowserTab {
     :new_language => ["Languages", "Add a language"]
     :language => ["Languages", "Edit Polish"]
     :check => ["Marlin Grotesk", "Readers", "Polish in Italic: Approved"]
+    :new_enquiry => ["Enquiries", "Add an enquiry"]
+    :enquiry_languages => ["Enquiries", "Rail signs", "Edit"]
   }
 
   for target in clicks { tab.click(target) }
@@ -115,6 +121,7 @@ fn tab_with(work: Unsaved) -> BrowserTab {
     :style_left_out => tab.click("Italic")
     :edition_name => tab.type("Name", "Small")
     :check => tab.type("Their comments, if any", "Tight.")
+    :enquiry_languages => tab.click("Remove: Czech")
     else => tab.type(css("dialog textarea"), "ə")
   }
 

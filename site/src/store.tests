@@ -38,6 +38,13 @@ fn facts(register: Register) -> Set<Text> {
     }
   }
 
+  for enquiry in register.enquiries {
+    who = label(enquiry.id)
+    lines.add("{who} is called {enquiry.name}")
+    if not enquiry.text.is_empty() { lines.add("{who} reads {enquiry.text}") }
+    for id in enquiry.languages { lines.add("{who} lists {id}") }
+  }
+
   lines
 }
 
@@ -189,10 +196,12 @@ test "editing a language leaves every claim and check on record" {
 }
 
 test "a deleted language or family takes only what was about it" {
-  tab = open_tab("/languages")
+  tab = open_tab("/enquiries/rail-signs")
+  for target in ["Edit", "Remove: Polish", "Save", "Languages"] { tab.click(target) }
   tab.click("Delete Polish")
   tab.click(css("dialog button", text: "Delete"))
   expect gained(tab).is_empty() and lost(tab) == sample_facts("polish")
+  tab.click("Undo")
   tab.click("Undo")
   tab.visit("/families/marlin")
   tab.click("More for this family")

@@ -23,6 +23,10 @@ pub fn Register.enquiry(self, id: Str) -> read Enquiry? {
   @enquiries.first_where(it => it.id == id)
 }
 
+pub fn Register.languages_of(self, enquiry: Enquiry) -> List<Language> {
+  @languages.filter(it => enquiry.languages.has(it.id))
+}
+
 pub fn Register.supported_by(self, family: Family) -> List<Language> {
   claim result == @languages.filter(language => is_met_by(family, language))
 

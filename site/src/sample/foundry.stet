@@ -1,6 +1,7 @@
 // An imaginary foundry, which gives a first visit something to look at. Two of its claims are
 // wrong.
 import time
+import ../rules/enquiry { Enquiry }
 import ../rules/family { Family }
 import ../rules/letters { Letter }
 import ../rules/lists
@@ -16,6 +17,8 @@ const greek = "U+0386 U+0388-038A U+038C U+038E-03A1 U+03A3-03CE"
 pub fn register() -> Register {
   var register = Register { languages: alphabets.languages() }
   register.families = [halden(register), marlin(register), fable(register)]
+  languages = Set.of(["Czech", "Polish", "Romanian"].map(name => id_for(name)))
+  register.enquiries = [Enquiry { id: "rail-signs", name: "Rail signs", languages }]
   register
 }
 

@@ -13,13 +13,14 @@ import ../store
 pub view BackupsDialog(on.close) {
   var problem: Text? = none
 
-  // With no replacement, it keeps just the languages, as they are once the question is answered.
+  // With no replacement, it keeps the languages and enquiries, as they are once the question is
+  // answered.
   action replace_with(replacement: Register?, question: Text) {
     skip if running
 
     detail = "Undo can bring back what's here now, until you close or reload this tab."
     if await dialog.confirm(question, detail: detail, accept: "Replace", is_destructive: true) {
-      store.replace_all(replacement else Register { languages: store.register.languages })
+      store.replace_all(replacement else Register { ..store.register, families: [] })
       toasts.show("The register now has {contents(store.register)}.", kind: :success)
       router.push("/")
       await on.close()
@@ -64,7 +65,7 @@ pub view BackupsDialog(on.close) {
       if @problem is some(message) { <p class="alert danger" role="alert">{message}</p> }
       <h3>"Start over"</h3>
       <div class="row">
-        <button on.click={replace_with(none, "Remove every family, and keep the languages?")}>
+        <button on.click={replace_with(none, "Remove every family, and keep the languages and enquiries?")}>
           "With no families"
         </button>
         <button

@@ -12,17 +12,19 @@ import ./leaving { AskBeforeLeaving }
 const most_explained = 5
 
 // `changes` is none while the form isn't complete. A click outside does nothing, since it would
-// lose what's been typed.
+// lose what's been typed. `has_picks` is true once there's an edit that sent no input event.
 pub view ChangeDialog(
   title: Str,
   accept: Str,
   changes: List<Change>?,
+  has_picks: Bool = false,
   on.done,
   on.close,
   children: view(),
 ) {
   var withdraws = false
-  var is_edited = false
+  var has_input = false
+  live is_edited = @has_input or has_picks
   live outcome = try_out(changes)
   live broken = if @outcome is :possible(found) { found.broken } else { [] }
 
@@ -57,7 +59,7 @@ pub view ChangeDialog(
 
   if @is_edited { <AskBeforeLeaving/> }
   <dialog.AlertDialog class="change" aria-label={title} on.close={escape()}>
-    <form on.submit={submit()} on.input={@is_edited = true}>
+    <form on.submit={submit()} on.input={@has_input = true}>
       <h2>{title}</h2>
       children()
       match @outcome {

@@ -4,6 +4,7 @@ import icons { Icon }
 import unicode
 import extra/data_table { DataTable, Query }
 import widgets/dialog
+import widgets/toasts
 import ../rules/answers { spelled_out }
 import ../rules/language { Language }
 import ../rules/letters { Letter }
@@ -96,6 +97,10 @@ fn is_distinctive(letter: Str, language: Language) -> Bool {
 
 action delete_language(id: Text, name: Text) {
   skip if running
+
+  if store.refusal_of([:remove_language(id)]) is some(message) {
+    return toasts.show(message, kind: :error)
+  }
 
   detail = "Every family's claim to support it, and its readers' checks, go with it."
   if await dialog.confirm(

@@ -53,7 +53,8 @@ test "a new letter puts the readers' approvals out of date" {
 }
 
 test "a deleted language takes its claims with it" {
-  tab = open_tab("/languages")
+  tab = open_tab("/enquiries/rail-signs")
+  for target in ["Edit", "Remove: Romanian", "Save", "Languages"] { tab.click(target) }
   tab.click("Delete Romanian")
   tab.click(css("dialog button", text: "Delete"))
   tab.click("Families")

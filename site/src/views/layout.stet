@@ -33,9 +33,13 @@ pub view Layout(children: view()) {
         <span class="logo" aria-hidden="true">"ő"</span>"Coverage Register"
       </a>
       <nav>
+        is_on_enquiries = router.segments().first() == "enquiries"
         is_on_languages = router.segments().first() == "languages"
-        <a href="/" aria-current={if not is_on_languages { "page" }}>
+        <a href="/" aria-current={if not is_on_enquiries and not is_on_languages { "page" }}>
           <Icon name={icons.library}/>"Families"
+        </a>
+        <a href="/enquiries" aria-current={if is_on_enquiries { "page" }}>
+          <Icon name={icons.inbox}/>"Enquiries"
         </a>
         <a href="/languages" aria-current={if is_on_languages { "page" }}>
           <Icon name={icons.languages}/>"Languages"

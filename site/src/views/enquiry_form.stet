@@ -1,0 +1,92 @@
+// Adds an enquiry, or changes what one asks for.
+import page
+import router
+import text_search
+import unicode
+import widgets/combobox { MultiSelect, Option }
+import ../rules/changes { Change }
+import ../rules/enquiry { Enquiry, Prose, max_text_characters }
+import ../rules/merges { merged, merged_set }
+import ../rules/prose { letters_in }
+import ../store
+import ./change_dialog { ChangeDialog }
+import ./list_field { ListField }
+
+pub view EnquiryForm(enquiry: read Enquiry?, on.close) {
+  var opened: Enquiry? = copy enquiry
+  var id = copy (enquiry?.id else page.uuid())
+  var name = copy (enquiry?.name else "")
+  var text: Text = copy (enquiry?.text else "")
+  var chosen = store.register.languages
+    .filter(it => enquiry is some(saved) and saved.languages.has(it.id))
+    .map(it => Option { value: it.id, label: it.name })
+  var has_chosen = false
+  var typed = ""
+  live options = store.register.languages
+    .filter(it => text_search.contains(it.name, @typed))
+    .map(it => Option { value: it.id, label: it.name })
+  live prose = Prose.of(@text)
+  live letter_count = if @prose is some(prose) { letters_in(prose).size } else { none }
+
+  fn changes() -> List<Change>? {
+    if enquiry is none and @name.is_blank() { return none }
+    edited = Enquiry {
+      id: @id,
+      name: unicode.trim(@name),
+      languages: Set.of(@chosen.map(it => it.value)),
+      text: try @prose,
+    }
+
+    if @opened is some(opened) and enquiry is some(latest) {
+      return [Change.save_enquiry(merged_enquiry(opened, edited, latest))]
+    }
+
+    [Change.save_enquiry(edited)]
+  }
+
+  <ChangeDialog
+    title={if enquiry is some(saved) { "Edit {saved.name}" } else { "Add an enquiry" }}
+    accept={if enquiry is none { "Add" } else { "Save" }}
+    changes={changes()}
+    has_picks={@has_chosen}
+    on.done={if @opened is none { router.push("/enquiries/{@id}") }}
+    on.close={on.close()}
+  >
+    <label>"Name" <input value={edit @name} autofocus/></label>
+    <fieldset>
+      <legend>"Their languages"</legend>
+      <MultiSelect
+        aria-label="Their languages"
+        placeholder="Type to find one"
+        chosen={@chosen}
+        options={@options}
+        no_options="No language has that name."
+        on.search={@typed = value}
+        on.change={(@chosen, @has_chosen) = (value, true)}
+      />
+    </fieldset>
+    <ListField
+      label="Their text"
+      text={edit @text}
+      problem={if @prose is none { too_long(@text) } else { none }}
+      placeholder="Some of their own words, just as they spell them"
+      dir="auto"
+    />
+    if @letter_count is some(count) {
+      <p class="tally muted">{count.with_noun("different letter", "different letters")}</p>
+    }
+  </ChangeDialog>
+}
+
+fn merged_enquiry(opened: Enquiry, edited: Enquiry, latest: Enquiry) -> Enquiry {
+  Enquiry {
+    id: latest.id,
+    name: merged(opened.name, edited.name, latest.name),
+    languages: merged_set(opened.languages, edited.languages, latest.languages),
+    text: merged(opened.text, edited.text, latest.text),
+  }
+}
+
+fn too_long(text: Str) -> Text {
+  "That's {text.char_count().with_commas()} characters, and a text can have up to {max_text_characters.with_commas()}."
+}

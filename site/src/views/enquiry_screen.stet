@@ -1,0 +1,60 @@
+// One enquiry.
+import icons { Icon }
+import router
+import widgets/dialog
+import ../rules/answers { and_list }
+import ../rules/enquiry { Enquiry }
+import ../rules/prose { letters_in }
+import ../store
+import ./enquiry_form { EnquiryForm }
+import ./layout { Layout, NotFound }
+
+pub view EnquiryScreen(id: Text) at "/enquiries/{id}" in Layout {
+  if store.register.enquiry(id) is some(enquiry) {
+    <title>{enquiry.name}</title>
+    <Heading key={enquiry.id} enquiry={enquiry}/>
+  } else {
+    <NotFound what="enquiry"/>
+  }
+}
+
+view Heading(enquiry: Enquiry) {
+  var is_editing = false
+  live languages = store.register.languages_of(enquiry).map(it => it.name)
+  live letter_count = letters_in(enquiry.text).size
+
+  <header>
+    <hgroup>
+      <h1>{enquiry.name}</h1>
+      <p class="facts">
+        if @languages.is_empty() { "No language" } else { {and_list(@languages)} }
+        if @letter_count == 0 {
+          ", with no text"
+        } else {
+          ", with a text of {@letter_count.with_noun("different letter", "different letters")}"
+        }
+      </p>
+    </hgroup>
+    <div class="row">
+      <button on.click={@is_editing = true}><Icon name={icons.pencil}/>"Edit"</button>
+      <button
+        class="ghost icon"
+        aria-label="Delete {enquiry.name}"
+        on.click={delete_enquiry(enquiry.id, enquiry.name)}
+      >
+        <Icon name={icons.trash_2}/>
+      </button>
+    </div>
+  </header>
+  if @letter_count > 0 { <blockquote class="prose" dir="auto" tabindex="0">{enquiry.text}</blockquote> }
+  if @is_editing { <EnquiryForm enquiry={enquiry} on.close={@is_editing = false}/> }
+}
+
+pub action delete_enquiry(id: Text, name: Text) {
+  skip if running
+
+  if await dialog.confirm("Delete {name}?", accept: "Delete", is_destructive: true) {
+    store.request("Delete {name}", [:remove_enquiry(id)])
+    router.replace("/enquiries")
+  }
+}
