@@ -8,10 +8,11 @@ import ./style { Style, meets }
 
 const most_letters_named = 16
 
+// The best comes first.
 pub table Verdict | headline: Str {
   yes             | "Yes."
-  some_styles     | "Not in every style."
   unconfirmed     | "Not confirmed yet."
+  some_styles     | "Not in every style."
   no              | "No."
 }
 
