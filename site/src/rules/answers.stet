@@ -58,12 +58,17 @@ pub type Audience = staff | customer
 pub fn reason(style: Style, language: Language, audience: Audience) -> Text {
   lacking = style.lacking(language)
   if lacking.is_empty() { return reason_when_covered(style, language, audience) }
+  why_lacking(style, lacking, letters => spelled_out(letters))
+}
+
+// Tells the letters that are missing from those whose parts are there.
+pub fn why_lacking(style: Style, lacking: [Letter], spell: fn([Letter]) -> Text) -> Text {
   missing = lacking.filter(letter => style.parts_for(letter) is none)
   loose = lacking.filter(letter => style.parts_for(letter) is not none)
   var sentences = List<Text>()
-  if not missing.is_empty() { sentences.push("Missing {spelled_out(missing)}.") }
+  if not missing.is_empty() { sentences.push("Missing {spell(missing)}.") }
   if not loose.is_empty() {
-    sentences.push("Accents aren't positioned for {spelled_out(loose)}.")
+    sentences.push("Accents aren't positioned for {spell(loose)}.")
   }
 
   sentences.join(" ")

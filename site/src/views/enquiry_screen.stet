@@ -1,27 +1,45 @@
-// One enquiry.
+// One enquiry, and every family's answer to it.
 import icons { Icon }
 import router
 import widgets/dialog
 import ../rules/answers { and_list }
 import ../rules/enquiry { Enquiry }
-import ../rules/prose { letters_in }
+import ../rules/needs { Needs, needs_of }
+import ../rules/offers { offers_for }
 import ../store
 import ./enquiry_form { EnquiryForm }
 import ./layout { Layout, NotFound }
+import ./offer_card { OfferCard }
+
+// The details of hundreds of styles would bury the answers, so only the best few start open.
+const most_opened = 3
 
 pub view EnquiryScreen(id: Text) at "/enquiries/{id}" in Layout {
   if store.register.enquiry(id) is some(enquiry) {
     <title>{enquiry.name}</title>
-    <Heading key={enquiry.id} enquiry={enquiry}/>
+    <Answers key={enquiry.id} enquiry={enquiry}/>
   } else {
     <NotFound what="enquiry"/>
   }
 }
 
-view Heading(enquiry: Enquiry) {
+view Answers(enquiry: Enquiry) {
+  live needs = needs_of(store.register, enquiry)
+  live offers = offers_for(store.register, enquiry)
+
+  <Heading key={enquiry.id} enquiry={enquiry} needs={@needs}/>
+  if @offers.is_empty() {
+    <p class="empty">"The register has no families to answer this with."</p>
+  }
+  for at, offer in @offers key offer.family.id {
+    <OfferCard offer={offer} enquiry={enquiry} needs={@needs} starts_open={at < most_opened}/>
+  }
+}
+
+view Heading(enquiry: Enquiry, needs: Needs) {
   var is_editing = false
-  live languages = store.register.languages_of(enquiry).map(it => it.name)
-  live letter_count = letters_in(enquiry.text).size
+  live languages = needs.languages.map(it => it.name)
+  live letter_count = needs.letters.size
 
   <header>
     <hgroup>
@@ -46,8 +64,12 @@ view Heading(enquiry: Enquiry) {
       </button>
     </div>
   </header>
-  if @letter_count > 0 { <blockquote class="prose" dir="auto" tabindex="0">{enquiry.text}</blockquote> }
-  if @is_editing { <EnquiryForm enquiry={enquiry} on.close={@is_editing = false}/> }
+  if @letter_count > 0 {
+    <blockquote class="prose" dir="auto" tabindex="0">{enquiry.text}</blockquote>
+  }
+  if @is_editing {
+    <EnquiryForm enquiry={enquiry} on.close={@is_editing = false}/>
+  }
 }
 
 pub action delete_enquiry(id: Text, name: Text) {

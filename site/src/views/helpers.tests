@@ -1,5 +1,5 @@
 // Steps that the tests of several screens take.
-import test_tabs { BrowserTab, role }
+import test_tabs { BrowserTab, css, role }
 
 // Leaves the tab on the new enquiry's screen.
 pub fn add_enquiry(tab: BrowserTab, name: Str, languages: [Text], text: Str) {
@@ -14,4 +14,11 @@ pub fn add_enquiry(tab: BrowserTab, name: Str, languages: [Text], text: Str) {
 pub fn choose_language(tab: BrowserTab, name: Str) {
   tab.type(role(:field, "Their languages"), name)
   tab.press("enter")
+}
+
+// Each family's name and answer, in the order that they're listed.
+pub fn answers(tab: BrowserTab) -> List<Text> { tab.texts(css(".offer > header")) }
+
+pub fn in_offer(tab: BrowserTab, family: Str, selector: Str) -> List<Text> {
+  tab.texts(css(".offer[aria-label='{family}'] :is({selector})"))
 }

@@ -1,0 +1,63 @@
+// Puts a family's answer to an enquiry into words, style by style.
+import ./answers { Audience, Verdict, and_list }
+import ./family { Family }
+import ./letters { Letter }
+import ./lists
+import ./needs { Needs }
+import ./style { Style }
+
+pub const only_letters_checked = "Only the text's letters were checked, and not its language."
+
+pub fn summary(family: Family, needs: Needs, verdict: Verdict) -> Text {
+  styles = family.included()
+  if styles.is_empty() { return "{family.name} has no included styles." }
+  good = and_list(styles.filter(style => needs.are_met_in(style)).map(style => style.name))
+  short = and_list(styles.filter(style => not needs.are_met_in(style)).map(style => style.name))
+  match verdict {
+    :yes => "{family.name} meets this enquiry in {good}."
+    :unconfirmed => "{family.name} has every letter, but a native reader has still to approve {short}."
+    :some_styles => "{family.name} meets this enquiry in {good}, but not in {short}."
+    :no => "{family.name} doesn't meet this enquiry in any style."
+  }
+}
+
+// A line for each language that the style fails, and for the text. If nothing fails, it says that.
+pub fn reasons(style: Style, needs: Needs, audience: Audience) -> List<Text> {
+  var lines = needs.languages
+    .filter(language => not style.supports(language))
+    .map(language => "{language.name}: {answers.reason(style, language, audience)}")
+  lacking = needs.letters.filter(letter => not style.can_set(letter))
+  if not lacking.is_empty() {
+    lines.push("The text: {answers.why_lacking(style, lacking, letters => lists.write(letters))}")
+  }
+
+  if lines.is_empty() { [all_is_met(needs)] } else { lines }
+}
+
+fn all_is_met(needs: Needs) -> Text {
+  if needs.languages.is_empty() { return "Sets every letter of the text." }
+  if needs.letters.is_empty() { return "Supports each language." }
+  "Supports each language, and sets every letter of the text."
+}
+
+// A letter is `loose` if the style has its parts, and hasn't positioned them.
+pub type Mark = plain | missing | loose
+
+pub data Run { text: Text, mark: Mark }
+
+// Joins the pieces of a text into runs, each of whose letters the style lacks in the same way.
+pub fn marked(style: Style, pieces: [Letter], letters: [Letter]) -> List<Run> {
+  marks = Map.of(
+    letters.filter(letter => not style.can_set(letter)),
+    letter => (letter, if style.parts_for(letter) is none { Mark.missing } else { Mark.loose }),
+  )
+
+  var runs = List<Run>()
+  for piece in pieces {
+    mark = marks.get(piece) else :plain
+    if runs.last()?.mark != mark { runs.push(Run { text: "", mark }) }
+    runs[runs.size - 1].text.add(piece)
+  }
+
+  runs
+}

@@ -1,0 +1,78 @@
+import test_tabs { css, open_tab }
+import ./helpers { add_enquiry, answers, in_offer }
+
+with test_tabs
+
+const caveat = "Only the text's letters were checked, and not its language."
+
+test "Rail signs lists each family's answer, and why each style falls short" {
+  tab = open_tab("/enquiries/rail-signs")
+  expect answers(tab)
+    == ["Marlin Grotesk Yes.", "Halden Text Not in every style.", "Fable Display No."]
+  expect in_offer(tab, "Halden Text", ".summary, h3, .reason, .left-out") == [
+    "Halden Text meets this enquiry in Regular and Bold, but not in Italic. It lacks 4 different letters.",
+    "Regular",
+    "Supports each language.",
+    "Italic",
+    "Romanian: Missing ș Ș ț Ț.",
+    "Bold",
+    "Supports each language.",
+    "Not included, and so not counted: Bold Italic.",
+  ]
+  expect in_offer(tab, "Fable Display", ".reason").size == 3 and tab.count(css(".caveat")) == 0
+  tab.click("Details of Fable Display")
+  expect in_offer(tab, "Fable Display", ".reason").is_empty()
+}
+
+test "a text with no language is checked letter by letter, composed or apart, and says so" {
+  tab = open_tab("/")
+  add_enquiry(tab, "Tram", [], "{each("Łódź", "Ło\u{301}dz\u{301}")}, a-z U+0151")
+  expect tab.texts(css(".facts")) == ["No language, with a text of 13 different letters"]
+  expect answers(tab) == ["Halden Text Yes.", "Marlin Grotesk Yes.", "Fable Display No."]
+  expect tab.texts(css(".caveat")) == [caveat, caveat, caveat]
+  expect in_offer(tab, "Fable Display", ".reason") == ["The text: Missing Ł ź."]
+  expect tab.texts(css("mark")) == ["Ł", "ź"] and tab.count(css("mark.missing")) == 2
+}
+
+test "a letter that isn't positioned is told apart from one that's missing" {
+  tab = open_tab("/")
+  add_enquiry(tab, "River", [], "Ọ\u{300}ṣun")
+  expect answers(tab)
+    == ["Halden Text Not in every style.", "Fable Display No.", "Marlin Grotesk No."]
+  expect in_offer(tab, "Halden Text", ".reason") == [
+    "Sets every letter of the text.",
+    "The text: Accents aren't positioned for Ọ\u{300}.",
+    "Sets every letter of the text.",
+  ]
+  expect tab.texts(css("mark.loose")) == ["Ọ\u{300}"]
+  expect in_offer(tab, "Fable Display", "mark.missing") == ["Ọ\u{300}ṣ"]
+}
+
+test "staff see who turned a style down, and why" {
+  tab = open_tab("/")
+  add_enquiry(tab, "City", ["Serbian"], "Београд")
+  expect in_offer(tab, "Marlin Grotesk", ".verdict, .reason") == [
+    "Not in every style.",
+    "Supports each language, and sets every letter of the text.",
+    "Serbian: Miloš Jović turned it down on 2026-07-09. п and т have their Russian shapes.",
+  ]
+}
+
+test "every letter that a long text lacks is named, and all its marks can be seen" {
+  tab = open_tab("/")
+  add_enquiry(tab, "Long", [], "абвгдежзийклмнопрст {"ał".repeat(250)}")
+  expect in_offer(tab, "Fable Display", ".reason")
+    == ["The text: Missing а б в г д е ж з и й к л м н о п р с т ł."]
+  expect in_offer(tab, "Fable Display", "mark").size == 200
+  tab.click("Show more of the text")
+  expect in_offer(tab, "Fable Display", "mark").size == 251
+}
+
+test "an enquiry says so when there's no family to answer it" {
+  tab = open_tab("/")
+  for target in ["Backups", "With no families", "Replace", "Enquiries", "Rail signs"] {
+    tab.click(target)
+  }
+
+  expect tab.is_visible("The register has no families to answer this with.")
+}
