@@ -4,6 +4,7 @@ import ./family { Family }
 import ./letters { Letter }
 import ./lists
 import ./needs { Needs }
+import ./offers
 import ./style { Style }
 
 pub const only_letters_checked = "Only the text's letters were checked, and not its language."
@@ -15,7 +16,8 @@ pub fn summary(family: Family, needs: Needs, verdict: Verdict) -> Text {
   short = and_list(styles.filter(style => not needs.are_met_in(style)).map(style => style.name))
   match verdict {
     :yes => "{family.name} meets this enquiry in {good}."
-    :unconfirmed => "{family.name} has every letter, but a native reader has still to approve {short}."
+    :unconfirmed =>
+      "{family.name} has every letter, but a native reader has still to approve {short}."
     :some_styles => "{family.name} meets this enquiry in {good}, but not in {short}."
     :no => "{family.name} doesn't meet this enquiry in any style."
   }
@@ -38,6 +40,24 @@ fn all_is_met(needs: Needs) -> Text {
   if needs.languages.is_empty() { return "Sets every letter of the text." }
   if needs.letters.is_empty() { return "Supports each language." }
   "Supports each language, and sets every letter of the text."
+}
+
+// It's given no enquiry, and so can't name one.
+pub fn reply(family: Family, needs: Needs) -> Text {
+  verdict = offers.verdict(family, needs)
+  var lines: List<Text> = ["{verdict.headline} {summary(family, needs, verdict)}"]
+  if needs.languages.is_empty() {
+    lines.push(only_letters_checked)
+  } else {
+    lines.push("You asked about {and_list(needs.languages.map(it => it.name))}.")
+  }
+
+  for style in family.included() {
+    lines.push("\n{style.name}")
+    lines.extend(reasons(style, needs, :customer).map(reason => "- {reason}"))
+  }
+
+  lines.join("\n")
 }
 
 // A letter is `loose` if the style has its parts, and hasn't positioned them.

@@ -32,6 +32,13 @@ test "a text with no language is checked letter by letter, composed or apart, an
   expect tab.texts(css(".caveat")) == [caveat, caveat, caveat]
   expect in_offer(tab, "Fable Display", ".reason") == ["The text: Missing Ł ź."]
   expect tab.texts(css("mark")) == ["Ł", "ź"] and tab.count(css("mark.missing")) == 2
+  tab.click("Copy a reply for Fable Display")
+  expect tab.copied()
+    == "No. Fable Display doesn't meet this enquiry in any style.\n{caveat}\n\nBlack\n- The text: Missing Ł ź."
+  for family in ["Halden Text", "Marlin Grotesk"] {
+    tab.click("Copy a reply for {family}")
+    expect (tab.copied() else "").lines()[1] == caveat
+  }
 }
 
 test "a letter that isn't positioned is told apart from one that's missing" {
@@ -48,7 +55,7 @@ test "a letter that isn't positioned is told apart from one that's missing" {
   expect in_offer(tab, "Fable Display", "mark.missing") == ["Ọ\u{300}ṣ"]
 }
 
-test "staff see who turned a style down, and why" {
+test "staff see who turned a style down and why, and a reply has only the date" {
   tab = open_tab("/")
   add_enquiry(tab, "City", ["Serbian"], "Београд")
   expect in_offer(tab, "Marlin Grotesk", ".verdict, .reason") == [
@@ -56,6 +63,17 @@ test "staff see who turned a style down, and why" {
     "Supports each language, and sets every letter of the text.",
     "Serbian: Miloš Jović turned it down on 2026-07-09. п and т have their Russian shapes.",
   ]
+  tab.click("Copy a reply for Marlin Grotesk")
+  expect tab.copied() == """
+    Not in every style. Marlin Grotesk meets this enquiry in Regular, but not in Italic.
+    You asked about Serbian.
+
+    Regular
+    - Supports each language, and sets every letter of the text.
+
+    Italic
+    - Serbian: A native reader turned it down on 2026-07-09.
+    """
 }
 
 test "every letter that a long text lacks is named, and all its marks can be seen" {

@@ -6,8 +6,9 @@ import ../rules/letters { Letter }
 import ../rules/needs { Needs }
 import ../rules/offers { Offer }
 import ../rules/prose { pieces_of }
-import ../rules/reasons { marked, only_letters_checked, reasons, summary }
+import ../rules/reasons { marked, only_letters_checked, reasons, reply, summary }
 import ../rules/style { Style }
+import ./clipboard
 import ./parts { InStyle }
 
 // A long text can have thousands of marks in each style, so it's drawn this many runs at a time.
@@ -39,6 +40,13 @@ pub view OfferCard(offer: Offer, enquiry: Enquiry, needs: Needs, starts_open: Bo
         on.click={@is_open = not @is_open}
       >
         <Icon name={if @is_open { icons.chevron_down } else { icons.chevron_right }}/>"Details"
+      </button>
+      <button
+        class="small end"
+        aria-label="Copy a reply for {@family.name}"
+        on.click={clipboard.copy_text(reply(@family, needs), "the reply")}
+      >
+        <Icon name={icons.copy_icon}/>"Copy a reply"
       </button>
     </div>
     if @is_open {
