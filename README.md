@@ -67,7 +67,7 @@ Two more rules always hold:
 - The text is prose, so `a-z`, `U+0151`, commas and ◌ are taken as spelled, and no capitals are added. A letter is a visible character with the accents straight after it, whether typed composed or apart. Spaces, controls and other invisible characters are ignored, and an accent that follows one is a letter by itself. A private-use or unassigned character counts as visible, since a font may draw it.
 - The answer is the first that applies: "Yes.", "Not confirmed yet." if only approvals are lacking and no included style was turned down for those languages, "Not in every style." if some included style meets the enquiry, and "No." Families are listed in that order, then by fewest different letters lacking, in the languages and the text together, then by name. One with no included style comes last.
 - A text's language is never guessed. With no language listed, each answer and reply says "Only the text's letters were checked, and not its language."
-- "What it would take" is chosen as in What to add, with no budget. The approvals that it lists are those that would be lacking after the work, including any that the work puts out of date. Recording it never records an approval.
+- "What it would take" is chosen as in What to add, with no budget. The approvals that it lists are those that would be lacking after the work. Recording it never records an approval.
 - A family can be promised only while its answer is "Yes." An edit that would break a promise names it and needs a second yes. A broken promise stays, flagged on the enquiry, the family and its card, until it holds again or is withdrawn.
 - Deleting a family or an enquiry takes its promises, and names them first. If another tab has made one meanwhile, nothing is deleted until that's been shown. An edition starts with none.
 - Starting over with no families keeps the enquiries, without their promises.

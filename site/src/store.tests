@@ -89,6 +89,13 @@ test "recording a plan saves just its work list" {
   expect lost(tab).is_empty()
 }
 
+test "recording an enquiry's work saves just its list" {
+  tab = open_tab("/enquiries/rail-signs")
+  tab.click("Record as done in Halden Text")
+  tab.click("Go ahead")
+  expect gained(tab) == ["ș", "Ș", "ț", "Ț"].map(it => "halden/italic has {it}") and lost(tab).is_empty()
+}
+
 test "ticking or unticking an accent is for one letter in one style" {
   tab = open_tab("/families/halden?tab=accents")
   tab.click("ẹ́ is positioned in Italic")

@@ -186,6 +186,21 @@ pub fn jobs_in(style_id: Str, work: Work, additions: [Addition]) -> List<Letter>
     }))
 }
 
+// A line for each kind of work in each style, as in "Italic: Draw ș Ș".
+pub fn work_lines(family: Family, planned: [Addition]) -> List<Text> {
+  var lines = List<Text>()
+  for style in family.styles {
+    for work in Work.all {
+      letters = jobs_in(style.id, work, planned)
+      if not letters.is_empty() {
+        lines.push("{style.name}: {work.verb} {lists.write(letters)}")
+      }
+    }
+  }
+
+  lines
+}
+
 // What one addition would do by itself. `helps` has the languages that would still be short, with
 // how many more additions each would need, nearest first.
 pub data Ranked {

@@ -1,5 +1,5 @@
 import test_tabs { css, open_tab }
-import ./helpers { add_enquiry, answers, in_offer }
+import ./helpers { add_enquiry, answers, choose_language, in_offer }
 
 with test_tabs
 
@@ -9,7 +9,7 @@ test "Rail signs lists each family's answer, and why each style falls short" {
   tab = open_tab("/enquiries/rail-signs")
   expect answers(tab)
     == ["Marlin Grotesk Yes.", "Halden Text Not in every style.", "Fable Display No."]
-  expect in_offer(tab, "Halden Text", ".summary, h3, .reason, .left-out") == [
+  expect in_offer(tab, "Halden Text", ".summary, .findings h3, .reason, .left-out") == [
     "Halden Text meets this enquiry in Regular and Bold, but not in Italic. It lacks 4 different letters.",
     "Regular",
     "Supports each language.",
@@ -93,4 +93,46 @@ test "an enquiry says so when there's no family to answer it" {
   }
 
   expect tab.is_visible("The register has no families to answer this with.")
+}
+
+test "recording Halden's work for Rail signs gets it a yes, and first place" {
+  tab = open_tab("/enquiries/rail-signs")
+  expect in_offer(tab, "Halden Text", ".remedy li")
+    == ["Italic: Draw ș Ș ț Ț", "No reader is needed."]
+  expect in_offer(tab, "Marlin Grotesk", ".remedy").is_empty()
+  tab.click("Copy the work list for Halden Text")
+  expect tab.copied() == "Italic: Draw ș Ș ț Ț\nNo reader is needed."
+  tab.click("Record as done in Halden Text")
+  tab.click("Go ahead")
+  expect answers(tab) == ["Halden Text Yes.", "Marlin Grotesk Yes.", "Fable Display No."]
+}
+
+test "adding Yoruba adds its letters to the work, and recording that approves nothing" {
+  tab = open_tab("/")
+  add_enquiry(tab, "River", [], "Ọ\u{300}ṣun")
+  expect in_offer(tab, "Halden Text", ".remedy li")
+    == ["Italic: Position Ọ\u{300}", "No reader is needed."]
+  tab.click("Edit")
+  choose_language(tab, "Yoruba")
+  tab.click("Save")
+  expect answers(tab)
+    == ["Halden Text Not in every style.", "Marlin Grotesk No.", "Fable Display No."]
+  readers = "Italic and Bold: Get a native reader's approval for Yoruba"
+  expect in_offer(tab, "Halden Text", ".remedy li") == ["Italic: Position ẹ́ Ẹ́ ẹ̀ Ẹ̀ ọ́ Ọ́ ọ̀ Ọ̀", readers]
+  tab.click("Record as done in Halden Text")
+  tab.click("Go ahead")
+  expect answers(tab)[0] == "Halden Text Not confirmed yet."
+  expect in_offer(tab, "Halden Text", ".remedy li")
+    == ["There's nothing to draw or position.", readers]
+}
+
+test "a style that was turned down needs only an approval" {
+  tab = open_tab("/")
+  add_enquiry(tab, "City", ["Serbian"], "Београд")
+  expect in_offer(tab, "Marlin Grotesk", ".remedy li") == [
+    "There's nothing to draw or position.",
+    "Italic: Get a native reader's approval for Serbian",
+  ]
+  expect not tab.is_visible("Record as done in Marlin Grotesk")
+    and tab.is_visible("Record as done in Halden Text")
 }

@@ -21,6 +21,10 @@ h2 a { color: inherit; text-decoration-color: var(--input) }
 h3 { display: flex; gap: 0.45rem; align-items: center; font-size: 1.15rem }
 .reason { max-height: 8rem; overflow: auto; color: var(--muted-foreground); font-size: 0.9rem }
 
+.remedy { display: grid; gap: 0.4rem; padding: 0.75rem 1rem; border-radius: var(--radius); background: var(--background) }
+.remedy ul { max-height: 16rem; margin: 0; padding: 0; overflow: auto; list-style: none; overflow-wrap: anywhere }
+.remedy li { max-width: none; margin: 0; padding-block: 0.1rem }
+
 /* A line's pattern as well as a color, for people who can't tell the colors apart. */
 mark { padding: 0; border-radius: 3px; background: color-mix(in srgb, currentColor 12%, transparent); outline: 1px dashed }
 mark.missing { color: var(--bad) }

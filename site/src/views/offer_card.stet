@@ -2,12 +2,15 @@
 import icons { Icon }
 import ../rules/answers { and_list }
 import ../rules/enquiry { Enquiry }
+import ../rules/family { Family }
 import ../rules/letters { Letter }
 import ../rules/needs { Needs }
 import ../rules/offers { Offer }
 import ../rules/prose { pieces_of }
 import ../rules/reasons { marked, only_letters_checked, reasons, reply, summary }
+import ../rules/remedies { remedy }
 import ../rules/style { Style }
+import ../store
 import ./clipboard
 import ./parts { InStyle }
 
@@ -58,8 +61,47 @@ pub view OfferCard(offer: Offer, enquiry: Enquiry, needs: Needs, starts_open: Bo
       if not @left_out.is_empty() {
         <p class="muted left-out">"Not included, and so not counted: {and_list(@left_out)}."</p>
       }
+      if offer.verdict != :yes and @family.styles.any(style => style.is_included) {
+        <WhatItWouldTake family={@family} needs={needs}/>
+      }
     }
   </article>
+}
+
+view WhatItWouldTake(family: Family, needs: Needs) {
+  live found = remedy(family, needs)
+  live lines = @found.lines(family)
+  live count = @found.additions.size.with_noun("addition", "additions")
+
+  <div class="remedy">
+    <h3>"What it would take"</h3>
+    <ul tabindex="0">
+      for at, line in @lines key at { <li>{line}</li> }
+    </ul>
+    <div class="row">
+      if not @found.additions.is_empty() {
+        <button
+          class="small"
+          aria-label="Record as done in {family.name}"
+          on.click={store.hold("Record {@count} to {family.name} as done", [
+            :in_family(family.id, :make_additions(@found.additions)),
+          ])}
+        >
+          "Record as done…"
+        </button>
+      }
+      <button
+        class="ghost small"
+        aria-label="Copy the work list for {family.name}"
+        on.click={clipboard.copy_text(@lines.join("\n"), "the work list")}
+      >
+        <Icon name={icons.copy_icon}/>"Copy the work list"
+      </button>
+      if not @found.approvals.is_empty() {
+        <a class="button ghost small" href="/families/{family.id}?tab=readers">"Go to its readers"</a>
+      }
+    </div>
+  </div>
 }
 
 view Findings(style: Style, needs: Needs, pieces: [Letter]) {

@@ -1,6 +1,6 @@
 // A chart of what each number of additions could unlock, and the plan for the one that's chosen.
 import icons { Icon }
-import ../rules/additions { Addition, Work, jobs_in }
+import ../rules/additions { work_lines }
 import ../rules/answers { and_list }
 import ../rules/family { Family }
 import ../rules/lists
@@ -101,7 +101,10 @@ view PlanCard(family: Family, plan: Plan, budget: Int) {
         </button>
         <button
           class="ghost"
-          on.click={clipboard.copy_text(work_list(family, plan.additions), "the work list")}
+          on.click={clipboard.copy_text(
+            work_lines(family, plan.additions).join("\n"),
+            "the work list",
+          )}
         >
           <Icon name={icons.copy_icon}/>
           "Copy the work list"
@@ -109,19 +112,4 @@ view PlanCard(family: Family, plan: Plan, budget: Int) {
       </footer>
     }
   </div>
-}
-
-// A line for each kind of work in each style, as in "Italic: Draw ș Ș".
-fn work_list(family: Family, planned: [Addition]) -> Text {
-  var lines = List<Text>()
-  for style in family.styles {
-    for work in Work.all {
-      letters = jobs_in(style.id, work, planned)
-      if not letters.is_empty() {
-        lines.push("{style.name}: {work.verb} {lists.write(letters)}")
-      }
-    }
-  }
-
-  lines.join("\n")
 }
