@@ -1,7 +1,9 @@
 // Finds the letters for which a family has accents to position.
+import ./enquiry { Enquiry }
 import ./family { Family }
 import ./language { Language }
 import ./letters { Letter, Parts }
+import ./prose { letters_in }
 import ./style { Style }
 
 pub data Combination { letter: Letter, parts: Parts, needed_by: List<Text> }
@@ -14,12 +16,18 @@ pub fn progress(style: Style, letter: Str) -> Progress {
   if style.parts_for(letter) is none { :lacks_parts } else { :loose }
 }
 
-// The letters that a language needs, and that some style builds from parts or could. Those that
-// can't be had in any other way come first.
-pub fn combinations_in(family: Family, languages: [Language]) -> List<Combination> {
+// The letters that a language or an enquiry's text needs, and that some style builds from parts or
+// could. Those that can't be had in any other way come first.
+pub fn combinations_in(family: Family, languages: [Language], enquiries: [Enquiry]) -> List<Combination> {
   var needed_by = Map<Letter, List<Text>>()
   for language in languages {
     for letter in language.letters { needed_by.get_or_insert(letter, []).push(language.name) }
+  }
+
+  for enquiry in enquiries {
+    for letter in letters_in(enquiry.text) {
+      needed_by.get_or_insert(letter, []).push("{enquiry.name} (enquiry)")
+    }
   }
 
   var found = List<Combination>()

@@ -14,11 +14,12 @@ data Row { letter: Letter, parts: Text, needed_by: Text }
 Row is fields.Fields
 
 pub view AccentsTab(family: Family) {
-  live rows = combinations_in(family, store.register.languages).map(it => Row {
-    letter: it.letter,
-    parts: it.parts.map(part => lists.written(part)).join(" + "),
-    needed_by: it.needed_by.join(", "),
-  })
+  live rows = combinations_in(family, store.register.languages, store.register.enquiries)
+    .map(it => Row {
+      letter: it.letter,
+      parts: it.parts.map(part => lists.written(part)).join(" + "),
+      needed_by: it.needed_by.join(", "),
+    })
 
   live columns = [
     data_table.column("letter", "Letter", sortable: false),

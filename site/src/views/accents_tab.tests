@@ -1,4 +1,5 @@
 import test_tabs { css, open_tab }
+import ./helpers { add_enquiry, answers }
 
 with test_tabs
 
@@ -46,4 +47,27 @@ test "a style that loses a letter's own character can build it from parts" {
   expect tab.texts(css(".facts")) == ["Supports 37 of 64 languages in 3 included styles"]
   tab.click("ů is positioned in Bold")
   expect tab.texts(css(".facts")) == ["Supports 38 of 64 languages in 3 included styles"]
+}
+
+test "a letter that only an enquiry's text needs is offered, and counts once it's positioned" {
+  tab = open_tab("/")
+  add_enquiry(tab, "Tones", [], "m\u{300}")
+  expect answers(tab) == ["Fable Display No.", "Halden Text No.", "Marlin Grotesk No."]
+  accents = open_tab("/families/halden?tab=accents")
+  accents.type(css("input[type=search]"), "Tones")
+  expect accents.texts(css("tbody td"))
+    == ["m\u{300}", "m + ◌\u{300}", "Tones (enquiry)", "", "", "", "Lacks parts"]
+  accents.click("m\u{300} is positioned in Regular")
+  accents.click("m\u{300} is positioned in Bold")
+  expect answers(tab)[0] == "Halden Text Not in every style."
+  accents.click("m\u{300} is positioned in Italic")
+  expect answers(tab)[0] == "Halden Text Yes."
+}
+
+test "a letter that a language and an enquiry both need is offered once, naming each" {
+  tab = open_tab("/")
+  add_enquiry(tab, "Menu", [], "j\u{301}")
+  tab.visit("/families/marlin?tab=accents")
+  tab.type(css("input[type=search]"), "Menu")
+  expect tab.texts(css("tbody td")) == ["j́", "j + ◌́", "Dutch, Menu (enquiry)", "", ""]
 }
