@@ -3,6 +3,7 @@ import storage
 import extra/undo
 import widgets/toasts
 import ./rules/changes { Change, applied, applied_as_shown }
+import ./rules/promises { broken_promises }
 import ./rules/register { Claim, Register }
 import ./sample/foundry
 
@@ -14,6 +15,7 @@ live slot = storage.slot("register", foundry.register(), on.outside_change: @his
 var history = undo.History<Register>.new(max_steps: 50)
 
 pub live register = @slot.value
+pub live broken = broken_promises(@register)
 pub live is_unsaved = @slot.has_failed
 pub live can_undo = @history.can_undo()
 pub live can_redo = @history.can_redo()

@@ -45,6 +45,10 @@ fn facts(register: Register) -> Set<Text> {
     for id in enquiry.languages { lines.add("{who} lists {id}") }
   }
 
+  for promise in register.promises {
+    lines.add("{label(promise.family)} is promised to {label(promise.enquiry)}")
+  }
+
   lines
 }
 
@@ -223,6 +227,14 @@ test "advertising and withdrawing are for one language in one family" {
   tab.click("Advertise Polish")
   tab.click("Go ahead anyway")
   expect gained(tab) == ["fable advertises polish"] and lost(tab) == ["fable advertises french"]
+}
+
+test "promising and withdrawing are for one family and one enquiry" {
+  tab = open_tab("/enquiries/rail-signs")
+  tab.click("Promise Marlin Grotesk")
+  expect gained(tab) == ["marlin is promised to rail-signs"] and lost(tab).is_empty()
+  for target in ["Edit", "Remove: Romanian", "Save", "Promise Halden Text", "Withdraw the promise of Marlin Grotesk"] { tab.click(target) }
+  expect gained(tab) == ["halden is promised to rail-signs"] and lost(tab) == ["rail-signs lists romanian"]
 }
 
 test "the last 50 steps can be undone" {

@@ -22,6 +22,7 @@ pub fn read(text: Str) -> Register? {
     and register.languages.all(language => could_be_typed(language.letters))
     and are_well_named(register.enquiries.map(it => (it.id, it.name)))
     and register.enquiries.all(enquiry => could_be_asked(enquiry, register))
+    and register.promises.all(promise => register.knows_parties(promise))
   if is_sound { register } else { none }
 }
 

@@ -6,6 +6,7 @@ import ./helpers {
 }
 import ./language { Language }
 import ./lists
+import ./register { Promise }
 import ./style { Style }
 
 test "the sample reads back as it was written" {
@@ -127,4 +128,16 @@ test "a backup can't have an enquiry that the page would refuse" {
     enquiry_for([], text: " ", name: "Other"),
   )
   expect read(write(Register { ..sound, enquiries: sound.enquiries + [other] })) is none
+}
+
+test "a backup can have a broken promise, but none of a family or to an enquiry that it lacks" {
+  (family, enquiry) = (each("test", "gone"), each("Signs", "gone"))
+  register = Register {
+    families: [family_of([])],
+    enquiries: [enquiry_for([], text: "a")],
+    promises: Set.of([Promise { family, enquiry }]),
+  }
+
+  expect read(write(register))
+    == if family == "gone" or enquiry == "gone" { none } else { register }
 }

@@ -12,7 +12,8 @@ import ./enquiry { Enquiry, EnquiryId }
 import ./family { Family, FamilyId }
 import ./language { Language, LanguageId }
 import ./letters { Character, Letter, alphabetical }
-import ./register { Claim, Register, is_failing, newly_failing }
+import ./promises { can_keep }
+import ./register { Claim, Promise, Register, is_failing, newly_failing }
 import ./style { Report, Style, StyleId }
 
 pub type Change =
@@ -23,6 +24,8 @@ pub type Change =
   | in_family(FamilyId, FamilyChange)
   | save_enquiry(Enquiry)
   | remove_enquiry(EnquiryId)
+  | promise(Promise)
+  | withdraw_promise(Promise)
 
 pub type FamilyChange =
   | rename(Text)
@@ -53,6 +56,7 @@ pub type Refusal =
   | checked_since(Text, time.Date)
   | asks_nothing
   | listed_by(List<Text>)
+  | cannot_promise
   | unshown_claim
 
 pub fn Refusal.message(self) -> Text {
@@ -66,6 +70,7 @@ pub fn Refusal.message(self) -> Text {
       "{name} already has a check dated {date}, which an older report can't replace."
     :asks_nothing => "An enquiry needs at least one language, or one letter of text."
     :listed_by(names) => "That language can't be deleted while it's listed in {and_list(names)}."
+    :cannot_promise => "A family can be promised only while its answer is “Yes.”"
     :unshown_claim =>
       "The register has just changed, and this would now break another claim. Nothing was saved."
   }
@@ -128,7 +133,10 @@ fn apply(edit register: Register, change: Change) {
       check_name(family.name, register.families.map(it => it.name))
       register.families.push(family)
     }
-    :remove_family(id) => register.families.retain(it => it.id != id)
+    :remove_family(id) => {
+      register.families.retain(it => it.id != id)
+      register.promises.retain(it => it.family != id)
+    }
     :in_family(id, family_change) => {
       at = register.families.find_where(it => it.id == id) else fail Refusal.gone
       if family_change is :rename(name) {
@@ -142,7 +150,15 @@ fn apply(edit register: Register, change: Change) {
       change_family(edit register.families[at], family_change)
     }
     :save_enquiry(enquiry) => save_enquiry(edit register, enquiry)
-    :remove_enquiry(id) => register.enquiries.retain(it => it.id != id)
+    :remove_enquiry(id) => {
+      register.enquiries.retain(it => it.id != id)
+      register.promises.retain(it => it.enquiry != id)
+    }
+    :promise(promise) => {
+      if not can_keep(register, promise) { fail Refusal.cannot_promise }
+      register.promises.add(promise)
+    }
+    :withdraw_promise(promise) => register.promises.swap_remove(promise)
   }
 }
 

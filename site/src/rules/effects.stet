@@ -8,8 +8,9 @@ import ./enquiry { Enquiry }
 import ./family { Family }
 import ./language { Language, LanguageId }
 import ./letters { Character, Letter }
+import ./promises { holds }
 import ./prose { letters_in }
-import ./register { Register }
+import ./register { Promise, Register }
 import ./style {
   Style, checks_carry_over, has_check_of, has_later_check, has_letters_of, has_parts_of,
   keeps_other_checks, positioning_carries_over,
@@ -31,6 +32,17 @@ pub spec fn register_follows(before: Register, change: Change, after: Register) 
   languages_follow(before.languages, change, after.languages)
     and families_follow(before.families, change, after.families)
     and enquiries_follow(before.enquiries, change, after.enquiries)
+    and promises_follow(before.promises, change, after.promises)
+}
+
+spec fn promises_follow(before: Set<Promise>, change: Change, after: Set<Promise>) -> Bool {
+  match change {
+    :promise(made) => every it: Promise { after.has(it) == (before.has(it) or it == made) }
+    :withdraw_promise(gone) => every it: Promise { after.has(it) == (before.has(it) and it != gone) }
+    :remove_family(id) => every it: Promise { after.has(it) == (before.has(it) and it.family != id) }
+    :remove_enquiry(id) => every it: Promise { after.has(it) == (before.has(it) and it.enquiry != id) }
+    else => identical(after, before)
+  }
 }
 
 spec fn enquiries_follow(before: [Enquiry], change: Change, after: [Enquiry]) -> Bool {
@@ -89,6 +101,7 @@ pub spec fn register_refuses(register: Register, change: Change) -> Bool {
     )
       or (saved.languages.is_empty() and letters_in(saved.text).is_empty())
       or any id in saved.languages { not register.languages.any(it => it.id == id) }
+    :promise(promise) => not holds(register, promise)
     :add_family(family) => is_bad_name(family.name, register.families.map(it => it.name))
     :in_family(id, inner) => {
       at = register.families.find_where(it => it.id == id) else return true

@@ -1,14 +1,18 @@
 // The whole register, and the support claims in it.
 import json { Json }
-import ./enquiry { Enquiry }
+import ./enquiry { Enquiry, EnquiryId }
 import ./family { Family, FamilyId, is_met_by }
 import ./language { Language, LanguageId }
 import ./stakes { at_stake, edited_languages }
+
+// The foundry's word to a customer that a family meets their enquiry.
+pub data Promise { family: FamilyId, enquiry: EnquiryId }
 
 pub data Register {
   families: List<Family> = [],
   languages: List<Language> = [],
   enquiries: List<Enquiry> = [],
+  promises: Set<Promise> = Set(),
 }
 
 Register is Json
@@ -21,6 +25,10 @@ pub fn Register.language(self, id: Str) -> read Language? {
 
 pub fn Register.enquiry(self, id: Str) -> read Enquiry? {
   @enquiries.first_where(it => it.id == id)
+}
+
+pub fn Register.knows_parties(self, promise: Promise) -> Bool {
+  @family(promise.family) is not none and @enquiry(promise.enquiry) is not none
 }
 
 pub fn Register.languages_of(self, enquiry: Enquiry) -> List<Language> {

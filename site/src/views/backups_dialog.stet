@@ -20,7 +20,7 @@ pub view BackupsDialog(on.close) {
 
     detail = "Undo can bring back what's here now, until you close or reload this tab."
     if await dialog.confirm(question, detail: detail, accept: "Replace", is_destructive: true) {
-      store.replace_all(replacement else Register { ..store.register, families: [] })
+      store.replace_all(replacement else Register { ..store.register, families: [], promises: Set() })
       toasts.show("The register now has {contents(store.register)}.", kind: :success)
       router.push("/")
       await on.close()

@@ -4,6 +4,7 @@ import icons { Icon }
 import unicode
 import extra/data_table { DataTable, Query }
 import ../rules/enquiry { Enquiry }
+import ../rules/promises { named }
 import ../store
 import ./enquiry_form { EnquiryForm }
 import ./enquiry_screen
@@ -11,7 +12,7 @@ import ./layout { Layout }
 
 const excerpt_width = 60
 
-data Row { id: Text, name: Text, languages: Text, text: Text }
+data Row { id: Text, name: Text, languages: Text, text: Text, promised: Text, has_broken: Bool }
 Row is fields.Fields
 
 pub view EnquiriesScreen() at "/enquiries" in Layout {
@@ -22,6 +23,7 @@ pub view EnquiriesScreen() at "/enquiries" in Layout {
     data_table.column("name", "Enquiry", cell_class: "wrap"),
     data_table.column("languages", "Languages", sortable: false, cell_class: "wrap"),
     data_table.column("text", "Text", sortable: false, cell_class: "wrap"),
+    data_table.column("promised", "Promised", cell_class: "wrap"),
     data_table.actions_column("Delete"),
   ]
   live table = data_table.table(@rows, row => row.id, @columns, @query, on.query: @query = value)
@@ -42,6 +44,9 @@ pub view EnquiriesScreen() at "/enquiries" in Layout {
     view cell(row, field) {
       match field {
         "name" => <a class="link name" href="/enquiries/{row.id}">{row.name}</a>
+        "promised" => if not row.promised.is_empty() {
+          <span class="promises" class.danger={row.has_broken}>{row.promised}</span>
+        }
         "actions" => <button
           class="ghost icon"
           aria-label="Delete {row.name}"
@@ -59,10 +64,15 @@ pub view EnquiriesScreen() at "/enquiries" in Layout {
 }
 
 fn row_for(enquiry: Enquiry) -> Row {
+  made = named(store.register, store.register.promises.filter(it => it.enquiry == enquiry.id))
   Row {
     id: enquiry.id,
     name: enquiry.name,
     languages: store.register.languages_of(enquiry).map(it => it.name).join(", "),
     text: unicode.truncate(unicode.words(enquiry.text).join(" "), excerpt_width),
+    promised: made
+      .map(it => if store.broken.has(it.promise) { "{it.family} (broken)" } else { it.family })
+      .join(", "),
+    has_broken: made.any(it => store.broken.has(it.promise)),
   }
 }

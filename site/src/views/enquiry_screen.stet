@@ -10,6 +10,7 @@ import ../store
 import ./enquiry_form { EnquiryForm }
 import ./layout { Layout, NotFound }
 import ./offer_card { OfferCard }
+import ./promise_parts { BrokenPromises }
 
 // The details of hundreds of styles would bury the answers, so only the best few start open.
 const most_opened = 3
@@ -28,6 +29,7 @@ view Answers(enquiry: Enquiry) {
   live offers = offers_for(store.register, enquiry)
 
   <Heading key={enquiry.id} enquiry={enquiry} needs={@needs}/>
+  <BrokenPromises broken={store.broken.filter(it => it.enquiry == enquiry.id)}/>
   if @offers.is_empty() {
     <p class="empty">"The register has no families to answer this with."</p>
   }

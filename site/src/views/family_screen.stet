@@ -12,6 +12,7 @@ import ./characters_tab { CharactersTab }
 import ./coverage_tab { CoverageTab }
 import ./family_forms { RenameFamily }
 import ./layout { Layout, NotFound }
+import ./promise_parts { BrokenPromises }
 import ./readers_tab { ReadersTab }
 import ./styles_tab { StylesTab }
 
@@ -28,6 +29,7 @@ pub view FamilyScreen(id: Text, edit tab: Tab = :coverage) at "/families/{id}" i
   if store.register.family(id) is some(family) {
     <title>{family.name}</title>
     <Heading key={family.id} family={family}/>
+    <BrokenPromises broken={store.broken.filter(it => it.family == family.id)}/>
     <tabs.Tabs
       id="family"
       aria-label="Parts of the family"

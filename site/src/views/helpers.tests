@@ -22,3 +22,8 @@ pub fn answers(tab: BrowserTab) -> List<Text> { tab.texts(css(".offer > header")
 pub fn in_offer(tab: BrowserTab, family: Str, selector: Str) -> List<Text> {
   tab.texts(css(".offer[aria-label='{family}'] :is({selector})"))
 }
+
+pub fn promise_brewery(tab: BrowserTab) {
+  add_enquiry(tab, "Brewery", ["Danish"], "Øl ½")
+  tab.click("Promise Fable Display")
+}

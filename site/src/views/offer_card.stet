@@ -8,11 +8,13 @@ import ../rules/needs { Needs }
 import ../rules/offers { Offer }
 import ../rules/prose { pieces_of }
 import ../rules/reasons { marked, only_letters_checked, reasons, reply, summary }
+import ../rules/register { Promise }
 import ../rules/remedies { remedy }
 import ../rules/style { Style }
 import ../store
 import ./clipboard
 import ./parts { InStyle }
+import ./promise_parts { PromiseButton }
 
 // A long text can have thousands of marks in each style, so it's drawn this many runs at a time.
 const runs_at_a_time = 400
@@ -51,6 +53,11 @@ pub view OfferCard(offer: Offer, enquiry: Enquiry, needs: Needs, starts_open: Bo
       >
         <Icon name={icons.copy_icon}/>"Copy a reply"
       </button>
+      <PromiseButton
+        promise={Promise { family: @family.id, enquiry: enquiry.id }}
+        family_name={@family.name}
+        is_possible={offer.verdict == :yes}
+      />
     </div>
     if @is_open {
       <ul class="findings">

@@ -1,6 +1,7 @@
 // The first screen: a customer's question, and how each family is doing.
 import icons { Icon }
 import ../rules/family { Family, Standing }
+import ../rules/promises { named }
 import ../store
 import ./answer { Answer }
 import ./family_forms { NewFamily }
@@ -74,6 +75,7 @@ view FamilyCard(family: Family) {
     store.register.languages.map(it => (it.name, family.standing(it))).sorted_by(it => Int(it.1))
   live supported = @standings.count(it => it.1 == :supported)
   live failing = store.register.failing_for(family)
+  live let_down = named(store.register, store.broken.filter(it => it.family == family.id))
 
   <li class="card family-card">
     <h3><a href="/families/{family.id}">{family.name}</a></h3>
@@ -94,6 +96,13 @@ view FamilyCard(family: Family) {
       <p class="claims danger">
         <Icon name={icons.triangle_alert}/>
         "Wrongly advertised: {@failing.map(it => it.name).join(", ")}"
+      </p>
+    }
+    if not @let_down.is_empty() {
+      <p class="promises danger">
+        <Icon name={icons.triangle_alert}/>
+        if @let_down.size == 1 { "Broken promise: " } else { "Broken promises: " }
+        {@let_down.map(it => it.enquiry).join(", ")}
       </p>
     }
   </li>

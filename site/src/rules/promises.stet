@@ -1,0 +1,39 @@
+// Whether the foundry's promises still hold.
+import ./needs { needs_of, will_do }
+import ./register { Promise, Register }
+
+// The family's answer to the enquiry is yes.
+pub spec fn holds(register: Register, promise: Promise) -> Bool {
+  register.family(promise.family) is some(family)
+    and register.enquiry(promise.enquiry) is some(enquiry)
+    and will_do(family, register.languages, enquiry)
+}
+
+pub fn can_keep(register: Register, promise: Promise) -> Bool {
+  claim result == holds(register, promise)
+
+  register.family(promise.family) is some(family)
+    and register.enquiry(promise.enquiry) is some(enquiry)
+    and needs_of(register, enquiry).are_met_by(family)
+}
+
+pub spec fn is_broken(register: Register, promise: Promise) -> Bool {
+  register.promises.has(promise) and register.knows_parties(promise) and not holds(register, promise)
+}
+
+pub fn broken_promises(register: Register) -> Set<Promise> {
+  claim every promise: Promise { result.has(promise) == is_broken(register, promise) }
+
+  register.promises.filter(it => register.knows_parties(it) and not can_keep(register, it))
+}
+
+// A promise, with the names of its family and its enquiry.
+pub data Named { key promise: Promise, family: Text, enquiry: Text }
+
+pub fn named(register: Register, promises: Set<Promise>) -> List<Named> {
+  promises.filter_map(promise => Named {
+    promise,
+    family: (try register.family(promise.family)).name,
+    enquiry: (try register.enquiry(promise.enquiry)).name,
+  })
+}

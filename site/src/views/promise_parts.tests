@@ -1,0 +1,101 @@
+import json
+import test_tabs { BrowserTab, css, open_tab }
+import ../rules/changes { applied, in_style }
+import ../rules/register { Register }
+import ./helpers { add_enquiry, answers, in_offer, promise_brewery }
+
+with test_tabs
+
+// What's flagged on the enquiry, on the family, on the family's card and in the list of enquiries.
+fn flags(tab: BrowserTab) -> List<Text> {
+  var found = List<Text>()
+  for path in ["Enquiries|Brewery", "Families|Fable Display", "Families", "Enquiries"] {
+    for target in path.split('|') { tab.click(target) }
+    found.extend(tab.texts(css(".broken-promise p, .promises.danger")))
+  }
+
+  found
+}
+
+const all_flags: List<Text> = [
+  "Broken promise: Fable Display no longer meets Brewery.",
+  "Broken promise: Fable Display no longer meets Brewery.",
+  "Broken promise: Brewery",
+  "Fable Display (broken)",
+]
+
+fn saved(tab: BrowserTab) -> Register {
+  json.try_decode<Register>(tab.stored(:local, "register") else "") else panic("nothing is saved")
+}
+
+test "only a family whose answer is yes can be promised, and a promise can be withdrawn" {
+  tab = open_tab("/")
+  add_enquiry(tab, "City", ["Macedonian"], "")
+  expect answers(tab)[0] == "Marlin Grotesk Not confirmed yet."
+    and not tab.is_visible("Promise Marlin Grotesk")
+  tab.visit("/enquiries/rail-signs")
+  expect not tab.is_visible("Promise Halden Text") and not tab.is_visible("Promise Fable Display")
+  tab.click("Promise Marlin Grotesk")
+  tab.reload()
+  expect in_offer(tab, "Marlin Grotesk", ".promised") == ["Promised"]
+    and tab.count(css(".promised")) == 1
+  tab.click("Enquiries")
+  expect tab.texts(css(".promises")) == ["Marlin Grotesk"]
+  tab.click("Rail signs")
+  tab.click("Withdraw the promise of Marlin Grotesk")
+  expect tab.count(css(".promised")) == 0
+}
+
+test "a broken promise is flagged until it holds again or is withdrawn" {
+  tab = open_tab("/")
+  promise_brewery(tab)
+  expect answers(tab) == ["Fable Display Yes.", "Halden Text Yes.", "Marlin Grotesk Yes."]
+  expect flags(tab).is_empty()
+  broken = applied(saved(tab), [in_style("fable", "black", :remove(Set.of(["½"])))])
+  tab.store(:local, "register", json.encode(broken))
+  expect flags(tab) == all_flags
+  tab.click("Brewery")
+  expect in_offer(tab, "Fable Display", ".promised") == ["Promise broken"]
+  steps = each(
+    "Record as done in Fable Display|Go ahead",
+    "Withdraw the broken promise of Fable Display to Brewery",
+  )
+  for target in steps.split('|') { tab.click(target) }
+  expect flags(tab).is_empty()
+}
+
+test "a promise isn't made if another tab has just spoiled the answer, unheard" {
+  tab = open_tab("/")
+  add_enquiry(tab, "Brewery", ["Danish"], "Øl ½")
+  spoiled = applied(saved(tab), [in_style("fable", "black", :remove(Set.of(["½"])))])
+  tab.store(:local, "register", json.encode(spoiled), is_heard: false)
+  tab.click("Promise Fable Display")
+  expect tab.is_visible("A family can be promised only while its answer is “Yes.”")
+    and saved(tab) == spoiled
+}
+
+test "an edition gets its own answer, and has no promise" {
+  tab = open_tab("/")
+  promise_brewery(tab)
+  tab.visit("/families/fable/edition")
+  is_cut = each(true, false)
+  if is_cut { tab.click("½ U+00BD") }
+  for target in ["Create the edition", "Enquiries", "Brewery"] { tab.click(target) }
+  expect in_offer(tab, "Fable Display Lite", ".verdict, .promised")
+    == [if is_cut { "No." } else { "Yes." }]
+  expect in_offer(tab, "Fable Display", ".verdict, .promised") == ["Yes.", "Promised"]
+}
+
+test "a backup opens with its enquiry and its promise" {
+  tab = open_tab("/")
+  promise_brewery(tab)
+  tab.click("Backups")
+  tab.click("Download a backup")
+  other = open_tab("/", browser: "other")
+  other.add_file("saved.json", "application/json", tab.downloads()[0].body)
+  other.click("Backups")
+  other.type(css("input[type=file]"), "saved.json")
+  for target in ["Replace", "Enquiries", "Brewery"] { other.click(target) }
+  expect in_offer(other, "Fable Display", ".promised") == ["Promised"]
+    and saved(other) == saved(tab)
+}
