@@ -33,7 +33,8 @@ claim never uses Storage.set except [
 // An unreadable register goes only once someone has confirmed that it can.
 claim before store.discard_unreadable(_) { dialog.confirm returned true }
 
-// A screen that shows no preview has to go through `request`, which asks before it breaks a claim.
+// A screen that shows no preview has to go through `request`, which asks before it breaks a claim
+// or a promise.
 claim never uses store.make except [
   store.request,
   change_dialog.ChangeDialog,

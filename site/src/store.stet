@@ -4,7 +4,7 @@ import extra/undo
 import widgets/toasts
 import ./rules/changes { Change, applied, applied_as_shown }
 import ./rules/promises { broken_promises }
-import ./rules/register { Claim, Register }
+import ./rules/register { Claim, Promise, Register }
 import ./sample/foundry
 
 // Before the slot saves over a text that it can't read, it copies that to a key that starts so.
@@ -36,10 +36,10 @@ pub data Request { title: Text, changes: List<Change> }
 // A request waits here while the person is shown what it would do.
 pub var held: Request? = none
 
-// Makes changes at once, unless they'd break an advertised claim.
+// Makes changes at once, unless they'd break an advertised claim or a promise.
 pub fn request(title: Str, changes: [Change]) {
   make(changes) catch refusal {
-    if refusal is :unshown_claim { return hold(title, changes) }
+    if refusal is :unshown_claim | :unshown_promise { return hold(title, changes) }
     toasts.show(refusal.message(), kind: :error)
   }
 }
@@ -48,9 +48,10 @@ pub fn hold(title: Str, changes: [Change]) { @held = Request { title, changes } 
 
 pub fn release() { @held = none }
 
-// Makes changes as one step, without asking. It fails if they'd break a claim that wasn't shown.
-pub fn make(changes: [Change], shown: [Claim] = []) {
-  before = @slot.change(saved => replace(edit saved, applied_as_shown(saved, changes, shown)))
+// Makes changes as one step, without asking. It fails if they'd break a claim or a promise that
+// wasn't shown.
+pub fn make(changes: [Change], shown: [Claim] = [], shown_promises: Set<Promise> = Set()) {
+  before = @slot.change(saved => replace(edit saved, applied_as_shown(saved, changes, shown, shown_promises)))
   if before != @register { @history.record(before) }
   find_unreadable()
 }

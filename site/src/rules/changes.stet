@@ -12,7 +12,7 @@ import ./enquiry { Enquiry, EnquiryId }
 import ./family { Family, FamilyId }
 import ./language { Language, LanguageId }
 import ./letters { Character, Letter, alphabetical }
-import ./promises { can_keep }
+import ./promises { can_keep, is_broken, newly_broken }
 import ./register { Claim, Promise, Register, is_failing, newly_failing }
 import ./style { Report, Style, StyleId }
 
@@ -58,6 +58,7 @@ pub type Refusal =
   | listed_by(List<Text>)
   | cannot_promise
   | unshown_claim
+  | unshown_promise
 
 pub fn Refusal.message(self) -> Text {
   match self {
@@ -73,6 +74,8 @@ pub fn Refusal.message(self) -> Text {
     :cannot_promise => "A family can be promised only while its answer is “Yes.”"
     :unshown_claim =>
       "The register has just changed, and this would now break another claim. Nothing was saved."
+    :unshown_promise =>
+      "The register has just changed, and this would now cost another promise. Nothing was saved."
   }
 }
 
@@ -101,8 +104,13 @@ pub fn applied(take register: Register, changes: [Change]) -> Register {
 }
 
 // What's saved. Another tab may have changed the register since the preview that showed these
-// claims as failing.
-pub fn applied_as_shown(register: Register, changes: [Change], shown: [Claim]) -> Register {
+// claims and promises as failing.
+pub fn applied_as_shown(
+  register: Register,
+  changes: [Change],
+  shown: [Claim],
+  shown_promises: Set<Promise>,
+) -> Register {
   claim if succeeds { leads_to(register, changes, result) }
   claim if succeeds {
     every wanted: Claim {
@@ -110,15 +118,28 @@ pub fn applied_as_shown(register: Register, changes: [Change], shown: [Claim]) -
     }
   }
 
+  claim if succeeds {
+    every promise: Promise {
+      if is_broken(result, promise) { is_broken(register, promise) or shown_promises.has(promise) }
+    }
+  }
+
   // A change whose preview was right is never held up.
   claim if applied(register, changes) returns after {
-    succeeds == every wanted: Claim {
+    shows_claims = every wanted: Claim {
       if is_failing(after, wanted) { is_failing(register, wanted) or shown.has(wanted) }
     }
+
+    shows_promises = every promise: Promise {
+      if is_broken(after, promise) { is_broken(register, promise) or shown_promises.has(promise) }
+    }
+
+    succeeds == (shows_claims and shows_promises)
   }
 
   after = applied(register, changes)
   if newly_failing(register, after).any(it => not shown.has(it)) { fail Refusal.unshown_claim }
+  if not shown_promises.has_all(newly_broken(register, after)) { fail Refusal.unshown_promise }
   after
 }
 

@@ -56,6 +56,10 @@ pub fn Needs.are_met_by(self, family: Family) -> Bool {
     and family.styles.all(style => not style.is_included or @are_met_in(style))
 }
 
+pub fn Needs.every_letter(self) -> Set<Letter> {
+  Set.of(@languages.flat_map(it => it.letters) + @letters)
+}
+
 // The different letters, of the languages and the text together, that some included style lacks.
 pub fn Needs.lacking_in(self, family: Family) -> Set<Letter> {
   claim every letter: Letter {
@@ -64,6 +68,6 @@ pub fn Needs.lacking_in(self, family: Family) -> Set<Letter> {
         and any style in family.styles { style.is_included and not style.can_set(letter) })
   }
 
-  Set.of(@languages.flat_map(it => it.letters) + @letters)
+  @every_letter()
     .filter(letter => family.styles.any(style => style.is_included and not style.can_set(letter)))
 }

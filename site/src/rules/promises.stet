@@ -27,10 +27,24 @@ pub fn broken_promises(register: Register) -> Set<Promise> {
   register.promises.filter(it => register.knows_parties(it) and not can_keep(register, it))
 }
 
+pub fn newly_broken(before: Register, after: Register) -> Set<Promise> {
+  claim every promise: Promise {
+    result.has(promise) == (is_broken(after, promise) and not is_broken(before, promise))
+  }
+
+  broken_promises(after).filter(
+    it => not before.promises.has(it) or not before.knows_parties(it) or can_keep(before, it)
+  )
+}
+
 // A promise, with the names of its family and its enquiry.
 pub data Named { key promise: Promise, family: Text, enquiry: Text }
 
 pub fn named(register: Register, promises: Set<Promise>) -> List<Named> {
+  claim every promise: Promise {
+    result.any(it => it.promise == promise) == (promises.has(promise) and register.knows_parties(promise))
+  }
+
   promises.filter_map(promise => Named {
     promise,
     family: (try register.family(promise.family)).name,

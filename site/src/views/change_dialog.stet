@@ -5,6 +5,7 @@ import widgets/toasts
 import ../rules/answers { and_list }
 import ../rules/changes { Change, applied }
 import ../rules/impact { Broken, Impact, impact }
+import ../rules/promise_impact { PromiseImpact, promise_impact }
 import ../store
 import ./leaving { AskBeforeLeaving }
 
@@ -23,10 +24,13 @@ pub view ChangeDialog(
   children: view(),
 ) {
   var withdraws = false
+  var withdraws_promises = false
   var has_input = false
   live is_edited = @has_input or has_picks
   live outcome = try_out(changes)
-  live broken = if @outcome is :possible(found) { found.broken } else { [] }
+  live broken = if @outcome is :possible(found, _) { found.broken } else { [] }
+  live promises = if @outcome is :possible(_, found) { found } else { PromiseImpact {} }
+  live is_harmless = @broken.is_empty() and @promises.broken.is_empty()
 
   fn submit() {
     var all = copy (changes else return)
@@ -34,7 +38,9 @@ pub view ChangeDialog(
       all.extend(@broken.map(it => Change.in_family(it.claim.family, :withdraw(it.claim.language))))
     }
 
-    store.make(all, shown: @broken.map(it => it.claim)) catch refusal {
+    let_down = @promises.broken.map(it => it.promise)
+    if @withdraws_promises { all.extend(let_down.map(it => Change.withdraw_promise(it))) }
+    store.make(all, shown: @broken.map(it => it.claim), shown_promises: Set.of(let_down)) catch refusal {
       return toasts.show(refusal.message(), kind: :error)
     }
 
@@ -65,7 +71,7 @@ pub view ChangeDialog(
       match @outcome {
         :incomplete => {}
         :refused(message) => <p class="alert danger" role="alert">{message}</p>
-        :possible(found) => <Preview impact={found}/>
+        :possible(found, _) => <Preview impact={found} promises={@promises}/>
       }
       if not @broken.is_empty() {
         <label>
@@ -73,34 +79,41 @@ pub view ChangeDialog(
           if @broken.size == 1 { "Stop advertising it too" } else { "Stop advertising them too" }
         </label>
       }
+      if not @promises.broken.is_empty() {
+        <label>
+          <input type="checkbox" checked={edit @withdraws_promises} on.input={event.stop_propagation()}/>
+          if @promises.broken.size == 1 { "Withdraw the promise too" } else { "Withdraw the promises too" }
+        </label>
+      }
       <footer>
         <button type="button" on.click={on.close()}>"Cancel"</button>
         <button
-          class={if @broken.is_empty() { "primary" } else { "danger" }}
-          disabled={@outcome is not :possible(_)}
+          class={if @is_harmless { "primary" } else { "danger" }}
+          disabled={@outcome is not :possible(_, _)}
         >
-          if @broken.is_empty() { {accept} } else { "{accept} anyway" }
+          if @is_harmless { {accept} } else { "{accept} anyway" }
         </button>
       </footer>
     </form>
   </dialog.AlertDialog>
 }
 
-type Outcome = incomplete | refused(Text) | possible(Impact)
+type Outcome = incomplete | refused(Text) | possible(Impact, PromiseImpact)
 
 fn try_out(changes: List<Change>?) -> Outcome {
   wanted = changes else return :incomplete
   after = applied(store.register, wanted) catch refusal { return :refused(refusal.message()) }
-  :possible(impact(store.register, after))
+  :possible(impact(store.register, after), promise_impact(store.register, after))
 }
 
-pub view Preview(impact: Impact) {
+pub view Preview(impact: Impact, promises: PromiseImpact = PromiseImpact {}) {
   <div class="preview" role="status">
     if impact.broken.is_empty() {
       <p class="success safe"><Icon name={icons.check}/>"This breaks no advertised claim."</p>
     } else {
       <BrokenClaims broken={impact.broken}/>
     }
+    if not promises.broken.is_empty() { <FailingPromises promises={promises}/> }
     if not impact.lost.is_empty() {
       <p class="lost">"Support lost, though not advertised: {and_list(impact.lost)}."</p>
     }
@@ -133,6 +146,23 @@ view Reasons(broken: [Broken]) {
       <li><b>{item.language}</b>" " <span>"in {item.family}"</span><small>{item.why}</small></li>
     }
   </ul>
+}
+
+view FailingPromises(promises: PromiseImpact) {
+  <div class="broken failing-promises">
+    <p class="danger">
+      <Icon name={icons.triangle_alert}/>
+      <strong>"{promises.broken.size.with_noun("promise", "promises")} would fail"</strong>
+    </p>
+    <ul>
+      for item in promises.broken {
+        <li>
+          <b>{item.enquiry}</b>" " <span>"was promised {item.family}"</span>
+          if promises.why.get(item.promise) is some(why) { <small>{why}</small> }
+        </li>
+      }
+    </ul>
+  </div>
 }
 
 fn by_family(broken: [Broken]) -> List<(Text, List<Text>)> {

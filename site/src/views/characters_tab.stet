@@ -5,6 +5,7 @@ import ../rules/changes { Change, applied, in_style }
 import ../rules/family { Family }
 import ../rules/impact { impact }
 import ../rules/letters { Character }
+import ../rules/promise_impact { promise_impact }
 import ../rules/style { Style }
 import ../store
 import ./change_dialog { ChangeDialog, Preview }
@@ -51,7 +52,7 @@ pub view CharactersTab(family: Family) {
       if @cut.is_empty() {
         <h3>"What if you deleted some?"</h3>
         <p class="muted">
-          "Pick characters to see which advertised claims depend on them. Nothing goes until you say so."
+          "Pick characters to see which advertised claims and promises depend on them. Nothing goes until you say so."
         </p>
       } else {
         title = "Delete {@cut.size.with_noun("character", "characters")} from {@scope}"
@@ -73,7 +74,7 @@ pub view CharactersTab(family: Family) {
 view DeletionPreview(deletion: [Change]) {
   after = applied(store.register, deletion) catch _ { return }  // The family has just been deleted.
 
-  <Preview impact={impact(store.register, after)}/>
+  <Preview impact={impact(store.register, after)} promises={promise_impact(store.register, after)}/>
 }
 
 view AddCharacters(family: Family, styles: [Style], scope: Str, on.close) {

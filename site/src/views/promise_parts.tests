@@ -99,3 +99,98 @@ test "a backup opens with its enquiry and its promise" {
   expect in_offer(other, "Fable Display", ".promised") == ["Promised"]
     and saved(other) == saved(tab)
 }
+
+fn previewed(tab: BrowserTab) -> List<Text> { tab.texts(css("dialog .failing-promises li")) }
+
+test "deleting ½ breaks no claim, and waits for a second yes because of the promise" {
+  tab = open_tab("/")
+  promise_brewery(tab)
+  before = saved(tab)
+  for target in ["Families", "Fable Display", "Characters", "½ U+00BD"] { tab.click(target) }
+  expect tab.texts(css("aside .failing-promises li"))
+    == ["Brewery was promised Fable Display Black: Missing ½."]
+  tab.click("Delete")
+  expect tab.texts(css("dialog .safe")) == ["This breaks no advertised claim."]
+  expect previewed(tab) == ["Brewery was promised Fable Display Black: Missing ½."]
+    and saved(tab) == before
+  withdraws = each(false, true)
+  if withdraws { tab.click("Withdraw the promise too") }
+  tab.click("Go ahead anyway")
+  expect flags(tab) == if withdraws { [] } else { all_flags }
+  tab.click("Undo")
+  expect flags(tab).is_empty() and saved(tab) == before
+}
+
+test "an edit to the enquiry, a language or the family previews the promise" {
+  tab = open_tab("/")
+  promise_brewery(tab)
+  (clicks, field, why) = each(
+    ("Edit", "Their text", "Black: Missing ř."),
+    ("Languages|Edit Danish", "Letters that it needs", "Black: Missing ř."),
+    (
+      "Languages|Edit Danish|A native reader has to approve each style",
+      "",
+      "Black: Danish: Has every letter, but no native reader has checked it.",
+    ),
+    ("Families|Fable Display|Styles|Include Black", "", "No style is included."),
+    ("Families|Fable Display|Styles|Delete Black", "", "No style is included."),
+  )
+  for target in clicks.split('|') { tab.click(target) }
+  if not field.is_empty() { tab.type(field, "{tab.value(field)} ř") }
+  expect previewed(tab) == ["Brewery was promised Fable Display {why}"]
+  expect tab.texts(css("dialog footer button"))[1].ends_with(" anyway")
+  tab.click(css("dialog footer .danger"))
+  expect flags(tab) == all_flags
+}
+
+test "unticking m̀, or deleting its accent, previews the promise that rests on it" {
+  tab = open_tab("/")
+  add_enquiry(tab, "Tones", [], "m\u{300}")
+  for target in ["Halden Text", "Accents"] { tab.click(target) }
+  tab.type(css("input[type=search]"), "Tones")
+  for style in ["Regular", "Bold", "Italic"] { tab.click("m\u{300} is positioned in {style}") }
+  for target in ["Enquiries", "Tones", "Promise Halden Text", "Halden Text", "Accents"] {
+    tab.click(target)
+  }
+
+  tab.type(css("input[type=search]"), "Tones")
+  tab.click("m\u{300} is positioned in Bold")
+  expect previewed(tab)
+    == ["Tones was promised Halden Text Bold: Accents aren't positioned for m\u{300}."]
+  tab.click("Cancel")
+  tab.click("Characters")
+  tab.click(css(".cell[aria-label$='U+0300']"))
+  tab.click("Delete")
+  expect previewed(tab)
+    == ["Tones was promised Halden Text Regular, Italic and Bold: Missing m\u{300}."]
+}
+
+test "a promise that another tab makes while a form is open is shown before anything is saved" {
+  tab = open_tab("/")
+  add_enquiry(tab, "Brewery", ["Danish"], "Øl ½")
+  for target in ["Fable Display", "Styles", "Edit Black"] { tab.click(target) }
+  tab.type("Character list", tab.value("Character list").replace("½", ""))
+  expect previewed(tab).is_empty()
+  promised = applied(saved(tab), [
+    :promise(Promise { family: "fable", enquiry: saved(tab).enquiries[0].id }),
+  ])
+  is_heard = each(true, false)
+  tab.store(:local, "register", json.encode(promised), is_heard: is_heard)
+  if not is_heard { tab.click("Save") }
+  expect previewed(tab) == ["Brewery was promised Fable Display Black: Missing ½."]
+    and saved(tab) == promised
+  tab.click("Save anyway")
+  expect flags(tab) == all_flags
+}
+
+test "an edit that keeps a promise, or finds it broken already, asks nothing more" {
+  tab = open_tab("/")
+  promise_brewery(tab)
+  for (text, button) in [("Øl ¼", "Save"), ("ř", "Save anyway"), ("ř ł", "Save")] {
+    tab.click("Edit")
+    tab.type("Their text", text)
+    tab.click(button)
+  }
+
+  expect flags(tab) == all_flags
+}

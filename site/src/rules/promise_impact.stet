@@ -1,0 +1,46 @@
+// What a change would do to the foundry's promises, for showing before it's made.
+import ./answers { and_list, spelled_out, why_lacking }
+import ./needs { Needs, needs_of }
+import ./promises { Named, is_broken, named, newly_broken }
+import ./reasons { reasons }
+import ./register { Promise, Register }
+import ./style { Style }
+
+// Past this many broken promises, just their names are given, so that all of them stay in view.
+const most_explained = 5
+
+pub data PromiseImpact { broken: List<Named> = [], why: Map<Promise, Text> = Map() }
+
+pub fn promise_impact(before: Register, after: Register) -> PromiseImpact {
+  claim every promise: Promise {
+    result.broken.any(it => it.promise == promise)
+      == (is_broken(after, promise) and not is_broken(before, promise))
+  }
+
+  broken = named(after, newly_broken(before, after))
+  if broken.size > most_explained { return PromiseImpact { broken } }
+  PromiseImpact { broken, why: Map.of(broken, it => (it.promise, why_broken(after, it.promise))) }
+}
+
+// Styles that fall short for the same reason are named together.
+fn why_broken(register: Register, promise: Promise) -> Text {
+  family = register.family(promise.family) else panic("a broken promise names its family")
+  enquiry = register.enquiry(promise.enquiry) else panic("a broken promise names its enquiry")
+  needs = needs_of(register, enquiry)
+  var styles_by_reason = Map<Text, List<Text>>()
+  for style in family.styles {
+    if style.is_included and not needs.are_met_in(style) {
+      styles_by_reason.get_or_insert(first_obstacle(style, needs), []).push(style.name)
+    }
+  }
+
+  if styles_by_reason.is_empty() { return "No style is included." }
+  styles_by_reason.map((reason, names) => "{and_list(names)}: {reason}").join(" ")
+}
+
+// Thirty languages may all lack the same letter, so it's named just once.
+fn first_obstacle(style: Style, needs: Needs) -> Text {
+  lacking = needs.every_letter().filter(letter => not style.can_set(letter)).into_list()
+  if lacking.is_empty() { return reasons(style, needs, :staff).join(" ") }
+  why_lacking(style, lacking, letters => spelled_out(letters))
+}
