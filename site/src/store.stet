@@ -36,9 +36,10 @@ pub data Request { title: Text, changes: List<Change> }
 // A request waits here while the person is shown what it would do.
 pub var held: Request? = none
 
-// Makes changes at once, unless they'd break an advertised claim or a promise.
-pub fn request(title: Str, changes: [Change]) {
-  make(changes) catch refusal {
+// Makes changes at once, unless they'd break an advertised claim or a promise, or take a promise
+// that the person hasn't been told of.
+pub fn request(title: Str, changes: [Change], shown_promises: Set<Promise> = Set()) {
+  make(changes, shown_promises: shown_promises) catch refusal {
     if refusal is :unshown_claim | :unshown_promise { return hold(title, changes) }
     toasts.show(refusal.message(), kind: :error)
   }

@@ -12,7 +12,7 @@ import ./enquiry { Enquiry, EnquiryId }
 import ./family { Family, FamilyId }
 import ./language { Language, LanguageId }
 import ./letters { Character, Letter, alphabetical }
-import ./promises { can_keep, is_broken, newly_broken }
+import ./promises { can_keep, is_broken, is_taken, newly_broken, taken_promises }
 import ./register { Claim, Promise, Register, is_failing, newly_failing }
 import ./style { Report, Style, StyleId }
 
@@ -104,7 +104,7 @@ pub fn applied(take register: Register, changes: [Change]) -> Register {
 }
 
 // What's saved. Another tab may have changed the register since the preview that showed these
-// claims and promises as failing.
+// claims and promises as failing or going.
 pub fn applied_as_shown(
   register: Register,
   changes: [Change],
@@ -120,7 +120,7 @@ pub fn applied_as_shown(
 
   claim if succeeds {
     every promise: Promise {
-      if is_broken(result, promise) { is_broken(register, promise) or shown_promises.has(promise) }
+      if is_let_down(register, result, promise) { shown_promises.has(promise) }
     }
   }
 
@@ -131,7 +131,7 @@ pub fn applied_as_shown(
     }
 
     shows_promises = every promise: Promise {
-      if is_broken(after, promise) { is_broken(register, promise) or shown_promises.has(promise) }
+      if is_let_down(register, after, promise) { shown_promises.has(promise) }
     }
 
     succeeds == (shows_claims and shows_promises)
@@ -139,8 +139,15 @@ pub fn applied_as_shown(
 
   after = applied(register, changes)
   if newly_failing(register, after).any(it => not shown.has(it)) { fail Refusal.unshown_claim }
-  if not shown_promises.has_all(newly_broken(register, after)) { fail Refusal.unshown_promise }
+  if not shown_promises.has_all(newly_broken(register, after).union(taken_promises(register, after))) {
+    fail Refusal.unshown_promise
+  }
+
   after
+}
+
+spec fn is_let_down(before: Register, after: Register, promise: Promise) -> Bool {
+  (is_broken(after, promise) and not is_broken(before, promise)) or is_taken(before, after, promise)
 }
 
 fn apply(edit register: Register, change: Change) {

@@ -1,7 +1,7 @@
 // What a change would do to the foundry's promises, for showing before it's made.
 import ./answers { and_list, spelled_out, why_lacking }
 import ./needs { Needs, needs_of }
-import ./promises { Named, is_broken, named, newly_broken }
+import ./promises { Named, is_broken, is_taken, named, newly_broken, taken_promises }
 import ./reasons { reasons }
 import ./register { Promise, Register }
 import ./style { Style }
@@ -9,7 +9,8 @@ import ./style { Style }
 // Past this many broken promises, just their names are given, so that all of them stay in view.
 const most_explained = 5
 
-pub data PromiseImpact { broken: List<Named> = [], why: Map<Promise, Text> = Map() }
+// `taken` has those that would go with their family or their enquiry.
+pub data PromiseImpact { broken: List<Named> = [], why: Map<Promise, Text> = Map(), taken: List<Named> = [] }
 
 pub fn promise_impact(before: Register, after: Register) -> PromiseImpact {
   claim every promise: Promise {
@@ -17,9 +18,17 @@ pub fn promise_impact(before: Register, after: Register) -> PromiseImpact {
       == (is_broken(after, promise) and not is_broken(before, promise))
   }
 
+  claim every promise: Promise {
+    result.taken.any(it => it.promise == promise) == is_taken(before, after, promise)
+  }
+
   broken = named(after, newly_broken(before, after))
-  if broken.size > most_explained { return PromiseImpact { broken } }
-  PromiseImpact { broken, why: Map.of(broken, it => (it.promise, why_broken(after, it.promise))) }
+  explained = if broken.size <= most_explained { broken[..] } else { broken[..0] }
+  PromiseImpact {
+    broken,
+    why: Map.of(explained, it => (it.promise, why_broken(after, it.promise))),
+    taken: named(before, taken_promises(before, after)),
+  }
 }
 
 // Styles that fall short for the same reason are named together.

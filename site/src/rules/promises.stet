@@ -1,4 +1,5 @@
 // Whether the foundry's promises still hold.
+import ./answers { and_list }
 import ./needs { needs_of, will_do }
 import ./register { Promise, Register }
 
@@ -37,6 +38,17 @@ pub fn newly_broken(before: Register, after: Register) -> Set<Promise> {
   )
 }
 
+// The promise has gone with its family or its enquiry.
+pub spec fn is_taken(before: Register, after: Register, promise: Promise) -> Bool {
+  before.promises.has(promise) and before.knows_parties(promise) and not after.knows_parties(promise)
+}
+
+pub fn taken_promises(before: Register, after: Register) -> Set<Promise> {
+  claim every promise: Promise { result.has(promise) == is_taken(before, after, promise) }
+
+  before.promises.filter(it => before.knows_parties(it) and not after.knows_parties(it))
+}
+
 // A promise, with the names of its family and its enquiry.
 pub data Named { key promise: Promise, family: Text, enquiry: Text }
 
@@ -50,4 +62,11 @@ pub fn named(register: Register, promises: Set<Promise>) -> List<Named> {
     family: (try register.family(promise.family)).name,
     enquiry: (try register.enquiry(promise.enquiry)).name,
   })
+}
+
+// Adds the promises that a deletion would take to what its question says.
+pub fn with_promises_named(detail: Str, register: Register, promises: Set<Promise>) -> Text {
+  names = named(register, promises).map(it => "{it.family} to {it.enquiry}")
+  if names.is_empty() { return detail }
+  "This ends {names.size.with_noun("promise", "promises")}: {and_list(names)}. {detail}".trim()
 }

@@ -6,6 +6,7 @@ import uploads
 import widgets/dialog
 import widgets/toasts
 import ../rules/backups
+import ../rules/promises { with_promises_named }
 import ../rules/register { Register }
 import ../sample/foundry
 import ../store
@@ -18,9 +19,16 @@ pub view BackupsDialog(on.close) {
   action replace_with(replacement: Register?, question: Text) {
     skip if running
 
-    detail = "Undo can bring back what's here now, until you close or reload this tab."
+    detail = with_promises_named(
+      "Undo can bring back what's here now, until you close or reload this tab.",
+      store.register,
+      store.register.promises.filter(
+        it => not (replacement is some(next) and next.promises.has(it))
+      ),
+    )
     if await dialog.confirm(question, detail: detail, accept: "Replace", is_destructive: true) {
-      store.replace_all(replacement else Register { ..store.register, families: [], promises: Set() })
+      store.replace_all(replacement
+        else Register { ..store.register, families: [], promises: Set() })
       toasts.show("The register now has {contents(store.register)}.", kind: :success)
       router.push("/")
       await on.close()
@@ -65,7 +73,12 @@ pub view BackupsDialog(on.close) {
       if @problem is some(message) { <p class="alert danger" role="alert">{message}</p> }
       <h3>"Start over"</h3>
       <div class="row">
-        <button on.click={replace_with(none, "Remove every family, and keep the languages and enquiries?")}>
+        <button
+          on.click={replace_with(
+            none,
+            "Remove every family, and keep the languages and enquiries?",
+          )}
+        >
           "With no families"
         </button>
         <button

@@ -6,6 +6,8 @@ import ../rules/answers { and_list }
 import ../rules/changes { Change, applied }
 import ../rules/impact { Broken, Impact, impact }
 import ../rules/promise_impact { PromiseImpact, promise_impact }
+import ../rules/promises { Named }
+import ../rules/register { Promise }
 import ../store
 import ./leaving { AskBeforeLeaving }
 
@@ -30,7 +32,7 @@ pub view ChangeDialog(
   live outcome = try_out(changes)
   live broken = if @outcome is :possible(found, _) { found.broken } else { [] }
   live promises = if @outcome is :possible(_, found) { found } else { PromiseImpact {} }
-  live is_harmless = @broken.is_empty() and @promises.broken.is_empty()
+  live is_harmless = @broken.is_empty() and @promises.broken.is_empty() and @promises.taken.is_empty()
 
   fn submit() {
     var all = copy (changes else return)
@@ -40,7 +42,8 @@ pub view ChangeDialog(
 
     let_down = @promises.broken.map(it => it.promise)
     if @withdraws_promises { all.extend(let_down.map(it => Change.withdraw_promise(it))) }
-    store.make(all, shown: @broken.map(it => it.claim), shown_promises: Set.of(let_down)) catch refusal {
+    shown_promises = Set.of(let_down + @promises.taken.map(it => it.promise))
+    store.make(all, shown: @broken.map(it => it.claim), shown_promises: shown_promises) catch refusal {
       return toasts.show(refusal.message(), kind: :error)
     }
 
@@ -113,7 +116,8 @@ pub view Preview(impact: Impact, promises: PromiseImpact = PromiseImpact {}) {
     } else {
       <BrokenClaims broken={impact.broken}/>
     }
-    if not promises.broken.is_empty() { <FailingPromises promises={promises}/> }
+    <LostPromises promises={promises.broken} fate="would fail" why={promises.why}/>
+    <LostPromises promises={promises.taken} fate="would go with it" why={Map()}/>
     if not impact.lost.is_empty() {
       <p class="lost">"Support lost, though not advertised: {and_list(impact.lost)}."</p>
     }
@@ -148,17 +152,18 @@ view Reasons(broken: [Broken]) {
   </ul>
 }
 
-view FailingPromises(promises: PromiseImpact) {
+view LostPromises(promises: [Named], fate: Str, why: Map<Promise, Text>) {
+  if promises.is_empty() { return }
   <div class="broken failing-promises">
     <p class="danger">
       <Icon name={icons.triangle_alert}/>
-      <strong>"{promises.broken.size.with_noun("promise", "promises")} would fail"</strong>
+      <strong>"{promises.size.with_noun("promise", "promises")} {fate}"</strong>
     </p>
     <ul>
-      for item in promises.broken {
+      for item in promises {
         <li>
           <b>{item.enquiry}</b>" " <span>"was promised {item.family}"</span>
-          if promises.why.get(item.promise) is some(why) { <small>{why}</small> }
+          if why.get(item.promise) is some(reason) { <small>{reason}</small> }
         </li>
       }
     </ul>

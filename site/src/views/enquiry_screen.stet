@@ -6,6 +6,7 @@ import ../rules/answers { and_list }
 import ../rules/enquiry { Enquiry }
 import ../rules/needs { Needs, needs_of }
 import ../rules/offers { offers_for }
+import ../rules/promises { with_promises_named }
 import ../store
 import ./enquiry_form { EnquiryForm }
 import ./layout { Layout, NotFound }
@@ -77,8 +78,10 @@ view Heading(enquiry: Enquiry, needs: Needs) {
 pub action delete_enquiry(id: Text, name: Text) {
   skip if running
 
-  if await dialog.confirm("Delete {name}?", accept: "Delete", is_destructive: true) {
-    store.request("Delete {name}", [:remove_enquiry(id)])
+  made = store.register.promises.filter(it => it.enquiry == id)
+  detail = with_promises_named("", store.register, made)
+  if await dialog.confirm("Delete {name}?", detail: detail, accept: "Delete", is_destructive: true) {
+    store.request("Delete {name}", [:remove_enquiry(id)], shown_promises: made)
     router.replace("/enquiries")
   }
 }

@@ -5,6 +5,7 @@ import widgets/dialog
 import widgets/menus
 import widgets/tabs
 import ../rules/family { Family }
+import ../rules/promises { with_promises_named }
 import ../store
 import ./accents_tab { AccentsTab }
 import ./additions_tab { AdditionsTab }
@@ -88,14 +89,19 @@ view Heading(family: Family) {
 action delete_family(id: Text, name: Text) {
   skip if running
 
-  detail = "Its styles, positioning, readers' checks and claims go with it."
+  made = store.register.promises.filter(it => it.family == id)
+  detail = with_promises_named(
+    "Its styles, positioning, readers' checks and claims go with it.",
+    store.register,
+    made,
+  )
   if await dialog.confirm(
     "Delete {name}?",
     detail: detail,
     accept: "Delete",
     is_destructive: true,
   ) {
-    store.request("Delete {name}", [:remove_family(id)])
+    store.request("Delete {name}", [:remove_family(id)], shown_promises: made)
     router.push("/")
   }
 }

@@ -165,15 +165,18 @@ test "unticking m̀, or deleting its accent, previews the promise that rests on 
     == ["Tones was promised Halden Text Regular, Italic and Bold: Missing m\u{300}."]
 }
 
+// What another tab would save, having promised Fable to Brewery.
+fn with_fable_promised(tab: BrowserTab) -> Register {
+  applied(saved(tab), [:promise(Promise { family: "fable", enquiry: saved(tab).enquiries[0].id })])
+}
+
 test "a promise that another tab makes while a form is open is shown before anything is saved" {
   tab = open_tab("/")
   add_enquiry(tab, "Brewery", ["Danish"], "Øl ½")
   for target in ["Fable Display", "Styles", "Edit Black"] { tab.click(target) }
   tab.type("Character list", tab.value("Character list").replace("½", ""))
   expect previewed(tab).is_empty()
-  promised = applied(saved(tab), [
-    :promise(Promise { family: "fable", enquiry: saved(tab).enquiries[0].id }),
-  ])
+  promised = with_fable_promised(tab)
   is_heard = each(true, false)
   tab.store(:local, "register", json.encode(promised), is_heard: is_heard)
   if not is_heard { tab.click("Save") }
@@ -193,4 +196,60 @@ test "an edit that keeps a promise, or finds it broken already, asks nothing mor
   }
 
   expect flags(tab) == all_flags
+}
+
+fn promises_in(tab: BrowserTab) -> List<Text> {
+  named(saved(tab), saved(tab).promises).map(it => "{it.family} to {it.enquiry}")
+}
+
+test "deleting a family or an enquiry names its promises first, and takes just those" {
+  tab = open_tab("/enquiries/rail-signs")
+  tab.click("Promise Marlin Grotesk")
+  promise_brewery(tab)
+  tab.click("Promise Marlin Grotesk")
+  before = saved(tab)
+  (clicks, names, left) = each(
+    (
+      "Marlin Grotesk|More for this family|Delete family…",
+      "2 promises: Marlin Grotesk to Rail signs and Marlin Grotesk to Brewery.",
+      "Fable Display to Brewery",
+    ),
+    (
+      "Delete Brewery",
+      "2 promises: Fable Display to Brewery and Marlin Grotesk to Brewery.",
+      "Marlin Grotesk to Rail signs",
+    ),
+  )
+  for target in clicks.split('|') { tab.click(target) }
+  expect tab.has_text(css("dialog"), "This ends {names}") and saved(tab) == before
+  tab.click("Delete")
+  expect promises_in(tab) == [left]
+    and saved(tab).promises.size == 1
+    and tab.count(css("dialog")) == 0
+  tab.click("Undo")
+  expect saved(tab) == before
+}
+
+test "a deletion doesn't take a promise that was made while its question was open, until that's shown" {
+  tab = open_tab("/")
+  add_enquiry(tab, "Brewery", ["Danish"], "Øl ½")
+  clicks = each("Fable Display|More for this family|Delete family…", "Delete Brewery")
+  for target in clicks.split('|') { tab.click(target) }
+  promised = with_fable_promised(tab)
+  tab.store(:local, "register", json.encode(promised), is_heard: each(true, false))
+  tab.click("Delete")
+  expect previewed(tab) == ["Brewery was promised Fable Display"] and saved(tab) == promised
+  expect tab.is_visible("1 promise would go with it")
+  tab.click("Go ahead anyway")
+  expect saved(tab).promises.is_empty()
+}
+
+test "starting over names the promises that it ends" {
+  tab = open_tab("/")
+  promise_brewery(tab)
+  tab.click("Backups")
+  tab.click(each("With no families", "With the sample"))
+  expect tab.has_text(css("dialog.confirm"), "This ends 1 promise: Fable Display to Brewery.")
+  tab.click("Replace")
+  expect saved(tab).promises.is_empty()
 }
