@@ -3,7 +3,7 @@ import storage
 import extra/undo
 import widgets/toasts
 import ./rules/changes { Change, applied, applied_as_shown }
-import ./rules/promises { broken_promises }
+import ./rules/promises { Audit }
 import ./rules/register { Claim, Promise, Register }
 import ./sample/foundry
 
@@ -15,7 +15,8 @@ live slot = storage.slot("register", foundry.register(), on.outside_change: @his
 var history = undo.History<Register>.new(max_steps: 50)
 
 pub live register = @slot.value
-pub live broken = broken_promises(@register)
+pub live audit = Audit(@register)
+pub live broken = @audit.broken
 pub live is_unsaved = @slot.has_failed
 pub live can_undo = @history.can_undo()
 pub live can_redo = @history.can_redo()
@@ -52,7 +53,9 @@ pub fn release() { @held = none }
 // Makes changes as one step, without asking. It fails if they'd break a claim or a promise that
 // wasn't shown.
 pub fn make(changes: [Change], shown: [Claim] = [], shown_promises: Set<Promise> = Set()) {
-  before = @slot.change(saved => replace(edit saved, applied_as_shown(saved, changes, shown, shown_promises)))
+  before = @slot.change(
+    saved => replace(edit saved, applied_as_shown(saved, changes, shown, shown_promises))
+  )
   if before != @register { @history.record(before) }
   find_unreadable()
 }

@@ -97,7 +97,8 @@ test "recording an enquiry's work saves just its list" {
   tab = open_tab("/enquiries/rail-signs")
   tab.click("Record as done in Halden Text")
   tab.click("Go ahead")
-  expect gained(tab) == ["ș", "Ș", "ț", "Ț"].map(it => "halden/italic has {it}") and lost(tab).is_empty()
+  expect gained(tab) == ["ș", "Ș", "ț", "Ț"].map(it => "halden/italic has {it}")
+    and lost(tab).is_empty()
 }
 
 test "ticking or unticking an accent is for one letter in one style" {
@@ -233,8 +234,18 @@ test "promising and withdrawing are for one family and one enquiry" {
   tab = open_tab("/enquiries/rail-signs")
   tab.click("Promise Marlin Grotesk")
   expect gained(tab) == ["marlin is promised to rail-signs"] and lost(tab).is_empty()
-  for target in ["Edit", "Remove: Romanian", "Save", "Promise Halden Text", "Withdraw the promise of Marlin Grotesk"] { tab.click(target) }
-  expect gained(tab) == ["halden is promised to rail-signs"] and lost(tab) == ["rail-signs lists romanian"]
+  for target in [
+    "Edit",
+    "Remove: Romanian",
+    "Save",
+    "Promise Halden Text",
+    "Withdraw the promise of Marlin Grotesk",
+  ] {
+    tab.click(target)
+  }
+
+  expect gained(tab) == ["halden is promised to rail-signs"]
+    and lost(tab) == ["rail-signs lists romanian"]
 }
 
 test "the last 50 steps can be undone" {

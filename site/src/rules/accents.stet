@@ -18,7 +18,11 @@ pub fn progress(style: Style, letter: Str) -> Progress {
 
 // The letters that a language or an enquiry's text needs, and that some style builds from parts or
 // could. Those that can't be had in any other way come first.
-pub fn combinations_in(family: Family, languages: [Language], enquiries: [Enquiry]) -> List<Combination> {
+pub fn combinations_in(
+  family: Family,
+  languages: [Language],
+  enquiries: [Enquiry],
+) -> List<Combination> {
   var needed_by = Map<Letter, List<Text>>()
   for language in languages {
     for letter in language.letters { needed_by.get_or_insert(letter, []).push(language.name) }

@@ -12,7 +12,7 @@ import ./enquiry { Enquiry, EnquiryId }
 import ./family { Family, FamilyId }
 import ./language { Language, LanguageId }
 import ./letters { Character, Letter, alphabetical }
-import ./promises { can_keep, is_broken, is_taken, newly_broken, taken_promises }
+import ./promises { can_keep, is_newly_broken, is_taken, newly_broken, taken_promises }
 import ./register { Claim, Promise, Register, is_failing, newly_failing }
 import ./style { Report, Style, StyleId }
 
@@ -139,7 +139,9 @@ pub fn applied_as_shown(
 
   after = applied(register, changes)
   if newly_failing(register, after).any(it => not shown.has(it)) { fail Refusal.unshown_claim }
-  if not shown_promises.has_all(newly_broken(register, after).union(taken_promises(register, after))) {
+  if not shown_promises.has_all(
+    newly_broken(register, after).union(taken_promises(register, after))
+  ) {
     fail Refusal.unshown_promise
   }
 
@@ -147,7 +149,7 @@ pub fn applied_as_shown(
 }
 
 spec fn is_let_down(before: Register, after: Register, promise: Promise) -> Bool {
-  (is_broken(after, promise) and not is_broken(before, promise)) or is_taken(before, after, promise)
+  is_newly_broken(before, after, promise) or is_taken(before, after, promise)
 }
 
 fn apply(edit register: Register, change: Change) {

@@ -38,9 +38,15 @@ pub spec fn register_follows(before: Register, change: Change, after: Register) 
 spec fn promises_follow(before: Set<Promise>, change: Change, after: Set<Promise>) -> Bool {
   match change {
     :promise(made) => every it: Promise { after.has(it) == (before.has(it) or it == made) }
-    :withdraw_promise(gone) => every it: Promise { after.has(it) == (before.has(it) and it != gone) }
-    :remove_family(id) => every it: Promise { after.has(it) == (before.has(it) and it.family != id) }
-    :remove_enquiry(id) => every it: Promise { after.has(it) == (before.has(it) and it.enquiry != id) }
+    :withdraw_promise(gone) => every it: Promise {
+      after.has(it) == (before.has(it) and it != gone)
+    }
+    :remove_family(id) => every it: Promise {
+      after.has(it) == (before.has(it) and it.family != id)
+    }
+    :remove_enquiry(id) => every it: Promise {
+      after.has(it) == (before.has(it) and it.enquiry != id)
+    }
     else => identical(after, before)
   }
 }

@@ -1,5 +1,11 @@
-import ./changes { Change, applied, in_style }
-import ./helpers { acute, characters, family_of, language_with, picked, report, style_with }
+import ./changes { Change, Refusal, applied, applied_as_shown, in_style }
+import ./helpers {
+  acute, characters, enquiry_for, family_of, language_with, picked, report, style_with,
+}
+import ./promise_impact { promise_impact }
+import ./promises { Audit }
+import ./prose { letters_in }
+import ./register { Promise }
 
 fn example() -> Register {
   styles = [style_with("a b"), style_with("a b", name: "Italic"), style_with("a b", name: "Bold")]
@@ -93,6 +99,78 @@ test "a preview is the same as one that tries every family against every languag
       found = impact(before, after)
       expect (found.broken.map(it => it.claim), found.lost, found.gained)
         == slow_impact(before, after)
+    }
+
+    register = after
+  }
+}
+
+// The promises that fail, by the ticket's words.
+fn slow_broken(register: Register) -> Set<Promise> {
+  register.promises.filter(promise => {
+    styles = (register.family(promise.family) else panic("its family has gone")).included()
+    enquiry = register.enquiry(promise.enquiry) else panic("its enquiry has gone")
+    languages =
+      enquiry.languages.map(id => register.language(id) else panic("its language has gone"))
+    styles.is_empty()
+      or styles.any(
+        style => languages.any(it => not style.supports(it))
+          or letters_in(enquiry.text).any(it => not style.can_set(it))
+      )
+  })
+}
+
+// One of those changes, or any kind to one of three enquiries and its promises.
+fn drawn_change_with_enquiries(register: Register, numbers: [u8; 4]) -> Change {
+  [kind, where_to, which, bits] = numbers
+  promise = Promise { family: "F{where_to % 2}", enquiry: "E{which % 3}" }
+  match kind % 23 {
+    0 | 1 => :save_enquiry(
+      enquiry_for(
+        picked(["L0", "L1", "L2"], bits).words().list().map(it => Text(it)),
+        text: picked(["a", "e", "é"], bits >> 3),
+        name: promise.enquiry,
+      )
+    )
+    2 => :remove_enquiry(promise.enquiry)
+    3 | 4 => :promise(promise)
+    5 => :withdraw_promise(promise)
+    else => drawn_change(register, numbers)
+  }
+}
+
+test "a save goes through just when it was shown each promise that it breaks or takes" (
+  steps: List<[u8; 4]>,
+) {
+  styles = [style_with("a e é {acute}", name: "S0"), style_with("a e é {acute}", name: "S1")]
+  var register = Register {
+    families: ["F0", "F1"].map(id => Family { id, name: id, styles }),
+    languages: [language_with("a e", name: "L0"), language_with("a é", name: "L1")],
+    enquiries: [enquiry_for(["L0"], name: "E0"), enquiry_for([], text: "é", name: "E1")],
+    promises: Set.of([("F0", "E0"), ("F0", "E1"), ("F1", "E1")].map(((family, enquiry)) => Promise {
+      family,
+      enquiry,
+    })),
+  }
+
+  for numbers in steps {
+    change = drawn_change_with_enquiries(register, numbers)
+    after = applied(register, [change]) catch _ { continue }
+    broken = slow_broken(after).difference(slow_broken(register))
+    taken =
+      register.promises.difference(after.promises).filter(it => change != :withdraw_promise(it))
+    preview = promise_impact(Audit(register), after)
+    expect Set.of(preview.broken.map(it => it.promise)) == broken
+    expect Set.of(preview.taken.map(it => it.promise)) == taken
+    (claims, lost) = (after.failing_claims(), broken.union(taken))
+    expect applied_as_shown(register, [change], claims, lost) == after
+    for hidden in lost {
+      expect applied_as_shown(
+        register,
+        [change],
+        claims,
+        lost.filter(it => it != hidden),
+      ) fails Refusal.unshown_promise
     }
 
     register = after

@@ -1,7 +1,7 @@
 // What a change would do to the foundry's promises, for showing before it's made.
 import ./answers { and_list, spelled_out, why_lacking }
 import ./needs { Needs, needs_of }
-import ./promises { Named, is_broken, is_taken, named, newly_broken, taken_promises }
+import ./promises { Audit, Named, is_newly_broken, is_taken, named, taken_promises }
 import ./reasons { reasons }
 import ./register { Promise, Register }
 import ./style { Style }
@@ -10,24 +10,28 @@ import ./style { Style }
 const most_explained = 5
 
 // `taken` has those that would go with their family or their enquiry.
-pub data PromiseImpact { broken: List<Named> = [], why: Map<Promise, Text> = Map(), taken: List<Named> = [] }
+pub data PromiseImpact {
+  broken: List<Named> = [],
+  why: Map<Promise, Text> = Map(),
+  taken: List<Named> = [],
+}
 
-pub fn promise_impact(before: Register, after: Register) -> PromiseImpact {
+pub fn promise_impact(before: Audit, after: Register) -> PromiseImpact {
   claim every promise: Promise {
     result.broken.any(it => it.promise == promise)
-      == (is_broken(after, promise) and not is_broken(before, promise))
+      == is_newly_broken(before.register, after, promise)
   }
 
   claim every promise: Promise {
-    result.taken.any(it => it.promise == promise) == is_taken(before, after, promise)
+    result.taken.any(it => it.promise == promise) == is_taken(before.register, after, promise)
   }
 
-  broken = named(after, newly_broken(before, after))
+  broken = named(after, before.newly_broken(after))
   explained = if broken.size <= most_explained { broken[..] } else { broken[..0] }
   PromiseImpact {
     broken,
     why: Map.of(explained, it => (it.promise, why_broken(after, it.promise))),
-    taken: named(before, taken_promises(before, after)),
+    taken: named(before.register, taken_promises(before.register, after)),
   }
 }
 

@@ -41,7 +41,7 @@ pub fn at_stake(
 }
 
 // The included styles that the other family doesn't include as they are.
-fn styles_unlike(family: Family, other: Family) -> List<Style> {
+pub fn styles_unlike(family: Family, other: Family) -> List<Style> {
   claim every language: Language {
     if is_met_by(family, language) {
       every style in result { meets(style, language) }

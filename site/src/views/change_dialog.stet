@@ -32,7 +32,8 @@ pub view ChangeDialog(
   live outcome = try_out(changes)
   live broken = if @outcome is :possible(found, _) { found.broken } else { [] }
   live promises = if @outcome is :possible(_, found) { found } else { PromiseImpact {} }
-  live is_harmless = @broken.is_empty() and @promises.broken.is_empty() and @promises.taken.is_empty()
+  live is_harmless =
+    @broken.is_empty() and @promises.broken.is_empty() and @promises.taken.is_empty()
 
   fn submit() {
     var all = copy (changes else return)
@@ -43,7 +44,11 @@ pub view ChangeDialog(
     let_down = @promises.broken.map(it => it.promise)
     if @withdraws_promises { all.extend(let_down.map(it => Change.withdraw_promise(it))) }
     shown_promises = Set.of(let_down + @promises.taken.map(it => it.promise))
-    store.make(all, shown: @broken.map(it => it.claim), shown_promises: shown_promises) catch refusal {
+    store.make(
+      all,
+      shown: @broken.map(it => it.claim),
+      shown_promises: shown_promises,
+    ) catch refusal {
       return toasts.show(refusal.message(), kind: :error)
     }
 
@@ -84,8 +89,16 @@ pub view ChangeDialog(
       }
       if not @promises.broken.is_empty() {
         <label>
-          <input type="checkbox" checked={edit @withdraws_promises} on.input={event.stop_propagation()}/>
-          if @promises.broken.size == 1 { "Withdraw the promise too" } else { "Withdraw the promises too" }
+          <input
+            type="checkbox"
+            checked={edit @withdraws_promises}
+            on.input={event.stop_propagation()}
+          />
+          if @promises.broken.size == 1 {
+            "Withdraw the promise too"
+          } else {
+            "Withdraw the promises too"
+          }
         </label>
       }
       <footer>
@@ -106,7 +119,7 @@ type Outcome = incomplete | refused(Text) | possible(Impact, PromiseImpact)
 fn try_out(changes: List<Change>?) -> Outcome {
   wanted = changes else return :incomplete
   after = applied(store.register, wanted) catch refusal { return :refused(refusal.message()) }
-  :possible(impact(store.register, after), promise_impact(store.register, after))
+  :possible(impact(store.register, after), promise_impact(store.audit, after))
 }
 
 pub view Preview(impact: Impact, promises: PromiseImpact = PromiseImpact {}) {

@@ -1,9 +1,10 @@
 // Forms in a register of the size that the foundry expects.
 import json
 import test_tabs { BrowserTab, css, open_blank_tab }
+import ../rules/enquiry { Enquiry, Prose }
 import ../rules/family { Family }
 import ../rules/helpers { characters, language_with, report }
-import ../rules/register { Register }
+import ../rules/register { Promise, Register }
 import ../rules/style { Style }
 
 with test_tabs
@@ -38,9 +39,38 @@ fn large_register() -> Register {
   Register { families, languages }
 }
 
-fn open_large(address: Str) -> BrowserTab {
+// Adds 100 enquiries, each with 2,000 characters of text, the first language and 29 others. Each
+// has a promise, which holds, of one of the first `families_promised` families from Family 7 on.
+fn with_enquiries(take register: Register, families_promised: Int) -> Register {
+  letters = characters("a-z U+00C0-017F").keys()
+  for at in 0..100 {
+    words = List.filled_by(2000, n => if n % 7 == 6 {
+      " "
+    } else {
+      letters[(n * n + at) % letters.size][..]
+    })
+
+    languages =
+      Set.of(List.filled_by(30, n => register.languages[if n == 0 { 0 } else { at + n }].id))
+    register.enquiries.push(Enquiry {
+      id: "{at}",
+      name: "Enquiry {at}",
+      languages,
+      text: Prose(words.join("")),
+    })
+
+    register.promises.add(Promise {
+      family: "{(7 + at % families_promised) % 20}",
+      enquiry: "{at}",
+    })
+  }
+
+  register
+}
+
+fn open_large(address: Str, families_promised: Int = 20) -> BrowserTab {
   tab = open_blank_tab()
-  tab.store(:local, "register", json.encode(large_register()))
+  tab.store(:local, "register", json.encode(with_enquiries(large_register(), families_promised)))
   tab.visit(address)
   tab
 }
@@ -57,7 +87,9 @@ test "a large register's style is renamed as fast as it's typed, and Save shows 
   tab.type("Name", "{typing}z")
   expect tab.texts(css(".preview")) == ["This breaks no advertised claim."]
   tab.type("Character list", "U+0020-007E U+00A0-00DE U+00E0-01A0")
-  expect tab.texts(css(".broken li")) == ["Language 000 in Family 7 {typing}z: Missing ß."]
+  expect tab.texts(css(".broken li"))
+    == ["Language 000 in Family 7 {typing}z: Missing ß."]
+      + [0, 20, 40, 60, 80].map(n => "Enquiry {n} was promised Family 7 {typing}z: Missing ß.")
   expect tab.stored(:local, "register") == saved
     and tab.texts(css("dialog footer button")) == ["Cancel", "Save anyway"]
   tab.click("Save anyway")
@@ -79,12 +111,45 @@ test "every form keeps up with a typist in a large register" {
       "Reader's name",
     ),
     ("/families/7/edition", "ß U+00DF", "Name"),
+    ("/enquiries", "Add an enquiry", "Name"),
+    ("/enquiries/3", "Edit", "Name"),
+    ("/enquiries/3", "Edit", "Their text"),
     ("/languages", "Edit Language 000", "Name"),
     ("/languages", "Edit Language 000", "Letters that it needs"),
   )
   tab = open_large(address)
   for target in clicks.split('|') { tab.click(target) }
   if clicks == "Add a style" { tab.type("Name", "Thin") }
+  if clicks == "Add an enquiry" { tab.paste("Their text", "ab ".repeat(666)) }
   tab.type(field, typing)
   expect tab.value(field) == typing and tab.count(css(".preview")) == 1
+}
+
+test "a form keeps up while it would break a hundred promises, and names each" {
+  set_time_limit(30s)
+  (address, form) =
+    each(("/families/7?tab=styles", "Edit Style 11"), ("/languages", "Edit Language 000"))
+  tab = open_large(address, families_promised: 1)
+  tab.click(form)
+  tab.type(css("dialog textarea"), "ж {typing[..60]}")
+  expect tab.texts(css(".failing-promises b")) == List.filled_by(100, at => "Enquiry {at}")
+}
+
+// It's opened ten times, and the foundry allows two seconds for each.
+test "an enquiry's answers appear promptly in a large register" {
+  set_time_limit(30s)
+  tab = open_large("/enquiries/3")
+  tab.click("Edit")
+  tab.type("Their text", "")
+  tab.paste("Their text", "aж ".repeat(666))
+  tab.click("Save anyway")
+  for _ in 0..10 {
+    tab.click("Enquiries")
+    tab.click("Enquiry 3")
+    expect tab.texts(css(".verdict")) == List.filled(20, Text("No."))
+  }
+
+  expect tab.count(css(".remedy")) == 3
+  tab.click("Details of Family 9")
+  expect tab.texts(css(".offer[aria-label='Family 9'] .remedy li")).first() == "Style 0: Draw ж"
 }

@@ -74,7 +74,7 @@ pub view CharactersTab(family: Family) {
 view DeletionPreview(deletion: [Change]) {
   after = applied(store.register, deletion) catch _ { return }  // The family has just been deleted.
 
-  <Preview impact={impact(store.register, after)} promises={promise_impact(store.register, after)}/>
+  <Preview impact={impact(store.register, after)} promises={promise_impact(store.audit, after)}/>
 }
 
 view AddCharacters(family: Family, styles: [Style], scope: Str, on.close) {

@@ -80,7 +80,12 @@ pub action delete_enquiry(id: Text, name: Text) {
 
   made = store.register.promises.filter(it => it.enquiry == id)
   detail = with_promises_named("", store.register, made)
-  if await dialog.confirm("Delete {name}?", detail: detail, accept: "Delete", is_destructive: true) {
+  if await dialog.confirm(
+    "Delete {name}?",
+    detail: detail,
+    accept: "Delete",
+    is_destructive: true,
+  ) {
     store.request("Delete {name}", [:remove_enquiry(id)], shown_promises: made)
     router.replace("/enquiries")
   }

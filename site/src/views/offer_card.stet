@@ -105,7 +105,9 @@ view WhatItWouldTake(family: Family, needs: Needs) {
         <Icon name={icons.copy_icon}/>"Copy the work list"
       </button>
       if not @found.approvals.is_empty() {
-        <a class="button ghost small" href="/families/{family.id}?tab=readers">"Go to its readers"</a>
+        <a class="button ghost small" href="/families/{family.id}?tab=readers">
+          "Go to its readers"
+        </a>
       }
     </div>
   </div>
