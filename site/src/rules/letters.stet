@@ -47,15 +47,22 @@ pub fn combinations(letter: Str) -> List<Parts> {
 }
 
 // Each way to spell the same letter with a base that already has one of these accents.
+// A text can pile thousands of accents on one letter, so each different one is tried just once.
 fn with_an_accent_joined(parts: Parts) -> List<Parts> {
-  var found = List<Parts>()
+  var found = List<Parts>(), passed = Set<Character>()
   for at in 1..parts.size {
-    var shorter = copy parts
-    accent = shorter.remove(at)
-    shorter[0] = Character.of(unicode.nfc("{parts[0]}{accent}")) else continue
+    accent = parts[at]
+    if passed.has(accent) { continue }
+    between = passed.keys().join("")
+    passed.add(accent)
+    base = Character.of(unicode.nfc("{parts[0]}{accent}")) else continue
 
     // Two accents on the same side of a letter can't change places.
-    if unicode.nfd(shorter.join("")) == unicode.nfd(parts.join("")) { found.push(shorter) }
+    if unicode.nfd("{base}{between}") != unicode.nfd("{parts[0]}{between}{accent}") { continue }
+    var shorter = copy parts
+    _ = shorter.remove(at)
+    shorter[0] = base
+    found.push(shorter)
   }
 
   found

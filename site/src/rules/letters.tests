@@ -56,3 +56,38 @@ test "any character with one or two accents on it is a way to build the letter t
     }
   }
 }
+
+// The plain way, which tries every accent and compares whole spellings. Saved positioning was
+// checked against this.
+fn slowly_joined(parts: Parts) -> List<Parts> {
+  var found = List<Parts>()
+  for at in 1..parts.size {
+    var shorter = copy parts
+    accent = shorter.remove(at)
+    shorter[0] = Character.of(unicode.nfc("{parts[0]}{accent}")) else continue
+    if unicode.nfd(shorter.join("")) == unicode.nfd(parts.join("")) { found.push(shorter) }
+  }
+
+  found
+}
+
+// The last four of each are Indic vowel signs and their parts, which never change places.
+const bases = ["a", "E", "o", "u", "α", "и", "ɛ", "\u{301}", "\u{9C7}", "\u{CC6}", "\u{DD9}", "ஒ"]
+
+const marks = [
+  "\u{301}", "\u{302}", "\u{308}", "\u{313}", "\u{31B}", "\u{323}", "\u{328}", "\u{345}",
+  "\u{9BE}", "\u{CC2}", "\u{CD5}", "\u{BD7}",
+]
+
+test "the ways to join an accent are those that trying every one finds" (picks: List<u8>) {
+  base = bases[each(0..bases.size)]
+  accents = picks[..min(picks.size, 8)].map(pick => marks[Int(pick) % marks.size])
+  for parts in combinations("{base}{accents.join("")}") {
+    expect Set.of(with_an_accent_joined(parts)).keys() == Set.of(slowly_joined(parts)).keys()
+  }
+}
+
+test "a letter with as many accents as a text has room for is taken apart promptly" {
+  set_time_limit(10s)
+  expect combinations("e{"\u{301}".repeat(19_999)}").map(parts => parts[0]) == ["é", "e"]
+}
