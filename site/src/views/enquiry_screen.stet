@@ -16,6 +16,10 @@ import ./promise_parts { BrokenPromises }
 // The details of hundreds of styles would bury the answers, so only the best few start open.
 const most_opened = 3
 
+// If the text's different letters come to more characters than this, details take seconds to draw.
+// So none starts open, and the answers don't wait for them.
+const most_characters_opened = 1000
+
 pub view EnquiryScreen(id: Text) at "/enquiries/{id}" in Layout {
   if store.register.enquiry(id) is some(enquiry) {
     <title>{enquiry.name}</title>
@@ -28,6 +32,7 @@ pub view EnquiryScreen(id: Text) at "/enquiries/{id}" in Layout {
 view Answers(enquiry: Enquiry) {
   live needs = needs_of(store.register, enquiry)
   live offers = offers_for(store.register, enquiry)
+  live is_light = @needs.letters.sum(it => it.char_count()) <= most_characters_opened
 
   <Heading key={enquiry.id} enquiry={enquiry} needs={@needs}/>
   <BrokenPromises broken={store.broken.filter(it => it.enquiry == enquiry.id)}/>
@@ -35,7 +40,12 @@ view Answers(enquiry: Enquiry) {
     <p class="empty">"The register has no families to answer this with."</p>
   }
   for at, offer in @offers key offer.family.id {
-    <OfferCard offer={offer} enquiry={enquiry} needs={@needs} starts_open={at < most_opened}/>
+    <OfferCard
+      offer={offer}
+      enquiry={enquiry}
+      needs={@needs}
+      starts_open={@is_light and at < most_opened}
+    />
   }
 }
 

@@ -86,6 +86,25 @@ test "every letter that a long text lacks is named, and all its marks can be see
   expect in_offer(tab, "Fable Display", "mark").size == 251
 }
 
+test "a text of 20,000 different letters is answered at once, and its details are on request" {
+  set_time_limit(1m)
+  tab = open_tab("/enquiries/rail-signs")
+  tab.click("Edit")
+  tab.paste(
+    "Their text",
+    List.filled_by(20_000, at => "{Char.of(u32(0x4E00 + at)) else panic("a letter")}").join(""),
+  )
+  tab.click("Save")
+  tab.reload()
+  expect in_offer(tab, "Marlin Grotesk", ".verdict, .summary, .reason") == [
+    "No.",
+    "Marlin Grotesk doesn't meet this enquiry in any style. It lacks 20,000 different letters.",
+  ]
+  tab.click("Details of Marlin Grotesk")
+  expect in_offer(tab, "Marlin Grotesk", ".reason").map(it => it.char_count() > 40_000)
+    == [true, true]
+}
+
 test "an enquiry says so when there's no family to answer it" {
   tab = open_tab("/")
   for target in ["Backups", "With no families", "Replace", "Enquiries", "Rail signs"] {
