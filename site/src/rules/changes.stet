@@ -217,6 +217,11 @@ fn forget_language(edit family: Family, id: LanguageId) {
 }
 
 fn save_enquiry(edit register: Register, enquiry: Enquiry) {
+  claim fails == register_refuses(old register, :save_enquiry(enquiry))
+  claim if succeeds {
+    register_follows(old register, :save_enquiry(enquiry), register)
+  }
+
   check_name(enquiry.name, register.enquiries.filter(it => it.id != enquiry.id).map(it => it.name))
   if enquiry.asks_nothing() { fail Refusal.asks_nothing }
   if enquiry.languages.any(id => register.language(id) is none) { fail Refusal.gone }

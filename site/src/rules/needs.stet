@@ -11,6 +11,10 @@ import ./style { Style, meets }
 pub data Needs { languages: List<Language>, letters: List<Letter> }
 
 pub fn needs_of(register: Register, enquiry: Enquiry) -> Needs {
+  claim every style: Style {
+    satisfies(style, result) == style_will_do(style, register.languages, enquiry)
+  }
+
   claim every family: Family {
     is_satisfied_by(family, result) == will_do(family, register.languages, enquiry)
   }
@@ -21,11 +25,13 @@ pub fn needs_of(register: Register, enquiry: Enquiry) -> Needs {
 // The rule for a yes, in terms of what's saved and apart from the code that applies it.
 pub spec fn will_do(family: Family, languages: [Language], enquiry: Enquiry) -> Bool {
   (any style in family.styles { style.is_included }) and every style in family.styles {
-    if style.is_included {
-      sets_all(style, letters_in(enquiry.text)) and every language in languages {
-        if enquiry.languages.has(language.id) { meets(style, language) }
-      }
-    }
+    if style.is_included { style_will_do(style, languages, enquiry) }
+  }
+}
+
+pub spec fn style_will_do(style: Style, languages: [Language], enquiry: Enquiry) -> Bool {
+  sets_all(style, letters_in(enquiry.text)) and every language in languages {
+    if enquiry.languages.has(language.id) { meets(style, language) }
   }
 }
 

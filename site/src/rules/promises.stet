@@ -1,11 +1,11 @@
 // Whether the foundry's promises still hold.
 import ./answers { and_list }
 import ./enquiry { Enquiry }
-import ./family { FamilyId }
+import ./family { Family, FamilyId, is_met_by }
 import ./language { Language }
-import ./needs { needs_of, will_do }
+import ./needs { needs_of, style_will_do, will_do }
 import ./register { Promise, Register }
-import ./stakes { edited_languages, styles_unlike }
+import ./stakes { are_fresh, edited_languages, styles_unlike }
 import ./style { Style }
 
 // The family's answer to the enquiry is yes.
@@ -36,7 +36,7 @@ pub type Audit { pub readonly register: Register, pub readonly broken: Set<Promi
 pub fn Audit.new(register: Register) -> Audit {
   claim identical(result.register, register)
 
-  Audit { register, broken: register.promises.filter(it => has_broken(register, it)) }
+  Audit { register, broken: broken_among(register, register.promises) }
 }
 
 pub spec fn is_newly_broken(before: Register, after: Register, promise: Promise) -> Bool {
@@ -57,7 +57,25 @@ pub fn newly_broken(before: Register, after: Register) -> Set<Promise> {
     result.has(promise) == is_newly_broken(before, after, promise)
   }
 
-  failing_afresh(before, after).filter(it => not has_broken(before, it))
+  failing = failing_afresh(before, after)
+  failing.difference(broken_among(before, failing))
+}
+
+fn broken_among(register: Register, promises: Set<Promise>) -> Set<Promise> {
+  claim every promise: Promise {
+    result.has(promise) == (promises.has(promise) and is_broken(register, promise))
+  }
+
+  var broken = Set<Promise>()
+  for promise in promises {
+    invariant every it: Promise {
+      broken.has(it) == (promises.has(it) and not _rest.has(it) and is_broken(register, it))
+    }
+
+    if has_broken(register, promise) { broken.add(promise) }
+  }
+
+  broken
 }
 
 fn has_broken(register: Register, promise: Promise) -> Bool {
@@ -75,48 +93,111 @@ fn failing_afresh(before: Register, after: Register) -> Set<Promise> {
   }
 
   edited = edited_languages(before, after)
-  promised = Set.of(after.promises.map(it => it.family)).into_list()
-  Set.of(promised.flat_map(id => failing_afresh_in(before, after, edited, id)))
+  var failing = Set<Promise>()
+  promised = Set.of(after.promises.map(it => it.family))
+  for id in promised {
+    invariant every it: Promise {
+      is_broken(before, it)
+        or failing.has(it)
+          == (promised.has(it.family) and not _rest.has(it.family) and is_broken(after, it))
+    }
+
+    failing.add_all(failing_afresh_in(before, after, edited, id))
+  }
+
+  failing
 }
 
-// A promise that held, to an enquiry that's the same, can fail only on an edited language or a
-// style that differs.
 fn failing_afresh_in(
   before: Register,
   after: Register,
   edited: [Language],
   id: FamilyId,
-) -> List<Promise> {
-  proved require every language in after.languages {
-    edited.has(language) or before.languages.has(language)
-  }
-
-  proved require every language in edited { after.languages.has(language) }
+) -> Set<Promise> {
+  proved require are_edited(before, after, edited)
   claim every promise: Promise {
     is_broken(before, promise)
       or result.has(promise) == (promise.family == id and is_broken(after, promise))
   }
 
-  made = after.promises.filter(it => it.family == id).into_list()
-  family = after.family(id) else return []
-  earlier = before.family(id) else return made.filter(it => has_broken(after, it))
+  made = after.promises.filter(it => it.family == id)
+  family = after.family(id) else return Set()
+  earlier = before.family(id) else return broken_among(after, made)
   fresh = styles_unlike(family, earlier)
-  made.filter(promise => {
-    enquiry = after.enquiry(promise.enquiry) else return false
-    if not before.promises.has(promise) or before.enquiry(promise.enquiry) != enquiry {
-      return has_broken(after, promise)
+  var failing = Set<Promise>()
+  for promise in made {
+    invariant every it: Promise {
+      is_broken(before, it)
+        or failing.has(it) == (made.has(it) and not _rest.has(it) and is_broken(after, it))
     }
 
-    not family.styles.any(it => it.is_included)
-      or edited.any(it => enquiry.languages.has(it.id) and not family.supports(it))
-      or not all_meet(fresh, after, enquiry)
-  })
+    enquiry = after.enquiry(promise.enquiry) else continue
+    is_as_before = before.promises.has(promise)
+      and before.enquiry(promise.enquiry) is some(was)
+      and was == enquiry
+    is_kept = if is_as_before {
+      still_does(family, fresh, after, edited, enquiry)
+    } else {
+      can_keep(after, promise)
+    }
+
+    proof only_changes_matter(before, after, edited, earlier, family, fresh, enquiry)
+    if not is_kept { failing.add(promise) }
+  }
+
+  failing
 }
 
-fn all_meet(styles: [Style], register: Register, enquiry: Enquiry) -> Bool {
-  if styles.is_empty() { return true }
-  needs = needs_of(register, enquiry)
-  styles.all(style => needs.are_met_in(style))
+spec fn are_edited(before: Register, after: Register, edited: [Language]) -> Bool {
+  (every language in after.languages { edited.has(language) or before.languages.has(language) })
+    and every language in edited { after.languages.has(language) }
+}
+
+fn still_does(
+  family: Family,
+  fresh: [Style],
+  after: Register,
+  edited: [Language],
+  enquiry: Enquiry,
+) -> Bool {
+  claim result == passes_changes(family, fresh, after.languages, edited, enquiry)
+
+  if not family.styles.any(it => it.is_included) { return false }
+  if edited.any(it => enquiry.languages.has(it.id) and not family.supports(it)) { return false }
+  if fresh.is_empty() { return true }
+  needs = needs_of(after, enquiry)
+  fresh.all(style => needs.are_met_in(style))
+}
+
+spec fn passes_changes(
+  family: Family,
+  fresh: [Style],
+  languages: [Language],
+  edited: [Language],
+  enquiry: Enquiry,
+) -> Bool {
+  opaque
+
+  (any style in family.styles { style.is_included })
+    and (every it in edited { not enquiry.languages.has(it.id) or is_met_by(family, it) })
+    and every style in fresh { style_will_do(style, languages, enquiry) }
+}
+
+// A family that met an enquiry can fail it only on an edited language, or in a style that differs.
+proof fn only_changes_matter(
+  before: Register,
+  after: Register,
+  edited: [Language],
+  earlier: Family,
+  family: Family,
+  fresh: [Style],
+  enquiry: Enquiry,
+) {
+  require are_edited(before, after, edited) and are_fresh(earlier, family, fresh)
+  claim if will_do(earlier, before.languages, enquiry) {
+    will_do(family, after.languages, enquiry)
+      == passes_changes(family, fresh, after.languages, edited, enquiry)
+  }
 }
 
 // The promise has gone with its family or its enquiry.

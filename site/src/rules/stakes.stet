@@ -42,6 +42,7 @@ pub fn at_stake(
 
 // The included styles that the other family doesn't include as they are.
 pub fn styles_unlike(family: Family, other: Family) -> List<Style> {
+  claim are_fresh(other, family, result)
   claim every language: Language {
     if is_met_by(family, language) {
       every style in result { meets(style, language) }
@@ -58,6 +59,18 @@ pub fn styles_unlike(family: Family, other: Family) -> List<Style> {
     style => style.is_included
       and not other.styles.any(it => it.is_included and are_alike(it, style))
   )
+}
+
+// These are included styles of the family, and it has no other that the earlier one lacked.
+pub spec fn are_fresh(earlier: Family, family: Family, fresh: [Style]) -> Bool {
+  (every style in fresh {
+    style.is_included and any it in family.styles { identical(it, style) }
+  })
+    and every style in family.styles {
+      not style.is_included
+        or (any it in fresh { identical(it, style) })
+        or any it in earlier.styles { it.is_included and are_alike(it, style) }
+    }
 }
 
 // They may differ in name, which no language cares about.
