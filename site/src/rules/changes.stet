@@ -12,7 +12,7 @@ import ./enquiry { Enquiry, EnquiryId }
 import ./family { Family, FamilyId }
 import ./language { Language, LanguageId }
 import ./letters { Character, Letter, alphabetical }
-import ./promises { can_keep, is_newly_broken, is_taken, newly_broken, taken_promises }
+import ./promises { can_keep, holds, is_newly_broken, is_taken, newly_broken, taken_promises }
 import ./register { Claim, Promise, Register, is_failing, newly_failing }
 import ./style { Report, Style, StyleId }
 
@@ -121,6 +121,15 @@ pub fn applied_as_shown(
   claim if succeeds {
     every promise: Promise {
       if is_let_down(register, result, promise) { shown_promises.has(promise) }
+    }
+  }
+
+  // What would hurt a customer: we keep our word on record, and nobody hears that it's now false.
+  claim if succeeds {
+    every promise in result.promises {
+      if register.promises.has(promise) and holds(register, promise) {
+        holds(result, promise) or shown_promises.has(promise)
+      }
     }
   }
 

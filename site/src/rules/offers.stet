@@ -17,6 +17,7 @@ pub fn offers_for(register: Register, enquiry: Enquiry) -> List<Offer> {
   }
 
   claim every at in 1..result.size { rank(result[at - 1]) <= rank(result[at]) }
+  claim every at in 1..result.size { Int(result[at - 1].verdict) <= Int(result[at].verdict) }
 
   needs = needs_of(register, enquiry)
   register.families
