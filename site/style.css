@@ -79,12 +79,14 @@ dialog :is(form, .stack) > :is(p, h2, h3) { max-width: none; margin: 0 }
 .prose {
   max-width: none;
   max-height: 11rem;
+  padding-inline: 2px;
   overflow: auto;
   color: inherit;
   font: 1.25rem/1.6 var(--serif);
   white-space: pre-wrap;
   overflow-wrap: anywhere;
 }
+blockquote.prose { margin-inline: 0; padding-inline-start: 1rem; border-inline-start: 3px solid var(--input) }
 
 /* Something to work on, beside a panel that stays in view and shows the consequences. */
 .workbench { display: grid; grid-template-columns: minmax(0, 1fr) 22rem; gap: 2rem; align-items: start }

@@ -1,4 +1,5 @@
 import test_tabs { BrowserTab, css, open_tab, role }
+import ./views/helpers { add_enquiry }
 
 with test_tabs
 
@@ -23,6 +24,22 @@ test "every screen fits a phone" {
   tab.resize(390, 800)
   for address in addresses {
     tab.visit(address)
+    expect not tab.overflows_horizontally(css("html"))
+  }
+}
+
+test "an enquiry with long words and a broken promise fits a phone" {
+  set_time_limit(2m)
+  tab = open_tab("/")
+  tab.resize(390, 800)
+  name = "Donaudampfschifffahrtsgesellschaftskapitän"
+  add_enquiry(tab, name, ["German"], name.repeat(3))
+  tab.click("Promise Fable Display")
+  tab.click("Edit")
+  tab.paste("Their text", "ř")
+  expect not tab.overflows_horizontally(css("dialog"))
+  for target in ["Save anyway", "Enquiries", "Families", "Fable Display"] {
+    tab.click(target)
     expect not tab.overflows_horizontally(css("html"))
   }
 }

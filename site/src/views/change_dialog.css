@@ -2,7 +2,7 @@
 .change form { max-width: none }
 h2 { margin: 0; overflow-wrap: anywhere }
 
-.preview { display: grid; gap: 0.6rem }
+.preview { display: grid; gap: 0.6rem; overflow-wrap: anywhere }
 .preview p { margin: 0 }
 .safe, .broken p { display: flex; gap: 0.4rem; align-items: center }
 .lost, .gained { color: var(--muted-foreground) }

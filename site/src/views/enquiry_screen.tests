@@ -141,6 +141,7 @@ test "adding Yoruba adds its letters to the work, and recording that approves no
   tab.click("Record as done in Halden Text")
   tab.click("Go ahead")
   expect answers(tab)[0] == "Halden Text Not confirmed yet."
+    and not tab.is_visible("Promise Halden Text")
   expect in_offer(tab, "Halden Text", ".remedy li")
     == ["There's nothing to draw or position.", readers]
 }

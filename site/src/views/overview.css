@@ -36,7 +36,7 @@ h1 option { font: 1rem var(--font-sans); background: var(--card) }
 .styles, .claims, .promises, .legend { font-size: 0.875rem }
 .family-card .count { margin-top: auto; padding-top: 0.4rem }
 .count strong { font: 500 2rem var(--serif) }
-.claims, .promises { display: flex; gap: 0.35rem; align-items: center }
+.claims, .promises { display: flex; gap: 0.35rem; align-items: center; overflow-wrap: anywhere }
 
 .waffle { position: relative; display: flex; flex-wrap: wrap; gap: 3px; margin-bottom: 0.6rem }
 .dot { display: inline-block; width: 0.8rem; height: 0.8rem; border-radius: 2px; background: var(--tone) }

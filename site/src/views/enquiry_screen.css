@@ -1,0 +1,1 @@
+h1, .facts { overflow-wrap: anywhere }
