@@ -1,6 +1,6 @@
 # Coverage Register
 
-A type foundry's register of fonts, character sets and languages. It answers "does this family cover my language?" style by style, checks what the foundry advertises, and finds the few additions that would unlock the most languages.
+A type foundry's register of fonts, character sets and languages. It answers "does this family cover my language?" style by style, answers a customer's whole enquiry, checks what the foundry advertises and promises, and finds the few additions that would unlock the most languages.
 
 It's a web page with no server, written in Stet, whose pages are experimental. It needs Node 22.15 or later to build, and has been tried only in Chromium.
 
@@ -11,7 +11,7 @@ It's a web page with no server, written in Stet, whose pages are experimental. I
 
 ## Using it
 
-A first visit has an imaginary foundry, with three families, 64 languages and two claims that are wrong. Choose a family and a language at the top to get an answer, and a reply to copy. Then open a family.
+A first visit has an imaginary foundry, with three families, 64 languages, one enquiry and two claims that are wrong. Choose a family and a language at the top to get an answer, and a reply to copy. Then open a family.
 
 | Tab | What it's for |
 |-|-|
@@ -19,10 +19,12 @@ A first visit has an imaginary foundry, with three families, 64 languages and tw
 | What to add | The best 1 to 12 additions, and a ranking of everything that's missing |
 | Styles | Pasting a style's list, as characters, spans (`a-z`) or codes (`U+0100-017F`), or reading it from a .ttf or .otf |
 | Characters | Adding characters, and seeing which claims a deletion would break |
-| Accents | Recording that a separate accent has been positioned on its letter |
+| Accents | Recording that a separate accent has been positioned on a letter that a language or an enquiry needs |
 | Readers | Recording what a native reader said about a style |
 
-**Cut a smaller edition** makes a new family from some of the styles and characters. **Languages** has each language's requirements. An edit that would break an advertised claim shows which, before it's made, and the last 50 steps can be undone. The page asks before you leave a form or an edition that isn't saved.
+**Cut a smaller edition** makes a new family from some of the styles and characters. **Languages** has each language's requirements. An edit that would break an advertised claim or a promise shows which, before it's made, and the last 50 steps can be undone. The page asks before you leave a form or an edition that isn't saved.
+
+**Enquiries** keeps each customer's languages and some of their own words. Open one for every family's answer, a reply to copy, and **Promise it** beside each "Yes." A family's **Details** has what each style lacks, marked in the text, and what it would take. The first three start open, unless the text has more than about 1,000 different letters.
 
 The register is saved only in the browser, which has room for about 5 MB. **Backups** downloads it, opens one, or clears the sample. A browser that's killed can lose its last minute of saves.
 
@@ -48,7 +50,7 @@ The owner has settled some of the rest. Elsewhere, the page takes the cautious s
 - A customer's reply says "a native reader" and gives the date. The reader's name and comments are only on the screen.
 - A claim that fails stays advertised, and is flagged, until someone withdraws it. Only a language that's in the register can be advertised.
 - A save never breaks a claim that its preview didn't show. If another tab's work means that it would, nothing is saved, and the preview is shown afresh.
-- A form saves just what was edited in it, so it keeps what another tab saved meanwhile. If both changed one name or note, the later save wins.
+- A form saves just what was edited in it, so it keeps what another tab saved meanwhile. If both changed one name, note or enquiry's text, the later save wins.
 - An edition is a copy, and doesn't follow later changes. It keeps the positioning and approvals that still apply, and advertises only the claims that hold for it.
 - One addition is a letter and its capital, drawn or positioned in every included style that lacks them. A language that needs a reader, or for which an included style was turned down, is never counted as unlocked.
 - "Record as done" records just the plan's work list. Positioning on that list is skipped in a style that still lacks the parts.
@@ -70,7 +72,9 @@ Two more rules always hold:
 - "What it would take" is chosen as in What to add, with no budget. The approvals that it lists are those that would be lacking after the work. Recording it never records an approval.
 - A family can be promised only while its answer is "Yes." An edit that would break a promise names it and needs a second yes. A broken promise stays, flagged on the enquiry, the family and its card, until it holds again or is withdrawn.
 - Deleting a family or an enquiry takes its promises, and names them first. If another tab has made one meanwhile, nothing is deleted until that's been shown. An edition starts with none.
-- Starting over with no families keeps the enquiries, without their promises.
+- The preview that names a promise offers to withdraw it in the same step. Past five, it names them without their reasons.
+- A reply gives the answer, the languages asked about and each included style's reasons. It names no enquiry and no reader, and has no reader's comments.
+- Starting over with no families keeps the enquiries, without their promises. Starting over or opening a backup names the promises that it would end, as they stand when it asks.
 
 ## What's proved
 
@@ -85,19 +89,33 @@ These hold for every input, in any call that returns. The claims are in site/src
 - Positioning is never on record for parts that the style lacks, and an approval never covers a letter that it can't set. Working out a letter's parts is only tested.
 - Adding characters never wins a style a language that needs a reader. A style loses a language that way exactly when the language needs a reader, and one of its letters that was only positioned is now drawn. Deleting characters never wins a language.
 
+**Enquiries** (needs.stet, offers.stet)
+
+Each of these takes the text's letters as given. Reading them from the text is only tested.
+
+- Every family is listed once, and gets "Yes." exactly when it has an included style, and each of those supports every language listed and sets every letter of the text. So each letter is drawn, or positioned from parts that are there, no reader has turned a style down, and each required reader has approved.
+- Otherwise the answer is the first that applies of "Not confirmed yet.", "Not in every style." and "No." A better answer is never listed after a worse one. The order among equal answers is only tested.
+
+**Promises** (promises.stet, promise_impact.stet, changes.stet)
+
+- A family can be promised exactly while its answer is "Yes."
+- The promises that are found broken are exactly those on record whose family's answer isn't "Yes." Flagging them on the screens is only tested.
+- The preview's lists have exactly the promises that a change would newly break, and exactly those that would go with a family or an enquiry. Its reasons, and the names in the question before a deletion, are only tested.
+- No save breaks or takes a promise that wasn't shown. That the step before a save is given just the promises that were drawn is only tested.
+
 **Changes** (changes.stet, effects.stet, evidence.stet)
 
-- Each kind of change does what it says, and leaves every other family, style, character, positioning, check, claim and language as it was. Deleting or pasting also takes away just the positioning that rested on what went, and the approvals of each letter that lost its character or its positioning. Adding or pasting takes away just the approvals of each positioned letter that gained its character. Unticking an accent takes just the approvals of that letter. Deleting a language takes its claims and checks.
-- A list of changes is made in order, and is refused only for a blank or taken name, something that has gone, positioning without its parts, a check without its letters, or a report that's older than the check on record.
+- Each kind of change does what it says, and leaves every other family, style, character, positioning, check, claim, language, enquiry and promise as it was. Deleting or pasting also takes away just the positioning that rested on what went, and the approvals of each letter that lost its character or its positioning. Adding or pasting takes away just the approvals of each positioned letter that gained its character. Unticking an accent takes just the approvals of that letter. Deleting a language takes its claims and checks. Deleting a family or an enquiry takes just its promises, and adding a family, as an edition does, adds none.
+- A list of changes is made in order, and is refused only for a blank or taken name, something that has gone, positioning without its parts, a check without its letters, a report that's older than the check on record, an enquiry that asks for nothing, deleting a language that an enquiry lists, or a promise without a "Yes."
 - After any list of changes, each positioning and each approved letter was there before, or one of those changes recorded it for that letter, style and family. A family or a style that's added counts as recording what it arrives with. A style made from a pasted list has none, and an edition has only its family's.
 - After any list of changes, a rejection still stands, or a later one does, unless one of them removed that check, its language or its style, added a style with the same id, or recorded an approval of that day or later.
 - No change to a style keeps a letter's approval while taking away its character or its positioning. After any list of changes, an approval covers a drawn letter only if it did before, or one of them recorded an approval of that letter.
 - Merging a form's list with another tab's takes each item that the form added or removed from the form, and every other from what's saved. That the forms use it is only tested.
-- Which changes a control asks for is only tested. So is the alphabetical order of languages.
+- Which changes a control asks for is only tested. So is the alphabetical order of languages and enquiries.
 
 **Previews** (register.stet, stakes.stet, impact.stet, changes.stet, editions.stet)
 
-- The step before a save lets changes through exactly when they'd break no claim but those that were shown. That it's given the latest saved register, and just the claims that were drawn, is only tested.
+- The step before a save lets changes through exactly when they'd break no claim, and break or take no promise, but those that were shown. That it's given the latest saved register, and just the claims that were drawn, is only tested.
 - The preview's list has exactly the advertised claims that fail after a change or a cut, and didn't before. Its reasons, and its lists of other support that's lost or gained, are only tested.
 
 **Editions** (editions.stet)
@@ -113,9 +131,9 @@ These hold for every input, in any call that returns. The claims are in site/src
 
 ## What's checked in other ways
 
-- The compiler checks that no screen positions a letter or records a check except by a change, that only store.stet writes what's saved, and that only the change dialog and the edition screen can save a change without going through the request for a second yes (app.stet). Opening a backup, starting over, Undo and Redo replace the whole register, rejections and all, with no preview of claims.
+- The compiler checks that no screen positions a letter or records a check except by a change, that only store.stet writes what's saved, and that only the change dialog and the edition screen can save a change without going through the request for a second yes (app.stet). Opening a backup, starting over, Undo and Redo replace the whole register, rejections and all, with no preview of claims or promises.
 - It's proved that an unreadable register is discarded only after a confirmation (app.stet). That it's kept and offered until then is only tested.
-- Each time that a backup or the saved register is read, it's refused if it has positioning without its parts, or an approval of a letter that can't be set. A backup is also refused if an id or a name is blank or repeated, or a language has a letter that couldn't have been typed in. Nothing can tell whether the work that a file records was really done.
+- Each time that a backup or the saved register is read, it's refused if it has positioning without its parts, an approval of a letter that can't be set, or a text that's too long. A backup is also refused if an id or a name is blank or repeated, a language has a letter that couldn't have been typed in, an enquiry asks for nothing, or an enquiry or a promise names something that isn't there. Nothing can tell whether the work that a file records was really done.
 - That ids differ isn't proved. The page makes them at random.
 
 ## What's only tested
@@ -124,10 +142,13 @@ These hold for every input, in any call that returns. The claims are in site/src
 - The ranking, whose promises are tried on generated families, and a plan's list of languages that would then need only a reader.
 - A letter's parts, which are tried on every character that Unicode can take apart. That no way is missed is tried on Latin, Greek and Cyrillic letters with one or two accents added.
 - That a whole reply has no reader's name or comments. On generated families, it's compared with the reply for the same checks with those left blank.
-- Reading pasted lists, font files and backups.
+- Reading pasted lists, enquiries' texts, font files and backups.
+- An enquiry's reasons, marks and replies. On generated families, a reply is the same whoever read the styles and whatever they wrote.
+- That "What it would take" is enough. On generated families, its work and then its approvals get a "Yes.", and every approval is needed.
 - That each control saves what it says and nothing else, by comparing the whole saved register before and after (store.tests).
-- That forms keep up with a typist, with 20 families of 12 styles and 400 languages. The preview follows every keystroke, and tries just the languages that the edit could matter to. In a test build in Chromium a key took 5 to 20 ms, or about 45 ms while 266 claims were shown as failing. The preview is also compared with one that tries everything.
-- That an edit which would break a claim waits for a second yes, and that leaving unsaved work asks first.
+- That forms keep up with a typist, with 20 families of 12 styles, 400 languages, and 100 promised enquiries of 30 languages and 2,000 characters. The preview follows every keystroke, and tries just the languages and styles that the edit could matter to. In a development build in Chromium a key took about 25 ms, or 60 to 90 ms while 266 claims were shown as failing or all the promises were of the family being edited. The preview is also compared with one that tries everything.
+- That an enquiry's answers appear promptly. At that size they took 0.1 to 0.3 s, and under a second with any text that was tried. One family's Details can take up to 20 s if each of its 12 styles lacks 20,000 different letters, or one letter has thousands of accents.
+- That an edit which would break a claim or a promise waits for a second yes, and that leaving unsaved work asks first.
 - Everything on the screen, with saving, Undo and two tabs at once. The tests use the page as a person would, and read back its figures.
 
 The sample's alphabets were written from general knowledge, and no native reader has checked them. Letters are shown in the browser's fonts, and not in the foundry's.
