@@ -16,6 +16,10 @@ pub fn offers_for(register: Register, enquiry: Enquiry) -> List<Offer> {
     (offer.verdict == :yes) == will_do(offer.family, register.languages, enquiry)
   }
 
+  claim if needs_of(register, enquiry) returns asked {
+    every offer in result { offer.verdict == verdict(offer.family, asked) }
+  }
+
   claim every at in 1..result.size { rank(result[at - 1]) <= rank(result[at]) }
   claim every at in 1..result.size { Int(result[at - 1].verdict) <= Int(result[at].verdict) }
 
