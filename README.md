@@ -9,6 +9,10 @@ It's a web page with no server, written in Stet, whose pages are experimental. I
     stet prove          # proves the claims
     stet release        # writes the site to site/dist. Have its host answer every path with index.html
 
+## A question for the owner
+
+**Should a duplicate take its source's positioning and approvals?** You asked that it support the same languages straight away. But rules 2 and 3 below count positioning and approvals only for the style that they were recorded in, and a new weight or italic is a new drawing, which nobody has positioned or read. So it takes neither, and the form names the languages that have to wait. A duplicate of Halden Text's Regular lacks Dutch, Polish and Yoruba until they're recorded for it. It does take its source's rejections, so that duplicating never wins a language.
+
 ## Using it
 
 A first visit has an imaginary foundry, with three families, 64 languages, one enquiry and two claims that are wrong. Choose a family and a language at the top to get an answer, and a reply to copy. Then open a family.
@@ -17,7 +21,7 @@ A first visit has an imaginary foundry, with three families, 64 languages, one e
 |-|-|
 | Coverage | Every language against every included style, and which are advertised |
 | What to add | The best 1 to 12 additions, and a ranking of everything that's missing |
-| Styles | Pasting a style's list, as characters, spans (`a-z`) or codes (`U+0100-017F`), or reading it from a .ttf or .otf |
+| Styles | Pasting a style's list, as characters, spans (`a-z`) or codes (`U+0100-017F`), or reading it from a .ttf or .otf, and starting a new style from one with **Duplicate** |
 | Characters | Adding characters, and seeing which claims a deletion would break |
 | Accents | Recording that a separate accent has been positioned on a letter that a language or an enquiry needs |
 | Readers | Recording what a native reader said about a style |
@@ -50,6 +54,7 @@ The owner has settled some of the rest. Elsewhere, the page takes the cautious s
 - A customer's reply says "a native reader" and gives the date. The reader's name and comments are only on the screen.
 - A claim that fails stays advertised, and is flagged, until someone withdraws it. Only a language that's in the register can be advertised.
 - A save never breaks a claim that its preview didn't show. If another tab's work means that it would, nothing is saved, and the preview is shown afresh.
+- When a promise would fail or go, a preview's "This breaks no advertised claim." has no green and no tick.
 - A form saves just what was edited in it, so it keeps what another tab saved meanwhile. If both changed one name, note or enquiry's text, the later save wins.
 - An edition is a copy, and doesn't follow later changes. It keeps the positioning and approvals that still apply, and advertises only the claims that hold for it.
 - One addition is a letter and its capital, drawn or positioned in every included style that lacks them. A language that needs a reader, or for which an included style was turned down, is never counted as unlocked.
@@ -75,6 +80,18 @@ Two more rules always hold:
 - The preview that names a promise offers to withdraw it in the same step. Past five, it names them without their reasons.
 - A reply gives the answer, the languages asked about and each included style's reasons. It names no enquiry and no reader, and has no reader's comments.
 - Starting over with no families keeps the enquiries, without their promises. Starting over or opening a backup names the promises that it would end, as they stand when it asks.
+
+### Duplicating a style
+
+Two more rules always hold:
+
+6. **Duplicating adds exactly one style, with exactly its source's characters, and changes no other style.**
+7. **An edit to just one of the two never changes the other.**
+
+- A duplicate is listed last in its source's family, and is then a style like any other. Its form has the usual preview and second yes, and saving is one step to undo.
+- It has no positioning and no approvals, by rules 2 and 3. It has its source's rejections, with their readers, dates and comments, until each is removed or replaced. So it supports just those of its source's languages that need neither positioning nor a reader.
+- The name starts as the source's with "copy" after it, or else "copy 2", "copy 3" and so on, whichever is first free. A blank or taken name is refused. "Included" starts as the source's is.
+- The source is taken as it stands when the form is saved. If it has gone, nothing is added.
 
 ## What's proved
 
