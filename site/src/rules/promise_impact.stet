@@ -16,6 +16,8 @@ pub data PromiseImpact {
   taken: List<Named> = [],
 }
 
+pub fn PromiseImpact.is_empty(self) -> Bool { @broken.is_empty() and @taken.is_empty() }
+
 pub fn promise_impact(before: Audit, after: Register) -> PromiseImpact {
   claim every promise: Promise {
     result.broken.any(it => it.promise == promise)

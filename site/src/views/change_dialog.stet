@@ -32,8 +32,7 @@ pub view ChangeDialog(
   live outcome = try_out(changes)
   live broken = if @outcome is :possible(found, _) { found.broken } else { [] }
   live promises = if @outcome is :possible(_, found) { found } else { PromiseImpact {} }
-  live is_harmless =
-    @broken.is_empty() and @promises.broken.is_empty() and @promises.taken.is_empty()
+  live is_harmless = @broken.is_empty() and @promises.is_empty()
 
   fn submit() {
     var all = copy (changes else return)
@@ -125,7 +124,10 @@ fn try_out(changes: List<Change>?) -> Outcome {
 pub view Preview(impact: Impact, promises: PromiseImpact = PromiseImpact {}) {
   <div class="preview" role="status">
     if impact.broken.is_empty() {
-      <p class="success safe"><Icon name={icons.check}/>"This breaks no advertised claim."</p>
+      <p class="safe" class.success={promises.is_empty()}>
+        if promises.is_empty() { <Icon name={icons.check}/> }
+        "This breaks no advertised claim."
+      </p>
     } else {
       <BrokenClaims broken={impact.broken}/>
     }

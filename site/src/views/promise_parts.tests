@@ -121,6 +121,24 @@ test "deleting ½ breaks no claim, and waits for a second yes because of the pro
   expect flags(tab).is_empty() and saved(tab) == before
 }
 
+// How many of the previews' sentences about claims are green, and how many have a tick.
+fn reassurances(tab: BrowserTab) -> (Int, Int) {
+  (tab.count(css(".preview .success")), tab.count(css(".preview .safe svg")))
+}
+
+test "a preview has no green and no tick while a promise would fail" {
+  tab = open_tab("/")
+  promise_brewery(tab)
+  for target in ["Families", "Fable Display", "Characters", "¼ U+00BC"] { tab.click(target) }
+  expect reassurances(tab) == (1, 1)
+  tab.click("½ U+00BD")
+  expect tab.texts(css("aside .safe")) == ["This breaks no advertised claim."]
+    and reassurances(tab) == (0, 0)
+  tab.click("Delete")
+  expect tab.texts(css("dialog .safe")) == ["This breaks no advertised claim."]
+    and reassurances(tab) == (0, 0)
+}
+
 test "an edit to the enquiry, a language or the family previews the promise" {
   tab = open_tab("/")
   promise_brewery(tab)
@@ -240,6 +258,8 @@ test "a deletion doesn't take a promise that was made while its question was ope
   tab.click("Delete")
   expect previewed(tab) == ["Brewery was promised Fable Display"] and saved(tab) == promised
   expect tab.is_visible("1 promise would go with it")
+  expect tab.texts(css("dialog .safe")) == ["This breaks no advertised claim."]
+    and reassurances(tab) == (0, 0)
   tab.click("Go ahead anyway")
   expect saved(tab).promises.is_empty()
 }
