@@ -14,7 +14,7 @@ import ./language { Language, LanguageId }
 import ./letters { Character, Letter, alphabetical }
 import ./promises { can_keep, holds, is_newly_broken, is_taken, newly_broken, taken_promises }
 import ./register { Claim, Promise, Register, is_failing, newly_failing }
-import ./style { Report, Style, StyleId }
+import ./style { Duplicate, Report, Style, StyleId }
 
 pub type Change =
   | save_language(Language)
@@ -32,6 +32,7 @@ pub type FamilyChange =
   | advertise(LanguageId)
   | withdraw(LanguageId)
   | add_style(Style)
+  | duplicate_style(StyleId, Duplicate)
   | remove_style(StyleId)
   | make_additions(List<Addition>)
   | in_style(StyleId, StyleChange)
@@ -250,6 +251,11 @@ fn change_family(edit family: Family, change: FamilyChange) {
     :add_style(style) => {
       check_name(style.name, family.styles.map(it => it.name))
       family.styles.push(style)
+    }
+    :duplicate_style(id, duplicate) => {
+      at = family.styles.find_where(it => it.id == id) else fail Refusal.gone
+      check_name(duplicate.name, family.styles.map(it => it.name))
+      family.styles.push(family.styles[at].duplicated(duplicate))
     }
     :remove_style(id) => family.styles.retain(it => it.id != id)
     :make_additions(additions) => family = with_additions(family, additions)

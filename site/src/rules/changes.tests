@@ -1,6 +1,7 @@
 import ./additions { shortfall }
 import ./helpers { acute, characters, enquiry_for, family_of, language_with, report, style_with }
 import ./register { Claim, newly_failing }
+import ./style { Duplicate }
 
 // The family is advertised for Plain, Accented and Wishful, and has never supported Wishful.
 fn example() -> Register {
@@ -127,4 +128,37 @@ test "a language can't be deleted until no enquiry lists it" {
   after =
     applied(start, [:remove_enquiry("Menus"), :remove_enquiry("Signs"), :remove_language("Plain")])
   expect after.language("Plain") is none and after.enquiries.map(it => it.name) == ["Other"]
+}
+
+fn duplicating(source: Str, name: Str = "Bold") -> Change {
+  :in_family("test", :duplicate_style(source, Duplicate { id: "Bold", name, is_included: true }))
+}
+
+test "a duplicate comes last, with its source's characters as they are by then" {
+  before = applied(example(), [in_style("test", "Italic", :add(characters("z")))])
+  expect applied(before, [duplicating("Italic")]).families[0].styles
+    == before.families[0].styles + [style_with("a b c é z", name: "Bold")]
+}
+
+test "a duplicate needs a name of its own, and a source that's still there" {
+  expect applied(example(), [duplicating("Italic", name: " ")]) fails Refusal.no_name
+  expect applied(example(), [duplicating("Italic", name: "italic")]) fails Refusal.name_taken(
+    "Italic"
+  )
+  expect applied(example(), [duplicating("Thin")]) fails Refusal.gone
+}
+
+test "a duplicate has its source's rejections, but not its positioning or its approvals" {
+  (read, disliked) =
+    (language_with("a", name: "Read", needs_reader: true), language_with("b", name: "Disliked"))
+  [source, _, made] = applied(example(), [
+    in_style("test", "Regular", :record_check(read, report())),
+    in_style("test", "Regular", :record_check(disliked, report(is_approved: false))),
+    duplicating("Regular"),
+  ]).families[0].styles else panic("there are three styles")
+
+  expect source.can_set("é") and not made.can_set("é")
+  expect source.review(read) == :approved and made.review(read) == :unchecked
+  expect source.review(disliked) == :rejected and made.review(disliked) == :rejected
+  expect broken_by(duplicating("Regular")) == ["Accented"]
 }

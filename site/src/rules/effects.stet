@@ -13,7 +13,7 @@ import ./prose { letters_in }
 import ./register { Promise, Register }
 import ./style {
   Style, checks_carry_over, has_check_of, has_later_check, has_letters_of, has_parts_of,
-  keeps_other_checks, positioning_carries_over,
+  is_duplicate_of, keeps_other_checks, positioning_carries_over,
 }
 
 // The changes were made one after another, and none was refused.
@@ -201,6 +201,10 @@ spec fn claims_follow(
 spec fn styles_follow(before: Family, change: FamilyChange, after: Family) -> Bool {
   match change {
     :add_style(style) => identical(after.styles, before.styles + [style])
+    :duplicate_style(id, duplicate) => before.styles.find_where(it => it.id == id) is some(at)
+      and after.styles.last() is some(made)
+      and is_duplicate_of(before.styles[at], duplicate, made)
+      and identical(after.styles, before.styles + [made])
     :remove_style(id) => identical(after.styles, before.styles.filter(it => it.id != id))
     :make_additions(additions) => has_additions(before, additions, after)
     :in_style(id, inner) => after.styles.size == before.styles.size
@@ -218,6 +222,8 @@ spec fn styles_follow(before: Family, change: FamilyChange, after: Family) -> Bo
 pub spec fn family_refuses(family: Family, change: FamilyChange) -> Bool {
   match change {
     :add_style(style) => is_bad_name(style.name, family.styles.map(it => it.name))
+    :duplicate_style(id, duplicate) => not family.styles.any(it => it.id == id)
+      or is_bad_name(duplicate.name, family.styles.map(it => it.name))
     :in_style(id, inner) => {
       at = family.styles.find_where(it => it.id == id) else return true
       others = family.styles.filter(it => it.id != id).map(it => it.name)

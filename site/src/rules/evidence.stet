@@ -96,6 +96,9 @@ spec fn records(change: Change, evidence: Evidence) -> Bool {
 spec fn records_in_family(change: FamilyChange, evidence: Evidence) -> Bool {
   match change {
     :add_style(style) => style.id == evidence.style and is_in_style(style, evidence.finding)
+    // A duplicate brings no positioning and no approval, whatever its source has.
+    :duplicate_style(_, duplicate) =>
+      duplicate.id == evidence.style and evidence.finding is :unopposed(_, _)
     :make_additions(additions) => evidence.finding is :positioned(letter)
       and is_listed(additions, :position, evidence.style, letter)
     :in_style(id, inner) => id == evidence.style and records_in_style(inner, evidence.finding)

@@ -6,6 +6,7 @@ import ./promise_impact { promise_impact }
 import ./promises { Audit }
 import ./prose { letters_in }
 import ./register { Promise }
+import ./style { Duplicate }
 
 fn example() -> Register {
   styles = [style_with("a b"), style_with("a b", name: "Italic"), style_with("a b", name: "Bold")]
@@ -56,7 +57,7 @@ fn drawn_change(register: Register, numbers: [u8; 4]) -> Change {
   language =
     language_with("a {picked(["e", "é"], bits)}", name: "L{which % 3}", needs_reader: bits > 180)
   saved = register.language(language.id) else language
-  match kind % 16 {
+  match kind % 17 {
     0 => :save_language(language)
     1 => :remove_language(language.id)
     2 => :add_family(Family { id: family_id, name: family_id, advertised: Set.of([language.id]) })
@@ -71,6 +72,11 @@ fn drawn_change(register: Register, numbers: [u8; 4]) -> Change {
     11 => in_style(family_id, style_id, :position("é"))
     12 => in_style(family_id, style_id, :unposition("é"))
     13 => in_style(family_id, style_id, :remove_check(language.id))
+    14 => :in_family(family_id, :duplicate_style("S{which % 3}", Duplicate {
+      id: style_id,
+      name: style_id,
+      is_included: bits % 2 == 0,
+    }))
     else => in_style(family_id, style_id, :record_check(saved, report(is_approved: bits % 2 == 0)))
   }
 }
@@ -124,7 +130,7 @@ fn slow_broken(register: Register) -> Set<Promise> {
 fn drawn_change_with_enquiries(register: Register, numbers: [u8; 4]) -> Change {
   [kind, where_to, which, bits] = numbers
   promise = Promise { family: "F{where_to % 2}", enquiry: "E{which % 3}" }
-  match kind % 23 {
+  match kind % 24 {
     0 | 1 => :save_enquiry(
       enquiry_for(
         picked(["L0", "L1", "L2"], bits).words().list().map(it => Text(it)),

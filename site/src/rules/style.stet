@@ -42,6 +42,39 @@ pub fn Style.new(id: Str, name: Str, take characters: Set<Character>) -> Style {
   Style { id, name, is_included: true, characters, positioned: Map(), checks: Map() }
 }
 
+// What a duplicate doesn't get from its source.
+pub data Duplicate { id: StyleId, name: Text, is_included: Bool }
+
+// A duplicate is a new drawing, which nobody has positioned or approved. It keeps the rejections,
+// as it would otherwise support a language that its source was turned down for.
+pub fn Style.duplicated(self, duplicate: Duplicate) -> Style {
+  claim is_duplicate_of(self, duplicate, result)
+
+  var checks = Map<LanguageId, Check>()
+  for id, check in @checks {
+    if not check.report.is_approved { checks[id] = Check { report: check.report, seen: Set() } }
+  }
+
+  Duplicate { id, name, is_included } = duplicate
+  Style { id, name, is_included, characters: @characters, positioned: Map(), checks }
+}
+
+// It has the source's characters and rejections, and nothing else is on record for it.
+pub spec fn is_duplicate_of(source: Style, duplicate: Duplicate, made: Style) -> Bool {
+  has_just_the_rejections = every id: LanguageId {
+    if source.checks.get(id) is some(earlier) and not earlier.report.is_approved {
+      made.checks.get(id) is some(check) and check.report == earlier.report and check.seen.is_empty()
+    } else {
+      not made.checks.has(id)
+    }
+  }
+
+  duplicate == Duplicate { id: made.id, name: made.name, is_included: made.is_included }
+    and identical(made.characters, source.characters)
+    and made.positioned.is_empty()
+    and has_just_the_rejections
+}
+
 pub fn Style.can_set(self, letter: Str) -> Bool {
   @characters.has(letter) or @positioned.has(letter)
 }
