@@ -4,11 +4,15 @@ import ../rules/changes { in_style }
 import ../rules/family { Family }
 import ../rules/style { Style }
 import ../store
+import ./duplicate_form { DuplicateForm }
 import ./parts { InStyle }
 import ./style_form { StyleForm }
 
 pub view StylesTab(family: Family) {
   var is_adding = false
+
+  // Its form isn't in its card, so that it can say so if another tab deletes the style.
+  var duplicating: Style? = none
 
   <div class="intro">
     <p>
@@ -20,14 +24,19 @@ pub view StylesTab(family: Family) {
     <p class="empty">"This family has no styles yet. Add one, and paste its character list."</p>
   }
   <ul class="styles" tabindex="-1">
-    for style in family.styles { <StyleCard family={family} style={style}/> }
+    for style in family.styles {
+      <StyleCard family={family} style={style} on.duplicate={@duplicating = style}/>
+    }
   </ul>
   if @is_adding {
     <StyleForm key="new" family={family} style={none} on.close={@is_adding = false}/>
   }
+  if @duplicating is some(opened) {
+    <DuplicateForm key={opened.id} family={family} opened={opened} on.close={@duplicating = none}/>
+  }
 }
 
-view StyleCard(family: Family, style: Style) {
+view StyleCard(family: Family, style: Style, on.duplicate) {
   var is_editing = false
   live supported = store.register.languages.count(language => style.supports(language))
 
@@ -54,6 +63,7 @@ view StyleCard(family: Family, style: Style) {
     </label>
     <div class="row">
       <button aria-label="Edit {style.name}" on.click={@is_editing = true}>"Edit or paste"</button>
+      <button aria-label="Duplicate {style.name}" on.click={on.duplicate()}>"Duplicate"</button>
       <button
         class="ghost icon end"
         aria-label="Delete {style.name}"

@@ -1,0 +1,15 @@
+// Starting a new style from one that a family already has.
+import unicode
+import ./family { Family }
+
+// The first of "Black copy", "Black copy 2" and so on that none of the family's styles has.
+pub fn name_for_duplicate(family: Family, source_name: Str) -> Text {
+  taken = Set.of(family.styles.map(it => unicode.name_key(it.name)))
+  var name = "{source_name} copy", number = 1
+  while taken.has(unicode.name_key(name)) {
+    number += 1
+    name = "{source_name} copy {number}"
+  }
+
+  name
+}
