@@ -110,6 +110,7 @@ type Unsaved =
   | edition_name
   | new_style
   | style
+  | duplicate
   | characters
   | new_language
   | language
@@ -124,6 +125,7 @@ fn tab_with(work: Unsaved) -> BrowserTab {
     :cuts | :style_left_out | :edition_name => ["Marlin Grotesk", "Cut a smaller edition"]
     :new_style => ["Marlin Grotesk", "Styles", "Add a style"]
     :style => ["Marlin Grotesk", "Styles", "Edit Italic"]
+    :duplicate => ["Marlin Grotesk", "Styles", "Duplicate Italic"]
     :characters => ["Marlin Grotesk", "Characters", "Add characters"]
     :new_language => ["Languages", "Add a language"]
     :language => ["Languages", "Edit Polish"]
@@ -137,6 +139,7 @@ fn tab_with(work: Unsaved) -> BrowserTab {
     :cuts => tab.click("ø U+00F8")
     :style_left_out => tab.click("Italic")
     :edition_name => tab.type("Name", "Small")
+    :duplicate => tab.click(css("dialog [role=switch]"))
     :check => tab.type("Their comments, if any", "Tight.")
     :enquiry_languages => tab.click("Remove: Czech")
     else => tab.type(css("dialog textarea"), "ə")

@@ -174,6 +174,20 @@ test "a new style has just its pasted list" {
   expect lost(tab).is_empty()
 }
 
+test "a duplicate has just its source's characters and rejections" {
+  (family, style) = each(("halden", "Regular"), ("marlin", "Italic"))
+  tab = open_tab("/families/{family}?tab=styles")
+  tab.click("Duplicate {style}")
+  tab.click("Save anyway")
+  source = "{family}/{style.lower_ascii()} "
+  copied =
+    sample_facts("{source}has ") + sample_facts(source).filter(it => it.contains("turned down"))
+  expect gained(tab)
+    == ["is called {style} copy", "is included"].map(it => "{family}/new {it}")
+      + copied.map(it => it.replace(source, "{family}/new "))
+  expect lost(tab).is_empty()
+}
+
 test "leaving a style out keeps its records, and deleting one takes only its own" {
   tab = open_tab("/families/halden?tab=styles")
   tab.click("Include Regular")

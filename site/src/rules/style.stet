@@ -63,7 +63,9 @@ pub fn Style.duplicated(self, duplicate: Duplicate) -> Style {
 pub spec fn is_duplicate_of(source: Style, duplicate: Duplicate, made: Style) -> Bool {
   has_just_the_rejections = every id: LanguageId {
     if source.checks.get(id) is some(earlier) and not earlier.report.is_approved {
-      made.checks.get(id) is some(check) and check.report == earlier.report and check.seen.is_empty()
+      made.checks.get(id) is some(check)
+        and check.report == earlier.report
+        and check.seen.is_empty()
     } else {
       not made.checks.has(id)
     }

@@ -104,6 +104,7 @@ test "every form keeps up with a typist in a large register" {
     ("/families/7?tab=styles", "More for this family|Rename…", "Name"),
     ("/families/7?tab=styles", "Add a style", "Character list"),
     ("/families/7?tab=styles", "Edit Style 11", "Character list"),
+    ("/families/7?tab=styles", "Duplicate Style 11", "Name"),
     ("/families/7?tab=characters", "Add characters", "New characters"),
     (
       "/families/7?tab=readers",

@@ -103,6 +103,55 @@ test "a duplicate keeps a promise, which deleting ½ from both styles would brea
     and tab.count(css(".preview .success, .safe svg")) == 0
 }
 
+test "the form says what a duplicate won't get, and the preview has the claims that rest on that" {
+  tab = open_tab("/families/halden?tab=styles")
+  tab.click("Duplicate Bold Italic")
+  expect tab.texts(css(".gets")) == ["It starts with the same 206 characters."]
+  tab.click("Cancel")
+  tab.click("Duplicate Regular")
+  expect tab.texts(css(".gets")) == [
+    "It starts with the same 359 characters. Positioned accents and readers' approvals aren't copied, since each style needs its own. Until they're recorded, it won't support Dutch, Polish and Yoruba.",
+  ]
+  expect tab.texts(css(".broken b")) == ["Dutch", "Polish"]
+  tab.click("Save anyway")
+  expect cards(tab)[8..] == ["Regular copy", "359 characters, 37 languages"]
+  tab.click("Readers")
+  expect tab.is_visible("Polish in Regular copy: Not checked")
+    and tab.is_visible("Polish in Regular: Approved")
+}
+
+test "a duplicate stays turned down until its own check is removed, which leaves its source's" {
+  tab = open_tab("/families/marlin?tab=styles")
+  tab.click("Duplicate Italic")
+  expect tab.has_text(css(".gets"), "It stays turned down for Serbian, until")
+  for target in [
+    "Save anyway",
+    "Readers",
+    "Serbian in Italic copy: Turned down",
+    "Remove that check",
+  ] {
+    tab.click(target)
+  }
+
+  expect tab.is_visible("Serbian in Italic copy: Not checked")
+    and tab.is_visible("Serbian in Italic: Turned down")
+}
+
+test "a style's card and its duplicate's form fit a phone, however long its name" {
+  set_time_limit(2m)
+  tab = open_tab("/families/halden?tab=styles")
+  tab.resize(each(320, 390), 700)
+  name = "Donaudampfschifffahrtsgesellschaftskapitän"
+  tab.click("Edit Regular")
+  tab.type("Name", name)
+  tab.click("Save")
+  expect not tab.overflows_horizontally(css("html"))
+  tab.click("Duplicate {name}")
+  expect not tab.overflows_horizontally(css("dialog"))
+  tab.click("Save anyway")
+  expect tab.count(css(".styles h3")) == 5 and not tab.overflows_horizontally(css("html"))
+}
+
 // Opens the form, and has another tab take some steps, which this one may not hear of.
 fn overtaken(is_heard: Bool, steps: fn(BrowserTab)) -> BrowserTab {
   tab = open_tab("/families/fable?tab=styles")
