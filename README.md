@@ -124,7 +124,7 @@ Each of these takes the text's letters as given. Reading them from the text is o
 
 - Each kind of change does what it says, and leaves every other family, style, character, positioning, check, claim, language, enquiry and promise as it was. Deleting or pasting also takes away just the positioning that rested on what went, and the approvals of each letter that lost its character or its positioning. Adding or pasting takes away just the approvals of each positioned letter that gained its character. Unticking an accent takes just the approvals of that letter. Deleting a language takes its claims and checks. Deleting a family or an enquiry takes just its promises, and adding a family, as an edition does, adds none.
 - A list of changes is made in order, and is refused only for a blank or taken name, something that has gone, positioning without its parts, a check without its letters, a report that's older than the check on record, an enquiry that asks for nothing, deleting a language that an enquiry lists, or a promise without a "Yes."
-- After any list of changes, each positioning and each approved letter was there before, or one of those changes recorded it for that letter, style and family. A family or a style that's added counts as recording what it arrives with. A style made from a pasted list has none, and an edition has only its family's.
+- After any list of changes, each positioning and each approved letter was there before, or one of those changes recorded it for that letter, style and family. A family or a style that's added counts as recording what it arrives with. A style made from a pasted list has none, nor has a duplicate, and an edition has only its family's.
 - After any list of changes, a rejection still stands, or a later one does, unless one of them removed that check, its language or its style, added a style with the same id, or recorded an approval of that day or later.
 - No change to a style keeps a letter's approval while taking away its character or its positioning. After any list of changes, an approval covers a drawn letter only if it did before, or one of them recorded an approval of that letter.
 - Merging a form's list with another tab's takes each item that the form added or removed from the form, and every other from what's saved. That the forms use it is only tested.
@@ -140,6 +140,13 @@ Each of these takes the text's letters as given. Reading them from the text is o
 - An edition has exactly the included styles that weren't cut, with exactly the characters that weren't cut. It keeps all the positioning whose parts remain, and every reader's report for the letters that remain, and gains none of either.
 - None of its styles supports a language that it didn't before. If it keeps a style, it keeps each of its family's languages whose letters and positioned parts weren't cut.
 - It advertises exactly those of its family's claims that hold for it. Choosing what "Cut the letters that these don't use" cuts is only tested.
+
+**Duplicates** (style.stet, effects.stet, duplicates.stet)
+
+- Duplicating adds exactly one style, last in its family, with the name and switch given, exactly its source's characters and rejections, and no positioning or approval. It changes no other style. It's refused exactly when the name is blank or taken, or the source has gone. That it's given the latest saved register is only tested.
+- Editing or deleting one style leaves every style with another id as it was. That a duplicate's id is new is only tested.
+- A duplicate supports exactly those of its source's languages that need no reader and whose letters are all drawn. The list of those that have to wait has exactly the rest. The form's words around it are only tested.
+- The suggested name isn't taken when it's chosen. That it's the first such is only tested.
 
 **Plans** (additions.stet, plans.stet)
 
