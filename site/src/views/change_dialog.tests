@@ -69,8 +69,12 @@ fn with_enquiries(take register: Register, families_promised: Int) -> Register {
 }
 
 fn open_large(address: Str, families_promised: Int = 20) -> BrowserTab {
+  open_with(with_enquiries(large_register(), families_promised), address)
+}
+
+fn open_with(register: Register, address: Str) -> BrowserTab {
   tab = open_blank_tab()
-  tab.store(:local, "register", json.encode(with_enquiries(large_register(), families_promised)))
+  tab.store(:local, "register", json.encode(register))
   tab.visit(address)
   tab
 }
@@ -79,12 +83,13 @@ fn open_large(address: Str, families_promised: Int = 20) -> BrowserTab {
 // so one that runs out of time has found a form that can't keep up.
 const typing = "a b c d e f g h i j k l m n o ".repeat(5)
 
-test "a large register's style is renamed as fast as it's typed, and Save shows what would break" {
+test "a large register's style is renamed and its list retyped, and Save shows what would break" {
   set_time_limit(30s)
   tab = open_large("/families/7?tab=styles")
   saved = tab.stored(:local, "register")
   tab.click("Edit Style 11")
-  tab.type("Name", "{typing}z")
+  tab.type("Name", "")
+  tab.paste("Name", "{typing}z")
   expect tab.texts(css(".preview")) == ["This breaks no advertised claim."]
   tab.type("Character list", "U+0020-007E U+00A0-00DE U+00E0-01A0")
   expect tab.texts(css(".broken li"))
@@ -103,6 +108,7 @@ test "every form keeps up with a typist in a large register" {
     ("/", "Add a family", "Name"),
     ("/families/7?tab=styles", "More for this family|Rename…", "Name"),
     ("/families/7?tab=styles", "Add a style", "Character list"),
+    ("/families/7?tab=styles", "Edit Style 11", "Name"),
     ("/families/7?tab=styles", "Edit Style 11", "Character list"),
     ("/families/7?tab=styles", "Duplicate Style 11", "Name"),
     ("/families/7?tab=characters", "Add characters", "New characters"),
@@ -139,11 +145,9 @@ test "a form keeps up while it would break a hundred promises, and names each" {
 // It's opened ten times, and the foundry allows two seconds for each.
 test "an enquiry's answers appear promptly in a large register" {
   set_time_limit(30s)
-  tab = open_large("/enquiries/3")
-  tab.click("Edit")
-  tab.type("Their text", "")
-  tab.paste("Their text", "aж ".repeat(666))
-  tab.click("Save anyway")
+  var register = with_enquiries(large_register(), 20)
+  register.enquiries[3].text = Prose("aж ".repeat(666))
+  tab = open_with(register, "/enquiries/3")
   for _ in 0..10 {
     tab.click("Enquiries")
     tab.click("Enquiry 3")
