@@ -95,44 +95,49 @@ Two more rules always hold:
 
 ## What's proved
 
-These hold for every input, in any call that returns. The claims are in site/src/rules/.
+These hold for every input, in any call that returns. The claims are in site/src/rules/. They all stop at the same three places:
+
+- **They take characters and letters as given.** Reading those from a list, a text or a font, and working out a letter's parts, are only tested. So a letter that's misread can still get a wrong "Yes." or "No."
+- **They're about the rules, and not the screens or the saving.** It's only tested that each control asks for the right change, that the screens show what the rules found, and that a change is made to the latest saved register.
+- **They don't cover Undo, Redo, opening a backup or starting over.** Those replace the whole register with no preview, so they can break a claim or a promise, or drop a rejection.
 
 **Answers** (style.stet, family.stet, answers.stet)
 
 - A family is said to support a language exactly when it has an included style, and each of those has every letter or its recorded positioning, no rejection, and an approval of all those letters if one is required.
 - The verdict is "Yes" exactly then. It's "Not confirmed yet" exactly when just a reader is lacking and none has turned an included style down. Otherwise it's "Not in every style" if some included style does support the language, and "No" if none does. The words around it are only tested.
-- The reason that a customer is given for a style is the same whatever its reader's name and comments are. That the reply uses that reason, and adds neither, is only tested.
+- The reason that a customer is given for a style is the same whatever its reader's name and comments are. That the rest of the reply leaves them out is only tested.
 - A style is marked "Missing characters" exactly when it has neither the character nor the parts of some letter. Choosing between that and "Needs positioning" for a whole family is only tested.
-- Positioning is never on record for parts that the style lacks, and an approval never covers a letter that it can't set. Working out a letter's parts is only tested.
-- Adding characters never wins a style a language that needs a reader. A style loses a language that way exactly when the language needs a reader, and one of its letters that was only positioned is now drawn. Deleting characters never wins a language.
+- Positioning is never on record for parts that the style lacks, and an approval never covers a letter that it can't set.
+- Deleting characters never wins a language, and adding them never wins one that needs a reader.
+- Adding characters costs a style a language exactly when the language needs a reader, and one of its letters that was only positioned is now drawn.
 
 **Enquiries** (needs.stet, offers.stet)
 
-Each of these takes the text's letters as given. Reading them from the text is only tested.
-
-- Every family is listed once, and gets "Yes." exactly when it has an included style, and each of those supports every language listed and sets every letter of the text. So each letter is drawn, or positioned from parts that are there, no reader has turned a style down, and each required reader has approved.
+- Every family is listed once, and gets "Yes." exactly when it has an included style, and each of those supports every language listed and sets every letter of the text. So each letter is drawn, or positioned from parts that are there, no reader of a listed language has turned a style down, and each required reader has approved. Readers of a language that isn't listed don't count, even if the text is in it.
 - Otherwise the answer is the first that applies of "Not confirmed yet.", "Not in every style." and "No." A better answer is never listed after a worse one. The order among equal answers is only tested.
 
 **Promises** (promises.stet, promise_impact.stet, changes.stet)
 
 - A family can be promised exactly while its answer is "Yes."
-- The promises that are found broken are exactly those on record whose family's answer isn't "Yes." Flagging them on the screens is only tested.
+- The promises that are found broken are exactly those on record whose family's answer isn't "Yes."
 - The preview's lists have exactly the promises that a change would newly break, and exactly those that would go with a family or an enquiry. Its reasons, and the names in the question before a deletion, are only tested.
-- No save breaks or takes a promise that wasn't shown. That the step before a save is given just the promises that were drawn is only tested.
 
 **Changes** (changes.stet, effects.stet, evidence.stet)
 
-- Each kind of change does what it says, and leaves every other family, style, character, positioning, check, claim, language, enquiry and promise as it was. Deleting or pasting also takes away just the positioning that rested on what went, and the approvals of each letter that lost its character or its positioning. Adding or pasting takes away just the approvals of each positioned letter that gained its character. Unticking an accent takes just the approvals of that letter. Deleting a language takes its claims and checks. Deleting a family or an enquiry takes just its promises, and adding a family, as an edition does, adds none.
-- A list of changes is made in order, and is refused only for a blank or taken name, something that has gone, positioning without its parts, a check without its letters, a report that's older than the check on record, an enquiry that asks for nothing, deleting a language that an enquiry lists, or a promise without a "Yes."
-- After any list of changes, each positioning and each approved letter was there before, or one of those changes recorded it for that letter, style and family. A family or a style that's added counts as recording what it arrives with. A style made from a pasted list has none, nor has a duplicate, and an edition has only its family's.
-- After any list of changes, a rejection still stands, or a later one does, unless one of them removed that check, its language or its style, added a style with the same id, or recorded an approval of that day or later.
-- No change to a style keeps a letter's approval while taking away its character or its positioning. After any list of changes, an approval covers a drawn letter only if it did before, or one of them recorded an approval of that letter.
-- Merging a form's list with another tab's takes each item that the form added or removed from the form, and every other from what's saved. That the forms use it is only tested.
-- Which changes a control asks for is only tested. So is the alphabetical order of languages and enquiries.
+- Each kind of change does what it says, and alters nothing else, apart from these:
+  - Deleting a character, or pasting a list without it, takes the positioning that used it.
+  - A letter loses its approvals when it loses its character or its positioning, or when it was only positioned and is now drawn.
+  - Deleting a language takes its claims and checks, rejections included.
+  - Deleting a family or an enquiry takes its promises.
+- Changes are made in order. Apart from the wait for a second yes, one is refused only for a blank or taken name, something that has gone, positioning without its parts, a check without its letters, a report that's older than the check on record, an enquiry that asks for nothing, deleting a language that an enquiry lists, or a promise without a "Yes."
+- Positioning and approvals never appear unless someone records them for that very letter, style and family. The exception is an edition, which keeps its family's. A pasted style and a duplicate start with none.
+- An approval never passes to a drawn letter that arrived after it was entered, and never outlasts the letter's character or positioning.
+- No change to a style ends a rejection, except removing that check, or a report of the same day or later. It also goes when its language, style or family is deleted.
+- When a form's list is merged with another tab's, the form's additions and removals are made, and the rest stays as the other tab saved it. That the forms use this is only tested, as is the alphabetical order of languages and enquiries.
 
 **Previews** (register.stet, stakes.stet, impact.stet, changes.stet, editions.stet)
 
-- The step before a save lets changes through exactly when they'd break no claim, and break or take no promise, but those that were shown. That it's given the latest saved register, and just the claims that were drawn, is only tested.
+- A change that's otherwise allowed goes through exactly when every claim that it would break, and every promise that it would break or take, was shown first. A claim that goes with a deleted language or family doesn't count as broken, so it isn't listed.
 - The preview's list has exactly the advertised claims that fail after a change or a cut, and didn't before. Its reasons, and its lists of other support that's lost or gained, are only tested.
 
 **Editions** (editions.stet)
@@ -143,7 +148,7 @@ Each of these takes the text's letters as given. Reading them from the text is o
 
 **Duplicates** (style.stet, effects.stet, duplicates.stet)
 
-- Duplicating adds exactly one style, last in its family, with the name and switch given, exactly its source's characters and rejections, and no positioning or approval. It changes no other style. It's refused exactly when the name is blank or taken, or the source has gone. That it's given the latest saved register is only tested.
+- Duplicating adds exactly one style, last in its family, with the name and switch given, exactly its source's characters and rejections, and no positioning or approval. It changes no other style. Apart from the wait for a second yes, it's refused exactly when the name is blank or taken, or the source has gone.
 - Editing or deleting one style leaves every style with another id as it was. That a duplicate's id is new is only tested.
 - A duplicate supports exactly those of its source's languages that need no reader and whose letters are all drawn. The list of those that have to wait has exactly the rest. The form's words around it are only tested.
 - The suggested name isn't taken when it's chosen. That it's the first such is only tested.
@@ -151,11 +156,11 @@ Each of these takes the text's letters as given. Reading them from the text is o
 **Plans** (additions.stet, plans.stet)
 
 - "Record as done" draws exactly the characters on the plan's work list, in the styles listed, and positions exactly the listed letters whose parts are then there. It changes nothing else but the approvals of positioned letters that it draws, and costs a language only in that way.
-- Of the languages that were found to lack letters, a plan promises exactly those that its list would unlock, and none needs a reader or has been turned down. That's worked out from the list alone, and recording the plan wins just the languages that it gives. Finding what's lacking is only tested.
+- Of the languages that were found to lack letters, a plan names exactly those that recording it would unlock. None of them needs a reader or has been turned down. Finding what's lacking is only tested.
 
 ## What's checked in other ways
 
-- The compiler checks that no screen positions a letter or records a check except by a change, that only store.stet writes what's saved, and that only the change dialog and the edition screen can save a change without going through the request for a second yes (app.stet). Opening a backup, starting over, Undo and Redo replace the whole register, rejections and all, with no preview of claims or promises.
+- The compiler checks that no screen positions a letter or records a check except by a change, that only store.stet writes what's saved, and that only the change dialog and the edition screen can save a change without going through the request for a second yes (app.stet).
 - It's proved that an unreadable register is discarded only after a confirmation (app.stet). That it's kept and offered until then is only tested.
 - Each time that a backup or the saved register is read, it's refused if it has positioning without its parts, an approval of a letter that can't be set, or a text that's too long. A backup is also refused if an id or a name is blank or repeated, a language has a letter that couldn't have been typed in, an enquiry asks for nothing, or an enquiry or a promise names something that isn't there. Nothing can tell whether the work that a file records was really done.
 - That ids differ isn't proved. The page makes them at random.
