@@ -51,3 +51,65 @@ I saw each of these. They may be deliberate, but could hurt someone.
 - **A span with spaces is three characters.** A language typed as `а - я` needs only а, я and a dash, so a style with just those gets "Yes." Only the count of "3 letters" shows it.
 - **Short glyph names are read as their spelling,** as README.md warns. A style pasted as `at ae a.ss01` gets seven characters, and neither @ nor æ.
 - **An open form goes without a question if another tab deletes its subject.** An enquiry's unsaved text was lost that way, and Undo in the other tab didn't bring the form back.
+
+## 2027-01-09, a second look, of bd72152
+
+The code is the same as above, so I didn't try those bugs again. I used the release build in Chromium, with mouse and key events. I tried the language picker, the language form's buttons, the tables' searches, editions, plans, readers' checks, double clicks, Back under an open question, and damaged files.
+
+These were fine:
+
+- On 40 random registers, 480 answers and 40 editions with their previews matched a separate model of the rules. Plans of up to six additions matched trying every subset, except for six that said "Not every choice could be tried."
+- A style of 50,448 characters came back unchanged from its form. Backups with it, and with languages of some 84,000 letters in all, were accepted.
+- A backup that was empty, doubled or cut short was refused. A font that was cut short was refused, or else gave its full count. An unreadable register stayed through edits and Undo, with two tabs open.
+- With 666 languages, Korean and Chinese among them, and 12 included styles, What to add took under 5 s.
+
+### Bugs, worst first
+
+Each starts from the sample, and was seen in Chromium.
+
+**1. An enquiry drops or swaps a language that's typed by its full name, and then says "Yes."**
+
+- Input: add an enquiry, and name it. Under "Their languages", type `Danish` and Enter, and then `Polish ` and Enter, with a space after it, as a pasted word often has.
+- Right: Polish is listed, or the form stays open. Fable lacks 16 Polish letters, so its answer is "No."
+- Did: the picker says "No language has that name.", and that Enter saves the enquiry with Danish alone. Fable comes first with "Yes.", and can be promised. `Slovenian` and `Polish, Czech` are dropped in the same way. So is an exact `Polish`, with no message at all, if it's still in the box when Add is clicked.
+- Also, `Tatar` and Enter lists Crimean Tatar, though the register has a language called just Tatar. Halden gets "Yes.", and can be promised, with no Cyrillic at all. In each case, only the list of languages shows what happened.
+
+**2. "Add capitals" leaves some out, which gives a wrong "Yes."**
+
+- Input: add a language Romani with `a-z č ǰ š ž`, and press "Add 29 capitals". Add ǰ to Halden's included styles.
+- Right: "No.", by the spec's rule on separate accents. The capital of ǰ is J̌, a J with a caron, which Halden hasn't positioned. The same button does add J́ for j́, and X̌ for x̌.
+- Did: J̌ isn't added, and the button goes, as if no capital were left. The answer is "Yes.", with "Has every letter." With J̌ typed by hand, it's "No." The letter ẖ gets no capital either.
+- Also, Gagauz, `a-z ä ç ê ı ö ş ţ ü`, gets one I for both i and ı, and no İ. With İ deleted from Halden, Turkish is "No.", and Gagauz is still "Yes."
+
+**3. After Back, "Delete Italic?" sits over one family and deletes another's style.**
+
+- Input: click Marlin Grotesk, Styles, Families, Halden Text, Styles, and Italic's Delete. Press the browser's Back twice, and then "Go ahead".
+- Right: the question closes with its screen, or names its family.
+- Did: it stays open over Marlin's Regular and Italic, says "This breaks no advertised claim.", and never names Halden. Marlin's Italic stays, and Halden's goes, with no notice.
+
+**4. A table's search misses whatever its cells have shortened.**
+
+- Input: search Halden's ranking, under What to add, for `Ukrainian`. Search Languages for `ң`.
+- Right: the 34 additions that Ukrainian needs. Kazakh, Kyrgyz and Tatar, which all list ң.
+- Did: six additions, each saying "33 to go", and "No results".
+
+**5. A double click on "Promise it" leaves no promise.**
+
+- Input: add the ticket's "Brewery" enquiry, and double-click Fable's "Promise it", with 150 ms between the clicks.
+- Right: one promise. A double click on "Create the edition", "Go ahead" or "Stop advertising" acts once.
+- Did: the promise is made and withdrawn, with no notice, so no later edit would warn of it. A double click on "Withdraw" leaves the promise in place.
+
+**6. Two forms break README.md's rules for forms.** Little is lost by either.
+
+- Input: edit Russian, press "Add a–z" and "Add 26 capitals", and then press Escape, or reload. Right: "The page asks before you leave a form … that isn't saved." Did: the 52 letters go without a question.
+- Input: open Rename on Fable, rename it "Fable Poster" in another tab, and save the first form untouched. Right: "A form saves just what was edited in it". Did: the name goes back to "Fable Display".
+
+### For the owner to decide
+
+I saw each of these too.
+
+- **A preview doesn't say that positioning or an approval will be lost, unless a whole family loses a language.** Taking ẹ out of Halden's Regular shows just "This breaks no advertised claim." It erases the positioning of ẹ́ and ẹ̀, and Yoruba goes from the only style that had it.
+- **"What it would take" leaves out the work that a reader asked for.** For Serbian in Marlin it says "There's nothing to draw or position.", and to get an approval, though the reader turned down Italic's п and т.
+- **A rejection can be recorded for fewer styles than were ticked.** Tick both of Marlin's styles for Polish, with "It needs work", while another tab deletes ą from Italic. Italic drops out of the form without a message, and keeps its earlier reader's report.
+- **Every Hindi, Tamil or Thai syllable with a vowel sign needs its own positioning.** A style with all of Devanagari is told "Accents aren't positioned" for का and भी, whose signs stand beside the letter. So each new text can need new records.
+- **Other ways to write a span are read as three characters,** like the spaced one above. They include `가~힣`, `ぁ〜ん`, `!-~`, and `а‐я` with the hyphen U+2010.
