@@ -1,4 +1,8 @@
-import test_tabs { BrowserTab, css, open_tab, role }
+import json
+import random
+import test_tabs { BrowserTab, css, open_blank_tab, open_tab, role }
+import ../rules/helpers as rule_helpers { enquiry_for, language_with }
+import ../rules/register { Register }
 import ./helpers { add_enquiry, answers, choose_language }
 
 with test_tabs
@@ -45,4 +49,86 @@ test "an enquiry isn't saved while there are words in the box, and trying says w
   if uses_enter { tab.press("enter") } else { tab.click(save) }
   expect tab.count(css("dialog")) == 0
   expect listed(tab) == if is_new { "Danish" } else { "Czech, Danish, Polish and Romanian" }
+}
+
+// Some of these are inside one that's listed earlier, and some differ only by an accent.
+const names = ["Cook Islands Māori", "Crimean Tatar", "Ewe", "Éwé", "Māori", "Tatar", "Ɫuri"]
+
+type Step =
+  | enter
+  | enter_again
+  | enter_unknown
+  | leave_in_box
+  | clear
+  | remove
+  | retype
+  | dropped_elsewhere
+
+fn respelled(name: Str, way: Int) -> Text {
+  [name, " {unicode.lower(name)}", "{unicode.upper(name)} ", "\u{A0}{unicode.nfd(name)}  "][way]
+}
+
+fn saved_in(tab: BrowserTab) -> Register {
+  json.try_decode<Register>(tab.stored(:local, "register") else "") else panic("it can't be read")
+}
+
+test "however languages are typed, a save lists just those, or else the form stays open" {
+  set_time_limit(5m)
+  var rng = random.new(each(0..24))
+  tab = open_blank_tab()
+  start = Register {
+    languages: names.map(name => language_with("a", name: name)),
+    enquiries: [enquiry_for(["Tatar"], text: "a")],
+  }
+
+  tab.store(:local, "register", json.encode(start))
+  tab.visit("/enquiries/Signs")
+  tab.click("Edit")
+  var chips = Set<Text>.of(["Tatar"]), typed = Set<Text>(), has_words = false
+  for _ in 0..8 {
+    name = names[rng.below(names.size)]
+    words = respelled(name, rng.below(4))
+    step = Step.all[rng.below(Step.all.size)]
+    match step {
+      :enter | :enter_again => {
+        if step == :enter_again { choose_language(tab, name) }
+        choose_language(tab, words)
+        has_words = step == :enter_again or chips.has(name)
+        if chips.add(name) { typed.add(name) }
+      }
+      :enter_unknown => {
+        choose_language(tab, "{words}ian")
+        has_words = true
+      }
+      :leave_in_box | :clear => {
+        has_words = step == :leave_in_box
+        type_language(tab, if has_words { words } else { " ".repeat(rng.below(3)) })
+      }
+      :remove | :retype => if chips.has("Tatar") {
+        tab.click("Remove: Tatar")
+        if step == :remove {
+          chips.swap_remove("Tatar")
+        } else {
+          choose_language(tab, "Tatar")
+          typed.add("Tatar")
+          has_words = false
+        }
+      }
+      :dropped_elsewhere => {
+        theirs = Register { ..start, enquiries: [enquiry_for([], text: "a")] }
+        tab.store(:local, "register", json.encode(theirs))
+      }
+    }
+  }
+
+  before = saved_in(tab)
+  if has_words {
+    tab.click("Save")
+    expect tab.texts(css("dialog .alert")) == [pick_or_clear] and saved_in(tab) == before
+    type_language(tab, "")
+  }
+
+  tab.click("Save")
+  expect saved_in(tab).enquiries[0].languages
+    == chips.filter(name => typed.has(name) or before.enquiries[0].languages.has(name))
 }
