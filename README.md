@@ -71,6 +71,8 @@ Two more rules always hold:
 5. **No save breaks a promise that its preview didn't show.** As with claims, Undo, Redo, opening a backup and starting over replace the whole register, with no preview.
 
 - An enquiry has a unique name, and at least one language or letter. Its text has up to 20,000 characters, counted as typed, so a separate accent is one. A language that it lists can't be deleted.
+- Spaces around a typed language are ignored. The one with just that name, in any case, comes first, and Enter picks it. Accents can be left off, unless that spells another's name. A name that's already listed picks nothing.
+- While the language box holds anything but spaces, the enquiry isn't saved, and trying says to pick a language or clear the box.
 - The text is prose, so `a-z`, `U+0151`, commas and ◌ are taken as spelled, and no capitals are added. A letter is a visible character with the accents straight after it, whether typed composed or apart. Spaces, controls and other invisible characters are ignored, and an accent that follows one is a letter by itself. A private-use or unassigned character counts as visible, since a font may draw it.
 - The answer is the first that applies: "Yes.", "Not confirmed yet." if only approvals are lacking and no included style was turned down for those languages, "Not in every style." if some included style meets the enquiry, and "No." Families are listed in that order, then by fewest different letters lacking, in the languages and the text together, then by name. One with no included style comes last.
 - A text's language is never guessed. With no language listed, each answer and reply says "Only the text's letters were checked, and not its language."
@@ -172,6 +174,7 @@ These hold for every input, in any call that returns. The claims are in site/src
 - A letter's parts, which are tried on every character that Unicode can take apart. That no way is missed is tried on Latin, Greek and Cyrillic letters with one or two accents added.
 - That a whole reply has no reader's name or comments. On generated families, it's compared with the reply for the same checks with those left blank.
 - Reading pasted lists, enquiries' texts, font files and backups.
+- That saving an enquiry never drops or swaps a language that was typed, which is tried on generated sessions of typing.
 - An enquiry's reasons, marks and replies. On generated families, a reply is the same whoever read the styles and whatever they wrote.
 - That "What it would take" is enough. On generated families, its work and then its approvals get a "Yes.", and every approval is needed.
 - That each control saves what it says and nothing else, by comparing the whole saved register before and after (store.tests).

@@ -1,4 +1,6 @@
 // What a language asks of a font.
+import text_search
+import unicode
 import ./letters { Letter }
 
 pub type LanguageId = Text
@@ -11,3 +13,20 @@ pub data Language {
   needs_reader: Bool = false,
   note: Text = "",
 } where letters.size > 0, "needs at least one letter"
+
+// The language whose whole name was typed. Accents may be left off, unless that's another's name.
+pub fn named(languages: [Language], typed: Str) -> Language? {
+  words = unicode.trim(typed)
+  if languages.first_where(it => unicode.name_key(it.name) == unicode.name_key(words)) is some(it) {
+    return it
+  }
+
+  languages.first_where(it => text_search.fold(it.name) == text_search.fold(words))
+}
+
+// The languages whose names have what was typed, starting with the one that it names.
+pub fn found_by(languages: [Language], typed: Str) -> List<Language> {
+  found = languages.filter(it => text_search.contains(it.name, unicode.trim(typed)))
+  first = named(languages, typed) else return found
+  [first] + found.filter(it => it.id != first.id)
+}

@@ -16,11 +16,13 @@ const most_explained = 5
 
 // `changes` is none while the form isn't complete. A click outside does nothing, since it would
 // lose what's been typed. `has_picks` is true once there's an edit that sent no input event.
+// `unfinished` is what has to be done before the form can be saved, and is said only once someone tries.
 pub view ChangeDialog(
   title: Str,
   accept: Str,
   changes: List<Change>?,
   has_picks: Bool = false,
+  unfinished: Text? = none,
   on.done,
   on.close,
   children: view(),
@@ -28,6 +30,7 @@ pub view ChangeDialog(
   var withdraws = false
   var withdraws_promises = false
   var has_input = false
+  var has_tried = false
   live is_edited = @has_input or has_picks
   live outcome = try_out(changes)
   live broken = if @outcome is :possible(found, _) { found.broken } else { [] }
@@ -35,6 +38,8 @@ pub view ChangeDialog(
   live is_harmless = @broken.is_empty() and @promises.is_empty()
 
   fn submit() {
+    @has_tried = true
+    if unfinished is not none { return }
     var all = copy (changes else return)
     if @withdraws {
       all.extend(@broken.map(it => Change.in_family(it.claim.family, :withdraw(it.claim.language))))
@@ -72,9 +77,12 @@ pub view ChangeDialog(
 
   if @is_edited { <AskBeforeLeaving/> }
   <dialog.AlertDialog class="change" aria-label={title} on.close={escape()}>
-    <form on.submit={submit()} on.input={@has_input = true}>
+    <form on.submit={submit()} on.input={(@has_input, @has_tried) = (true, false)}>
       <h2>{title}</h2>
       children()
+      if @has_tried and unfinished is some(message) {
+        <p class="alert danger" role="alert">{message}</p>
+      }
       match @outcome {
         :incomplete => {}
         :refused(message) => <p class="alert danger" role="alert">{message}</p>
@@ -104,7 +112,7 @@ pub view ChangeDialog(
         <button type="button" on.click={on.close()}>"Cancel"</button>
         <button
           class={if @is_harmless { "primary" } else { "danger" }}
-          disabled={@outcome is not :possible(_, _)}
+          disabled={@outcome is not :possible(_, _) and unfinished is none}
         >
           if @is_harmless { {accept} } else { "{accept} anyway" }
         </button>

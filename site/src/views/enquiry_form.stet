@@ -1,11 +1,11 @@
 // Adds an enquiry, or changes what one asks for.
 import page
 import router
-import text_search
 import unicode
 import widgets/combobox { MultiSelect, Option }
 import ../rules/changes { Change }
 import ../rules/enquiry { Enquiry, Prose, max_text_characters }
+import ../rules/language { LanguageId, found_by, named }
 import ../rules/merges { merged, merged_set }
 import ../rules/prose { letters_in }
 import ../store
@@ -21,12 +21,40 @@ pub view EnquiryForm(enquiry: read Enquiry?, on.close) {
     .filter(it => enquiry is some(saved) and saved.languages.has(it.id))
     .map(it => Option { value: it.id, label: it.name })
   var has_chosen = false
+  var picked = Set<LanguageId>()
   var typed = ""
-  live options = store.register.languages
-    .filter(it => text_search.contains(it.name, @typed))
-    .map(it => Option { value: it.id, label: it.name })
+  var is_browsing = true
+  live has_words = not unicode.trim(@typed).is_empty()
+  live repeated = if named(store.register.languages, @typed) is some(language) {
+    @chosen.first_where(it => it.value == language.id)
+  } else {
+    none
+  }
+
+  // Enter picks the first option, so there's none for a name that's already listed, or for a box
+  // that has just been cleared.
+  live options = if @repeated is none and (@has_words or @is_browsing) {
+    found_by(store.register.languages, @typed).map(it => Option { value: it.id, label: it.name })
+  } else {
+    []
+  }
+
+  live no_options = if @repeated is some(option) {
+    "{option.label} is already listed."
+  } else if @has_words {
+    "No language has that name."
+  } else {
+    ""
+  }
+
   live prose = Prose.of(@text)
   live letter_count = if @prose is some(prose) { letters_in(prose).size } else { none }
+
+  fn choose(options: [Option]) {
+    @picked =
+      Set.of(options.filter(it => @picked.has(it.value) or not @chosen.has(it)).map(it => it.value))
+    (@chosen, @has_chosen) = (options, true)
+  }
 
   fn changes() -> List<Change>? {
     if enquiry is none and @name.is_blank() { return none }
@@ -38,7 +66,7 @@ pub view EnquiryForm(enquiry: read Enquiry?, on.close) {
     }
 
     if @opened is some(opened) and enquiry is some(latest) {
-      return [Change.save_enquiry(merged_enquiry(opened, edited, latest))]
+      return [Change.save_enquiry(merged_enquiry(opened, edited, latest, @picked))]
     }
 
     [Change.save_enquiry(edited)]
@@ -49,6 +77,9 @@ pub view EnquiryForm(enquiry: read Enquiry?, on.close) {
     accept={if enquiry is none { "Add" } else { "Save" }}
     changes={changes()}
     has_picks={@has_chosen}
+    unfinished={
+      if @has_words { "Pick a language, or clear the box under “Their languages”." } else { none }
+    }
     on.done={if @opened is none { router.push("/enquiries/{@id}") }}
     on.close={on.close()}
   >
@@ -60,9 +91,12 @@ pub view EnquiryForm(enquiry: read Enquiry?, on.close) {
         placeholder="Type to find one"
         chosen={@chosen}
         options={@options}
-        no_options="No language has that name."
-        on.search={@typed = value}
-        on.change={(@chosen, @has_chosen) = (value, true)}
+        no_options={@no_options}
+        on.search={(@typed, @is_browsing) = (value, false)}
+        on.click={@is_browsing = true}
+        on.keydown.down={@is_browsing = true}
+        on.keydown.up={@is_browsing = true}
+        on.change={choose(value)}
       />
     </fieldset>
     <ListField
@@ -78,11 +112,17 @@ pub view EnquiryForm(enquiry: read Enquiry?, on.close) {
   </ChangeDialog>
 }
 
-fn merged_enquiry(opened: Enquiry, edited: Enquiry, latest: Enquiry) -> Enquiry {
+// A language that was taken out and picked again counts as an edit, though it ends as it began.
+fn merged_enquiry(
+  opened: Enquiry,
+  edited: Enquiry,
+  latest: Enquiry,
+  picked: Set<LanguageId>,
+) -> Enquiry {
   Enquiry {
     id: latest.id,
     name: merged(opened.name, edited.name, latest.name),
-    languages: merged_set(opened.languages, edited.languages, latest.languages),
+    languages: merged_set(opened.languages, edited.languages, latest.languages).union(picked),
     text: merged(opened.text, edited.text, latest.text),
   }
 }

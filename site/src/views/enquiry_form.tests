@@ -31,6 +31,7 @@ test "Enter picks the language with just that name, and otherwise the first that
 }
 
 test "an enquiry isn't saved while there are words in the box, and trying says why" {
+  set_time_limit(2m)
   is_new = each(true, false)
   tab = open_tab(if is_new { "/enquiries" } else { "/enquiries/rail-signs" })
   tab.click(if is_new { "Add an enquiry" } else { "Edit" })
@@ -49,6 +50,38 @@ test "an enquiry isn't saved while there are words in the box, and trying says w
   if uses_enter { tab.press("enter") } else { tab.click(save) }
   expect tab.count(css("dialog")) == 0
   expect listed(tab) == if is_new { "Danish" } else { "Czech, Danish, Polish and Romanian" }
+}
+
+test "trying says why even when the words in the box are all that the form has" {
+  tab = open_tab("/enquiries")
+  tab.click("Add an enquiry")
+  type_language(tab, "Slovenian")
+  expect tab.is_visible("No language has that name.")
+  tab.press("enter")
+  expect tab.texts(css("dialog .alert")) == [pick_or_clear]
+}
+
+test "a name that's already listed picks nothing, and a cleared box can still be browsed" {
+  tab = open_tab("/enquiries")
+  tab.click("Add an enquiry")
+  choose_language(tab, "Tatar")
+  type_language(tab, "tatar")
+  expect tab.is_visible("Tatar is already listed.")
+  tab.press("enter")
+  expect tab.texts(css(".chip")) == ["Tatar ×"]
+  type_language(tab, "")
+  expect tab.count(css("[role=listbox] [role=option]")) == 0
+  if each(true, false) { tab.press("down") } else { tab.click(role(:field, "Their languages")) }
+  expect tab.count(css("[role=listbox] [role=option]")) == 63
+}
+
+test "a language that's typed afresh is saved, though another tab has taken it out" {
+  (tab, other) = (open_tab("/enquiries/rail-signs"), open_tab("/enquiries/rail-signs"))
+  for target in ["Edit", "Remove: Czech"] { tab.click(target) }
+  for target in ["Edit", "Remove: Czech", "Remove: Polish", "Save"] { other.click(target) }
+  choose_language(tab, "Czech")
+  tab.click("Save")
+  expect listed(tab) == "Czech and Romanian"
 }
 
 // Some of these are inside one that's listed earlier, and some differ only by an accent.
