@@ -1,3 +1,5 @@
+import ./prose { letters_in }
+
 fn read(text: Str) -> List<Character> { read_characters(text).into_list() }
 
 test "characters may be run together, spaced out or given by code" {
@@ -118,6 +120,23 @@ test "however a combination is entered, its loose parts never satisfy the langua
   text = "{spelled(base, each(0..4))}{separator}{spelled(accent, way)}"
   letters = read_letters(text) catch _ { return }
   expect letters.has(unicode.nfc("{base}{accent}"))
+}
+
+// The two are read by different code, and a customer's words mustn't ask for more than their
+// language does.
+test "a character with accents typed after it is the same letters in a list as in a text" {
+  accents = each("\u{301}", "\u{323}\u{302}")
+  for code in 0x20..0x110000 {
+    // The planes past the second are each much the same throughout.
+    if code >= 0x20000 and code % 97 != 0 { continue }
+    char = Char.of(u32(code)) else continue
+    if "{char}" == dotted_circle { continue }
+    typed = "{char}{accents}"
+    letters = read_letters(typed)
+
+    // A list keeps the invisible characters that a text ignores.
+    expect letters.filter(it => not letters_in(it).is_empty()) == letters_in(typed)
+  }
 }
 
 test "a comma after a letter, accent, digit, span or code only separates, in either kind of list" {
