@@ -3,6 +3,7 @@
 // letter, an accent, a digit, a span or a code only separates, and any other is a character.
 import unicode
 import ./letters { Character, Letter, characters_of, first_char, is_accent }
+import ./prose { is_ignored }
 
 // An OpenType font has room for no more glyphs than this.
 pub const max_characters = 65_535
@@ -30,7 +31,7 @@ pub fn Problem.message(self) -> Text {
     :glyph_name(word) => "“{word}” looks like a glyph's name. Paste the characters or their codes, or put spaces between these letters."
     :bare_number(word) =>
       "“{word}” looks like a code. Write U+{word}, or put spaces between these digits."
-    :loose_accent(letter, accent) => "{code_of(first_char(accent))} is an accent. Write {letter}{accent} if it goes on the letter before it, or {written(accent)} if it's needed by itself."
+    :loose_accent(letter, accent) => "{code_of(first_char(accent))} is an accent. Write {written("{letter}{accent}")} if it goes on the letter before it, or {written(accent)} if it's needed by itself."
     :too_many =>
       "That's more than the {max_characters.with_commas()} characters that a font can hold."
   }
@@ -57,7 +58,10 @@ pub fn read_characters(text: Str) -> Set<Character> {
 pub fn read_letters(text: Str) -> List<Letter> {
   var found = Set<Letter>(), previous: Text? = none
   for word in unicode.words(text) {
-    if read_codes(word) is some(ranges) {
+    if read_joined_codes(word) is some(letter) {
+      found.add(unicode.nfc(letter))
+      previous = letter
+    } else if read_codes(word) is some(ranges) {
       for range in ranges {
         if range is [character] and previous is some(letter) { check_is_apart(letter, character) }
         for character in range { found.add(unicode.nfc(character)) }
@@ -77,10 +81,21 @@ pub fn read_letters(text: Str) -> List<Letter> {
   found.into_list()
 }
 
+// Reads one letter that's given as the codes of its parts, as in U+E000+U+0301.
+fn read_joined_codes(word: Str) -> Text? {
+  var letter = ""
+  for digits in (try without_last_comma(word).strip_prefix("U+")).split_text("+U+") {
+    letter.push_char(try Char.of(u32(try read_hex(digits))))
+  }
+
+  if letter.char_count() > 1 and clusters(letter) == [letter] { letter } else { none }
+}
+
 // "U+025B U+0301" may be one letter or two. Taking it for two would ask for no positioning.
 fn check_is_apart(previous: Str, coded: Character) {
-  char = first_char(coded)
-  if unicode.is_letter(first_char(previous)) and is_accent(char) and not is_invisible(char) {
+  (base, char) = (first_char(previous), first_char(coded))
+  may_be_letter = unicode.is_letter(base) or unicode.category(base) is :private_use | :unassigned
+  if may_be_letter and not is_ignored(base) and is_accent(char) and not is_invisible(char) {
     fail Problem.loose_accent(previous, coded)
   }
 }
@@ -116,7 +131,7 @@ fn clusters(word: Str) -> List<Text> {
       last.push_char(char)
     } else {
       found.push("{char}")
-      takes_accents = not is_invisible(char)
+      takes_accents = not is_ignored(char)
     }
 
     takes_separator = unicode.is_letter(char) or is_accent(char) or unicode.is_digit(char)

@@ -101,6 +101,19 @@ test "a combination that's given by its codes isn't read as two letters" {
   expect read_letters(
     each("U+025B U+0301", "U+025B,U+0301", "ɛ U+0301")
   ) fails Problem.loose_accent("ɛ", "\u{301}")
+  expect read_letters(each("U+E000 U+0301", "\u{E000} U+0301")) fails Problem.loose_accent(
+    "\u{E000}",
+    "\u{301}",
+  )
+}
+
+test "codes that are joined by a plus are one letter, in a language's list alone" {
+  expect read_letters("U+E000+U+0301, U+0065+U+0301") == ["\u{E000}\u{301}", "é"]
+  expect read_letters(
+    each("U+0061+U+0062", "U+0061+U+002C", "U+25CC+U+0301", "U+0020+U+0301")
+  ) fails Problem.bad_code(_)
+  expect read("U+E000+U+0301") fails Problem.bad_code(_)
+  expect Problem.loose_accent("\u{E000}", "\u{301}").message().contains("Write U+E000+U+0301 if")
 }
 
 test "a language can still ask for an accent by itself" {

@@ -26,6 +26,6 @@ pub fn pieces_of(text: Str) -> List<Letter> {
 
 // The browser has no picture for a private-use or unassigned character, but a font may, and the
 // customer expects to see it. So those count.
-fn is_ignored(char: Char) -> Bool {
+pub fn is_ignored(char: Char) -> Bool {
   char.is_space() or unicode.category(char) == :control or unicode.is_default_ignorable(char)
 }
