@@ -69,3 +69,46 @@ test "a private-use character with an accent on it is one letter, which has to b
   tab.click(css("tbody input[type=checkbox]"))
   expect answer(tab, "Test Sans", "Private") == ["Yes.", "Has every letter."]
 }
+
+test "a language's list refuses a stray dash, tilde or bracket, and says what to write" {
+  tab = open_with_style("a - b [")
+  tab.visit("/families/test?tab=styles")
+  tab.click("Edit Regular")
+  expect tab.value("Character list") == "- [ a b"
+  tab.click("Save")
+  expect tab.has_text(css(".figures"), "4 characters")
+  begin_language(tab, "Stray", "а-я")
+  expect tally(tab) == "32 letters"
+  for (letters, code) in [
+    ("а - я", "U+002D"),
+    ("U+0430 - U+044F", "U+002D"),
+    ("가~힣", "U+007E"),
+    ("ぁ〜ん", "U+301C"),
+    ("а\u{2010}я", "U+2010"),
+    ("[a á b c č]", "U+005B"),
+    ("a b \{ch}", "U+007B"),
+  ] {
+    tab.type(list, letters)
+    expect tab.is_disabled("Add")
+    expect tab.has_text(css("dialog .alert"), "Write a span like a-z or U+0430-044F")
+      and tab.has_text(css("dialog .alert"), "give its code, {code}.")
+  }
+}
+
+test "a language can have a dash or a bracket by its code, or from an earlier backup" {
+  tab = open_with_style("a")
+  if each(true, false) {
+    begin_language(tab, "Coded", "a U+002D b U+005B")
+    expect tally(tab) == "4 letters"
+    tab.click("Add")
+  } else {
+    open_backup(
+      tab,
+      `{"coverage_register":{"languages":[{"id":"a","name":"Coded","letters":["a","-","b","["]}]}}`,
+    )
+  }
+
+  expect_to_last(tab, "Coded", ["a", "-", "b", "["])
+  for target in ["Languages", "Edit Coded", "Add 2 capitals", "Save"] { tab.click(target) }
+  expect saved_letters(tab) == ["a", "A", "-", "b", "B", "["]
+}
