@@ -105,6 +105,27 @@ test "any letters that can be typed in can be in a backup" (chars: List<Char>) {
   expect read(write(register)) == register
 }
 
+// Earlier versions let any of these be typed in, so they mustn't depend on what can be typed today.
+test "a backup opens with any character as a letter, and with an accent on any that's visible" {
+  accent = each("", acute)
+  var letters = Set<Letter>()
+  for code in 0..0x10000 {
+    char = Char.of(u32(code)) else continue
+
+    // These are the scripts with thousands of letters, which are all alike.
+    if 0x3400 <= code < 0xD7A0 { continue }
+    if accent.is_empty() or not (lists.is_invisible(char) or "{char}" == lists.dotted_circle) {
+      letters.add(unicode.nfc("{char}{accent}"))
+    }
+  }
+
+  register = Register {
+    languages: [Language { id: "all", name: "All", letters: letters.into_list() }],
+  }
+
+  expect read(write(register)) == register
+}
+
 test "a backup from before there were enquiries opens with none" {
   earlier =
     `{"coverage_register":{"families":[],"languages":[{"id":"a","name":"A","letters":["a"]}]}}`

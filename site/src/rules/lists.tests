@@ -97,6 +97,59 @@ test "however a list is written, it's refused or has all that was meant" (
   for meant in items.flat_map(it => characters_of(it.1)) { expect found.contains(meant) }
 }
 
+// All that Unicode calls a dash or a hyphen, other tildes and minuses, and any other width of
+// those.
+fn span_signs() -> List<Char> {
+  dashes = unicode.property_ranges("Dash") else panic("Unicode has dashes")
+  chars_where(
+    char => dashes.chunks(2).any(range => range[0] <= Int(char) <= range[1])
+      or "~˜˷∼∽ⸯ\u{AD}⁃˗➖".contains(unicode.nfkc("{char}"))
+      or char == '˜'
+  )
+}
+
+fn chars_where(is_wanted: fn(Char) -> Bool) -> List<Char> {
+  var found = List<Char>()
+  for code in 0..0x20000 {
+    if Char.of(u32(code)) is some(char) and is_wanted(char) { found.push(char) }
+  }
+
+  found
+}
+
+test "however a language's span is written, it's refused or has just what was meant" {
+  (from, to, meant) =
+    each(("а", "г", "абвг"), ("가", "갃", "가각갂갃"), ("U+0430", "U+0433", "абвг"))
+  for sign in span_signs() {
+    for between in ["{sign}", " {sign} ", "{sign} ", " {sign}", "{sign}{sign}"] {
+      letters = read_letters("{from}{between}{to}") catch problem {
+        expect problem.message().contains("Write a span")
+        continue
+      }
+
+      expect letters.join("") == meant
+    }
+  }
+}
+
+test "no square bracket or brace round a language's letters is taken for one of them" {
+  for bracket in chars_where(
+    char => "[]\{}⁅⁆⟦⟧〚〛⦃⦄\u{2774}\u{2775}".contains(unicode.nfkc("{char}"))
+  ) {
+    for text in ["{bracket}a č", "a {bracket} č", "a ch{bracket}", "{bracket}U+0061"] {
+      expect read_letters(text) fails _
+    }
+  }
+}
+
+test "a language can still have any letter or accent, and other punctuation, as it's typed" {
+  for char in chars_where(
+    char => unicode.is_letter(char) or is_accent(char) or "·’«»¡¿()'.".contains("{char}")
+  ) {
+    if char != 'ⸯ' { expect read_letters("{char}") == [unicode.nfc("{char}")] }
+  }
+}
+
 test "a combination that's given by its codes isn't read as two letters" {
   expect read_letters(
     each("U+025B U+0301", "U+025B,U+0301", "ɛ U+0301")
