@@ -36,7 +36,7 @@ fn are_keys(texts: [Text]) -> Bool { Set.of(texts).size == texts.size and not te
 
 // That rules out a repeat, a pair such as "ch", and a letter that isn't in its composed form.
 fn could_be_typed(letters: [Letter]) -> Bool {
-  typed = lists.read_letters(lists.write(letters)) catch _ { return false }
+  typed = lists.read_letters(lists.write_letters(letters)) catch _ { return false }
   typed == letters
 }
 

@@ -16,9 +16,16 @@ const code_prefixes = ["U+", "u+", "0x", "uni"]
 // What other tools put between the items of a list, or round them.
 const separators = `,;/|\"'()[]{}`
 
+// Dashes and tildes that Unicode doesn't class as dash punctuation. The first is the soft hyphen.
+const other_dashes = "\u{AD}−⁻₋˗➖⁃⹃~～˜˷⁓∼∽ⸯ⸛⸞⸟"
+
+const brackets_and_braces =
+  "[]［］﹇﹈⁅⁆⟦⟧〚〛⦋⦌⦍⦎⦏⦐⹕⹖⹗⹘\{}\u{ff5b}\u{ff5d}\u{fe5b}\u{fe5c}︷︸⦃⦄\u{2774}\u{2775}"
+
 pub type Problem =
   | bad_code(Text)
   | bad_span(Text)
+  | stray_sign(Text, Char)
   | glyph_name(Text)
   | bare_number(Text)
   | loose_accent(Text, Character)
@@ -28,6 +35,7 @@ pub fn Problem.message(self) -> Text {
   match self {
     :bad_code(word) => "“{word}” isn't a code like U+0151, or a range like U+0020-007E."
     :bad_span(word) => "“{word}” isn't one span like a-z or A-Z. Put spaces between spans, or around a dash that's a character."
+    :stray_sign(word, sign) => "“{word}” isn't a letter or one span. Write a span like a-z or U+0430-044F, with no brackets or spaces in it, and a space before the next. If the language really needs “{sign}”, give its code, {code_of(sign)}."
     :glyph_name(word) => "“{word}” looks like a glyph's name. Paste the characters or their codes, or put spaces between these letters."
     :bare_number(word) =>
       "“{word}” looks like a code. Write U+{word}, or put spaces between these digits."
@@ -61,7 +69,7 @@ pub fn read_letters(text: Str) -> List<Letter> {
     if read_joined_codes(word) is some(letter) {
       found.add(unicode.nfc(letter))
       previous = letter
-    } else if read_codes(word) is some(ranges) {
+    } else if read_language_codes(word) is some(ranges) {
       for range in ranges {
         if range is [character] and previous is some(letter) { check_is_apart(letter, character) }
         for character in range { found.add(unicode.nfc(character)) }
@@ -79,6 +87,31 @@ pub fn read_letters(text: Str) -> List<Letter> {
   }
 
   found.into_list()
+}
+
+// A sign is allowed only as the dash of a span or a range that can be read.
+fn read_language_codes(word: Str) -> List<List<Character>>? {
+  ranges = read_codes(word) catch problem {
+    if problem is :bad_code(_) { check_has_no_sign(word) }
+    fail problem
+  }
+
+  if ranges is none { check_has_no_sign(word) }
+  ranges
+}
+
+// Taking "а - я" or "[a b]" as it's spelled would ask for the wrong letters.
+fn check_has_no_sign(word: Str) {
+  for char in word.chars {
+    if is_sign(char) { fail Problem.stray_sign(word, char) }
+  }
+}
+
+// Whether people use it to write a span or a set.
+fn is_sign(char: Char) -> Bool {
+  unicode.category(char) == :dash_punctuation
+    or other_dashes.contains("{char}")
+    or brackets_and_braces.contains("{char}")
 }
 
 // Reads one letter that's given as the codes of its parts, as in U+E000+U+0301.
@@ -100,16 +133,22 @@ fn check_is_apart(previous: Str, coded: Character) {
   }
 }
 
-// Writes characters or letters so that they read back the same.
+// Writes characters or letters to be shown, or for `read_characters` to read back.
 pub fn write(letters: [Text]) -> Text { letters.map(letter => written(letter)).join(" ") }
+
+// Writes a language's letters for `read_letters` to read back.
+pub fn write_letters(letters: [Letter]) -> Text {
+  letters.map(it => if is_sign(first_char(it)) { joined_codes(it) } else { written(it) }).join(" ")
+}
 
 pub fn written(letter: Str) -> Text {
   first = first_char(letter)
-  if is_invisible(first) {
-    return characters_of(letter).map(it => code_of(first_char(it))).join("+")
-  }
-
+  if is_invisible(first) { return joined_codes(letter) }
   if is_accent(first) { "{dotted_circle}{letter}" } else { letter }
+}
+
+fn joined_codes(letter: Str) -> Text {
+  characters_of(letter).map(it => code_of(first_char(it))).join("+")
 }
 
 pub fn is_invisible(char: Char) -> Bool {

@@ -13,6 +13,7 @@ test "a span stands for all that's in it, and other hyphens are just characters"
   expect read("A-C, 0–2 а-в") == ["A", "B", "C", "0", "1", "2", "а", "б", "в"]
   expect read_letters("a-z").size == 26
   expect read(",-.") == [",", "-", "."]
+  expect read("+,-.") == ["+", ",", "-", "."]
   expect read("A - z") == ["A", "-", "z"]
   expect read("A-z") fails Problem.bad_span("A-z")
 }
@@ -55,11 +56,13 @@ test "any characters read back as they were written" (chars: List<Char>) {
 
 test "any letters read back as they were written" (chars: List<Char>) {
   letters = read_letters(chars.map(char => "{char}").join("")) catch _ { return }
-  expect read_letters(write(letters)) == letters
+  expect read_letters(write_letters(letters)) == letters
 }
 
 test "spans that are run together aren't read as their ends" {
-  expect read_letters(each("a-z,A-Z", "а-яА-Я", "А-я", "[a-z ä]")) fails Problem.bad_span(_)
+  list = each("a-z,A-Z", "а-яА-Я", "А-я", "[a-z ä]")
+  expect read(list) fails Problem.bad_span(_)
+  expect read_letters(list) fails Problem.stray_sign(_, _)
 }
 
 test "names and codes aren't read as their spelling, in a language or between separators" {
@@ -196,7 +199,7 @@ test "a character with accents typed after it is the same letters in a list as i
     // The planes past the second are each much the same throughout.
     if code >= 0x20000 and code % 97 != 0 { continue }
     char = Char.of(u32(code)) else continue
-    if "{char}" == dotted_circle { continue }
+    if "{char}" == dotted_circle or is_sign(char) { continue }
     typed = "{char}{accents}"
     letters = read_letters(typed)
 
@@ -213,7 +216,7 @@ test "a comma after a letter, accent, digit, span or code only separates, in eit
     ("1,2, ◌\u{301}, U+0151,", 4, false),
     ("a b ,", 3, true),
     ("a b U+002C", 3, true),
-    ("+,-.", 4, true),
+    ("+,*.", 4, true),
     ("a,,b", 3, true),
     ("U+0061,,U+0062", 3, true),
   )

@@ -14,7 +14,7 @@ pub view LanguageForm(language: read Language?, on.close) {
   var opened: Language? = copy language
   var id = copy (language?.id else page.uuid())
   var name = copy (language?.name else "")
-  var text = if language is some(saved) { lists.write(saved.letters) } else { "" }
+  var text = if language is some(saved) { lists.write_letters(saved.letters) } else { "" }
   var needs_reader = language?.needs_reader else false
   var note = copy (language?.note else "")
   live reading = read_letters(@text)
@@ -68,7 +68,7 @@ pub view LanguageForm(language: read Language?, on.close) {
           <button
             type="button"
             class="small"
-            on.click={@text = lists.write(with_capitals(@letters))}
+            on.click={@text = lists.write_letters(with_capitals(@letters))}
           >
             "Add {@capitals_left_out.with_noun("capital", "capitals")}"
           </button>
