@@ -1,5 +1,5 @@
 import json
-import test_tabs { BrowserTab, css, open_blank_tab }
+import test_tabs { BrowserTab, css, open_blank_tab, open_tab }
 import ../rules/helpers { family_of, style_with }
 import ../rules/register { Register }
 
@@ -111,4 +111,21 @@ test "a language can have a dash or a bracket by its code, or from an earlier ba
   expect_to_last(tab, "Coded", ["a", "-", "b", "["])
   for target in ["Languages", "Edit Coded", "Add 2 capitals", "Save"] { tab.click(target) }
   expect saved_letters(tab) == ["a", "A", "-", "b", "B", "["]
+}
+
+test "a language's span leaves out a code that Unicode hasn't assigned" {
+  tab = open_tab("/")
+  begin_language(tab, "Plain Greek", "")
+  for (letters, count) in [
+    ("U+0391-03A9", "24 letters"),
+    ("U+03A2", "1 letter"),
+    ("U+E000-E002", "3 letters"),
+    ("Α-Ω α-ω", "49 letters"),
+  ] {
+    tab.type(list, letters)
+    expect tally(tab) == count
+  }
+
+  tab.click("Add")
+  expect answer(tab, "Marlin Grotesk", "Plain Greek")[0] == "Yes."
 }
