@@ -153,6 +153,34 @@ test "a language can still have any letter or accent, and other punctuation, as 
   }
 }
 
+test "a language's range has just the codes that Unicode has assigned, and a style's has all" {
+  assigned = unicode.property_ranges("Assigned") else panic("Unicode has characters")
+  (first, last) = each(
+    (0x20, 0xD7FF),
+    (0xE000, 0x1CFFF),
+    (0x1D000, 0x23FFF),
+    (0xE0000, 0xEFFFE),
+    (0x10FF00, 0x10FFFF),
+    (0x3A2, 0x3A2),
+  )
+  var meant = Set<Letter>()
+  for range in assigned.chunks(2) {
+    for code in max(first, range[0])..=min(last, range[1]) {
+      meant.add(unicode.nfc("{Char.of(u32(code)) else panic("it's a character")}"))
+    }
+  }
+
+  list = "U+{first.hex(4)}-{last.hex(4)}"
+  expect read_letters(list) == meant.keys()
+  expect read(list).size == last - first + 1
+}
+
+test "an unassigned code counts in a language if it's given alone, and a skipped one takes no room" {
+  expect read_letters("U+0391-03A9,U+03A2").size == 25
+  expect read_letters("U+40000-DFFFF a") == ["a"]
+  expect read_letters("U+F0000-10FFFF") fails Problem.too_many
+}
+
 test "a combination that's given by its codes isn't read as two letters" {
   expect read_letters(
     each("U+025B U+0301", "U+025B,U+0301", "ɛ U+0301")
