@@ -61,6 +61,7 @@ The owner has settled some of the rest. Elsewhere, the page takes the cautious s
 - "Record as done" records just the plan's work list. Positioning on that list is skipped in a style that still lacks the parts.
 - In every pasted list, a comma straight after a letter, accent, digit, span or code only separates, and any other is a character. The rule's limit is that it goes by position, and not by what was meant. So `!, ?` has a comma, since it follows punctuation, and `xyz,.` has none. For a comma, put a space before it, or write `U+002C`. A span or a code still needs a space between it and a plain character, and two spans need one too. Lists that were saved with a stray comma keep it.
 - A language's list refuses a typed dash or tilde of any kind, square bracket or brace, except the dash of a span or a range. So `а - я`, `가~힣` and `[a á b]` are refused. To require such a character, give its code, as in `U+002D`, which is how the form shows one that's already saved. A style's list takes them as characters. Other signs are taken as spelled in both, so `а … я` is three letters, and the Japanese ー is a letter.
+- In a language's list, a span or a range skips the codes that Unicode 17 hasn't assigned, so `Α-Ω` is 24 letters. Private-use codes, and a code that's given alone, count. A style's ranges skip nothing, and a language that's already saved keeps its letters.
 - In a language's list, an accent's code straight after a letter (`U+025B U+0301`) is refused, since it may be one letter or two. Write `ɛ́` for the combination, or `◌́` for the accent alone.
 - In a language's list, as in an enquiry's text, a private-use or unassigned character with accents typed straight after it is one letter, and needs positioning. The page writes it as `U+E000+U+0301`, and any combination can be entered that way.
 - In a style's list or a language's, glyph names (`Aacute`), bare numbers (`00E9`) and spans that don't stand alone (`a-zA-Z`) or mix cases (`А-я`) are refused, so that they aren't read as their spelling. Names and numbers are recognized by a guess, which some, such as `at` and `a.ss01`, get past.

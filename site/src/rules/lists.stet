@@ -91,7 +91,7 @@ pub fn read_letters(text: Str) -> List<Letter> {
 
 // A sign is allowed only as the dash of a span or a range that can be read.
 fn read_language_codes(word: Str) -> List<List<Character>>? {
-  ranges = read_codes(word) catch problem {
+  ranges = read_codes(word, skips_unassigned: true) catch problem {
     if problem is :bad_code(_) { check_has_no_sign(word) }
     fail problem
   }
@@ -180,9 +180,12 @@ fn clusters(word: Str) -> List<Text> {
 }
 
 // Returns the characters of each range in a word, or none if it isn't a span or a code. CSS puts
-// commas between its ranges.
-fn read_codes(word: Str) -> List<List<Character>>? {
-  if span_as_codes(word) is some(codes) { return read_codes(codes) }
+// commas between its ranges. A code that's given alone is never skipped.
+fn read_codes(word: Str, skips_unassigned: Bool = false) -> List<List<Character>>? {
+  if span_as_codes(word) is some(codes) {
+    return read_codes(codes, skips_unassigned: skips_unassigned)
+  }
+
   if without_prefix(word) is none { return none }
   var ranges = List<List<Character>>(), total = 0
   for range in without_last_comma(word).split(',') {
@@ -193,11 +196,17 @@ fn read_codes(word: Str) -> List<List<Character>>? {
     }
 
     (first, last) = read_range(range) else fail Problem.bad_code(word)
-    total += last - first + 1
-    if total > max_characters { fail Problem.too_many }
+    var codes = List<u32>()
+    for code in first..=(last else first) {
+      if skips_unassigned and last is not none and is_unassigned(u32(code)) { continue }
+      codes.push(u32(code))
+      total += 1
+      if total > max_characters { fail Problem.too_many }
+    }
+
     var found = List<Character>()
-    for code in first..=last {
-      char = Char.of(u32(code)) else fail Problem.bad_code(word)
+    for code in codes {
+      char = Char.of(code) else fail Problem.bad_code(word)
       found.push("{char}")
     }
 
@@ -205,6 +214,10 @@ fn read_codes(word: Str) -> List<List<Character>>? {
   }
 
   ranges
+}
+
+fn is_unassigned(code: u32) -> Bool {
+  Char.of(code) is some(char) and unicode.category(char) == :unassigned
 }
 
 // Reading "a-z" as three characters would leave a language asking for far too little.
@@ -217,10 +230,12 @@ fn span_as_codes(word: Str) -> Text? {
   if is_span { "{code_of(first)}-{code_of(last)}" } else { none }
 }
 
-fn read_range(range: Str) -> (Int, Int)? {
+// A code that's given alone has no last one.
+fn read_range(range: Str) -> (Int, Int?)? {
   (from, to) = (try without_prefix(range)).replace("..", "-").replace("–", "-").cut('-')
   first = try read_hex(from)
-  last = if to is some(end) { try read_hex(without_prefix(end) else end) } else { first }
+  end = to else return (first, none)
+  last = try read_hex(without_prefix(end) else end)
   if first <= last { (first, last) } else { none }
 }
 
