@@ -395,3 +395,35 @@ test "a language that was saved with a stray comma keeps it, through a backup an
   tab.click("Save")
   expect saved(tab).keys() == ["old is called Older", "old needs a", "old needs ,", "old needs b"]
 }
+
+test "another tab's save ends Undo and Redo, even after a save that failed" {
+  tab = open_tab("/families/fable")
+  other = open_tab("/families/marlin?tab=readers")
+  tab.click("Styles")
+  tab.set_storage_full(true)
+  for target in ["Duplicate Black", "Save", "Duplicate Black", "Save", "Undo"] { tab.click(target) }
+  expect not tab.is_disabled("Undo") and not tab.is_disabled("Redo")
+  tab.set_storage_full(false)
+  other.click("Polish in Regular: Approved")
+  other.type("Reader's name", "Zofia")
+  other.type("Date", "2026-08-01")
+  for target in ["It needs work", "Record anyway"] { other.click(target) }
+  expect tab.is_disabled("Undo") and tab.is_disabled("Redo")
+  tab.press("ctrl+z")
+  for reloaded in [tab, other] {
+    reloaded.reload()
+    reloaded.click("Families")
+    reloaded.type("Family", "Marlin Grotesk")
+    reloaded.type("Language", "Polish")
+    expect reloaded.texts(css(".verdict")) == ["Not in every style."]
+  }
+}
+
+test "the question before replacing the register says that another tab's save ends Undo" {
+  tab = open_tab("/")
+  tab.click("Backups")
+  tab.click(each("With no families", "With the sample"))
+  expect tab.is_visible(
+    "Undo can bring back what's here now, until you close or reload this tab, or another tab saves."
+  )
+}
