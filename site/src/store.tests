@@ -1,8 +1,10 @@
 // The claims say what a change does, but not which changes a control asks for. So these tests use
 // each control, and compare all that's then saved with all that was there before.
 import json
+import random
 import test_tabs { BrowserTab, css, open_blank_tab, open_tab }
 import ./rules/backups
+import ./rules/family { Family }
 import ./rules/helpers { family_of, language_with, style_with }
 import ./rules/language { Language }
 
@@ -426,4 +428,73 @@ test "the question before replacing the register says that another tab's save en
   expect tab.is_visible(
     "Undo can bring back what's here now, until you close or reload this tab, or another tab saves."
   )
+}
+
+type Step =
+  | edit_here
+  | edit_without_room
+  | save_elsewhere
+  | save_unheard
+  | undo
+  | redo
+  | start_over_and_undo
+  | discard_unreadable
+  | reload
+
+fn stored_in(tab: BrowserTab) -> Register {
+  json.try_decode<Register>(tab.stored(:local, "register") else "") else panic("it can't be read")
+}
+
+// Each of the other tab's saves adds a family, and nothing that's done here asks for one to go.
+test "whatever fails or goes unheard, nothing that another tab saved is lost" {
+  set_time_limit(2m)
+  var rng = random.new(each(0..80)), theirs = List<Text>()
+  _ = start_small()
+  tab = open_tab("/families/test")
+  tab.store(:local, "register.unread", "damaged")
+  for at in 0..14 {
+    step = Step.all[rng.below(Step.all.size)]
+    match step {
+      :edit_here | :edit_without_room => {
+        tab.set_storage_full(step == :edit_without_room)
+        tab.click("Advertise Testish")
+        tab.set_storage_full(false)
+      }
+      :save_elsewhere | :save_unheard => {
+        var latest = stored_in(tab)
+        theirs.push("Theirs {at}")
+        latest.families.push(Family { id: "{at}", name: "Theirs {at}" })
+        tab.store(:local, "register", json.encode(latest), is_heard: step == :save_elsewhere)
+        if step == :save_elsewhere { expect tab.is_disabled("Undo") and tab.is_disabled("Redo") }
+      }
+      :undo => if not tab.is_disabled("Undo") { tab.click("Undo") }
+      :redo => if not tab.is_disabled("Redo") { tab.click("Redo") }
+      :start_over_and_undo => {
+        for target in ["Backups", "With no families", "Replace", "Undo"] { tab.click(target) }
+
+        // An edit leaves nothing to redo, which would start over again.
+        for target in ["Test Sans", "Advertise Testish"] { tab.click(target) }
+      }
+      :discard_unreadable => if tab.count(css(".unreadable")) > 0 {
+        for target in ["Discard it…", "Discard"] { tab.click(target) }
+      }
+      :reload => tab.reload()
+    }
+
+    expect stored_in(tab).families[1..].map(it => it.name) == theirs
+  }
+}
+
+test "Undo and Redo outlast a failed save, and whatever else another tab stores" {
+  start = start_small()
+  tab = open_tab("/families/test")
+  tab.click("Advertise Testish")
+  tab.set_storage_full(true)
+  tab.click("Advertise Testish")
+  tab.set_storage_full(false)
+  tab.store(:local, "register.unread", "damaged")
+  for target in ["Undo", "Undo"] { tab.click(target) }
+  expect saved(tab) == start
+  tab.click("Redo")
+  expect saved(tab).difference(start).keys() == ["test advertises Testish"]
 }
