@@ -26,7 +26,7 @@ A first visit has an imaginary foundry, with three families, 64 languages, one e
 | Accents | Recording that a separate accent has been positioned on a letter that a language or an enquiry needs |
 | Readers | Recording what a native reader said about a style |
 
-**Cut a smaller edition** makes a new family from some of the styles and characters. **Languages** has each language's requirements. An edit that would break an advertised claim or a promise shows which, before it's made, and the last 50 steps can be undone. The page asks before you leave a form or an edition that isn't saved.
+**Cut a smaller edition** makes a new family from some of the styles and characters. **Languages** has each language's requirements. An edit that would break an advertised claim or a promise shows which, before it's made, and the last 50 steps can be undone, until the tab is closed or reloaded, or another tab saves. That goes for starting over and opening a backup too. The page asks before you leave a form or an edition that isn't saved.
 
 **Enquiries** keeps each customer's languages and some of their own words. Open one for every family's answer, a reply to copy, and **Promise it** beside each "Yes." A family's **Details** has what each style lacks, marked in the text, and what it would take. The first three start open, unless the text has more than about 1,000 different letters.
 
@@ -55,6 +55,7 @@ The owner has settled some of the rest. Elsewhere, the page takes the cautious s
 - A claim that fails stays advertised, and is flagged, until someone withdraws it. Only a language that's in the register can be advertised.
 - A save never breaks a claim that its preview didn't show. If another tab's work means that it would, nothing is saved, and the preview is shown afresh.
 - When a promise would fail or go, a preview's "This breaks no advertised claim." has no green and no tick.
+- Undo and Redo never erase what another tab saved. That save ends them, even if this tab's own last save had failed. Such a tab keeps showing its own unsaved register, which Backups can download, and can't save or undo an edit until it's reloaded. If it starts over or opens a backup, Undo brings back what the other tab saved.
 - A form saves just what was edited in it, so it keeps what another tab saved meanwhile. If both changed one name, note or enquiry's text, the later save wins.
 - An edition is a copy, and doesn't follow later changes. It keeps the positioning and approvals that still apply, and advertises only the claims that hold for it.
 - One addition is a letter and its capital, drawn or positioned in every included style that lacks them. A language that needs a reader, or for which an included style was turned down, is never counted as unlocked.
@@ -184,6 +185,7 @@ These hold for every input, in any call that returns. The claims are in site/src
 - That forms keep up with a typist, with 20 families of 12 styles, 400 languages, and 100 promised enquiries of 30 languages and 2,000 characters. The preview follows every keystroke, and tries just the languages and styles that the edit could matter to. In a development build in Chromium a key took about 25 ms, or 60 to 90 ms while 266 claims were shown as failing or all the promises were of the family being edited. The preview is also compared with one that tries everything.
 - That an enquiry's answers appear promptly. At that size they took 0.1 to 0.3 s, and under a second with any text that was tried. One family's Details can take up to 20 s if each of its 12 styles lacks 20,000 different letters, or one letter has thousands of accents.
 - That an edit which would break a claim or a promise waits for a second yes, and that leaving unsaved work asks first.
+- That Undo and Redo keep another tab's work, which is tried on generated sessions with failed saves and saves that go unheard. A browser has no lock on its storage, so of two saves within a few milliseconds, one can still be lost.
 - Everything on the screen, with saving, Undo and two tabs at once. The tests use the page as a person would, and read back its figures.
 
 The sample's alphabets were written from general knowledge, and no native reader has checked them. Letters are shown in the browser's fonts, and not in the foundry's.

@@ -20,7 +20,7 @@ pub view BackupsDialog(on.close) {
     skip if running
 
     detail = with_promises_named(
-      "Undo can bring back what's here now, until you close or reload this tab.",
+      "Undo can bring back what's here now, until you close or reload this tab, or another tab saves.",
       store.register,
       store.register.promises.filter(
         it => not (replacement is some(next) and next.promises.has(it))
