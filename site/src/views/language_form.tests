@@ -129,3 +129,22 @@ test "a language's span leaves out a code that Unicode hasn't assigned" {
   tab.click("Add")
   expect answer(tab, "Marlin Grotesk", "Plain Greek")[0] == "Yes."
 }
+
+test "Romani's capitals include J̌, which has to be positioned" {
+  tab = open_with_style("a-z A-Z č Č ǰ š Š ž Ž U+030C")
+  begin_language(tab, "Romani", "a-z č ǰ š ž")
+  tab.click("Add 30 capitals")
+  expect tally(tab) == "60 letters. These have to be positioned: J̌"
+  tab.click("Add")
+  expect answer(tab, "Test Sans", "Romani") == ["No.", "Accents aren't positioned for J̌."]
+}
+
+test "Gagauz's capitals include İ" {
+  tab = open_tab("/families/halden?tab=characters")
+  for target in ["İ U+0130", "Delete", "Go ahead anyway"] { tab.click(target) }
+  begin_language(tab, "Gagauz", "a-z ä ç ê ı ö ş ţ ü")
+  tab.click("Add 34 capitals")
+  expect tally(tab) == "68 letters"
+  tab.click("Add")
+  expect answer(tab, "Halden Text", "Gagauz")[..2] == ["No.", "Missing İ."]
+}
