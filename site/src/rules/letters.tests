@@ -16,6 +16,38 @@ test "capitals are added once, and only where there is one" {
   expect with_capitals(["ẹ\u{301}", "ა"]) == ["ẹ\u{301}", "Ẹ\u{301}", "ა"]
 }
 
+// Unicode's full uppercase is the reference, wherever it's a single letter.
+test "every Latin letter gets its capital, and other scripts get just those that have a character" {
+  accent = each("", "\u{323}")
+  for code in 0..0x20000 {
+    char = Char.of(u32(code)) else continue
+    letter = unicode.nfc("{char}{accent}")
+    if not unicode.is_letter(char) or first_char(letter) != char { continue }
+    full = unicode.upper("{char}")
+    is_one_letter = characters_of(full)[1..].all(part => is_accent(first_char(part)))
+    is_digraph = unicode.title_char(char) != unicode.upper_char(char)
+    capital = if unicode.script(char) == :latin and is_one_letter and not is_digraph {
+      full
+    } else {
+      "{unicode.title_char(char)}"
+    }
+
+    expect with_capitals([letter]) == Set.of([letter, unicode.nfc("{capital}{accent}")]).keys()
+  }
+}
+
+test "ß, ΐ and ΰ get no capital" { expect with_capitals(["ß", "ΐ", "ΰ"]) == ["ß", "ΐ", "ΰ"] }
+
+test "a list gains İ exactly when it has both i and ı, and a second round adds nothing" (
+  picks: List<u8>,
+) {
+  choices: List<Letter> = ["i", "ı", "I", "í", "ǰ", "a"]
+  letters = Set.of(picks.map(pick => choices[Int(pick) % choices.size])).keys()
+  all = with_capitals(letters)
+  expect all.has("İ") == (letters.has("i") and letters.has("ı"))
+  expect Set.of(with_capitals(all)) == Set.of(all)
+}
+
 // Every rule about positioning rests on `combinations`, so it's tried on each character that
 // Unicode can take apart, and on every Latin, Greek and Cyrillic one with an accent added.
 test "a letter's parts always spell it, with all but the first being accents" {

@@ -1,3 +1,5 @@
+import ../rules/letters { with_capitals }
+
 test "the sample has just the two wrong claims that it means to" {
   failing = register().failing_claims().map(it => "{it.family} {it.language}")
   expect failing == ["halden romanian", "marlin serbian"]
@@ -23,4 +25,10 @@ test "the alphabets have the right number of small letters and capitals" {
     ("vietnamese", 186),
   )
   expect register().language(name)?.letters.size == size
+}
+
+test "no language in the sample has a capital left to add" {
+  for language in register().languages {
+    expect with_capitals(language.letters) == language.letters
+  }
 }
