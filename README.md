@@ -65,6 +65,7 @@ The owner has settled some of the rest. Elsewhere, the page takes the cautious s
 - In a language's list, a span or a range skips the codes that Unicode 17 hasn't assigned, so `Α-Ω` is 24 letters. Private-use codes, and a code that's given alone, count. A style's ranges skip nothing, and a language that's already saved keeps its letters.
 - In a language's list, an accent's code straight after a letter (`U+025B U+0301`) is refused, since it may be one letter or two. Write `ɛ́` for the combination, or `◌́` for the accent alone.
 - In a language's list, as in an enquiry's text, a private-use or unassigned character with accents typed straight after it is one letter, and needs positioning. The page writes it as `U+E000+U+0301`, and any combination can be entered that way.
+- "Add capitals" adds each letter's capital. A Latin letter whose capital exists only as a letter and an accent gets that combination, as ǰ gets J̌, and a list with both i and ı also gets İ. Its limit is that any other letter with no capital character gets none, such as ß, ΐ and ΰ, so type those that the language needs.
 - In a style's list or a language's, glyph names (`Aacute`), bare numbers (`00E9`) and spans that don't stand alone (`a-zA-Z`) or mix cases (`А-я`) are refused, so that they aren't read as their spelling. Names and numbers are recognized by a guess, which some, such as `at` and `a.ss01`, get past.
 
 ### Enquiries and promises
@@ -176,6 +177,7 @@ These hold for every input, in any call that returns. The claims are in site/src
 - That a plan is the best one. The search, and whole plans, are compared with trying every subset on generated cases. It gives up after 2,000 steps for each budget, and knows only one way to build each letter. The page says when either may have hidden a better plan.
 - The ranking, whose promises are tried on generated families, and a plan's list of languages that would then need only a reader.
 - A letter's parts, which are tried on every character that Unicode can take apart. That no way is missed is tried on Latin, Greek and Cyrillic letters with one or two accents added.
+- "Add capitals", which is compared with Unicode's own capitals.
 - That a whole reply has no reader's name or comments. On generated families, it's compared with the reply for the same checks with those left blank.
 - Reading pasted lists, enquiries' texts, font files and backups.
 - That saving an enquiry never drops or swaps a language that was typed, which is tried on generated sessions of typing.

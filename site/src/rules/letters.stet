@@ -74,13 +74,20 @@ pub fn with_capitals(letters: [Letter]) -> List<Letter> {
   for letter in letters {
     all.add(letter)
     all.add(capital_of(letter))
+
+    // Where I is the capital of ı, that of i is İ.
+    if letter == "ı" and letters.has("i") { all.add("İ") }
   }
 
   all.into_list()
 }
 
+// A Latin letter is taken apart first, since the capital of ǰ exists only as J and a caron. Other
+// scripts aren't, so ΐ and ΰ get none.
 fn capital_of(letter: Str) -> Letter {
+  is_latin = unicode.script(first_char(letter)) == :latin
+  spelled: Text = if is_latin { unicode.nfd(letter) } else { letter }
   var capital = ""
-  for char in letter.chars { capital.push_char(unicode.title_char(char)) }
+  for char in spelled.chars { capital.push_char(unicode.title_char(char)) }
   unicode.nfc(capital)
 }

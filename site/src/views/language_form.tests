@@ -146,5 +146,5 @@ test "Gagauz's capitals include İ" {
   tab.click("Add 34 capitals")
   expect tally(tab) == "68 letters"
   tab.click("Add")
-  expect answer(tab, "Halden Text", "Gagauz")[..2] == ["No.", "Missing İ."]
+  expect answer(tab, "Halden Text", "Gagauz")[..2] == ["No.", "Accents aren't positioned for İ."]
 }
