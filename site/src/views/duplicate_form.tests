@@ -1,6 +1,6 @@
 import test_tabs { BrowserTab, css, open_tab }
 import ../rules/backups
-import ./helpers { in_offer, promise_brewery }
+import ./helpers { add_enquiry, in_offer, promise_brewery }
 
 with test_tabs
 
@@ -198,4 +198,83 @@ test "nothing is added once another tab has deleted the source" {
   expect tab.texts(css("dialog .alert")) == ["That's no longer in the register."]
     and tab.is_disabled("Save")
   expect cards(tab).is_empty() and tab.stored(:local, "register") == theirs
+}
+
+const turned_down = "A native reader turned it down on 2026-07-09."
+const based_on = "Based on a style that a native reader turned down on 2026-07-09."
+
+fn with_two_italics() -> BrowserTab {
+  tab = open_tab("/families/marlin?tab=styles")
+  for (source, name) in [("Italic", "Bold Italic"), ("Bold Italic", "Black Italic")] {
+    tab.click("Duplicate {source}")
+    tab.type("Name", name)
+    tab.click(css("dialog footer button:last-child"))
+  }
+
+  tab
+}
+
+// The lines after Regular's, which was approved.
+fn serbian_reply(tab: BrowserTab, family: Str = "Marlin Grotesk") -> List<Text> {
+  tab.click("Families")
+  tab.type("Family", family)
+  tab.type("Language", "Serbian")
+  tab.click("Copy a reply")
+  (tab.copied() else "").lines()[2..].map(it => Text(it))
+}
+
+test "a reply says that a duplicate is based on a style that was turned down, and that lasts" {
+  set_time_limit(2m)
+  tab = with_two_italics()
+  lines: List<Text> = [
+    "Italic: {turned_down}",
+    "Bold Italic: {based_on}",
+    "Black Italic: {based_on}",
+  ]
+  expect serbian_reply(tab) == lines and tab.texts(css(".verdict")) == ["Not in every style."]
+  tab.reload()
+  expect serbian_reply(tab) == lines
+
+  for target in ["Backups", "Download a backup", "With the sample", "Replace", "Backups"] {
+    tab.click(target)
+  }
+
+  tab.add_file("backup.json", "application/json", tab.downloads()[0].body)
+  tab.type(css("input[type=file]"), "backup.json")
+  tab.click("Replace")
+  expect serbian_reply(tab) == lines
+
+  tab.visit("/families/marlin/edition")
+  for target in ["ø U+00F8", "Create the edition"] { tab.click(target) }
+  expect serbian_reply(tab, family: "Marlin Grotesk Lite") == lines
+
+  add_enquiry(tab, "Belgrade", ["Serbian"], "")
+  tab.click("Copy a reply for Marlin Grotesk")
+  expect (tab.copied() else "").ends_with(
+    "Italic\n- Serbian: {turned_down}\n\nBold Italic\n- Serbian: {based_on}\n\nBlack Italic\n- Serbian: {based_on}"
+  )
+}
+
+test "the screens say so too, with the reader and their comments, until the check is replaced" {
+  set_time_limit(2m)
+  tab = with_two_italics()
+  for_staff = "Based on a style that Miloš Jović turned down on 2026-07-09. п and т have their Russian shapes."
+  _ = serbian_reply(tab)
+  expect tab.texts(css(".reason"))[1..] == [
+    "Miloš Jović turned it down on 2026-07-09. п and т have their Russian shapes.",
+    for_staff,
+    for_staff,
+  ]
+  tab.visit("/families/marlin?tab=readers")
+  expect tab.texts(css("[data-review=rejected] + small")) == ["Miloš Jović", for_staff, for_staff]
+  tab.click("Serbian in Bold Italic: Turned down")
+  expect tab.texts(css(".on-record")) == ["Bold Italic: {for_staff}"]
+  tab.type("Reader's name", "Ana")
+  tab.type("Date", "2026-08-01")
+  for target in ["It needs work", "Record"] { tab.click(target) }
+  expect serbian_reply(tab) == [
+    "Italic: {turned_down}",
+    "Bold Italic: A native reader turned it down on 2026-08-01.",
+    "Black Italic: {based_on}",
+  ]
 }
