@@ -1,4 +1,4 @@
-// What would hurt the foundry: it tells a customer yes on the strength of work that nobody did.
+// What would hurt the foundry: it tells a customer of work that nobody did.
 // These claims are about any list of changes, and don't depend on how effects.stet words each one,
 // so they still object if that file and the code are changed together.
 import time
@@ -14,19 +14,20 @@ import ./letters { Letter }
 import ./register { Register }
 import ./style { Style, StyleId }
 
-// Something on record about one style that counts toward a yes. It's `unopposed` if no rejection of
-// that day or later stands against it.
+// Something on record about one style that a customer may be told. It's `unopposed` if no rejection
+// of that day or later stands against it, and `turned_down` if a reader rejected this very style.
 pub type Finding =
   | positioned(Letter)
   | approved(LanguageId, Letter)
   | approved_as_drawn(LanguageId, Letter)
   | unopposed(LanguageId, time.Date)
+  | turned_down(LanguageId, time.Date)
 
 pub data Evidence { family: FamilyId, style: StyleId, finding: Finding }
 
-// Positioning and approvals come only from the changes that record them, for that very letter,
-// style and family. So no approval covers a drawn letter that arrived after it. A rejection goes
-// only by being removed, or by an approval of its day or later.
+// Positioning, approvals and a style's own rejections come only from the changes that record them,
+// for that very letter, style and family. So no approval covers a drawn letter that arrived after
+// it. A rejection goes only by being removed, or by an approval of its day or later.
 pub proof fn evidence_is_never_invented(before: Register, changes: [Change], evidence: Evidence) {
   claim if applied(before, changes) returns after {
     if is_in_register(after, evidence) {
@@ -76,6 +77,10 @@ spec fn is_in_style(style: Style, finding: Finding) -> Bool {
     } else {
       true
     }
+    :turned_down(id, day) => style.checks.get(id) is some(check)
+      and not check.report.is_approved
+      and not check.is_inherited
+      and check.report.date == day
   }
 }
 
@@ -96,7 +101,7 @@ spec fn records(change: Change, evidence: Evidence) -> Bool {
 spec fn records_in_family(change: FamilyChange, evidence: Evidence) -> Bool {
   match change {
     :add_style(style) => style.id == evidence.style and is_in_style(style, evidence.finding)
-    // A duplicate brings no positioning and no approval, whatever its source has.
+    // A duplicate brings no positioning, and no reading of its own, whatever its source has.
     :duplicate_style(_, duplicate) =>
       duplicate.id == evidence.style and evidence.finding is :unopposed(_, _)
     :make_additions(additions) => evidence.finding is :positioned(letter)
@@ -113,6 +118,8 @@ spec fn records_in_style(change: StyleChange, finding: Finding) -> Bool {
       report.is_approved and language.id == id and language.letters.has(letter)
     (:record_check(language, report), :unopposed(id, day)) =>
       report.is_approved and language.id == id and report.date >= day
+    (:record_check(language, report), :turned_down(id, day)) =>
+      not report.is_approved and language.id == id and report.date == day
     (:remove_check(removed), :unopposed(id, _)) => removed == id
     else => false
   }

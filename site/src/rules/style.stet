@@ -9,8 +9,9 @@ pub type StyleId = Text
 
 pub data Report { reader: Text, date: time.Date, is_approved: Bool, note: Text = "" }
 
-// A reader's report covers the letters that they were shown, and no others.
-pub data Check { report: Report, seen: Set<Letter> }
+// A reader's report covers the letters that they were shown, and no others. It's inherited if it
+// was about a style that this one was duplicated from.
+pub data Check { report: Report, seen: Set<Letter>, is_inherited: Bool = false }
 
 pub type Style {
   pub readonly key id: StyleId,
