@@ -9,10 +9,6 @@ It's a web page with no server, written in Stet, whose pages are experimental. I
     stet prove          # proves the claims
     stet release        # writes the site to site/dist. Have its host answer every path with index.html
 
-## A question for the owner
-
-**Should a duplicate take its source's positioning and approvals?** You asked that it support the same languages straight away. But rules 2 and 3 below count positioning and approvals only for the style that they were recorded in, and a new weight or italic is a new drawing, which nobody has positioned or read. So it takes neither, and the form names the languages that have to wait. A duplicate of Halden Text's Regular lacks Dutch, Polish and Yoruba until they're recorded for it. It does take its source's rejections, so that duplicating never wins a language.
-
 ## Using it
 
 A first visit has an imaginary foundry, with three families, 64 languages, one enquiry and two claims that are wrong. Choose a family and a language at the top to get an answer, and a reply to copy. Then open a family.
@@ -97,6 +93,7 @@ Two more rules always hold:
 
 - A duplicate is listed last in its source's family, and is then a style like any other. Its form has the usual preview and second yes, and saving is one step to undo.
 - It has no positioning and no approvals, by rules 2 and 3. It has its source's rejections, with their readers, dates and comments, until each is removed or replaced. So it supports just those of its source's languages that need neither positioning nor a reader.
+- A rejection that it inherits holds the language back, but isn't reported as its own. A reply says "Based on a style that a native reader turned down on 2026-07-09.", and the screens say that with the reader's name and comments. That lasts through backups, editions and further duplicates, until the check is removed or replaced. Duplicates that were saved before the page marked this keep their wording, "A native reader turned it down on …".
 - The name starts as the source's with "copy" after it, or else "copy 2", "copy 3" and so on, whichever is first free. A blank or taken name is refused. "Included" starts as the source's is.
 - The source is taken as it stands when the form is saved. If it has gone, nothing is added.
 
@@ -138,6 +135,7 @@ These hold for every input, in any call that returns. The claims are in site/src
   - Deleting a family or an enquiry takes its promises.
 - Changes are made in order. Apart from the wait for a second yes, one is refused only for a blank or taken name, something that has gone, positioning without its parts, a check without its letters, a report that's older than the check on record, an enquiry that asks for nothing, deleting a language that an enquiry lists, or a promise without a "Yes."
 - Positioning and approvals never appear unless someone records them for that very letter, style and family. The exception is an edition, which keeps its family's. A pasted style and a duplicate start with none.
+- A rejection is on record as a style's own only if someone recorded it, with that date, for that very style and family. Again, an edition keeps its family's. An inherited one stays marked until it's removed or replaced. The words that follow from the mark are only tested.
 - An approval never passes to a drawn letter that arrived after it was entered, and never outlasts the letter's character or positioning.
 - No change to a style ends a rejection, except removing that check, or a report of the same day or later. It also goes when its language, style or family is deleted.
 - When a form's list is merged with another tab's, the form's additions and removals are made, and the rest stays as the other tab saved it. That the forms use this is only tested, as is the alphabetical order of languages and enquiries.
@@ -155,7 +153,7 @@ These hold for every input, in any call that returns. The claims are in site/src
 
 **Duplicates** (style.stet, effects.stet, duplicates.stet)
 
-- Duplicating adds exactly one style, last in its family, with the name and switch given, exactly its source's characters and rejections, and no positioning or approval. It changes no other style. Apart from the wait for a second yes, it's refused exactly when the name is blank or taken, or the source has gone.
+- Duplicating adds exactly one style, last in its family, with the name and switch given, exactly its source's characters and rejections, each marked as inherited, and no positioning or approval. It changes no other style. Apart from the wait for a second yes, it's refused exactly when the name is blank or taken, or the source has gone.
 - Editing or deleting one style leaves every style with another id as it was. That a duplicate's id is new is only tested.
 - A duplicate supports exactly those of its source's languages that need no reader and whose letters are all drawn. The list of those that have to wait has exactly the rest. The form's words around it are only tested.
 - The suggested name isn't taken when it's chosen. That it's the first such is only tested.

@@ -35,6 +35,7 @@ fn facts(register: Register) -> Set<Text> {
         report = check.report
         verdict = if report.is_approved { "approved" } else { "turned down" }
         lines.add("{who} {id}: {report.reader} {verdict} {report.date} {report.note}".trim())
+        if check.is_inherited { lines.add("{who} {id} is inherited") }
         for letter in check.seen { lines.add("{who} {id} covers {letter}") }
       }
     }
@@ -182,8 +183,9 @@ test "a duplicate has just its source's characters and rejections" {
   tab.click("Duplicate {style}")
   tab.click("Save anyway")
   source = "{family}/{style.lower_ascii()} "
-  copied =
+  var copied =
     sample_facts("{source}has ") + sample_facts(source).filter(it => it.contains("turned down"))
+  if family == "marlin" { copied.push("{source}serbian is inherited") }
   expect gained(tab)
     == ["is called {style} copy", "is included"].map(it => "{family}/new {it}")
       + copied.map(it => it.replace(source, "{family}/new "))

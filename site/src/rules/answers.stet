@@ -86,6 +86,10 @@ pub fn reader_said(style: Style, language: Language, audience: Audience) -> Text
   reader = if audience == :staff { report.reader[..] } else { "a native reader" }
   match style.review(language) {
     :approved => "Has every letter, and {reader} approved it on {report.date}."
+    :rejected if check.is_inherited and audience == :staff =>
+      "Based on a style that {reader} turned down on {report.date}. {report.note}".trim()
+    :rejected if check.is_inherited =>
+      "Based on a style that {reader} turned down on {report.date}."
     :rejected if audience == :staff =>
       "{reader} turned it down on {report.date}. {report.note}".trim()
     :rejected => "A native reader turned it down on {report.date}."
@@ -115,9 +119,9 @@ pub proof fn a_customer_learns_nothing_of_the_reader(
   claim reason(style, language, :customer) == reason(other, language, :customer)
 }
 
-spec fn public_part(style: Style, language: Language) -> (time.Date, Bool, Set<Letter>)? {
+spec fn public_part(style: Style, language: Language) -> (time.Date, Bool, Set<Letter>, Bool)? {
   check = try style.checks.get(language.id)
-  (check.report.date, check.report.is_approved, check.seen)
+  (check.report.date, check.report.is_approved, check.seen, check.is_inherited)
 }
 
 pub fn spelled_out(letters: [Text]) -> Text {

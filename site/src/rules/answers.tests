@@ -1,5 +1,5 @@
 import ./helpers { acute, family_of, language_with, picked, report, style_with }
-import ./style { Report }
+import ./style { Duplicate, Report }
 
 test "a reply names the included styles, and why each falls short" {
   var family = family_of([
@@ -30,7 +30,7 @@ test "a family with no included style gets a no" {
 }
 
 // A style's list, the letters that a reader was shown, and their verdict if there was one.
-type History { list: u8, shown: u8, is_approved: Bool?, is_included: Bool }
+type History { list: u8, shown: u8, is_approved: Bool?, is_included: Bool, is_duplicated: Bool }
 
 fn family_read_by(histories: [History], reader: Str, note: Str) -> Family {
   var family = family_of([])
@@ -40,6 +40,14 @@ fn family_read_by(histories: [History], reader: Str, note: Str) -> Family {
     if history.is_approved is some(is_approved) {
       shown = language_with("a {picked(["b", "é"], history.shown & history.list)}")
       expect style.record_check(shown, Report { ..report(is_approved: is_approved), reader, note })
+    }
+
+    if history.is_duplicated {
+      family.styles.push(style.duplicated(Duplicate {
+        id: "copy {at}",
+        name: "{at} copy",
+        is_included: true,
+      }))
     }
 
     family.styles.push(style)

@@ -1,4 +1,5 @@
 import ../sample/foundry
+import ./answers
 import ./changes { Change, applied, in_style }
 import ./family { Family }
 import ./helpers {
@@ -131,6 +132,16 @@ test "a backup from before there were enquiries opens with none" {
     `{"coverage_register":{"families":[],"languages":[{"id":"a","name":"A","letters":["a"]}]}}`
   expect read(earlier)
     == Register { languages: [Language { id: "a", name: "A", letters: ["a"] }], enquiries: [] }
+}
+
+test "a duplicate from before rejections were marked as inherited keeps its verdict and wording" {
+  earlier = read(
+    `{"coverage_register":{"families":[{"id":"f","name":"F","styles":[{"id":"s","name":"Copy","is_included":true,"characters":["a"],"positioned":{},"checks":{"a":{"report":{"reader":"Ana","date":"2026-07-09","is_approved":false},"seen":[]}}}]}],"languages":[{"id":"a","name":"A","letters":["a"]}]}}`
+  ) else panic("it can't be read")
+  expect answers.reply(earlier.families[0], earlier.languages[0]).lines() == [
+    "No. F doesn't support A in any style.",
+    "Copy: A native reader turned it down on 2026-07-09.",
+  ]
 }
 
 test "a backup can't have an enquiry that the page would refuse" {

@@ -46,27 +46,30 @@ pub fn Style.new(id: Str, name: Str, take characters: Set<Character>) -> Style {
 // What a duplicate doesn't get from its source.
 pub data Duplicate { id: StyleId, name: Text, is_included: Bool }
 
-// A duplicate is a new drawing, which nobody has positioned or approved. It keeps the rejections,
-// as it would otherwise support a language that its source was turned down for.
+// A duplicate is a new drawing, which nobody has positioned or approved. It inherits the
+// rejections, as it would otherwise support a language that its source was turned down for.
 pub fn Style.duplicated(self, duplicate: Duplicate) -> Style {
   claim is_duplicate_of(self, duplicate, result)
 
   var checks = Map<LanguageId, Check>()
   for id, check in @checks {
-    if not check.report.is_approved { checks[id] = Check { report: check.report, seen: Set() } }
+    if not check.report.is_approved {
+      checks[id] = Check { report: check.report, seen: Set(), is_inherited: true }
+    }
   }
 
   Duplicate { id, name, is_included } = duplicate
   Style { id, name, is_included, characters: @characters, positioned: Map(), checks }
 }
 
-// It has the source's characters and rejections, and nothing else is on record for it.
+// It has the source's characters, inherits its rejections, and nothing else is on record for it.
 pub spec fn is_duplicate_of(source: Style, duplicate: Duplicate, made: Style) -> Bool {
   has_just_the_rejections = every id: LanguageId {
     if source.checks.get(id) is some(earlier) and not earlier.report.is_approved {
       made.checks.get(id) is some(check)
         and check.report == earlier.report
         and check.seen.is_empty()
+        and check.is_inherited
     } else {
       not made.checks.has(id)
     }
@@ -166,6 +169,7 @@ pub spec fn checks_carry_over(before: Style, after: Style) -> Bool {
   is_nothing_new and every id, earlier in before.checks {
     after.checks.get(id) is some(check)
       and check.report == earlier.report
+      and check.is_inherited == earlier.is_inherited
       and every letter: Letter {
         is_kept = after.characters.has(letter) == before.characters.has(letter)
           and (after.positioned.has(letter) or not before.positioned.has(letter))
@@ -298,10 +302,12 @@ pub fn Style.remove_check(edit self, language_id: Str) {
   @checks.swap_remove(language_id)
 }
 
-// The report is on record as it was given, for the language's letters and no others.
+// The report is on record as the style's own, as it was given, for the language's letters and no
+// others.
 pub spec fn has_check_of(style: Style, language: Language, report: Report) -> Bool {
   style.checks.get(language.id) is some(check)
     and check.report == report
+    and not check.is_inherited
     and every letter: Letter { check.seen.has(letter) == language.letters.has(letter) }
 }
 
@@ -322,6 +328,7 @@ fn still_covered(
   claim every id, check in result {
     before.checks.get(id) is some(earlier)
       and check.report == earlier.report
+      and check.is_inherited == earlier.is_inherited
       and every letter: Letter {
         check.seen.has(letter)
           == (earlier.seen.has(letter) and keeps_its_forms(letter, before, characters, positioned))
@@ -331,7 +338,7 @@ fn still_covered(
   var kept = Map<LanguageId, Check>()
   for id, check in before.checks {
     seen = check.seen.filter(letter => keeps_its_forms(letter, before, characters, positioned))
-    kept[id] = Check { report: check.report, seen }
+    kept[id] = Check { ..check, seen }
   }
 
   kept

@@ -16,7 +16,8 @@ const most_explained = 5
 
 // `changes` is none while the form isn't complete. A click outside does nothing, since it would
 // lose what's been typed. `has_picks` is true once there's an edit that sent no input event.
-// `unfinished` is what has to be done before the form can be saved, and is said only once someone tries.
+// `unfinished` is what has to be done before the form can be saved, and is said only once someone
+// tries.
 pub view ChangeDialog(
   title: Str,
   accept: Str,

@@ -3,3 +3,4 @@
 .review[data-review=approved] { --tone: var(--good) }
 .review[data-review=rejected] { --tone: var(--bad) }
 small { display: block; margin-top: 0.15rem }
+.inherited { min-width: 10rem; max-width: 14rem; white-space: normal }

@@ -2,6 +2,7 @@
 // each style.
 import fields
 import extra/data_table
+import ../rules/answers
 import ../rules/family { Family, style_standing }
 import ../rules/language { Language }
 import ../rules/style { Style }
@@ -74,7 +75,13 @@ view CheckCell(style: Style, language: Language, on.open) {
     >
       {@review.label}
     </button>
-    if style.checks.get(language.id) is some(check) { <small>{check.report.reader}</small> }
+    if style.checks.get(language.id) is some(check) {
+      if check.is_inherited {
+        <small class="inherited">{answers.reader_said(style, language, :staff)}</small>
+      } else {
+        <small>{check.report.reader}</small>
+      }
+    }
   }
   if not style.covers(language) {
     <span class="muted">{style_standing(style, language).label}</span>
