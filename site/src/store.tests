@@ -435,6 +435,7 @@ test "the question before replacing the register says that another tab's save en
 type Step =
   | edit_here
   | edit_without_room
+  | save_untouched_form
   | save_elsewhere
   | save_unheard
   | undo
@@ -461,6 +462,9 @@ test "whatever fails or goes unheard, nothing that another tab saved is lost" {
         tab.set_storage_full(step == :edit_without_room)
         tab.click("Advertise Testish")
         tab.set_storage_full(false)
+      }
+      :save_untouched_form => for target in ["Styles", "Edit Regular", "Save", "Coverage"] {
+        tab.click(target)
       }
       :save_elsewhere | :save_unheard => {
         var latest = stored_in(tab)
