@@ -135,7 +135,7 @@ These hold for every input, in any call that returns. The claims are in site/src
   - Deleting a family or an enquiry takes its promises.
 - Changes are made in order. Apart from the wait for a second yes, one is refused only for a blank or taken name, something that has gone, positioning without its parts, a check without its letters, a report that's older than the check on record, an enquiry that asks for nothing, deleting a language that an enquiry lists, or a promise without a "Yes."
 - Positioning and approvals never appear unless someone records them for that very letter, style and family. The exception is an edition, which keeps its family's. A pasted style and a duplicate start with none.
-- A rejection is on record as a style's own only if someone recorded it, with that date, for that very style and family. Again, an edition keeps its family's. An inherited one stays marked until it's removed or replaced. The words that follow from the mark are only tested.
+- A style gains a rejection of its own only when someone records it, with that date, for that very style and family. Again, an edition keeps its family's. An inherited one stays marked until it's removed or replaced. The words that follow from the mark are only tested.
 - An approval never passes to a drawn letter that arrived after it was entered, and never outlasts the letter's character or positioning.
 - No change to a style ends a rejection, except removing that check, or a report of the same day or later. It also goes when its language, style or family is deleted.
 - When a form's list is merged with another tab's, the form's additions and removals are made, and the rest stays as the other tab saved it. That the forms use this is only tested, as is the alphabetical order of languages and enquiries.

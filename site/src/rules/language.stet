@@ -1,4 +1,4 @@
-// What a language asks of a font.
+// What a language asks of a font, and finding one by its name.
 import text_search
 import unicode
 import ./letters { Letter }
@@ -16,12 +16,9 @@ pub data Language {
 
 // The language whose whole name was typed. Accents may be left off, unless that's another's name.
 pub fn named(languages: [Language], typed: Str) -> Language? {
-  words = unicode.trim(typed)
-  if languages.first_where(it => unicode.name_key(it.name) == unicode.name_key(words)) is some(it) {
-    return it
-  }
-
-  languages.first_where(it => text_search.fold(it.name) == text_search.fold(words))
+  (key, folded) = (unicode.name_key(typed), text_search.fold(unicode.trim(typed)))
+  if languages.first_where(it => unicode.name_key(it.name) == key) is some(exact) { return exact }
+  languages.first_where(it => text_search.fold(it.name) == folded)
 }
 
 // The languages whose names have what was typed, starting with the one that it names.
