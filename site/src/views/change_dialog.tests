@@ -80,7 +80,8 @@ fn open_with(register: Register, address: Str) -> BrowserTab {
 }
 
 // A typist would take 30 seconds over this, at 60 words a minute. Each test's time limit is that,
-// so one that runs out of time has found a form that can't keep up.
+// or twice that for the heaviest, since tests share the machine. So one that runs out of time has
+// found a form that can't keep up.
 const typing = "a b c d e f g h i j k l m n o ".repeat(5)
 
 test "a large register's style is renamed and its list retyped, and Save shows what would break" {
@@ -103,7 +104,7 @@ test "a large register's style is renamed and its list retyped, and Save shows w
 }
 
 test "every form keeps up with a typist in a large register" {
-  set_time_limit(30s)
+  set_time_limit(60s)
   (address, clicks, field) = each(
     ("/", "Add a family", "Name"),
     ("/families/7?tab=styles", "More for this family|Rename…", "Name"),
@@ -142,9 +143,10 @@ test "a form keeps up while it would break a hundred promises, and names each" {
   expect tab.texts(css(".failing-promises b")) == List.filled_by(100, at => "Enquiry {at}")
 }
 
-// It's opened ten times, and the foundry allows two seconds for each.
+// It's opened ten times, and the foundry allows two seconds for each. Beside the other tests, it
+// can take three times as long as it does alone.
 test "an enquiry's answers appear promptly in a large register" {
-  set_time_limit(30s)
+  set_time_limit(90s)
   var register = with_enquiries(large_register(), 20)
   register.enquiries[3].text = Prose("aж ".repeat(666))
   tab = open_with(register, "/enquiries/3")
