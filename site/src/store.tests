@@ -1,12 +1,12 @@
 // The claims say what a change does, but not which changes a control asks for. So these tests use
 // each control, and compare all that's then saved with all that was there before.
-import json
 import random
-import test_tabs { BrowserTab, css, open_blank_tab, open_tab }
+import test_tabs { BrowserTab, css, open_tab }
 import ./rules/backups
 import ./rules/family { Family }
 import ./rules/helpers { family_of, language_with, style_with }
 import ./rules/language { Language }
+import ./views/helpers as page_helpers { ask, enter_report, open_with, save_as_another_tab, saved }
 
 with test_tabs
 
@@ -60,14 +60,17 @@ fn label(id: Str) -> Str {
   if id.size == 36 { "new" } else { id }
 }
 
-fn saved(tab: BrowserTab) -> Set<Text> {
-  text = tab.stored(:local, "register") else return facts(foundry.register())
-  facts(json.try_decode<Register>(text) else panic("what was saved can't be read"))
+fn saved_facts(tab: BrowserTab) -> Set<Text> {
+  facts(if tab.stored(:local, "register") is none { foundry.register() } else { saved(tab) })
 }
 
-fn gained(tab: BrowserTab) -> List<Text> { saved(tab).difference(facts(foundry.register())).keys() }
+fn gained(tab: BrowserTab) -> List<Text> {
+  saved_facts(tab).difference(facts(foundry.register())).keys()
+}
 
-fn lost(tab: BrowserTab) -> List<Text> { facts(foundry.register()).difference(saved(tab)).keys() }
+fn lost(tab: BrowserTab) -> List<Text> {
+  facts(foundry.register()).difference(saved_facts(tab)).keys()
+}
 
 fn sample_facts(with_text: Str) -> List<Text> {
   facts(foundry.register()).keys().filter(line => line.contains(with_text))
@@ -114,11 +117,9 @@ test "ticking or unticking an accent is for one letter in one style" {
 
 test "a check is saved as it was entered, for just the styles that are ticked" {
   tab = open_tab("/families/halden?tab=readers")
-  tab.click("Yoruba in Bold: Not checked")
-  tab.type("Reader's name", "Tọ́lá")
-  tab.type("Date", "2020-02-03")
   is_approved = each(true, false)
-  tab.click(if is_approved { "It reads well" } else { "It needs work" })
+  choice = if is_approved { "It reads well" } else { "It needs work" }
+  enter_report(tab, "Yoruba in Bold: Not checked", choice, date: "2020-02-03", reader: "Tọ́lá")
   tab.type("Their comments, if any", "Tight.")
   tab.click("Record")
   verdict = if is_approved { "approved" } else { "turned down" }
@@ -318,9 +319,7 @@ test "renaming a language keeps the reader that another tab has just required" {
 test "a check doesn't cover a letter that another tab added while it was being entered" {
   tab = open_tab("/families/marlin?tab=readers")
   other = open_tab("/languages")
-  tab.click("Macedonian in Regular: Not checked")
-  tab.type("Reader's name", "Ana")
-  tab.click("It reads well")
+  enter_report(tab, "Macedonian in Regular: Not checked", "It reads well")
   other.click("Edit Macedonian")
   other.type("Letters that it needs", "{other.value("Letters that it needs")} ђ")
   other.click("Save")
@@ -357,47 +356,43 @@ fn begin(edit_to_make: Edit) -> BrowserTab {
   tab
 }
 
-fn start_small() -> Set<Text> {
-  small = Register { families: [family_of([style_with("a b")])], languages: [language_with("a b")] }
-  open_blank_tab().store(:local, "register", json.encode(small))
-  facts(small)
+fn small_register() -> Register {
+  Register { families: [family_of([style_with("a b")])], languages: [language_with("a b")] }
 }
 
 test "when two forms are open at once, saving the second keeps what the first saved" {
   set_time_limit(5m)
   (first, second) = (Edit.all[each(0..Edit.all.size)], Edit.all[each(0..Edit.all.size)])
   if first == second { return }
-  start = start_small()
+  start = saved_facts(open_with(small_register(), "/"))
   (tab, other) = (begin(first), begin(second))
   tab.click("Save")
-  middle = saved(tab)
+  middle = saved_facts(tab)
   other.click("Save")
-  end = saved(tab)
+  end = saved_facts(tab)
   expect middle != start and end != middle
   expect end.has_all(middle.difference(start)) and not end.has_any(start.difference(middle))
 }
 
 test "starting over with no families keeps the languages as they are when it's confirmed" {
-  _ = start_small()
-  tab = open_tab("/")
+  tab = open_with(small_register(), "/")
   tab.click("Backups")
   tab.click("With no families")
   begin(each(Edit.rename_language, :add_letter, :drop_letter, :require_reader)).click("Save")
-  languages = saved(tab).filter(fact => fact.starts_with("Testish "))
+  languages = saved_facts(tab).filter(fact => fact.starts_with("Testish "))
   tab.click("Replace")
-  expect saved(tab) == languages
+  expect saved_facts(tab) == languages
 }
 
 test "a language that was saved with a stray comma keeps it, through a backup and an edit" {
   earlier = Register { languages: [Language { id: "old", name: "Old", letters: ["a", ",", "b"] }] }
   expect backups.read(backups.write(earlier)) == earlier
-  tab = open_blank_tab()
-  tab.store(:local, "register", json.encode(earlier))
-  tab.visit("/languages")
+  tab = open_with(earlier, "/languages")
   tab.click("Edit Old")
   tab.type("Name", "Older")
   tab.click("Save")
-  expect saved(tab).keys() == ["old is called Older", "old needs a", "old needs ,", "old needs b"]
+  expect saved_facts(tab).keys()
+    == ["old is called Older", "old needs a", "old needs ,", "old needs b"]
 }
 
 test "another tab's save ends Undo and Redo, even after a save that failed" {
@@ -408,17 +403,13 @@ test "another tab's save ends Undo and Redo, even after a save that failed" {
   for target in ["Duplicate Black", "Save", "Duplicate Black", "Save", "Undo"] { tab.click(target) }
   expect not tab.is_disabled("Undo") and not tab.is_disabled("Redo")
   tab.set_storage_full(false)
-  other.click("Polish in Regular: Approved")
-  other.type("Reader's name", "Zofia")
-  other.type("Date", "2026-08-01")
-  for target in ["It needs work", "Record anyway"] { other.click(target) }
+  enter_report(other, "Polish in Regular: Approved", "It needs work", date: "2026-08-01")
+  other.click("Record anyway")
   expect tab.is_disabled("Undo") and tab.is_disabled("Redo")
   tab.press("ctrl+z")
   for reloaded in [tab, other] {
     reloaded.reload()
-    reloaded.click("Families")
-    reloaded.type("Family", "Marlin Grotesk")
-    reloaded.type("Language", "Polish")
+    ask(reloaded, "Marlin Grotesk", "Polish")
     expect reloaded.texts(css(".verdict")) == ["Not in every style."]
   }
 }
@@ -444,16 +435,11 @@ type Step =
   | discard_unreadable
   | reload
 
-fn stored_in(tab: BrowserTab) -> Register {
-  json.try_decode<Register>(tab.stored(:local, "register") else "") else panic("it can't be read")
-}
-
 // Each of the other tab's saves adds a family, and nothing that's done here asks for one to go.
 test "whatever fails or goes unheard, nothing that another tab saved is lost" {
   set_time_limit(2m)
   var rng = random.new(each(0..80)), theirs = List<Text>()
-  _ = start_small()
-  tab = open_tab("/families/test")
+  tab = open_with(small_register(), "/families/test")
   tab.store(:local, "register.unread", "damaged")
   for at in 0..14 {
     step = Step.all[rng.below(Step.all.size)]
@@ -467,10 +453,10 @@ test "whatever fails or goes unheard, nothing that another tab saved is lost" {
         tab.click(target)
       }
       :save_elsewhere | :save_unheard => {
-        var latest = stored_in(tab)
+        var latest = saved(tab)
         theirs.push("Theirs {at}")
         latest.families.push(Family { id: "{at}", name: "Theirs {at}" })
-        tab.store(:local, "register", json.encode(latest), is_heard: step == :save_elsewhere)
+        save_as_another_tab(tab, latest, is_heard: step == :save_elsewhere)
         if step == :save_elsewhere { expect tab.is_disabled("Undo") and tab.is_disabled("Redo") }
       }
       :undo => if not tab.is_disabled("Undo") { tab.click("Undo") }
@@ -487,20 +473,20 @@ test "whatever fails or goes unheard, nothing that another tab saved is lost" {
       :reload => tab.reload()
     }
 
-    expect stored_in(tab).families[1..].map(it => it.name) == theirs
+    expect saved(tab).families[1..].map(it => it.name) == theirs
   }
 }
 
 test "Undo and Redo outlast a failed save, and whatever else another tab stores" {
-  start = start_small()
-  tab = open_tab("/families/test")
+  tab = open_with(small_register(), "/families/test")
+  start = saved_facts(tab)
   tab.click("Advertise Testish")
   tab.set_storage_full(true)
   tab.click("Advertise Testish")
   tab.set_storage_full(false)
   tab.store(:local, "register.unread", "damaged")
   for target in ["Undo", "Undo"] { tab.click(target) }
-  expect saved(tab) == start
+  expect saved_facts(tab) == start
   tab.click("Redo")
-  expect saved(tab).difference(start).keys() == ["test advertises Testish"]
+  expect saved_facts(tab).difference(start).keys() == ["test advertises Testish"]
 }

@@ -1,6 +1,7 @@
 import test_tabs { css, open_tab }
 import ../rules/backups
 import ../sample/foundry
+import ./helpers { choose_backup }
 
 with test_tabs
 
@@ -14,9 +15,7 @@ test "a backup can be downloaded, and opened after starting over" {
   tab.click("Replace")
   expect tab.count(css(".family-card")) == 0
     and tab.is_visible("No families yet. Add one, and paste its styles' character lists.")
-  tab.add_file("saved.json", "application/json", backups.write(foundry.register()).bytes)
-  tab.click("Backups")
-  tab.type(css("input[type=file]"), "saved.json")
+  choose_backup(tab, backups.write(foundry.register()))
   expect tab.is_visible("Replace the register with this backup of 3 families and 64 languages?")
   tab.click("Replace")
   expect tab.count(css(".family-card")) == 3
@@ -26,9 +25,7 @@ test "a backup can be downloaded, and opened after starting over" {
 
 test "the wrong file changes nothing" {
   tab = open_tab("/")
-  tab.add_file("other.json", "application/json", "\{}".bytes)
-  tab.click("Backups")
-  tab.type(css("input[type=file]"), "other.json")
+  choose_backup(tab, "\{}", name: "other.json")
   expect tab.has_text(css("dialog .alert"), "“other.json” isn't a backup from this page")
   tab.click("Close")
   expect tab.count(css(".family-card")) == 3 and tab.is_disabled("Undo")

@@ -1,11 +1,11 @@
 // Forms in a register of the size that the foundry expects.
-import json
-import test_tabs { BrowserTab, css, open_blank_tab }
+import test_tabs { BrowserTab, css }
 import ../rules/enquiry { Enquiry, Prose }
 import ../rules/family { Family }
 import ../rules/helpers { characters, language_with, report }
 import ../rules/register { Promise, Register }
 import ../rules/style { Style }
+import ./helpers as page_helpers { open_with }
 
 with test_tabs
 
@@ -70,13 +70,6 @@ fn with_enquiries(take register: Register, families_promised: Int) -> Register {
 
 fn open_large(address: Str, families_promised: Int = 20) -> BrowserTab {
   open_with(with_enquiries(large_register(), families_promised), address)
-}
-
-fn open_with(register: Register, address: Str) -> BrowserTab {
-  tab = open_blank_tab()
-  tab.store(:local, "register", json.encode(register))
-  tab.visit(address)
-  tab
 }
 
 // A typist would take 30 seconds over this, at 60 words a minute. Each test's time limit is that,

@@ -1,6 +1,6 @@
 import test_tabs { BrowserTab, css, open_tab }
 import ../rules/backups
-import ./helpers { add_enquiry, in_offer, promise_brewery }
+import ./helpers { add_enquiry, ask, enter_report, in_offer, open_backup, promise_brewery }
 
 with test_tabs
 
@@ -59,9 +59,7 @@ test "an edit to a duplicate or its source leaves the other alone" {
   without = "205 characters, 18 languages"
   expect tab.texts(css(".figures"))
     == if edited == "Black" { [without, as_black] } else { [as_black, without] }
-  tab.click("Families")
-  tab.type("Family", "Fable Display")
-  tab.type("Language", "German")
+  ask(tab, "Fable Display", "German")
   expect tab.texts(css(".verdict")) == ["Not in every style."]
 }
 
@@ -216,9 +214,7 @@ fn with_two_italics() -> BrowserTab {
 
 // The lines after Regular's, which was approved.
 fn serbian_reply(tab: BrowserTab, family: Str = "Marlin Grotesk") -> List<Text> {
-  tab.click("Families")
-  tab.type("Family", family)
-  tab.type("Language", "Serbian")
+  ask(tab, family, "Serbian")
   tab.click("Copy a reply")
   (tab.copied() else "").lines()[2..].map(it => Text(it))
 }
@@ -235,13 +231,8 @@ test "a reply says that a duplicate is based on a style that was turned down, an
   tab.reload()
   expect serbian_reply(tab) == lines
 
-  for target in ["Backups", "Download a backup", "With the sample", "Replace", "Backups"] {
-    tab.click(target)
-  }
-
-  tab.add_file("backup.json", "application/json", tab.downloads()[0].body)
-  tab.type(css("input[type=file]"), "backup.json")
-  tab.click("Replace")
+  for target in ["Backups", "Download a backup", "With the sample", "Replace"] { tab.click(target) }
+  open_backup(tab, tab.downloads()[0].body)
   expect serbian_reply(tab) == lines
 
   tab.visit("/families/marlin/edition")
@@ -267,11 +258,9 @@ test "the screens say so too, with the reader and their comments, until the chec
   ]
   tab.visit("/families/marlin?tab=readers")
   expect tab.texts(css("[data-review=rejected] + small")) == ["Miloš Jović", for_staff, for_staff]
-  tab.click("Serbian in Bold Italic: Turned down")
+  enter_report(tab, "Serbian in Bold Italic: Turned down", "It needs work", date: "2026-08-01")
   expect tab.texts(css(".on-record")) == ["Bold Italic: {for_staff}"]
-  tab.type("Reader's name", "Ana")
-  tab.type("Date", "2026-08-01")
-  for target in ["It needs work", "Record"] { tab.click(target) }
+  tab.click("Record")
   expect serbian_reply(tab) == [
     "Italic: {turned_down}",
     "Bold Italic: A native reader turned it down on 2026-08-01.",

@@ -1,9 +1,8 @@
-import json
 import random
-import test_tabs { BrowserTab, css, open_blank_tab, open_tab, role }
+import test_tabs { BrowserTab, css, open_tab, role }
 import ../rules/helpers as rule_helpers { enquiry_for, language_with }
 import ../rules/register { Register }
-import ./helpers { add_enquiry, answers, choose_language }
+import ./helpers { add_enquiry, answers, choose_language, open_with, save_as_another_tab, saved }
 
 with test_tabs
 
@@ -101,21 +100,15 @@ fn respelled(name: Str, way: Int) -> Text {
   [name, " {unicode.lower(name)}", "{unicode.upper(name)} ", "\u{A0}{unicode.nfd(name)}  "][way]
 }
 
-fn saved_in(tab: BrowserTab) -> Register {
-  json.try_decode<Register>(tab.stored(:local, "register") else "") else panic("it can't be read")
-}
-
 test "however languages are typed, a save lists just those, or else the form stays open" {
   set_time_limit(5m)
   var rng = random.new(each(0..24))
-  tab = open_blank_tab()
   start = Register {
     languages: names.map(name => language_with("a", name: name)),
     enquiries: [enquiry_for(["Tatar"], text: "a")],
   }
 
-  tab.store(:local, "register", json.encode(start))
-  tab.visit("/enquiries/Signs")
+  tab = open_with(start, "/enquiries/Signs")
   tab.click("Edit")
   var chips = Set<Text>.of(["Tatar"]), typed = Set<Text>(), has_words = false
   for _ in 0..8 {
@@ -149,19 +142,19 @@ test "however languages are typed, a save lists just those, or else the form sta
       }
       :dropped_elsewhere => {
         theirs = Register { ..start, enquiries: [enquiry_for([], text: "a")] }
-        tab.store(:local, "register", json.encode(theirs))
+        save_as_another_tab(tab, theirs)
       }
     }
   }
 
-  before = saved_in(tab)
+  before = saved(tab)
   if has_words {
     tab.click("Save")
-    expect tab.texts(css("dialog .alert")) == [pick_or_clear] and saved_in(tab) == before
+    expect tab.texts(css("dialog .alert")) == [pick_or_clear] and saved(tab) == before
     type_language(tab, "")
   }
 
   tab.click("Save")
-  expect saved_in(tab).enquiries[0].languages
+  expect saved(tab).enquiries[0].languages
     == chips.filter(name => typed.has(name) or before.enquiries[0].languages.has(name))
 }

@@ -1,21 +1,14 @@
-import json
-import test_tabs { BrowserTab, css, open_blank_tab, open_tab }
+import test_tabs { BrowserTab, css, open_tab }
 import ../rules/helpers { family_of, style_with }
 import ../rules/register { Register }
+import ./helpers as page_helpers { ask, open_backup, open_with, saved }
 
 with test_tabs
 
 const list = "Letters that it needs"
 
-// Opens a register whose one family has one style.
-fn open_with_style(characters: Str) -> BrowserTab {
-  tab = open_blank_tab()
-  tab.store(:local, "register", json.encode(Register {
-    families: [family_of([style_with(characters)])],
-  }))
-
-  tab.visit("/")
-  tab
+fn one_style(characters: Str) -> Register {
+  Register { families: [family_of([style_with(characters)])] }
 }
 
 fn begin_language(tab: BrowserTab, name: Str, letters: Str) {
@@ -27,51 +20,29 @@ fn begin_language(tab: BrowserTab, name: Str, letters: Str) {
 
 fn tally(tab: BrowserTab) -> Text { tab.texts(css(".tally")).join("") }
 
-// The verdict, and then each style's reason.
-fn answer(tab: BrowserTab, family: Str, language: Str) -> List<Text> {
-  tab.click("Families")
-  tab.type("Family", family)
-  tab.type("Language", language)
-  tab.texts(css(".verdict, .reason"))
-}
-
-fn saved_letters(tab: BrowserTab) -> List<Text> {
-  saved =
-    json.try_decode<Register>(tab.stored(:local, "register") else "") else panic("it can't be read")
-  saved.languages.flat_map(it => it.letters.map(letter => Text(letter)))
-}
-
-fn open_backup(tab: BrowserTab, backup: [u8]) {
-  tab.add_file("backup.json", "application/json", backup)
-  tab.click("Backups")
-  tab.type(css("input[type=file]"), "backup.json")
-  tab.click("Replace")
-}
-
 // Saves a language's form untouched, and then downloads a backup and opens it.
-fn expect_to_last(tab: BrowserTab, name: Str, letters: [Text]) {
+fn expect_to_last(tab: BrowserTab, name: Str, letters: List<Letter>) {
   for target in ["Languages", "Edit {name}", "Save"] { tab.click(target) }
-  expect saved_letters(tab) == letters
+  expect saved(tab).languages.map(it => it.letters) == [letters]
   for target in ["Backups", "Download a backup", "With the sample", "Replace"] { tab.click(target) }
   open_backup(tab, tab.downloads()[0].body)
-  expect saved_letters(tab) == letters
+  expect saved(tab).languages.map(it => it.letters) == [letters]
 }
 
 test "a private-use character with an accent on it is one letter, which has to be positioned" {
-  tab = open_with_style("a-z U+E000 U+0301")
+  tab = open_with(one_style("a-z U+E000 U+0301"), "/")
   begin_language(tab, "Private", "a \u{E000}\u{301}")
   expect tally(tab) == "2 letters. These have to be positioned: U+E000+U+0301"
   tab.click("Add")
   expect_to_last(tab, "Private", ["a", "\u{E000}\u{301}"])
-  expect answer(tab, "Test Sans", "Private")
-    == ["No.", "Accents aren't positioned for U+E000+U+0301."]
+  expect ask(tab, "Test Sans", "Private") == ["No.", "Accents aren't positioned for U+E000+U+0301."]
   tab.visit("/families/test?tab=accents")
   tab.click(css("tbody input[type=checkbox]"))
-  expect answer(tab, "Test Sans", "Private") == ["Yes.", "Has every letter."]
+  expect ask(tab, "Test Sans", "Private") == ["Yes.", "Has every letter."]
 }
 
 test "a language's list refuses a stray dash, tilde or bracket, and says what to write" {
-  tab = open_with_style("a - b [")
+  tab = open_with(one_style("a - b ["), "/")
   tab.visit("/families/test?tab=styles")
   tab.click("Edit Regular")
   expect tab.value("Character list") == "- [ a b"
@@ -96,7 +67,7 @@ test "a language's list refuses a stray dash, tilde or bracket, and says what to
 }
 
 test "a language can have a dash or a bracket by its code, or from an earlier backup" {
-  tab = open_with_style("a")
+  tab = open_with(one_style("a"), "/")
   if each(true, false) {
     begin_language(tab, "Coded", "a U+002D b U+005B")
     expect tally(tab) == "4 letters"
@@ -110,7 +81,7 @@ test "a language can have a dash or a bracket by its code, or from an earlier ba
 
   expect_to_last(tab, "Coded", ["a", "-", "b", "["])
   for target in ["Languages", "Edit Coded", "Add 2 capitals", "Save"] { tab.click(target) }
-  expect saved_letters(tab) == ["a", "A", "-", "b", "B", "["]
+  expect saved(tab).languages.map(it => it.letters) == [["a", "A", "-", "b", "B", "["]]
 }
 
 test "a language's span leaves out a code that Unicode hasn't assigned" {
@@ -127,16 +98,16 @@ test "a language's span leaves out a code that Unicode hasn't assigned" {
   }
 
   tab.click("Add")
-  expect answer(tab, "Marlin Grotesk", "Plain Greek")[0] == "Yes."
+  expect ask(tab, "Marlin Grotesk", "Plain Greek")[0] == "Yes."
 }
 
 test "Romani's capitals include J̌, which has to be positioned" {
-  tab = open_with_style("a-z A-Z č Č ǰ š Š ž Ž U+030C")
+  tab = open_with(one_style("a-z A-Z č Č ǰ š Š ž Ž U+030C"), "/")
   begin_language(tab, "Romani", "a-z č ǰ š ž")
   tab.click("Add 30 capitals")
   expect tally(tab) == "60 letters. These have to be positioned: J̌"
   tab.click("Add")
-  expect answer(tab, "Test Sans", "Romani") == ["No.", "Accents aren't positioned for J̌."]
+  expect ask(tab, "Test Sans", "Romani") == ["No.", "Accents aren't positioned for J̌."]
 }
 
 test "Gagauz's capitals include İ" {
@@ -146,5 +117,5 @@ test "Gagauz's capitals include İ" {
   tab.click("Add 34 capitals")
   expect tally(tab) == "68 letters"
   tab.click("Add")
-  expect answer(tab, "Halden Text", "Gagauz")[..2] == ["No.", "Accents aren't positioned for İ."]
+  expect ask(tab, "Halden Text", "Gagauz")[..2] == ["No.", "Accents aren't positioned for İ."]
 }

@@ -1,4 +1,5 @@
 import test_tabs { css, open_tab }
+import ./helpers { ask }
 
 with test_tabs
 
@@ -23,10 +24,7 @@ test "a new language can be asked about at once" {
   tab.click("Add 29 capitals")
   expect tab.texts(css(".tally")) == ["58 letters. These have to be positioned: b́ B́"]
   tab.click("Add")
-  tab.click("Families")
-  tab.type("Family", "Marlin Grotesk")
-  tab.type("Language", "Sorbian")
-  expect tab.texts(css(".reason"))[0] == "Accents aren't positioned for b́ B́."
+  expect ask(tab, "Marlin Grotesk", "Sorbian")[1] == "Accents aren't positioned for b́ B́."
 }
 
 test "asking more of a language previews the claims of every family" {

@@ -1,17 +1,11 @@
 import random
-import test_tabs { BrowserTab, css, open_blank_tab, open_tab, wait }
+import test_tabs { BrowserTab, css, open_tab, wait }
+import ./helpers { open_with_text }
 
 with test_tabs
 
-fn open_with(saved: Str, address: Str) -> BrowserTab {
-  tab = open_blank_tab()
-  tab.store(:local, "register", saved)
-  tab.visit(address)
-  tab
-}
-
 test "an unreadable register is offered through saves and reloads, until it's discarded" {
-  tab = open_with(`{"families":7}`, "/families/fable?tab=characters")
+  tab = open_with_text(`{"families":7}`, "/families/fable?tab=characters")
   tab.click("Add characters")
   tab.type("New characters", "ǹ")
   tab.click("Add")
@@ -30,7 +24,7 @@ test "an unreadable register is offered through saves and reloads, until it's di
 test "an unreadable register that's too large to set aside isn't saved over" {
   set_time_limit(2m)
   large = "x".repeat(3_000_000)
-  tab = open_with(large, "/families/fable")
+  tab = open_with_text(large, "/families/fable")
   expect not tab.overflows_horizontally(css("html"))
   tab.click("Advertise French")
   tab.click("Download it")
@@ -60,7 +54,7 @@ test "each tab offers exactly the unreadable texts that nobody has discarded" {
   var steps = Step.all.flat_map(step => [step, step]), rng = random.new(each(0..6))
   rng.shuffle(edit steps)
   var kept: List<Text> = [" \{\"families\":7}\r\n"]
-  tab = open_with(kept[0], "/families/fable")
+  tab = open_with_text(kept[0], "/families/fable")
   other = open_tab("/nowhere")
   for at, step in steps {
     match step {

@@ -1,8 +1,8 @@
-import json
 import test_tabs { css, open_tab }
 import ../rules/helpers { acute, family_of, language_with, style_with }
 import ../rules/language { Language }
 import ../rules/register { Register }
+import ./helpers as page_helpers { open_with }
 
 with test_tabs
 
@@ -65,10 +65,8 @@ test "the page vouches for a plan only if every choice was ruled out" {
     language_with(if has_shortcut { "ɛ\u{323}" } else { "ɛ\u{300}" }, name: "Other"),
   ]
 
-  tab = open_tab("/")
   families: List<Family> = [family_of([style_with("e ɛ {acute}")])]
-  tab.store(:local, "register", json.encode(Register { families, languages }))
-  tab.visit("/families/test?tab=additions")
+  tab = open_with(Register { families, languages }, "/families/test?tab=additions")
   tab.click("With 1: unlock 0")
   expect tab.texts(css(".plan h2")) == [
     if has_shortcut {

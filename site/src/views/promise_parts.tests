@@ -1,8 +1,9 @@
-import json
 import test_tabs { BrowserTab, css, open_tab }
 import ../rules/changes { applied, in_style }
 import ../rules/register { Register }
-import ./helpers { add_enquiry, answers, in_offer, promise_brewery }
+import ./helpers {
+  add_enquiry, answers, in_offer, open_backup, promise_brewery, save_as_another_tab, saved,
+}
 
 with test_tabs
 
@@ -23,10 +24,6 @@ const all_flags: List<Text> = [
   "Broken promise: Brewery",
   "Fable Display (broken)",
 ]
-
-fn saved(tab: BrowserTab) -> Register {
-  json.try_decode<Register>(tab.stored(:local, "register") else "") else panic("nothing is saved")
-}
 
 test "only a family whose answer is yes can be promised, and a promise can be withdrawn" {
   tab = open_tab("/")
@@ -52,7 +49,7 @@ test "a broken promise is flagged until it holds again or is withdrawn" {
   expect answers(tab) == ["Fable Display Yes.", "Halden Text Yes.", "Marlin Grotesk Yes."]
   expect flags(tab).is_empty()
   broken = applied(saved(tab), [in_style("fable", "black", :remove(Set.of(["½"])))])
-  tab.store(:local, "register", json.encode(broken))
+  save_as_another_tab(tab, broken)
   expect flags(tab) == all_flags
   tab.click("Brewery")
   expect in_offer(tab, "Fable Display", ".promised") == ["Promise broken"]
@@ -68,7 +65,7 @@ test "a promise isn't made if another tab has just spoiled the answer, unheard" 
   tab = open_tab("/")
   add_enquiry(tab, "Brewery", ["Danish"], "Øl ½")
   spoiled = applied(saved(tab), [in_style("fable", "black", :remove(Set.of(["½"])))])
-  tab.store(:local, "register", json.encode(spoiled), is_heard: false)
+  save_as_another_tab(tab, spoiled, is_heard: false)
   tab.click("Promise Fable Display")
   expect tab.is_visible("A family can be promised only while its answer is “Yes.”")
     and saved(tab) == spoiled
@@ -92,10 +89,8 @@ test "a backup opens with its enquiry and its promise" {
   tab.click("Backups")
   tab.click("Download a backup")
   other = open_tab("/", browser: "other")
-  other.add_file("saved.json", "application/json", tab.downloads()[0].body)
-  other.click("Backups")
-  other.type(css("input[type=file]"), "saved.json")
-  for target in ["Replace", "Enquiries", "Brewery"] { other.click(target) }
+  open_backup(other, tab.downloads()[0].body)
+  for target in ["Enquiries", "Brewery"] { other.click(target) }
   expect in_offer(other, "Fable Display", ".promised") == ["Promised"]
     and saved(other) == saved(tab)
 }
@@ -196,7 +191,7 @@ test "a promise that another tab makes while a form is open is shown before anyt
   expect previewed(tab).is_empty()
   promised = with_fable_promised(tab)
   is_heard = each(true, false)
-  tab.store(:local, "register", json.encode(promised), is_heard: is_heard)
+  save_as_another_tab(tab, promised, is_heard: is_heard)
   if not is_heard { tab.click("Save") }
   expect previewed(tab) == ["Brewery was promised Fable Display Black: Missing ½."]
     and saved(tab) == promised
@@ -254,7 +249,7 @@ test "a deletion doesn't take a promise that was made while its question was ope
   clicks = each("Fable Display|More for this family|Delete family…", "Delete Brewery")
   for target in clicks.split('|') { tab.click(target) }
   promised = with_fable_promised(tab)
-  tab.store(:local, "register", json.encode(promised), is_heard: each(true, false))
+  save_as_another_tab(tab, promised, is_heard: each(true, false))
   tab.click("Delete")
   expect previewed(tab) == ["Brewery was promised Fable Display"] and saved(tab) == promised
   expect tab.is_visible("1 promise would go with it")

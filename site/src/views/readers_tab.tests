@@ -1,4 +1,5 @@
 import test_tabs { BrowserTab, css, open_tab }
+import ./helpers { enter_report }
 
 with test_tabs
 
@@ -34,9 +35,7 @@ test "a language is gained when a named reader has approved every style" {
 
 test "turning a style down, or removing its approval, previews the broken claim" {
   tab = open_tab("/families/marlin?tab=readers")
-  tab.click("Polish in Italic: Approved")
-  tab.type("Reader's name", "Jan")
-  tab.click("It needs work")
+  enter_report(tab, "Polish in Italic: Approved", "It needs work")
   expect tab.texts(css(".broken b")) == ["Polish"]
   tab.click("Remove that check")
   expect tab.texts(css(".broken small"))
@@ -58,18 +57,10 @@ test "a letter that's deleted and put back needs a new check" {
   expect tab.texts(css(".facts")) == ["Supports 41 of 64 languages in 2 included styles"]
 }
 
-// Fills in the form that a style's cell opens, and leaves it open.
-fn enter_report(tab: BrowserTab, cell: Str, verdict: Str, date: Str) {
-  tab.click(cell)
-  tab.type("Reader's name", "Ana")
-  tab.type("Date", date)
-  tab.click(verdict)
-}
-
 test "an approval can't replace a later rejection, though one of the same day can" {
   tab = open_tab("/families/marlin?tab=readers")
   answer = open_tab("/?family=marlin&language=serbian")
-  enter_report(tab, "Serbian in Italic: Turned down", "It reads well", "2019-05-01")
+  enter_report(tab, "Serbian in Italic: Turned down", "It reads well", date: "2019-05-01")
   expect tab.texts(css("dialog .alert"))
     == ["Italic already has a check dated 2026-07-09, which an older report can't replace."]
   expect tab.is_disabled("Record")
@@ -82,9 +73,9 @@ test "an approval can't replace a later rejection, though one of the same day ca
 
 test "a report that's too old for one ticked style is recorded for none of them" {
   tab = open_tab("/families/marlin?tab=readers")
-  enter_report(tab, "Macedonian in Regular: Not checked", "It reads well", "2026-08-01")
+  enter_report(tab, "Macedonian in Regular: Not checked", "It reads well", date: "2026-08-01")
   tab.click("Record")
-  enter_report(tab, "Macedonian in Italic: Not checked", "It needs work", "2026-07-31")
+  enter_report(tab, "Macedonian in Italic: Not checked", "It needs work", date: "2026-07-31")
   tab.click(css("dialog label", text: "Regular"))
   expect tab.texts(css("dialog .alert"))
     == ["Regular already has a check dated 2026-08-01, which an older report can't replace."]
@@ -98,9 +89,9 @@ test "a report that's too old for one ticked style is recorded for none of them"
 test "a report is refused if another tab has recorded a later one, even unheard" {
   tab = open_tab("/families/marlin?tab=readers")
   other = open_tab("/families/marlin?tab=readers", browser: "other")
-  enter_report(tab, "Macedonian in Regular: Not checked", "It reads well", "2026-07-31")
+  enter_report(tab, "Macedonian in Regular: Not checked", "It reads well", date: "2026-07-31")
   tab.click(css("dialog label", text: "Italic"))
-  enter_report(other, "Macedonian in Italic: Not checked", "It needs work", "2026-08-01")
+  enter_report(other, "Macedonian in Italic: Not checked", "It needs work", date: "2026-08-01")
   other.click("Record")
   theirs = other.stored(:local, "register")
   tab.store(:local, "register", theirs, is_heard: false)
@@ -183,7 +174,7 @@ test "a character that the style has, or that the language doesn't use, changes 
 
 test "an approval doesn't cover a letter that another tab drew while it was being entered" {
   tab = open_tab("/families/halden?tab=readers")
-  enter_report(tab, "Yoruba in Bold: Not checked", "It reads well", "2026-10-01")
+  enter_report(tab, "Yoruba in Bold: Not checked", "It reads well", date: "2026-10-01")
   _ = add_to_halden("ǹ")
   tab.click("Record")
   expect tab.is_visible("Yoruba in Bold: Out of date")

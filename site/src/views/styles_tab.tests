@@ -1,7 +1,7 @@
-import json
-import test_tabs { css, open_blank_tab, open_tab }
+import test_tabs { css, open_tab }
 import ../rules/helpers { acute, family_of, font_with, language_with, report, style_with }
 import ../rules/register { Register }
+import ./helpers as page_helpers { open_with }
 
 with test_tabs
 
@@ -97,9 +97,7 @@ test "pasting a list with a drawn é previews the claim that rested on the posit
     languages: [language],
   }
 
-  tab = open_blank_tab()
-  tab.store(:local, "register", json.encode(register))
-  tab.visit("/families/test?tab=styles")
+  tab = open_with(register, "/families/test?tab=styles")
   tab.click("Edit Regular")
   tab.type("Character list", "{tab.value("Character list")} é")
   expect tab.texts(css(".broken li")) == [
