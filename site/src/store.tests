@@ -490,3 +490,23 @@ test "Undo and Redo outlast a failed save, and whatever else another tab stores"
   tab.click("Redo")
   expect saved_facts(tab).difference(start).keys() == ["test advertises Testish"]
 }
+
+test "an overtaken tab backs up its own register, and undoes starting over to the other tab's" {
+  tab = open_tab("/families/fable?tab=styles")
+  other = open_tab("/families/marlin?tab=readers")
+  tab.set_storage_full(true)
+  for target in ["Duplicate Black", "Save"] { tab.click(target) }
+  tab.set_storage_full(false)
+  enter_report(other, "Polish in Regular: Approved", "It needs work")
+  other.click("Record anyway")
+  expect tab.texts(css(".styles h3")) == ["Black", "Black copy"]
+
+  for target in ["Backups", "Download a backup"] { tab.click(target) }
+  backup = backups.read(tab.downloads()[0].text()) else panic("it can't be read")
+  expect backup.families[2].styles.map(it => it.name) == ["Black", "Black copy"]
+  expect backup.families[1] == foundry.register().families[1]
+
+  for target in ["With no families", "Replace", "Undo"] { tab.click(target) }
+  expect tab.texts(css(".family-card .styles"))[2] == "Black"
+  expect ask(tab, "Marlin Grotesk", "Polish")[0] == "Not in every style."
+}

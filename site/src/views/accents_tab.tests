@@ -71,3 +71,17 @@ test "a letter that a language and an enquiry both need is offered once, naming 
   tab.type(css("input[type=search]"), "Menu")
   expect tab.texts(css("tbody td")) == ["j́", "j + ◌́", "Dutch, Menu (enquiry)", "", ""]
 }
+
+test "a positioned letter that gains its own character stays ticked, until it's unticked" {
+  tab = open_tab("/families/halden?tab=characters")
+  tab.type("Styles shown", "Regular")
+  tab.click("Add characters")
+  tab.type("New characters", "ǹ")
+  for target in ["Add", "Accents"] { tab.click(target) }
+  tab.type(css("input[type=search]"), "Yoruba")
+  expect tab.is_checked("ǹ is positioned in Regular")
+  tab.click("ǹ is positioned in Regular")
+  expect tab.count(css("dialog")) == 0
+  expect tab.texts(css("tbody tr:nth-child(9) td"))
+    == ["ǹ", "n + ◌̀", "Yoruba", "Has its own", "", "", "Lacks parts"]
+}

@@ -84,3 +84,22 @@ test "a language that isn't advertised is listed as lost, and needs no second ye
   tab.click("Delete")
   expect tab.texts(css(".facts")) == ["Supports 18 of 64 languages in 1 included style"]
 }
+
+test "five failing claims are shown with their reasons, and six have theirs folded away" {
+  tab = open_tab("/families/fable?tab=characters")
+  for target in ["å U+00E5", "ø U+00F8"] { tab.click(target) }
+  expect tab.texts(css(".broken li")) == [
+    "Danish in Fable Display Black: Missing ø å.",
+    "Faroese in Fable Display Black: Missing ø.",
+    "Finnish in Fable Display Black: Missing å.",
+    "Norwegian in Fable Display Black: Missing ø å.",
+    "Swedish in Fable Display Black: Missing å.",
+  ]
+  expect tab.count(css(".broken details")) == 0
+  tab.click("ß U+00DF")
+  expect tab.texts(css(".names"))
+    == ["Danish, Faroese, Finnish, German, Norwegian, Swedish in Fable Display"]
+  expect not tab.is_visible("Black: Missing ß.")
+  tab.click("Why each fails")
+  expect tab.is_visible("Black: Missing ß.") and tab.count(css("details small")) == 6
+}

@@ -158,3 +158,19 @@ test "however languages are typed, a save lists just those, or else the form sta
   expect saved(tab).enquiries[0].languages
     == chips.filter(name => typed.has(name) or before.enquiries[0].languages.has(name))
 }
+
+test "a language that's picked with the mouse is an edit, and is saved with a typed one as one step" {
+  tab = open_tab("/enquiries/rail-signs")
+  tab.click("Edit")
+  tab.click(role(:field, "Their languages"))
+  tab.click(role(:option, "Danish"))
+  tab.click(css("dialog h2"))
+  tab.press("escape")
+  expect tab.is_visible("Discard what you've entered?")
+  tab.click("Keep editing")
+  choose_language(tab, "maori")
+  tab.click("Save")
+  expect listed(tab) == "Czech, Danish, Māori, Polish and Romanian"
+  tab.click("Undo")
+  expect listed(tab) == "Czech, Polish and Romanian"
+}

@@ -85,3 +85,11 @@ pub fn promise_brewery(tab: BrowserTab) {
   add_enquiry(tab, "Brewery", ["Danish"], "Øl ½")
   tab.click("Promise Fable Display")
 }
+
+// Fills in the form for a new language, and leaves it open.
+pub fn begin_language(tab: BrowserTab, name: Str, letters: Str) {
+  tab.click("Languages")
+  tab.click("Add a language")
+  tab.type("Name", name)
+  tab.type("Letters that it needs", letters)
+}

@@ -1,7 +1,7 @@
 import test_tabs { BrowserTab, css, open_tab }
 import ../rules/helpers { family_of, style_with }
 import ../rules/register { Register }
-import ./helpers as page_helpers { ask, open_backup, open_with, saved }
+import ./helpers as page_helpers { ask, begin_language, open_backup, open_with, saved }
 
 with test_tabs
 
@@ -9,13 +9,6 @@ const list = "Letters that it needs"
 
 fn one_style(characters: Str) -> Register {
   Register { families: [family_of([style_with(characters)])] }
-}
-
-fn begin_language(tab: BrowserTab, name: Str, letters: Str) {
-  tab.click("Languages")
-  tab.click("Add a language")
-  tab.type("Name", name)
-  tab.type(list, letters)
 }
 
 fn tally(tab: BrowserTab) -> Text { tab.texts(css(".tally")).join("") }
@@ -118,4 +111,24 @@ test "Gagauz's capitals include İ" {
   expect tally(tab) == "68 letters"
   tab.click("Add")
   expect ask(tab, "Halden Text", "Gagauz")[..2] == ["No.", "Accents aren't positioned for İ."]
+}
+
+test "a language's form and a style's each count a list in their own way" {
+  tab = open_tab("/")
+  begin_language(tab, "Odd", "U+0391-03A9,U+03A2")
+  expect tally(tab) == "25 letters"
+  tab.type(list, "U+025B+U+0301, a–c,")
+  expect tally(tab) == "4 letters. These have to be positioned: ɛ́"
+  for (letters, alerts) in [("U+03A2-03A2", 0), ("a…z", 1)] {
+    tab.type(list, letters)
+    expect tally(tab) == "0 letters" and tab.is_disabled("Add")
+    expect tab.count(css("dialog .alert")) == alerts
+  }
+
+  other = open_tab("/families/fable?tab=styles")
+  other.click("Add a style")
+  for (characters, count, alerts) in [("U+03A2-03A2", "1 character", 0), ("a…z", "", 1)] {
+    other.type("Character list", characters)
+    expect tally(other) == count and other.count(css("dialog .alert")) == alerts
+  }
 }

@@ -1,4 +1,5 @@
 import test_tabs { css, open_tab }
+import ./helpers { add_enquiry, ask, begin_language, in_offer }
 
 with test_tabs
 
@@ -78,4 +79,26 @@ test "a reply doesn't name the reader whose approval is out of date" {
   tab.click("Copy a reply")
   expect (tab.copied() else "").lines()[1]
     == "Regular: Its letters have changed since a native reader approved it on 2026-09-02."
+}
+
+test "an answer, an enquiry and Accents agree on what's missing, and what's only unpositioned" {
+  tab = open_tab("/")
+  begin_language(tab, "Mixed", "a ǹ ḿ ə")
+  tab.click("Add")
+  why: Text = "Missing ə. Accents aren't positioned for ḿ."
+  expect ask(tab, "Halden Text", "Mixed") == ["No.", why, why, why]
+  expect tab.texts(css(".letter.missing")) == ["ə", "ə", "ə"]
+    and tab.texts(css(".letter.loose")) == ["ḿ", "ḿ", "ḿ"]
+
+  add_enquiry(tab, "Sample", [], "aǹḿə")
+  expect in_offer(tab, "Halden Text", ".reason") == List.filled(3, "The text: {why}")
+  expect in_offer(tab, "Halden Text", "mark.missing") == ["ə", "ə", "ə"]
+    and in_offer(tab, "Halden Text", "mark.loose") == ["ḿ", "ḿ", "ḿ"]
+
+  tab.visit("/families/halden?tab=accents")
+  tab.type(css("input[type=search]"), "Mixed")
+  expect tab.texts(css("tbody .large-letter")) == ["ǹ", "ḿ"]
+  expect tab.is_checked("ǹ is positioned in Regular")
+    and not tab.is_checked("ḿ is positioned in Regular")
+  expect tab.texts(css("tbody td:last-child")) == ["Lacks parts", "Lacks parts"]
 }

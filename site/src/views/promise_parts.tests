@@ -268,3 +268,33 @@ test "starting over names the promises that it ends" {
   tab.click("Replace")
   expect saved(tab).promises.is_empty()
 }
+
+test "a preview names the first 16 letters that a promise would lack, and its enquiry names all" {
+  tab = open_tab("/")
+  add_enquiry(tab, "Moscow", [], "абвгдежзийклмнопрстуфхцчшщъыьэюя")
+  for target in ["Promise Marlin Grotesk", "Marlin Grotesk", "Characters", "Cut all of Cyrillic"] {
+    tab.click(target)
+  }
+
+  first_half = "а б в г д е ж з и й к л м н о п"
+  expect tab.texts(css(".failing-promises small"))
+    == ["Regular and Italic: Missing {first_half} and 16 more."]
+  for target in ["Delete", "Go ahead anyway", "Enquiries", "Moscow"] { tab.click(target) }
+  expect in_offer(tab, "Marlin Grotesk", ".reason")
+    == List.filled(2, "The text: Missing {first_half} р с т у ф х ц ч ш щ ъ ы ь э ю я.")
+}
+
+test "a preview gives the reasons for five promises, and just the names of six" {
+  tab = open_tab("/")
+  for at in 0..6 {
+    add_enquiry(tab, "Menu {at}", [], if at < 5 { "½" } else { "¼" })
+    tab.click("Promise Fable Display")
+  }
+
+  for target in ["Fable Display", "Characters", "½ U+00BD"] { tab.click(target) }
+  expect tab.texts(css(".failing-promises li"))
+    == List.filled_by(5, at => "Menu {at} was promised Fable Display Black: Missing ½.")
+  tab.click("¼ U+00BC")
+  expect tab.texts(css(".failing-promises li"))
+    == List.filled_by(6, at => "Menu {at} was promised Fable Display")
+}
