@@ -3,10 +3,8 @@ import time
 import ./family { Family, is_met_by, lacks_only_a_reader }
 import ./language { Language }
 import ./letters { Letter }
-import ./lists
 import ./style { Style, meets }
-
-const most_letters_named = 16
+import ./wording { and_list, spelled_out }
 
 // The best comes first.
 pub table Verdict | headline: Str {
@@ -122,14 +120,4 @@ pub proof fn a_customer_learns_nothing_of_the_reader(
 spec fn public_part(style: Style, language: Language) -> (time.Date, Bool, Set<Letter>, Bool)? {
   check = try style.checks.get(language.id)
   (check.report.date, check.report.is_approved, check.seen, check.is_inherited)
-}
-
-pub fn spelled_out(letters: [Text]) -> Text {
-  if letters.size <= most_letters_named { return lists.write(letters) }
-  "{lists.write(letters[..most_letters_named])} and {letters.size - most_letters_named} more"
-}
-
-pub fn and_list(names: [Text]) -> Text {
-  last = names.last() else return ""
-  if names.size == 1 { last } else { "{names[..names.size - 1].join(", ")} and {last}" }
 }

@@ -3,7 +3,6 @@
 import time
 import unicode
 import ./additions { Addition, with_additions }
-import ./answers { and_list }
 import ./effects {
   family_follows, family_refuses, forgets_language, is_bad_name, leads_to, register_follows,
   register_refuses, style_follows, style_refuses,
@@ -15,6 +14,7 @@ import ./letters { Character, Letter, alphabetical }
 import ./promises { can_keep, holds, is_newly_broken, is_taken, newly_broken, taken_promises }
 import ./register { Claim, Promise, Register, is_failing, newly_failing }
 import ./style { Duplicate, Report, Style, StyleId }
+import ./wording { and_list }
 
 pub type Change =
   | save_language(Language)

@@ -4,6 +4,7 @@ import ./family { Family }
 import ./language { Language }
 import ./register { Claim, Register, newly_failing }
 import ./stakes { at_stake, edited_languages }
+import ./wording { and_list }
 
 pub data Broken { claim: Claim, family: Text, language: Text, why: Text }
 
@@ -55,5 +56,5 @@ pub fn why_not(family: Family, language: Language) -> Text {
   }
 
   if styles_by_reason.is_empty() { return "No style is included." }
-  styles_by_reason.map((reason, names) => "{answers.and_list(names)}: {reason}").join(" ")
+  styles_by_reason.map((reason, names) => "{and_list(names)}: {reason}").join(" ")
 }

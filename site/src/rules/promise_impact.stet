@@ -1,10 +1,11 @@
 // What a change would do to the foundry's promises, for showing before it's made.
-import ./answers { and_list, spelled_out, why_lacking }
+import ./answers { why_lacking }
 import ./needs { Needs, needs_of }
 import ./promises { Audit, Named, is_newly_broken, is_taken, named, taken_promises }
 import ./reasons { reasons }
 import ./register { Promise, Register }
 import ./style { Style }
+import ./wording { and_list, spelled_out }
 
 // Past this many broken promises, just their names are given, so that all of them stay in view.
 const most_explained = 5

@@ -1,5 +1,4 @@
 // Whether the foundry's promises still hold.
-import ./answers { and_list }
 import ./enquiry { Enquiry }
 import ./family { Family, FamilyId, is_met_by }
 import ./language { Language }
@@ -7,6 +6,7 @@ import ./needs { needs_of, style_will_do, will_do }
 import ./register { Promise, Register }
 import ./stakes { are_fresh, edited_languages, styles_unlike }
 import ./style { Style }
+import ./wording { and_list }
 
 // The family's answer to the enquiry is yes.
 pub spec fn holds(register: Register, promise: Promise) -> Bool {

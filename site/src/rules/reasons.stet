@@ -1,11 +1,12 @@
 // Puts a family's answer to an enquiry into words, style by style.
-import ./answers { Audience, Verdict, and_list }
+import ./answers { Audience, Verdict }
 import ./family { Family }
 import ./letters { Letter }
 import ./lists
 import ./needs { Needs }
 import ./offers
 import ./style { Style }
+import ./wording { and_list }
 
 pub const only_letters_checked = "Only the text's letters were checked, and not its language."
 

@@ -1,11 +1,11 @@
 // What it would take for a family to meet one enquiry.
 import ./additions { Addition, shortfall, work_lines }
-import ./answers { and_list }
 import ./changes { applied }
 import ./family { Family }
 import ./language { Language }
 import ./needs { Needs }
 import ./register { Register }
+import ./wording { and_list }
 
 // The names of a language, and of the styles that a reader of it has to approve.
 pub data Approvals { language: Text, styles: List<Text> }

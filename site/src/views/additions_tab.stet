@@ -2,10 +2,10 @@
 import fields
 import extra/data_table { DataTable }
 import ../rules/additions { Addition, Ranked, shortfall }
-import ../rules/answers { and_list }
 import ../rules/family { Family }
 import ../rules/lists
 import ../rules/plans { best_plans }
+import ../rules/wording { and_list }
 import ../store
 import ./planner { Planner }
 

@@ -5,6 +5,7 @@ import ../rules/family { Family, style_standing }
 import ../rules/language { Language }
 import ../rules/letters { Letter }
 import ../rules/style { Style }
+import ../rules/wording { and_list }
 import ./clipboard
 import ./parts { Glyph, InStyle, StandingIcon }
 
@@ -37,9 +38,7 @@ pub view Answer(family: Family, language: Language) {
       for style in family.styles if style.is_included { <Proof style={style} language={language}/> }
     </ul>
     if not @left_out.is_empty() {
-      <p class="muted left-out">
-        "Not included, and so not counted: {answers.and_list(@left_out)}."
-      </p>
+      <p class="muted left-out">"Not included, and so not counted: {and_list(@left_out)}."</p>
     }
   </div>
 }

@@ -2,12 +2,12 @@
 import icons { Icon }
 import widgets/dialog
 import widgets/toasts
-import ../rules/answers { and_list }
 import ../rules/changes { Change, applied }
 import ../rules/impact { Broken, Impact, impact }
 import ../rules/promise_impact { PromiseImpact, promise_impact }
 import ../rules/promises { Named }
 import ../rules/register { Promise }
+import ../rules/wording { and_list }
 import ../store
 import ./leaving { AskBeforeLeaving }
 

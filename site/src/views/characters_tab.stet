@@ -1,12 +1,12 @@
 // The characters that a family has. Those that are picked are previewed as deleted.
 import icons { Icon }
-import ../rules/answers { spelled_out }
 import ../rules/changes { Change, applied, in_style }
 import ../rules/family { Family }
 import ../rules/impact { impact }
 import ../rules/letters { Character }
 import ../rules/promise_impact { promise_impact }
 import ../rules/style { Style }
+import ../rules/wording { spelled_out }
 import ../store
 import ./change_dialog { ChangeDialog, Preview }
 import ./character_grid { CharacterGrid }

@@ -1,11 +1,11 @@
 // Starts a new style from one that the family already has.
 import page
 import unicode
-import ../rules/answers { and_list }
 import ../rules/changes { Change }
 import ../rules/duplicates { left_behind, name_for_duplicate }
 import ../rules/family { Family }
 import ../rules/style { Duplicate, Style }
+import ../rules/wording { and_list }
 import ../store
 import ./change_dialog { ChangeDialog }
 

@@ -5,11 +5,11 @@ import text_search
 import unicode
 import widgets/combobox { MultiSelect, Option }
 import widgets/toasts
-import ../rules/answers { and_list }
 import ../rules/editions { Cuts, cut_down, edition_impact, published, surplus }
 import ../rules/family { Family }
 import ../rules/impact { Broken, Impact }
 import ../rules/letters { Character }
+import ../rules/wording { and_list }
 import ../store
 import ./change_dialog { Preview }
 import ./character_grid { CharacterGrid }

@@ -2,11 +2,11 @@
 import icons { Icon }
 import router
 import widgets/dialog
-import ../rules/answers { and_list }
 import ../rules/enquiry { Enquiry }
 import ../rules/needs { Needs, needs_of }
 import ../rules/offers { offers_for }
 import ../rules/promises { with_promises_named }
+import ../rules/wording { and_list }
 import ../store
 import ./enquiry_form { EnquiryForm }
 import ./layout { Layout, NotFound }

@@ -1,12 +1,12 @@
 // Adds a language, or changes what one needs.
 import page
 import unicode
-import ../rules/answers { spelled_out }
 import ../rules/changes { Change }
 import ../rules/language { Language }
 import ../rules/letters { Letter, with_capitals }
 import ../rules/lists
 import ../rules/merges { merged, merged_set }
+import ../rules/wording { spelled_out }
 import ./change_dialog { ChangeDialog }
 import ./list_field { ListField }
 

@@ -5,9 +5,9 @@ import unicode
 import extra/data_table { DataTable, Query }
 import widgets/dialog
 import widgets/toasts
-import ../rules/answers { spelled_out }
 import ../rules/language { Language }
 import ../rules/letters { Letter }
+import ../rules/wording { spelled_out }
 import ../store
 import ./language_form { LanguageForm }
 import ./layout { Layout }

@@ -1,6 +1,5 @@
 // One family's answer to an enquiry, with the evidence for each style.
 import icons { Icon }
-import ../rules/answers { and_list }
 import ../rules/enquiry { Enquiry }
 import ../rules/family { Family }
 import ../rules/letters { Letter }
@@ -11,6 +10,7 @@ import ../rules/reasons { marked, only_letters_checked, reasons, reply, summary 
 import ../rules/register { Promise }
 import ../rules/remedies { remedy }
 import ../rules/style { Style }
+import ../rules/wording { and_list }
 import ../store
 import ./clipboard
 import ./parts { InStyle }

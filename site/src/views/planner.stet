@@ -1,10 +1,10 @@
 // A chart of what each number of additions could unlock, and the plan for the one that's chosen.
 import icons { Icon }
 import ../rules/additions { work_lines }
-import ../rules/answers { and_list }
 import ../rules/family { Family }
 import ../rules/lists
 import ../rules/plans { Plan }
+import ../rules/wording { and_list }
 import ../store
 import ./clipboard
 
