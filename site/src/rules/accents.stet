@@ -8,14 +8,6 @@ import ./style { Style }
 
 pub data Combination { letter: Letter, parts: Parts, needed_by: List<Text> }
 
-pub type Progress = positioned | loose | has_character | lacks_parts
-
-pub fn progress(style: Style, letter: Str) -> Progress {
-  if style.positioned.has(letter) { return :positioned }
-  if style.characters.has(letter) { return :has_character }
-  if style.parts_for(letter) is none { :lacks_parts } else { :loose }
-}
-
 // The letters that a language or an enquiry's text needs, and that some style builds from parts or
 // could. Those that can't be had in any other way come first.
 pub fn combinations_in(

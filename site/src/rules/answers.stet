@@ -3,7 +3,7 @@ import time
 import ./family { Family, is_met_by, lacks_only_a_reader }
 import ./language { Language }
 import ./letters { Letter }
-import ./style { Style, meets }
+import ./style { Lack, Style, meets }
 import ./wording { and_list, spelled_out }
 
 // The best comes first.
@@ -61,12 +61,12 @@ pub fn reason(style: Style, language: Language, audience: Audience) -> Text {
 
 // Tells the letters that are missing from those whose parts are there.
 pub fn why_lacking(style: Style, lacking: [Letter], spell: fn([Letter]) -> Text) -> Text {
-  missing = lacking.filter(letter => style.parts_for(letter) is none)
-  loose = lacking.filter(letter => style.parts_for(letter) is not none)
+  missing = lacking.filter(letter => style.lack_of(letter) == Lack.missing)
+  unpositioned = lacking.filter(letter => style.lack_of(letter) == Lack.unpositioned)
   var sentences = List<Text>()
   if not missing.is_empty() { sentences.push("Missing {spell(missing)}.") }
-  if not loose.is_empty() {
-    sentences.push("Accents aren't positioned for {spell(loose)}.")
+  if not unpositioned.is_empty() {
+    sentences.push("Accents aren't positioned for {spell(unpositioned)}.")
   }
 
   sentences.join(" ")

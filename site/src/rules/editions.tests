@@ -1,5 +1,4 @@
 import ../sample/foundry
-import ./accents { progress }
 import ./helpers { acute, characters, family_of, language_with, picked, report, style_with }
 
 test "surplus leaves the languages' letters, their parts, Basic Latin and punctuation" {
@@ -49,7 +48,8 @@ test "cutting the surplus leaves each style just as near to the language" (
   draft = cut_down(family, Cuts { characters: surplus(family, [language]) })
   for at, style in family.styles {
     for letter in language.letters {
-      expect progress(draft.styles[at], letter) == progress(style, letter)
+      expect draft.styles[at].lack_of(letter) == style.lack_of(letter)
+      expect draft.styles[at].positioned.has(letter) == style.positioned.has(letter)
     }
   }
 }

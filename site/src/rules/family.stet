@@ -2,7 +2,7 @@
 import ./effects { style_follows }
 import ./language { Language, LanguageId }
 import ./letters { Character }
-import ./style { Style, has_letters_of, has_parts_of, is_newly_drawn, is_rejected_for, meets }
+import ./style { Lack, Style, has_letters_of, has_parts_of, is_newly_drawn, is_rejected_for, meets }
 
 pub type FamilyId = Text
 
@@ -73,8 +73,7 @@ pub fn style_standing(style: Style, language: Language) -> Standing {
 
   if style.supports(language) { return :supported }
   if style.covers(language) { return :needs_reader }
-  has_parts =
-    language.letters.all(letter => style.can_set(letter) or style.parts_for(letter) is not none)
+  has_parts = language.letters.all(letter => style.lack_of(letter) != Lack.missing)
   if has_parts { :needs_positioning } else { :needs_characters }
 }
 

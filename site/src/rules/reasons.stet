@@ -5,7 +5,7 @@ import ./letters { Letter }
 import ./lists
 import ./needs { Needs }
 import ./offers
-import ./style { Style }
+import ./style { Lack, Style }
 import ./wording { and_list }
 
 pub const only_letters_checked = "Only the text's letters were checked, and not its language."
@@ -61,22 +61,17 @@ pub fn reply(family: Family, needs: Needs) -> Text {
   lines.join("\n")
 }
 
-// A letter is `loose` if the style has its parts, and hasn't positioned them.
-pub type Mark = plain | missing | loose
-
-pub data Run { text: Text, mark: Mark }
+pub data Run { text: Text, lack: Lack? }
 
 // Joins the pieces of a text into runs, each of whose letters the style lacks in the same way.
 pub fn marked(style: Style, pieces: [Letter], letters: [Letter]) -> List<Run> {
-  marks = Map.of(
-    letters.filter(letter => not style.can_set(letter)),
-    letter => (letter, if style.parts_for(letter) is none { Mark.missing } else { Mark.loose }),
-  )
+  var lacks = Map<Letter, Lack>()
+  for letter in letters { lacks[letter] = style.lack_of(letter) else continue }
 
   var runs = List<Run>()
   for piece in pieces {
-    mark = marks.get(piece) else :plain
-    if runs.last()?.mark != mark { runs.push(Run { text: "", mark }) }
+    lack: Lack? = lacks.get(piece)
+    if not (runs.last() is some(run) and run.lack == lack) { runs.push(Run { text: "", lack }) }
     runs[runs.size - 1].text.add(piece)
   }
 

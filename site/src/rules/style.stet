@@ -97,6 +97,18 @@ pub fn Style.lacking(self, language: Language) -> List<Letter> {
   language.letters.filter(letter => not @can_set(letter))
 }
 
+// Why a style can't set a letter. One that's only unpositioned has all of its parts there.
+pub type Lack = missing | unpositioned
+
+// Returns none if the style can set the letter.
+pub fn Style.lack_of(self, letter: Str) -> Lack? {
+  claim (result is none) == (@characters.has(letter) or @positioned.has(letter))
+  claim if result is some(lack) { (lack == :unpositioned) == has_parts_of(self, letter) }
+
+  if @can_set(letter) { return none }
+  if @parts_for(letter) is none { Lack.missing } else { Lack.unpositioned }
+}
+
 pub table Review | label: Str {
   unchecked      | "Not checked"
   approved       | "Approved"

@@ -1,7 +1,7 @@
 // Where staff record that a separate accent has been positioned on its letter.
 import fields
 import extra/data_table { DataTable }
-import ../rules/accents { combinations_in, progress }
+import ../rules/accents { combinations_in }
 import ../rules/changes { in_style }
 import ../rules/family { Family }
 import ../rules/letters { Letter }
@@ -53,7 +53,8 @@ pub view AccentsTab(family: Family) {
 }
 
 view Positioning(family: Family, style: Style, letter: Letter) {
-  live state = progress(style, letter)
+  live is_positioned = style.positioned.has(letter)
+  live lack = style.lack_of(letter)
 
   fn set_positioned(is_done: Bool) {
     store.request(
@@ -68,14 +69,17 @@ view Positioning(family: Family, style: Style, letter: Letter) {
     )
   }
 
-  match @state {
-    :has_character => <span class="muted">"Has its own"</span>
-    :lacks_parts => <span class="muted">"Lacks parts"</span>
-    :positioned | :loose => <input
+  // Positioning stays on record, and can be unticked, after the letter gains its own character.
+  if @is_positioned or @lack is some(:unpositioned) {
+    <input
       type="checkbox"
       aria-label="{letter} is positioned in {style.name}"
-      checked={@state == :positioned}
+      checked={@is_positioned}
       on.change={set_positioned(checked)}
     />
+  } else if @lack is some(:missing) {
+    <span class="muted">"Lacks parts"</span>
+  } else {
+    <span class="muted">"Has its own"</span>
   }
 }

@@ -49,9 +49,12 @@ view Proof(style: Style, language: Language) {
     <p class="reason">{answers.reason(style, language, :staff)}</p>
     <InStyle name={style.name} class="alphabet" aria-hidden="true">
       for letter in letters_to_draw(style, language) {
-        is_lacking = not style.can_set(letter)
-        is_loose = is_lacking and style.parts_for(letter) is not none
-        <Glyph letter={letter} class.missing={is_lacking and not is_loose} class.loose={is_loose}/>
+        lack = style.lack_of(letter)
+        <Glyph
+          letter={letter}
+          class.missing={lack is some(:missing)}
+          class.loose={lack is some(:unpositioned)}
+        />
       }
     </InStyle>
   </li>

@@ -136,10 +136,10 @@ view MarkedText(style: Style, pieces: [Letter], letters: [Letter]) {
 
   <InStyle name={style.name} class="prose" dir="auto" tabindex="0">
     for at, run in @runs[..min(@limit, @runs.size)] key at {
-      match run.mark {
-        :plain => "{run.text}"
-        :missing => <mark class="missing" title="Missing">{run.text}</mark>
-        :loose => <mark class="loose" title="Not positioned">{run.text}</mark>
+      match run.lack {
+        none => "{run.text}"
+        some(:missing) => <mark class="missing" title="Missing">{run.text}</mark>
+        some(:unpositioned) => <mark class="loose" title="Not positioned">{run.text}</mark>
       }
     }
   </InStyle>
