@@ -1,11 +1,11 @@
 import ../sample/foundry
-import ./answers
 import ./changes { Change, applied, in_style }
 import ./family { Family }
 import ./helpers {
   acute, characters, enquiry_for, family_of, language_with, picked, report, style_with,
 }
 import ./language { Language }
+import ./language_answers { language_reply }
 import ./lists
 import ./register { Promise }
 import ./style { Style }
@@ -138,7 +138,7 @@ test "a duplicate from before rejections were marked as inherited keeps its verd
   earlier = read(
     `{"coverage_register":{"families":[{"id":"f","name":"F","styles":[{"id":"s","name":"Copy","is_included":true,"characters":["a"],"positioned":{},"checks":{"a":{"report":{"reader":"Ana","date":"2026-07-09","is_approved":false},"seen":[]}}}]}],"languages":[{"id":"a","name":"A","letters":["a"]}]}}`
   ) else panic("it can't be read")
-  expect answers.reply(earlier.families[0], earlier.languages[0]).lines() == [
+  expect language_reply(earlier.families[0], earlier.languages[0]).lines() == [
     "No. F doesn't support A in any style.",
     "Copy: A native reader turned it down on 2026-07-09.",
   ]

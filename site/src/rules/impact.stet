@@ -1,7 +1,7 @@
 // What a change would do to the families' languages, for showing before it's made.
-import ./answers
 import ./family { Family }
 import ./language { Language }
+import ./language_answers { language_reason }
 import ./register { Claim, Register, newly_failing }
 import ./stakes { at_stake, edited_languages }
 import ./wording { and_list }
@@ -51,7 +51,7 @@ pub fn why_not(family: Family, language: Language) -> Text {
   var styles_by_reason = Map<Text, List<Text>>()
   for style in family.styles {
     if style.is_included and not style.supports(language) {
-      styles_by_reason.get_or_insert(answers.reason(style, language, :staff), []).push(style.name)
+      styles_by_reason.get_or_insert(language_reason(style, language, :staff), []).push(style.name)
     }
   }
 

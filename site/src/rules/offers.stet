@@ -1,4 +1,4 @@
-// Every family's answer to an enquiry, best first.
+// Every family's answer to an enquiry, best first. enquiry_answers.stet puts them into words.
 import ./answers { Verdict }
 import ./enquiry { Enquiry }
 import ./family { Family }
@@ -17,7 +17,7 @@ pub fn offers_for(register: Register, enquiry: Enquiry) -> List<Offer> {
   }
 
   claim if needs_of(register, enquiry) returns asked {
-    every offer in result { offer.verdict == verdict(offer.family, asked) }
+    every offer in result { offer.verdict == enquiry_verdict(offer.family, asked) }
   }
 
   claim every at in 1..result.size { rank(result[at - 1]) <= rank(result[at]) }
@@ -27,7 +27,7 @@ pub fn offers_for(register: Register, enquiry: Enquiry) -> List<Offer> {
   register.families
     .map(family => Offer {
       family,
-      verdict: verdict(family, needs),
+      verdict: enquiry_verdict(family, needs),
       lacking: needs.lacking_in(family).size,
     })
     .sorted_by(offer => rank(offer))
@@ -38,7 +38,7 @@ fn rank(offer: Offer) -> (Bool, Int, Int, Text) {
   (is_empty, Int(offer.verdict), offer.lacking, alphabetical(offer.family.name))
 }
 
-pub fn verdict(family: Family, needs: Needs) -> Verdict {
+pub fn enquiry_verdict(family: Family, needs: Needs) -> Verdict {
   claim result
     == if is_satisfied_by(family, needs) {
       Verdict.yes
@@ -78,7 +78,7 @@ spec fn could_be_approved(family: Family, needs: Needs) -> Bool {
 // What would hurt a customer: they're told yes, and a style that they get can't print a letter that
 // they sent, or is one that a reader of their language said was wrong.
 pub proof fn a_yes_means_their_words_print(family: Family, needs: Needs) {
-  require verdict(family, needs) == :yes
+  require enquiry_verdict(family, needs) == :yes
   claim every style in family.styles {
     every letter in needs.letters {
       not style.is_included

@@ -1,8 +1,8 @@
 // What a change would do to the foundry's promises, for showing before it's made.
 import ./answers { why_lacking }
+import ./enquiry_answers { enquiry_reasons }
 import ./needs { Needs, needs_of }
 import ./promises { Audit, Named, is_newly_broken, is_taken, named, taken_promises }
-import ./reasons { reasons }
 import ./register { Promise, Register }
 import ./style { Style }
 import ./wording { and_list, spelled_out }
@@ -57,6 +57,6 @@ fn why_broken(register: Register, promise: Promise) -> Text {
 // Thirty languages may all lack the same letter, so it's named just once.
 fn first_obstacle(style: Style, needs: Needs) -> Text {
   lacking = needs.every_letter().filter(letter => not style.can_set(letter)).into_list()
-  if lacking.is_empty() { return reasons(style, needs, :staff).join(" ") }
+  if lacking.is_empty() { return enquiry_reasons(style, needs, :staff).join(" ") }
   why_lacking(style, lacking, letters => spelled_out(letters))
 }

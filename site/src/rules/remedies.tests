@@ -1,7 +1,7 @@
 import ./changes { Change, in_style }
 import ./helpers { acute, family_of, language_with, picked, report, style_with }
 import ./letters { Letter }
-import ./offers { verdict }
+import ./offers { enquiry_verdict }
 import ./prose { letters_in }
 import ./style { Style }
 
@@ -84,8 +84,9 @@ test "the work and then the approvals get a yes, and none of either is to spare"
     }
   }
 
-  expect verdict(applied(done, approvals).families[0], needs) == :yes
+  expect enquiry_verdict(applied(done, approvals).families[0], needs) == :yes
   for skipped in approvals {
-    expect verdict(applied(done, approvals.filter(it => it != skipped)).families[0], needs) != :yes
+    expect enquiry_verdict(applied(done, approvals.filter(it => it != skipped)).families[0], needs)
+      != :yes
   }
 }

@@ -1,8 +1,10 @@
 // Whether a family covers a language, with the evidence for each style.
 import icons { Icon }
-import ../rules/answers
 import ../rules/family { Family, style_standing }
 import ../rules/language { Language }
+import ../rules/language_answers {
+  language_reason, language_reply, language_summary, language_verdict,
+}
 import ../rules/letters { Letter }
 import ../rules/style { Style }
 import ../rules/wording { and_list }
@@ -12,18 +14,18 @@ import ./parts { Glyph, InStyle, StandingIcon }
 const most_letters_drawn = 240
 
 pub view Answer(family: Family, language: Language) {
-  live verdict = answers.verdict(family, language)
+  live verdict = language_verdict(family, language)
   live left_out = family.styles.filter(style => not style.is_included).map(style => style.name)
 
   <div class="answer" data-verdict={@verdict}>
     <header>
       <div role="status">
         <p class="verdict">{@verdict.headline}</p>
-        <p class="summary">{answers.summary(family, language)}</p>
+        <p class="summary">{language_summary(family, language)}</p>
       </div>
       <button
         class="small"
-        on.click={clipboard.copy_text(answers.reply(family, language), "the reply")}
+        on.click={clipboard.copy_text(language_reply(family, language), "the reply")}
       >
         <Icon name={icons.copy_icon}/>
         "Copy a reply"
@@ -46,7 +48,7 @@ pub view Answer(family: Family, language: Language) {
 view Proof(style: Style, language: Language) {
   <li>
     <h3><StandingIcon standing={style_standing(style, language)}/>{style.name}</h3>
-    <p class="reason">{answers.reason(style, language, :staff)}</p>
+    <p class="reason">{language_reason(style, language, :staff)}</p>
     <InStyle name={style.name} class="alphabet" aria-hidden="true">
       for letter in letters_to_draw(style, language) {
         lack = style.lack_of(letter)

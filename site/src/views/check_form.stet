@@ -1,10 +1,10 @@
 // Records what a native reader said.
 import locale
 import unicode
-import ../rules/answers
 import ../rules/changes { Change, in_style }
 import ../rules/family { Family }
 import ../rules/language { Language }
+import ../rules/language_answers { reader_said }
 import ../rules/style { Report, Style, StyleId }
 import ../store
 import ./change_dialog { ChangeDialog }
@@ -60,7 +60,7 @@ pub view CheckForm(family: Family, style: Style, language: Language, on.close) {
     if not language.note.is_empty() { <p class="muted">{language.note}</p> }
     if style.checks.has(language.id) {
       <div class="intro">
-        <p class="on-record">"{style.name}: {answers.reader_said(style, language, :staff)}"</p>
+        <p class="on-record">"{style.name}: {reader_said(style, language, :staff)}"</p>
         <button type="button" class="small" on.click={remove_check()}>"Remove that check"</button>
       </div>
     }

@@ -1,12 +1,14 @@
 // One family's answer to an enquiry, with the evidence for each style.
 import icons { Icon }
 import ../rules/enquiry { Enquiry }
+import ../rules/enquiry_answers {
+  enquiry_reasons, enquiry_reply, enquiry_summary, marked, only_letters_checked,
+}
 import ../rules/family { Family }
 import ../rules/letters { Letter }
 import ../rules/needs { Needs }
 import ../rules/offers { Offer }
 import ../rules/prose { pieces_of }
-import ../rules/reasons { marked, only_letters_checked, reasons, reply, summary }
 import ../rules/register { Promise }
 import ../rules/remedies { remedy }
 import ../rules/style { Style }
@@ -31,7 +33,7 @@ pub view OfferCard(offer: Offer, enquiry: Enquiry, needs: Needs, starts_open: Bo
       <p class="verdict">{offer.verdict.headline}</p>
     </header>
     <p class="summary">
-      {summary(@family, needs, offer.verdict)}
+      {enquiry_summary(@family, needs, offer.verdict)}
       if offer.lacking > 0 {
         " It lacks {offer.lacking.with_noun("letter", "different letters")}."
       }
@@ -49,7 +51,7 @@ pub view OfferCard(offer: Offer, enquiry: Enquiry, needs: Needs, starts_open: Bo
       <button
         class="small end"
         aria-label="Copy a reply for {@family.name}"
-        on.click={clipboard.copy_text(reply(@family, needs), "the reply")}
+        on.click={clipboard.copy_text(enquiry_reply(@family, needs), "the reply")}
       >
         <Icon name={icons.copy_icon}/>"Copy a reply"
       </button>
@@ -123,7 +125,7 @@ view Findings(style: Style, needs: Needs, pieces: [Letter]) {
       </span>
       {style.name}
     </h3>
-    for at, line in reasons(style, needs, :staff) key at { <p class="reason">{line}</p> }
+    for at, line in enquiry_reasons(style, needs, :staff) key at { <p class="reason">{line}</p> }
     if needs.letters.any(letter => not style.can_set(letter)) {
       <MarkedText style={style} pieces={pieces} letters={needs.letters}/>
     }

@@ -2,9 +2,9 @@
 // each style.
 import fields
 import extra/data_table
-import ../rules/answers
 import ../rules/family { Family, style_standing }
 import ../rules/language { Language }
+import ../rules/language_answers { reader_said }
 import ../rules/style { Style }
 import ../store
 import ./check_form { CheckForm }
@@ -77,7 +77,7 @@ view CheckCell(style: Style, language: Language, on.open) {
     </button>
     if style.checks.get(language.id) is some(check) {
       if check.is_inherited {
-        <small class="inherited">{answers.reader_said(style, language, :staff)}</small>
+        <small class="inherited">{reader_said(style, language, :staff)}</small>
       } else {
         <small>{check.report.reader}</small>
       }

@@ -1,16 +1,17 @@
 // Puts a family's answer to an enquiry into words, style by style.
-import ./answers { Audience, Verdict }
+import ./answers { Audience, Verdict, why_lacking }
 import ./family { Family }
+import ./language_answers { language_reason }
 import ./letters { Letter }
 import ./lists
 import ./needs { Needs }
-import ./offers
+import ./offers { enquiry_verdict }
 import ./style { Lack, Style }
 import ./wording { and_list }
 
 pub const only_letters_checked = "Only the text's letters were checked, and not its language."
 
-pub fn summary(family: Family, needs: Needs, verdict: Verdict) -> Text {
+pub fn enquiry_summary(family: Family, needs: Needs, verdict: Verdict) -> Text {
   styles = family.included()
   if styles.is_empty() { return "{family.name} has no included styles." }
   good = and_list(styles.filter(style => needs.are_met_in(style)).map(style => style.name))
@@ -25,13 +26,13 @@ pub fn summary(family: Family, needs: Needs, verdict: Verdict) -> Text {
 }
 
 // A line for each language that the style fails, and for the text. If nothing fails, it says that.
-pub fn reasons(style: Style, needs: Needs, audience: Audience) -> List<Text> {
+pub fn enquiry_reasons(style: Style, needs: Needs, audience: Audience) -> List<Text> {
   var lines = needs.languages
     .filter(language => not style.supports(language))
-    .map(language => "{language.name}: {answers.reason(style, language, audience)}")
+    .map(language => "{language.name}: {language_reason(style, language, audience)}")
   lacking = needs.letters.filter(letter => not style.can_set(letter))
   if not lacking.is_empty() {
-    lines.push("The text: {answers.why_lacking(style, lacking, letters => lists.write(letters))}")
+    lines.push("The text: {why_lacking(style, lacking, letters => lists.write(letters))}")
   }
 
   if lines.is_empty() { [all_is_met(needs)] } else { lines }
@@ -44,9 +45,9 @@ fn all_is_met(needs: Needs) -> Text {
 }
 
 // It's given no enquiry, and so can't name one.
-pub fn reply(family: Family, needs: Needs) -> Text {
-  verdict = offers.verdict(family, needs)
-  var lines: List<Text> = ["{verdict.headline} {summary(family, needs, verdict)}"]
+pub fn enquiry_reply(family: Family, needs: Needs) -> Text {
+  verdict = enquiry_verdict(family, needs)
+  var lines: List<Text> = ["{verdict.headline} {enquiry_summary(family, needs, verdict)}"]
   if needs.languages.is_empty() {
     lines.push(only_letters_checked)
   } else {
@@ -55,7 +56,7 @@ pub fn reply(family: Family, needs: Needs) -> Text {
 
   for style in family.included() {
     lines.push("\n{style.name}")
-    lines.extend(reasons(style, needs, :customer).map(reason => "- {reason}"))
+    lines.extend(enquiry_reasons(style, needs, :customer).map(reason => "- {reason}"))
   }
 
   lines.join("\n")

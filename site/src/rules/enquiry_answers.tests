@@ -14,7 +14,7 @@ test "a reply lists every language, and has each included style's reasons and no
   ])
   family.styles[0].record_check(languages[1], report())
   family.styles[2].is_included = false
-  expect reply(family, Needs { languages, letters: ["c"] }) == """
+  expect enquiry_reply(family, Needs { languages, letters: ["c"] }) == """
     Not confirmed yet. Test Sans has every letter, but a native reader has still to approve Italic.
     You asked about Easy and Read.
 
@@ -27,7 +27,7 @@ test "a reply lists every language, and has each included style's reasons and no
 }
 
 test "a reply for a family with no included style says so" {
-  expect reply(family_of([]), Needs { languages: [], letters: ["a"] })
+  expect enquiry_reply(family_of([]), Needs { languages: [], letters: ["a"] })
     == "No. Test Sans has no included styles.\n{only_letters_checked}"
 }
 
@@ -50,6 +50,6 @@ test "a reply is the same whoever read the styles, and whatever they wrote" (
 ) {
   language = language_with("a b", needs_reader: needs_reader)
   needs = Needs { languages: [language], letters: ["c"] }
-  expect reply(checked_by("Adé", "Too tight.", language, styles), needs)
-    == reply(checked_by("", "", language, styles), needs)
+  expect enquiry_reply(checked_by("Adé", "Too tight.", language, styles), needs)
+    == enquiry_reply(checked_by("", "", language, styles), needs)
 }

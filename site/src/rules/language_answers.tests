@@ -8,7 +8,7 @@ test "a reply names the included styles, and why each falls short" {
     style_with("é ß", name: "Draft"),
   ])
   family.styles[2].is_included = false
-  expect reply(family, language_with("é ß")).lines() == [
+  expect language_reply(family, language_with("é ß")).lines() == [
     "Not in every style. Test Sans supports Testish in Regular, but not in Italic.",
     "Regular: Has every letter.",
     "Italic: Missing ß. Accents aren't positioned for é.",
@@ -19,14 +19,16 @@ test "a language is unconfirmed while a reader is awaited, but not once one has 
   language = language_with("a", needs_reader: true)
   var family = family_of([style_with("a"), style_with("a", name: "Italic")])
   family.styles[0].record_check(language, report())
-  expect reply(family, language).lines()[0]
+  expect language_reply(family, language).lines()[0]
     == "Not confirmed yet. Test Sans has every Testish letter, but a native reader has still to approve Italic."
   family.styles[0].record_check(language, report(is_approved: false))
-  expect reply(family, language).lines()[0] == "No. Test Sans doesn't support Testish in any style."
+  expect language_reply(family, language).lines()[0]
+    == "No. Test Sans doesn't support Testish in any style."
 }
 
 test "a family with no included style gets a no" {
-  expect reply(family_of([]), language_with("a")) == "No. Test Sans has no included styles."
+  expect language_reply(family_of([]), language_with("a"))
+    == "No. Test Sans has no included styles."
 }
 
 // A style's list, the letters that a reader was shown, and their verdict if there was one.
@@ -64,6 +66,6 @@ test "a reply is the same whoever the readers were, and whatever they wrote" (
   note: Text,
 ) {
   language = language_with("a {picked(["b", "é"], alphabet)}", needs_reader: needs_reader)
-  expect reply(family_read_by(histories, reader, note), language)
-    == reply(family_read_by(histories, "", ""), language)
+  expect language_reply(family_read_by(histories, reader, note), language)
+    == language_reply(family_read_by(histories, "", ""), language)
 }
