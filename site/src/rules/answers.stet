@@ -1,7 +1,9 @@
 // What a family's answer about a language (language_answers.stet) has in common with its answer to
 // an enquiry (offers.stet and enquiry_answers.stet).
+import ./family { Family }
 import ./letters { Letter }
 import ./style { Lack, Style }
+import ./wording { and_list }
 
 // The best comes first.
 pub table Verdict | headline: Str {
@@ -25,4 +27,17 @@ pub fn why_lacking(style: Style, lacking: [Letter], spell: fn([Letter]) -> Text)
   }
 
   sentences.join(" ")
+}
+
+// Names the included styles that have an obstacle, with those that have the same one together.
+pub fn why_not(family: Family, obstacle_in: fn(Style) -> Text?) -> Text {
+  var names_by_obstacle = Map<Text, List<Text>>()
+  for style in family.styles {
+    if style.is_included and obstacle_in(style) is some(obstacle) {
+      names_by_obstacle.get_or_insert(obstacle, []).push(style.name)
+    }
+  }
+
+  if names_by_obstacle.is_empty() { return "No style is included." }
+  names_by_obstacle.map((obstacle, names) => "{and_list(names)}: {obstacle}").join(" ")
 }

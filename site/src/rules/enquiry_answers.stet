@@ -1,5 +1,5 @@
 // Puts a family's answer to an enquiry into words, style by style.
-import ./answers { Audience, Verdict, why_lacking }
+import ./answers { Audience, Verdict, why_lacking, why_not }
 import ./family { Family }
 import ./language_answers { language_reason }
 import ./letters { Letter }
@@ -7,7 +7,7 @@ import ./lists
 import ./needs { Needs }
 import ./offers { enquiry_verdict }
 import ./style { Lack, Style }
-import ./wording { and_list }
+import ./wording { and_list, spelled_out }
 
 pub const only_letters_checked = "Only the text's letters were checked, and not its language."
 
@@ -60,6 +60,19 @@ pub fn enquiry_reply(family: Family, needs: Needs) -> Text {
   }
 
   lines.join("\n")
+}
+
+// Tells staff why a family doesn't meet an enquiry.
+pub fn why_unmet(family: Family, needs: Needs) -> Text {
+  why_not(family, style => first_obstacle(style, needs))
+}
+
+// Thirty languages may all lack the same letter, so it's named just once.
+fn first_obstacle(style: Style, needs: Needs) -> Text? {
+  if needs.are_met_in(style) { return none }
+  lacking = needs.every_letter().filter(letter => not style.can_set(letter)).into_list()
+  if lacking.is_empty() { return enquiry_reasons(style, needs, :staff).join(" ") }
+  why_lacking(style, lacking, letters => spelled_out(letters))
 }
 
 pub data Run { text: Text, lack: Lack? }

@@ -1,10 +1,13 @@
 // What a change would do to the families' languages, for showing before it's made.
-import ./family { Family }
-import ./language { Language }
-import ./language_answers { language_reason }
+import ./family
+import ./language
+import ./language_answers { why_unsupported }
 import ./register { Claim, Register, newly_failing }
 import ./stakes { at_stake, edited_languages }
-import ./wording { and_list }
+
+// Past this many claims, or this many promises, a preview lists just their names, so that all of
+// them stay in view.
+pub const most_explained = 5
 
 pub data Broken { claim: Claim, family: Text, language: Text, why: Text }
 
@@ -42,19 +45,6 @@ fn explained(register: Register, failing: Claim) -> Broken {
     claim: failing,
     family: family.name,
     language: language.name,
-    why: why_not(family, language),
+    why: why_unsupported(family, language),
   }
-}
-
-// Styles that fall short for the same reason are named together.
-pub fn why_not(family: Family, language: Language) -> Text {
-  var styles_by_reason = Map<Text, List<Text>>()
-  for style in family.styles {
-    if style.is_included and not style.supports(language) {
-      styles_by_reason.get_or_insert(language_reason(style, language, :staff), []).push(style.name)
-    }
-  }
-
-  if styles_by_reason.is_empty() { return "No style is included." }
-  styles_by_reason.map((reason, names) => "{and_list(names)}: {reason}").join(" ")
 }

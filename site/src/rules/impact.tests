@@ -1,4 +1,5 @@
 import ./changes { Change, Refusal, applied, applied_as_shown, in_style }
+import ./family { Family }
 import ./helpers {
   acute, characters, enquiry_for, family_of, language_with, picked, report, style_with,
 }
@@ -7,6 +8,7 @@ import ./promises { Audit }
 import ./prose { letters_in }
 import ./register { Promise }
 import ./style { Duplicate }
+import ./language { Language }
 
 fn example() -> Register {
   styles = [style_with("a b"), style_with("a b", name: "Italic"), style_with("a b", name: "Bold")]

@@ -1,6 +1,6 @@
 // A family's answer about one language, and the words that a customer is told.
 import time
-import ./answers { Audience, Verdict, why_lacking }
+import ./answers { Audience, Verdict, why_lacking, why_not }
 import ./family { Family, is_met_by, lacks_only_a_reader }
 import ./language { Language }
 import ./letters { Letter }
@@ -81,6 +81,15 @@ pub fn language_reply(family: Family, language: Language) -> Text {
   }
 
   lines.join("\n")
+}
+
+// Tells staff why a family doesn't support a language.
+pub fn why_unsupported(family: Family, language: Language) -> Text {
+  why_not(family, style => if style.supports(language) {
+    none
+  } else {
+    language_reason(style, language, :staff)
+  })
 }
 
 // What would hurt a reader: their name or their comments reach a customer. A style's line in a

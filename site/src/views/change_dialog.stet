@@ -3,16 +3,13 @@ import icons { Icon }
 import widgets/dialog
 import widgets/toasts
 import ../rules/changes { Change, applied }
-import ../rules/impact { Broken, Impact, impact }
+import ../rules/impact { Broken, Impact, impact, most_explained }
 import ../rules/promise_impact { PromiseImpact, promise_impact }
 import ../rules/promises { Named }
 import ../rules/register { Promise }
 import ../rules/wording { and_list }
 import ../store
 import ./leaving { AskBeforeLeaving }
-
-// Past this many broken claims, their reasons are folded away so that all the names stay in view.
-const most_explained = 5
 
 // `changes` is none while the form isn't complete. A click outside does nothing, since it would
 // lose what's been typed. `has_picks` is true once there's an edit that sent no input event.

@@ -5,8 +5,8 @@ import extra/data_table { DataTable, FilterOption, Query }
 import widgets/dialog
 import ../rules/changes { Change }
 import ../rules/family { Family, Standing, style_standing }
-import ../rules/impact { why_not }
 import ../rules/language { Language }
+import ../rules/language_answers { why_unsupported }
 import ../rules/lists
 import ../rules/style { Style }
 import ../store
@@ -98,7 +98,7 @@ view FailingClaim(family: Family, language: Language) {
   <div class="alert danger failing">
     <p>
       <strong>"{language.name} is advertised, but isn't supported."</strong>
-      " {why_not(family, language)}"
+      " {why_unsupported(family, language)}"
     </p>
     <button
       class="small"
