@@ -3,7 +3,7 @@ import unicode
 import ./family { Family }
 import ./language { Language }
 import ./letters { Character, Letter, Parts, characters_of, combinations, first_char }
-import ./lists
+import ./notation { code_of, display_spaced }
 import ./style { Style, StyleId, checks_carry_over, has_parts_of }
 
 pub table Work | verb: Str {
@@ -27,7 +27,7 @@ pub fn Addition.letters(self) -> List<Letter> {
 // The codes tell apart characters that look alike, such as ʼ and ’.
 pub fn Addition.codes(self) -> Text {
   if @work == :position { return "the accents" }
-  @letters().map(letter => lists.code_of(first_char(letter))).join(" ")
+  @letters().map(letter => code_of(first_char(letter))).join(" ")
 }
 
 // `needs` has the positions of all the additions that a language is waiting for. It would then
@@ -193,7 +193,7 @@ pub fn work_lines(family: Family, planned: [Addition]) -> List<Text> {
     for work in Work.all {
       letters = jobs_in(style.id, work, planned)
       if not letters.is_empty() {
-        lines.push("{style.name}: {work.verb} {lists.write(letters)}")
+        lines.push("{style.name}: {work.verb} {display_spaced(letters)}")
       }
     }
   }

@@ -7,6 +7,7 @@ import ./helpers {
 import ./language { Language }
 import ./language_answers { language_reply }
 import ./lists
+import ./notation { dotted_circle, is_shown_by_code }
 import ./register { Promise }
 import ./style { Style }
 
@@ -115,7 +116,7 @@ test "a backup opens with any character as a letter, and with an accent on any t
 
     // These are the scripts with thousands of letters, which are all alike.
     if 0x3400 <= code < 0xD7A0 { continue }
-    if accent.is_empty() or not (lists.is_invisible(char) or "{char}" == lists.dotted_circle) {
+    if accent.is_empty() or not (is_shown_by_code(char) or "{char}" == dotted_circle) {
       letters.add(unicode.nfc("{char}{accent}"))
     }
   }

@@ -3,8 +3,8 @@ import ./answers { Audience, Verdict, why_lacking, why_not }
 import ./family { Family }
 import ./language_answers { language_reason }
 import ./letters { Letter }
-import ./lists
 import ./needs { Needs }
+import ./notation { display_spaced }
 import ./offers { enquiry_verdict }
 import ./style { Lack, Style }
 import ./wording { and_list, spelled_out }
@@ -32,7 +32,7 @@ pub fn enquiry_reasons(style: Style, needs: Needs, audience: Audience) -> List<T
     .map(language => "{language.name}: {language_reason(style, language, audience)}")
   lacking = needs.letters.filter(letter => not style.can_set(letter))
   if not lacking.is_empty() {
-    lines.push("The text: {why_lacking(style, lacking, letters => lists.write(letters))}")
+    lines.push("The text: {why_lacking(style, lacking, letters => display_spaced(letters))}")
   }
 
   if lines.is_empty() { [all_is_met(needs)] } else { lines }

@@ -13,6 +13,15 @@ pub type Parts = List<Character>
 
 pub fn is_accent(char: Char) -> Bool { unicode.mark_category(char) is not none }
 
+// The browser has no picture for a private-use or unassigned character, but a font may, and the
+// customer expects to see it. So those count as visible.
+pub fn is_visible(char: Char) -> Bool {
+  not (char.is_space() or unicode.category(char) == :control or unicode.is_default_ignorable(char))
+}
+
+// Unicode also counts some invisible characters as accents, such as the variation selectors.
+pub fn is_visible_accent(char: Char) -> Bool { is_accent(char) and is_visible(char) }
+
 pub fn first_char(text: Str) -> Char {
   for char in text.chars { return char }
   panic("a letter is never empty")

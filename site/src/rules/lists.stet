@@ -2,14 +2,13 @@
 // spans such as a-z, and codes such as U+0151, U+0020-007E or uni0151. A comma straight after a
 // letter, an accent, a digit, a span or a code only separates, and any other is a character.
 import unicode
-import ./letters { Character, Letter, characters_of, first_char, is_accent }
-import ./prose { is_ignored }
+import ./letters {
+  Character, Letter, characters_of, first_char, is_accent, is_visible, is_visible_accent,
+}
+import ./notation { code_of, display_letter, dotted_circle, joined_codes }
 
 // An OpenType font has room for no more glyphs than this.
 pub const max_characters = 65_535
-
-// An accent by itself is shown on this, so that it doesn't land on its neighbor.
-pub const dotted_circle = "◌"
 
 const code_prefixes = ["U+", "u+", "0x", "uni"]
 
@@ -39,7 +38,7 @@ pub fn Problem.message(self) -> Text {
     :glyph_name(word) => "“{word}” looks like a glyph's name. Paste the characters or their codes, or put spaces between these letters."
     :bare_number(word) =>
       "“{word}” looks like a code. Write U+{word}, or put spaces between these digits."
-    :loose_accent(letter, accent) => "{code_of(first_char(accent))} is an accent. Write {written("{letter}{accent}")} if it goes on the letter before it, or {written(accent)} if it's needed by itself."
+    :loose_accent(letter, accent) => "{code_of(first_char(accent))} is an accent. Write {display_letter("{letter}{accent}")} if it goes on the letter before it, or {display_letter(accent)} if it's needed by itself."
     :too_many =>
       "That's more than the {max_characters.with_commas()} characters that a font can hold."
   }
@@ -128,49 +127,33 @@ fn read_joined_codes(word: Str) -> Text? {
 fn check_is_apart(previous: Str, coded: Character) {
   (base, char) = (first_char(previous), first_char(coded))
   may_be_letter = unicode.is_letter(base) or unicode.category(base) is :private_use | :unassigned
-  if may_be_letter and not is_ignored(base) and is_accent(char) and not is_invisible(char) {
+  if may_be_letter and is_visible(base) and is_visible_accent(char) {
     fail Problem.loose_accent(previous, coded)
   }
 }
 
-// Writes characters or letters to be shown, or for `read_characters` to read back.
-pub fn write(letters: [Text]) -> Text { letters.map(letter => written(letter)).join(" ") }
-
 // Writes a language's letters for `read_letters` to read back.
 pub fn write_letters(letters: [Letter]) -> Text {
-  letters.map(it => if is_sign(first_char(it)) { joined_codes(it) } else { written(it) }).join(" ")
+  letters
+    .map(it => if is_sign(first_char(it)) { joined_codes(it) } else { display_letter(it) })
+    .join(" ")
 }
 
-pub fn written(letter: Str) -> Text {
-  first = first_char(letter)
-  if is_invisible(first) { return joined_codes(letter) }
-  if is_accent(first) { "{dotted_circle}{letter}" } else { letter }
-}
-
-fn joined_codes(letter: Str) -> Text {
-  characters_of(letter).map(it => code_of(first_char(it))).join("+")
-}
-
-pub fn is_invisible(char: Char) -> Bool {
-  char.is_space() or not unicode.is_printable(char) or unicode.is_default_ignorable(char)
-}
-
-pub fn code_of(char: Char) -> Text { "U+{Int(char).hex(4).upper_ascii()}" }
-
-// Splits a word before each character that isn't an accent, or that can't be seen and so can't be
-// part of a letter. A dotted circle under an accent is dropped, and so is a comma that separates.
+// Splits a word into letters, just as an enquiry's text is split: each visible character takes the
+// visible accents after it. A dotted circle under an accent is dropped, and so is a comma that
+// separates.
 fn clusters(word: Str) -> List<Text> {
   var found = List<Text>(), takes_accents = false, takes_separator = false
   for char in word.chars {
     if takes_separator and char == ',' {
       takes_accents = false
-    } else if takes_accents and is_accent(char) and not is_invisible(char) {
+    } else if takes_accents and is_visible_accent(char) {
       edit last = found[found.size - 1]
       if last == dotted_circle { last.clear() }
       last.push_char(char)
     } else {
       found.push("{char}")
-      takes_accents = not is_ignored(char)
+      takes_accents = is_visible(char)
     }
 
     takes_separator = unicode.is_letter(char) or is_accent(char) or unicode.is_digit(char)

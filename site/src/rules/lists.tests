@@ -1,3 +1,4 @@
+import ./notation { display_spaced }
 import ./prose { letters_in }
 
 fn read(text: Str) -> List<Character> { read_characters(text).into_list() }
@@ -51,7 +52,7 @@ test "a language's letters are composed, however they were typed" {
 
 test "any characters read back as they were written" (chars: List<Char>) {
   characters = Set<Character>.of(chars.map(char => "{char}"))
-  expect read_characters(write(characters.keys())) == characters
+  expect read_characters(display_spaced(characters.keys())) == characters
 }
 
 test "any letters read back as they were written" (chars: List<Char>) {

@@ -1,5 +1,5 @@
 import ./helpers { acute }
-import ./lists
+import ./notation { display_spaced }
 
 test "spans, codes, commas and words are taken as spelled, and no capital is added" {
   expect letters_in("Łódź, a-z U+0151")
@@ -27,7 +27,7 @@ test "an accent that isn't straight after a letter is a letter by itself" {
 }
 
 test "a private-use character counts, and is written by its code" {
-  expect lists.write(letters_in("\u{E000} \u{E000}{acute}")) == "U+E000 U+E000+U+0301"
+  expect display_spaced(letters_in("\u{E000} \u{E000}{acute}")) == "U+E000 U+E000+U+0301"
 }
 
 const bases = ["e", "O", "ɛ", "ж", "한", ",", "é", "ạ"]

@@ -1,11 +1,11 @@
 // Puts several letters or names into a sentence.
-import ./lists
+import ./notation { display_spaced }
 
 const most_letters_named = 16
 
 pub fn spelled_out(letters: [Text]) -> Text {
-  if letters.size <= most_letters_named { return lists.write(letters) }
-  "{lists.write(letters[..most_letters_named])} and {letters.size - most_letters_named} more"
+  if letters.size <= most_letters_named { return display_spaced(letters) }
+  "{display_spaced(letters[..most_letters_named])} and {letters.size - most_letters_named} more"
 }
 
 pub fn and_list(names: [Text]) -> Text {

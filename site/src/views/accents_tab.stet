@@ -5,7 +5,7 @@ import ../rules/accents { combinations_in }
 import ../rules/changes { in_style }
 import ../rules/family { Family }
 import ../rules/letters { Letter }
-import ../rules/lists
+import ../rules/notation { display_letter }
 import ../rules/style { Style }
 import ../store
 import ./style_columns
@@ -17,7 +17,7 @@ pub view AccentsTab(family: Family) {
   live rows = combinations_in(family, store.register.languages, store.register.enquiries)
     .map(it => Row {
       letter: it.letter,
-      parts: it.parts.map(part => lists.written(part)).join(" + "),
+      parts: it.parts.map(part => display_letter(part)).join(" + "),
       needed_by: it.needed_by.join(", "),
     })
 

@@ -3,7 +3,7 @@ import fields
 import extra/data_table { DataTable }
 import ../rules/additions { Addition, Ranked, shortfall }
 import ../rules/family { Family }
-import ../rules/lists
+import ../rules/notation { display_spaced }
 import ../rules/plans { best_plans }
 import ../rules/wording { and_list }
 import ../store
@@ -94,7 +94,7 @@ fn row_for(family: Family, entry: Ranked, rank: Int) -> Row {
   Row {
     id: addition.id,
     rank,
-    letters: lists.write(addition.letters()),
+    letters: display_spaced(addition.letters()),
     work: addition.work.verb,
     codes: addition.codes(),
     unlocks: and_list(entry.unlocks),

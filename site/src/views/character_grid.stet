@@ -1,7 +1,7 @@
 // A font's characters, group by group, from which some are picked to be cut.
 import ../rules/groups { Group, grouped }
 import ../rules/letters { Character, first_char }
-import ../rules/lists
+import ../rules/notation { code_of }
 import ./parts { Glyph }
 
 // A Chinese font has tens of thousands of characters, so a group is drawn this many at a time.
@@ -57,7 +57,7 @@ view GroupGrid(group: Group, partial: Set<Character>, edit cut: Set<Character>) 
     </header>
     <div class="cells">
       for character in group.characters[..min(@limit, group.characters.size)] {
-        code = lists.code_of(first_char(character))
+        code = code_of(first_char(character))
         <button
           type="button"
           class="plain cell"

@@ -7,7 +7,7 @@ import ../rules/changes { Change }
 import ../rules/family { Family, Standing, style_standing }
 import ../rules/language { Language }
 import ../rules/language_answers { why_unsupported }
-import ../rules/lists
+import ../rules/notation { display_spaced }
 import ../rules/style { Style }
 import ../store
 import ./answer { Answer }
@@ -149,7 +149,7 @@ view StyleCell(style: Style, language: Language) {
       {style.review(language).label}
     } else {
       shown = @lacking[..min(@lacking.size, most_letters_in_cell)]
-      <span class="letters">{lists.write(shown)}</span>
+      <span class="letters">{display_spaced(shown)}</span>
       if shown.size < @lacking.size { <small>" +{@lacking.size - shown.size}"</small> }
     }
   </span>

@@ -3,7 +3,7 @@ import icons { Icon }
 import unicode
 import ../rules/family { Standing }
 import ../rules/letters { first_char }
-import ../rules/lists
+import ../rules/notation { display_letter, is_shown_by_code }
 
 // A shape as well as a color, for people who can't tell the colors apart.
 pub view StandingIcon(standing: Standing) {
@@ -19,8 +19,8 @@ pub view StandingIcon(standing: Standing) {
 
 // One letter, in the browser's own type. One that can't be seen is shown by its code.
 pub view Glyph(letter: Str, ...span) {
-  <span class="letter" class.coded={lists.is_invisible(first_char(letter))} ...>
-    {lists.written(letter)}
+  <span class="letter" class.coded={is_shown_by_code(first_char(letter))} ...>
+    {display_letter(letter)}
   </span>
 }
 

@@ -2,7 +2,7 @@
 import icons { Icon }
 import ../rules/additions { work_lines }
 import ../rules/family { Family }
-import ../rules/lists
+import ../rules/notation { display_spaced }
 import ../rules/plans { Plan }
 import ../rules/wording { and_list }
 import ../store
@@ -67,7 +67,7 @@ view PlanCard(family: Family, plan: Plan, budget: Int) {
       <ul class="sorts">
         for addition in plan.additions {
           <li data-work={addition.work} data-tip="{addition.work.verb} {addition.codes()}">
-            <span>{lists.write(addition.letters())}</span><small>{addition.work.verb}</small>
+            <span>{display_spaced(addition.letters())}</span><small>{addition.work.verb}</small>
           </li>
         }
       </ul>

@@ -7,8 +7,8 @@ import ../rules/changes { Change, in_style }
 import ../rules/family { Family }
 import ../rules/font_files
 import ../rules/letters { Character }
-import ../rules/lists
 import ../rules/merges { merged, merged_set }
+import ../rules/notation { display_spaced }
 import ../rules/style { Style }
 import ./change_dialog { ChangeDialog }
 import ./list_field { ListField, Reading, read_list }
@@ -17,7 +17,12 @@ pub view StyleForm(family: Family, style: read Style?, on.close) {
   var opened: Style? = copy style
   var new_id = page.uuid()
   var name = copy (style?.name else if family.styles.is_empty() { "Regular" } else { "" })
-  var text = if style is some(saved) { lists.write(saved.characters.keys().sorted()) } else { "" }
+  var text = if style is some(saved) {
+    display_spaced(saved.characters.keys().sorted())
+  } else {
+    ""
+  }
+
   var file_problem: Text? = none
   live reading = read_list(@text)
   live characters = characters_to_save(@reading, @opened, style)
@@ -26,7 +31,7 @@ pub view StyleForm(family: Family, style: read Style?, on.close) {
     restart if running
 
     if font_files.characters_in(await Files.read_bytes(file) else []) is some(characters) {
-      (@text, @file_problem) = (lists.write(characters), none)
+      (@text, @file_problem) = (display_spaced(characters), none)
     } else {
       @file_problem = "“{Files.name(file)}” can't be read as a .ttf or .otf font."
     }
