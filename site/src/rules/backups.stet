@@ -2,8 +2,8 @@
 import json { Json }
 import unicode
 import ./enquiry { Enquiry }
+import ./language_list
 import ./letters { Letter }
-import ./lists
 import ./register { Register }
 
 // The one field is required, so that some other JSON file isn't taken for an empty register.
@@ -36,7 +36,7 @@ fn are_keys(texts: [Text]) -> Bool { Set.of(texts).size == texts.size and not te
 
 // That rules out a repeat, a pair such as "ch", and a letter that isn't in its composed form.
 fn could_be_typed(letters: [Letter]) -> Bool {
-  typed = lists.read_letters(lists.write_letters(letters)) catch _ { return false }
+  typed = language_list.read(language_list.write(letters)) catch _ { return false }
   typed == letters
 }
 

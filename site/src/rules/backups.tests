@@ -6,7 +6,6 @@ import ./helpers {
 }
 import ./language { Language }
 import ./language_answers { language_reply }
-import ./lists
 import ./notation { dotted_circle, is_shown_by_code }
 import ./register { Promise }
 import ./style { Style }
@@ -102,7 +101,7 @@ test "a backup is opened just when the page could have given its ids and names" 
 }
 
 test "any letters that can be typed in can be in a backup" (chars: List<Char>) {
-  letters = lists.read_letters("a {chars.map(char => "{char}").join("")}") catch _ { return }
+  letters = language_list.read("a {chars.map(char => "{char}").join("")}") catch _ { return }
   register = Register { languages: [Language { id: "any", name: "Any", letters }] }
   expect read(write(register)) == register
 }

@@ -3,20 +3,21 @@ import time
 import ./enquiry { Enquiry, Prose }
 import ./family { Family }
 import ./language { Language }
+import ./language_list
 import ./letters { Character }
-import ./lists
 import ./style { Report, Style }
+import ./style_list
 
 pub const acute = "\u{301}"
 
 pub fn characters(list: Str) -> Set<Character> {
-  lists.read_characters(list) catch problem { panic("{problem.message()}") }
+  style_list.read(list) catch problem { panic("{problem.message()}") }
 }
 
 pub fn style_with(list: Str, name: Str = "Regular") -> Style { Style(name, name, characters(list)) }
 
 pub fn language_with(list: Str, name: Str = "Testish", needs_reader: Bool = false) -> Language {
-  letters = lists.read_letters(list) catch problem { panic("{problem.message()}") }
+  letters = language_list.read(list) catch problem { panic("{problem.message()}") }
   Language { id: name, name, letters, needs_reader }
 }
 

@@ -2,8 +2,8 @@
 // research, and not an authority.
 import unicode
 import ../rules/language { Language }
+import ../rules/language_list
 import ../rules/letters { with_capitals }
-import ../rules/lists
 
 const russian = "а б в г д е ё ж з и й к л м н о п р с т у ф х ц ч ш щ ъ ы ь э ю я"
 const cyrillic = "а б в г д е ж з к л м н о п р с т у ф х ц ч ш"
@@ -115,7 +115,7 @@ fn latin(name: Str, beyond_z: Str, check: Str = "") -> Language {
 
 // `check` is what a native reader has to look at, if one has to.
 fn language(name: Str, small_letters: Str, check: Str = "") -> Language {
-  letters = lists.read_letters(small_letters) catch _ { panic("{name}'s letters can't be read") }
+  letters = language_list.read(small_letters) catch _ { panic("{name}'s letters can't be read") }
   Language {
     id: id_for(name),
     name,

@@ -4,9 +4,9 @@ import time
 import ../rules/enquiry { Enquiry }
 import ../rules/family { Family }
 import ../rules/letters { Letter }
-import ../rules/lists
 import ../rules/register { Register }
 import ../rules/style { Report, Style }
+import ../rules/style_list
 import ./alphabets { id_for }
 
 const western = "U+0020-007E U+00A0-00FF Œ œ Š š Ÿ Ž ž – — ‘ ’ “ ” … €"
@@ -73,7 +73,7 @@ fn fable(register: Register) -> Family {
 }
 
 fn style(name: Str, list: Str) -> Style {
-  characters = lists.read_characters(list) catch _ { panic("{name}'s list can't be read") }
+  characters = style_list.read(list) catch _ { panic("{name}'s list can't be read") }
   Style(id_for(name), name, characters)
 }
 

@@ -3,8 +3,8 @@ import page
 import unicode
 import ../rules/changes { Change }
 import ../rules/language { Language }
+import ../rules/language_list
 import ../rules/letters { Letter, with_capitals }
-import ../rules/lists
 import ../rules/merges { merged, merged_set }
 import ../rules/wording { spelled_out }
 import ./change_dialog { ChangeDialog }
@@ -14,7 +14,7 @@ pub view LanguageForm(language: read Language?, on.close) {
   var opened: Language? = copy language
   var id = copy (language?.id else page.uuid())
   var name = copy (language?.name else "")
-  var text = if language is some(saved) { lists.write_letters(saved.letters) } else { "" }
+  var text = if language is some(saved) { language_list.write(saved.letters) } else { "" }
   var needs_reader = language?.needs_reader else false
   var note = copy (language?.note else "")
   live reading = read_letters(@text)
@@ -68,7 +68,7 @@ pub view LanguageForm(language: read Language?, on.close) {
           <button
             type="button"
             class="small"
-            on.click={@text = lists.write_letters(with_capitals(@letters))}
+            on.click={@text = language_list.write(with_capitals(@letters))}
           >
             "Add {@capitals_left_out.with_noun("capital", "capitals")}"
           </button>
@@ -102,5 +102,5 @@ const a_to_z = "a b c d e f g h i j k l m n o p q r s t u v w x y z"
 
 // Returns the letters, or else none of them and what's wrong.
 fn read_letters(text: Str) -> (List<Letter>, Text?) {
-  (lists.read_letters(text) catch problem { return ([], problem.message()) }, none)
+  (language_list.read(text) catch problem { return ([], problem.message()) }, none)
 }

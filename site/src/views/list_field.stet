@@ -1,11 +1,11 @@
 // The box that a list of characters is pasted into.
 import ../rules/letters { Character }
-import ../rules/lists
+import ../rules/style_list
 
 pub type Reading = read(Set<Character>) | unreadable(Text)
 
 pub fn read_list(text: Str) -> Reading {
-  :read(lists.read_characters(text) catch problem { return :unreadable(problem.message()) })
+  :read(style_list.read(text) catch problem { return :unreadable(problem.message()) })
 }
 
 pub view ListField(label: Str, edit text: Text, problem: Text?, ...textarea) {

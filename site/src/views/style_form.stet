@@ -8,8 +8,8 @@ import ../rules/family { Family }
 import ../rules/font_files
 import ../rules/letters { Character }
 import ../rules/merges { merged, merged_set }
-import ../rules/notation { display_spaced }
 import ../rules/style { Style }
+import ../rules/style_list
 import ./change_dialog { ChangeDialog }
 import ./list_field { ListField, Reading, read_list }
 
@@ -18,7 +18,7 @@ pub view StyleForm(family: Family, style: read Style?, on.close) {
   var new_id = page.uuid()
   var name = copy (style?.name else if family.styles.is_empty() { "Regular" } else { "" })
   var text = if style is some(saved) {
-    display_spaced(saved.characters.keys().sorted())
+    style_list.write(saved.characters.keys().sorted())
   } else {
     ""
   }
@@ -31,7 +31,7 @@ pub view StyleForm(family: Family, style: read Style?, on.close) {
     restart if running
 
     if font_files.characters_in(await Files.read_bytes(file) else []) is some(characters) {
-      (@text, @file_problem) = (display_spaced(characters), none)
+      (@text, @file_problem) = (style_list.write(characters), none)
     } else {
       @file_problem = "“{Files.name(file)}” can't be read as a .ttf or .otf font."
     }
