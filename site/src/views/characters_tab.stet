@@ -10,7 +10,7 @@ import ../rules/wording { spelled_out }
 import ../store
 import ./change_dialog { ChangeDialog, Preview }
 import ./character_grid { CharacterGrid }
-import ./list_field { ListField, read_list }
+import ./list_field { ListField, read_style_list }
 
 pub view CharactersTab(family: Family) {
   var style_id = ""
@@ -79,7 +79,7 @@ view DeletionPreview(deletion: [Change]) {
 
 view AddCharacters(family: Family, styles: [Style], scope: Str, on.close) {
   var text = ""
-  live reading = read_list(@text)
+  live reading = read_style_list(@text)
 
   fn changes() -> List<Change>? {
     :read(characters) = @reading else return none

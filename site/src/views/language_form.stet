@@ -4,11 +4,11 @@ import unicode
 import ../rules/changes { Change }
 import ../rules/language { Language }
 import ../rules/language_list
-import ../rules/letters { Letter, with_capitals }
+import ../rules/letters { with_capitals }
 import ../rules/merges { merged, merged_set }
 import ../rules/wording { spelled_out }
 import ./change_dialog { ChangeDialog }
-import ./list_field { ListField }
+import ./list_field { ListField, read_language_list }
 
 pub view LanguageForm(language: read Language?, on.close) {
   var opened: Language? = copy language
@@ -17,8 +17,8 @@ pub view LanguageForm(language: read Language?, on.close) {
   var text = if language is some(saved) { language_list.write(saved.letters) } else { "" }
   var needs_reader = language?.needs_reader else false
   var note = copy (language?.note else "")
-  live reading = read_letters(@text)
-  live letters = @reading.0
+  live reading = read_language_list(@text)
+  live letters = if @reading is :read(letters) { letters } else { [] }
   live combined = @letters.filter(letter => letter.char_count() > 1)
   live capitals_left_out = with_capitals(@letters).size - @letters.size
 
@@ -50,7 +50,7 @@ pub view LanguageForm(language: read Language?, on.close) {
     <ListField
       label="Letters that it needs"
       text={edit @text}
-      problem={@reading.1}
+      problem={@reading.problem()}
       placeholder="a-z ç ñ, or codes. Type a combination as it's written, as in ɛ́"
     />
     <div class="intro">
@@ -99,8 +99,3 @@ fn merged_language(opened: Language, edited: Language, latest: Language) -> Lang
 }
 
 const a_to_z = "a b c d e f g h i j k l m n o p q r s t u v w x y z"
-
-// Returns the letters, or else none of them and what's wrong.
-fn read_letters(text: Str) -> (List<Letter>, Text?) {
-  (language_list.read(text) catch problem { return ([], problem.message()) }, none)
-}

@@ -1,5 +1,6 @@
 import test_tabs { BrowserTab, css, open_tab }
 import ../rules/helpers { family_of, style_with }
+import ../rules/letters { Letter }
 import ../rules/register { Register }
 import ./helpers as page_helpers { ask, begin_language, open_backup, open_with, saved }
 

@@ -1,11 +1,21 @@
-// The box that a list of characters is pasted into.
-import ../rules/letters { Character }
+// The box that a list is pasted into.
+import ../rules/language_list
+import ../rules/letters { Character, Letter }
 import ../rules/style_list
 
-pub type Reading = read(Set<Character>) | unreadable(Text)
+// A list, or else the message that says what's wrong with it.
+pub type Reading<T> = read(T) | unreadable(Text)
 
-pub fn read_list(text: Str) -> Reading {
+pub fn Reading.problem(self) -> Text? {
+  if self is :unreadable(message) { message } else { none }
+}
+
+pub fn read_style_list(text: Str) -> Reading<Set<Character>> {
   :read(style_list.read(text) catch problem { return :unreadable(problem.message()) })
+}
+
+pub fn read_language_list(text: Str) -> Reading<List<Letter>> {
+  :read(language_list.read(text) catch problem { return :unreadable(problem.message()) })
 }
 
 pub view ListField(label: Str, edit text: Text, problem: Text?, ...textarea) {
@@ -22,8 +32,4 @@ pub view ListField(label: Str, edit text: Text, problem: Text?, ...textarea) {
     ></textarea>
   </label>
   if problem is some(message) { <p class="alert danger" role="alert">{message}</p> }
-}
-
-pub fn Reading.problem(self) -> Text? {
-  if self is :unreadable(message) { message } else { none }
 }

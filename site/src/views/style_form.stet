@@ -11,7 +11,7 @@ import ../rules/merges { merged, merged_set }
 import ../rules/style { Style }
 import ../rules/style_list
 import ./change_dialog { ChangeDialog }
-import ./list_field { ListField, Reading, read_list }
+import ./list_field { ListField, Reading, read_style_list }
 
 pub view StyleForm(family: Family, style: read Style?, on.close) {
   var opened: Style? = copy style
@@ -24,7 +24,7 @@ pub view StyleForm(family: Family, style: read Style?, on.close) {
   }
 
   var file_problem: Text? = none
-  live reading = read_list(@text)
+  live reading = read_style_list(@text)
   live characters = characters_to_save(@reading, @opened, style)
 
   action read_font(file: File) {
@@ -84,7 +84,7 @@ pub view StyleForm(family: Family, style: read Style?, on.close) {
 }
 
 fn characters_to_save(
-  reading: Reading,
+  reading: Reading<Set<Character>>,
   opened: read Style?,
   latest: read Style?,
 ) -> Set<Character>? {
