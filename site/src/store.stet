@@ -1,38 +1,28 @@
-// The register, which is saved in the browser. Every change goes through here, so it can be undone.
-import json
-import storage
+// The register that the screens show, and the ways to change it. A new way calls `make` or
+// `replace_all`, which save it as one step to undo, and needs to call nothing else.
 import extra/undo
 import widgets/toasts
 import ./rules/changes { Change, applied, applied_as_shown }
 import ./rules/promises { Audit }
 import ./rules/register { Claim, Promise, Register }
-import ./sample/foundry
+import ./saving { saved_register }
+import ./unreadable { unreadable_registers }
 
-// Before the slot saves over a text that it can't read, it copies that to a key that starts so.
-const set_aside_prefix = "register.unread"
-
-live slot = storage.slot("register", foundry.register(), on.outside_change: start_from_saved())
-live other_tabs = storage.watch("register", on.outside_change: look_at_storage())
 var history = undo.History<Register>.new(max_steps: 50)
 
-// The saved text that this tab's register and history go back to.
-var base_text = saved_text()
+// Undo would erase another tab's work, so that work ends this tab's history.
+live saved =
+  saved_register(on.other_tab_saved: @history.clear(), on.storage_changed: @damaged.find())
 
-pub live register = @slot.value
+live damaged = unreadable_registers(@saved)
+
+pub live register = @saved.value
 pub live audit = Audit(@register)
 pub live broken = @audit.broken
-pub live is_unsaved = @slot.has_failed
+pub live is_unsaved = @saved.has_failed
 pub live can_undo = @history.can_undo()
 pub live can_redo = @history.can_redo()
-
-// What was saved as a register and can't be read, until someone discards it.
-pub var unreadable = List<Text>()
-
-task follow_slot {
-  restart on @slot.is_unreadable
-
-  find_unreadable()
-}
+pub live unreadable_texts = @damaged.texts
 
 // `title` is an order, such as "Exclude Italic".
 pub data Request { title: Text, changes: List<Change> }
@@ -56,24 +46,15 @@ pub fn release() { @held = none }
 // Makes changes as one step, without asking. It fails if they'd break a claim or a promise that
 // wasn't shown.
 pub fn make(changes: [Change], shown: [Claim] = [], shown_promises: Set<Promise> = Set()) {
-  before = @slot.change(
-    saved => replace(edit saved, applied_as_shown(saved, changes, shown, shown_promises))
-  )
-  if before != @register { @history.record(before) }
-  after_saving()
+  before = @saved.change(latest => applied_as_shown(latest, changes, shown, shown_promises))
+  if before != @register and not @saved.is_behind() { @history.record(before) }
 }
 
 pub fn replace_all(replacement: Register) {
-  var replaced = copy @register
-
-  // Undo has to bring back the other tab's work, and not this tab's older copy.
-  if is_behind() {
-    if json.try_decode<Register>(saved_text() else "") is some(theirs) { replaced = theirs }
-    start_from_saved()
-  }
-
+  // Undo has to bring back another tab's work, and not this tab's older copy.
+  replaced = @saved.catch_up()
   @history.record(replaced)
-  save(replacement)
+  @saved.set(replacement)
 }
 
 pub fn refusal_of(changes: [Change]) -> Text? {
@@ -81,61 +62,23 @@ pub fn refusal_of(changes: [Change]) -> Text? {
   none
 }
 
-pub fn undo_step() {
-  look_at_storage()
-  var shown = copy @register
-  if @history.undo(edit shown) { save(shown) }
-}
+pub fn undo_step() { travel(:back) }
 
-pub fn redo_step() {
-  look_at_storage()
+pub fn redo_step() { travel(:forward) }
+
+type Direction = back | forward
+
+fn travel(direction: Direction) {
+  @saved.listen()
   var shown = copy @register
-  if @history.redo(edit shown) { save(shown) }
+  has_moved = if direction == :back { @history.undo(edit shown) } else { @history.redo(edit shown) }
+  if has_moved { @saved.set(shown) }
 }
 
 pub fn discard_unreadable(text: Str) {
   pending: Register? = if @is_unsaved { copy @register } else { none }
-  for key in unreadable_keys() {
-    if Storage.get(:local, key) == text { _ = Storage.set(:local, key, none) }
-  }
+  @damaged.erase(text)
 
   // There may now be room for what couldn't be saved beside it.
-  if pending is some(shown) and not is_behind() { save(shown) }
-  find_unreadable()
-}
-
-fn save(whole: Register) {
-  @slot.set(whole)
-  after_saving()
-}
-
-fn after_saving() {
-  if not @is_unsaved { @base_text = saved_text() }
-  look_at_storage()
-}
-
-// Undo would erase another tab's work, so that work ends this tab's history.
-fn look_at_storage() {
-  if is_behind() { @history.clear() }
-  find_unreadable()
-}
-
-fn start_from_saved() {
-  @history.clear()
-  @base_text = saved_text()
-}
-
-// Whether another tab has saved something that the slot hasn't taken. It takes nothing while its
-// own last save has failed, and a tab that's busy or frozen hears late.
-fn is_behind() -> Bool { saved_text() is some(text) and text != @base_text }
-
-fn saved_text() -> Text? { Storage.get(:local, "register") }
-
-fn find_unreadable() {
-  @unreadable = Set.of(unreadable_keys().filter_map(key => Storage.get(:local, key))).into_list()
-}
-
-fn unreadable_keys() -> List<Text> {
-  Storage.keys(:local)
-    .filter(key => key.starts_with(set_aside_prefix) or (key == "register" and @slot.is_unreadable))
+  if pending is some(shown) and not @saved.is_behind() { @saved.set(shown) }
 }

@@ -6,6 +6,7 @@ import ./rules/backups
 import ./rules/family { Family }
 import ./rules/helpers { family_of, language_with, style_with }
 import ./rules/language { Language }
+import ./sample/foundry
 import ./views/helpers as page_helpers { ask, enter_report, open_with, save_as_another_tab, saved }
 
 with test_tabs

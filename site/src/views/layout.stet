@@ -48,7 +48,7 @@ pub view Layout(children: view()) {
       <Tools/>
     </header>
     <main class="flow">
-      for at, text in store.unreadable key at { <Unreadable text={text}/> }
+      for at, text in store.unreadable_texts key at { <Unreadable text={text}/> }
       children()
     </main>
     <HeldRequest/>
