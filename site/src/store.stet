@@ -3,7 +3,7 @@
 import extra/undo
 import widgets/toasts
 import ./rules/changes { Change, applied, applied_as_shown }
-import ./rules/promises { Audit }
+import ./rules/promise_stakes { Audit }
 import ./rules/register { Claim, Promise, Register }
 import ./saving { saved_register }
 import ./unreadable { unreadable_registers }

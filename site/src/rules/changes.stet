@@ -3,6 +3,7 @@
 import time
 import unicode
 import ./additions { Addition, with_additions }
+import ./claim_stakes { newly_failing }
 import ./effects {
   family_follows, family_refuses, forgets_language, is_bad_name, leads_to, register_follows,
   register_refuses, style_follows, style_refuses,
@@ -11,8 +12,9 @@ import ./enquiry { Enquiry, EnquiryId }
 import ./family { Family, FamilyId }
 import ./language { Language, LanguageId }
 import ./letters { Character, Letter, alphabetical }
-import ./promises { can_keep, holds, is_newly_broken, is_taken, newly_broken, taken_promises }
-import ./register { Claim, Promise, Register, is_failing, newly_failing }
+import ./promise_stakes { newly_broken }
+import ./promises { can_keep, holds, is_newly_broken, is_taken, taken_promises }
+import ./register { Claim, Promise, Register, is_failing }
 import ./style { Duplicate, Report, Style, StyleId }
 import ./wording { and_list }
 

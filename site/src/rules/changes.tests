@@ -1,6 +1,6 @@
 import ./additions { shortfall }
 import ./helpers { acute, characters, enquiry_for, family_of, language_with, report, style_with }
-import ./register { Claim, newly_failing }
+import ./register { Claim }
 import ./style { Duplicate }
 
 // The family is advertised for Plain, Accented and Wishful, and has never supported Wishful.

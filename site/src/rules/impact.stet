@@ -1,9 +1,10 @@
 // What a change would do to the families' languages, for showing before it's made.
+import ./claim_stakes { at_stake, newly_failing }
 import ./family
 import ./language
 import ./language_answers { why_unsupported }
-import ./register { Claim, Register, newly_failing }
-import ./stakes { at_stake, edited_languages }
+import ./register { Claim, Register }
+import ./stakes { edited_languages }
 
 // Past this many claims, or this many promises, a preview lists just their names, so that all of
 // them stay in view.

@@ -3,12 +3,12 @@ import ./family { Family }
 import ./helpers {
   acute, characters, enquiry_for, family_of, language_with, picked, report, style_with,
 }
+import ./language { Language }
 import ./promise_impact { promise_impact }
-import ./promises { Audit }
+import ./promise_stakes { Audit }
 import ./prose { letters_in }
 import ./register { Promise }
 import ./style { Duplicate }
-import ./language { Language }
 
 fn example() -> Register {
   styles = [style_with("a b"), style_with("a b", name: "Italic"), style_with("a b", name: "Bold")]

@@ -2,7 +2,9 @@
 import ./enquiry_answers { why_unmet }
 import ./impact { most_explained }
 import ./needs { needs_of }
-import ./promises { Audit, Named, is_newly_broken, is_taken, named, taken_promises }
+import ./promise_names { Named, named }
+import ./promise_stakes { Audit }
+import ./promises { is_newly_broken, is_taken, taken_promises }
 import ./register { Promise, Register }
 
 // `taken` has those that would go with their family or their enquiry.

@@ -1,12 +1,7 @@
-// Whether the foundry's promises still hold.
-import ./enquiry { Enquiry }
-import ./family { Family, FamilyId, is_met_by }
-import ./language { Language }
-import ./needs { needs_of, style_will_do, will_do }
+// When a promise holds, is broken, or goes with its family or its enquiry. promise_stakes.stet has
+// the quick way to find those that a change breaks.
+import ./needs { needs_of, will_do }
 import ./register { Promise, Register }
-import ./stakes { are_fresh, edited_languages, styles_unlike }
-import ./style { Style }
-import ./wording { and_list }
 
 // The family's answer to the enquiry is yes.
 pub spec fn holds(register: Register, promise: Promise) -> Bool {
@@ -29,39 +24,11 @@ pub spec fn is_broken(register: Register, promise: Promise) -> Bool {
     and not holds(register, promise)
 }
 
-// A register with its broken promises, which take too long to find at every keystroke.
-pub type Audit { pub readonly register: Register, pub readonly broken: Set<Promise> }
-  claim every promise: Promise { @broken.has(promise) == is_broken(@register, promise) }
-
-pub fn Audit.new(register: Register) -> Audit {
-  claim identical(result.register, register)
-
-  Audit { register, broken: broken_among(register, register.promises) }
-}
-
 pub spec fn is_newly_broken(before: Register, after: Register, promise: Promise) -> Bool {
   is_broken(after, promise) and not is_broken(before, promise)
 }
 
-pub fn Audit.newly_broken(self, after: Register) -> Set<Promise> {
-  claim every promise: Promise {
-    result.has(promise) == is_newly_broken(@register, after, promise)
-  }
-
-  failing_afresh(@register, after).difference(@broken)
-}
-
-// The same, for a register that hasn't been audited.
-pub fn newly_broken(before: Register, after: Register) -> Set<Promise> {
-  claim every promise: Promise {
-    result.has(promise) == is_newly_broken(before, after, promise)
-  }
-
-  failing = failing_afresh(before, after)
-  failing.difference(broken_among(before, failing))
-}
-
-fn broken_among(register: Register, promises: Set<Promise>) -> Set<Promise> {
+pub fn broken_among(register: Register, promises: Set<Promise>) -> Set<Promise> {
   claim every promise: Promise {
     result.has(promise) == (promises.has(promise) and is_broken(register, promise))
   }
@@ -86,120 +53,6 @@ fn has_broken(register: Register, promise: Promise) -> Bool {
     and not can_keep(register, promise)
 }
 
-// The promises that fail on something that has changed. Some of them may have been broken already.
-fn failing_afresh(before: Register, after: Register) -> Set<Promise> {
-  claim every promise: Promise {
-    is_broken(before, promise) or result.has(promise) == is_broken(after, promise)
-  }
-
-  edited = edited_languages(before, after)
-  var failing = Set<Promise>()
-  promised = Set.of(after.promises.map(it => it.family))
-  for id in promised {
-    invariant every it: Promise {
-      is_broken(before, it)
-        or failing.has(it)
-          == (promised.has(it.family) and not _rest.has(it.family) and is_broken(after, it))
-    }
-
-    failing.add_all(failing_afresh_in(before, after, edited, id))
-  }
-
-  failing
-}
-
-fn failing_afresh_in(
-  before: Register,
-  after: Register,
-  edited: [Language],
-  id: FamilyId,
-) -> Set<Promise> {
-  proved require are_edited(before, after, edited)
-  claim every promise: Promise {
-    is_broken(before, promise)
-      or result.has(promise) == (promise.family == id and is_broken(after, promise))
-  }
-
-  made = after.promises.filter(it => it.family == id)
-  family = after.family(id) else return Set()
-  earlier = before.family(id) else return broken_among(after, made)
-  fresh = styles_unlike(family, earlier)
-  var failing = Set<Promise>()
-  for promise in made {
-    invariant every it: Promise {
-      is_broken(before, it)
-        or failing.has(it) == (made.has(it) and not _rest.has(it) and is_broken(after, it))
-    }
-
-    enquiry = after.enquiry(promise.enquiry) else continue
-    is_as_before = before.promises.has(promise)
-      and before.enquiry(promise.enquiry) is some(was)
-      and was == enquiry
-    is_kept = if is_as_before {
-      still_does(family, fresh, after, edited, enquiry)
-    } else {
-      can_keep(after, promise)
-    }
-
-    proof only_changes_matter(before, after, edited, earlier, family, fresh, enquiry)
-    if not is_kept { failing.add(promise) }
-  }
-
-  failing
-}
-
-spec fn are_edited(before: Register, after: Register, edited: [Language]) -> Bool {
-  (every language in after.languages { edited.has(language) or before.languages.has(language) })
-    and every language in edited { after.languages.has(language) }
-}
-
-fn still_does(
-  family: Family,
-  fresh: [Style],
-  after: Register,
-  edited: [Language],
-  enquiry: Enquiry,
-) -> Bool {
-  claim result == passes_changes(family, fresh, after.languages, edited, enquiry)
-
-  if not family.styles.any(it => it.is_included) { return false }
-  if edited.any(it => enquiry.languages.has(it.id) and not family.supports(it)) { return false }
-  if fresh.is_empty() { return true }
-  needs = needs_of(after, enquiry)
-  fresh.all(style => needs.are_met_in(style))
-}
-
-spec fn passes_changes(
-  family: Family,
-  fresh: [Style],
-  languages: [Language],
-  edited: [Language],
-  enquiry: Enquiry,
-) -> Bool {
-  opaque
-
-  (any style in family.styles { style.is_included })
-    and (every it in edited { not enquiry.languages.has(it.id) or is_met_by(family, it) })
-    and every style in fresh { style_will_do(style, languages, enquiry) }
-}
-
-// A family that met an enquiry can fail it only on an edited language, or in a style that differs.
-proof fn only_changes_matter(
-  before: Register,
-  after: Register,
-  edited: [Language],
-  earlier: Family,
-  family: Family,
-  fresh: [Style],
-  enquiry: Enquiry,
-) {
-  require are_edited(before, after, edited) and are_fresh(earlier, family, fresh)
-  claim if will_do(earlier, before.languages, enquiry) {
-    will_do(family, after.languages, enquiry)
-      == passes_changes(family, fresh, after.languages, edited, enquiry)
-  }
-}
-
 // The promise has gone with its family or its enquiry.
 pub spec fn is_taken(before: Register, after: Register, promise: Promise) -> Bool {
   before.promises.has(promise)
@@ -211,27 +64,4 @@ pub fn taken_promises(before: Register, after: Register) -> Set<Promise> {
   claim every promise: Promise { result.has(promise) == is_taken(before, after, promise) }
 
   before.promises.filter(it => before.knows_parties(it) and not after.knows_parties(it))
-}
-
-// A promise, with the names of its family and its enquiry.
-pub data Named { key promise: Promise, family: Text, enquiry: Text }
-
-pub fn named(register: Register, promises: Set<Promise>) -> List<Named> {
-  claim every promise: Promise {
-    result.any(it => it.promise == promise)
-      == (promises.has(promise) and register.knows_parties(promise))
-  }
-
-  promises.filter_map(promise => Named {
-    promise,
-    family: (try register.family(promise.family)).name,
-    enquiry: (try register.enquiry(promise.enquiry)).name,
-  })
-}
-
-// Adds the promises that a deletion would take to what its question says.
-pub fn with_promises_named(detail: Str, register: Register, promises: Set<Promise>) -> Text {
-  names = named(register, promises).map(it => "{it.family} to {it.enquiry}")
-  if names.is_empty() { return detail }
-  "This ends {names.size.with_noun("promise", "promises")}: {and_list(names)}. {detail}".trim()
 }

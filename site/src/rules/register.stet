@@ -1,9 +1,9 @@
-// The whole register, and the support claims in it.
+// The whole register, and when a support claim in it fails. A claim is said to fail, and a promise
+// (promises.stet) to be broken.
 import json { Json }
 import ./enquiry { Enquiry, EnquiryId }
 import ./family { Family, FamilyId, is_met_by }
 import ./language { Language, LanguageId }
-import ./stakes { at_stake, edited_languages }
 
 // The foundry's word to a customer that a family meets their enquiry.
 pub data Promise { family: FamilyId, enquiry: EnquiryId }
@@ -82,43 +82,6 @@ pub spec fn is_failing(register: Register, wanted: Claim) -> Bool {
   }
 }
 
-// The claims that fail after a change, and didn't before it.
-pub fn newly_failing(before: Register, after: Register) -> List<Claim> {
-  claim every wanted: Claim {
-    result.has(wanted) == (is_failing(after, wanted) and not is_failing(before, wanted))
-  }
-
-  edited = edited_languages(before, after)
-  after.families.flat_map(family => newly_failing_in(before, family, after.languages, edited))
-}
-
-fn newly_failing_in(
-  before: Register,
-  family: Family,
-  languages: [Language],
-  edited: [Language],
-) -> List<Claim> {
-  proved require every language in languages {
-    edited.has(language) or before.languages.has(language)
-  }
-
-  proved require every language in edited { languages.has(language) }
-  claim every wanted: Claim {
-    result.has(wanted) == (fails_in(family, languages, wanted) and not is_failing(before, wanted))
-  }
-
-  failing = failing_among(family, at_stake(before, family, languages, edited))
-  failing.filter(it => not before.has_failing(it))
-}
-
-fn failing_among(family: Family, languages: [Language]) -> List<Claim> {
-  claim every wanted: Claim { result.has(wanted) == fails_in(family, languages, wanted) }
-
-  languages
-    .filter(it => family.advertised.has(it.id) and not family.supports(it))
-    .map(it => Claim { family: family.id, language: it.id })
-}
-
 pub spec fn fails_in(family: Family, languages: [Language], wanted: Claim) -> Bool {
   any language in languages {
     wanted == Claim { family: family.id, language: language.id }
@@ -127,7 +90,7 @@ pub spec fn fails_in(family: Family, languages: [Language], wanted: Claim) -> Bo
   }
 }
 
-fn Register.has_failing(self, wanted: Claim) -> Bool {
+pub fn Register.has_failing(self, wanted: Claim) -> Bool {
   claim result == is_failing(self, wanted)
 
   @families.any(

@@ -1,5 +1,6 @@
 // A form is previewed at every keystroke, which leaves no time to try every family against every
-// language. This finds the few that a change could matter to.
+// language and enquiry. Only the languages and styles that a change touched need to be tried, and
+// this finds those. claim_stakes.stet uses them for claims, and promise_stakes.stet for promises.
 import ./family { Family, is_met_by }
 import ./language { Language }
 import ./register { Register }
@@ -9,35 +10,9 @@ pub fn edited_languages(before: Register, after: Register) -> List<Language> {
   after.languages.filter(it => not before.languages.has(it))
 }
 
-// The languages to try for a family. With each of the others, it stands just as it did before.
-pub fn at_stake(
-  before: Register,
-  family: Family,
-  languages: [Language],
-  edited: [Language],
-) -> List<Language> {
-  proved require every language in edited { languages.has(language) }
-  claim every language in result { languages.has(language) }
-  claim every language in languages {
-    result.has(language)
-      or (not edited.has(language)
-        and before.family(family.id) is some(earlier)
-        and earlier.advertised.has(language.id) == family.advertised.has(language.id)
-        and is_met_by(earlier, language) == is_met_by(family, language))
-  }
-
-  earlier = before.family(family.id) else return languages
-  if earlier == family { return edited }
-  if earlier.styles.any(it => it.is_included) != family.styles.any(it => it.is_included) {
-    return languages
-  }
-
-  (gone, fresh) = (styles_unlike(earlier, family), styles_unlike(family, earlier))
-  languages.filter(
-    it => edited.has(it)
-      or earlier.advertised.has(it.id) != family.advertised.has(it.id)
-      or gone.all(style => style.supports(it)) != fresh.all(style => style.supports(it))
-  )
+pub spec fn are_edited(before: Register, after: Register, edited: [Language]) -> Bool {
+  (every language in after.languages { edited.has(language) or before.languages.has(language) })
+    and every language in edited { after.languages.has(language) }
 }
 
 // The included styles that the other family doesn't include as they are.

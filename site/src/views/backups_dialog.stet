@@ -6,7 +6,7 @@ import uploads
 import widgets/dialog
 import widgets/toasts
 import ../rules/backups
-import ../rules/promises { with_promises_named }
+import ../rules/promise_names { with_promises_named }
 import ../rules/register { Register }
 import ../sample/foundry
 import ../store

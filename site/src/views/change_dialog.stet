@@ -5,7 +5,7 @@ import widgets/toasts
 import ../rules/changes { Change, applied }
 import ../rules/impact { Broken, Impact, impact, most_explained }
 import ../rules/promise_impact { PromiseImpact, promise_impact }
-import ../rules/promises { Named }
+import ../rules/promise_names { Named }
 import ../rules/register { Promise }
 import ../rules/wording { and_list }
 import ../store

@@ -4,7 +4,7 @@ import icons { Icon }
 import unicode
 import extra/data_table { DataTable, Query }
 import ../rules/enquiry { Enquiry }
-import ../rules/promises { named }
+import ../rules/promise_names { named }
 import ../store
 import ./enquiry_form { EnquiryForm }
 import ./enquiry_screen

@@ -5,7 +5,7 @@ import widgets/dialog
 import ../rules/enquiry { Enquiry }
 import ../rules/needs { Needs, needs_of }
 import ../rules/offers { offers_for }
-import ../rules/promises { with_promises_named }
+import ../rules/promise_names { with_promises_named }
 import ../rules/wording { and_list }
 import ../store
 import ./enquiry_form { EnquiryForm }

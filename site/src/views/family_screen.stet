@@ -5,7 +5,7 @@ import widgets/dialog
 import widgets/menus
 import widgets/tabs
 import ../rules/family { Family }
-import ../rules/promises { with_promises_named }
+import ../rules/promise_names { with_promises_named }
 import ../store
 import ./accents_tab { AccentsTab }
 import ./additions_tab { AdditionsTab }

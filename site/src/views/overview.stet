@@ -1,7 +1,7 @@
 // The first screen: a customer's question, and how each family is doing.
 import icons { Icon }
 import ../rules/family { Family, Standing }
-import ../rules/promises { named }
+import ../rules/promise_names { named }
 import ../store
 import ./answer { Answer }
 import ./family_forms { NewFamily }

@@ -1,5 +1,5 @@
 // What the screens show of promises.
-import ../rules/promises { named }
+import ../rules/promise_names { named }
 import ../rules/register { Promise }
 import ../store
 
