@@ -40,7 +40,7 @@ test "the ranking goes by what's unlocked, then by what's readied, then by what'
 const pieces = ["e", "E", "é", "ẹ", "ɛ", "\u{301}", "\u{323}"]
 const wanted = ["e", "E", "é", "É", "ẹ", "ẹ\u{301}", "Ẹ\u{301}", "ɛ\u{301}"]
 
-test "the ranking's promises come true, and a gap's additions close it" (
+test "the ranking's forecasts come true, and a gap's additions close it" (
   regular: u8,
   italic: u8,
   alphabets: [u8; 4],

@@ -84,7 +84,7 @@ spec fn is_spared(style: Style, cut: Set<Character>, language: Language) -> Bool
 
 pub fn edition_impact(family: Family, draft: Family, languages: [Language]) -> Impact {
   claim every wanted: Claim {
-    result.broken.map(it => it.claim).has(wanted)
+    result.failing.map(it => it.claim).has(wanted)
       == (fails_in(draft, languages, wanted) and not fails_in(family, languages, wanted))
   }
 

@@ -25,7 +25,7 @@ test "an edition keeps the positioning and approvals that still apply, and gains
 
   // e and the acute remain, but nobody has positioned one on the other.
   draft = cut_down(family, Cuts { characters: characters("é \u{300}") })
-  expect edition_impact(family, draft, languages).broken.map(it => it.language) == ["à", "é"]
+  expect edition_impact(family, draft, languages).failing.map(it => it.language) == ["à", "é"]
   edition = published(draft, "lite", family.name, languages)
   expect edition.styles[0].positioned.keys() == ["á"] and edition.advertised.keys() == ["á"]
   expect languages.map(it => edition.styles[0].review(it)) == [:approved, :outdated, :outdated]

@@ -10,13 +10,13 @@ import ./stakes { edited_languages }
 // them stay in view.
 pub const most_explained = 5
 
-pub data Broken { claim: Claim, family: Text, language: Text, why: Text }
+pub data FailingClaim { claim: Claim, family: Text, language: Text, why: Text }
 
-// `lost` has the languages that would go without breaking a claim, since they aren't advertised.
-pub data Impact { broken: List<Broken>, lost: List<Text>, gained: List<Text> }
+// `lost` has the languages that would go with no claim failing, since they aren't advertised.
+pub data Impact { failing: List<FailingClaim>, lost: List<Text>, gained: List<Text> }
 
 pub fn impact(before: Register, after: Register) -> Impact {
-  claim result.broken.map(it => it.claim) == newly_failing(before, after)
+  claim result.failing.map(it => it.claim) == newly_failing(before, after)
 
   var lost = List<Text>(), gained = List<Text>()
   edited = edited_languages(before, after)
@@ -36,13 +36,13 @@ pub fn impact(before: Register, after: Register) -> Impact {
     }
   }
 
-  Impact { broken: newly_failing(before, after).map(it => explained(after, it)), lost, gained }
+  Impact { failing: newly_failing(before, after).map(it => explained(after, it)), lost, gained }
 }
 
-fn explained(register: Register, failing: Claim) -> Broken {
+fn explained(register: Register, failing: Claim) -> FailingClaim {
   family = register.family(failing.family) else panic("a claim names its family")
   language = register.language(failing.language) else panic("a claim names its language")
-  Broken {
+  FailingClaim {
     claim: failing,
     family: family.name,
     language: language.name,

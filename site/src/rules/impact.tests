@@ -24,14 +24,14 @@ fn example() -> Register {
 test "a change's broken claims, quiet losses and gains are told apart" {
   swaps = ["Regular", "Italic", "Bold"].map(id => in_style("test", id, :replace(characters("c"))))
   found = impact(example(), applied(example(), swaps))
-  expect found.broken.map(it => (it.language, it.why))
+  expect found.failing.map(it => (it.language, it.why))
     == [("Advertised", "Regular, Italic and Bold: Missing a.")]
   expect found.lost == ["Quiet"] and found.gained == ["Next"]
 }
 
 test "a change to a language names the families that it affects" {
   after = applied(example(), [:save_language(language_with("b", name: "Next"))])
-  expect impact(example(), after) == Impact { broken: [], lost: [], gained: ["Test Sans"] }
+  expect impact(example(), after) == Impact { failing: [], lost: [], gained: ["Test Sans"] }
 }
 
 // The plain way, which tries every family against every language, before and after.
@@ -105,7 +105,7 @@ test "a preview is the same as one that tries every family against every languag
     after = applied(register, [drawn_change(register, numbers)]) catch _ { continue }
     for before in [register, start] {
       found = impact(before, after)
-      expect (found.broken.map(it => it.claim), found.lost, found.gained)
+      expect (found.failing.map(it => it.claim), found.lost, found.gained)
         == slow_impact(before, after)
     }
 

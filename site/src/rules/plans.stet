@@ -45,7 +45,7 @@ pub fn best_plans(family: Family, short: Shortfall) -> List<Plan> {
   )
 }
 
-// The search only proposes. What a plan promises comes from making its additions on a copy.
+// The search only proposes. What a plan unlocks comes from making its additions on a copy.
 fn assess(
   family: Family,
   languages: [Language],
@@ -54,7 +54,7 @@ fn assess(
 ) -> Plan {
   claim result.unlocks == languages.filter(it => would_unlock(family, result.additions, it))
 
-  // No plan ever promises a language that a reader would have to approve.
+  // No plan ever counts a language that a reader would have to approve.
   claim every language in result.unlocks {
     not language.needs_reader and not family.is_turned_down(language)
   }
@@ -63,7 +63,7 @@ fn assess(
   prove every it in languages {
     would_unlock(family, additions, it) == (is_met_by(after, it) and not is_met_by(family, it))
   } by {
-    a_promise_is_kept(family, additions, after, it)
+    additions_unlock_what_was_planned(family, additions, after, it)
   }
 
   Plan {
@@ -74,7 +74,7 @@ fn assess(
   }
 }
 
-// What a plan may promise, worked out from its list alone and not by making the additions.
+// What a plan would unlock, worked out from its list alone and not by making the additions.
 pub spec fn would_unlock(family: Family, additions: [Addition], language: Language) -> Bool {
   opaque
 
@@ -108,7 +108,7 @@ spec fn would_have(style: Style, additions: [Addition], letter: Letter) -> Bool 
 }
 
 // Recording additions as done wins exactly the languages that their list would unlock.
-pub proof fn a_promise_is_kept(
+pub proof fn additions_unlock_what_was_planned(
   before: Family,
   additions: [Addition],
   after: Family,
@@ -133,11 +133,11 @@ pub proof fn a_promise_is_kept(
         every letter in language.letters { would_set(style, additions, letter) }
       }
   } by {
-    a_style_keeps_its_promise(style, additions, after.styles[at], language)
+    a_style_gains_what_was_planned(style, additions, after.styles[at], language)
   }
 }
 
-proof fn a_style_keeps_its_promise(
+proof fn a_style_gains_what_was_planned(
   before: Style,
   additions: [Addition],
   after: Style,

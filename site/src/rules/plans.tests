@@ -73,7 +73,7 @@ test "when a plan is called the best, no other choice of additions unlocks more"
   }
 }
 
-test "neither a plan nor the ranking promises a language that a reader has turned down" {
+test "neither a plan nor the ranking counts a language that a reader has turned down" {
   disliked = ["Disliked", "Disliked too"].map(name => language_with("r", name: name))
   var family = family_of([style_with("a"), style_with("a r", name: "Italic")])
   for language in disliked {

@@ -2,16 +2,16 @@
 import ./enquiry_answers { why_unmet }
 import ./impact { most_explained }
 import ./needs { needs_of }
-import ./promise_names { Named, named }
+import ./promise_names { NamedPromise, with_names }
 import ./promise_stakes { Audit }
 import ./promises { is_newly_broken, is_taken, taken_promises }
 import ./register { Promise, Register }
 
 // `taken` has those that would go with their family or their enquiry.
 pub data PromiseImpact {
-  broken: List<Named> = [],
+  broken: List<NamedPromise> = [],
   why: Map<Promise, Text> = Map(),
-  taken: List<Named> = [],
+  taken: List<NamedPromise> = [],
 }
 
 pub fn PromiseImpact.is_empty(self) -> Bool { @broken.is_empty() and @taken.is_empty() }
@@ -26,12 +26,12 @@ pub fn promise_impact(before: Audit, after: Register) -> PromiseImpact {
     result.taken.any(it => it.promise == promise) == is_taken(before.register, after, promise)
   }
 
-  broken = named(after, before.newly_broken(after))
+  broken = with_names(after, before.newly_broken(after))
   explained = if broken.size <= most_explained { broken[..] } else { broken[..0] }
   PromiseImpact {
     broken,
     why: Map.of(explained, it => (it.promise, why_broken(after, it.promise))),
-    taken: named(before.register, taken_promises(before.register, after)),
+    taken: with_names(before.register, taken_promises(before.register, after)),
   }
 }
 

@@ -24,7 +24,7 @@ pub fn Audit.newly_broken(self, after: Register) -> Set<Promise> {
     result.has(promise) == is_newly_broken(@register, after, promise)
   }
 
-  failing_afresh(@register, after).difference(@broken)
+  broken_afresh(@register, after).difference(@broken)
 }
 
 // The same, for a register that hasn't been audited.
@@ -33,33 +33,33 @@ pub fn newly_broken(before: Register, after: Register) -> Set<Promise> {
     result.has(promise) == is_newly_broken(before, after, promise)
   }
 
-  failing = failing_afresh(before, after)
-  failing.difference(broken_among(before, failing))
+  found = broken_afresh(before, after)
+  found.difference(broken_among(before, found))
 }
 
-// The promises that fail on something that has changed. Some of them may have been broken already.
-fn failing_afresh(before: Register, after: Register) -> Set<Promise> {
+// The promises that are broken by something that has changed. Some may have been broken already.
+fn broken_afresh(before: Register, after: Register) -> Set<Promise> {
   claim every promise: Promise {
     is_broken(before, promise) or result.has(promise) == is_broken(after, promise)
   }
 
   edited = edited_languages(before, after)
-  var failing = Set<Promise>()
+  var broken = Set<Promise>()
   promised = Set.of(after.promises.map(it => it.family))
   for id in promised {
     invariant every it: Promise {
       is_broken(before, it)
-        or failing.has(it)
+        or broken.has(it)
           == (promised.has(it.family) and not _rest.has(it.family) and is_broken(after, it))
     }
 
-    failing.add_all(failing_afresh_in(before, after, edited, id))
+    broken.add_all(broken_afresh_in(before, after, edited, id))
   }
 
-  failing
+  broken
 }
 
-fn failing_afresh_in(
+fn broken_afresh_in(
   before: Register,
   after: Register,
   edited: [Language],
@@ -75,11 +75,11 @@ fn failing_afresh_in(
   family = after.family(id) else return Set()
   earlier = before.family(id) else return broken_among(after, made)
   fresh = styles_unlike(family, earlier)
-  var failing = Set<Promise>()
+  var broken = Set<Promise>()
   for promise in made {
     invariant every it: Promise {
       is_broken(before, it)
-        or failing.has(it) == (made.has(it) and not _rest.has(it) and is_broken(after, it))
+        or broken.has(it) == (made.has(it) and not _rest.has(it) and is_broken(after, it))
     }
 
     enquiry = after.enquiry(promise.enquiry) else continue
@@ -93,10 +93,10 @@ fn failing_afresh_in(
     }
 
     proof only_changes_matter(before, after, edited, earlier, family, fresh, enquiry)
-    if not is_kept { failing.add(promise) }
+    if not is_kept { broken.add(promise) }
   }
 
-  failing
+  broken
 }
 
 fn still_does(

@@ -3,9 +3,9 @@ import icons { Icon }
 import widgets/dialog
 import widgets/toasts
 import ../rules/changes { Change, applied }
-import ../rules/impact { Broken, Impact, impact, most_explained }
+import ../rules/impact { FailingClaim, Impact, impact, most_explained }
 import ../rules/promise_impact { PromiseImpact, promise_impact }
-import ../rules/promise_names { Named }
+import ../rules/promise_names { NamedPromise }
 import ../rules/register { Promise }
 import ../rules/wording { and_list }
 import ../store
@@ -31,16 +31,18 @@ pub view ChangeDialog(
   var has_tried = false
   live is_edited = @has_input or has_picks
   live outcome = try_out(changes)
-  live broken = if @outcome is :possible(found, _) { found.broken } else { [] }
+  live failing = if @outcome is :possible(found, _) { found.failing } else { [] }
   live promises = if @outcome is :possible(_, found) { found } else { PromiseImpact {} }
-  live is_harmless = @broken.is_empty() and @promises.is_empty()
+  live is_harmless = @failing.is_empty() and @promises.is_empty()
 
   fn submit() {
     @has_tried = true
     if unfinished is not none { return }
     var all = copy (changes else return)
     if @withdraws {
-      all.extend(@broken.map(it => Change.in_family(it.claim.family, :withdraw(it.claim.language))))
+      all.extend(
+        @failing.map(it => Change.in_family(it.claim.family, :withdraw(it.claim.language)))
+      )
     }
 
     let_down = @promises.broken.map(it => it.promise)
@@ -48,7 +50,7 @@ pub view ChangeDialog(
     shown_promises = Set.of(let_down + @promises.taken.map(it => it.promise))
     store.make(
       all,
-      shown: @broken.map(it => it.claim),
+      shown: @failing.map(it => it.claim),
       shown_promises: shown_promises,
     ) catch refusal {
       return toasts.show(refusal.message(), kind: :error)
@@ -86,10 +88,10 @@ pub view ChangeDialog(
         :refused(message) => <p class="alert danger" role="alert">{message}</p>
         :possible(found, _) => <Preview impact={found} promises={@promises}/>
       }
-      if not @broken.is_empty() {
+      if not @failing.is_empty() {
         <label>
           <input type="checkbox" checked={edit @withdraws} on.input={event.stop_propagation()}/>
-          if @broken.size == 1 { "Stop advertising it too" } else { "Stop advertising them too" }
+          if @failing.size == 1 { "Stop advertising it too" } else { "Stop advertising them too" }
         </label>
       }
       if not @promises.broken.is_empty() {
@@ -129,13 +131,13 @@ fn try_out(changes: List<Change>?) -> Outcome {
 
 pub view Preview(impact: Impact, promises: PromiseImpact = PromiseImpact {}) {
   <div class="preview" role="status">
-    if impact.broken.is_empty() {
+    if impact.failing.is_empty() {
       <p class="safe" class.success={promises.is_empty()}>
         if promises.is_empty() { <Icon name={icons.check}/> }
         "This breaks no advertised claim."
       </p>
     } else {
-      <BrokenClaims broken={impact.broken}/>
+      <FailingClaims failing={impact.failing}/>
     }
     <LostPromises promises={promises.broken} fate="would fail" why={promises.why}/>
     <LostPromises promises={promises.taken} fate="would go with it" why={Map()}/>
@@ -148,32 +150,34 @@ pub view Preview(impact: Impact, promises: PromiseImpact = PromiseImpact {}) {
   </div>
 }
 
-view BrokenClaims(broken: [Broken]) {
+view FailingClaims(failing: [FailingClaim]) {
   <div class="broken">
     <p class="danger">
       <Icon name={icons.triangle_alert}/>
-      <strong>"{broken.size.with_noun("advertised claim", "advertised claims")} would fail"</strong>
+      <strong>
+        "{failing.size.with_noun("advertised claim", "advertised claims")} would fail"
+      </strong>
     </p>
-    if broken.size <= most_explained {
-      <Reasons broken={broken}/>
+    if failing.size <= most_explained {
+      <Reasons failing={failing}/>
     } else {
-      for (family, names) in by_family(broken) key family {
+      for (family, names) in by_family(failing) key family {
         <div class="names">{names.join(", ")} " " <span>"in {family}"</span></div>
       }
-      <details><summary>"Why each fails"</summary><Reasons broken={broken}/></details>
+      <details><summary>"Why each fails"</summary><Reasons failing={failing}/></details>
     }
   </div>
 }
 
-view Reasons(broken: [Broken]) {
+view Reasons(failing: [FailingClaim]) {
   <ul>
-    for item in broken key item.claim {
+    for item in failing key item.claim {
       <li><b>{item.language}</b>" " <span>"in {item.family}"</span><small>{item.why}</small></li>
     }
   </ul>
 }
 
-view LostPromises(promises: [Named], fate: Str, why: Map<Promise, Text>) {
+view LostPromises(promises: [NamedPromise], fate: Str, why: Map<Promise, Text>) {
   if promises.is_empty() { return }
   <div class="broken failing-promises">
     <p class="danger">
@@ -191,9 +195,9 @@ view LostPromises(promises: [Named], fate: Str, why: Map<Promise, Text>) {
   </div>
 }
 
-fn by_family(broken: [Broken]) -> List<(Text, List<Text>)> {
+fn by_family(failing: [FailingClaim]) -> List<(Text, List<Text>)> {
   var names = Map<Text, List<Text>>()
-  for item in broken { names.get_or_insert(item.family, []).push(item.language) }
+  for item in failing { names.get_or_insert(item.family, []).push(item.language) }
   names.into_list()
 }
 

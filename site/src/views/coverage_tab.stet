@@ -34,7 +34,7 @@ pub view CoverageTab(family: Family) {
     data_table.table(@rows, row => row.id, columns(family), @query, on.query: @query = value)
 
   for language in store.register.failing_for(family) {
-    <FailingClaim family={family} language={language}/>
+    <FailingClaimAlert family={family} language={language}/>
   }
   <DataTable
     table={@table}
@@ -94,7 +94,7 @@ fn set_advertised(family: Family, id: Str, name: Str, is_advertised: Bool) {
   }
 }
 
-view FailingClaim(family: Family, language: Language) {
+view FailingClaimAlert(family: Family, language: Language) {
   <div class="alert danger failing">
     <p>
       <strong>"{language.name} is advertised, but isn't supported."</strong>

@@ -7,7 +7,7 @@ import widgets/combobox { MultiSelect, Option }
 import widgets/toasts
 import ../rules/editions { Cuts, cut_down, edition_impact, published, surplus }
 import ../rules/family { Family }
-import ../rules/impact { Broken, Impact }
+import ../rules/impact { FailingClaim, Impact }
 import ../rules/letters { Character }
 import ../rules/wording { and_list }
 import ../store
@@ -145,7 +145,10 @@ view Outcome(family: Family, draft: Family, name: Str) {
       />
     </dl>
     <Preview
-      impact={Impact { ..@impact, broken: @impact.broken.map(it => Broken { ..it, family: name }) }}
+      impact={Impact {
+        ..@impact,
+        failing: @impact.failing.map(it => FailingClaim { ..it, family: name }),
+      }}
     />
     if not @failing_already.is_empty() {
       <p class="danger already">

@@ -4,7 +4,7 @@ import icons { Icon }
 import unicode
 import extra/data_table { DataTable, Query }
 import ../rules/enquiry { Enquiry }
-import ../rules/promise_names { named }
+import ../rules/promise_names { with_names }
 import ../store
 import ./enquiry_form { EnquiryForm }
 import ./enquiry_screen
@@ -64,7 +64,7 @@ pub view EnquiriesScreen() at "/enquiries" in Layout {
 }
 
 fn row_for(enquiry: Enquiry) -> Row {
-  made = named(store.register, store.register.promises.filter(it => it.enquiry == enquiry.id))
+  made = with_names(store.register, store.register.promises.filter(it => it.enquiry == enquiry.id))
   Row {
     id: enquiry.id,
     name: enquiry.name,

@@ -5,7 +5,7 @@ import unicode
 import widgets/combobox { MultiSelect, Option }
 import ../rules/changes { Change }
 import ../rules/enquiry { Enquiry, Prose, max_text_characters }
-import ../rules/language { LanguageId, found_by, named }
+import ../rules/language { LanguageId, language_called, languages_matching }
 import ../rules/merges { merged, merged_set }
 import ../rules/prose { letters_in }
 import ../store
@@ -25,7 +25,7 @@ pub view EnquiryForm(enquiry: read Enquiry?, on.close) {
   var typed = ""
   var is_browsing = true
   live has_words = not unicode.trim(@typed).is_empty()
-  live repeated = if named(store.register.languages, @typed) is some(language) {
+  live repeated = if language_called(store.register.languages, @typed) is some(language) {
     @chosen.first_where(it => it.value == language.id)
   } else {
     none
@@ -34,7 +34,8 @@ pub view EnquiryForm(enquiry: read Enquiry?, on.close) {
   // Enter picks the first option, so there's none for a name that's already listed, or for a box
   // that has just been cleared.
   live options = if @repeated is none and (@has_words or @is_browsing) {
-    found_by(store.register.languages, @typed).map(it => Option { value: it.id, label: it.name })
+    languages_matching(store.register.languages, @typed)
+      .map(it => Option { value: it.id, label: it.name })
   } else {
     []
   }

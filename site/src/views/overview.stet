@@ -1,7 +1,7 @@
 // The first screen: a customer's question, and how each family is doing.
 import icons { Icon }
 import ../rules/family { Family, Standing }
-import ../rules/promise_names { named }
+import ../rules/promise_names { with_names }
 import ../store
 import ./answer { Answer }
 import ./family_forms { NewFamily }
@@ -75,7 +75,7 @@ view FamilyCard(family: Family) {
     store.register.languages.map(it => (it.name, family.standing(it))).sorted_by(it => Int(it.1))
   live supported = @standings.count(it => it.1 == :supported)
   live failing = store.register.failing_for(family)
-  live let_down = named(store.register, store.broken.filter(it => it.family == family.id))
+  live let_down = with_names(store.register, store.broken.filter(it => it.family == family.id))
 
   <li class="card family-card">
     <h3><a href="/families/{family.id}">{family.name}</a></h3>

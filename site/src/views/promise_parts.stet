@@ -1,11 +1,11 @@
 // What the screens show of promises.
-import ../rules/promise_names { named }
+import ../rules/promise_names { with_names }
 import ../rules/register { Promise }
 import ../store
 
 // Flags each of these, which are broken.
 pub view BrokenPromises(broken: Set<Promise>) {
-  for item in named(store.register, broken) {
+  for item in with_names(store.register, broken) {
     <div class="alert danger broken-promise">
       <p>
         <strong>"Broken promise: "</strong>

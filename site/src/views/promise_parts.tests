@@ -212,7 +212,7 @@ test "an edit that keeps a promise, or finds it broken already, asks nothing mor
 }
 
 fn promises_in(tab: BrowserTab) -> List<Text> {
-  named(saved(tab), saved(tab).promises).map(it => "{it.family} to {it.enquiry}")
+  with_names(saved(tab), saved(tab).promises).map(it => "{it.family} to {it.enquiry}")
 }
 
 test "deleting a family or an enquiry names its promises first, and takes just those" {
