@@ -8,9 +8,10 @@ import ../rules/promise_impact { promise_impact }
 import ../rules/style { Style }
 import ../rules/wording { spelled_out }
 import ../store
-import ./change_dialog { ChangeDialog, Preview }
+import ./change_dialog { ChangeDialog }
 import ./character_grid { CharacterGrid }
 import ./list_field { ListField, read_style_list }
+import ./preview { Preview }
 
 pub view CharactersTab(family: Family) {
   var style_id = ""
@@ -91,7 +92,6 @@ view AddCharacters(family: Family, styles: [Style], scope: Str, on.close) {
     title="Add characters to {scope}"
     accept="Add"
     changes={changes()}
-    on.done={}
     on.close={on.close()}
   >
     <ListField

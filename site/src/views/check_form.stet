@@ -54,7 +54,6 @@ pub view CheckForm(family: Family, style: Style, language: Language, on.close) {
     title="Record a reader's check of {language.name}"
     accept="Record"
     changes={changes()}
-    on.done={}
     on.close={on.close()}
   >
     if not language.note.is_empty() { <p class="muted">{language.note}</p> }

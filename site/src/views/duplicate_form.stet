@@ -22,7 +22,6 @@ pub view DuplicateForm(family: Family, opened: Style, on.close) {
     title="Duplicate {@source?.name else opened.name}"
     accept="Save"
     changes={[Change.in_family(family.id, :duplicate_style(opened.id, @duplicate))]}
-    on.done={}
     on.close={on.close()}
   >
     <label>"Name" <input value={edit @name} autofocus/></label>

@@ -11,10 +11,10 @@ import ../rules/impact { FailingClaim, Impact }
 import ../rules/letters { Character }
 import ../rules/wording { and_list }
 import ../store
-import ./change_dialog { Preview }
 import ./character_grid { CharacterGrid }
 import ./layout { Layout, NotFound }
 import ./leaving { AskBeforeLeaving }
+import ./preview { Preview }
 
 pub view EditionScreen(id: Text) at "/families/{id}/edition" in Layout {
   if store.register.family(id) is some(family) {

@@ -29,7 +29,6 @@ pub view RenameFamily(family: Family, on.close) {
     title="Rename {family.name}"
     accept="Rename"
     changes={[Change.in_family(family.id, :rename(unicode.trim(@name)))]}
-    on.done={}
     on.close={on.close()}
   >
     <label>"Name" <input value={edit @name} autofocus/></label>

@@ -43,7 +43,6 @@ pub view LanguageForm(language: read Language?, on.close) {
     title={if language is some(saved) { "Edit {saved.name}" } else { "Add a language" }}
     accept={if language is none { "Add" } else { "Save" }}
     changes={changes()}
-    on.done={}
     on.close={on.close()}
   >
     <label>"Name" <input value={edit @name} autofocus/></label>

@@ -55,7 +55,6 @@ pub view StyleForm(family: Family, style: read Style?, on.close) {
     title={if style is some(saved) { "Edit {saved.name}" } else { "Add a style to {family.name}" }}
     accept={if style is none { "Add" } else { "Save" }}
     changes={changes()}
-    on.done={}
     on.close={on.close()}
   >
     <label>"Name" <input value={edit @name} placeholder="Bold Italic" autofocus/></label>
