@@ -2,14 +2,14 @@
 import page
 import router
 import unicode
-import widgets/combobox { MultiSelect, Option }
 import ../rules/changes { Change }
 import ../rules/enquiry { Enquiry, Prose, max_text_characters }
-import ../rules/language { LanguageId, language_called, languages_matching }
+import ../rules/language { LanguageId }
 import ../rules/merges { merged, merged_set }
 import ../rules/prose { letters_in }
 import ../store
 import ./change_dialog { ChangeDialog }
+import ./language_picker { LanguagePicker, Listed }
 import ./list_field { ListField }
 
 pub view EnquiryForm(enquiry: read Enquiry?, on.close) {
@@ -17,57 +17,26 @@ pub view EnquiryForm(enquiry: read Enquiry?, on.close) {
   var id = copy (enquiry?.id else page.uuid())
   var name = copy (enquiry?.name else "")
   var text: Text = copy (enquiry?.text else "")
-  var chosen = store.register.languages
+  var languages = store.register.languages
     .filter(it => enquiry is some(saved) and saved.languages.has(it.id))
-    .map(it => Option { value: it.id, label: it.name })
-  var has_chosen = false
-  var picked = Set<LanguageId>()
-  var typed = ""
-  var is_browsing = true
-  live has_words = not unicode.trim(@typed).is_empty()
-  live repeated = if language_called(store.register.languages, @typed) is some(language) {
-    @chosen.first_where(it => it.value == language.id)
-  } else {
-    none
-  }
-
-  // Enter picks the first option, so there's none for a name that's already listed, or for a box
-  // that has just been cleared.
-  live options = if @repeated is none and (@has_words or @is_browsing) {
-    languages_matching(store.register.languages, @typed)
-      .map(it => Option { value: it.id, label: it.name })
-  } else {
-    []
-  }
-
-  live no_options = if @repeated is some(option) {
-    "{option.label} is already listed."
-  } else if @has_words {
-    "No language has that name."
-  } else {
-    ""
-  }
-
+    .map(it => Listed { id: it.id, name: it.name, is_new: false })
+  var has_picks = false
+  var has_words = false
   live prose = Prose.of(@text)
   live letter_count = if @prose is some(prose) { letters_in(prose).size } else { none }
-
-  fn choose(options: [Option]) {
-    @picked =
-      Set.of(options.filter(it => @picked.has(it.value) or not @chosen.has(it)).map(it => it.value))
-    (@chosen, @has_chosen) = (options, true)
-  }
 
   fn changes() -> List<Change>? {
     if enquiry is none and @name.is_blank() { return none }
     edited = Enquiry {
       id: @id,
       name: unicode.trim(@name),
-      languages: Set.of(@chosen.map(it => it.value)),
+      languages: Set.of(@languages.map(it => it.id)),
       text: try @prose,
     }
 
     if @opened is some(opened) and enquiry is some(latest) {
-      return [Change.save_enquiry(merged_enquiry(opened, edited, latest, @picked))]
+      picked = Set.of(@languages.filter(it => it.is_new).map(it => it.id))
+      return [Change.save_enquiry(merged_enquiry(opened, edited, latest, picked))]
     }
 
     [Change.save_enquiry(edited)]
@@ -77,7 +46,7 @@ pub view EnquiryForm(enquiry: read Enquiry?, on.close) {
     title={if enquiry is some(saved) { "Edit {saved.name}" } else { "Add an enquiry" }}
     accept={if enquiry is none { "Add" } else { "Save" }}
     changes={changes()}
-    has_picks={@has_chosen}
+    has_picks={@has_picks}
     unfinished={
       if @has_words { "Pick a language, or clear the box under “Their languages”." } else { none }
     }
@@ -85,21 +54,12 @@ pub view EnquiryForm(enquiry: read Enquiry?, on.close) {
     on.close={on.close()}
   >
     <label>"Name" <input value={edit @name} autofocus/></label>
-    <fieldset>
-      <legend>"Their languages"</legend>
-      <MultiSelect
-        aria-label="Their languages"
-        placeholder="Type to find one"
-        chosen={@chosen}
-        options={@options}
-        no_options={@no_options}
-        on.search={(@typed, @is_browsing) = (value, false)}
-        on.click={@is_browsing = true}
-        on.keydown.down={@is_browsing = true}
-        on.keydown.up={@is_browsing = true}
-        on.change={choose(value)}
-      />
-    </fieldset>
+    <LanguagePicker
+      label="Their languages"
+      listed={@languages}
+      on.change={(@languages, @has_picks) = (value, true)}
+      on.words={@has_words = value}
+    />
     <ListField
       label="Their text"
       text={edit @text}
