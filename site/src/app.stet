@@ -37,7 +37,7 @@ claim before store.discard_unreadable(_) { dialog.confirm returned true }
 // or a promise.
 claim never uses store.make except [
   store.request,
-  change_dialog.ChangeDialog,
+  change_dialog.ChangeForm,
   edition_screen.EditionScreen,
 ]
 

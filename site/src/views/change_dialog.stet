@@ -1,40 +1,58 @@
-// The dialog that every form is in. It shows what its changes would do, before they're made.
-import widgets/dialog
+// A form that shows what its changes would do, and then makes them.
 import widgets/toasts
 import ../rules/changes { Change, applied }
 import ../rules/impact { Impact, impact }
 import ../rules/promise_impact { PromiseImpact, promise_impact }
 import ../store
-import ./leaving { AskBeforeLeaving }
+import ./form_dialog { FormDialog }
 import ./preview { Preview }
 
-// `changes` is none while the form isn't complete. A click outside does nothing, since it would
-// lose what's been typed. `has_picks` is true once there's an edit that sent no input event.
-// `unfinished` is what has to be done before the form can be saved, and is said only once someone
-// tries.
+// A form in its dialog. It counts as edited once any of its fields has had input.
 pub view ChangeDialog(
   title: Str,
   accept: Str,
   changes: List<Change>?,
-  has_picks: Bool = false,
-  unfinished: Text? = none,
   on.done,
   on.close,
   children: view(),
 ) {
+  var is_edited = false
+
+  <FormDialog title={title} is_edited={@is_edited} on.close={on.close()}>
+    <ChangeForm
+      title={title}
+      accept={accept}
+      changes={changes}
+      on.input={@is_edited = true}
+      on.done={on.done()}
+      on.close={on.close()}
+    >
+      children()
+    </ChangeForm>
+  </FormDialog>
+}
+
+// `changes` is none while the form isn't complete. While it `is_paused`, it can always be submitted
+// and never saves, so the caller can answer `on.submit` by saying why.
+pub view ChangeForm(
+  title: Str,
+  accept: Str,
+  changes: List<Change>?,
+  is_paused: Bool = false,
+  on.done,
+  on.close,
+  children: view(),
+  ...form,
+) {
   var withdraws = false
   var withdraws_promises = false
-  var has_input = false
-  var has_tried = false
-  live is_edited = @has_input or has_picks
   live outcome = try_out(changes)
   live failing = if @outcome is :possible(found, _) { found.failing } else { [] }
   live promises = if @outcome is :possible(_, found) { found } else { PromiseImpact {} }
   live is_harmless = @failing.is_empty() and @promises.is_empty()
 
   fn submit() {
-    @has_tried = true
-    if unfinished is not none { return }
+    if is_paused { return }
     var all = copy (changes else return)
     if @withdraws {
       all.extend(
@@ -57,65 +75,44 @@ pub view ChangeDialog(
     on.close()
   }
 
-  // Escape is easily pressed by mistake, as Cancel isn't.
-  action escape() {
-    skip if running
-
-    if not @is_edited
-        or await dialog.confirm(
-          "Discard what you've entered?",
-          accept: "Discard",
-          decline: "Keep editing",
-          is_destructive: true,
-        ) {
-      await on.close()
+  <form on.submit={submit()} ...>
+    <h2>{title}</h2>
+    children()
+    match @outcome {
+      :incomplete => {}
+      :refused(message) => <p class="alert danger" role="alert">{message}</p>
+      :possible(found, _) => <Preview impact={found} promises={@promises}/>
     }
-  }
-
-  if @is_edited { <AskBeforeLeaving/> }
-  <dialog.AlertDialog class="change" aria-label={title} on.close={escape()}>
-    <form on.submit={submit()} on.input={(@has_input, @has_tried) = (true, false)}>
-      <h2>{title}</h2>
-      children()
-      if @has_tried and unfinished is some(message) {
-        <p class="alert danger" role="alert">{message}</p>
-      }
-      match @outcome {
-        :incomplete => {}
-        :refused(message) => <p class="alert danger" role="alert">{message}</p>
-        :possible(found, _) => <Preview impact={found} promises={@promises}/>
-      }
-      if not @failing.is_empty() {
-        <label>
-          <input type="checkbox" checked={edit @withdraws} on.input={event.stop_propagation()}/>
-          if @failing.size == 1 { "Stop advertising it too" } else { "Stop advertising them too" }
-        </label>
-      }
-      if not @promises.broken.is_empty() {
-        <label>
-          <input
-            type="checkbox"
-            checked={edit @withdraws_promises}
-            on.input={event.stop_propagation()}
-          />
-          if @promises.broken.size == 1 {
-            "Withdraw the promise too"
-          } else {
-            "Withdraw the promises too"
-          }
-        </label>
-      }
-      <footer>
-        <button type="button" on.click={on.close()}>"Cancel"</button>
-        <button
-          class={if @is_harmless { "primary" } else { "danger" }}
-          disabled={@outcome is not :possible(_, _) and unfinished is none}
-        >
-          if @is_harmless { {accept} } else { "{accept} anyway" }
-        </button>
-      </footer>
-    </form>
-  </dialog.AlertDialog>
+    if not @failing.is_empty() {
+      <label>
+        <input type="checkbox" checked={edit @withdraws} on.input={event.stop_propagation()}/>
+        if @failing.size == 1 { "Stop advertising it too" } else { "Stop advertising them too" }
+      </label>
+    }
+    if not @promises.broken.is_empty() {
+      <label>
+        <input
+          type="checkbox"
+          checked={edit @withdraws_promises}
+          on.input={event.stop_propagation()}
+        />
+        if @promises.broken.size == 1 {
+          "Withdraw the promise too"
+        } else {
+          "Withdraw the promises too"
+        }
+      </label>
+    }
+    <footer>
+      <button type="button" on.click={on.close()}>"Cancel"</button>
+      <button
+        class={if @is_harmless { "primary" } else { "danger" }}
+        disabled={@outcome is not :possible(_, _) and not is_paused}
+      >
+        if @is_harmless { {accept} } else { "{accept} anyway" }
+      </button>
+    </footer>
+  </form>
 }
 
 type Outcome = incomplete | refused(Text) | possible(Impact, PromiseImpact)
