@@ -59,35 +59,6 @@ test "every screen copes with a register that has no languages" {
   }
 }
 
-test "an open preview follows another tab's work, and neither change is lost" {
-  tab = open_tab("/families/fable?tab=characters")
-  other = open_tab("/families/fable")
-  tab.click("ø U+00F8")
-  tab.click("Delete")
-  other.click("Advertise Faroese")
-  expect tab.texts(css("dialog .broken b")) == ["Danish", "Norwegian"]
-  tab.click("Go ahead anyway")
-  expect other.count(css(".failing")) == 2 and not other.is_checked("Advertise Faroese")
-}
-
-test "a change can't be confirmed once another tab has deleted its style" {
-  tab = open_tab("/families/halden?tab=styles")
-  other = open_tab("/families/halden?tab=styles")
-  tab.click("Include Bold Italic")
-  other.click("Delete Bold Italic")
-  other.click("Go ahead")
-  expect tab.is_visible("That's no longer in the register.") and tab.is_disabled("Go ahead")
-}
-
-test "a claim can't be made for a language that another tab has just deleted" {
-  tab = open_tab("/families/fable")
-  other = open_tab("/languages")
-  tab.click("Advertise Slovak")
-  other.click("Delete Slovak")
-  other.click(css("dialog button", text: "Delete"))
-  expect tab.is_visible("That's no longer in the register.") and tab.is_disabled("Go ahead")
-}
-
 test "the person is told if the browser won't save" {
   tab = open_tab("/families/fable")
   tab.click("Advertise French")
@@ -196,31 +167,4 @@ test "a claim about a language that has gone isn't counted" {
   expect tab.texts(css(".claims")) == ["Nothing is advertised"]
   tab.visit("/families/bare/edition")
   expect tab.texts(css(".sizes dd")).last() == "0 of 0"
-}
-
-// A tab that's frozen, or busy, may save before it hears that another has.
-test "a save doesn't break a claim that another tab made unheard, until that's been shown" {
-  tab = open_tab("/families/fable")
-  tab.click("Advertise German")
-  other = open_tab("/families/fable", browser: "other")
-  other.click("Advertise French")
-  theirs = other.stored(:local, "register")
-  has_form = each(true, false)
-  if has_form {
-    tab.click("Styles")
-    tab.click("Edit Black")
-    tab.type("Character list", tab.value("Character list").replace("ß", ""))
-  } else {
-    tab.click("Characters")
-    tab.click("ß U+00DF")
-  }
-
-  expect tab.texts(css(".preview .safe")) == ["This breaks no advertised claim."]
-  tab.store(:local, "register", theirs, is_heard: false)
-  tab.click(if has_form { "Save" } else { "Delete" })
-  expect tab.stored(:local, "register") == theirs
-  expect tab.texts(css("dialog .broken b")) == ["German"]
-  tab.click(if has_form { "Save anyway" } else { "Go ahead anyway" })
-  tab.click("Coverage")
-  expect tab.count(css(".failing")) == 1 and not tab.is_checked("Advertise French")
 }

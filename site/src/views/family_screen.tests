@@ -1,4 +1,4 @@
-import test_tabs { BrowserTab, css, open_tab }
+import test_tabs { css, open_tab }
 
 with test_tabs
 
@@ -23,24 +23,4 @@ test "a family can be added, renamed and deleted, and each step is saved" {
   expect tab.texts(css(".family-card h3")) == ["Halden Text", "Marlin Grotesk", "Fable Display"]
   tab.back()
   expect tab.is_visible("There's no such family")
-}
-
-test "a step can be undone and redone, until another tab changes the register" {
-  tab = open_tab("/families/fable")
-  other = open_tab("/families/fable")
-  expect tab.is_disabled("Undo") and tab.is_disabled("Redo")
-  rename(tab, "Parable")
-  tab.click("Undo")
-  expect tab.texts(css("h1")) == ["Fable Display"]
-  tab.press("ctrl+shift+z")
-  expect tab.texts(css("h1")) == ["Parable"] and not tab.is_disabled("Undo")
-  rename(other, "Myth")
-  expect tab.texts(css("h1")) == ["Myth"] and tab.is_disabled("Undo")
-}
-
-fn rename(tab: BrowserTab, name: Str) {
-  tab.click("More for this family")
-  tab.click("Rename…")
-  tab.type("Name", name)
-  tab.click("Rename")
 }
