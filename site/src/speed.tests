@@ -1,11 +1,13 @@
-// Forms in a register of the size that the foundry expects.
+// Whether the page keeps up, in a register of the size that the foundry expects. Each run of each
+// test should take under 30 seconds. Some are allowed longer here, since tests share the machine,
+// and slow/speed.sh holds them all to 30 by running them alone.
 import test_tabs { BrowserTab, css }
-import ../rules/enquiry { Enquiry, Prose }
-import ../rules/family { Family }
-import ../rules/helpers { characters, language_with, report }
-import ../rules/register { Promise, Register }
-import ../rules/style { Style }
-import ./helpers as page_helpers { open_with }
+import ./rules/enquiry { Enquiry, Prose }
+import ./rules/family { Family }
+import ./rules/helpers { characters, language_with, report }
+import ./rules/register { Promise, Register }
+import ./rules/style { Style }
+import ./views/helpers as page_helpers { open_with }
 
 with test_tabs
 
@@ -72,9 +74,8 @@ fn open_large(address: Str, families_promised: Int = 20) -> BrowserTab {
   open_with(with_enquiries(large_register(), families_promised), address)
 }
 
-// A typist would take 30 seconds over this, at 60 words a minute. Each test's time limit is that,
-// or twice that for the heaviest, since tests share the machine. So one that runs out of time has
-// found a form that can't keep up.
+// A typist would take 30 seconds over this, at 60 words a minute. So a test that runs out of time
+// has found a form that can't keep up.
 const typing = "a b c d e f g h i j k l m n o ".repeat(5)
 
 test "a large register's style is renamed and its list retyped, and Save shows what would break" {
@@ -136,8 +137,7 @@ test "a form keeps up while it would break a hundred promises, and names each" {
   expect tab.texts(css(".failing-promises b")) == List.filled_by(100, at => "Enquiry {at}")
 }
 
-// It's opened ten times, and the foundry allows two seconds for each. Beside the other tests, it
-// can take three times as long as it does alone.
+// It's opened ten times, and the foundry allows two seconds for each.
 test "an enquiry's answers appear promptly in a large register" {
   set_time_limit(90s)
   var register = with_enquiries(large_register(), 20)
