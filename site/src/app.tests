@@ -1,5 +1,5 @@
 import test_tabs { BrowserTab, css, open_tab, role }
-import ./views/helpers { add_enquiry }
+import ./views/helpers { add_enquiry, ask }
 
 with test_tabs
 
@@ -8,6 +8,21 @@ const addresses = [
   "/families/halden?tab=styles", "/families/halden?tab=characters", "/families/halden?tab=accents",
   "/families/halden?tab=readers", "/families/halden/edition", "/enquiries", "/enquiries/rail-signs",
 ]
+
+test "the README's example runs as shown" {
+  tab = open_tab("/")
+  expect ask(tab, "Halden Text", "Romanian")
+    == ["Not in every style.", "Has every letter.", "Missing ș Ș ț Ț.", "Has every letter."]
+  tab.click("See which few additions would give Halden Text more languages")
+  expect tab.is_visible("5 additions would unlock 6 languages")
+  expect tab.texts(css(".sorts span"))[3..] == ["ș Ș", "ț Ț"]
+    and tab.texts(css(".unlocks li")).has("Romanian")
+  for target in ["Characters", "ł U+0142"] { tab.click(target) }
+  expect tab.texts(css(".preview"))
+    == ["1 advertised claim would fail Polish in Halden Text Regular, Italic and Bold: Missing ł."]
+  tab.click("Keep them")
+  expect tab.stored(:local, "register") is none
+}
 
 test "an unknown address says so" {
   tab = open_tab("/nowhere")
